@@ -1,0 +1,50 @@
+# Notes
+
+## Open questions
+The brief is silent on these, so each has a decision that the owner may want to change.
+
+1. **How large is the tolerance?** It starts at 0.50 mm, for the whole factory. The compliance officer can set it from 0 to 2 mm.
+2. **Does "nearby clothing" mean more than one bundle?** A breakage holds only the bundle that was being sewn.
+3. **Does a corrected length apply to earlier breakages?** It doesn't. Each keeps the length and the tolerance that it was recorded with, so lowering a length releases nothing, and raising one holds nothing.
+4. **Does a search that finds nothing release the bundle?** It does, as the brief's rule says. The log goes on showing how much was never found.
+5. **What if the clerk records the wrong bundle?** They record the breakage again under the right one. The wrong one stays on hold until it's searched, since cancelling an entry would be a way round the hold.
+6. **Is Khmer needed?** The screens are in English. Names and notes can be in Khmer, and lengths and codes can be typed in Khmer digits.
+
+## Rules that always hold
+
+### Who may do what
+| | Inspector | Clerk | Compliance officer | Admin |
+|-|-|-|-|-|
+| Read the holds, the log and the changes | during their visit | yes | yes | yes |
+| Record a breakage, and add or strike out a piece | | yes | yes | |
+| Add needle types and machines, and raise a length | | yes | yes | yes |
+| Lower a length, or change the tolerance | | | yes | |
+| Sign off a search | | | yes | |
+| Invite people, give roles and see email addresses | | | | yes |
+
+Nobody joins without an invitation, and someone who isn't signed in sees nothing.
+
+### Holds
+- A bundle is on hold exactly while one of its breakages is short by more than the tolerance and hasn't been searched.
+- Only the compliance officer can sign off a search, and only in their own name.
+- A search covers only the breakages that the officer was shown. A later one holds the bundle again.
+- The pieces of a breakage never add up to more than its needle and the tolerance, so a slip such as 83 for 8.3 can't pass as a whole needle.
+
+### Lengths
+- Only the compliance officer can lower a needle type's length, give a machine a shorter needle type, or change the tolerance.
+- A breakage is measured against the needle type of its machine, and the tolerance, as they were when it was recorded.
+
+### The history
+- No breakage, piece or search is ever deleted or rewritten. A wrong piece is struck out, with a reason, and stays in view.
+- Every entry has the name of whoever made it, and the server's time.
+- Every change to a needle type, a machine, the tolerance or someone's access is logged, and that log is never edited.
+
+## Other rules
+- Lengths are in millimeters, to two decimal places, with a point or a comma. A needle is 10 to 100 mm long.
+- A needle that's short by exactly the tolerance counts as whole.
+- A breakage can be recorded with no pieces at all, and has at most 30, counting those that were struck out.
+- A piece that turns up later is added to its breakage, even after a search. A piece can't be struck out after a search.
+- Bundle and machine codes are tidied, so "b 1042", "B1042" and "B-១០៤២" are all B-1042. They have Latin letters and digits.
+- A machine's code never changes. Machines and needle types aren't deleted, but a machine can be taken out of use.
+- Dates and times are Cambodia's, wherever the reader is.
+- An inspector can read until the end of the last day that the admin gave them.
