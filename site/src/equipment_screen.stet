@@ -1,0 +1,20 @@
+// What the pieces are measured against.
+import ./layout { Shell }
+import ./needle_types { NeedleTypes }
+import ../../src/account
+import ../../src/needles
+
+view Home() at "/" in Shell { <a href="/equipment">"Set up the equipment"</a> }
+
+view EquipmentScreen() at "/equipment" in Shell {
+  live me = await Server.account.me()
+  live needles = await Server.needles.list()
+
+  <title>"Equipment"</title>
+  <header>
+    <hgroup>
+      <h1>"Equipment"</h1><p>"What the pieces of a broken needle are measured against"</p>
+    </hgroup>
+  </header>
+  <NeedleTypes needles={@needles} actions={@me.actions}/>
+}

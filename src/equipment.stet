@@ -1,0 +1,7 @@
+// The factory's equipment, as it's saved.
+import ../share/lengths { NeedleLength }
+
+pub type NeedleName = Text
+  where not it.is_blank() and it.char_count() <= 40, "Enter a name of up to 40 characters."
+
+pub data NeedleType { name: NeedleName, length: NeedleLength }
