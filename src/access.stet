@@ -4,18 +4,20 @@ part of state
 
 // ## What each role may do
 
-pub type Action = set_up_equipment | manage_people
+pub type Action = set_up_equipment | loosen_checks | manage_people
 
 // The first row that matches wins.
 table may(role: Role, action: Action) -> Bool {
   :inspector | _                 => false
   _          | :set_up_equipment => true
+  :officer   | :loosen_checks    => true
   :admin     | :manage_people    => true
   _          | _                 => false
 }
 
 table refusal(action: Action) -> Str {
   :set_up_equipment => "An inspector can read the records, but can't change them."
+  :loosen_checks    => "Only the compliance officer can lower a length or change the tolerance."
   :manage_people    => "Only an admin can manage people."
 }
 
@@ -47,3 +49,11 @@ pub fn State.name_of(self, _viewer: Viewer, user_id: Str) -> Text { @names.get(u
 pub fn State.all_needle_types(self, _viewer: Viewer) -> Map<Text, NeedleType> {
   @needle_types.all().to_map()
 }
+
+pub fn State.needle_type(self, _viewer: Viewer, id: Str) -> NeedleType {
+  @needle_types.get(id) else fail calls.not_found("There's no such needle type.")
+}
+
+// ## The history
+
+pub fn State.all_changes(self, _viewer: Viewer) -> Map<Int, Change> { @changes.all().to_map() }

@@ -1,5 +1,6 @@
 // The needle types, whose lengths the pieces are compared with.
-import calls
+import calls { Edit }
+import fields
 import unicode
 import server/backend { Tx, User }
 import ../share/lengths { NeedleLength }
@@ -8,6 +9,9 @@ import ./state { State, Viewer }
 
 pub data NeedleDetails { name: NeedleName, length: NeedleLength }
 pub data ListedNeedle { key id: Text, details: NeedleDetails }
+
+pub NeedleDetails is fields.Fields
+pub ListedNeedle is fields.Fields
 
 export query list(user: User, db: State) -> List<ListedNeedle> {
   db.all_needle_types(db.viewer(user))
@@ -19,8 +23,23 @@ export mutation add(edit db: State, edit tx: Tx, details: NeedleDetails) -> Text
   viewer = state.permit(tx, :set_up_equipment)
   id = tx.new_id()
   check_name_is_free(db, viewer, id, details.name)
-  db.put_needle_type(id, NeedleType { name: details.name, length: details.length })
+  db.add_needle_type(tx, id, NeedleType { name: details.name, length: details.length })
   id
+}
+
+export mutation update(
+  edit db: State,
+  edit tx: Tx,
+  id: Text,
+  change: Edit<NeedleDetails>,
+) -> NeedleDetails {
+  viewer = state.permit(tx, :set_up_equipment)
+  saved = db.needle_type(viewer, id)
+  details = change.over(details_of(saved))
+  if details.length < saved.length { _ = state.permit(tx, :loosen_checks) }
+  check_name_is_free(db, viewer, id, details.name)
+  db.put_needle_type(tx, id, NeedleType { name: details.name, length: details.length })
+  details
 }
 
 fn details_of(needle: NeedleType) -> NeedleDetails {

@@ -1,4 +1,4 @@
-import test_tabs { css }
+import test_tabs { BrowserTab, css }
 import server/scenarios
 import ./main { play }
 import ./people { joined }
@@ -8,7 +8,7 @@ with scenarios
 test "a clerk adds needle types, which are listed by name" with test_tabs {
   play(() => {
     tab = joined("dara", :clerk).open_tab("/equipment")
-    expect tab.has_text(css(".empty"), "There are no needle types yet.")
+    expect tab.has_text(css(".needle-types"), "There are no needle types yet.")
     for (name, length) in [("DC×27 #9", "33.3"), ("DB×1 #11", "38.15")] {
       tab.click("Add a needle type")
       tab.type("Name", name)
@@ -16,8 +16,8 @@ test "a clerk adds needle types, which are listed by name" with test_tabs {
       tab.click("Add")
     }
 
-    expect tab.texts(css(".needle-types li > div")) == ["DB×1 #11", "DC×27 #9"]
-    expect tab.texts(css(".needle-types .number")) == ["38.15 mm", "33.30 mm"]
+    expect tab.texts(css(".needle-types td:nth-child(1)")) == ["DB×1 #11", "DC×27 #9"]
+    expect tab.texts(css(".needle-types td:nth-child(2)")) == ["38.15 mm", "33.30 mm"]
   })
 }
 
@@ -43,5 +43,45 @@ test "an inspector can't add a needle type" with test_tabs {
     expect not ingrid.open_tab("/equipment").is_visible("Add a needle type")
     adding = Server.needles.add(NeedleDetails { name: "DB×1", length: 38 })
     expect ingrid.send(adding) fails e and e.kind is :forbidden
+  })
+}
+
+fn set_length(tab: BrowserTab, length: Str) {
+  tab.click("Edit DB×1")
+  tab.type("Length (mm)", length)
+  tab.click("Save")
+}
+
+test "a clerk can raise a length, only the officer can lower it, and both are logged"
+    with test_tabs {
+  play(() => {
+    dara = joined("dara", :clerk)
+    _ = dara.send(Server.needles.add(NeedleDetails { name: "DB×1", length: 38 }))
+    desk = dara.open_tab("/equipment")
+    set_length(desk, "38.5")
+    set_length(desk, "38.49")
+    expect desk.has_text(css("dialog"), "Only the compliance officer can lower a length")
+
+    office = joined("sokha", :officer).open_tab("/equipment")
+    set_length(office, "38.1")
+    office.click("Changes")
+    expect office.texts(css("td:nth-child(2)"))[..3] == [
+      "Needle type DB×1: length lowered from 38.50 to 38.10 mm Less strict",
+      "Needle type DB×1: length raised from 38.00 to 38.50 mm",
+      "Added needle type DB×1, 38.00 mm long",
+    ]
+    expect office.texts(css("td:nth-child(3)"))[..3] == ["sokha", "dara", "dara"]
+  })
+}
+
+test "a form that's out of date can't undo a raise" {
+  play(() => {
+    (dara, sokha) = (joined("dara", :clerk), joined("sokha", :officer))
+    first = NeedleDetails { name: "DB×1", length: 38 }
+    id = dara.send(Server.needles.add(first))
+    _ = dara.send(Server.needles.update(id, Edit.of(first, NeedleDetails { ..first, length: 39 })))
+    renaming = Edit.of(first, NeedleDetails { ..first, name: "DBx1" })
+    expect sokha.send(Server.needles.update(id, renaming)) fails e and e.code == "changed_elsewhere"
+    expect sokha.send(Server.needles.list())[0].details.length == 39
   })
 }

@@ -9,7 +9,8 @@ pub State is saved_state.Stored {
 
   fn rules(before: State, after: State, edit tx: saved_state.Tx) {
     // A new table won't compile until it's listed here.
-    State { names, needle_types } = after
+    State { names, needle_types, changes } = after
+    is_officer = tx.role == Role.officer.rank()
 
     only_own_name = names.all_changes(before.names, (user_id, _, _) => user_id == tx.user_id)
     tx.guard_rule(
@@ -23,5 +24,33 @@ pub State is saved_state.Stored {
       tx.role != Role.inspector.rank() or changes_no_equipment,
     )
     proved require kept_read_only
+
+    // Removing a type counts as lowering it, since it could be added again with any length.
+    no_length_lowered = needle_types.all_changes(
+      before.needle_types,
+      (_, old_needle, new_needle) => {
+        earlier = old_needle else return true
+        new_needle is some(later) and later.length >= earlier.length
+      },
+    )
+    kept_lengths = tx.keeps_rule(
+      "only the compliance officer can lower a needle type's length",
+      is_officer or no_length_lowered,
+    )
+    proved require kept_lengths
+
+    kept_changes_logged = tx.keeps_rule(
+      "a change to the equipment is logged",
+      changes_no_equipment or changes.size() > before.changes.size(),
+    )
+    proved require kept_changes_logged
+
+    is_only_added_to = changes.all_changes(before.changes, (_, old_change, new_change) => {
+      old_change is none and new_change?.stamp == Stamp(tx)
+    })
+
+    kept_changes =
+      tx.keeps_rule("the log of changes is only added to, in the caller's name", is_only_added_to)
+    proved require kept_changes
   }
 }

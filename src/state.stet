@@ -8,8 +8,10 @@ import server/backend { Tx, User }
 import server/members
 import server/saved_state
 import server/store
+import ./change { Altered, Change }
 import ./equipment { NeedleType }
 import ./roles { Role }
+import ./stamp { Stamp }
 
 pub type UserName = Text
   where not it.is_blank() and it.char_count() <= 100, "Enter a name of up to 100 characters."
@@ -17,6 +19,7 @@ pub type UserName = Text
 pub type State {
   names: store.Table<Text, UserName> = store.Table(),           // by user id
   needle_types: store.Table<Text, NeedleType> = store.Table(),  // by id
+  changes: store.Table<Int, Change> = store.Table(),            // by number, from 1
 }
 
 pub State is store.Tables
@@ -38,6 +41,18 @@ pub const store_options: saved_state.Options = saved_state.Options {
 pub fn State.set_name(edit self, user_id: Str, take name: UserName) { @names.put(user_id, name) }
 pub fn State.remove_name(edit self, user_id: Str) { @names.remove(user_id) }
 
-pub fn State.put_needle_type(edit self, id: Str, take needle: NeedleType) {
+pub fn State.log_change(edit self, tx: Tx, take what: Altered) {
+  @changes.insert(@changes.size() + 1, Change { stamp: Stamp(tx), what })
+}
+
+pub fn State.add_needle_type(edit self, tx: Tx, id: Str, take needle: NeedleType) {
+  @log_change(tx, :needle_type(none, needle))
+  @needle_types.insert(id, needle)
+}
+
+pub fn State.put_needle_type(edit self, tx: Tx, id: Str, take needle: NeedleType) {
+  was = @needle_types.get(id)
+  if was == needle { return }
+  @log_change(tx, :needle_type(was, needle))
   @needle_types.put(id, needle)
 }

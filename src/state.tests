@@ -1,10 +1,25 @@
 // These tests break each rule in rules.stet on purpose. The mutations never do, so nothing else
 // would notice if a rule were weakened or removed.
+import ../share/lengths { Mm }
 
 fn sample_state() -> State {
   var sample = State {}
-  sample.needle_types.insert("long", NeedleType { name: "DB×1", length: 38 })
+  sample.needle_types.insert("long", needle_of(38))
+  sample.changes.insert(1, change_by("bo"))
   sample
+}
+
+fn stamp_of(user_id: Str) -> Stamp { Stamp { user_id, at: Moment.epoch() } }
+
+fn change_by(user_id: Str) -> Change {
+  Change { stamp: stamp_of(user_id), what: :needle_type(none, needle_of(38)) }
+}
+
+fn needle_of(length: Mm) -> NeedleType { NeedleType { name: "DB×1", length } }
+
+fn set_length(edit db: State, length: Mm) {
+  db.needle_types.put("long", needle_of(length))
+  db.changes.put(2, change_by("ann"))
 }
 
 // Returns the name of the rule that stops Ann from making this edit, or "" if none does.
@@ -24,8 +39,25 @@ test "only an admin can set someone else's name" {
 }
 
 test "an inspector changes nothing" {
-  needle = NeedleType { name: "DC×27", length: 33 }
-  expect broken_rule(:clerk, db => db.needle_types.put("new", needle)) == ""
-  expect broken_rule(:inspector, db => db.needle_types.put("new", needle))
-    == "an inspector changes nothing"
+  expect broken_rule(:clerk, db => set_length(edit db, 39)) == ""
+  expect broken_rule(:inspector, db => set_length(edit db, 39)) == "an inspector changes nothing"
+}
+
+test "only the compliance officer can lower a needle type's length" {
+  expect broken_rule(:officer, db => set_length(edit db, 37.99)) == ""
+  expect broken_rule(each(:clerk, :admin), db => set_length(edit db, 37.99))
+    == "only the compliance officer can lower a needle type's length"
+}
+
+test "a change to the equipment is logged" {
+  expect broken_rule(:officer, db => db.needle_types.put("long", needle_of(30)))
+    == "a change to the equipment is logged"
+}
+
+test "the log of changes is only added to, in the caller's name" {
+  rule = "the log of changes is only added to, in the caller's name"
+  expect broken_rule(:admin, db => db.changes.put(2, change_by("ann"))) == ""
+  expect broken_rule(:admin, db => db.changes.put(2, change_by("bo"))) == rule
+  expect broken_rule(:admin, db => db.changes.put(1, change_by("ann"))) == rule
+  expect broken_rule(:admin, db => db.changes.remove(1)) == rule
 }

@@ -1,4 +1,5 @@
 // The parts that forms share.
+import icons { Icon }
 
 // An input and its label. If what's typed is refused, Stet puts the reason after the label, inside
 // the div.
@@ -15,4 +16,9 @@ pub view FormButtons(submit: Str, on.cancel) {
     <button class="primary">{submit}</button>
     <button type="button" on.click={on.cancel()}>"Cancel"</button>
   </footer>
+}
+
+// A row's button. `name` says which row it is, to someone who can't see the table.
+pub view EditButton(name: Str, ...button) {
+  <button class="ghost icon small" aria-label="Edit {name}" ...><Icon name={icons.pencil}/></button>
 }

@@ -37,6 +37,7 @@ pub view Shell(children: view()) in Layout {
       <a class="brand" href="/"><Icon name={icons.spool}/>"Every Piece"</a>
       <nav>
         <NavLink section="equipment" icon={icons.ruler} label="Equipment"/>
+        <NavLink section="changes" icon={icons.history} label="Changes"/>
         if @me.actions.has(:manage_people) {
           <NavLink section="people" icon={icons.users} label="People"/>
         }

@@ -1,51 +1,108 @@
-// The list of needle types, and its forms.
+// The table of needle types, and its forms.
+import editing { Draft }
 import icons { Icon }
+import extra/data_table
 import widgets/dialog
-import ../../src/needles { ListedNeedle }
+import ../../src/needles { ListedNeedle, NeedleDetails }
 import ../../src/state { Action }
-import ./fields { Field, FormButtons }
+import ./fields { EditButton, Field, FormButtons }
 
 pub view NeedleTypes(needles: List<ListedNeedle>, actions: List<Action>) {
   var is_adding = false
+  var edited_id = ""
+  live may_edit = actions.has(:set_up_equipment)
+  live columns = [
+    data_table.column("details.name", "Type"),
+    data_table.column("details.length", "Length"),
+    data_table.actions_column("Edit"),
+  ]
+  live table = data_table.table(needles, needle => needle.id, @columns, is_paged: false)
 
-  <section>
+  <section class="stack needle-types">
     <header>
       <h2>"Needle types"</h2>
-      if actions.has(:set_up_equipment) {
+      if @may_edit {
         <button on.click={@is_adding = true}><Icon name={icons.plus}/>"Add a needle type"</button>
       }
     </header>
-    if needles.is_empty() {
-      <p class="empty">"There are no needle types yet. Add each type that the factory uses."</p>
-    }
-    <ul class="list needle-types">
-      for needle in needles {
-        <li><div>{needle.details.name}</div><b class="number">"{needle.details.length} mm"</b></li>
+    <data_table.Table
+      table={@table}
+      label="Needle types"
+      empty="There are no needle types yet."
+      cards={false}
+    >
+      view cell(needle, field) {
+        match field {
+          "details.name" => "{needle.details.name}"
+          "details.length" => "{needle.details.length} mm"
+          else => if @may_edit {
+            <EditButton name={needle.details.name} on.click={@edited_id = needle.id}/>
+          }
+        }
       }
-    </ul>
+    </data_table.Table>
   </section>
   if @is_adding { <NewNeedleDialog on.close={@is_adding = false}/> }
+  if needles.first_where(needle => needle.id == @edited_id) is some(needle) {
+    <NeedleDialog
+      needle={needle}
+      may_lower={actions.has(:loosen_checks)}
+      on.close={@edited_id = ""}
+    />
+  }
 }
 
 view NewNeedleDialog(on.close) {
+  var draft = Draft<NeedleDetails>.blank()
+
   <dialog.Dialog aria-label="New needle type" on.close={on.close()}>
     <h2>"New needle type"</h2>
     <form
+      edits={edit @draft}
+      key="new"
       on.submit={
         _ = await Server.needles.add(form)
         await on.close()
       }
     >
-      <Field label="Name" name="name" placeholder="DB×1 #11" required autocomplete="off"/>
-      <Field
-        label="Length (mm)"
-        hint="Measure a new needle from its butt to its point."
-        name="length"
-        inputmode="decimal"
-        required
-        autocomplete="off"
-      />
+      <NeedleFields needle={edit @draft} hint="Measure a new needle from its butt to its point."/>
       <FormButtons submit="Add" on.cancel={on.close()}/>
     </form>
   </dialog.Dialog>
+}
+
+view NeedleDialog(needle: ListedNeedle, may_lower: Bool, on.close) {
+  var draft = Draft.of(needle.details)
+  live hint = if may_lower {
+    "Breakages that are already in the log keep the length that they were recorded with."
+  } else {
+    "You can raise the length, but only the compliance officer can lower it again."
+  }
+
+  <dialog.Dialog aria-label="Edit a needle type" on.close={on.close()}>
+    <h2>"Edit {needle.details.name}"</h2>
+    <form
+      edits={edit @draft}
+      key={needle.id}
+      on.submit={
+        await Server.needles.update(needle.id, form)
+        await on.close()
+      }
+    >
+      <NeedleFields needle={edit @draft} hint={@hint}/>
+      <FormButtons submit="Save" on.cancel={on.close()}/>
+    </form>
+  </dialog.Dialog>
+}
+
+view NeedleFields(edit needle: Draft<NeedleDetails>, hint: Str) {
+  <Field label="Name" value={edit @needle.name} placeholder="DB×1 #11" required autocomplete="off"/>
+  <Field
+    label="Length (mm)"
+    hint={hint}
+    value={edit @needle.length}
+    inputmode="decimal"
+    required
+    autocomplete="off"
+  />
 }

@@ -1,4 +1,6 @@
 // How the screens word the server's values.
+import locale
+import ../../share/factory_time
 import ../../src/roles { Role }
 
 pub table role(role: Role) -> Str {
@@ -7,3 +9,5 @@ pub table role(role: Role) -> Str {
   :officer   => "Compliance officer"
   :admin     => "Admin"
 }
+
+pub fn date_time(at: Moment) -> Text { locale.date_time(at, zone: factory_time.zone) }

@@ -1,0 +1,19 @@
+// Reading the log of changes.
+import fields
+import server/backend { User }
+import ./state { State }
+
+pub data ListedChange { key number: Int, at: Moment, who: Text, what: Text, loosens_a_check: Bool }
+
+pub ListedChange is fields.Fields
+
+export query list(user: User, db: State) -> List<ListedChange> {
+  viewer = db.viewer(user)
+  db.all_changes(viewer).map((number, change) => ListedChange {
+    number,
+    at: change.stamp.at,
+    who: db.name_of(viewer, change.stamp.user_id),
+    what: change.what.sentence(),
+    loosens_a_check: change.what.loosens_a_check(),
+  })
+}
