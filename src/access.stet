@@ -17,7 +17,7 @@ table may(role: Role, action: Action) -> Bool {
 
 table refusal(action: Action) -> Str {
   :set_up_equipment => "An inspector can read the records, but can't change them."
-  :loosen_checks    => "Only the compliance officer can lower a length or change the tolerance."
+  :loosen_checks    => "Only the compliance officer can lower a length, fit a shorter needle or change the tolerance."
   :manage_people    => "Only an admin can manage people."
 }
 
@@ -53,6 +53,9 @@ pub fn State.all_needle_types(self, _viewer: Viewer) -> Map<Text, NeedleType> {
 pub fn State.needle_type(self, _viewer: Viewer, id: Str) -> NeedleType {
   @needle_types.get(id) else fail calls.not_found("There's no such needle type.")
 }
+
+pub fn State.all_machines(self, _viewer: Viewer) -> Map<Text, Machine> { @machines.all().to_map() }
+pub fn State.machine(self, _viewer: Viewer, code: Str) -> Machine? { @machines.get(code) }
 
 // ## The history
 

@@ -6,12 +6,20 @@ import ./stamp { Stamp }
 pub data Change { stamp: Stamp, what: Altered }
 
 // `was` is none for something that was added.
-pub type Altered = needle_type(was: NeedleType?, now: NeedleType)
+pub type Altered =
+  | needle_type(was: NeedleType?, now: NeedleType)
+  | machine(code: Text, was: Setup?, now: Setup)
+
+// A machine, with its needle type as that was at the time.
+pub data Setup { line: Text, needle: NeedleType, is_in_use: Bool }
 
 pub fn Altered.sentence(self) -> Text {
   match self {
     :needle_type(none, now) => "Added needle type {now.name}, {now.length} mm long"
     :needle_type(some(was), now) => needle_sentence(was, now)
+    :machine(code, none, now) =>
+      "Added machine {code} to {now.line}, with {needle_text(now.needle)}"
+    :machine(code, some(was), now) => machine_sentence(code, was, now)
   }
 }
 
@@ -23,6 +31,22 @@ fn needle_sentence(was: NeedleType, now: NeedleType) -> Text {
   "Needle type {was.name}: {parts.join(", ")}"
 }
 
+fn machine_sentence(code: Str, was: Setup, now: Setup) -> Text {
+  var parts = List<Text>()
+  if was.line != now.line { parts.push("moved from {was.line} to {now.line}") }
+  if was.needle != now.needle {
+    parts.push("needle changed from {needle_text(was.needle)} to {needle_text(now.needle)}")
+  }
+
+  if was.is_in_use != now.is_in_use {
+    parts.push(if now.is_in_use { "put back in use" } else { "taken out of use" })
+  }
+
+  "Machine {code}: {parts.join(", ")}"
+}
+
+fn needle_text(needle: NeedleType) -> Text { "{needle.name} ({needle.length} mm)" }
+
 fn movement(was: Mm, now: Mm) -> Text {
   "{if now < was { "lowered" } else { "raised" }} from {was} to {now} mm"
 }
@@ -31,5 +55,6 @@ fn movement(was: Mm, now: Mm) -> Text {
 pub fn Altered.loosens_a_check(self) -> Bool {
   match self {
     :needle_type(was, now) => was is some(earlier) and now.length < earlier.length
+    :machine(_, was, now) => was is some(earlier) and now.needle.length < earlier.needle.length
   }
 }

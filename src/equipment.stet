@@ -5,3 +5,8 @@ pub type NeedleName = Text
   where not it.is_blank() and it.char_count() <= 40, "Enter a name of up to 40 characters."
 
 pub data NeedleType { name: NeedleName, length: NeedleLength }
+
+pub type LineName = Text
+  where not it.is_blank() and it.char_count() <= 40, "Enter a line of up to 40 characters."
+
+pub data Machine { line: LineName, needle_type_id: Text, is_in_use: Bool }

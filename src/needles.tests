@@ -60,7 +60,7 @@ test "a clerk can raise a length, only the officer can lower it, and both are lo
     desk = dara.open_tab("/equipment")
     set_length(desk, "38.5")
     set_length(desk, "38.49")
-    expect desk.has_text(css("dialog"), "Only the compliance officer can lower a length")
+    expect desk.has_text(css("dialog"), "Only the compliance officer can lower a length,")
 
     office = joined("sokha", :officer).open_tab("/equipment")
     set_length(office, "38.1")

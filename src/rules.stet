@@ -9,7 +9,7 @@ pub State is saved_state.Stored {
 
   fn rules(before: State, after: State, edit tx: saved_state.Tx) {
     // A new table won't compile until it's listed here.
-    State { names, needle_types, changes } = after
+    State { names, needle_types, machines, changes } = after
     is_officer = tx.role == Role.officer.rank()
 
     only_own_name = names.all_changes(before.names, (user_id, _, _) => user_id == tx.user_id)
@@ -19,6 +19,7 @@ pub State is saved_state.Stored {
     )
 
     changes_no_equipment = needle_types.all_changes(before.needle_types, (_, _, _) => false)
+      and machines.all_changes(before.machines, (_, _, _) => false)
     kept_read_only = tx.keeps_rule(
       "an inspector changes nothing",
       tx.role != Role.inspector.rank() or changes_no_equipment,
@@ -39,6 +40,20 @@ pub State is saved_state.Stored {
     )
     proved require kept_lengths
 
+    no_shorter_needle = machines.all_changes(before.machines, (_, old_machine, new_machine) => {
+      earlier = old_machine else return true
+      new_machine is some(later)
+        and before.needle_types.get(earlier.needle_type_id) is some(old_needle)
+        and needle_types.get(later.needle_type_id) is some(new_needle)
+        and new_needle.length >= old_needle.length
+    })
+
+    kept_needles = tx.keeps_rule(
+      "only the compliance officer can give a machine a shorter needle",
+      is_officer or no_shorter_needle,
+    )
+    proved require kept_needles
+
     kept_changes_logged = tx.keeps_rule(
       "a change to the equipment is logged",
       changes_no_equipment or changes.size() > before.changes.size(),
@@ -52,5 +67,17 @@ pub State is saved_state.Stored {
     kept_changes =
       tx.keeps_rule("the log of changes is only added to, in the caller's name", is_only_added_to)
     proved require kept_changes
+  }
+
+  // These hold of all the rows, and a release tests them on the rows that it starts with.
+  fn invariants(before: State, after: State, edit checks: saved_state.Checks) {
+    State { needle_types, machines, .. } = after
+    needles_exist = machines.all_new_values(
+      before.machines,
+      machine => machine.needle_type_id,
+      id => needle_types.has(id),
+    ) and needle_types.all_changes(before.needle_types, (id, _, _) => needle_types.has(id))
+    kept_needles_exist = checks.keeps_rule("a machine's needle type exists", needles_exist)
+    proved require kept_needles_exist
   }
 }

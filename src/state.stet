@@ -8,8 +8,8 @@ import server/backend { Tx, User }
 import server/members
 import server/saved_state
 import server/store
-import ./change { Altered, Change }
-import ./equipment { NeedleType }
+import ./change { Altered, Change, Setup }
+import ./equipment { Machine, NeedleType }
 import ./roles { Role }
 import ./stamp { Stamp }
 
@@ -19,6 +19,7 @@ pub type UserName = Text
 pub type State {
   names: store.Table<Text, UserName> = store.Table(),           // by user id
   needle_types: store.Table<Text, NeedleType> = store.Table(),  // by id
+  machines: store.Table<Text, Machine> = store.Table(),         // by code
   changes: store.Table<Int, Change> = store.Table(),            // by number, from 1
 }
 
@@ -55,4 +56,16 @@ pub fn State.put_needle_type(edit self, tx: Tx, id: Str, take needle: NeedleType
   if was == needle { return }
   @log_change(tx, :needle_type(was, needle))
   @needle_types.put(id, needle)
+}
+
+pub fn State.put_machine(edit self, tx: Tx, code: Str, take machine: Machine) {
+  was = @machines.get(code)
+  if was == machine { return }
+  @log_change(tx, :machine(code, was.map(earlier => @setup_of(earlier)), @setup_of(machine)))
+  @machines.put(code, machine)
+}
+
+fn State.setup_of(self, machine: Machine) -> Setup {
+  needle = @needle_types.get(machine.needle_type_id) else panic("a machine's needle type exists")
+  Setup { line: machine.line, needle, is_in_use: machine.is_in_use }
 }

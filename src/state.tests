@@ -5,6 +5,8 @@ import ../share/lengths { Mm }
 fn sample_state() -> State {
   var sample = State {}
   sample.needle_types.insert("long", needle_of(38))
+  sample.needle_types.insert("short", needle_of(33))
+  sample.machines.insert("A-07", machine_with("long"))
   sample.changes.insert(1, change_by("bo"))
   sample
 }
@@ -16,6 +18,15 @@ fn change_by(user_id: Str) -> Change {
 }
 
 fn needle_of(length: Mm) -> NeedleType { NeedleType { name: "DB×1", length } }
+
+fn machine_with(needle_type_id: Str) -> Machine {
+  Machine { line: "Line A", needle_type_id, is_in_use: true }
+}
+
+fn fit(edit db: State, needle_type_id: Str) {
+  db.machines.put("A-07", machine_with(needle_type_id))
+  db.changes.put(2, change_by("ann"))
+}
 
 fn set_length(edit db: State, length: Mm) {
   db.needle_types.put("long", needle_of(length))
@@ -47,6 +58,17 @@ test "only the compliance officer can lower a needle type's length" {
   expect broken_rule(:officer, db => set_length(edit db, 37.99)) == ""
   expect broken_rule(each(:clerk, :admin), db => set_length(edit db, 37.99))
     == "only the compliance officer can lower a needle type's length"
+}
+
+test "only the compliance officer can give a machine a shorter needle" {
+  rule = "only the compliance officer can give a machine a shorter needle"
+  expect broken_rule(:officer, db => fit(edit db, "short")) == ""
+  expect broken_rule(each(:clerk, :admin), db => fit(edit db, "short")) == rule
+  expect broken_rule(:clerk, db => db.machines.remove("A-07")) == rule
+}
+
+test "a machine's needle type exists" {
+  expect broken_rule(:officer, db => fit(edit db, "nothing")) == "a machine's needle type exists"
 }
 
 test "a change to the equipment is logged" {

@@ -1,0 +1,19 @@
+test "every spelling of a ticket gives the same code" {
+  typed = each("B-1042", "b1042", " b 1042\n", "B/1042", "#B--1042.", "B\u{200b}១០៤២")
+  expect tidy_code(typed) == "B-1042"
+}
+
+test "different tickets keep different codes" {
+  expect tidy_code("1-23") == "1-23" and tidy_code("12 3") == "12-3"
+  expect tidy_code("po4471/07a") == "PO-4471-07-A"
+}
+
+test "what isn't a code is refused" {
+  expect tidy_code(each("", " - ", "B?1042", "ក12", "123456789012345678901234567890123")) is none
+}
+
+test "a tidy code stays as it is" (parts: List<u8>) {
+  alphabet = ["a", "Z", "0", "៧", " ", "-", "/"]
+  typed = parts.map(part => Text(alphabet[Int(part) % alphabet.size])).join("")
+  if tidy_code(typed) is some(code) { expect tidy_code(code) == code }
+}

@@ -1,0 +1,75 @@
+import test_tabs { BrowserTab, css }
+import server/scenarios { TestClient }
+import ./main { play }
+import ./needles { NeedleDetails }
+import ./people { joined }
+
+with scenarios
+
+// Sets up A-07, whose needle is 38 mm long, and B-02, whose needle is 33.3 mm.
+pub fn add_two_machines(client: TestClient) {
+  long = client.send(Server.needles.add(NeedleDetails { name: "DB×1", length: 38 }))
+  short = client.send(Server.needles.add(NeedleDetails { name: "DC×27", length: 33.3 }))
+  client.send(Server.machines.add("A-07", MachineDetails { line: "Line A", needle_type_id: long }))
+  client.send(Server.machines.add("B-02", MachineDetails { line: "Line B", needle_type_id: short }))
+}
+
+fn rows(tab: BrowserTab) -> List<Text> {
+  tab.texts(css(".machines td:nth-child(-n+4)")).chunks(4).map(cells => cells.join(" | "))
+}
+
+test "a clerk adds a machine, but not one that's already there" with test_tabs {
+  play(() => {
+    dara = joined("dara", :clerk)
+    add_two_machines(dara)
+    tab = dara.open_tab("/equipment")
+    tab.click("Add a machine")
+    tab.type("Machine's code", "a07")
+    tab.type("Sewing line", "Line A")
+    tab.type("Fitted with", "DC×27 (33.30 mm)")
+    tab.click("Add")
+    expect tab.is_visible("There's already a machine with that code.")
+    tab.type("Machine's code", "a08")
+    tab.click("Add")
+    expect rows(tab) == [
+      "A-07 | Line A | DB×1 | 38.00 mm",
+      "A-08 | Line A | DC×27 | 33.30 mm",
+      "B-02 | Line B | DC×27 | 33.30 mm",
+    ]
+  })
+}
+
+fn fit(tab: BrowserTab, machine: Str, needle: Str) {
+  tab.click("Edit {machine}")
+  tab.type("Fitted with", needle)
+  tab.click("Save")
+}
+
+test "only the officer can give a machine a shorter needle type" with test_tabs {
+  play(() => {
+    dara = joined("dara", :clerk)
+    add_two_machines(dara)
+    desk = dara.open_tab("/equipment")
+    fit(desk, "B-02", "DB×1 (38.00 mm)")
+    fit(desk, "A-07", "DC×27 (33.30 mm)")
+    expect desk.has_text(css("dialog"), "Only the compliance officer can")
+
+    office = joined("sokha", :officer).open_tab("/equipment")
+    fit(office, "A-07", "DC×27 (33.30 mm)")
+    expect rows(office) == ["A-07 | Line A | DC×27 | 33.30 mm", "B-02 | Line B | DB×1 | 38.00 mm"]
+    office.click("Changes")
+    expect office.texts(css("td:nth-child(2)")).filter(it => it.starts_with("Machine")) == [
+      "Machine A-07: needle changed from DB×1 (38.00 mm) to DC×27 (33.30 mm) Less strict",
+      "Machine B-02: needle changed from DC×27 (33.30 mm) to DB×1 (38.00 mm)",
+    ]
+  })
+}
+
+test "a machine needs a code and a needle type that exists" {
+  play(() => {
+    dara = joined("dara", :clerk)
+    details = MachineDetails { line: "Line A", needle_type_id: "nothing" }
+    expect dara.send(Server.machines.add("?", details)) fails e and e.message == typing.code_advice
+    expect dara.send(Server.machines.add("A-07", details)) fails e and e.kind is :not_found
+  })
+}
