@@ -9,6 +9,7 @@
 .account { flex-wrap: nowrap; justify-content: space-between }
 .account a { display: flex; align-items: center; gap: .6rem; min-width: 0; color: inherit; text-decoration: none }
 .account small { display: block; color: var(--muted-foreground) }
+.figure { font-size: 2rem; font-weight: 650; line-height: 1.1; font-variant-numeric: tabular-nums }
 .small-form { max-width: 26rem }
 
 .doorway { padding-block-start: 12vh }

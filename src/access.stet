@@ -56,6 +56,7 @@ pub fn State.needle_type(self, _viewer: Viewer, id: Str) -> NeedleType {
 
 pub fn State.all_machines(self, _viewer: Viewer) -> Map<Text, Machine> { @machines.all().to_map() }
 pub fn State.machine(self, _viewer: Viewer, code: Str) -> Machine? { @machines.get(code) }
+pub fn State.current_tolerance(self, _viewer: Viewer) -> Tolerance { @tolerance }
 
 // ## The history
 

@@ -29,7 +29,7 @@ test "only an admin can tell what someone's email address is" with scenarios {
 // Each list says what a role may use after `except`, so a route that's added later is refused too.
 const not_for_inspectors = """
   /_calls/* except /_calls/account/* /_calls/reset/* /_calls/session /_calls/sign_out
-  /_calls/needles/list /_calls/machines/list /_calls/changes/*
+  /_calls/needles/list /_calls/machines/list /_calls/tolerance/current /_calls/changes/*
   """
 
 // This is called for each of two sets of people, on one server.

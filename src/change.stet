@@ -9,6 +9,7 @@ pub data Change { stamp: Stamp, what: Altered }
 pub type Altered =
   | needle_type(was: NeedleType?, now: NeedleType)
   | machine(code: Text, was: Setup?, now: Setup)
+  | tolerance(was: Mm, now: Mm)
 
 // A machine, with its needle type as that was at the time.
 pub data Setup { line: Text, needle: NeedleType, is_in_use: Bool }
@@ -20,6 +21,7 @@ pub fn Altered.sentence(self) -> Text {
     :machine(code, none, now) =>
       "Added machine {code} to {now.line}, with {needle_text(now.needle)}"
     :machine(code, some(was), now) => machine_sentence(code, was, now)
+    :tolerance(was, now) => "Tolerance {movement(was, now)}"
   }
 }
 
@@ -56,5 +58,6 @@ pub fn Altered.loosens_a_check(self) -> Bool {
   match self {
     :needle_type(was, now) => was is some(earlier) and now.length < earlier.length
     :machine(_, was, now) => was is some(earlier) and now.needle.length < earlier.needle.length
+    :tolerance(was, now) => now > was
   }
 }

@@ -9,7 +9,7 @@ pub State is saved_state.Stored {
 
   fn rules(before: State, after: State, edit tx: saved_state.Tx) {
     // A new table won't compile until it's listed here.
-    State { names, needle_types, machines, changes } = after
+    State { names, needle_types, machines, tolerance, changes } = after
     is_officer = tx.role == Role.officer.rank()
 
     only_own_name = names.all_changes(before.names, (user_id, _, _) => user_id == tx.user_id)
@@ -20,6 +20,7 @@ pub State is saved_state.Stored {
 
     changes_no_equipment = needle_types.all_changes(before.needle_types, (_, _, _) => false)
       and machines.all_changes(before.machines, (_, _, _) => false)
+      and tolerance == before.tolerance
     kept_read_only = tx.keeps_rule(
       "an inspector changes nothing",
       tx.role != Role.inspector.rank() or changes_no_equipment,
@@ -53,6 +54,12 @@ pub State is saved_state.Stored {
       is_officer or no_shorter_needle,
     )
     proved require kept_needles
+
+    kept_tolerance = tx.keeps_rule(
+      "only the compliance officer can change the tolerance",
+      is_officer or tolerance == before.tolerance,
+    )
+    proved require kept_tolerance
 
     kept_changes_logged = tx.keeps_rule(
       "a change to the equipment is logged",

@@ -8,6 +8,7 @@ import server/backend { Tx, User }
 import server/members
 import server/saved_state
 import server/store
+import ../share/lengths { Tolerance }
 import ./change { Altered, Change, Setup }
 import ./equipment { Machine, NeedleType }
 import ./roles { Role }
@@ -20,7 +21,8 @@ pub type State {
   names: store.Table<Text, UserName> = store.Table(),           // by user id
   needle_types: store.Table<Text, NeedleType> = store.Table(),  // by id
   machines: store.Table<Text, Machine> = store.Table(),         // by code
-  changes: store.Table<Int, Change> = store.Table(),            // by number, from 1
+  tolerance: Tolerance = 0.5,
+  changes: store.Table<Int, Change> = store.Table(),  // by number, from 1
 }
 
 pub State is store.Tables
@@ -68,4 +70,10 @@ pub fn State.put_machine(edit self, tx: Tx, code: Str, take machine: Machine) {
 fn State.setup_of(self, machine: Machine) -> Setup {
   needle = @needle_types.get(machine.needle_type_id) else panic("a machine's needle type exists")
   Setup { line: machine.line, needle, is_in_use: machine.is_in_use }
+}
+
+pub fn State.set_tolerance(edit self, tx: Tx, tolerance: Tolerance) {
+  if tolerance == @tolerance { return }
+  @log_change(tx, :tolerance(@tolerance, tolerance))
+  @tolerance = tolerance
 }

@@ -67,6 +67,17 @@ test "only the compliance officer can give a machine a shorter needle" {
   expect broken_rule(:clerk, db => db.machines.remove("A-07")) == rule
 }
 
+fn widen_tolerance(edit db: State) {
+  db.tolerance = 2
+  db.changes.put(2, change_by("ann"))
+}
+
+test "only the compliance officer can change the tolerance" {
+  expect broken_rule(:officer, widen_tolerance) == ""
+  expect broken_rule(each(:clerk, :admin), widen_tolerance)
+    == "only the compliance officer can change the tolerance"
+}
+
 test "a machine's needle type exists" {
   expect broken_rule(:officer, db => fit(edit db, "nothing")) == "a machine's needle type exists"
 }

@@ -2,9 +2,11 @@
 import ./layout { Shell }
 import ./machine_list { MachineList }
 import ./needle_types { NeedleTypes }
+import ./tolerance_card { ToleranceCard }
 import ../../src/account
 import ../../src/needles
 import ../../src/machines
+import ../../src/tolerance
 
 view Home() at "/" in Shell { <a href="/equipment">"Set up the equipment"</a> }
 
@@ -12,6 +14,7 @@ view EquipmentScreen() at "/equipment" in Shell {
   live me = await Server.account.me()
   live needles = await Server.needles.list()
   live machines = await Server.machines.list()
+  live allowed = await Server.tolerance.current()
 
   <title>"Equipment"</title>
   <header>
@@ -19,7 +22,10 @@ view EquipmentScreen() at "/equipment" in Shell {
       <h1>"Equipment"</h1><p>"What the pieces of a broken needle are measured against"</p>
     </hgroup>
   </header>
-  <NeedleTypes needles={@needles} actions={@me.actions}/>
+  <div class="columns">
+    <NeedleTypes needles={@needles} actions={@me.actions}/>
+    <ToleranceCard allowed={@allowed} may_edit={@me.actions.has(:loosen_checks)}/>
+  </div>
   <MachineList
     machines={@machines}
     needles={@needles}

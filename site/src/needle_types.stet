@@ -18,7 +18,7 @@ pub view NeedleTypes(needles: List<ListedNeedle>, actions: List<Action>) {
   ]
   live table = data_table.table(needles, needle => needle.id, @columns, is_paged: false)
 
-  <section class="stack needle-types">
+  <section class="wide stack needle-types">
     <header>
       <h2>"Needle types"</h2>
       if @may_edit {
