@@ -1,0 +1,76 @@
+// One broken needle as it's saved, and whether it holds its bundle.
+import ../share/lengths { Mm, PieceLength, Tolerance }
+import ../share/tally { Tally }
+import ./equipment { NeedleType }
+import ./stamp { Stamp }
+
+pub type Note = Text where it.char_count() <= 500, "Keep the note to 500 characters."
+
+pub type Reason = Text
+  where not it.is_blank() and it.char_count() <= 200, "Enter a few words, of up to 200 characters."
+
+// The line, the needle and the tolerance are copies, so a later change can't release a bundle.
+pub data Breakage {
+  bundle: Text,
+  machine: Text,
+  line: Text,
+  needle: NeedleType,
+  tolerance: Tolerance,
+  note: Note,
+  recorded: Stamp,
+  pieces: List<Piece>,
+  search: Search? = none,
+}
+
+// A piece that was entered by mistake is struck out, as in a paper log, and then doesn't count.
+pub data Piece { length: PieceLength, origin: Origin, added: Stamp, strike: Strike? = none }
+pub type Origin = handed_in | found_later(place: Reason) | found_in_search
+pub data Strike { reason: Reason, stamp: Stamp }
+
+pub data Search { method: Method, note: Note, signed: Stamp }
+pub type Method = metal_detector | by_hand | both
+
+// A searched breakage is `recovered` if its pieces now add up, and `not_found` if they don't.
+pub type Status = on_hold | whole | recovered | not_found
+
+pub fn Breakage.tally(self) -> Tally {
+  counted = @pieces.filter(piece => piece.strike is none)
+  Tally {
+    needle: @needle.length,
+    tolerance: @tolerance,
+    pieces: counted.map(piece => piece.length),
+  }
+}
+
+pub fn Breakage.status(self) -> Status {
+  claim (result is :on_hold) == @is_short_and_unsearched()
+
+  // Whatever the settings, a bundle isn't let go unsearched with over 2 mm of a needle missing, or
+  // when nothing was handed in.
+  claim if result is not :on_hold and @search is none { @shortfall() <= 2 and @pieces.size > 0 }
+
+  is_short = @tally().verdict() is :short
+  match (@search, is_short) {
+    (none, true) => :on_hold
+    (none, false) => :whole
+    (some(_), true) => :not_found
+    (some(_), false) => :recovered
+  }
+}
+
+pub fn Breakage.holds_bundle(self) -> Bool {
+  claim result == @is_short_and_unsearched()
+
+  @status() is :on_hold
+}
+
+// ## The brief's rule
+// The claims use these, which share no code with what they check.
+
+pub spec fn Breakage.is_short_and_unsearched(self) -> Bool {
+  @shortfall() > @tolerance and @search is none
+}
+
+pub spec fn Breakage.shortfall(self) -> Mm {
+  @needle.length - @pieces.filter(piece => piece.strike is none).sum(piece => Mm(piece.length))
+}

@@ -1,0 +1,36 @@
+pub fn stamp_of(user_id: Str) -> Stamp { Stamp { user_id, at: Moment.epoch() } }
+
+pub fn piece_of(length: PieceLength, user_id: Str) -> Piece {
+  Piece { length, origin: :handed_in, added: stamp_of(user_id) }
+}
+
+pub fn search_by(user_id: Str) -> Search {
+  Search { method: :both, note: "", signed: stamp_of(user_id) }
+}
+
+// A 38 mm needle that broke at A-07.
+pub fn breakage_of(pieces: [PieceLength], user_id: Str = "dara") -> Breakage {
+  Breakage {
+    bundle: "B-1",
+    machine: "A-07",
+    line: "Line A",
+    needle: NeedleType { name: "DB×1", length: 38 },
+    tolerance: 0.5,
+    note: "",
+    recorded: stamp_of(user_id),
+    pieces: pieces.map(length => piece_of(length, user_id)),
+  }
+}
+
+test "a breakage holds its bundle until it adds up or is searched" {
+  (short, whole) = (breakage_of([30, 7.49]), breakage_of([30, 7.5]))
+  expect short.status() is :on_hold and whole.status() is :whole
+  expect Breakage { ..short, search: search_by("sokha") }.status() is :not_found
+  expect Breakage { ..whole, search: search_by("sokha") }.status() is :recovered
+}
+
+test "a piece that's struck out doesn't count" {
+  var breakage = breakage_of([30, 8])
+  breakage.pieces[1].strike = Strike { reason: "Typed twice", stamp: stamp_of("dara") }
+  expect breakage.holds_bundle() and breakage.tally().missing() == 8
+}
