@@ -2,6 +2,8 @@
 // shows the same answer while the clerk types.
 import ./lengths { Mm, NeedleLength, PieceLength, Tolerance }
 
+pub const max_pieces = 30
+
 pub data Tally { needle: NeedleLength, tolerance: Tolerance, pieces: List<PieceLength> }
 
 pub type Verdict = short | whole | too_long

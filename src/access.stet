@@ -4,18 +4,20 @@ part of state
 
 // ## What each role may do
 
-pub type Action = set_up_equipment | loosen_checks | manage_people
+pub type Action = work_at_desk | set_up_equipment | loosen_checks | manage_people
 
 // The first row that matches wins.
 table may(role: Role, action: Action) -> Bool {
-  :inspector | _                 => false
-  _          | :set_up_equipment => true
-  :officer   | :loosen_checks    => true
-  :admin     | :manage_people    => true
-  _          | _                 => false
+  :inspector         | _                 => false
+  _                  | :set_up_equipment => true
+  :clerk or :officer | :work_at_desk     => true
+  :officer           | :loosen_checks    => true
+  :admin             | :manage_people    => true
+  _                  | _                 => false
 }
 
 table refusal(action: Action) -> Str {
+  :work_at_desk     => "Only a clerk or the compliance officer can record a needle's pieces."
   :set_up_equipment => "An inspector can read the records, but can't change them."
   :loosen_checks    => "Only the compliance officer can lower a length, fit a shorter needle or change the tolerance."
   :manage_people    => "Only an admin can manage people."
@@ -57,6 +59,22 @@ pub fn State.needle_type(self, _viewer: Viewer, id: Str) -> NeedleType {
 pub fn State.all_machines(self, _viewer: Viewer) -> Map<Text, Machine> { @machines.all().to_map() }
 pub fn State.machine(self, _viewer: Viewer, code: Str) -> Machine? { @machines.get(code) }
 pub fn State.current_tolerance(self, _viewer: Viewer) -> Tolerance { @tolerance }
+
+// ## Bundles
+
+pub fn State.breakages_of(self, _viewer: Viewer, bundle: Str) -> List<(Int, Breakage)> {
+  @breakages.all_with_key(it => it.bundle, bundle).to_list()
+}
+
+pub fn State.is_on_hold(self, _viewer: Viewer, bundle: Str) -> Bool {
+  claim result == any number: Int {
+    @breakages.row(number) is some(saved)
+      and saved.bundle == bundle
+      and saved.is_short_and_unsearched()
+  }
+
+  @breakages.all_with_key(it => it.bundle, bundle).values().any(saved => saved.holds_bundle())
+}
 
 // ## The history
 

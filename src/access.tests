@@ -2,13 +2,15 @@ import server/access_test { Customer }
 import server/scenarios { anonymous }
 import server/two_worlds
 import ./account { signed_in }
+import ./desk { break_needle }
+import ./machines { add_two_machines }
 import ./main { play }
 import ./people { invited, joined }
 
 // Everyone works on the same records, so this tests the roles. It finds each export by itself.
 test "each route refuses the roles that may not use it" with scenarios {
   set_time_limit(5m)
-  access_test.run(play, set_up_users, [:shared("/*")])
+  access_test.run(play_with_machines, set_up_users, [:shared("/*")])
 }
 
 // This plays a scene twice, changing only the address, and fails if any route then sends an
@@ -30,12 +32,21 @@ test "only an admin can tell what someone's email address is" with scenarios {
 const not_for_inspectors = """
   /_calls/* except /_calls/account/* /_calls/reset/* /_calls/session /_calls/sign_out
   /_calls/needles/list /_calls/machines/list /_calls/tolerance/current /_calls/changes/*
+  /_calls/bundles/*
   """
+
+fn play_with_machines(scene: fn()) {
+  play(() => {
+    add_two_machines(signed_in("admin"))
+    scene()
+  })
+}
 
 // This is called for each of two sets of people, on one server.
 fn set_up_users(name: Str) -> Customer {
   (admin, officer) = (signed_in("admin"), joined("officer-{name}", :officer))
   (clerk, inspector) = (joined("clerk-{name}", :clerk), joined("inspector-{name}", :inspector))
+  break_needle(clerk, "B-1", [30])
   (leaver, leaver_id) = invited("left-{name}", :officer)
   admin.send(Server.people.set_disabled(leaver_id, true))
   Customer {

@@ -1,6 +1,7 @@
 // One broken needle as it's saved, and whether it holds its bundle.
+import calls
 import ../share/lengths { Mm, PieceLength, Tolerance }
-import ../share/tally { Tally }
+import ../share/tally { Tally, max_pieces }
 import ./equipment { NeedleType }
 import ./stamp { Stamp }
 
@@ -62,6 +63,22 @@ pub fn Breakage.holds_bundle(self) -> Bool {
   claim result == @is_short_and_unsearched()
 
   @status() is :on_hold
+}
+
+// A surplus would hide a missing piece, so it's refused, and doesn't count as whole.
+pub fn Breakage.check_pieces(self) {
+  claim succeeds == (@pieces.size <= max_pieces and -@shortfall() <= @tolerance)
+
+  if @pieces.size > max_pieces {
+    fail calls.invalid("A breakage can have at most {max_pieces} pieces.")
+  }
+
+  counted = @tally()
+  if counted.verdict() is :too_long {
+    fail calls.invalid(
+      "The pieces add up to {counted.found()} mm, but a whole needle is {counted.needle} mm. Measure them again, and leave out any that's from another needle."
+    )
+  }
 }
 
 // ## The brief's rule

@@ -3,7 +3,9 @@ import server/backend
 import server/http
 import ./account
 import ./account_mail
+import ./bundles
 import ./changes
+import ./desk
 import ./machines
 import ./needles
 import ./people
@@ -21,7 +23,9 @@ pub fn config() -> http.Config {
 // A file's add_routes serves its queries and mutations.
 pub fn add(edit router: backend.Router) {
   account.add_routes(edit router)
+  bundles.add_routes(edit router)
   changes.add_routes(edit router)
+  desk.add_routes(edit router)
   machines.add_routes(edit router)
   needles.add_routes(edit router)
   people.add_routes(edit router)

@@ -9,7 +9,7 @@ pub State is saved_state.Stored {
 
   fn rules(before: State, after: State, edit tx: saved_state.Tx) {
     // A new table won't compile until it's listed here.
-    State { names, needle_types, machines, tolerance, changes } = after
+    State { names, needle_types, machines, tolerance, breakages, changes } = after
     is_officer = tx.role == Role.officer.rank()
 
     only_own_name = names.all_changes(before.names, (user_id, _, _) => user_id == tx.user_id)
@@ -67,18 +67,44 @@ pub State is saved_state.Stored {
     )
     proved require kept_changes_logged
 
-    is_only_added_to = changes.all_changes(before.changes, (_, old_change, new_change) => {
+    only_grows = changes.all_changes(before.changes, (_, old_change, new_change) => {
       old_change is none and new_change?.stamp == Stamp(tx)
     })
 
     kept_changes =
-      tx.keeps_rule("the log of changes is only added to, in the caller's name", is_only_added_to)
+      tx.keeps_rule("the log of changes is only added to, in the caller's name", only_grows)
     proved require kept_changes
+
+    kept_desk = tx.keeps_rule(
+      "only a clerk or the compliance officer writes in the log of breakages",
+      is_officer
+        or tx.role == Role.clerk.rank()
+        or breakages.all_changes(before.breakages, (_, _, _) => false),
+    )
+    proved require kept_desk
+
+    kept_measure = tx.keeps_rule(
+      "a breakage is measured against its machine's needle and the factory's tolerance",
+      breakages.all_changes(
+        before.breakages,
+        (_, was, now) => is_measured_fairly(was, now, before),
+      ),
+    )
+    proved require kept_measure
+
+    kept_history = tx.keeps_rule(
+      "a breakage is only added to, in the caller's name",
+      breakages.all_changes(
+        before.breakages,
+        (_, was, now) => is_only_added_to(was, now, Stamp(tx)),
+      ),
+    )
+    proved require kept_history
   }
 
   // These hold of all the rows, and a release tests them on the rows that it starts with.
   fn invariants(before: State, after: State, edit checks: saved_state.Checks) {
-    State { needle_types, machines, .. } = after
+    State { needle_types, machines, breakages, .. } = after
     needles_exist = machines.all_new_values(
       before.machines,
       machine => machine.needle_type_id,
@@ -86,5 +112,10 @@ pub State is saved_state.Stored {
     ) and needle_types.all_changes(before.needle_types, (id, _, _) => needle_types.has(id))
     kept_needles_exist = checks.keeps_rule("a machine's needle type exists", needles_exist)
     proved require kept_needles_exist
+
+    no_surplus =
+      breakages.all_changes(before.breakages, (_, _, now) => now?.tally().verdict() != :too_long)
+    kept_no_surplus = checks.keeps_rule("the pieces don't add up to more than a needle", no_surplus)
+    proved require kept_no_surplus
   }
 }

@@ -2,6 +2,7 @@
 // reply is sent. The tables are private, so other modules read them only through access.stet.
 part access
 part rules
+part log_rules
 
 import calls
 import server/backend { Tx, User }
@@ -9,6 +10,7 @@ import server/members
 import server/saved_state
 import server/store
 import ../share/lengths { Tolerance }
+import ./breakage { Breakage, Piece }
 import ./change { Altered, Change, Setup }
 import ./equipment { Machine, NeedleType }
 import ./roles { Role }
@@ -17,11 +19,20 @@ import ./stamp { Stamp }
 pub type UserName = Text
   where not it.is_blank() and it.char_count() <= 100, "Enter a name of up to 100 characters."
 
+pub data BreakageIndexes { bundle: store.Index<Text> }
+
+pub BreakageIndexes is store.Indexes<Int, Breakage> {
+  fn add_keys(edit self, _number: Int, saved: Breakage) { @bundle.add(saved.bundle) }
+}
+
+// A hold isn't saved, but worked out from the breakages, so the two can't disagree.
 pub type State {
   names: store.Table<Text, UserName> = store.Table(),           // by user id
   needle_types: store.Table<Text, NeedleType> = store.Table(),  // by id
   machines: store.Table<Text, Machine> = store.Table(),         // by code
   tolerance: Tolerance = 0.5,
+  // by number, from 1
+  breakages: store.Table<Int, Breakage, store.InMemory, BreakageIndexes> = store.Table(),
   changes: store.Table<Int, Change> = store.Table(),  // by number, from 1
 }
 
@@ -76,4 +87,11 @@ pub fn State.set_tolerance(edit self, tx: Tx, tolerance: Tolerance) {
   if tolerance == @tolerance { return }
   @log_change(tx, :tolerance(@tolerance, tolerance))
   @tolerance = tolerance
+}
+
+pub fn State.add_breakage(edit self, take added: Breakage) -> Int {
+  added.check_pieces()
+  number = @breakages.size() + 1
+  @breakages.insert(number, added)
+  number
 }

@@ -1,17 +1,17 @@
 // These tests break each rule in rules.stet on purpose. The mutations never do, so nothing else
 // would notice if a rule were weakened or removed.
 import ../share/lengths { Mm }
+import ./breakage { breakage_of, piece_of, stamp_of }
 
 fn sample_state() -> State {
   var sample = State {}
   sample.needle_types.insert("long", needle_of(38))
   sample.needle_types.insert("short", needle_of(33))
   sample.machines.insert("A-07", machine_with("long"))
+  sample.breakages.insert(1, breakage_of([30]))
   sample.changes.insert(1, change_by("bo"))
   sample
 }
-
-fn stamp_of(user_id: Str) -> Stamp { Stamp { user_id, at: Moment.epoch() } }
 
 fn change_by(user_id: Str) -> Change {
   Change { stamp: stamp_of(user_id), what: :needle_type(none, needle_of(38)) }
@@ -93,4 +93,49 @@ test "the log of changes is only added to, in the caller's name" {
   expect broken_rule(:admin, db => db.changes.put(2, change_by("bo"))) == rule
   expect broken_rule(:admin, db => db.changes.put(1, change_by("ann"))) == rule
   expect broken_rule(:admin, db => db.changes.remove(1)) == rule
+}
+
+// ## The log of breakages
+
+fn rule_against_adding(role: Role, added: Breakage) -> Text {
+  broken_rule(role, db => db.breakages.put(2, added))
+}
+
+// The first entry is Dara's, and has one piece of 30 mm.
+fn rule_against_editing(role: Role, make_edit: fn(edit Breakage)) -> Text {
+  broken_rule(role, db => { _ = db.breakages.update(1, make_edit) })
+}
+
+test "only a clerk or the compliance officer writes in the log of breakages" {
+  expect rule_against_adding(each(:clerk, :officer), breakage_of([30], "ann")) == ""
+  expect rule_against_adding(each(:inspector, :admin), breakage_of([30], "ann"))
+    == "only a clerk or the compliance officer writes in the log of breakages"
+}
+
+test "a breakage is measured against its machine's needle and the factory's tolerance" {
+  fair = breakage_of([30], "ann")
+  unfair = each(
+    Breakage { ..fair, needle: needle_of(33) },
+    Breakage { ..fair, tolerance: 2 },
+    Breakage { ..fair, machine: "Z-1" },
+  )
+  expect rule_against_adding(:officer, unfair)
+    == "a breakage is measured against its machine's needle and the factory's tolerance"
+}
+
+test "a breakage is only added to, in the caller's name" {
+  rule = "a breakage is only added to, in the caller's name"
+  expect rule_against_editing(:clerk, saved => saved.pieces.push(piece_of(8, "ann"))) == ""
+  expect rule_against_editing(:officer, saved => saved.pieces.push(piece_of(8, "bo"))) == rule
+  expect rule_against_editing(:officer, saved => { saved.pieces[0].length = 38 }) == rule
+  expect rule_against_editing(:officer, saved => saved.pieces.clear()) == rule
+  expect rule_against_editing(:officer, saved => { saved.bundle = "B-2" }) == rule
+  expect rule_against_editing(:officer, saved => { saved.needle.length = 30 }) == rule
+  expect rule_against_adding(:officer, breakage_of([], "bo")) == rule
+  expect broken_rule(:officer, db => db.breakages.remove(1)) == rule
+}
+
+test "the pieces don't add up to more than a needle" {
+  expect rule_against_adding(:clerk, breakage_of([30, 8.51], "ann"))
+    == "the pieces don't add up to more than a needle"
 }

@@ -1,0 +1,28 @@
+// What rules.stet asks of the log of breakages. Each function compares one entry before and after
+// a change, where none means that it isn't there.
+part of state
+
+fn is_measured_fairly(was: Breakage?, now: Breakage?, before: State) -> Bool {
+  if was is not none { return true }
+  added = now else return true
+  before.machines.get(added.machine) is some(machine)
+    and before.needle_types.get(machine.needle_type_id) == added.needle
+    and added.tolerance == before.tolerance
+}
+
+// `stamp` is the caller's, which has to be on whatever is new.
+fn is_only_added_to(was: Breakage?, now: Breakage?, stamp: Stamp) -> Bool {
+  later = now else return false
+  earlier = was else return later.recorded == stamp
+    and later.search is none
+    and pieces_are_kept([], later.pieces, stamp)
+
+  later == Breakage { ..earlier, pieces: later.pieces }
+    and pieces_are_kept(earlier.pieces, later.pieces, stamp)
+}
+
+fn pieces_are_kept(earlier: [Piece], later: [Piece], stamp: Stamp) -> Bool {
+  later.size >= earlier.size
+    and later[..earlier.size] == earlier
+    and later[earlier.size..].all(piece => piece.added == stamp and piece.strike is none)
+}
