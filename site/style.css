@@ -12,6 +12,25 @@
 .figure { font-size: 2rem; font-weight: 650; line-height: 1.1; font-variant-numeric: tabular-nums }
 .small-form { max-width: 26rem }
 
+.note { white-space: pre-wrap; overflow-wrap: anywhere }
+
+/* A verdict has to be read from across a table, so it has an icon and words as well as a color. */
+.verdict { display: flex; align-items: center; gap: 1.1rem; padding: 1.1rem 1.4rem; border-radius: calc(var(--radius) * 1.5); background: var(--secondary) }
+.verdict > svg { flex: none; width: 2.6rem; height: 2.6rem }
+.verdict h2 { font-size: 1.5rem; color: inherit }
+.verdict p { max-width: 44rem }
+.verdict.held { background: var(--destructive-fill); color: var(--destructive-foreground) }
+.verdict.clear { background: var(--success-soft); color: var(--success) }
+
+.entry > header { justify-content: space-between; align-items: start }
+.pieces .number { min-width: 5.5rem; text-align: end }
+
+@media print {
+  .screen-only { display: none }
+  .verdict.held { border: 6px solid; background: none; color: #000 }
+  .verdict.held h2 { font-size: 3.5rem; text-transform: uppercase }
+}
+
 .doorway { padding-block-start: 12vh }
 
 .sign-in { width: 100%; max-width: 24rem; margin-inline: auto }

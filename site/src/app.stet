@@ -4,6 +4,7 @@ import calls { CallError }
 import site
 import ./layout { Doorway }
 import ./account_screen
+import ./bundle_screen
 import ./changes_screen
 import ./equipment_screen
 import ./people_screen

@@ -1,6 +1,8 @@
 // How the screens word the server's values.
 import locale
 import ../../share/factory_time
+import ../../src/breakage { Origin, Status }
+import ../../src/entry { Signature }
 import ../../src/roles { Role }
 
 pub table role(role: Role) -> Str {
@@ -10,4 +12,20 @@ pub table role(role: Role) -> Str {
   :admin     => "Admin"
 }
 
+pub table status(status: Status) -> Str {
+  :on_hold   => "On hold"
+  :whole     => "Whole needle"
+  :recovered => "Searched, all found"
+  :not_found => "Searched, not found"
+}
+
+pub fn origin(origin: Origin) -> Text {
+  match origin {
+    :handed_in => "Handed in at the desk"
+    :found_later(place) => "Found later: {place}"
+    :found_in_search => "Found in the search"
+  }
+}
+
+pub fn signature(signed: Signature) -> Text { "{signed.name}, {date_time(signed.at)}" }
 pub fn date_time(at: Moment) -> Text { locale.date_time(at, zone: factory_time.zone) }

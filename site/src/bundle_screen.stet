@@ -1,0 +1,49 @@
+// One bundle: whether it may move on, and each of its breakages.
+import icons { Icon }
+import ../../src/bundles { Bundle }
+import ./entry_card { EntryCard }
+import ./layout { Shell }
+
+view BundleScreen(code: Text) at "/bundles/{code}" in Shell {
+  live bundle = await Server.bundles.find(code)
+
+  <title>"Bundle {@bundle.code}"</title>
+  <header>
+    <h1>"Bundle {@bundle.code}"</h1>
+    <div class="row screen-only">
+      <button class="ghost" on.click={Window.print()}>
+        <Icon name={icons.printer}/>
+        if @bundle.is_on_hold { "Print a hold tag" } else { "Print" }
+      </button>
+    </div>
+  </header>
+  <Verdict bundle={@bundle}/>
+  for entry in @bundle.entries.reversed() { <EntryCard entry={entry}/> }
+}
+
+view Verdict(bundle: Bundle) {
+  if bundle.is_on_hold {
+    <Banner tone="held" icon={icons.octagon_x} heading="On hold">
+      "Part of a needle may be in these garments. Keep the bundle off the line until the missing pieces are found, or the compliance officer has searched it."
+    </Banner>
+  } else if bundle.entries.is_empty() {
+    <Banner tone="unknown" icon={icons.circle_help} heading="No breakage recorded">
+      "The log has nothing under {bundle.code}. Check that this is the code on the bundle's ticket."
+    </Banner>
+  } else {
+    <Banner tone="clear" icon={icons.circle_check} heading="Clear to move on">
+      if bundle.entries.any(entry => entry.status is :not_found) {
+        "The compliance officer has searched this bundle. Part of a needle was never found."
+      } else {
+        "Every piece of needle is accounted for."
+      }
+    </Banner>
+  }
+}
+
+view Banner(tone: Literal, icon: icons.Drawing, heading: Str, children: view()) {
+  <div class="verdict {tone}" role="status">
+    <Icon name={icon}/>
+    <div><h2>{heading}</h2><p>children()</p></div>
+  </div>
+}
