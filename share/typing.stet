@@ -1,4 +1,11 @@
 // Reads what people type at the desk, on a Latin or a Khmer keyboard.
+import ./lengths { Mm, PieceLength }
+
+// Cambodia writes its decimals with a comma, and a caliper with a point, so either will do.
+pub fn read_length(typed: Str) -> PieceLength? {
+  number = with_latin_digits(typed).replace(",", ".").replace("\u{200b}", "")
+  PieceLength.of(try Mm.read(number.trim()))
+}
 
 const max_code_size = 32
 

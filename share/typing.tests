@@ -17,3 +17,11 @@ test "a tidy code stays as it is" (parts: List<u8>) {
   typed = parts.map(part => Text(alphabet[Int(part) % alphabet.size])).join("")
   if tidy_code(typed) is some(code) { expect tidy_code(code) == code }
 }
+
+test "a length is read with a point or a comma, in Latin or Khmer digits" {
+  expect read_length(each("12.5", " 12,50 ", "១២,៥\u{200b}")) == 12.5
+}
+
+test "what isn't a piece's length is refused, and isn't rounded" {
+  expect read_length(each("", "0", "-3", "100.01", "1.234", "1,2,3", "1 2", "12mm")) is none
+}

@@ -22,6 +22,11 @@
 .verdict.held { background: var(--destructive-fill); color: var(--destructive-foreground) }
 .verdict.clear { background: var(--success-soft); color: var(--success) }
 
+.desk { display: grid; grid-template-columns: repeat(auto-fit, minmax(min(21rem, 100%), 1fr)); align-items: start; gap: 2rem; max-width: none }
+.desk input { font-size: 1.15rem }
+.desk .primary { width: 100%; min-height: 3rem; font-size: 1.05rem }
+.piece-fields { display: grid; grid-template-columns: repeat(auto-fill, minmax(7.5rem, 1fr)); gap: .75rem }
+
 .entry > header { justify-content: space-between; align-items: start }
 .pieces .number { min-width: 5.5rem; text-align: end }
 

@@ -1,11 +1,12 @@
 import calls { Edit }
 import tasks
-import server/scenarios { TestClient, anonymous, kill, start }
+import test_tabs { BrowserTab, css }
+import server/scenarios { TestClient, anonymous, kill, start, wait }
 import ./machines { MachineDetails, add_two_machines }
 import ./main { play }
 import ./needles { NeedleDetails }
 import ./people { joined }
-import ./bundles
+import ./bundles { figures, verdict }
 import ./tolerance
 
 with scenarios
@@ -113,5 +114,88 @@ test "a breakage is saved once, and still holds, if the server crashes or its di
     kill()
     start([])
     expect is_held(dara, "B-1") and dara.send(Server.bundles.find("B-1")).entries.size == 1
+  })
+}
+
+// ## Through the page
+
+fn fill_in(tab: BrowserTab, bundle: Str, pieces: [Str]) {
+  tab.type("Machine", "a07")
+  tab.press_in("Machine", "enter")
+  tab.type("Bundle", bundle)
+  for i, piece in pieces { tab.type("Piece {i + 1}", piece) }
+}
+
+test "the desk adds up the pieces as they're typed, and records a whole needle" with test_tabs {
+  play(() => {
+    tab = open_desk().open_tab("/desk")
+    fill_in(tab, "b 7", ["20,1", "១០"])
+    expect figures(tab) == ["38.00 mm", "30.10 mm", "7.90 mm", "0.50 mm"]
+    expect tab.is_visible("7.90 mm is missing, so the bundle will be held.")
+    tab.type("Piece 3", "77")
+    expect tab.is_visible("That's more than a whole needle. Measure the pieces again.")
+    tab.type("Piece 3", "7.7")
+    expect tab.is_visible("The pieces make a whole needle.")
+    tab.type("Note (optional)", "Hit the zip")
+    tab.click("Record the breakage")
+    expect tab.address() == "/bundles/B-7" and verdict(tab) == "Clear to move on"
+    expect tab.texts(css(".pieces .number")) == ["20.10 mm", "10.00 mm", "7.70 mm"]
+    expect tab.is_visible("Hit the zip")
+    tab.click("Record another breakage")
+    expect tab.value("Bundle") == "" and tab.value("Piece 1") == ""
+  })
+}
+
+test "the desk asks before it holds a bundle" with test_tabs {
+  play(() => {
+    dara = open_desk()
+    tab = dara.open_tab("/desk")
+    fill_in(tab, "B-7", ["30"])
+    tab.click("Record the breakage")
+    tab.click("Go back")
+    expect not is_held(dara, "B-7") and tab.value("Piece 1") == "30"
+    tab.click("Record the breakage")
+    tab.click("Record and hold")
+    expect verdict(tab) == "On hold"
+  })
+}
+
+test "a length or a machine that can't be read stops the form" with test_tabs {
+  play(() => {
+    tab = open_desk().open_tab("/desk")
+    fill_in(tab, "B-7", ["38", "1..5"])
+    tab.click("Record the breakage")
+    expect tab.is_visible("Enter millimeters, such as 12.5.") and tab.address() == "/desk"
+    tab.type("Piece 2", "")
+    tab.type("Machine", "Z-9")
+    tab.press_in("Machine", "escape")
+    tab.click("Record the breakage")
+    expect tab.is_visible("Choose a machine from the list.") and tab.address() == "/desk"
+  })
+}
+
+test "Enter from a scanner or a caliper moves on, and doesn't send the form" with test_tabs {
+  play(() => {
+    tab = open_desk().open_tab("/desk")
+    fill_in(tab, "B-7", ["38"])
+    tab.press_in("Bundle", "enter")
+    expect tab.is_focused("Piece 1")
+    tab.press("enter")
+    expect tab.is_focused("Piece 2")
+    tab.press("enter")
+    expect tab.is_focused("Record the breakage") and tab.address() == "/desk"
+  })
+}
+
+test "a breakage is recorded once, whatever the network does" with test_tabs {
+  play(() => {
+    dara = open_desk()
+    tab = dara.open_tab("/desk")
+    fill_in(tab, "B-7", ["38"])
+    tab.set_network(each(:lost_request(1), :lost_reply(1), :repeat(5s)))
+    tab.click("Record the breakage")
+    wait(45s)
+    expect dara.send(Server.bundles.find("B-7")).entries.size == 1
+      and tab.address() == "/bundles/B-7"
   })
 }

@@ -3,13 +3,19 @@
 import calls { Edit }
 import fields
 import server/backend { Tx, User }
-import ../share/lengths { Mm }
+import ../share/lengths { NeedleLength }
 import ../share/typing
 import ./equipment { LineName, Machine }
 import ./state { State }
 
 pub data MachineDetails { line: LineName, needle_type_id: Text, is_in_use: Bool = true }
-pub data ListedMachine { key code: Text, details: MachineDetails, needle: Text, length: Mm }
+
+pub data ListedMachine {
+  key code: Text,
+  details: MachineDetails,
+  needle: Text,
+  length: NeedleLength,
+}
 
 pub MachineDetails is fields.Fields
 pub ListedMachine is fields.Fields

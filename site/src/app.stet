@@ -6,6 +6,7 @@ import ./layout { Doorway }
 import ./account_screen
 import ./bundle_screen
 import ./changes_screen
+import ./desk_screen
 import ./equipment_screen
 import ./people_screen
 import ./reset_screens

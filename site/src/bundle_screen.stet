@@ -3,8 +3,10 @@ import icons { Icon }
 import ../../src/bundles { Bundle }
 import ./entry_card { EntryCard }
 import ./layout { Shell }
+import ../../src/account
 
 view BundleScreen(code: Text) at "/bundles/{code}" in Shell {
+  live me = await Server.account.me()
   live bundle = await Server.bundles.find(code)
 
   <title>"Bundle {@bundle.code}"</title>
@@ -15,6 +17,9 @@ view BundleScreen(code: Text) at "/bundles/{code}" in Shell {
         <Icon name={icons.printer}/>
         if @bundle.is_on_hold { "Print a hold tag" } else { "Print" }
       </button>
+      if @me.actions.has(:work_at_desk) {
+        <a class="button" href="/desk">"Record another breakage"</a>
+      }
     </div>
   </header>
   <Verdict bundle={@bundle}/>

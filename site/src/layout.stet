@@ -36,6 +36,9 @@ pub view Shell(children: view()) in Layout {
     <header>
       <a class="brand" href="/"><Icon name={icons.spool}/>"Every Piece"</a>
       <nav>
+        if @me.actions.has(:work_at_desk) {
+          <NavLink section="desk" icon={icons.clipboard_pen} label="Desk"/>
+        }
         <NavLink section="equipment" icon={icons.ruler} label="Equipment"/>
         <NavLink section="changes" icon={icons.history} label="Changes"/>
         if @me.actions.has(:manage_people) {

@@ -1,0 +1,124 @@
+// The needle desk's form. It compares the pieces with the needle as the clerk types.
+import calls
+import router
+import widgets/dialog
+import ../../share/lengths { Tolerance }
+import ../../share/tally { Tally }
+import ../../share/typing
+import ../../src/breakage { Note }
+import ../../src/desk
+import ../../src/machines { ListedMachine }
+import ./fields { Field }
+import ./layout { Shell }
+import ./machine_field { MachineField }
+import ./needle_drawing { NeedleDrawing, TallyFigures }
+import ./piece_fields { PieceFields }
+import ../../src/account
+import ../../src/tolerance
+
+view DeskScreen() at "/desk" in Shell {
+  live me = await Server.account.me()
+  live all_machines = await Server.machines.list()
+  live allowed = await Server.tolerance.current()
+  live in_use = @all_machines.filter(machine => machine.details.is_in_use)
+
+  <title>"Needle desk"</title>
+  <header>
+    <hgroup>
+      <h1>"Needle desk"</h1>
+      <p>"Measure every piece before you hand over a new needle."</p>
+    </hgroup>
+  </header>
+  if not @me.actions.has(:work_at_desk) {
+    <p class="empty">"Only a clerk or the compliance officer can record a breakage."</p>
+  } else if @in_use.is_empty() {
+    <p class="empty">
+      <span>
+        "No machine is set up yet. Add them under " <a href="/equipment">"Equipment"</a> "."
+      </span>
+    </p>
+  } else {
+    <BreakageForm machines={@in_use} allowed={@allowed}/>
+  }
+}
+
+view BreakageForm(machines: List<ListedMachine>, allowed: Tolerance) {
+  var typed_machine = ""
+  var typed_bundle = ""
+  var typed_pieces: List<Text> = ["", ""]
+  live machine = machines.first_where(it => typing.tidy_code(@typed_machine) == it.code)
+  live pieces = @typed_pieces.filter_map(typed => typing.read_length(typed))
+  live tally = @machine.map(it => Tally { needle: it.length, tolerance: allowed, pieces: @pieces })
+
+  action record(note: Note) {
+    skip if running
+
+    (some(chosen), some(counted)) = (copy @machine, copy @tally)
+      else fail calls.invalid("Choose a machine from the list.", field: "machine")
+    bundle =
+      typing.tidy_code(@typed_bundle) else fail calls.invalid(typing.code_advice, field: "bundle")
+    for i, typed in @typed_pieces { _ = piece_fields.read_optional_length(typed, "piece-{i}") }
+    if counted.verdict() is :short and not await confirm_hold(bundle, counted) { return }
+    _ = await Server.desk.record(chosen.code, bundle, counted.pieces, note)
+    router.push("/bundles/{bundle}")
+  }
+
+  <form class="desk" key="desk" on.submit={record(form)}>
+    <div class="stack">
+      <MachineField machines={machines} typed={edit @typed_machine}/>
+      <Field
+        label="Bundle"
+        name="bundle"
+        id="bundle"
+        value={edit @typed_bundle}
+        placeholder="Scan or type its ticket"
+        required
+        autocomplete="off"
+        autocapitalize="characters"
+        on.keydown.enter.prevent={Window.focus("piece-0")}
+      />
+      <PieceFields typed={edit @typed_pieces}/>
+      <label>
+        "Note (optional)" <textarea name="note" placeholder="Broke on the zip"></textarea>
+      </label>
+    </div>
+    <div class="card stack comparison">
+      if @machine is some(machine) and @tally is some(tally) {
+        <h2>"{machine.needle} on {machine.code}"</h2>
+        <NeedleDrawing tally={tally}/>
+        <TallyFigures tally={tally}/>
+        <Advice tally={tally}/>
+      } else {
+        <p class="empty">"Choose the machine to see its needle."</p>
+      }
+      <button id="record" class="primary">"Record the breakage"</button>
+    </div>
+  </form>
+}
+
+// A hold can't be cancelled, so a slip in the bundle's code is worth catching here.
+fn confirm_hold(bundle: Str, tally: Tally) -> Bool {
+  await dialog.confirm(
+    "Put bundle {bundle} on hold?",
+    detail: "{tally.missing()} mm of the needle is missing. The bundle stays on hold until the rest is found, or the compliance officer has searched it.",
+    accept: "Record and hold",
+    decline: "Go back",
+  )
+}
+
+view Advice(tally: Tally) {
+  <div class="advice" role="status">
+    match tally.verdict() {
+      :short if tally.pieces.is_empty() => <p class="alert">
+        "Enter each piece. With none, the bundle will be held."
+      </p>
+      :short => <p class="alert danger">
+        "{tally.missing()} mm is missing, so the bundle will be held."
+      </p>
+      :whole => <p class="alert success">"The pieces make a whole needle."</p>
+      :too_long => <p class="alert warning">
+        "That's more than a whole needle. Measure the pieces again."
+      </p>
+    }
+  </div>
+}

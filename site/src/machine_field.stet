@@ -1,0 +1,47 @@
+// The desk's field for a machine, which suggests codes as the clerk types.
+import text_search
+import widgets/combobox { Combobox }
+import ../../share/typing
+import ../../src/machines { ListedMachine }
+
+const max_suggestions = 30
+
+pub view MachineField(machines: List<ListedMachine>, edit typed: Text) {
+  live wanted = typing.tidy_code(@typed) else @typed
+  live suggestions = suggest(machines, @wanted)
+
+  <div>
+    <label>
+      "Machine"
+      <Combobox
+        name="machine"
+        text={@typed}
+        options={@suggestions}
+        mode={:auto_highlight}
+        no_options="No machine has that code."
+        placeholder="Type its code"
+        required
+        autofocus
+        autocapitalize="characters"
+        on.input={@typed = value}
+        on.pick={
+          @typed = value.code
+          Window.focus("bundle")
+        }
+      >
+        view row(machine) {
+          <b>{machine.code}</b>
+          <span class="muted">" {machine.details.line} · {machine.needle}"</span>
+        }
+      </Combobox>
+    </label>
+  </div>
+}
+
+// Enter picks the first, so a code that's typed in full comes before those that only contain it.
+fn suggest(machines: [ListedMachine], wanted: Str) -> List<ListedMachine> {
+  var found = machines.filter(machine => text_search.contains(machine.code, wanted))
+  found.sort_by(machine => machine.code != wanted)
+  found.truncate(min(found.size, max_suggestions))
+  found
+}
