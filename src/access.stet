@@ -62,6 +62,10 @@ pub fn State.current_tolerance(self, _viewer: Viewer) -> Tolerance { @tolerance 
 
 // ## Bundles
 
+pub fn State.breakage(self, _viewer: Viewer, number: Int) -> Breakage {
+  @breakages.get(number) else fail calls.not_found("There's no such breakage.")
+}
+
 pub fn State.breakages_of(self, _viewer: Viewer, bundle: Str) -> List<(Int, Breakage)> {
   @breakages.all_with_key(it => it.bundle, bundle).to_list()
 }

@@ -23,6 +23,14 @@ fn is_only_added_to(was: Breakage?, now: Breakage?, stamp: Stamp) -> Bool {
 
 fn pieces_are_kept(earlier: [Piece], later: [Piece], stamp: Stamp) -> Bool {
   later.size >= earlier.size
-    and later[..earlier.size] == earlier
+    and every i in 0..earlier.size { piece_is_kept(earlier[i], later[i], stamp) }
     and later[earlier.size..].all(piece => piece.added == stamp and piece.strike is none)
+}
+
+// All that can happen to a piece is that it's struck out, once.
+fn piece_is_kept(earlier: Piece, later: Piece, stamp: Stamp) -> Bool {
+  later == earlier
+    or (earlier.strike is none
+      and later.strike?.stamp == stamp
+      and later == Piece { ..earlier, strike: later.strike })
 }

@@ -9,6 +9,7 @@ import ./desk
 import ./machines
 import ./needles
 import ./people
+import ./pieces
 import ./reset
 import ./state { database }
 import ./tolerance
@@ -29,6 +30,7 @@ pub fn add(edit router: backend.Router) {
   machines.add_routes(edit router)
   needles.add_routes(edit router)
   people.add_routes(edit router)
+  pieces.add_routes(edit router)
   reset.add_routes(edit router)
   tolerance.add_routes(edit router)
   backend.add_sign_out(edit router, database)

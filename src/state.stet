@@ -95,3 +95,8 @@ pub fn State.add_breakage(edit self, take added: Breakage) -> Int {
   @breakages.insert(number, added)
   number
 }
+
+pub fn State.put_breakage(edit self, number: Int, take changed: Breakage) {
+  changed.check_pieces()
+  @breakages.put(number, changed)
+}

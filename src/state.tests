@@ -1,7 +1,7 @@
 // These tests break each rule in rules.stet on purpose. The mutations never do, so nothing else
 // would notice if a rule were weakened or removed.
 import ../share/lengths { Mm }
-import ./breakage { breakage_of, piece_of, stamp_of }
+import ./breakage { Strike, breakage_of, piece_of, stamp_of }
 
 fn sample_state() -> State {
   var sample = State {}
@@ -133,6 +133,22 @@ test "a breakage is only added to, in the caller's name" {
   expect rule_against_editing(:officer, saved => { saved.needle.length = 30 }) == rule
   expect rule_against_adding(:officer, breakage_of([], "bo")) == rule
   expect broken_rule(:officer, db => db.breakages.remove(1)) == rule
+}
+
+test "a piece is struck out in the caller's name" {
+  (anns, bos) = (
+    Strike { reason: "Wrong", stamp: stamp_of("ann") },
+    Strike { reason: "Wrong", stamp: stamp_of("bo") },
+  )
+  expect rule_against_editing(:clerk, saved => { saved.pieces[0].strike = anns }) == ""
+  expect rule_against_editing(:clerk, saved => { saved.pieces[0].strike = bos }) != ""
+}
+
+test "a piece that's struck out stays so" {
+  counted = piece_of(8, "ann")
+  struck = Piece { ..counted, strike: Strike { reason: "Wrong", stamp: stamp_of("bo") } }
+  struck_again = Piece { ..counted, strike: Strike { reason: "Wrong", stamp: stamp_of("ann") } }
+  expect not piece_is_kept(struck, each(counted, struck_again), stamp_of("ann"))
 }
 
 test "the pieces don't add up to more than a needle" {

@@ -23,7 +23,9 @@ view BundleScreen(code: Text) at "/bundles/{code}" in Shell {
     </div>
   </header>
   <Verdict bundle={@bundle}/>
-  for entry in @bundle.entries.reversed() { <EntryCard entry={entry}/> }
+  for entry in @bundle.entries.reversed() {
+    <EntryCard entry={entry} may_edit={@me.actions.has(:work_at_desk)}/>
+  }
 }
 
 view Verdict(bundle: Bundle) {

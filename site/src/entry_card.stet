@@ -1,10 +1,15 @@
 // One breakage, with its pieces and everything that has happened to it.
+import icons { Icon }
 import ../../src/breakage { Status }
 import ../../src/entry { Entry, ShownPiece }
 import ./needle_drawing { NeedleDrawing, TallyFigures }
+import ./piece_dialogs { LatePieceDialog, StrikeDialog }
 import ./words
 
-pub view EntryCard(entry: Entry) {
+pub view EntryCard(entry: Entry, may_edit: Bool) {
+  var is_adding = false
+  var struck_index: Int? = none
+
   <article class="card stack entry">
     <header class="row">
       <hgroup>
@@ -17,16 +22,54 @@ pub view EntryCard(entry: Entry) {
     <NeedleDrawing tally={entry.tally}/>
     <TallyFigures tally={entry.tally}/>
     <ul class="list pieces">
-      for i, piece in entry.pieces key i { <PieceRow piece={piece}/> }
+      for i, piece in entry.pieces key i {
+        <PieceRow piece={piece}>
+          if may_edit and piece.strike is none and entry.search is none {
+            <button
+              class="ghost small screen-only"
+              aria-label="Strike out piece {i + 1} of No. {entry.number}"
+              on.click={@struck_index = i}
+            >
+              "Strike out"
+            </button>
+          }
+        </PieceRow>
+      }
       if entry.pieces.is_empty() { <li class="muted">"No pieces were handed in."</li> }
     </ul>
+    if may_edit and entry.tally.verdict() is :short {
+      <div class="row screen-only">
+        <button aria-label="Add a piece to No. {entry.number}" on.click={@is_adding = true}>
+          <Icon name={icons.plus}/>"Add a piece that has turned up"
+        </button>
+      </div>
+    }
   </article>
+  if @is_adding {
+    <LatePieceDialog entry={entry} on.close={@is_adding = false}/>
+  }
+  if @struck_index is some(index) {
+    <StrikeDialog entry={entry} index={index} on.close={@struck_index = none}/>
+  }
 }
 
-view PieceRow(piece: ShownPiece) {
+view PieceRow(piece: ShownPiece, children: view()) {
   <li>
-    <b class="number">"{piece.length} mm"</b>
-    <div>{words.origin(piece.origin)} <small>{words.signature(piece.added)}</small></div>
+    if piece.strike is none {
+      <b class="number">"{piece.length} mm"</b>
+    } else {
+      <del class="number muted">"{piece.length} mm"</del>
+    }
+    <div>
+      {words.origin(piece.origin)}
+      <small>{words.signature(piece.added)}</small>
+      if piece.strike is some(strike) {
+        <small class="warning">
+          "Struck out: {strike.reason} ({words.signature(strike.struck)})"
+        </small>
+      }
+    </div>
+    children()
   </li>
 }
 

@@ -42,9 +42,12 @@ pub view LengthField(label: Str, ...input) {
   </div>
 }
 
-// Returns none for a blank field. Anything else that isn't a length gets a message at `field`.
-pub fn read_optional_length(typed: Str, field: Str) -> PieceLength? {
-  if typed.is_blank() { return none }
+// Anything that isn't a length gets a message at `field`.
+pub fn read_length(typed: Str, field: Str) -> PieceLength {
   typing.read_length(typed)
     else fail calls.invalid("Enter millimeters, such as 12.5.", field: field)
+}
+
+pub fn read_optional_length(typed: Str, field: Str) -> PieceLength? {
+  if typed.is_blank() { none } else { read_length(typed, field) }
 }

@@ -1,0 +1,50 @@
+// The forms that add a piece to a breakage, and strike one out.
+import calls
+import widgets/dialog
+import ../../src/breakage { Reason }
+import ../../src/entry { Entry }
+import ../../src/pieces
+import ./fields { Field, FormButtons }
+import ./piece_fields { LengthField }
+
+pub view LatePieceDialog(entry: Entry, on.close) {
+  live decision = calls.deciding_on(entry)
+
+  action add(length: Text, place: Reason) {
+    skip if running
+
+    await Server.pieces.add(@decision.seen, piece_fields.read_length(length, "length"), place)
+    await on.close()
+  }
+
+  <dialog.Dialog aria-label="Add a piece" on.close={on.close()}>
+    <h2>"Add a piece to No. {entry.number}"</h2>
+    <p class="muted">"{entry.tally.missing()} mm of this needle is missing."</p>
+    <form key={entry.number} on.submit={add(form)}>
+      <LengthField label="Length" name="length" required/>
+      <Field label="Where was it found?" name="place" placeholder="In the bobbin case" required/>
+      <FormButtons submit="Add the piece" on.cancel={on.close()}/>
+    </form>
+  </dialog.Dialog>
+}
+
+pub view StrikeDialog(entry: Entry, index: Int, on.close) {
+  live decision = calls.deciding_on(entry)
+
+  <dialog.Dialog aria-label="Strike out a piece" on.close={on.close()}>
+    <h2>"Strike out the {entry.pieces[index].length} mm piece?"</h2>
+    <p class="muted">
+      "It stays in the log, but no longer counts. If the needle is then short, the bundle goes on hold."
+    </p>
+    <form
+      key={entry.number}
+      on.submit={
+        await Server.pieces.strike_out(@decision.seen, index, form)
+        await on.close()
+      }
+    >
+      <Field label="Reason" name="reason" placeholder="Typed the wrong length" required/>
+      <FormButtons submit="Strike it out" on.cancel={on.close()}/>
+    </form>
+  </dialog.Dialog>
+}

@@ -1,0 +1,95 @@
+import tasks
+import test_tabs { BrowserTab, css }
+import server/scenarios { TestClient }
+import ./bundles { figures, verdict }
+import ./desk { break_needle, is_held, open_desk }
+import ./main { play }
+import ./people { joined }
+
+with scenarios
+
+pub fn first_entry(client: TestClient, bundle: Str) -> Seen<Entry> {
+  Seen.of(client.send(Server.bundles.find(bundle)).entries[0])
+}
+
+fn add_piece(tab: BrowserTab, length: Str) {
+  tab.click("Add a piece to No. 1")
+  tab.type("Length", length)
+  tab.type("Where was it found?", "Under the plate")
+  tab.click("Add the piece")
+}
+
+test "pieces that turn up later release the bundle once they add up" with test_tabs {
+  play(() => {
+    dara = open_desk()
+    break_needle(dara, "B-1", [30])
+    tab = dara.open_tab("/bundles/B-1")
+    add_piece(tab, "5")
+    expect verdict(tab) == "On hold" and figures(tab)[2] == "3.00 mm"
+    add_piece(tab, "30")
+    expect tab.has_text(css("dialog"), "The pieces add up to 65.00 mm")
+    tab.type("Length", "2,5")
+    tab.click("Add the piece")
+    expect verdict(tab) == "Clear to move on" and figures(tab)[2] == "0.50 mm"
+    expect tab.has_text(css(".pieces li:last-child"), "Found later: Under the plate")
+  })
+}
+
+test "a piece that's struck out stays in view, and its bundle goes on hold" with test_tabs {
+  play(() => {
+    dara = open_desk()
+    break_needle(dara, "B-1", [30, 8])
+    tab = dara.open_tab("/bundles/B-1")
+    tab.click("Strike out piece 2 of No. 1")
+    tab.type("Reason", "It was 3 mm")
+    tab.click("Strike it out")
+    expect verdict(tab) == "On hold" and figures(tab)[1..3] == ["30.00 mm", "8.00 mm"]
+    expect tab.texts(css(".pieces del")) == ["8.00 mm"]
+    expect tab.has_text(css(".pieces"), "Struck out: It was 3 mm")
+
+    seen = first_entry(dara, "B-1")
+    expect dara.send(Server.pieces.strike_out(seen, 1, "Again")) fails e
+      and e.message.contains("already")
+    expect dara.send(Server.pieces.strike_out(seen, each(-1, 2), "Which?")) fails e
+      and e.kind is :not_found
+  })
+}
+
+test "a piece that two people enter at once is counted once" {
+  play(() => {
+    people = [open_desk(), joined("sokha", :officer)]
+    break_needle(people[0], "B-1", [30])
+    adding = Server.pieces.add(first_entry(people[0], "B-1"), 4, "On the floor")
+    simulate(only: [], () => {
+      replies = tasks.map_index(2, i => people[i].post_call(adding))
+      expect replies.count(reply => reply.status() == 200) == 1
+      expect is_held(people[0], "B-1")
+    })
+  })
+}
+
+test "a form that's open when someone else adds the piece is stopped" with test_tabs {
+  play(() => {
+    (dara, sokha) = (open_desk(), joined("sokha", :officer))
+    break_needle(dara, "B-1", [30])
+    tab = dara.open_tab("/bundles/B-1")
+    tab.click("Add a piece to No. 1")
+    tab.type("Length", "4")
+    tab.type("Where was it found?", "On the floor")
+    sokha.send(Server.pieces.add(first_entry(sokha, "B-1"), 4, "On the floor"))
+    scenarios.wait(each(0s, 1m))
+    tab.click("Add the piece")
+    expect tab.has_text(css("body"), "changed since") and is_held(dara, "B-1")
+  })
+}
+
+test "an inspector or an admin can't add a piece or strike one out" with test_tabs {
+  play(() => {
+    break_needle(open_desk(), "B-1", [30])
+    ann = joined("ann", each(:inspector, :admin))
+    expect ann.open_tab("/bundles/B-1").count(css(".entry button")) == 0
+    seen = first_entry(ann, "B-1")
+    expect ann.send(Server.pieces.add(seen, 8, "On the floor")) fails e and e.kind is :forbidden
+    expect ann.send(Server.pieces.strike_out(seen, 0, "Wrong")) fails e and e.kind is :forbidden
+  })
+}
