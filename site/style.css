@@ -28,6 +28,10 @@
 .piece-fields { display: grid; grid-template-columns: repeat(auto-fill, minmax(7.5rem, 1fr)); gap: .75rem }
 
 .entry > header { justify-content: space-between; align-items: start }
+.search, .sought { padding: .8rem 1rem; border-radius: var(--radius); background: var(--muted) }
+.search { display: grid; grid-template-columns: auto 1fr; gap: .75rem }
+.search > svg { margin-top: .2rem }
+.sought { --gap: .5rem }
 .pieces .number { min-width: 5.5rem; text-align: end }
 
 @media print {

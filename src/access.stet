@@ -4,7 +4,7 @@ part of state
 
 // ## What each role may do
 
-pub type Action = work_at_desk | set_up_equipment | loosen_checks | manage_people
+pub type Action = work_at_desk | sign_off_search | set_up_equipment | loosen_checks | manage_people
 
 // The first row that matches wins.
 table may(role: Role, action: Action) -> Bool {
@@ -12,12 +12,14 @@ table may(role: Role, action: Action) -> Bool {
   _                  | :set_up_equipment => true
   :clerk or :officer | :work_at_desk     => true
   :officer           | :loosen_checks    => true
+  :officer           | :sign_off_search  => true
   :admin             | :manage_people    => true
   _                  | _                 => false
 }
 
 table refusal(action: Action) -> Str {
   :work_at_desk     => "Only a clerk or the compliance officer can record a needle's pieces."
+  :sign_off_search  => "Only the compliance officer can sign off a search."
   :set_up_equipment => "An inspector can read the records, but can't change them."
   :loosen_checks    => "Only the compliance officer can lower a length, fit a shorter needle or change the tolerance."
   :manage_people    => "Only an admin can manage people."

@@ -28,7 +28,9 @@ test "only an admin can tell what someone's email address is" with scenarios {
   })
 }
 
-// Each list says what a role may use after `except`, so a route that's added later is refused too.
+const only_for_officers = "/_calls/searches/* /_calls/tolerance/update"
+
+// This says what they may use after `except`, so a route that's added later is refused too.
 const not_for_inspectors = """
   /_calls/* except /_calls/account/* /_calls/reset/* /_calls/session /_calls/sign_out
   /_calls/needles/list /_calls/machines/list /_calls/tolerance/current /_calls/changes/*
@@ -50,9 +52,14 @@ fn set_up_users(name: Str) -> Customer {
   (leaver, leaver_id) = invited("left-{name}", :officer)
   admin.send(Server.people.set_disabled(leaver_id, true))
   Customer {
-    people: [officer, clerk, copy inspector],
-    staff: [admin],
+    people: [officer, copy clerk, copy inspector],
+    staff: [copy admin],
     staff_only: ["/_calls/people/*"],
-    refused: [(inspector, not_for_inspectors), (leaver, "/_calls/needles/*")],
+    refused: [
+      (inspector, not_for_inspectors),
+      (clerk, only_for_officers),
+      (admin, only_for_officers),
+      (leaver, "/_calls/needles/*"),
+    ],
   }
 }

@@ -10,6 +10,8 @@ fn is_measured_fairly(was: Breakage?, now: Breakage?, before: State) -> Bool {
     and added.tolerance == before.tolerance
 }
 
+fn has_same_search(was: Breakage?, now: Breakage?) -> Bool { was?.search == now?.search }
+
 // `stamp` is the caller's, which has to be on whatever is new.
 fn is_only_added_to(was: Breakage?, now: Breakage?, stamp: Stamp) -> Bool {
   later = now else return false
@@ -17,8 +19,10 @@ fn is_only_added_to(was: Breakage?, now: Breakage?, stamp: Stamp) -> Bool {
     and later.search is none
     and pieces_are_kept([], later.pieces, stamp)
 
-  later == Breakage { ..earlier, pieces: later.pieces }
+  later == Breakage { ..earlier, pieces: later.pieces, search: later.search }
     and pieces_are_kept(earlier.pieces, later.pieces, stamp)
+    and (later.search == earlier.search
+      or (earlier.search is none and later.search?.signed == stamp))
 }
 
 fn pieces_are_kept(earlier: [Piece], later: [Piece], stamp: Stamp) -> Bool {

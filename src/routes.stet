@@ -11,6 +11,7 @@ import ./needles
 import ./people
 import ./pieces
 import ./reset
+import ./searches
 import ./state { database }
 import ./tolerance
 
@@ -32,6 +33,7 @@ pub fn add(edit router: backend.Router) {
   people.add_routes(edit router)
   pieces.add_routes(edit router)
   reset.add_routes(edit router)
+  searches.add_routes(edit router)
   tolerance.add_routes(edit router)
   backend.add_sign_out(edit router, database)
   router.background(() => account_mail.send_links(database))

@@ -83,6 +83,13 @@ pub State is saved_state.Stored {
     )
     proved require kept_desk
 
+    kept_searches = tx.keeps_rule(
+      "only the compliance officer can sign off a search",
+      is_officer
+        or breakages.all_changes(before.breakages, (_, was, now) => has_same_search(was, now)),
+    )
+    proved require kept_searches
+
     kept_measure = tx.keeps_rule(
       "a breakage is measured against its machine's needle and the factory's tolerance",
       breakages.all_changes(

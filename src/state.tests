@@ -1,7 +1,7 @@
 // These tests break each rule in rules.stet on purpose. The mutations never do, so nothing else
 // would notice if a rule were weakened or removed.
 import ../share/lengths { Mm }
-import ./breakage { Strike, breakage_of, piece_of, stamp_of }
+import ./breakage { Strike, breakage_of, piece_of, search_by, stamp_of }
 
 fn sample_state() -> State {
   var sample = State {}
@@ -133,6 +133,20 @@ test "a breakage is only added to, in the caller's name" {
   expect rule_against_editing(:officer, saved => { saved.needle.length = 30 }) == rule
   expect rule_against_adding(:officer, breakage_of([], "bo")) == rule
   expect broken_rule(:officer, db => db.breakages.remove(1)) == rule
+}
+
+test "only the compliance officer can sign off a search, in their own name" {
+  expect rule_against_editing(:officer, saved => { saved.search = search_by("ann") }) == ""
+  expect rule_against_editing(:officer, saved => { saved.search = search_by("bo") }) != ""
+  expect rule_against_editing(:clerk, saved => { saved.search = search_by("ann") })
+    == "only the compliance officer can sign off a search"
+}
+
+test "a search is never replaced or taken back" {
+  unsearched = breakage_of([30])
+  searched = Breakage { ..unsearched, search: search_by("bo") }
+  later = each(unsearched, Breakage { ..unsearched, search: search_by("ann") })
+  expect not is_only_added_to(searched, later, stamp_of("ann"))
 }
 
 test "a piece is struck out in the caller's name" {

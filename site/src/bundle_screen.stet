@@ -3,11 +3,13 @@ import icons { Icon }
 import ../../src/bundles { Bundle }
 import ./entry_card { EntryCard }
 import ./layout { Shell }
+import ./search_dialog { SearchDialog }
 import ../../src/account
 
 view BundleScreen(code: Text) at "/bundles/{code}" in Shell {
   live me = await Server.account.me()
   live bundle = await Server.bundles.find(code)
+  var is_signing = false
 
   <title>"Bundle {@bundle.code}"</title>
   <header>
@@ -20,8 +22,16 @@ view BundleScreen(code: Text) at "/bundles/{code}" in Shell {
       if @me.actions.has(:work_at_desk) {
         <a class="button" href="/desk">"Record another breakage"</a>
       }
+      if @bundle.is_on_hold and @me.actions.has(:sign_off_search) {
+        <button class="primary" on.click={@is_signing = true}>
+          <Icon name={icons.scan_search}/>"Sign off a search"
+        </button>
+      }
     </div>
   </header>
+  if @is_signing {
+    <SearchDialog bundle={@bundle} on.close={@is_signing = false}/>
+  }
   <Verdict bundle={@bundle}/>
   for entry in @bundle.entries.reversed() {
     <EntryCard entry={entry} may_edit={@me.actions.has(:work_at_desk)}/>

@@ -1,7 +1,7 @@
 // One breakage, with its pieces and everything that has happened to it.
 import icons { Icon }
 import ../../src/breakage { Status }
-import ../../src/entry { Entry, ShownPiece }
+import ../../src/entry { Entry, ShownPiece, ShownSearch }
 import ./needle_drawing { NeedleDrawing, TallyFigures }
 import ./piece_dialogs { LatePieceDialog, StrikeDialog }
 import ./words
@@ -37,6 +37,7 @@ pub view EntryCard(entry: Entry, may_edit: Bool) {
       }
       if entry.pieces.is_empty() { <li class="muted">"No pieces were handed in."</li> }
     </ul>
+    if entry.search is some(search) { <SearchRecord search={search}/> }
     if may_edit and entry.tally.verdict() is :short {
       <div class="row screen-only">
         <button aria-label="Add a piece to No. {entry.number}" on.click={@is_adding = true}>
@@ -71,6 +72,17 @@ view PieceRow(piece: ShownPiece, children: view()) {
     </div>
     children()
   </li>
+}
+
+view SearchRecord(search: ShownSearch) {
+  <div class="search">
+    <Icon name={icons.scan_search}/>
+    <div>
+      <b>"Search signed off by {words.signature(search.signed)}"</b>
+      <p class="muted">{words.method(search.method)}</p>
+      if not search.note.is_blank() { <p class="note">{search.note}</p> }
+    </div>
+  </div>
 }
 
 pub view StatusBadge(status: Status) {

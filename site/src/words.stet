@@ -1,7 +1,7 @@
 // How the screens word the server's values.
 import locale
 import ../../share/factory_time
-import ../../src/breakage { Origin, Status }
+import ../../src/breakage { Method, Origin, Status }
 import ../../src/entry { Signature }
 import ../../src/roles { Role }
 
@@ -17,6 +17,12 @@ pub table status(status: Status) -> Str {
   :whole     => "Whole needle"
   :recovered => "Searched, all found"
   :not_found => "Searched, not found"
+}
+
+pub table method(method: Method) -> Str {
+  :metal_detector => "Metal detector"
+  :by_hand        => "By hand"
+  :both           => "Metal detector and by hand"
 }
 
 pub fn origin(origin: Origin) -> Text {

@@ -1,0 +1,64 @@
+// The form with which the compliance officer signs off a search.
+import calls
+import widgets/dialog
+import widgets/toasts
+import ../../src/breakage { Method, Note }
+import ../../src/bundles { Bundle }
+import ../../src/searches { FoundPiece }
+import ./fields { FormButtons }
+import ./piece_fields { LengthField }
+import ./words
+
+pub view SearchDialog(bundle: Bundle, on.close) {
+  var typed_lengths = Map<Int, Text>()  // by the breakage's number
+  live decision = calls.deciding_on(bundle)
+  live holding = bundle.entries.filter(entry => entry.status is :on_hold)
+
+  action sign_off(method: Method, note: Note) {
+    skip if running
+
+    var found = List<FoundPiece>()
+    for number, typed in @typed_lengths {
+      length = piece_fields.read_optional_length(typed, "found-{number}") else continue
+      found.push(FoundPiece { number, length })
+    }
+
+    await Server.searches.sign_off(@decision.seen, method, note, found)
+    toasts.show("The search of {bundle.code} is signed off.", kind: :success)
+    await on.close()
+  }
+
+  <dialog.Dialog aria-label="Sign off a search" on.close={on.close()}>
+    <h2>"Search of bundle {bundle.code}"</h2>
+    <form key={bundle.code} on.submit={sign_off(form)}>
+      <fieldset name="method">
+        <legend>"How was it searched?"</legend>
+        for method in Method.all {
+          <label>
+            <input type="radio" name="method" value={method.name} required/> {words.method(method)}
+          </label>
+        }
+      </fieldset>
+      for entry in @holding {
+        <div class="stack sought">
+          <p>
+            <b>"No. {entry.number}: {entry.tally.missing()} mm missing"</b>
+            " from a {entry.needle} on {entry.machine}"
+          </p>
+          <LengthField
+            label="Piece found for No. {entry.number}"
+            name="found-{entry.number}"
+            placeholder="Leave blank if none"
+            on.input={@typed_lengths[entry.number] = value}
+          />
+        </div>
+      }
+      <label>
+        "Note (optional)"
+        <textarea name="note" placeholder="24 garments, at 1.0 mm sensitivity"></textarea>
+      </label>
+      <label><input type="checkbox" required/> "I searched every garment in this bundle"</label>
+      <FormButtons submit="Sign off and release" on.cancel={on.close()}/>
+    </form>
+  </dialog.Dialog>
+}

@@ -1,0 +1,143 @@
+import tasks
+import test_tabs { BrowserTab, css }
+import server/scenarios { TestClient, kill, start, wait }
+import ./bundles { verdict }
+import ./desk { break_needle, is_held, open_desk }
+import ./main { play }
+import ./people { invited, joined }
+import ./pieces { first_entry }
+import ./account
+
+with scenarios
+
+// The call that signs off a bundle, as `client` sees it now.
+pub fn signing_off(
+  client: TestClient,
+  bundle: Str,
+  take found: List<FoundPiece> = [],
+) -> calls.ExportCall<()> {
+  Server.searches.sign_off(Seen.of(client.send(Server.bundles.find(bundle))), :both, "", found)
+}
+
+fn begin_search(tab: BrowserTab) {
+  tab.click("Sign off a search")
+  tab.click("Metal detector")
+  tab.click("I searched every garment in this bundle")
+}
+
+test "the officer's search releases a bundle, and shows what was and wasn't found" with test_tabs {
+  play(() => {
+    dara = open_desk()
+    break_needle(dara, "B-1", [30])
+    break_needle(dara, "B-1", [35])
+    break_needle(dara, "B-1", [38])
+    break_needle(dara, "B-2", [30])
+    tab = joined("sokha", :officer).open_tab("/bundles/B-1")
+    begin_search(tab)
+    expect tab.texts(css(".sought b")) == ["No. 1: 8.00 mm missing", "No. 2: 3.00 mm missing"]
+    tab.type("Piece found for No. 2", "2.9")
+    tab.type("Note (optional)", "In a hem")
+    tab.click("Sign off and release")
+
+    expect verdict(tab) == "Clear to move on" and tab.has_text(css(".verdict"), "never found")
+    expect tab.texts(css(".entry .badge"))
+      == ["Whole needle", "Searched, all found", "Searched, not found"]
+    expect tab.texts(css(".search"))
+      .all(text => text.contains("sokha") and text.contains("In a hem"))
+    expect tab.count(css(".search")) == 2 and not tab.is_visible("Sign off a search")
+    expect is_held(dara, "B-2")
+  })
+}
+
+test "a search isn't signed until the officer says that they made it" with test_tabs {
+  play(() => {
+    break_needle(open_desk(), "B-1", [30])
+    tab = joined("sokha", :officer).open_tab("/bundles/B-1")
+    tab.click("Sign off a search")
+    tab.click("By hand")
+    tab.click("Sign off and release")
+    expect verdict(tab) == "On hold"
+  })
+}
+
+test "nobody but the officer can sign off a search, not even an admin" with test_tabs {
+  play(() => {
+    break_needle(open_desk(), "B-1", [30])
+    ann = joined("ann", each(:inspector, :clerk, :admin))
+    expect not ann.open_tab("/bundles/B-1").is_visible("Sign off a search")
+    expect ann.send(signing_off(ann, "B-1")) fails e
+      and e.message == "Only the compliance officer can sign off a search."
+    expect is_held(ann, "B-1")
+  })
+}
+
+test "an officer who has been given another role can't sign off a search" {
+  play(() => {
+    break_needle(open_desk(), "B-1", [30])
+    (sokha, sokha_id) = invited("sokha", :officer)
+    signing = signing_off(sokha, "B-1")
+    account.signed_in("admin").send(Server.people.set_role(sokha_id, :clerk))
+    expect sokha.send(signing) fails e and e.kind is :forbidden
+  })
+}
+
+test "a search doesn't cover a needle that broke while its form was open" with test_tabs {
+  play(() => {
+    dara = open_desk()
+    break_needle(dara, "B-1", [30])
+    tab = joined("sokha", :officer).open_tab("/bundles/B-1")
+    begin_search(tab)
+    break_needle(dara, "B-1", [20])
+    wait(each(0s, 1m))
+    tab.click("Sign off and release")
+    expect tab.has_text(css("body"), "changed since") and is_held(dara, "B-1")
+  })
+}
+
+test "a needle that breaks at the moment of a sign-off still holds the bundle" {
+  play(() => {
+    (dara, sokha) = (open_desk(), joined("sokha", :officer))
+    break_needle(dara, "B-1", [30])
+    signing = signing_off(sokha, "B-1")
+    simulate(only: [], () => {
+      _ = tasks.map_index(2, i => {
+        if i == 0 {
+          sokha.post_call(signing)
+        } else {
+          dara.post_call(Server.desk.record("A-07", "B-1", [20], ""))
+        }
+      })
+
+      expect is_held(dara, "B-1")
+    })
+  })
+}
+
+test "a search lasts through a restart and can't be redone, and a new breakage holds again" {
+  play(() => {
+    (dara, sokha) = (open_desk(), joined("sokha", :officer))
+    break_needle(dara, "B-1", [30])
+    sokha.send(signing_off(sokha, "B-1"))
+    kill()
+    start([])
+    expect not is_held(dara, "B-1")
+    expect sokha.send(signing_off(sokha, "B-1")) fails e and e.message.contains("isn't on hold")
+    striking = Server.pieces.strike_out(first_entry(dara, "B-1"), 0, "Wrong")
+    expect dara.send(striking) fails e and e.message.contains("has been signed off")
+
+    dara.send(Server.pieces.add(first_entry(dara, "B-1"), 8, "In the bobbin case"))
+    expect first_entry(dara, "B-1").value.status is :recovered
+    break_needle(dara, "B-1", [30])
+    expect is_held(dara, "B-1")
+  })
+}
+
+test "a piece that's too long, or is for another bundle, stops the whole sign-off" {
+  play(() => {
+    (dara, sokha) = (open_desk(), joined("sokha", :officer))
+    for bundle in ["B-1", "B-1", "B-2"] { break_needle(dara, bundle, [30]) }
+    found = each(FoundPiece { number: 2, length: 9 }, FoundPiece { number: 3, length: 8 })
+    expect sokha.send(signing_off(sokha, "B-1", [found])) fails e and e.kind is :invalid
+    expect first_entry(dara, "B-1").value.status is :on_hold
+  })
+}
