@@ -22,6 +22,14 @@
 .verdict.held { background: var(--destructive-fill); color: var(--destructive-foreground) }
 .verdict.clear { background: var(--success-soft); color: var(--success) }
 
+.bundle-check { flex-wrap: nowrap; align-items: start }
+.holds { display: grid; grid-template-columns: repeat(auto-fill, minmax(min(18rem, 100%), 1fr)); gap: 1rem; padding: 0; list-style: none }
+.hold { height: 100%; align-content: start; border-top: 4px solid var(--destructive-fill); color: inherit; text-decoration: none }
+.hold:hover { background: var(--muted) }
+.hold h2 { font-size: 1.35rem }
+.shortfall { display: flex; flex-wrap: wrap; justify-content: space-between; align-items: baseline; gap: .4rem }
+.steps { display: grid; gap: .5rem }
+
 .desk { display: grid; grid-template-columns: repeat(auto-fit, minmax(min(21rem, 100%), 1fr)); align-items: start; gap: 2rem; max-width: none }
 .desk input { font-size: 1.15rem }
 .desk .primary { width: 100%; min-height: 3rem; font-size: 1.05rem }

@@ -82,6 +82,30 @@ pub fn State.is_on_hold(self, _viewer: Viewer, bundle: Str) -> Bool {
   @breakages.all_with_key(it => it.bundle, bundle).values().any(saved => saved.holds_bundle())
 }
 
+// Every breakage that holds its bundle, oldest first.
+pub fn State.holding_breakages(self, _viewer: Viewer) -> List<(Int, Breakage)> {
+  claim every number: Int {
+    result.any(listed => listed.0 == number)
+      == (@breakages.row(number) is some(saved) and saved.is_short_and_unsearched())
+  }
+
+  @breakages.all_with_key(it => it.status, Int(Status.on_hold)).to_list()
+}
+
 // ## The history
+
+pub fn State.latest_breakages(self, _viewer: Viewer, count: Int) -> List<(Int, Breakage)> {
+  @breakages.all().reversed().limit(count).to_list()
+}
+
+// Both days are included.
+pub fn State.breakages_between(
+  self,
+  _viewer: Viewer,
+  first: time.Date,
+  last: time.Date,
+) -> List<(Int, Breakage)> {
+  @breakages.all_by(it => it.day).from(first).through(last).to_list()
+}
 
 pub fn State.all_changes(self, _viewer: Viewer) -> Map<Int, Change> { @changes.all().to_map() }

@@ -5,12 +5,14 @@ part rules
 part log_rules
 
 import calls
+import time
 import server/backend { Tx, User }
 import server/members
 import server/saved_state
 import server/store
+import ../share/factory_time
 import ../share/lengths { Tolerance }
-import ./breakage { Breakage, Piece }
+import ./breakage { Breakage, Piece, Status }
 import ./change { Altered, Change, Setup }
 import ./equipment { Machine, NeedleType }
 import ./roles { Role }
@@ -19,10 +21,18 @@ import ./stamp { Stamp }
 pub type UserName = Text
   where not it.is_blank() and it.char_count() <= 100, "Enter a name of up to 100 characters."
 
-pub data BreakageIndexes { bundle: store.Index<Text> }
+pub data BreakageIndexes {
+  bundle: store.Index<Text>,
+  day: store.Index<time.Date>,
+  status: store.Index<Int>,
+}
 
 pub BreakageIndexes is store.Indexes<Int, Breakage> {
-  fn add_keys(edit self, _number: Int, saved: Breakage) { @bundle.add(saved.bundle) }
+  fn add_keys(edit self, _number: Int, saved: Breakage) {
+    @bundle.add(saved.bundle)
+    @day.add(factory_time.date(saved.recorded.at))
+    @status.add(Int(saved.status()))
+  }
 }
 
 // A hold isn't saved, but worked out from the breakages, so the two can't disagree.

@@ -8,8 +8,6 @@ import ../../src/needles
 import ../../src/machines
 import ../../src/tolerance
 
-view Home() at "/" in Shell { <a href="/equipment">"Set up the equipment"</a> }
-
 view EquipmentScreen() at "/equipment" in Shell {
   live me = await Server.account.me()
   live needles = await Server.needles.list()

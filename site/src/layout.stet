@@ -36,6 +36,7 @@ pub view Shell(children: view()) in Layout {
     <header>
       <a class="brand" href="/"><Icon name={icons.spool}/>"Every Piece"</a>
       <nav>
+        <NavLink section="" icon={icons.octagon_x} label="Holds"/>
         if @me.actions.has(:work_at_desk) {
           <NavLink section="desk" icon={icons.clipboard_pen} label="Desk"/>
         }

@@ -1,0 +1,128 @@
+// The first screen, which lists every bundle that's on hold.
+import calls
+import icons { Icon }
+import router
+import widgets/relative_time { RelativeTime }
+import ../../share/typing
+import ../../src/account
+import ../../src/entry { Entry }
+import ../../src/holds { Hold }
+import ./entry_card { StatusBadge }
+import ./layout { Shell }
+import ./needle_drawing { NeedleDrawing }
+
+view HoldsScreen() at "/" in Shell {
+  live me = await Server.account.me()
+  live board = await Server.holds.board()
+
+  <title>"Holds"</title>
+  <header>
+    <hgroup>
+      <h1>
+        if @board.holds.is_empty() {
+          "No bundle is on hold"
+        } else {
+          "{@board.holds.size.with_noun("bundle", "bundles")} on hold"
+        }
+      </h1>
+      <p>"{@board.breakages_today.with_noun("breakage", "breakages")} today"</p>
+    </hgroup>
+    <BundleCheck/>
+    if @me.actions.has(:work_at_desk) {
+      <a class="button primary wide-only" href="/desk">
+        <Icon name={icons.plus}/>"Record a breakage"
+      </a>
+    }
+  </header>
+  if @board.latest.is_empty() {
+    <GettingStarted may_invite={@me.actions.has(:manage_people)}/>
+  } else {
+    if @board.holds.is_empty() {
+      <p class="alert success">
+        "Every broken needle has been made whole, or its bundle has been searched."
+      </p>
+    } else {
+      <ul class="holds">
+        for hold in @board.holds { <HoldCard hold={hold}/> }
+      </ul>
+    }
+    <section>
+      <h2>"Latest breakages"</h2>
+      <ul class="list latest">
+        for entry in @board.latest { <LatestRow entry={entry}/> }
+      </ul>
+    </section>
+  }
+}
+
+view BundleCheck() {
+  fn open(ticket: Text) {
+    code = typing.tidy_code(ticket) else fail calls.invalid(typing.code_advice, field: "ticket")
+    router.push("/bundles/{code}")
+  }
+
+  <form class="row bundle-check" role="search" on.submit={open(form)}>
+    <div>
+      <input
+        name="ticket"
+        aria-label="Bundle's ticket"
+        placeholder="Bundle's ticket"
+        required
+        autocomplete="off"
+      />
+    </div>
+    <button>"Check"</button>
+  </form>
+}
+
+view HoldCard(hold: Hold) {
+  <li>
+    <a class="card stack hold" href="/bundles/{hold.bundle}" aria-label="Bundle {hold.bundle}">
+      <div class="row">
+        <h2>{hold.bundle}</h2>
+        <small class="muted end">"Held " <RelativeTime at={hold.since} is_past={true}/></small>
+      </div>
+      for entry in hold.entries {
+        <div class="shortfall">
+          <NeedleDrawing tally={entry.tally}/>
+          <b class="danger">"{entry.tally.missing()} mm missing"</b>
+          <small class="muted">"{entry.line} · {entry.machine}"</small>
+        </div>
+      }
+    </a>
+  </li>
+}
+
+view LatestRow(entry: Entry) {
+  <li>
+    <div>
+      <a href="/bundles/{entry.bundle}">{entry.bundle}</a>
+      <small>
+        "No. {entry.number} · {entry.machine} · "
+        <RelativeTime at={entry.recorded.at} is_past={true}/>
+      </small>
+    </div>
+    <StatusBadge status={entry.status}/>
+  </li>
+}
+
+view GettingStarted(may_invite: Bool) {
+  <section class="card stack">
+    <h2>"The log is empty"</h2>
+    <ol class="steps">
+      if may_invite {
+        <li>
+          "Invite a clerk and a compliance officer, under " <a href="/people">"People"</a> "."
+        </li>
+      }
+      <li>
+        "The factory's needle types and machines are listed under "
+        <a href="/equipment">"Equipment"</a> "."
+      </li>
+      <li>"When a needle breaks, the clerk measures its pieces at the desk."</li>
+      <li>
+        "If any is missing, the bundle is held here until it's found, or the compliance officer has searched the bundle."
+      </li>
+    </ol>
+  </section>
+}
