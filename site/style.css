@@ -10,6 +10,7 @@
 .account a { display: flex; align-items: center; gap: .6rem; min-width: 0; color: inherit; text-decoration: none }
 .account small { display: block; color: var(--muted-foreground) }
 .figure { font-size: 2rem; font-weight: 650; line-height: 1.1; font-variant-numeric: tabular-nums }
+.tolerance { --column-width: 18rem; min-width: 16rem }
 .small-form { max-width: 26rem }
 
 .note { white-space: pre-wrap; overflow-wrap: anywhere }
@@ -35,12 +36,16 @@
 .desk .primary { width: 100%; min-height: 3rem; font-size: 1.05rem }
 .piece-fields { display: grid; grid-template-columns: repeat(auto-fill, minmax(7.5rem, 1fr)); gap: .75rem }
 
+.entry > *, .verdict :is(h2, p), .search p { margin-block: 0 }
 .entry > header { justify-content: space-between; align-items: start }
 .search, .sought { padding: .8rem 1rem; border-radius: var(--radius); background: var(--muted) }
 .search { display: grid; grid-template-columns: auto 1fr; gap: .75rem }
 .search > svg { margin-top: .2rem }
 .sought { --gap: .5rem }
-.pieces .number { min-width: 5.5rem; text-align: end }
+.sought small { display: block }
+.pieces > li { gap: 1.25rem; align-items: center }
+.pieces .number { min-width: 4.5rem; text-align: end }
+.pieces .strike { color: var(--warning) }
 
 @media print {
   .screen-only { display: none }

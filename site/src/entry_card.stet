@@ -65,7 +65,7 @@ view PieceRow(piece: ShownPiece, children: view()) {
       {words.origin(piece.origin)}
       <small>{words.signature(piece.added)}</small>
       if piece.strike is some(strike) {
-        <small class="warning">
+        <small class="strike">
           "Struck out: {strike.reason} ({words.signature(strike.struck)})"
         </small>
       }

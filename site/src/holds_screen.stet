@@ -78,10 +78,10 @@ view BundleCheck() {
 view HoldCard(hold: Hold) {
   <li>
     <a class="card stack hold" href="/bundles/{hold.bundle}" aria-label="Bundle {hold.bundle}">
-      <div class="row">
+      <hgroup>
         <h2>{hold.bundle}</h2>
-        <small class="muted end">"Held " <RelativeTime at={hold.since} is_past={true}/></small>
-      </div>
+        <p>"Needle broke " <RelativeTime at={hold.since} is_past={true}/></p>
+      </hgroup>
       for entry in hold.entries {
         <div class="shortfall">
           <NeedleDrawing tally={entry.tally}/>

@@ -15,13 +15,13 @@ pub view NeedleDrawing(tally: Tally) {
 
   <svg
     class="needle {tally.verdict().name}"
-    viewBox="0 0 1000 64"
+    viewBox="0 0 1000 80"
     role="img"
     aria-label="{tally.found()} mm of a {tally.needle} mm needle"
   >
     <Part span={Span { start: @end, width: full_width - @end }} class="gap"/>
     for i, span in spans(tally) key i {
-      <Part span={span} class="piece" y={if i % 2 == 0 { 0 } else { 7 }}/>
+      <Part span={span} class="piece" y={if i % 2 == 0 { 0 } else { 8 }}/>
     }
   </svg>
 }
@@ -29,12 +29,12 @@ pub view NeedleDrawing(tally: Tally) {
 // An inner svg crops the outline to one span.
 view Part(span: Span, ...svg) {
   if span.width > 0 {
-    <svg x={span.start} width={span.width} height="56" viewBox="{span.start} 0 {span.width} 56" ...>
+    <svg x={span.start} width={span.width} height="72" viewBox="{span.start} 0 {span.width} 72" ...>
       <path
         fill-rule="evenodd"
-        d="M10 5H370L460 18H880Q905 14 930 17L998 28L930 39Q905 42 880 38H460L370 51H10L2 43V13Z M890 28a18 5 0 1 0 36 0a18 5 0 1 0-36 0Z"
+        d="M12 4H370L460 22H875Q905 16 932 21L998 36L932 51Q905 56 875 50H460L370 68H12L2 58V14Z M886 36a20 7 0 1 0 40 0a20 7 0 1 0-40 0Z"
       />
-      <path class="groove" d="M470 28H878"/>
+      <path class="groove" d="M470 36H870"/>
     </svg>
   }
 }

@@ -22,7 +22,7 @@ pub view LatePieceDialog(entry: Entry, on.close) {
     <p class="muted">"{entry.tally.missing()} mm of this needle is missing."</p>
     <form key={entry.number} on.submit={add(form)}>
       <LengthField label="Length" name="length" required/>
-      <Field label="Where was it found?" name="place" placeholder="In the bobbin case" required/>
+      <Field label="Where was it found?" name="place" placeholder="Such as in the bobbin case" required/>
       <FormButtons submit="Add the piece" on.cancel={on.close()}/>
     </form>
   </dialog.Dialog>
@@ -43,7 +43,7 @@ pub view StrikeDialog(entry: Entry, index: Int, on.close) {
         await on.close()
       }
     >
-      <Field label="Reason" name="reason" placeholder="Typed the wrong length" required/>
+      <Field label="Reason" name="reason" placeholder="Such as a slip in typing" required/>
       <FormButtons submit="Strike it out" on.cancel={on.close()}/>
     </form>
   </dialog.Dialog>

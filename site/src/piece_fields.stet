@@ -36,7 +36,7 @@ pub view LengthField(label: Str, ...input) {
     <label>
       {label}
       <span class="input">
-        <input aria-label={label} inputmode="decimal" autocomplete="off" .../> "mm"
+        <input aria-label={label} inputmode="decimal" autocomplete="off" .../> <span>"mm"</span>
       </span>
     </label>
   </div>

@@ -43,7 +43,7 @@ pub view SearchDialog(bundle: Bundle, on.close) {
         <div class="stack sought">
           <p>
             <b>"No. {entry.number}: {entry.tally.missing()} mm missing"</b>
-            " from a {entry.needle} on {entry.machine}"
+            <small class="muted">"{entry.needle} on machine {entry.machine}"</small>
           </p>
           <LengthField
             label="Piece found for No. {entry.number}"
@@ -55,7 +55,7 @@ pub view SearchDialog(bundle: Bundle, on.close) {
       }
       <label>
         "Note (optional)"
-        <textarea name="note" placeholder="24 garments, at 1.0 mm sensitivity"></textarea>
+        <textarea name="note" placeholder="How many garments, and where a piece was found"></textarea>
       </label>
       <label><input type="checkbox" required/> "I searched every garment in this bundle"</label>
       <FormButtons submit="Sign off and release" on.cancel={on.close()}/>

@@ -12,7 +12,7 @@ pub view ToleranceCard(allowed: Tolerance, may_edit: Bool) {
     <header>
       <h2>"Tolerance"</h2>
       if may_edit {
-        <button on.click={@is_editing = true}>"Change the tolerance"</button>
+        <button aria-label="Change the tolerance" on.click={@is_editing = true}>"Change"</button>
       }
     </header>
     <p class="figure">"{allowed} mm"</p>
