@@ -29,6 +29,8 @@
 .hold:hover { background: var(--muted) }
 .hold h2 { font-size: 1.35rem }
 .shortfall { display: flex; flex-wrap: wrap; justify-content: space-between; align-items: baseline; gap: .4rem }
+.day { display: flex; align-items: center; gap: .4rem; color: var(--muted-foreground) }
+.day input { width: auto }
 .steps { display: grid; gap: .5rem }
 
 .desk { display: grid; grid-template-columns: repeat(auto-fit, minmax(min(21rem, 100%), 1fr)); align-items: start; gap: 2rem; max-width: none }

@@ -1,5 +1,6 @@
 // One broken needle as it's saved, and whether it holds its bundle.
 import calls
+import ../share/findings { Method, Status }
 import ../share/lengths { Mm, PieceLength, Tolerance }
 import ../share/tally { Tally, max_pieces }
 import ./equipment { NeedleType }
@@ -29,10 +30,6 @@ pub type Origin = handed_in | found_later(place: Reason) | found_in_search
 pub data Strike { reason: Reason, stamp: Stamp }
 
 pub data Search { method: Method, note: Note, signed: Stamp }
-pub type Method = metal_detector | by_hand | both
-
-// A searched breakage is `recovered` if its pieces now add up, and `not_found` if they don't.
-pub type Status = on_hold | whole | recovered | not_found
 
 pub fn Breakage.tally(self) -> Tally {
   counted = @pieces.filter(piece => piece.strike is none)

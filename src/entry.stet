@@ -1,7 +1,8 @@
 // A breakage as the page is sent it, with people's names in place of their ids.
+import ../share/findings { Method, Status }
 import ../share/lengths { PieceLength }
 import ../share/tally { Tally }
-import ./breakage { Breakage, Method, Origin, Piece, Status }
+import ./breakage { Breakage, Origin, Piece }
 import ./stamp { Stamp }
 import ./state { State, Viewer }
 

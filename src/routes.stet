@@ -6,6 +6,7 @@ import ./account_mail
 import ./bundles
 import ./changes
 import ./desk
+import ./history
 import ./holds
 import ./machines
 import ./needles
@@ -29,6 +30,7 @@ pub fn add(edit router: backend.Router) {
   bundles.add_routes(edit router)
   changes.add_routes(edit router)
   desk.add_routes(edit router)
+  history.add_routes(edit router)
   holds.add_routes(edit router)
   machines.add_routes(edit router)
   needles.add_routes(edit router)

@@ -1,8 +1,9 @@
 // The compliance officer's search of a bundle that's on hold.
 import calls { Seen }
 import server/backend { Tx }
+import ../share/findings { Method }
 import ../share/lengths { PieceLength }
-import ./breakage { Method, Note, Piece, Search }
+import ./breakage { Note, Piece, Search }
 import ./bundles { Bundle }
 import ./stamp { Stamp }
 import ./state { State }

@@ -11,8 +11,9 @@ import server/members
 import server/saved_state
 import server/store
 import ../share/factory_time
+import ../share/findings { Status }
 import ../share/lengths { Tolerance }
-import ./breakage { Breakage, Piece, Status }
+import ./breakage { Breakage, Piece }
 import ./change { Altered, Change, Setup }
 import ./equipment { Machine, NeedleType }
 import ./roles { Role }

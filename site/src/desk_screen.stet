@@ -79,7 +79,8 @@ view BreakageForm(machines: List<ListedMachine>, allowed: Tolerance) {
       />
       <PieceFields typed={edit @typed_pieces}/>
       <label>
-        "Note (optional)" <textarea name="note" placeholder="What was being sewn, or why it broke"></textarea>
+        "Note (optional)"
+        <textarea name="note" placeholder="What was being sewn, or why it broke"></textarea>
       </label>
     </div>
     <div class="card stack comparison">

@@ -1,6 +1,6 @@
 // One breakage, with its pieces and everything that has happened to it.
 import icons { Icon }
-import ../../src/breakage { Status }
+import ../../share/findings { Status }
 import ../../src/entry { Entry, ShownPiece, ShownSearch }
 import ./needle_drawing { NeedleDrawing, TallyFigures }
 import ./piece_dialogs { LatePieceDialog, StrikeDialog }
@@ -79,14 +79,14 @@ view SearchRecord(search: ShownSearch) {
     <Icon name={icons.scan_search}/>
     <div>
       <b>"Search signed off by {words.signature(search.signed)}"</b>
-      <p class="muted">{words.method(search.method)}</p>
+      <p class="muted">{search.method.label}</p>
       if not search.note.is_blank() { <p class="note">{search.note}</p> }
     </div>
   </div>
 }
 
 pub view StatusBadge(status: Status) {
-  <span class="badge {tone(status)}">{words.status(status)}</span>
+  <span class="badge {tone(status)}">{status.label}</span>
 }
 
 table tone(status: Status) -> Literal {

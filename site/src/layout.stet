@@ -40,6 +40,7 @@ pub view Shell(children: view()) in Layout {
         if @me.actions.has(:work_at_desk) {
           <NavLink section="desk" icon={icons.clipboard_pen} label="Desk"/>
         }
+        <NavLink section="log" icon={icons.book_open_text} label="Log"/>
         <NavLink section="equipment" icon={icons.ruler} label="Equipment"/>
         <NavLink section="changes" icon={icons.history} label="Changes"/>
         if @me.actions.has(:manage_people) {

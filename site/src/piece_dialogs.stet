@@ -22,7 +22,12 @@ pub view LatePieceDialog(entry: Entry, on.close) {
     <p class="muted">"{entry.tally.missing()} mm of this needle is missing."</p>
     <form key={entry.number} on.submit={add(form)}>
       <LengthField label="Length" name="length" required/>
-      <Field label="Where was it found?" name="place" placeholder="Such as in the bobbin case" required/>
+      <Field
+        label="Where was it found?"
+        name="place"
+        placeholder="Such as in the bobbin case"
+        required
+      />
       <FormButtons submit="Add the piece" on.cancel={on.close()}/>
     </form>
   </dialog.Dialog>

@@ -2,12 +2,12 @@
 import calls
 import widgets/dialog
 import widgets/toasts
-import ../../src/breakage { Method, Note }
+import ../../share/findings { Method }
+import ../../src/breakage { Note }
 import ../../src/bundles { Bundle }
 import ../../src/searches { FoundPiece }
 import ./fields { FormButtons }
 import ./piece_fields { LengthField }
-import ./words
 
 pub view SearchDialog(bundle: Bundle, on.close) {
   var typed_lengths = Map<Int, Text>()  // by the breakage's number
@@ -35,7 +35,7 @@ pub view SearchDialog(bundle: Bundle, on.close) {
         <legend>"How was it searched?"</legend>
         for method in Method.all {
           <label>
-            <input type="radio" name="method" value={method.name} required/> {words.method(method)}
+            <input type="radio" name="method" value={method.name} required/> {method.label}
           </label>
         }
       </fieldset>
@@ -55,7 +55,10 @@ pub view SearchDialog(bundle: Bundle, on.close) {
       }
       <label>
         "Note (optional)"
-        <textarea name="note" placeholder="How many garments, and where a piece was found"></textarea>
+        <textarea
+          name="note"
+          placeholder="How many garments, and where a piece was found"
+        ></textarea>
       </label>
       <label><input type="checkbox" required/> "I searched every garment in this bundle"</label>
       <FormButtons submit="Sign off and release" on.cancel={on.close()}/>

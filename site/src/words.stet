@@ -1,7 +1,7 @@
 // How the screens word the server's values.
 import locale
 import ../../share/factory_time
-import ../../src/breakage { Method, Origin, Status }
+import ../../src/breakage { Origin }
 import ../../src/entry { Signature }
 import ../../src/roles { Role }
 
@@ -10,19 +10,6 @@ pub table role(role: Role) -> Str {
   :clerk     => "Clerk"
   :officer   => "Compliance officer"
   :admin     => "Admin"
-}
-
-pub table status(status: Status) -> Str {
-  :on_hold   => "On hold"
-  :whole     => "Whole needle"
-  :recovered => "Searched, all found"
-  :not_found => "Searched, not found"
-}
-
-pub table method(method: Method) -> Str {
-  :metal_detector => "Metal detector"
-  :by_hand        => "By hand"
-  :both           => "Metal detector and by hand"
 }
 
 pub fn origin(origin: Origin) -> Text {

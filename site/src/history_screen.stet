@@ -1,0 +1,97 @@
+// The log of every breakage. Its filters are in the address, so an inspector can keep a link.
+import time
+import extra/data_table { DataTable, FilterOption, Query }
+import ../../share/findings { Status }
+import ../../src/history { LogRow, Period }
+import ./entry_card { StatusBadge }
+import ./layout { Shell }
+import ./words
+
+view HistoryScreen(
+  edit first: time.Date? = none,
+  edit last: time.Date? = none,
+  edit search: Text = "",
+  edit filter: Text = "",
+  edit sort: Text = "",
+  edit page: Int = 1,
+  edit page_size: Int = 25,
+) at "/log" in Shell {
+  live found = await Server.history.page(
+    Period { first: @first, last: @last },
+    Query { search: @search, filter: @filter, sort: @sort, page: @page, page_size: @page_size },
+  )
+  live query = Query {
+    search: @search,
+    filter: @filter,
+    sort: @sort,
+    page: @page,
+    page_size: @page_size,
+  }
+
+  live shown_columns = columns()
+  live table = data_table.table(
+    @found.rows,
+    row => "{row.number}",
+    @shown_columns,
+    @query,
+    default_sort: "-number",
+    server_total: @found.total,
+    is_loading: @found.query != @query,
+    on.query: (@search, @filter, @sort, @page, @page_size) = value.parts(),
+  )
+  live empty = if @first is none and @last is none {
+    "No breakage has been recorded."
+  } else {
+    "No breakage was recorded between those dates."
+  }
+
+  <title>"Log"</title>
+  <header>
+    <hgroup>
+      <h1>"Broken needle log"</h1>
+      <p>"Entries are numbered in order, and nobody can delete one. Times are Cambodia's."</p>
+    </hgroup>
+  </header>
+  <DataTable table={@table} label="Breakages" empty={@empty}>
+    view filters() {
+      <label class="day">
+        "From" <input type="date" value={edit @first} on.change={@page = 1}/>
+      </label>
+      <label class="day">"To" <input type="date" value={edit @last} on.change={@page = 1}/></label>
+    }
+    view cell(row, field) { <Cell row={row} field={field}/> }
+  </DataTable>
+}
+
+fn columns() -> List<data_table.Column> {
+  statuses = Status.all.map(status => FilterOption { value: status.name, label: status.label })
+  [
+    data_table.column("bundle", "Bundle"),
+    data_table.column("number", "No."),
+    data_table.column("at", "When", sortable: false),
+    data_table.column("machine", "Machine"),
+    data_table.column("needle", "Needle", sortable: false),
+    data_table.column("clerk", "Recorded by", sortable: false, cell_class: "wide-only"),
+    data_table.column("missing", "Missing"),
+    data_table.column(
+      "status",
+      "Status",
+      sortable: false,
+      options: statuses,
+      cell_class: "card-top",
+    ),
+  ]
+}
+
+view Cell(row: LogRow, field: Text) {
+  match field {
+    "bundle" => <a class="row-link" href="/bundles/{row.bundle}">{row.bundle}</a>
+    "number" => "{row.number}"
+    "at" => "{words.date_time(row.at)}"
+    "machine" => "{row.machine}"
+    "needle" => "{row.needle}"
+    "clerk" => "{row.clerk}"
+    "missing" => "{row.missing} mm"
+    else => <StatusBadge status={row.status}/>
+  }
+}

@@ -1,0 +1,82 @@
+// The log of every breakage, which inspectors search a page at a time.
+import fields
+import text_search
+import time
+import extra/data_table { Query, ServerPage }
+import server/backend { User }
+import ../share/findings { Status }
+import ../share/lengths { Mm }
+import ../share/typing
+import ./breakage { Breakage }
+import ./state { State, Viewer }
+
+// Both days are included, and none leaves that end open.
+pub data Period { first: time.Date? = none, last: time.Date? = none }
+
+pub data LogRow {
+  key number: Int,
+  at: Moment,
+  bundle: Text,
+  machine: Text,
+  line: Text,
+  needle: Text,
+  missing: Mm,
+  status: Status,
+  clerk: Text,
+}
+
+pub LogRow is fields.Fields
+
+export query page(user: User, db: State, period: Period, query: Query) -> ServerPage<LogRow> {
+  query.page_of(matching_rows(db, db.viewer(user), period, query))
+}
+
+fn matching_rows(db: State, viewer: Viewer, period: Period, query: Query) -> List<LogRow> {
+  var rows = db.breakages_between(viewer, period.first else earliest, period.last else latest)
+    .map(((number, saved)) => row_of(db, viewer, number, saved))
+
+  statuses = query.filter_values("status")
+  if not statuses.is_empty() { rows.retain(row => statuses.has(row.status.name)) }
+  if not query.search.is_blank() { keep_matches(edit rows, query) }
+  sort(edit rows, query.order("-number"))
+  rows
+}
+
+const earliest = time.Date { year: 0, month: 1, day: 1 }
+const latest = time.Date { year: 9999, month: 12, day: 31 }
+
+fn row_of(db: State, viewer: Viewer, number: Int, saved: Breakage) -> LogRow {
+  LogRow {
+    number,
+    at: saved.recorded.at,
+    bundle: saved.bundle,
+    machine: saved.machine,
+    line: saved.line,
+    needle: saved.needle.name,
+    missing: saved.tally().missing(),
+    status: saved.status(),
+    clerk: db.name_of(viewer, saved.recorded.user_id),
+  }
+}
+
+// The search is one phrase, since as separate words "Line A" would match nearly everything.
+fn keep_matches(edit rows: List<LogRow>, query: Query) {
+  phrase = query.search.trim()
+  code = typing.tidy_code(phrase) else phrase
+  rows.retain(row => {
+    row.bundle.contains(code)
+      or row.machine.contains(code)
+      or text_search.contains("{row.line}\n{row.needle}\n{row.clerk}", phrase)
+  })
+}
+
+fn sort(edit rows: List<LogRow>, order: data_table.Sort) {
+  match order.field {
+    "bundle" => rows.sort_by(row => (row.bundle[..], row.number))
+    "machine" => rows.sort_by(row => (row.machine[..], row.number))
+    "missing" => rows.sort_by(row => (row.missing, row.number))
+    else => rows.sort_by(row => row.number)
+  }
+
+  if order.is_descending { rows.reverse() }
+}

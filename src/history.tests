@@ -1,0 +1,72 @@
+import test_tabs { BrowserTab, css }
+import server/scenarios { TestClient, wait }
+import ./desk { break_needle, open_desk }
+import ./main { play }
+import ./people { joined }
+import ./searches { FoundPiece, signing_off }
+
+with scenarios
+
+// Records five breakages, and returns the officer. The first is on 1 March. The rest are early on
+// 2 March, when it's still the first in UTC.
+pub fn record_two_days() -> TestClient {
+  (dara, sokha) = (open_desk(), joined("sokha", :officer))
+  break_needle(dara, "B-1", [30, 7.8])
+  wait(9h)
+  break_needle(dara, "B-2", [26])
+  break_needle(dara, "B-3", [35])
+  _ = dara.send(Server.desk.record("B-02", "B-4", [31.3], ""))
+  break_needle(sokha, "B-5", [20, 13])
+  sokha.send(signing_off(sokha, "B-2"))
+  sokha.send(signing_off(sokha, "B-3", [FoundPiece { number: 3, length: 3 }]))
+  sokha
+}
+
+fn column(tab: BrowserTab, position: Int) -> List<Text> {
+  wait(2s)
+  tab.texts(css("td:nth-child({position})"))
+}
+
+test "an inspector reads the log, newest first, and opens a bundle from it" with test_tabs {
+  play(() => {
+    _ = record_two_days()
+    tab = joined("ingrid", :inspector).open_tab("/log")
+    expect column(tab, 2) == ["5", "4", "3", "2", "1"]
+    expect column(tab, 4) == ["A-07", "B-02", "A-07", "A-07", "A-07"]
+    expect column(tab, 6) == ["sokha", "dara", "dara", "dara", "dara"]
+    expect column(tab, 7) == ["5.00 mm", "2.00 mm", "0.00 mm", "12.00 mm", "0.20 mm"]
+    expect column(tab, 8)
+      == ["On hold", "On hold", "Searched, all found", "Searched, not found", "Whole needle"]
+    tab.click("B-2")
+    expect tab.address() == "/bundles/B-2"
+  })
+}
+
+test "the log is narrowed by the factory's dates, by status or by a search, and is sorted"
+    with test_tabs {
+  play(() => {
+    tab = record_two_days().open_tab("/log")
+    tab.type("To", "2027-03-01")
+    expect column(tab, 1) == ["B-1"]
+    tab.type("From", "2027-03-02")
+    expect tab.is_visible("No breakage was recorded between those dates.")
+    tab.type("To", "2027-03-02")
+    expect column(tab, 1) == ["B-5", "B-4", "B-3", "B-2"]
+
+    tab.visit("/log?filter=status:on_hold,status:not_found&sort=-missing")
+    expect column(tab, 1) == ["B-2", "B-5", "B-4"]
+    for (search, bundle) in [("b3", "B-3"), ("b 02", "B-4"), ("line b", "B-4"), ("Sokha", "B-5")] {
+      tab.visit("/log")
+      tab.type("Search", search)
+      expect column(tab, 1) == [bundle]
+    }
+  })
+}
+
+test "the second page starts where the first one ends" {
+  play(() => {
+    query = Query { page: 2, page_size: 2 }
+    second = record_two_days().send(Server.history.page(Period {}, query))
+    expect second.total == 5 and second.rows.map(row => row.number) == [3, 2]
+  })
+}
