@@ -8,6 +8,8 @@ import ../share/findings { Status }
 import ../share/lengths { Mm }
 import ../share/typing
 import ./breakage { Breakage }
+import ./entry { Entry }
+import ./sheet
 import ./state { State, Viewer }
 
 // Both days are included, and none leaves that end open.
@@ -29,6 +31,13 @@ pub LogRow is fields.Fields
 
 export query page(user: User, db: State, period: Period, query: Query) -> ServerPage<LogRow> {
   query.page_of(matching_rows(db, db.viewer(user), period, query))
+}
+
+// The text of a CSV file, with every row that matches and not just one page of them.
+export query spreadsheet(user: User, db: State, period: Period, query: Query) -> Text {
+  viewer = db.viewer(user)
+  rows = matching_rows(db, viewer, period, query)
+  sheet.write(rows.map(row => Entry(db, viewer, row.number, db.breakage(viewer, row.number))))
 }
 
 fn matching_rows(db: State, viewer: Viewer, period: Period, query: Query) -> List<LogRow> {

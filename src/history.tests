@@ -1,3 +1,4 @@
+import csv
 import test_tabs { BrowserTab, css }
 import server/scenarios { TestClient, wait }
 import ./desk { break_needle, open_desk }
@@ -68,5 +69,26 @@ test "the second page starts where the first one ends" {
     query = Query { page: 2, page_size: 2 }
     second = record_two_days().send(Server.history.page(Period {}, query))
     expect second.total == 5 and second.rows.map(row => row.number) == [3, 2]
+  })
+}
+
+test "the spreadsheet has every row that matches, with its pieces and its search" with test_tabs {
+  play(() => {
+    tab = record_two_days().open_tab("/log?filter=status:recovered,status:whole&page_size=1")
+    tab.click("Download a spreadsheet")
+    lines = csv.rows(tab.downloads()[0].text(), ',').map(cells => cells.join("|"))
+    expect lines.size == 3 and lines[0].contains("No.|Recorded (Cambodian time)|Recorded by|Bundle")
+    expect lines[1]
+      == "3|2027-03-02 01:00|dara|'B-3|'A-07|Line A|DB×1|38.00|35.00; 3.00 (found in the search)|0.00|0.50|Searched, all found||2027-03-02 01:00|sokha|Metal detector and by hand|"
+    expect lines[2]
+      == "1|2027-03-01 16:00|dara|'B-1|'A-07|Line A|DB×1|38.00|30.00; 7.80|0.20|0.50|Whole needle|||||"
+  })
+}
+
+test "a note can't run as a formula in an inspector's spreadsheet" {
+  play(() => {
+    dara = open_desk()
+    _ = dara.send(Server.desk.record("A-07", "B-1", [38], "=1+1"))
+    expect dara.send(Server.history.spreadsheet(Period {}, Query {})).contains("'=1+1")
   })
 }

@@ -1,4 +1,6 @@
 // The log of every breakage. Its filters are in the address, so an inspector can keep a link.
+import browser
+import icons { Icon }
 import time
 import extra/data_table { DataTable, FilterOption, Query }
 import ../../share/findings { Status }
@@ -45,12 +47,22 @@ view HistoryScreen(
     "No breakage was recorded between those dates."
   }
 
+  action download() {
+    skip if running
+
+    text = await Server.history.spreadsheet(Period { first: @first, last: @last }, @query)
+    Files.download(File([text], "broken-needle-log.csv"))
+  }
+
   <title>"Log"</title>
   <header>
     <hgroup>
       <h1>"Broken needle log"</h1>
       <p>"Entries are numbered in order, and nobody can delete one. Times are Cambodia's."</p>
     </hgroup>
+    <button disabled={download.running} on.click={download()}>
+      <Icon name={icons.download}/>"Download a spreadsheet"
+    </button>
   </header>
   <DataTable table={@table} label="Breakages" empty={@empty}>
     view filters() {
