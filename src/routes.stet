@@ -12,6 +12,7 @@ import ./machines
 import ./needles
 import ./people
 import ./pieces
+import ./report
 import ./reset
 import ./searches
 import ./state { database }
@@ -36,6 +37,7 @@ pub fn add(edit router: backend.Router) {
   needles.add_routes(edit router)
   people.add_routes(edit router)
   pieces.add_routes(edit router)
+  report.add_routes(edit router)
   reset.add_routes(edit router)
   searches.add_routes(edit router)
   tolerance.add_routes(edit router)

@@ -11,6 +11,7 @@ import ./equipment_screen
 import ./history_screen
 import ./holds_screen
 import ./people_screen
+import ./report_screen
 import ./reset_screens
 import ./sign_in { SignInForm }
 

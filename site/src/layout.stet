@@ -41,6 +41,7 @@ pub view Shell(children: view()) in Layout {
           <NavLink section="desk" icon={icons.clipboard_pen} label="Desk"/>
         }
         <NavLink section="log" icon={icons.book_open_text} label="Log"/>
+        <NavLink section="report" icon={icons.chart_column} label="Report"/>
         <NavLink section="equipment" icon={icons.ruler} label="Equipment"/>
         <NavLink section="changes" icon={icons.history} label="Changes"/>
         if @me.actions.has(:manage_people) {

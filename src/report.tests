@@ -1,0 +1,48 @@
+import test_tabs { css }
+import server/scenarios { wait }
+import ./account { signed_in }
+import ./desk { break_needle }
+import ./history { record_two_days }
+import ./main { play }
+
+with scenarios
+
+test "the report counts a month by outcome, by day and by machine" with test_tabs {
+  play(() => {
+    tab = record_two_days().open_tab("/report")
+    expect tab.texts(css("h1")) == ["March 2027"] and tab.is_visible("5 broken needles")
+    expect tab.texts(css(".stats dt"))
+      == ["On hold", "Whole needle", "Searched, all found", "Searched, not found"]
+    expect tab.texts(css(".stats dd")) == ["2", "1", "1", "1"]
+    expect tab.count(css(".days > li")) == 31 and tab.texts(css(".days .count")) == ["1", "4"]
+    expect tab.attribute(css(".days > li:nth-child(2)"), "aria-label")
+      == "Mar 2: 0 whole, 4 held or searched"
+    expect (tab.attribute(css(".days > li:nth-child(1) .whole"), "style") else "").contains("22%")
+    expect (tab.attribute(css(".days > li:nth-child(2) .others"), "style") else "").contains("90%")
+    expect tab.texts(css(".ranking a")) == ["A-07", "B-02"]
+      and tab.texts(css(".ranking b")) == ["4", "1"]
+
+    tab.click(css(".stats a", text: "2"))
+    expect tab.texts(css("td:nth-child(1)")) == ["B-5", "B-4"]
+  })
+}
+
+test "a month ends at midnight in Cambodia, and one that's still to come isn't offered"
+    with test_tabs {
+  play(() => {
+    _ = record_two_days()
+    wait(720h)  // It's now 1:00 on 1 April, which is still March in UTC.
+    dara = signed_in("dara")
+    break_needle(dara, "B-6", [38])
+    tab = dara.open_tab("/report?month=2027-09")
+    expect tab.is_visible("April 2027")
+      and tab.is_visible("1 broken needle")
+      and not tab.is_visible("Later")
+    tab.click("Earlier")
+    expect tab.is_visible("March 2027")
+      and tab.is_visible("5 broken needles")
+      and tab.is_visible("Later")
+    tab.click("Earlier")
+    expect tab.is_visible("No breakage was recorded in this month.")
+  })
+}
