@@ -31,6 +31,8 @@
 .shortfall { display: flex; flex-wrap: wrap; justify-content: space-between; align-items: baseline; gap: .4rem }
 .day { display: flex; align-items: center; gap: .4rem; color: var(--muted-foreground) }
 .day input { width: auto }
+.people > li { align-items: center }
+.people .you { width: 2.25rem; text-align: center }
 .steps { display: grid; gap: .5rem }
 
 .desk { display: grid; grid-template-columns: repeat(auto-fit, minmax(min(21rem, 100%), 1fr)); align-items: start; gap: 2rem; max-width: none }

@@ -1,6 +1,6 @@
 // Signing in, and a user's own account. Nobody joins by themselves: people.stet invites them.
 import server/backend { Password, Session, User }
-import ./roles { Role }
+import ../share/roles { Role }
 import ./state { Action, database, State }
 
 pub data Me { name: Text, role: Role, actions: List<Action> }

@@ -1,5 +1,6 @@
 // An entry in the log of changes, which shows an inspector who altered the checks, and how.
 import ../share/lengths { Mm }
+import ../share/roles { Role }
 import ./equipment { NeedleType }
 import ./stamp { Stamp }
 
@@ -10,6 +11,9 @@ pub type Altered =
   | needle_type(was: NeedleType?, now: NeedleType)
   | machine(code: Text, was: Setup?, now: Setup)
   | tolerance(was: Mm, now: Mm)
+  | person(name: Text, what: AccessChange)
+
+pub type AccessChange = invited(Role) | withdrawn | given_role(Role) | disabled | enabled
 
 // A machine, with its needle type as that was at the time.
 pub data Setup { line: Text, needle: NeedleType, is_in_use: Bool }
@@ -22,6 +26,7 @@ pub fn Altered.sentence(self) -> Text {
       "Added machine {code} to {now.line}, with {needle_text(now.needle)}"
     :machine(code, some(was), now) => machine_sentence(code, was, now)
     :tolerance(was, now) => "Tolerance {movement(was, now)}"
+    :person(name, what) => person_sentence(name, what)
   }
 }
 
@@ -47,6 +52,16 @@ fn machine_sentence(code: Str, was: Setup, now: Setup) -> Text {
   "Machine {code}: {parts.join(", ")}"
 }
 
+fn person_sentence(name: Str, what: AccessChange) -> Text {
+  match what {
+    :invited(role) => "Invited {name} as {role.label.lower_ascii()}"
+    :withdrawn => "Withdrew the invitation to {name}"
+    :given_role(role) => "Changed the role of {name} to {role.label.lower_ascii()}"
+    :disabled => "Disabled the account of {name}"
+    :enabled => "Enabled the account of {name}"
+  }
+}
+
 fn needle_text(needle: NeedleType) -> Text { "{needle.name} ({needle.length} mm)" }
 
 fn movement(was: Mm, now: Mm) -> Text {
@@ -59,5 +74,6 @@ pub fn Altered.loosens_a_check(self) -> Bool {
     :needle_type(was, now) => was is some(earlier) and now.length < earlier.length
     :machine(_, was, now) => was is some(earlier) and now.needle.length < earlier.needle.length
     :tolerance(was, now) => now > was
+    :person(_, _) => false
   }
 }

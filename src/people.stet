@@ -7,7 +7,7 @@ import server/backend { After, Staff, Tx, User }
 import server/members
 import server/password_reset
 import ./account_mail
-import ./roles { Role }
+import ../share/roles { Role }
 import ./state { database, State, UserName }
 
 // If the role went to whoever joined first, a stranger could take over a new server. If no admin
@@ -17,7 +17,7 @@ pub fn add_first_admin() {
     "ADMIN_EMAIL",
     "ADMIN_PASSWORD",
     database,
-    Role.admin.rank(),
+    Role.admin.rank,
     (draft, admin) => { draft.state.set_name(admin.id, "Admin") },
   )
 }
@@ -59,25 +59,28 @@ data Invitation { name: UserName, email: Text, role: Role }
 Invitation is backend.Change {
   fn save(self, staff: Staff, edit db: State, edit tx: Tx) {
     member = password_reset.invite(edit tx, @email, members.as_staff(staff), database)
-    members.set_role(edit tx, member.id, @role.rank(), members.as_staff(staff), database)
+    members.set_role(edit tx, member.id, @role.rank, members.as_staff(staff), database)
     db.set_name(member.id, @name)
+    db.log_access_change(tx, member.id, :invited(@role))
   }
 }
 
 // Removes someone who hasn't accepted, which ends their link and frees their address.
 export mutation withdraw(staff: Staff, edit db: State, edit tx: Tx, id: Text) {
   members.withdraw_invitation(edit tx, id, members.as_staff(staff), database)
+  db.log_access_change(tx, id, :withdrawn)
   db.remove_name(id)
 }
 
-export mutation set_role(staff: Staff, edit _db: State, edit tx: Tx, id: Text, role: Role) {
-  members.set_role(edit tx, id, role.rank(), members.as_staff(staff), database)
+export mutation set_role(staff: Staff, edit db: State, edit tx: Tx, id: Text, role: Role) {
+  members.set_role(edit tx, id, role.rank, members.as_staff(staff), database)
+  db.log_access_change(tx, id, :given_role(role))
 }
 
 // For someone who has left. They're signed out and can't sign in, and their rows stay.
 export mutation set_disabled(
   staff: Staff,
-  edit _db: State,
+  edit db: State,
   edit tx: Tx,
   id: Text,
   is_disabled: Bool,
@@ -87,4 +90,6 @@ export mutation set_disabled(
   } else {
     members.enable(edit tx, id, members.as_staff(staff), database)
   }
+
+  db.log_access_change(tx, id, if is_disabled { :disabled } else { :enabled })
 }

@@ -1,10 +1,11 @@
-import test_tabs { open_tab }
+import test_tabs { css }
 import server/scenarios { TestClient, anonymous, checkpoint }
 import ./account { mailed_code, signed_in }
 import ./main { play }
 import ./people
 import ./reset
-import ./roles { Role }
+import ../share/roles { Role }
+import ./changes
 
 // Returns someone whom the admin has invited, and their account's id.
 pub fn invited(name: Str, role: Role) -> (TestClient, Text) {
@@ -26,6 +27,7 @@ test "an admin invites someone as an admin, demotes them, and disables them"
   play(() => {
     (office, since) = (signed_in("admin").open_tab("/account"), checkpoint())
     office.click("People")
+    office.click("Invite someone")
     office.type("Their name", "ann")
     office.type("Their email", "ann@example.com")
     office.type("Their role", "Admin")
@@ -34,10 +36,27 @@ test "an admin invites someone as an admin, demotes them, and disables them"
 
     ann = signed_in("ann")
     expect ann.send(Server.people.list()).size == 2
-    office.click("Make ann@example.com clerk")
+    office.click("Change ann@example.com")
+    office.click("Make clerk")
     expect ann.send(Server.people.list()) fails e and e.kind is :forbidden
-    office.click("Disable ann@example.com")
+    office.click("Change ann@example.com")
+    office.click("Disable")
     expect ann.send(Server.people.list()) fails e and e.kind is :signed_out
+    expect office.texts(css(".people .badge")) == ["Admin", "Disabled", "Clerk"]
+
+    office.click("Changes")
+    expect office.texts(css(".change"))
+      == ["Disabled the account of ann", "Changed the role of ann to clerk", "Invited ann as admin"]
+  })
+}
+
+test "an invitation that's withdrawn stays in the log of changes" with scenarios {
+  play(() => {
+    admin = signed_in("admin")
+    admin.send(Server.people.invite("Ann", "ann@example.com", :officer))
+    admin.send(Server.people.withdraw(id_of(admin, "ann")))
+    expect admin.send(Server.changes.list()).map(change => change.what)
+      == ["Invited Ann as compliance officer", "Withdrew the invitation to Ann"]
   })
 }
 

@@ -5,17 +5,17 @@ part of state
 pub State is saved_state.Stored {
   keeps_members = true
   keeps_jobs = true
-  staff_role = Role.admin.rank()  // Only an admin can call an export that takes `Staff`.
+  staff_role = Role.admin.rank  // Only an admin can call an export that takes `Staff`.
 
   fn rules(before: State, after: State, edit tx: saved_state.Tx) {
     // A new table won't compile until it's listed here.
     State { names, needle_types, machines, tolerance, breakages, changes } = after
-    is_officer = tx.role == Role.officer.rank()
+    is_officer = tx.role == Role.officer.rank
 
     only_own_name = names.all_changes(before.names, (user_id, _, _) => user_id == tx.user_id)
     tx.guard_rule(
       "only an admin can set someone else's name",
-      only_own_name or tx.role == Role.admin.rank(),
+      only_own_name or tx.role == Role.admin.rank,
     )
 
     changes_no_equipment = needle_types.all_changes(before.needle_types, (_, _, _) => false)
@@ -23,7 +23,7 @@ pub State is saved_state.Stored {
       and tolerance == before.tolerance
     kept_read_only = tx.keeps_rule(
       "an inspector changes nothing",
-      tx.role != Role.inspector.rank() or changes_no_equipment,
+      tx.role != Role.inspector.rank or changes_no_equipment,
     )
     proved require kept_read_only
 
@@ -78,7 +78,7 @@ pub State is saved_state.Stored {
     kept_desk = tx.keeps_rule(
       "only a clerk or the compliance officer writes in the log of breakages",
       is_officer
-        or tx.role == Role.clerk.rank()
+        or tx.role == Role.clerk.rank
         or breakages.all_changes(before.breakages, (_, _, _) => false),
     )
     proved require kept_desk

@@ -14,9 +14,9 @@ import ../share/factory_time
 import ../share/findings { Status }
 import ../share/lengths { Tolerance }
 import ./breakage { Breakage, Piece }
-import ./change { Altered, Change, Setup }
+import ./change { AccessChange, Altered, Change, Setup }
 import ./equipment { Machine, NeedleType }
-import ./roles { Role }
+import ../share/roles { Role }
 import ./stamp { Stamp }
 
 pub type UserName = Text
@@ -56,7 +56,7 @@ pub const store_options: saved_state.Options = saved_state.Options {
   members: members.Options {
     token_transport: :cookie,
     names: :confirmed_emails,
-    top_role: Role.admin.rank(),  // This lets one admin remove another who has left.
+    top_role: Role.admin.rank,  // This lets one admin remove another who has left.
   },
 }
 
@@ -66,8 +66,12 @@ pub const store_options: saved_state.Options = saved_state.Options {
 pub fn State.set_name(edit self, user_id: Str, take name: UserName) { @names.put(user_id, name) }
 pub fn State.remove_name(edit self, user_id: Str) { @names.remove(user_id) }
 
-pub fn State.log_change(edit self, tx: Tx, take what: Altered) {
+fn State.log_change(edit self, tx: Tx, take what: Altered) {
   @changes.insert(@changes.size() + 1, Change { stamp: Stamp(tx), what })
+}
+
+pub fn State.log_access_change(edit self, tx: Tx, user_id: Str, take what: AccessChange) {
+  @log_change(tx, :person(@names.get(user_id) else "", what))
 }
 
 pub fn State.add_needle_type(edit self, tx: Tx, id: Str, take needle: NeedleType) {

@@ -36,7 +36,7 @@ fn set_length(edit db: State, length: Mm) {
 // Returns the name of the rule that stops Ann from making this edit, or "" if none does.
 fn broken_rule(role: Role, make_edit: fn(edit State)) -> Text {
   before = sample_state()
-  var after = copy before, tx = saved_state.fake_tx("ann", Moment.epoch(), role.rank())
+  var after = copy before, tx = saved_state.fake_tx("ann", Moment.epoch(), role.rank)
   make_edit(edit after)
   saved_state.run_rules(before, after, edit tx)
   if tx.broken_rule is some(broken) { "{broken.text()}" } else { "" }

@@ -2,7 +2,6 @@
 import ../../src/account
 import ./fields { Field }
 import ./layout { Shell }
-import ./words
 
 view AccountScreen() at "/account" in Shell {
   live me = await Server.account.me()
@@ -10,7 +9,7 @@ view AccountScreen() at "/account" in Shell {
 
   <title>"Your account"</title>
   <header>
-    <hgroup><h1>{@me.name}</h1><p>{words.role(@me.role)}</p></hgroup>
+    <hgroup><h1>{@me.name}</h1><p>{@me.role.label}</p></hgroup>
   </header>
   <form
     class="card small-form"

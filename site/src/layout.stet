@@ -6,7 +6,6 @@ import widgets/dialog
 import widgets/toasts
 import ../../src/account
 import ./sign_in { SignInAgain }
-import ./words
 
 // Goes around every screen.
 view Layout(children: view()) {
@@ -51,7 +50,7 @@ pub view Shell(children: view()) in Layout {
       <div class="row account">
         <a href="/account" aria-label="Your account">
           <Avatar name={@me.name}/>
-          <span class="wide-only">{@me.name} <small>{words.role(@me.role)}</small></span>
+          <span class="wide-only">{@me.name} <small>{@me.role.label}</small></span>
         </a>
         <button class="ghost icon" aria-label="Sign out" on.click={Server.sign_out("/")}>
           <Icon name={icons.log_out}/>

@@ -1,74 +1,64 @@
 // The admin's list of accounts. For anyone else the query is refused, and they get the error page.
+import avatar { Avatar }
+import icons { Icon }
+import widgets/menus { Menu, MenuItem }
+import ../../share/roles { Role }
 import ../../src/people { Person }
-import ../../src/roles { Role }
-import ./fields { Field }
 import ./layout { Shell }
-import ./words
+import ./people_dialogs { InviteDialog }
 
 view PeopleScreen() at "/people" in Shell {
   live everyone = await Server.people.list()
+  var is_inviting = false
 
   <title>"People"</title>
-  <h1>"People"</h1>
-  <ul class="list">
+  <header>
+    <hgroup>
+      <h1>"People"</h1>
+      <p>"Whatever you change here is logged, and inspectors can read that log."</p>
+    </hgroup>
+    <button class="primary" on.click={@is_inviting = true}>
+      <Icon name={icons.user_plus}/>"Invite someone"
+    </button>
+  </header>
+  <ul class="list people">
     for person in @everyone { <PersonRow person={person}/> }
   </ul>
-  <h2>"Invite someone"</h2>
-  <form
-    class="card"
-    on.submit={
-      await Server.people.invite(form)
-      form.reset()
-    }
-  >
-    <Field label="Their name" name="name" required autocomplete="off"/>
-    <Field label="Their email" name="email" type="email" required autocomplete="off"/>
-    <label>
-      "Their role"
-      <select name="role">
-        for role in Role.all key role {
-          <option value={role}>{words.role(role)}</option>
-        }
-      </select>
-    </label>
-    <p class="muted">"An admin can demote or disable any other admin, including you."</p>
-    <button class="primary">"Invite"</button>
-  </form>
+  if @is_inviting { <InviteDialog on.close={@is_inviting = false}/> }
 }
 
 view PersonRow(person: Person) {
   <li tabindex="-1">
-    <div>
-      "{person.name} ({person.email})"
-      <small>
-        {words.role(person.role)}
-        if person.is_invited { ", invited" }
-      </small>
-    </div>
+    <Avatar name={person.name}/>
+    <div>{person.name} <small>{person.email}</small></div>
+    <span class="row">
+      if person.is_disabled { <span class="badge danger">"Disabled"</span> }
+      if person.is_invited { <span class="badge warning">"Invited"</span> }
+      <span class="badge">{person.role.label}</span>
+    </span>
     if person.may_change {
-      for role in Role.all.filter(it => it != person.role) key role {
-        <button
-          aria-label="Make {person.email} {role.name}"
-          on.click={await Server.people.set_role(person.id, role)}
-        >
-          "Make {role.name}"
-        </button>
-      }
-      verb = if person.is_disabled { "Enable" } else { "Disable" }
-      <button
-        aria-label="{verb} {person.email}"
-        on.click={await Server.people.set_disabled(person.id, not person.is_disabled)}
-      >
-        {verb}
-      </button>
-      if person.is_invited {
-        <button
-          aria-label="Delete {person.email}"
-          on.click={await Server.people.withdraw(person.id)}
-        >
-          "Delete"
-        </button>
-      }
+      <PersonMenu person={person}/>
+    } else {
+      <small class="muted you">"You"</small>
     }
   </li>
+}
+
+view PersonMenu(person: Person) {
+  <Menu class="ghost icon" aria-label="Change {person.email}">
+    view label() { <Icon name={icons.ellipsis}/> }
+    for role in Role.all if role != person.role {
+      <MenuItem on.click={await Server.people.set_role(person.id, role)}>
+        "Make {role.label.lower_ascii()}"
+      </MenuItem>
+    }
+    <MenuItem on.click={await Server.people.set_disabled(person.id, not person.is_disabled)}>
+      if person.is_disabled { "Enable" } else { "Disable" }
+    </MenuItem>
+    if person.is_invited {
+      <MenuItem on.click={await Server.people.withdraw(person.id)}>
+        "Withdraw the invitation"
+      </MenuItem>
+    }
+  </Menu>
 }

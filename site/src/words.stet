@@ -3,14 +3,6 @@ import locale
 import ../../share/factory_time
 import ../../src/breakage { Origin }
 import ../../src/entry { Signature }
-import ../../src/roles { Role }
-
-pub table role(role: Role) -> Str {
-  :inspector => "Inspector"
-  :clerk     => "Clerk"
-  :officer   => "Compliance officer"
-  :admin     => "Admin"
-}
 
 pub fn origin(origin: Origin) -> Text {
   match origin {

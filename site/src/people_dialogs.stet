@@ -1,0 +1,41 @@
+// The admin's forms.
+import widgets/dialog
+import widgets/toasts
+import ../../share/roles { Role }
+import ../../src/people
+import ./fields { Field, FormButtons }
+
+pub view InviteDialog(on.close) {
+  var role = Role.clerk
+
+  <dialog.Dialog aria-label="Invite someone" on.close={on.close()}>
+    <h2>"Invite someone"</h2>
+    <form
+      on.submit={
+        await Server.people.invite(form)
+        toasts.show("They've been sent a link to choose a password.", kind: :success)
+        await on.close()
+      }
+    >
+      <Field label="Their name" name="name" required autocomplete="off"/>
+      <Field label="Their email" name="email" type="email" required autocomplete="off"/>
+      <div>
+        <label>
+          "Their role"
+          <select name="role" value={edit @role}>
+            for choice in Role.all { <option value={choice.name}>{choice.label}</option> }
+          </select>
+        </label>
+        <small class="muted">{duties(@role)}</small>
+      </div>
+      <FormButtons submit="Invite" on.cancel={on.close()}/>
+    </form>
+  </dialog.Dialog>
+}
+
+table duties(role: Role) -> Str {
+  :inspector => "Reads everything, and changes nothing."
+  :clerk     => "Records breakages and lists the equipment, but can't lower a length."
+  :officer   => "Does what a clerk does, signs off searches, and sets lengths and the tolerance."
+  :admin     => "Manages people, and can demote or disable you. Can't sign off a search."
+}
