@@ -34,7 +34,21 @@ pub fn allowed_actions(role: Role) -> List<Action> {
 // the check.
 pub check Viewer {}
 
-pub fn State.viewer(self, _user: User) -> Viewer { Viewer {} }
+pub fn State.viewer(self, user: User, now: Moment) -> Viewer {
+  // Staff can always read, and anyone else only until the end of a day that an admin has given.
+  claim succeeds
+    == ([Role.clerk.rank, Role.officer.rank, Role.admin.rank].has(user.role)
+      or (@last_days.row(user.id) is some(last) and factory_time.date(now) <= last))
+
+  if roles.with_rank(user.role) is not :inspector { return Viewer {} }
+  last_day = @last_days.get(user.id)
+    else fail calls.forbidden("Ask the factory's admin to set the dates of your visit.")
+  if factory_time.date(now) > last_day {
+    fail calls.forbidden("Your visit has ended. To read the log again, ask the factory's admin.")
+  }
+
+  Viewer {}
+}
 
 // Refuses the change unless its caller may do `action`. Whoever may change the records may read
 // them.
@@ -47,6 +61,10 @@ pub fn permit(tx: Tx, action: Action) -> Viewer {
 
 pub fn State.own_name(self, user: User) -> Text { @names.get(user.id) else "" }
 pub fn State.name_of(self, _viewer: Viewer, user_id: Str) -> Text { @names.get(user_id) else "" }
+
+pub fn State.last_day_of(self, _viewer: Viewer, user_id: Str) -> time.Date? {
+  @last_days.get(user_id)
+}
 
 // ## Equipment
 

@@ -1,3 +1,4 @@
+import calls { Edit }
 import server/access_test { Customer }
 import server/scenarios { anonymous }
 import server/two_worlds
@@ -6,6 +7,8 @@ import ./desk { break_needle }
 import ./machines { add_two_machines }
 import ./main { play }
 import ./people { invited, joined }
+import ./searches { signing_off }
+import ./tolerance
 
 // Everyone works on the same records, so this tests the roles. It finds each export by itself.
 test "each route refuses the roles that may not use it" with scenarios {
@@ -17,7 +20,7 @@ test "each route refuses the roles that may not use it" with scenarios {
 // outsider something different.
 test "only an admin can tell what someone's email address is" with scenarios {
   set_time_limit(5m)
-  two_worlds.run(play, worlds => {
+  two_worlds.run(play_with_machines, worlds => {
     (admin, (bo, _)) = (signed_in("admin"), invited("bo", :officer))
     _ = worlds.secretly_either(
       owner: admin,
@@ -25,8 +28,16 @@ test "only an admin can tell what someone's email address is" with scenarios {
       () => admin.post_call(Server.people.invite("Ann", "ann@example.com", :clerk)),
       () => admin.post_call(Server.people.invite("Ann", "amy@example.com", :clerk)),
     )
+
+    // The test can't make up these writes by itself.
+    break_needle(bo, "B-1", [30])
+    bo.send(signing_off(bo, "B-1"))
+    _ = bo.send(Server.tolerance.update(Edit.of(0.5, 1)))
   })
 }
+
+const all_records =
+  "/_calls/* except /_calls/account/* /_calls/reset/* /_calls/session /_calls/sign_out"
 
 const only_for_officers = "/_calls/searches/* /_calls/tolerance/update"
 
@@ -49,6 +60,10 @@ fn set_up_users(name: Str) -> Customer {
   (admin, officer) = (signed_in("admin"), joined("officer-{name}", :officer))
   (clerk, inspector) = (joined("clerk-{name}", :clerk), joined("inspector-{name}", :inspector))
   break_needle(clerk, "B-1", [30])
+
+  // This inspector has no visit.
+  (guest, guest_id) = invited("guest-{name}", :clerk)
+  admin.send(Server.people.set_role(guest_id, :inspector))
   (leaver, leaver_id) = invited("left-{name}", :officer)
   admin.send(Server.people.set_disabled(leaver_id, true))
   Customer {
@@ -59,7 +74,8 @@ fn set_up_users(name: Str) -> Customer {
       (inspector, not_for_inspectors),
       (clerk, only_for_officers),
       (admin, only_for_officers),
-      (leaver, "/_calls/needles/*"),
+      (guest, all_records),
+      (leaver, all_records),
     ],
   }
 }

@@ -1,6 +1,6 @@
 // Whether a bundle may move on, and why.
 import calls
-import server/backend { User }
+import server/backend { Now, User }
 import ../share/typing
 import ./entry { Entry }
 import ./state { State, Viewer }
@@ -13,8 +13,8 @@ pub fn Bundle.new(db: State, viewer: Viewer, code: Str) -> Bundle {
   Bundle { code, is_on_hold: db.is_on_hold(viewer, code), entries }
 }
 
-export query find(user: User, db: State, typed: Text) -> Bundle {
-  viewer = db.viewer(user)
+export query find(user: User, db: State, now: Now, typed: Text) -> Bundle {
+  viewer = db.viewer(user, now)
   code = typing.tidy_code(typed) else fail calls.invalid(typing.code_advice)
   Bundle(db, viewer, code)
 }

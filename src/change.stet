@@ -1,4 +1,5 @@
 // An entry in the log of changes, which shows an inspector who altered the checks, and how.
+import time
 import ../share/lengths { Mm }
 import ../share/roles { Role }
 import ./equipment { NeedleType }
@@ -13,7 +14,13 @@ pub type Altered =
   | tolerance(was: Mm, now: Mm)
   | person(name: Text, what: AccessChange)
 
-pub type AccessChange = invited(Role) | withdrawn | given_role(Role) | disabled | enabled
+pub type AccessChange =
+  | invited(Role)
+  | withdrawn
+  | given_role(Role)
+  | disabled
+  | enabled
+  | may_read_until(time.Date)
 
 // A machine, with its needle type as that was at the time.
 pub data Setup { line: Text, needle: NeedleType, is_in_use: Bool }
@@ -58,6 +65,7 @@ fn person_sentence(name: Str, what: AccessChange) -> Text {
     :withdrawn => "Withdrew the invitation to {name}"
     :given_role(role) => "Changed the role of {name} to {role.label.lower_ascii()}"
     :disabled => "Disabled the account of {name}"
+    :may_read_until(last_day) => "Let {name} read the records until {last_day}"
     :enabled => "Enabled the account of {name}"
   }
 }

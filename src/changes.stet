@@ -1,14 +1,14 @@
 // Reading the log of changes.
 import fields
-import server/backend { User }
+import server/backend { Now, User }
 import ./state { State }
 
 pub data ListedChange { key number: Int, at: Moment, who: Text, what: Text, loosens_a_check: Bool }
 
 pub ListedChange is fields.Fields
 
-export query list(user: User, db: State) -> List<ListedChange> {
-  viewer = db.viewer(user)
+export query list(user: User, db: State, now: Now) -> List<ListedChange> {
+  viewer = db.viewer(user, now)
   db.all_changes(viewer).map((number, change) => ListedChange {
     number,
     at: change.stamp.at,

@@ -3,7 +3,7 @@ import fields
 import text_search
 import time
 import extra/data_table { Query, ServerPage }
-import server/backend { User }
+import server/backend { Now, User }
 import ../share/findings { Status }
 import ../share/lengths { Mm }
 import ../share/typing
@@ -29,13 +29,19 @@ pub data LogRow {
 
 pub LogRow is fields.Fields
 
-export query page(user: User, db: State, period: Period, query: Query) -> ServerPage<LogRow> {
-  query.page_of(matching_rows(db, db.viewer(user), period, query))
+export query page(
+  user: User,
+  db: State,
+  now: Now,
+  period: Period,
+  query: Query,
+) -> ServerPage<LogRow> {
+  query.page_of(matching_rows(db, db.viewer(user, now), period, query))
 }
 
 // The text of a CSV file, with every row that matches and not just one page of them.
-export query spreadsheet(user: User, db: State, period: Period, query: Query) -> Text {
-  viewer = db.viewer(user)
+export query spreadsheet(user: User, db: State, now: Now, period: Period, query: Query) -> Text {
+  viewer = db.viewer(user, now)
   rows = matching_rows(db, viewer, period, query)
   sheet.write(rows.map(row => Entry(db, viewer, row.number, db.breakage(viewer, row.number))))
 }

@@ -14,7 +14,7 @@ pub data Board { holds: List<Hold>, breakages_today: Int, latest: List<Entry> }
 const latest_count = 6
 
 export query board(user: User, db: State, now: Now) -> Board {
-  viewer = db.viewer(user)
+  viewer = db.viewer(user, now)
   var holds = Map<Text, Hold>()
   for (number, saved) in db.holding_breakages(viewer) {
     first = Hold { bundle: saved.bundle, since: saved.recorded.at, entries: [] }

@@ -2,7 +2,7 @@
 // measured against.
 import calls { Edit }
 import fields
-import server/backend { Tx, User }
+import server/backend { Now, Tx, User }
 import ../share/lengths { NeedleLength }
 import ../share/typing
 import ./equipment { LineName, Machine }
@@ -20,8 +20,8 @@ pub data ListedMachine {
 pub MachineDetails is fields.Fields
 pub ListedMachine is fields.Fields
 
-export query list(user: User, db: State) -> List<ListedMachine> {
-  viewer = db.viewer(user)
+export query list(user: User, db: State, now: Now) -> List<ListedMachine> {
+  viewer = db.viewer(user, now)
   db.all_machines(viewer).map((code, machine) => {
     needle = db.needle_type(viewer, machine.needle_type_id)
     ListedMachine { code, details: details_of(machine), needle: needle.name, length: needle.length }

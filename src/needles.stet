@@ -2,7 +2,7 @@
 import calls { Edit }
 import fields
 import unicode
-import server/backend { Tx, User }
+import server/backend { Now, Tx, User }
 import ../share/lengths { NeedleLength }
 import ./equipment { NeedleName, NeedleType }
 import ./state { State, Viewer }
@@ -13,8 +13,8 @@ pub data ListedNeedle { key id: Text, details: NeedleDetails }
 pub NeedleDetails is fields.Fields
 pub ListedNeedle is fields.Fields
 
-export query list(user: User, db: State) -> List<ListedNeedle> {
-  db.all_needle_types(db.viewer(user))
+export query list(user: User, db: State, now: Now) -> List<ListedNeedle> {
+  db.all_needle_types(db.viewer(user, now))
     .map((id, needle) => ListedNeedle { id, details: details_of(needle) })
     .sorted_by(listed => unicode.name_key(listed.details.name))
 }

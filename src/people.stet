@@ -3,10 +3,13 @@
 //
 // Nothing here sets a password or an address, since whoever can do that can sign in as the
 // compliance officer. People choose their own passwords, by a link that's mailed to them.
-import server/backend { After, Staff, Tx, User }
+import calls
+import time
+import server/backend { After, Now, Staff, Tx, User }
 import server/members
 import server/password_reset
 import ./account_mail
+import ../share/factory_time
 import ../share/roles { Role }
 import ./state { database, State, UserName }
 
@@ -30,11 +33,15 @@ pub data Person {
   is_invited: Bool,
   is_disabled: Bool,
   may_change: Bool,
+  visit: Visit?,
 }
 
-export query list(staff: Staff) -> List<Person> {
+// This only matters while the person is an inspector.
+pub data Visit { last_day: time.Date, has_ended: Bool }
+
+export query list(staff: Staff, now: Now) -> List<Person> {
   db = database.state()
-  viewer = db.viewer(User.of_staff(staff))
+  viewer = db.viewer(User.of_staff(staff), now)
   database.members().list().items.map(member => Person {
     id: member.id,
     name: db.name_of(viewer, member.id),
@@ -43,18 +50,26 @@ export query list(staff: Staff) -> List<Person> {
     is_invited: member.invited,
     is_disabled: member.disabled,
     may_change: member.id != staff.id,
+    visit: db.last_day_of(viewer, member.id)
+      .map(last_day => Visit { last_day, has_ended: last_day < factory_time.date(now) }),
   })
 }
 
 // Adds a member, and mails them a link. Until they've used it, inviting them again sends a new one.
 // Checking the mail settings needs a port, which a transaction can't use. So this returns `After`,
 // and Invitation's `save` is the transaction.
-export mutation invite(_: Staff, name: UserName, email: Text, role: Role) -> After<Invitation, ()> {
+export mutation invite(
+  _: Staff,
+  name: UserName,
+  email: Text,
+  role: Role,
+  last_day: time.Date? = none,
+) -> After<Invitation, ()> {
   account_mail.check_can_send()
-  After(Invitation { name, email, role })
+  After(Invitation { name, email, role, last_day })
 }
 
-data Invitation { name: UserName, email: Text, role: Role }
+data Invitation { name: UserName, email: Text, role: Role, last_day: time.Date? }
 
 Invitation is backend.Change {
   fn save(self, staff: Staff, edit db: State, edit tx: Tx) {
@@ -62,14 +77,32 @@ Invitation is backend.Change {
     members.set_role(edit tx, member.id, @role.rank, members.as_staff(staff), database)
     db.set_name(member.id, @name)
     db.log_access_change(tx, member.id, :invited(@role))
+    if @role is :inspector {
+      db.set_last_day(tx, member.id, check_last_day(tx, @last_day))
+    }
   }
+}
+
+export mutation set_last_day(_: Staff, edit db: State, edit tx: Tx, id: Text, last_day: time.Date) {
+  member =
+    tx.members.get(id) else fail calls.not_found("That person's invitation has been withdrawn.")
+  if member.role != Role.inspector.rank {
+    fail calls.invalid("Only an inspector's access has a last day.")
+  }
+
+  db.set_last_day(tx, id, check_last_day(tx, last_day))
+}
+
+fn check_last_day(tx: Tx, chosen: time.Date?) -> time.Date {
+  if chosen is some(day) and day >= factory_time.date(tx.now) { return day }
+  fail calls.invalid("Choose today or a later day.", field: "last_day")
 }
 
 // Removes someone who hasn't accepted, which ends their link and frees their address.
 export mutation withdraw(staff: Staff, edit db: State, edit tx: Tx, id: Text) {
   members.withdraw_invitation(edit tx, id, members.as_staff(staff), database)
   db.log_access_change(tx, id, :withdrawn)
-  db.remove_name(id)
+  db.remove_person(id)
 }
 
 export mutation set_role(staff: Staff, edit db: State, edit tx: Tx, id: Text, role: Role) {

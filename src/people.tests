@@ -1,5 +1,5 @@
 import test_tabs { css }
-import server/scenarios { TestClient, anonymous, checkpoint }
+import server/scenarios { TestClient, anonymous, checkpoint, wait }
 import ./account { mailed_code, signed_in }
 import ./main { play }
 import ./people
@@ -7,10 +7,13 @@ import ./reset
 import ../share/roles { Role }
 import ./changes
 
+// A scene's inspectors can read until this day.
+pub const end_of_visit = time.Date { year: 2027, month: 3, day: 3 }
+
 // Returns someone whom the admin has invited, and their account's id.
 pub fn invited(name: Str, role: Role) -> (TestClient, Text) {
   (admin, since) = (signed_in("admin"), checkpoint())
-  admin.send(Server.people.invite(name, "{name}@example.com", role))
+  admin.send(Server.people.invite(name, "{name}@example.com", role, end_of_visit))
   anonymous().send(Server.reset.set_password(mailed_code(name, since), "a-password"))
   (signed_in(name), id_of(admin, name))
 }
@@ -79,5 +82,43 @@ test "an admin can disable another, even the first, but not themselves" with sce
     ann.send(Server.people.set_disabled(id_of(ann, "admin"), true))
     expect first.send(Server.people.list()) fails e and e.kind is :signed_out
     expect ann.send(Server.people.set_disabled(ann_id, true)) fails e and e.kind is :forbidden
+  })
+}
+
+test "an inspector reads until midnight on their last day, and again if it's extended"
+    with scenarios, test_tabs {
+  play(() => {
+    ingrid = joined("ingrid", :inspector)
+    wait(55h + 58m)  // It's now 23:58 on 3 March.
+    tab = ingrid.open_tab("/")
+    expect tab.is_visible("No bundle is on hold")
+    wait(3m)
+    tab.reload()
+    expect tab.has_text(css("h1"), "Your visit has ended.")
+
+    office = signed_in("admin").open_tab("/people")
+    expect office.texts(css(".visit")) == ["Visit ended Mar 3, 2027"]
+    office.click("Change ingrid@example.com")
+    office.click("Set the last day")
+    office.type("Last day of their visit", "2027-03-03")
+    office.click("Save")
+    expect office.is_visible("Choose today or a later day.")
+    office.type("Last day of their visit", "2027-03-04")
+    office.click("Save")
+    expect office.texts(css(".visit")) == ["Until Mar 4, 2027"]
+    tab.visit("/changes")
+    expect tab.is_visible("Let ingrid read the records until 2027-03-04")
+  })
+}
+
+test "an inspector with no last day can't be invited, and reads nothing" with scenarios {
+  play(() => {
+    (admin, (ann, ann_id)) = (signed_in("admin"), invited("ann", :clerk))
+    expect admin.send(Server.people.invite("Bo", "bo@example.com", :inspector)) fails e
+      and e.kind is :invalid
+    expect admin.send(Server.people.set_last_day(ann_id, end_of_visit)) fails e
+      and e.kind is :invalid
+    admin.send(Server.people.set_role(ann_id, :inspector))
+    expect ann.send(Server.changes.list()) fails e and e.kind is :forbidden
   })
 }

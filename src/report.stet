@@ -24,7 +24,7 @@ const machines_listed = 5
 
 // With no month, or one that's still to come, this gives the current one.
 export query monthly(user: User, db: State, now: Now, wanted: time.YearMonth?) -> Report {
-  viewer = db.viewer(user)
+  viewer = db.viewer(user, now)
   current = factory_time.date(now).year_month()
   month = if wanted is some(past) and past.months_until(current) > 0 { past } else { current }
   breakages = db.breakages_between(viewer, month.first_day(), month.last_day()).map(row => row.1)

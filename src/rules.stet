@@ -9,13 +9,18 @@ pub State is saved_state.Stored {
 
   fn rules(before: State, after: State, edit tx: saved_state.Tx) {
     // A new table won't compile until it's listed here.
-    State { names, needle_types, machines, tolerance, breakages, changes } = after
+    State { names, last_days, needle_types, machines, tolerance, breakages, changes } = after
     is_officer = tx.role == Role.officer.rank
 
     only_own_name = names.all_changes(before.names, (user_id, _, _) => user_id == tx.user_id)
     tx.guard_rule(
       "only an admin can set someone else's name",
       only_own_name or tx.role == Role.admin.rank,
+    )
+
+    tx.guard_rule(
+      "only an admin can extend an inspector's visit",
+      tx.role == Role.admin.rank or last_days.all_changes(before.last_days, (_, _, _) => false),
     )
 
     changes_no_equipment = needle_types.all_changes(before.needle_types, (_, _, _) => false)

@@ -39,6 +39,7 @@ pub BreakageIndexes is store.Indexes<Int, Breakage> {
 // A hold isn't saved, but worked out from the breakages, so the two can't disagree.
 pub type State {
   names: store.Table<Text, UserName> = store.Table(),           // by user id
+  last_days: store.Table<Text, time.Date> = store.Table(),      // by inspector's user id
   needle_types: store.Table<Text, NeedleType> = store.Table(),  // by id
   machines: store.Table<Text, Machine> = store.Table(),         // by code
   tolerance: Tolerance = 0.5,
@@ -64,7 +65,16 @@ pub const store_options: saved_state.Options = saved_state.Options {
 // rules.stet checks every change that's made through these.
 
 pub fn State.set_name(edit self, user_id: Str, take name: UserName) { @names.put(user_id, name) }
-pub fn State.remove_name(edit self, user_id: Str) { @names.remove(user_id) }
+
+pub fn State.remove_person(edit self, user_id: Str) {
+  @names.remove(user_id)
+  @last_days.remove(user_id)
+}
+
+pub fn State.set_last_day(edit self, tx: Tx, user_id: Str, last_day: time.Date) {
+  @last_days.put(user_id, last_day)
+  @log_access_change(tx, user_id, :may_read_until(last_day))
+}
 
 fn State.log_change(edit self, tx: Tx, take what: Altered) {
   @changes.insert(@changes.size() + 1, Change { stamp: Stamp(tx), what })

@@ -49,6 +49,13 @@ test "only an admin can set someone else's name" {
     == "only an admin can set someone else's name"
 }
 
+test "only an admin can extend an inspector's visit" {
+  last_day = time.Date { year: 2030, month: 1, day: 1 }
+  expect broken_rule(:admin, db => db.last_days.put("ann", last_day)) == ""
+  expect broken_rule(each(:inspector, :officer), db => db.last_days.put("ann", last_day))
+    == "only an admin can extend an inspector's visit"
+}
+
 test "an inspector changes nothing" {
   expect broken_rule(:clerk, db => set_length(edit db, 39)) == ""
   expect broken_rule(:inspector, db => set_length(edit db, 39)) == "an inspector changes nothing"

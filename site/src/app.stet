@@ -26,6 +26,11 @@ view ErrorPage(error: CallError) at else in Doorway {
     <SignInForm/>
   } else {
     <h1>{error.message}</h1>
-    <a href="/">"Go to the first screen"</a>
+    <div class="row">
+      <a class="button" href="/">"Go to the first screen"</a>
+      if error.kind is :forbidden {
+        <button class="ghost" on.click={Server.sign_out("/")}>"Sign out"</button>
+      }
+    </div>
   }
 }

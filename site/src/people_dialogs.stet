@@ -2,7 +2,7 @@
 import widgets/dialog
 import widgets/toasts
 import ../../share/roles { Role }
-import ../../src/people
+import ../../src/people { Person }
 import ./fields { Field, FormButtons }
 
 pub view InviteDialog(on.close) {
@@ -28,9 +28,36 @@ pub view InviteDialog(on.close) {
         </label>
         <small class="muted">{duties(@role)}</small>
       </div>
+      if @role is :inspector { <LastDayField/> }
       <FormButtons submit="Invite" on.cancel={on.close()}/>
     </form>
   </dialog.Dialog>
+}
+
+pub view LastDayDialog(person: Person, on.close) {
+  <dialog.Dialog aria-label="An inspector's visit" on.close={on.close()}>
+    <h2>"{person.name}'s visit"</h2>
+    <form
+      key={person.id}
+      on.submit={
+        await Server.people.set_last_day(person.id, form)
+        await on.close()
+      }
+    >
+      <LastDayField/>
+      <FormButtons submit="Save" on.cancel={on.close()}/>
+    </form>
+  </dialog.Dialog>
+}
+
+view LastDayField() {
+  <Field
+    label="Last day of their visit"
+    hint="They can read the records until midnight on that day."
+    name="last_day"
+    type="date"
+    required
+  />
 }
 
 table duties(role: Role) -> Str {

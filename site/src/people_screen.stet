@@ -1,11 +1,12 @@
 // The admin's list of accounts. For anyone else the query is refused, and they get the error page.
 import avatar { Avatar }
 import icons { Icon }
+import locale
 import widgets/menus { Menu, MenuItem }
 import ../../share/roles { Role }
-import ../../src/people { Person }
+import ../../src/people { Person, Visit }
 import ./layout { Shell }
-import ./people_dialogs { InviteDialog }
+import ./people_dialogs { InviteDialog, LastDayDialog }
 
 view PeopleScreen() at "/people" in Shell {
   live everyone = await Server.people.list()
@@ -32,6 +33,9 @@ view PersonRow(person: Person) {
     <Avatar name={person.name}/>
     <div>{person.name} <small>{person.email}</small></div>
     <span class="row">
+      if person.role is :inspector {
+        <small class="muted visit">{describe(person.visit)}</small>
+      }
       if person.is_disabled { <span class="badge danger">"Disabled"</span> }
       if person.is_invited { <span class="badge warning">"Invited"</span> }
       <span class="badge">{person.role.label}</span>
@@ -44,9 +48,19 @@ view PersonRow(person: Person) {
   </li>
 }
 
+fn describe(visit: Visit?) -> Text {
+  known = visit else return "No visit set"
+  "{if known.has_ended { "Visit ended" } else { "Until" }} {locale.date(known.last_day)}"
+}
+
 view PersonMenu(person: Person) {
+  var is_setting_visit = false
+
   <Menu class="ghost icon" aria-label="Change {person.email}">
     view label() { <Icon name={icons.ellipsis}/> }
+    if person.role is :inspector {
+      <MenuItem on.click={@is_setting_visit = true}>"Set the last day"</MenuItem>
+    }
     for role in Role.all if role != person.role {
       <MenuItem on.click={await Server.people.set_role(person.id, role)}>
         "Make {role.label.lower_ascii()}"
@@ -61,4 +75,7 @@ view PersonMenu(person: Person) {
       </MenuItem>
     }
   </Menu>
+  if @is_setting_visit {
+    <LastDayDialog person={person} on.close={@is_setting_visit = false}/>
+  }
 }
