@@ -7,8 +7,10 @@ import ./desk { break_needle }
 import ./machines { add_two_machines }
 import ./main { play }
 import ./people { invited, joined }
+import ./pieces { first_entry }
 import ./searches { signing_off }
 import ./tolerance
+import ./report
 
 // Everyone works on the same records, so this tests the roles. It finds each export by itself.
 test "each route refuses the roles that may not use it" with scenarios {
@@ -31,6 +33,8 @@ test "only an admin can tell what someone's email address is" with scenarios {
 
     // The test can't make up these writes by itself.
     break_needle(bo, "B-1", [30])
+    bo.send(Server.pieces.add(first_entry(bo, "B-1"), 1, "On the floor"))
+    bo.send(Server.pieces.strike_out(first_entry(bo, "B-1"), 1, "Wrong"))
     bo.send(signing_off(bo, "B-1"))
     _ = bo.send(Server.tolerance.update(Edit.of(0.5, 1)))
   })
@@ -60,6 +64,7 @@ fn set_up_users(name: Str) -> Customer {
   (admin, officer) = (signed_in("admin"), joined("officer-{name}", :officer))
   (clerk, inspector) = (joined("clerk-{name}", :clerk), joined("inspector-{name}", :inspector))
   break_needle(clerk, "B-1", [30])
+  _ = clerk.send(Server.report.monthly(people.end_of_visit.year_month()))
 
   // This inspector has no visit.
   (guest, guest_id) = invited("guest-{name}", :clerk)

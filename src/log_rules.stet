@@ -1,16 +1,28 @@
-// What rules.stet asks of the log of breakages. Each function compares one entry before and after
-// a change, where none means that it isn't there.
+// What rules.stet asks about the log of breakages. In each comparison, `was` and `now` are one
+// entry before and after a change, and none means that it isn't there.
 part of state
 
-fn is_measured_fairly(was: Breakage?, now: Breakage?, before: State) -> Bool {
-  if was is not none { return true }
-  added = now else return true
-  before.machines.get(added.machine) is some(machine)
-    and before.needle_types.get(machine.needle_type_id) == added.needle
-    and added.tolerance == before.tolerance
+fn has_same_breakages(before: State, after: State) -> Bool {
+  after.breakages.all_changes(before.breakages, (_, _, _) => false)
 }
 
-fn has_same_search(was: Breakage?, now: Breakage?) -> Bool { was?.search == now?.search }
+fn has_same_searches(before: State, after: State) -> Bool {
+  after.breakages.all_changes(before.breakages, (_, was, now) => was?.search == now?.search)
+}
+
+fn measures_fairly(before: State, after: State) -> Bool {
+  after.breakages.all_changes(before.breakages, (_, was, now) => {
+    if was is not none { return true }
+    added = now else return true
+    before.machines.get(added.machine) is some(machine)
+      and before.needle_types.get(machine.needle_type_id) == added.needle
+      and added.tolerance == before.tolerance
+  })
+}
+
+fn only_adds_to_breakages(before: State, after: State, stamp: Stamp) -> Bool {
+  after.breakages.all_changes(before.breakages, (_, was, now) => is_only_added_to(was, now, stamp))
+}
 
 // `stamp` is the caller's, which has to be on whatever is new.
 fn is_only_added_to(was: Breakage?, now: Breakage?, stamp: Stamp) -> Bool {

@@ -1,5 +1,5 @@
 // The rules that every change has to follow, whichever mutation or job makes it. A change that
-// breaks one saves nothing, and `stet prove` shows that none can.
+// breaks one saves nothing. For each `keeps_rule`, `stet prove` also shows that no change can.
 part of state
 
 pub State is saved_state.Stored {
@@ -9,54 +9,37 @@ pub State is saved_state.Stored {
 
   fn rules(before: State, after: State, edit tx: saved_state.Tx) {
     // A new table won't compile until it's listed here.
-    State { names, last_days, needle_types, machines, tolerance, breakages, changes } = after
+    State { names, last_days, tolerance, changes, needle_types: _, machines: _, breakages: _ } =
+      after
+    is_admin = tx.role == Role.admin.rank
     is_officer = tx.role == Role.officer.rank
+    is_clerk = tx.role == Role.clerk.rank
+
+    // ## People
 
     only_own_name = names.all_changes(before.names, (user_id, _, _) => user_id == tx.user_id)
-    tx.guard_rule(
-      "only an admin can set someone else's name",
-      only_own_name or tx.role == Role.admin.rank,
-    )
+    tx.guard_rule("only an admin can set someone else's name", is_admin or only_own_name)
 
-    tx.guard_rule(
-      "only an admin can extend an inspector's visit",
-      tx.role == Role.admin.rank or last_days.all_changes(before.last_days, (_, _, _) => false),
-    )
+    same_visits = last_days.all_changes(before.last_days, (_, _, _) => false)
+    tx.guard_rule("only an admin can extend an inspector's visit", is_admin or same_visits)
 
-    changes_no_equipment = needle_types.all_changes(before.needle_types, (_, _, _) => false)
-      and machines.all_changes(before.machines, (_, _, _) => false)
-      and tolerance == before.tolerance
-    kept_read_only = tx.keeps_rule(
-      "an inspector changes nothing",
-      tx.role != Role.inspector.rank or changes_no_equipment,
-    )
-    proved require kept_read_only
+    // ## Equipment
 
-    // Removing a type counts as lowering it, since it could be added again with any length.
-    no_length_lowered = needle_types.all_changes(
-      before.needle_types,
-      (_, old_needle, new_needle) => {
-        earlier = old_needle else return true
-        new_needle is some(later) and later.length >= earlier.length
-      },
+    kept_equipment = tx.keeps_rule(
+      "an inspector can't change the equipment",
+      is_admin or is_officer or is_clerk or has_same_equipment(before, after),
     )
+    proved require kept_equipment
+
     kept_lengths = tx.keeps_rule(
       "only the compliance officer can lower a needle type's length",
-      is_officer or no_length_lowered,
+      is_officer or lowers_no_length(before, after),
     )
     proved require kept_lengths
 
-    no_shorter_needle = machines.all_changes(before.machines, (_, old_machine, new_machine) => {
-      earlier = old_machine else return true
-      new_machine is some(later)
-        and before.needle_types.get(earlier.needle_type_id) is some(old_needle)
-        and needle_types.get(later.needle_type_id) is some(new_needle)
-        and new_needle.length >= old_needle.length
-    })
-
     kept_needles = tx.keeps_rule(
       "only the compliance officer can give a machine a shorter needle",
-      is_officer or no_shorter_needle,
+      is_officer or fits_no_shorter_needle(before, after),
     )
     proved require kept_needles
 
@@ -66,68 +49,56 @@ pub State is saved_state.Stored {
     )
     proved require kept_tolerance
 
-    kept_changes_logged = tx.keeps_rule(
+    kept_logging = tx.keeps_rule(
       "a change to the equipment is logged",
-      changes_no_equipment or changes.size() > before.changes.size(),
+      has_same_equipment(before, after) or changes.size() > before.changes.size(),
     )
-    proved require kept_changes_logged
+    proved require kept_logging
 
-    only_grows = changes.all_changes(before.changes, (_, old_change, new_change) => {
-      old_change is none and new_change?.stamp == Stamp(tx)
-    })
-
-    kept_changes =
-      tx.keeps_rule("the log of changes is only added to, in the caller's name", only_grows)
+    kept_changes = tx.keeps_rule(
+      "the log of changes is only added to, in the caller's name",
+      only_adds_changes(before, after, Stamp(tx)),
+    )
     proved require kept_changes
+
+    // ## Breakages
 
     kept_desk = tx.keeps_rule(
       "only a clerk or the compliance officer writes in the log of breakages",
-      is_officer
-        or tx.role == Role.clerk.rank
-        or breakages.all_changes(before.breakages, (_, _, _) => false),
+      is_officer or is_clerk or has_same_breakages(before, after),
     )
     proved require kept_desk
 
     kept_searches = tx.keeps_rule(
       "only the compliance officer can sign off a search",
-      is_officer
-        or breakages.all_changes(before.breakages, (_, was, now) => has_same_search(was, now)),
+      is_officer or has_same_searches(before, after),
     )
     proved require kept_searches
 
     kept_measure = tx.keeps_rule(
       "a breakage is measured against its machine's needle and the factory's tolerance",
-      breakages.all_changes(
-        before.breakages,
-        (_, was, now) => is_measured_fairly(was, now, before),
-      ),
+      measures_fairly(before, after),
     )
     proved require kept_measure
 
     kept_history = tx.keeps_rule(
       "a breakage is only added to, in the caller's name",
-      breakages.all_changes(
-        before.breakages,
-        (_, was, now) => is_only_added_to(was, now, Stamp(tx)),
-      ),
+      only_adds_to_breakages(before, after, Stamp(tx)),
     )
     proved require kept_history
   }
 
   // These hold of all the rows, and a release tests them on the rows that it starts with.
   fn invariants(before: State, after: State, edit checks: saved_state.Checks) {
-    State { needle_types, machines, breakages, .. } = after
-    needles_exist = machines.all_new_values(
-      before.machines,
-      machine => machine.needle_type_id,
-      id => needle_types.has(id),
-    ) and needle_types.all_changes(before.needle_types, (id, _, _) => needle_types.has(id))
-    kept_needles_exist = checks.keeps_rule("a machine's needle type exists", needles_exist)
-    proved require kept_needles_exist
+    kept_types =
+      checks.keeps_rule("a machine's needle type exists", keeps_fitted_needle_types(before, after))
+    proved require kept_types
 
-    no_surplus =
-      breakages.all_changes(before.breakages, (_, _, now) => now?.tally().verdict() != :too_long)
-    kept_no_surplus = checks.keeps_rule("the pieces don't add up to more than a needle", no_surplus)
-    proved require kept_no_surplus
+    no_surplus = after.breakages.all_changes(
+      before.breakages,
+      (_, _, now) => now?.tally().verdict() != :too_long,
+    )
+    kept_totals = checks.keeps_rule("the pieces don't add up to more than a needle", no_surplus)
+    proved require kept_totals
   }
 }

@@ -2,6 +2,7 @@
 // reply is sent. The tables are private, so other modules read them only through access.stet.
 part access
 part rules
+part equipment_rules
 part log_rules
 
 import calls

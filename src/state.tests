@@ -56,9 +56,10 @@ test "only an admin can extend an inspector's visit" {
     == "only an admin can extend an inspector's visit"
 }
 
-test "an inspector changes nothing" {
+test "an inspector can't change the equipment" {
   expect broken_rule(:clerk, db => set_length(edit db, 39)) == ""
-  expect broken_rule(:inspector, db => set_length(edit db, 39)) == "an inspector changes nothing"
+  expect broken_rule(:inspector, db => set_length(edit db, 39))
+    == "an inspector can't change the equipment"
 }
 
 test "only the compliance officer can lower a needle type's length" {

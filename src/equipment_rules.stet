@@ -1,0 +1,36 @@
+// What rules.stet asks about the equipment, and about the log of changes to it.
+part of state
+
+fn has_same_equipment(before: State, after: State) -> Bool {
+  after.needle_types.all_changes(before.needle_types, (_, _, _) => false)
+    and after.machines.all_changes(before.machines, (_, _, _) => false)
+    and after.tolerance == before.tolerance
+}
+
+// Removing a type counts as lowering it, since it could be added again with any length.
+fn lowers_no_length(before: State, after: State) -> Bool {
+  after.needle_types.all_changes(before.needle_types, (_, was, now) => {
+    earlier = was else return true
+    now is some(later) and later.length >= earlier.length
+  })
+}
+
+fn fits_no_shorter_needle(before: State, after: State) -> Bool {
+  after.machines.all_changes(before.machines, (_, was, now) => {
+    earlier = was else return true
+    now is some(later)
+      and before.needle_types.get(earlier.needle_type_id) is some(old_needle)
+      and after.needle_types.get(later.needle_type_id) is some(new_needle)
+      and new_needle.length >= old_needle.length
+  })
+}
+
+fn only_adds_changes(before: State, after: State, stamp: Stamp) -> Bool {
+  after.changes.all_changes(before.changes, (_, was, now) => was is none and now?.stamp == stamp)
+}
+
+fn keeps_fitted_needle_types(before: State, after: State) -> Bool {
+  State { needle_types, machines, .. } = after
+  machines.all_new_values(before.machines, it => it.needle_type_id, id => needle_types.has(id))
+    and needle_types.all_changes(before.needle_types, (id, _, _) => needle_types.has(id))
+}
