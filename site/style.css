@@ -29,9 +29,12 @@
 .hold:hover { background: var(--muted) }
 .hold h2 { font-size: 1.35rem }
 .shortfall { display: flex; flex-wrap: wrap; justify-content: space-between; align-items: baseline; gap: .4rem }
+.period { display: flex; gap: .75rem }
+.under { display: block; color: var(--muted-foreground) }
 .day { display: flex; align-items: center; gap: .4rem; color: var(--muted-foreground) }
 .day input { width: auto }
-.people > li { align-items: center }
+.people > li { align-items: center; gap: .75rem }
+.people .row { --gap: .4rem; margin-top: .3rem }
 .people .you { width: 2.25rem; text-align: center }
 .steps { display: grid; gap: .5rem }
 
@@ -41,23 +44,33 @@
 .piece-fields { display: grid; grid-template-columns: repeat(auto-fill, minmax(7.5rem, 1fr)); gap: .75rem }
 
 .entry > *, .verdict :is(h2, p), .search p { margin-block: 0 }
-.entry > header { justify-content: space-between; align-items: start }
+.entry > header { flex-wrap: nowrap; justify-content: space-between; align-items: start }
 .search, .sought { padding: .8rem 1rem; border-radius: var(--radius); background: var(--muted) }
 .search { display: grid; grid-template-columns: auto 1fr; gap: .75rem }
 .search > svg { margin-top: .2rem }
 .sought { --gap: .5rem }
 .sought small { display: block }
-.pieces > li { gap: 1.25rem; align-items: center }
+.pieces > li { gap: clamp(.6rem, 2vw, 1.25rem); align-items: center }
 .pieces .number { min-width: 4.5rem; text-align: end }
+.pieces small { white-space: normal; overflow-wrap: anywhere }
 .pieces .strike { color: var(--warning) }
 
+@media (width < 40rem) {
+  .period { width: 100% }
+  .day { display: grid; flex: 1 }
+  .day input { width: 100% }
+  .verdict { align-items: start; gap: .75rem; padding: 1rem }
+  .verdict > svg { width: 2rem; height: 2rem }
+}
+
 @media print {
-  .screen-only { display: none }
+  .screen-only, .account { display: none }
   .verdict.held { border: 6px solid; background: none; color: #000 }
   .verdict.held h2 { font-size: 3.5rem; text-transform: uppercase }
 }
 
-.doorway { padding-block-start: 12vh }
+.doorway { padding: 12vh 1rem 2rem }
+.refusal { max-width: 34rem; margin: 12vh auto; padding-inline: 1rem; text-align: center }
 
 .sign-in { width: 100%; max-width: 24rem; margin-inline: auto }
 .signed-out { visibility: hidden }

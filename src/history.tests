@@ -33,10 +33,10 @@ test "an inspector reads the log, newest first, and opens a bundle from it" with
     _ = record_two_days()
     tab = joined("ingrid", :inspector).open_tab("/log")
     expect column(tab, 2) == ["5", "4", "3", "2", "1"]
-    expect column(tab, 4) == ["A-07", "B-02", "A-07", "A-07", "A-07"]
-    expect column(tab, 6) == ["sokha", "dara", "dara", "dara", "dara"]
-    expect column(tab, 7) == ["5.00 mm", "2.00 mm", "0.00 mm", "12.00 mm", "0.20 mm"]
-    expect column(tab, 8)
+    expect tab.texts(css(".machine")) == ["A-07", "B-02", "A-07", "A-07", "A-07"]
+    expect tab.texts(css(".clerk")) == ["sokha", "dara", "dara", "dara", "dara"]
+    expect column(tab, 5) == ["5.00 mm", "2.00 mm", "0.00 mm", "12.00 mm", "0.20 mm"]
+    expect column(tab, 6)
       == ["On hold", "On hold", "Searched, all found", "Searched, not found", "Whole needle"]
     tab.click("B-2")
     expect tab.address() == "/bundles/B-2"

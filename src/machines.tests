@@ -58,7 +58,7 @@ test "only the officer can give a machine a shorter needle type" with test_tabs 
     fit(office, "A-07", "DC×27 (33.30 mm)")
     expect rows(office) == ["A-07 | Line A | DC×27 | 33.30 mm", "B-02 | Line B | DB×1 | 38.00 mm"]
     office.click("Changes")
-    expect office.texts(css("td:nth-child(2)")).filter(it => it.starts_with("Machine")) == [
+    expect office.texts(css("td:nth-child(1)")).filter(it => it.starts_with("Machine")) == [
       "Machine A-07: needle changed from DB×1 (38.00 mm) to DC×27 (33.30 mm) Less strict",
       "Machine B-02: needle changed from DC×27 (33.30 mm) to DB×1 (38.00 mm)",
     ]

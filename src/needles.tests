@@ -65,14 +65,14 @@ test "a clerk can raise a length, only the officer can lower it, and both are lo
     office = joined("sokha", :officer).open_tab("/equipment")
     set_length(office, "38.1")
     office.click("Changes")
-    expect office.texts(css("td:nth-child(2)")) == [
+    expect office.texts(css("td:nth-child(1)")) == [
       "Needle type DB×1: length lowered from 38.50 to 38.10 mm Less strict",
       "Invited sokha as compliance officer",
       "Needle type DB×1: length raised from 38.00 to 38.50 mm",
       "Added needle type DB×1, 38.00 mm long",
       "Invited dara as clerk",
     ]
-    expect office.texts(css("td:nth-child(3)")) == ["sokha", "Admin", "dara", "dara", "Admin"]
+    expect office.texts(css("td:nth-child(2)")) == ["sokha", "Admin", "dara", "dara", "Admin"]
   })
 }
 

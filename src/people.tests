@@ -41,11 +41,12 @@ test "an admin invites someone as an admin, demotes them, and disables them"
     expect ann.send(Server.people.list()).size == 2
     office.click("Change ann@example.com")
     office.click("Make clerk")
+    office.click("Change the role")
     expect ann.send(Server.people.list()) fails e and e.kind is :forbidden
     office.click("Change ann@example.com")
     office.click("Disable")
     expect ann.send(Server.people.list()) fails e and e.kind is :signed_out
-    expect office.texts(css(".people .badge")) == ["Admin", "Disabled", "Clerk"]
+    expect office.texts(css(".people .badge")) == ["Admin", "Clerk", "Disabled"]
 
     office.click("Changes")
     expect office.texts(css(".change"))

@@ -17,9 +17,9 @@ test "the report counts a month by outcome, by day and by machine" with test_tab
     expect tab.count(css(".days > li")) == 31 and tab.texts(css(".days .count")) == ["1", "4"]
     expect tab.attribute(css(".days > li:nth-child(2)"), "aria-label")
       == "Mar 2: 0 whole, 4 held or searched"
-    expect (tab.attribute(css(".days > li:nth-child(1) .whole"), "style") else "").contains("22%")
+    expect (tab.attribute(css(".days > li:nth-child(1) .whole"), "style") else "").contains("22.5%")
     expect (tab.attribute(css(".days > li:nth-child(2) .others"), "style") else "").contains("90%")
-    expect tab.texts(css(".ranking a")) == ["A-07", "B-02"]
+    expect tab.texts(css(".ranking a")) == ["Machine A-07", "Machine B-02"]
       and tab.texts(css(".ranking b")) == ["4", "1"]
 
     tab.click(css(".stats a", text: "2"))

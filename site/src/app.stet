@@ -2,7 +2,7 @@
 // import that file here.
 import calls { CallError }
 import site
-import ./layout { Doorway }
+import ./layout { Layout }
 import ./account_screen
 import ./bundle_screen
 import ./changes_screen
@@ -19,18 +19,15 @@ import ./sign_in { SignInForm }
 const config = site.Config {}
 
 // This takes a screen's place if there's no such address, or if a query that the screen awaits is
-// refused.
-view ErrorPage(error: CallError) at else in Doorway {
+// refused. It's then drawn in that screen's layouts.
+view ErrorPage(error: CallError) at else in Layout {
   // If a session has just ended, the layout is already offering a sign-in.
   if error.kind is :signed_out and not Server.session_ended {
-    <SignInForm/>
+    <main class="doorway"><SignInForm/></main>
   } else {
-    <h1>{error.message}</h1>
-    <div class="row">
-      <a class="button" href="/">"Go to the first screen"</a>
-      if error.kind is :forbidden {
-        <button class="ghost" on.click={Server.sign_out("/")}>"Sign out"</button>
-      }
+    <div class="stack refusal">
+      <h1>{error.message}</h1>
+      <a href="/">"Go to the first screen"</a>
     </div>
   }
 }

@@ -7,10 +7,10 @@ import ./words
 view ChangesScreen() at "/changes" in Shell {
   live changes = await Server.changes.list()
   live columns = [
-    data_table.column("number", "No.", searchable: false),
     data_table.column("what", "Change", sortable: false, cell_class: "wrap"),
     data_table.column("who", "By", filter: true),
     data_table.column("at", "When", searchable: false),
+    data_table.column("number", "No.", cell_class: "wide-only", searchable: false),
   ]
   live table =
     data_table.table(@changes, change => "{change.number}", @columns, default_sort: "-number")

@@ -66,10 +66,14 @@ view HistoryScreen(
   </header>
   <DataTable table={@table} label="Breakages" empty={@empty}>
     view filters() {
-      <label class="day">
-        "From" <input type="date" value={edit @first} on.change={@page = 1}/>
-      </label>
-      <label class="day">"To" <input type="date" value={edit @last} on.change={@page = 1}/></label>
+      <div class="period">
+        <label class="day">
+          "From" <input type="date" value={edit @first} on.change={@page = 1}/>
+        </label>
+        <label class="day">
+          "To" <input type="date" value={edit @last} on.change={@page = 1}/>
+        </label>
+      </div>
     }
     view cell(row, field) { <Cell row={row} field={field}/> }
   </DataTable>
@@ -80,10 +84,8 @@ fn columns() -> List<data_table.Column> {
   [
     data_table.column("bundle", "Bundle"),
     data_table.column("number", "No."),
-    data_table.column("at", "When", sortable: false),
+    data_table.column("at", "Recorded", sortable: false),
     data_table.column("machine", "Machine"),
-    data_table.column("needle", "Needle", sortable: false),
-    data_table.column("clerk", "Recorded by", sortable: false, cell_class: "wide-only"),
     data_table.column("missing", "Missing"),
     data_table.column(
       "status",
@@ -99,10 +101,12 @@ view Cell(row: LogRow, field: Text) {
   match field {
     "bundle" => <a class="row-link" href="/bundles/{row.bundle}">{row.bundle}</a>
     "number" => "{row.number}"
-    "at" => "{words.date_time(row.at)}"
-    "machine" => "{row.machine}"
-    "needle" => "{row.needle}"
-    "clerk" => "{row.clerk}"
+    "at" => <span>{words.date_time(row.at)} <small class="under clerk">{row.clerk}</small></span>
+    "machine" => <span>
+      <span class="machine">{row.machine}</span> <small class="under">
+        "{row.line} · {row.needle}"
+      </small>
+    </span>
     "missing" => "{row.missing} mm"
     else => <StatusBadge status={row.status}/>
   }

@@ -4,6 +4,7 @@ import widgets/toasts
 import ../../share/roles { Role }
 import ../../src/people { Person }
 import ./fields { Field, FormButtons }
+import ./words
 
 pub view InviteDialog(on.close) {
   var role = Role.clerk
@@ -26,7 +27,7 @@ pub view InviteDialog(on.close) {
             for choice in Role.all { <option value={choice.name}>{choice.label}</option> }
           </select>
         </label>
-        <small class="muted">{duties(@role)}</small>
+        <small class="muted">{words.duties(@role)}</small>
       </div>
       if @role is :inspector { <LastDayField/> }
       <FormButtons submit="Invite" on.cancel={on.close()}/>
@@ -58,11 +59,4 @@ view LastDayField() {
     type="date"
     required
   />
-}
-
-table duties(role: Role) -> Str {
-  :inspector => "Reads everything, and changes nothing."
-  :clerk     => "Records breakages and lists the equipment, but can't lower a length."
-  :officer   => "Does what a clerk does, signs off searches, and sets lengths and the tolerance."
-  :admin     => "Manages people, and can demote or disable you. Can't sign off a search."
 }

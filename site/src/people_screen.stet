@@ -2,11 +2,13 @@
 import avatar { Avatar }
 import icons { Icon }
 import locale
+import widgets/dialog
 import widgets/menus { Menu, MenuItem }
 import ../../share/roles { Role }
 import ../../src/people { Person, Visit }
 import ./layout { Shell }
 import ./people_dialogs { InviteDialog, LastDayDialog }
+import ./words
 
 view PeopleScreen() at "/people" in Shell {
   live everyone = await Server.people.list()
@@ -31,21 +33,28 @@ view PeopleScreen() at "/people" in Shell {
 view PersonRow(person: Person) {
   <li tabindex="-1">
     <Avatar name={person.name}/>
-    <div>{person.name} <small>{person.email}</small></div>
-    <span class="row">
-      if person.role is :inspector {
-        <small class="muted visit">{describe(person.visit)}</small>
-      }
-      if person.is_disabled { <span class="badge danger">"Disabled"</span> }
-      if person.is_invited { <span class="badge warning">"Invited"</span> }
-      <span class="badge">{person.role.label}</span>
-    </span>
+    <div>
+      {person.name}
+      <small>{person.email}</small>
+      <Standing person={person}/>
+    </div>
     if person.may_change {
       <PersonMenu person={person}/>
     } else {
       <small class="muted you">"You"</small>
     }
   </li>
+}
+
+view Standing(person: Person) {
+  <span class="row">
+    <span class="badge primary">{person.role.label}</span>
+    if person.role is :inspector {
+      <small class="muted visit">{describe(person.visit)}</small>
+    }
+    if person.is_disabled { <span class="badge danger">"Disabled"</span> }
+    if person.is_invited { <span class="badge warning">"Invited"</span> }
+  </span>
 }
 
 fn describe(visit: Visit?) -> Text {
@@ -56,15 +65,22 @@ fn describe(visit: Visit?) -> Text {
 view PersonMenu(person: Person) {
   var is_setting_visit = false
 
+  action give_role(role: Role) {
+    skip if running
+
+    question = "Change {person.name}'s role to {role.label.lower_ascii()}?"
+    if await dialog.confirm(question, detail: words.duties(role), accept: "Change the role") {
+      await Server.people.set_role(person.id, role)
+    }
+  }
+
   <Menu class="ghost icon" aria-label="Change {person.email}">
     view label() { <Icon name={icons.ellipsis}/> }
     if person.role is :inspector {
       <MenuItem on.click={@is_setting_visit = true}>"Set the last day"</MenuItem>
     }
     for role in Role.all if role != person.role {
-      <MenuItem on.click={await Server.people.set_role(person.id, role)}>
-        "Make {role.label.lower_ascii()}"
-      </MenuItem>
+      <MenuItem on.click={give_role(role)}>"Make {role.label.lower_ascii()}"</MenuItem>
     }
     <MenuItem on.click={await Server.people.set_disabled(person.id, not person.is_disabled)}>
       if person.is_disabled { "Enable" } else { "Disable" }

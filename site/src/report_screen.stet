@@ -53,7 +53,7 @@ view Figures(summary: Report) {
   <div class="columns">
     <section class="wide"><h2>"Breakages each day"</h2><DayChart days={summary.days}/></section>
     <section>
-      <h2>"Machines that broke most"</h2>
+      <h2>"Most breakages"</h2>
       <MachineRanking machines={summary.worst_machines} first={@first} last={@last}/>
     </section>
   </div>
@@ -68,8 +68,8 @@ view DayChart(days: List<Day>) {
       <li aria-label="{locale.date(day.date, :month_and_day)}: {day.whole} whole, {day.others} held or searched">
         <div class="bar">
           if count > 0 { <small class="count">"{count}"</small> }
-          <div class="others" style.height="{day.others * 90 / @most}%"></div>
-          <div class="whole" style.height="{day.whole * 90 / @most}%"></div>
+          <div class="others" style.height="{bar_height(day.others, @most)}%"></div>
+          <div class="whole" style.height="{bar_height(day.whole, @most)}%"></div>
         </div>
         <small class="date">
           if day.date.day == 1 or day.date.day % 5 == 0 { "{day.date.day}" }
@@ -83,12 +83,17 @@ view DayChart(days: List<Day>) {
   </p>
 }
 
+// In percent. The tallest bar leaves room for its count.
+fn bar_height(count: Int, most: Int) -> F64 { 90.0 * F64(count) / F64(most) }
+
 view MachineRanking(machines: List<MachineCount>, first: time.Date, last: time.Date) {
   <ul class="list ranking">
     for ranked in machines {
       <li>
         <div>
-          <a href="/log?first={first}&last={last}&search={ranked.machine}">{ranked.machine}</a>
+          <a href="/log?first={first}&last={last}&search={ranked.machine}">
+            "Machine {ranked.machine}"
+          </a>
         </div>
         <b class="number">"{ranked.count}"</b>
       </li>

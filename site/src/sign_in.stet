@@ -1,9 +1,14 @@
 // Signing in, which loads the page afresh at the same address.
+import ../../share/tally { Tally }
 import ../../src/account
 import ./fields { Field }
+import ./needle_drawing { NeedleDrawing }
+
+const emblem = Tally { needle: 38, tolerance: 0.5, pieces: [21, 10] }
 
 pub view SignInForm() {
   <div class="card stack sign-in">
+    <NeedleDrawing tally={emblem}/>
     <hgroup>
       <h1>"Every Piece of the Needle"</h1>
       <p>"The factory's broken needle log"</p>

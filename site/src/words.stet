@@ -1,6 +1,7 @@
 // How the screens word the server's values.
 import locale
 import ../../share/factory_time
+import ../../share/roles { Role }
 import ../../src/breakage { Origin }
 import ../../src/entry { Signature }
 
@@ -14,3 +15,10 @@ pub fn origin(origin: Origin) -> Text {
 
 pub fn signature(signed: Signature) -> Text { "{signed.name}, {date_time(signed.at)}" }
 pub fn date_time(at: Moment) -> Text { locale.date_time(at, zone: factory_time.zone) }
+
+pub table duties(role: Role) -> Str {
+  :inspector => "Reads everything, and changes nothing."
+  :clerk     => "Records breakages and lists the equipment, but can't lower a length."
+  :officer   => "Does what a clerk does, signs off searches, and sets lengths and the tolerance."
+  :admin     => "Manages people, and can demote or disable you. Can't sign off a search."
+}
