@@ -94,6 +94,23 @@ test "a search doesn't cover a needle that broke while its form was open" with t
   })
 }
 
+test "a piece that's typed for a breakage which no longer holds doesn't block the form"
+    with test_tabs {
+  play(() => {
+    dara = open_desk()
+    for _ in 0..2 { break_needle(dara, "B-1", [30]) }
+    tab = joined("sokha", :officer).open_tab("/bundles/B-1")
+    begin_search(tab)
+    tab.type("Piece found for No. 1", "8")
+    dara.send(Server.pieces.add(first_entry(dara, "B-1"), 8, "Brought to the desk"))
+    wait(1m)
+    tab.click("Sign off and release")
+    expect tab.has_text(css("body"), "changed since")
+    tab.click("Sign off and release")
+    expect tab.texts(css(".entry .badge")) == ["Searched, not found", "Whole needle"]
+  })
+}
+
 test "a needle that breaks at the moment of a sign-off still holds the bundle" {
   play(() => {
     (dara, sokha) = (open_desk(), joined("sokha", :officer))

@@ -18,7 +18,8 @@ pub view SearchDialog(bundle: Bundle, on.close) {
     skip if running
 
     var found = List<FoundPiece>()
-    for number, typed in @typed_lengths {
+    for number in @holding.map(entry => entry.number) {
+      typed = @typed_lengths.get(number) else continue
       length = piece_fields.read_optional_length(typed, "found-{number}") else continue
       found.push(FoundPiece { number, length })
     }
