@@ -146,6 +146,16 @@ test "the desk adds up the pieces as they're typed, and records a whole needle" 
   })
 }
 
+test "the desk uses the tolerance that the officer has set" with test_tabs {
+  play(() => {
+    tab = open_desk().open_tab("/desk")
+    fill_in(tab, "B-7", ["37"])
+    _ = joined("sokha", :officer).send(Server.tolerance.update(Edit.of(0.5, 1)))
+    wait(15s)
+    expect figures(tab)[3] == "1.00 mm" and tab.is_visible("The pieces make a whole needle.")
+  })
+}
+
 test "the desk asks before it holds a bundle" with test_tabs {
   play(() => {
     dara = open_desk()

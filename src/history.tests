@@ -38,6 +38,7 @@ test "an inspector reads the log, newest first, and opens a bundle from it" with
     expect column(tab, 5) == ["5.00 mm", "2.00 mm", "0.00 mm", "12.00 mm", "0.20 mm"]
     expect column(tab, 6)
       == ["On hold", "On hold", "Searched, all found", "Searched, not found", "Whole needle"]
+    expect column(tab, 3)[0].starts_with("Mar 2, 2027, 1:00")
     tab.click("B-2")
     expect tab.address() == "/bundles/B-2"
   })
@@ -49,6 +50,8 @@ test "the log is narrowed by the factory's dates, by status or by a search, and 
     tab = record_two_days().open_tab("/log")
     tab.type("To", "2027-03-01")
     expect column(tab, 1) == ["B-1"]
+    tab.click("Download a spreadsheet")
+    expect tab.downloads()[0].text().lines().size == 2
     tab.type("From", "2027-03-02")
     expect tab.is_visible("No breakage was recorded between those dates.")
     tab.type("To", "2027-03-02")

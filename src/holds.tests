@@ -1,11 +1,11 @@
 import test_tabs { css }
 import server/scenarios { becomes_true, wait }
+import ./account { signed_in }
 import ./bundles { verdict }
 import ./desk { break_needle, open_desk }
 import ./main { play }
 import ./people { joined }
 import ./searches { signing_off }
-import ./account
 
 with scenarios
 
@@ -26,6 +26,15 @@ test "the first screen lists each held bundle once, longest first, with what's m
     expect tab.texts(css(".hold b")) == ["8.00 mm missing", "2.50 mm missing", "2.50 mm missing"]
     expect tab.texts(css(".hold time"))[0] == "9 hours ago"
     expect tab.texts(css(".latest a")) == ["B-6", "B-9", "B-9", "B-5", "B-2", "B-3"]
+    expect tab.texts(css(".latest .badge")) == [
+      "Whole needle",
+      "Whole needle",
+      "On hold",
+      "Searched, not found",
+      "On hold",
+      "Whole needle",
+    ]
+    expect tab.texts(css(".shortfall small"))[0] == "Line A · A-07"
 
     for bundle in ["B-2", "B-9"] { sokha.send(signing_off(sokha, bundle)) }
     expect becomes_true(15s, () => tab.is_visible("No bundle is on hold"))
@@ -47,7 +56,7 @@ test "anyone who is signed in can check a bundle by its ticket" with test_tabs {
 
 test "a new factory's first screen says how to begin" with test_tabs {
   play(() => {
-    tab = account.signed_in("admin").open_tab("/")
+    tab = signed_in("admin").open_tab("/")
     expect tab.is_visible("The log is empty") and tab.is_visible("0 breakages today")
   })
 }

@@ -4,6 +4,7 @@ import ./account { signed_in }
 import ./desk { break_needle }
 import ./history { record_two_days }
 import ./main { play }
+import ./searches { signing_off }
 
 with scenarios
 
@@ -24,6 +25,14 @@ test "the report counts a month by outcome, by day and by machine" with test_tab
 
     tab.click(css(".stats a", text: "2"))
     expect tab.texts(css("td:nth-child(1)")) == ["B-5", "B-4"]
+  })
+}
+
+test "the report tells a search that found everything from one that didn't" with test_tabs {
+  play(() => {
+    sokha = record_two_days()
+    sokha.send(signing_off(sokha, "B-4"))
+    expect sokha.open_tab("/report").texts(css(".stats dd")) == ["1", "1", "1", "2"]
   })
 }
 

@@ -36,6 +36,8 @@ export mutation sign_off(
 
   for number in holding {
     var saved = db.breakage(viewer, number)
+
+    // The proof that no search is replaced rests on this test.
     if saved.search is not none {
       panic("a breakage that holds its bundle hasn't been searched")
     }
