@@ -8,7 +8,9 @@ The brief is silent on these, so each has a decision that the owner may want to 
 3. **Does a corrected length apply to earlier breakages?** It doesn't. Each keeps the length and the tolerance that it was recorded with, so lowering a length releases nothing, and raising one holds nothing.
 4. **Does a search that finds nothing release the bundle?** It does, as the brief's rule says. The log goes on showing how much was never found.
 5. **What if the clerk records the wrong bundle?** They record the breakage again under the right one. The wrong one stays on hold until it's searched, since cancelling an entry would be a way round the hold.
-6. **Is Khmer needed?** The screens are in English. Names and notes can be in Khmer, and lengths and codes can be typed in Khmer digits.
+6. **May the clerk add needle types and machines?** They may, so that a new machine never stops a breakage from being recorded. They could then give a new machine too short a needle, which the log of changes would show.
+7. **May the compliance officer work at the desk?** They may, and can then sign off the search of a breakage that they recorded.
+8. **Is Khmer needed?** The screens are in English. Names and notes can be in Khmer, and lengths and codes can be typed in Khmer digits.
 
 ## Rules that always hold
 
@@ -37,14 +39,15 @@ Nobody joins without an invitation, and someone who isn't signed in sees nothing
 ### The history
 - No breakage, piece or search is ever deleted or rewritten. A wrong piece is struck out, with a reason, and stays in view.
 - Every entry has the name of whoever made it, and the server's time.
-- Every change to a needle type, a machine, the tolerance or someone's access is logged, and that log is never edited.
+- Every change to a needle type, a machine or the tolerance is logged, and so is each that an admin makes to someone's access. That log is never edited.
 
 ## Other rules
-- Lengths are in millimeters, to two decimal places, with a point or a comma. A needle is 10 to 100 mm long.
+- Lengths are in millimeters, to two decimal places. A piece's length can be typed with a comma for the point. A needle is 10 to 100 mm long.
 - A needle that's short by exactly the tolerance counts as whole.
 - A breakage can be recorded with no pieces at all, and has at most 30, counting those that were struck out.
 - A piece that turns up later is added to its breakage, even after a search. A piece can't be struck out after a search.
 - Bundle and machine codes are tidied, so "b 1042", "B1042" and "B-១០៤២" are all B-1042. They have Latin letters and digits.
-- A machine's code never changes. Machines and needle types aren't deleted, but a machine can be taken out of use.
+- A machine's code never changes. Machines and needle types aren't deleted, but a machine can be taken out of use, and then takes no breakages.
+- No two needle types have the same name, whatever its case.
 - Dates and times are Cambodia's, wherever the reader is.
-- An inspector can read until the end of the last day that the admin gave them.
+- An inspector can read until the end of the last day that the admin gave them. Someone who is made an inspector reads nothing until they have such a day.
