@@ -6,16 +6,38 @@
 /* The desk may have a tablet, and Khmer letters need more room than Latin ones. */
 :root { --font-size: 15px; --spacing: 4.25px }
 
+/* The frame */
 .account { flex-wrap: nowrap; justify-content: space-between }
 .account a { display: flex; align-items: center; gap: .6rem; min-width: 0; color: inherit; text-decoration: none }
 .account small { display: block; color: var(--muted-foreground) }
-.figure { font-size: 2rem; font-weight: 650; line-height: 1.1; font-variant-numeric: tabular-nums }
-.tolerance { --column-width: 18rem; min-width: 16rem }
 .small-form { max-width: 26rem }
+.refusal { max-width: 34rem; margin: 12vh auto; padding-inline: 1rem; text-align: center }
 
-.note { white-space: pre-wrap; overflow-wrap: anywhere }
+/* Signing in */
+.doorway { padding: 12vh 1rem 2rem }
+.sign-in { width: 100%; max-width: 24rem; margin-inline: auto }
+.signed-out { visibility: hidden }
+.sign-in-again { width: 26rem; border: 0; background: none; box-shadow: none }
+.sign-in-again[open] { display: grid; gap: 1rem }
+.sign-in-again > .row { order: -1 }
+.sign-in-again::backdrop { background: var(--background) }
 
-/* A verdict has to be read from across a table, so it has an icon and words as well as a color. */
+/* Holds */
+.bundle-check { flex-wrap: nowrap; align-items: start }
+.holds { display: grid; grid-template-columns: repeat(auto-fill, minmax(min(18rem, 100%), 1fr)); gap: 1rem; padding: 0; list-style: none }
+.hold { height: 100%; align-content: start; border-top: 4px solid var(--destructive-fill); color: inherit; text-decoration: none }
+.hold:hover { background: var(--muted) }
+.hold h2 { font-size: 1.35rem }
+.shortfall { display: flex; flex-wrap: wrap; justify-content: space-between; align-items: baseline; gap: .4rem }
+.steps { display: grid; gap: .5rem }
+
+/* The desk */
+.desk { display: grid; grid-template-columns: repeat(auto-fit, minmax(min(21rem, 100%), 1fr)); align-items: start; gap: 2rem; max-width: none }
+.desk input { font-size: 1.15rem }
+.desk .primary { width: 100%; min-height: 3rem; font-size: 1.05rem }
+.piece-fields { display: grid; grid-template-columns: repeat(auto-fill, minmax(7.5rem, 1fr)); gap: .75rem }
+
+/* A bundle's verdict. It has to be read from across a table, so it has an icon and words as well as a color. */
 .verdict { display: flex; align-items: center; gap: 1.1rem; padding: 1.1rem 1.4rem; border-radius: calc(var(--radius) * 1.5); background: var(--secondary) }
 .verdict > svg { flex: none; width: 2.6rem; height: 2.6rem }
 .verdict h2 { font-size: 1.5rem; color: inherit }
@@ -23,26 +45,8 @@
 .verdict.held { background: var(--destructive-fill); color: var(--destructive-foreground) }
 .verdict.clear { background: var(--success-soft); color: var(--success) }
 
-.bundle-check { flex-wrap: nowrap; align-items: start }
-.holds { display: grid; grid-template-columns: repeat(auto-fill, minmax(min(18rem, 100%), 1fr)); gap: 1rem; padding: 0; list-style: none }
-.hold { height: 100%; align-content: start; border-top: 4px solid var(--destructive-fill); color: inherit; text-decoration: none }
-.hold:hover { background: var(--muted) }
-.hold h2 { font-size: 1.35rem }
-.shortfall { display: flex; flex-wrap: wrap; justify-content: space-between; align-items: baseline; gap: .4rem }
-.period { display: flex; gap: .75rem }
-.under { display: block; color: var(--muted-foreground) }
-.day { display: flex; align-items: center; gap: .4rem; color: var(--muted-foreground) }
-.day input { width: auto }
-.people > li { align-items: center; gap: .75rem }
-.people .row { --gap: .4rem; margin-top: .3rem }
-.people .you { width: 2.25rem; text-align: center }
-.steps { display: grid; gap: .5rem }
-
-.desk { display: grid; grid-template-columns: repeat(auto-fit, minmax(min(21rem, 100%), 1fr)); align-items: start; gap: 2rem; max-width: none }
-.desk input { font-size: 1.15rem }
-.desk .primary { width: 100%; min-height: 3rem; font-size: 1.05rem }
-.piece-fields { display: grid; grid-template-columns: repeat(auto-fill, minmax(7.5rem, 1fr)); gap: .75rem }
-
+/* A bundle's breakages and searches */
+.note { white-space: pre-wrap; overflow-wrap: anywhere }
 .entry > *, .verdict :is(h2, p), .search p { margin-block: 0 }
 .entry > header { flex-wrap: nowrap; justify-content: space-between; align-items: start }
 .search, .sought { padding: .8rem 1rem; border-radius: var(--radius); background: var(--muted) }
@@ -54,6 +58,19 @@
 .pieces .number { min-width: 4.5rem; text-align: end }
 .pieces small { white-space: normal; overflow-wrap: anywhere }
 .pieces .strike { color: var(--warning) }
+
+/* The log */
+.period { display: flex; gap: .75rem }
+.under { display: block; color: var(--muted-foreground) }
+.day { display: flex; align-items: center; gap: .4rem; color: var(--muted-foreground) }
+.day input { width: auto }
+
+/* Equipment and people */
+.figure { font-size: 2rem; font-weight: 650; line-height: 1.1; font-variant-numeric: tabular-nums }
+.tolerance { min-width: 16rem }
+.people > li { align-items: center; gap: .75rem }
+.people .row { --gap: .4rem; margin-top: .3rem }
+.people .you { width: 2.25rem; text-align: center }
 
 @media (width < 40rem) {
   .period { width: 100% }
@@ -68,13 +85,3 @@
   .verdict.held { border: 6px solid; background: none; color: #000 }
   .verdict.held h2 { font-size: 3.5rem; text-transform: uppercase }
 }
-
-.doorway { padding: 12vh 1rem 2rem }
-.refusal { max-width: 34rem; margin: 12vh auto; padding-inline: 1rem; text-align: center }
-
-.sign-in { width: 100%; max-width: 24rem; margin-inline: auto }
-.signed-out { visibility: hidden }
-.sign-in-again { width: 26rem; border: 0; background: none; box-shadow: none }
-.sign-in-again[open] { display: grid; gap: 1rem }
-.sign-in-again > .row { order: -1 }
-.sign-in-again::backdrop { background: var(--background) }
