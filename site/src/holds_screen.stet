@@ -27,12 +27,14 @@ view HoldsScreen() at "/" in Shell {
       </h1>
       <p>"{@board.breakages_today.with_noun("breakage", "breakages")} today"</p>
     </hgroup>
-    <BundleCheck/>
-    if @me.actions.has(:work_at_desk) {
-      <a class="button primary wide-only" href="/desk">
-        <Icon name={icons.plus}/>"Record a breakage"
-      </a>
-    }
+    <div class="row">
+      <BundleCheck/>
+      if @me.actions.has(:work_at_desk) {
+        <a class="button primary wide-only" href="/desk">
+          <Icon name={icons.plus}/>"Record a breakage"
+        </a>
+      }
+    </div>
   </header>
   if @board.latest.is_empty() {
     <GettingStarted may_invite={@me.actions.has(:manage_people)}/>
