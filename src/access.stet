@@ -82,6 +82,9 @@ pub fn State.current_tolerance(self, _viewer: Viewer) -> Tolerance { @tolerance 
 
 // ## Bundles
 
+// How a claim in another module reads a breakage. Code can't call this, so it needs no Viewer.
+pub spec fn State.saved_breakage(self, number: Int) -> Breakage? { @breakages.row(number) }
+
 pub fn State.breakage(self, _viewer: Viewer, number: Int) -> Breakage {
   @breakages.get(number) else fail calls.not_found("There's no such breakage.")
 }

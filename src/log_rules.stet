@@ -20,6 +20,47 @@ fn measures_fairly(before: State, after: State) -> Bool {
   })
 }
 
+fn records_at_working_machines(before: State, after: State) -> Bool {
+  after.breakages.all_changes(before.breakages, (_, was, now) => {
+    if was is not none { return true }
+    added = now else return true
+    before.machines.get(added.machine) is some(machine)
+      and machine.is_in_use
+      and machine.line == added.line
+  })
+}
+
+fn searches_only_holds(before: State, after: State) -> Bool {
+  after.breakages.all_changes(before.breakages, (_, was, now) => {
+    was?.search == now?.search or (was is some(earlier) and earlier.holds_bundle())
+  })
+}
+
+// This covers the change that signs the search too.
+fn strikes_nothing_searched(before: State, after: State) -> Bool {
+  after.breakages.all_changes(before.breakages, (_, was, now) => {
+    (some(earlier), some(later)) = (was, now) else return true
+    later.search is none or every i in 0..min(earlier.pieces.size, later.pieces.size) {
+      later.pieces[i].strike == earlier.pieces[i].strike
+    }
+  })
+}
+
+fn gives_true_origins(before: State, after: State) -> Bool {
+  after.breakages.all_changes(before.breakages, (_, was, now) => {
+    later = now else return true
+    earlier = was else return later.pieces.all(piece => piece.origin is :handed_in)
+    is_signing = later.search != earlier.search
+    every i in earlier.pieces.size..later.pieces.size {
+      match later.pieces[i].origin {
+        :handed_in => false
+        :found_later(_) => not is_signing
+        :found_in_search => is_signing
+      }
+    }
+  })
+}
+
 fn only_adds_to_breakages(before: State, after: State, stamp: Stamp) -> Bool {
   after.breakages.all_changes(before.breakages, (_, was, now) => is_only_added_to(was, now, stamp))
 }

@@ -86,6 +86,30 @@ pub State is saved_state.Stored {
       only_adds_to_breakages(before, after, Stamp(tx)),
     )
     proved require kept_history
+
+    kept_machine = tx.keeps_rule(
+      "a breakage is recorded at a machine that's in use, on that machine's line",
+      records_at_working_machines(before, after),
+    )
+    proved require kept_machine
+
+    kept_purpose = tx.keeps_rule(
+      "a search is only signed on a breakage that holds its bundle",
+      searches_only_holds(before, after),
+    )
+    proved require kept_purpose
+
+    kept_strikes = tx.keeps_rule(
+      "a piece isn't struck out after a search",
+      strikes_nothing_searched(before, after),
+    )
+    proved require kept_strikes
+
+    kept_origins = tx.keeps_rule(
+      "a piece says truly whether it was handed in, found later or found in the search",
+      gives_true_origins(before, after),
+    )
+    proved require kept_origins
   }
 
   // These hold of all the rows, and a release tests them on the rows that it starts with.
@@ -100,5 +124,10 @@ pub State is saved_state.Stored {
     )
     kept_totals = checks.keeps_rule("the pieces don't add up to more than a needle", no_surplus)
     proved require kept_totals
+
+    few_pieces =
+      after.breakages.all_changes(before.breakages, (_, _, now) => (now?.pieces.size else 0) <= 30)
+    kept_count = checks.keeps_rule("a breakage has at most 30 pieces", few_pieces)
+    proved require kept_count
   }
 }

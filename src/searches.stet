@@ -3,7 +3,7 @@ import calls { Seen }
 import server/backend { Tx }
 import ../share/findings { Method }
 import ../share/lengths { PieceLength }
-import ./breakage { Note, Piece, Search }
+import ./breakage { Breakage, Note, Piece, Search }
 import ./bundles { Bundle }
 import ./stamp { Stamp }
 import ./state { State }
@@ -35,12 +35,15 @@ export mutation sign_off(
   }
 
   for number in holding {
+    invariant every other: Int {
+      db.saved_breakage(other) == (old db).saved_breakage(other)
+        or is_signed_off((old db).saved_breakage(other), db.saved_breakage(other), Stamp(tx))
+    }
+
     var saved = db.breakage(viewer, number)
 
-    // The proof that no search is replaced rests on this test.
-    if saved.search is not none {
-      panic("a breakage that holds its bundle hasn't been searched")
-    }
+    // The proofs that no search is replaced, or signed for nothing, rest on this test.
+    if not saved.holds_bundle() { panic("each of these breakages holds its bundle") }
 
     saved.pieces.append(pieces_for(number, found, Stamp(tx)))
     saved.search = Search { method, note, signed: Stamp(tx) }
@@ -52,4 +55,19 @@ fn pieces_for(number: Int, found: [FoundPiece], added: Stamp) -> List<Piece> {
   found
     .filter(piece => piece.number == number)
     .map(piece => Piece { length: piece.length, origin: :found_in_search, added })
+}
+
+// Whether `now` is the hold `was`, with a search and the pieces that it found.
+spec fn is_signed_off(was: Breakage?, now: Breakage?, stamp: Stamp) -> Bool {
+  (some(earlier), some(later)) = (was, now) else return false
+  earlier.is_short_and_unsearched()
+    and later == Breakage { ..earlier, pieces: later.pieces, search: later.search }
+    and later.search?.signed == stamp
+    and later.pieces.size >= earlier.pieces.size
+    and every i in 0..earlier.pieces.size { later.pieces[i] == earlier.pieces[i] }
+    and every i in earlier.pieces.size..later.pieces.size {
+      later.pieces[i].origin is :found_in_search
+        and later.pieces[i].added == stamp
+        and later.pieces[i].strike is none
+    }
 }

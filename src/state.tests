@@ -1,13 +1,14 @@
 // These tests break each rule in rules.stet on purpose. The mutations never do, so nothing else
 // would notice if a rule were weakened or removed.
 import ../share/lengths { Mm }
-import ./breakage { Strike, breakage_of, piece_of, search_by, stamp_of }
+import ./breakage { Origin, Strike, breakage_of, piece_of, search_by, stamp_of }
 
 fn sample_state() -> State {
   var sample = State {}
   sample.needle_types.insert("long", needle_of(38))
   sample.needle_types.insert("short", needle_of(33))
   sample.machines.insert("A-07", machine_with("long"))
+  sample.machines.insert("A-08", Machine { ..machine_with("long"), is_in_use: false })
   sample.breakages.insert(1, breakage_of([30]))
   sample.changes.insert(1, change_by("bo"))
   sample
@@ -35,7 +36,10 @@ fn set_length(edit db: State, length: Mm) {
 
 // Returns the name of the rule that stops Ann from making this edit, or "" if none does.
 fn broken_rule(role: Role, make_edit: fn(edit State)) -> Text {
-  before = sample_state()
+  broken_rule_from(sample_state(), role, make_edit)
+}
+
+fn broken_rule_from(before: State, role: Role, make_edit: fn(edit State)) -> Text {
   var after = copy before, tx = saved_state.fake_tx("ann", Moment.epoch(), role.rank)
   make_edit(edit after)
   saved_state.run_rules(before, after, edit tx)
@@ -111,8 +115,20 @@ fn rule_against_adding(role: Role, added: Breakage) -> Text {
 
 // The first entry is Dara's, and has one piece of 30 mm.
 fn rule_against_editing(role: Role, make_edit: fn(edit Breakage)) -> Text {
-  broken_rule(role, db => { _ = db.breakages.update(1, make_edit) })
+  rule_against_changing(breakage_of([30]), role, make_edit)
 }
+
+fn rule_against_changing(saved: Breakage, role: Role, make_edit: fn(edit Breakage)) -> Text {
+  var before = sample_state()
+  before.breakages.put(1, saved)
+  broken_rule_from(before, role, db => { _ = db.breakages.update(1, make_edit) })
+}
+
+fn late_piece(user_id: Str, origin: Origin = :found_later("On the floor")) -> Piece {
+  Piece { ..piece_of(8, user_id), origin }
+}
+
+fn searched_breakage() -> Breakage { Breakage { ..breakage_of([30]), search: search_by("bo") } }
 
 test "only a clerk or the compliance officer writes in the log of breakages" {
   expect rule_against_adding(each(:clerk, :officer), breakage_of([30], "ann")) == ""
@@ -133,8 +149,8 @@ test "a breakage is measured against its machine's needle and the factory's tole
 
 test "a breakage is only added to, in the caller's name" {
   rule = "a breakage is only added to, in the caller's name"
-  expect rule_against_editing(:clerk, saved => saved.pieces.push(piece_of(8, "ann"))) == ""
-  expect rule_against_editing(:officer, saved => saved.pieces.push(piece_of(8, "bo"))) == rule
+  expect rule_against_editing(:clerk, saved => saved.pieces.push(late_piece("ann"))) == ""
+  expect rule_against_editing(:officer, saved => saved.pieces.push(late_piece("bo"))) == rule
   expect rule_against_editing(:officer, saved => { saved.pieces[0].length = 38 }) == rule
   expect rule_against_editing(:officer, saved => saved.pieces.clear()) == rule
   expect rule_against_editing(:officer, saved => { saved.bundle = "B-2" }) == rule
@@ -176,4 +192,58 @@ test "a piece that's struck out stays so" {
 test "the pieces don't add up to more than a needle" {
   expect rule_against_adding(:clerk, breakage_of([30, 8.51], "ann"))
     == "the pieces don't add up to more than a needle"
+}
+
+test "a breakage has at most 30 pieces" {
+  expect rule_against_adding(:clerk, breakage_of(List.filled(30, 1), "ann")) == ""
+  expect rule_against_adding(:clerk, breakage_of(List.filled(31, 1), "ann"))
+    == "a breakage has at most 30 pieces"
+}
+
+test "a breakage is recorded at a machine that's in use, on that machine's line" {
+  fair = breakage_of([30], "ann")
+  unfair = each(Breakage { ..fair, machine: "A-08" }, Breakage { ..fair, line: "Line B" })
+  expect rule_against_adding(:clerk, unfair)
+    == "a breakage is recorded at a machine that's in use, on that machine's line"
+}
+
+fn sign(edit saved: Breakage) { saved.search = search_by("ann") }
+
+test "a search is only signed on a breakage that holds its bundle" {
+  expect rule_against_changing(breakage_of([37.49]), :officer, sign) == ""
+  expect rule_against_changing(breakage_of([37.5]), :officer, sign)
+    == "a search is only signed on a breakage that holds its bundle"
+}
+
+fn strike_first(edit saved: Breakage) {
+  saved.pieces[0].strike = Strike { reason: "Wrong", stamp: stamp_of("ann") }
+}
+
+test "a piece isn't struck out after a search, or with one" {
+  rule = "a piece isn't struck out after a search"
+  expect rule_against_changing(searched_breakage(), each(:clerk, :officer), strike_first) == rule
+  expect rule_against_editing(:officer, saved => {
+    strike_first(edit saved)
+    sign(edit saved)
+  }) == rule
+}
+
+test "a piece says truly whether it was handed in, found later or found in the search" {
+  rule = "a piece says truly whether it was handed in, found later or found in the search"
+  origin: Origin = each(:handed_in, :found_later("On the floor"), :found_in_search)
+  piece = late_piece("ann", origin)
+
+  at_the_desk = rule_against_adding(:clerk, Breakage { ..breakage_of([], "ann"), pieces: [piece] })
+  expect at_the_desk == if origin is :handed_in { "" } else { rule }
+
+  earlier = each(breakage_of([30]), searched_breakage())
+  afterward = rule_against_changing(earlier, :clerk, saved => saved.pieces.push(piece))
+  expect afterward == if origin is :found_later(_) { "" } else { rule }
+
+  with_search = rule_against_editing(:officer, saved => {
+    saved.pieces.push(piece)
+    sign(edit saved)
+  })
+
+  expect with_search == if origin is :found_in_search { "" } else { rule }
 }
