@@ -25,3 +25,27 @@ test "a length is read with a point or a comma, in Latin or Khmer digits" {
 test "what isn't a piece's length is refused, and isn't rounded" {
   expect read_length(each("", "0", "-3", "100.01", "1.234", "1,2,3", "1 2", "12mm")) is none
 }
+
+// Each part is a run of letters or of digits. `choices` picks its spelling, and what comes between.
+test "a ticket's code is its runs of letters and digits, however they're typed" (
+  runs: List<u8>,
+  choices: u32,
+) {
+  spellings = [("AZ", "az"), ("M", "m"), ("09", "០៩"), ("5", "៥")]
+  separators = [" ", "-", "–", "_", "/", ".", "#", "\u{a0}", "\u{200b}", "\t", " - "]
+  var typed = "", parts = List<Text>(), rest = Int(choices)
+  for run in runs[..min(runs.size, 5)] {
+    (tidy, other) = spellings[Int(run) % spellings.size]
+    typed.add(if rest % 2 == 0 { tidy } else { other })
+    typed.add(separators[rest / 2 % separators.size])
+    parts.push(tidy)
+    rest /= 2 * separators.size
+  }
+
+  expect tidy_code(typed) == if parts.is_empty() { none } else { some(parts.join("-")) }
+}
+
+test "a code can have 32 characters, counting its hyphens" {
+  expect tidy_code("A" + "1".repeat(30)) == "A-" + "1".repeat(30)
+  expect tidy_code("A" + "1".repeat(31)) is none
+}

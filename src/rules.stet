@@ -129,5 +129,20 @@ pub State is saved_state.Stored {
       after.breakages.all_changes(before.breakages, (_, _, now) => (now?.pieces.size else 0) <= 30)
     kept_count = checks.keeps_rule("a breakage has at most 30 pieces", few_pieces)
     proved require kept_count
+
+    // A hold is looked up by the tidy form of what's typed, so any other would never be found.
+    tidy_bundles = after.breakages.all_new_values(before.breakages, it => it.bundle, is_own_code)
+    kept_bundles = checks.keeps_rule("a breakage is saved under a tidy code", tidy_bundles)
+    proved require kept_bundles
+
+    tidy_machines = after.machines.all_changes(
+      before.machines,
+      (code, was, _) => was is not none or is_own_code(code),
+    )
+    kept_machines = checks.keeps_rule("a machine is saved under a tidy code", tidy_machines)
+    proved require kept_machines
   }
 }
+
+// Whether typing this code leads to it.
+fn is_own_code(code: Text) -> Bool { typing.tidy_code(code) == code }

@@ -14,6 +14,7 @@ import server/store
 import ../share/factory_time
 import ../share/findings { Status }
 import ../share/lengths { Tolerance }
+import ../share/typing
 import ./breakage { Breakage, Piece }
 import ./change { AccessChange, Altered, Change, Setup }
 import ./equipment { Machine, NeedleType }

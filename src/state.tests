@@ -247,3 +247,15 @@ test "a piece says truly whether it was handed in, found later or found in the s
 
   expect with_search == if origin is :found_in_search { "" } else { rule }
 }
+
+test "a breakage is saved under a tidy code" {
+  untidy = Breakage { ..breakage_of([30], "ann"), bundle: each("b-1", "B1", "B-1 ", "B-១", "") }
+  expect rule_against_adding(:clerk, untidy) == "a breakage is saved under a tidy code"
+}
+
+test "a machine is saved under a tidy code" {
+  tx = saved_state.fake_tx("ann", Moment.epoch())
+  expect broken_rule(:clerk, db => db.put_machine(tx, "A-09", machine_with("long"))) == ""
+  expect broken_rule(:clerk, db => db.put_machine(tx, "a09", machine_with("long")))
+    == "a machine is saved under a tidy code"
+}
