@@ -19,6 +19,7 @@ pub fn tidy_code(typed: Str) -> Text? {
 
   // So typing a code as it's shown always finds it.
   claim if is_tidy(typed) { result == typed }
+  claim never panics
 
   var code = "", run: Kind? = none
   upper = with_latin_digits(typed).upper_ascii()

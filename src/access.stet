@@ -35,10 +35,7 @@ pub fn allowed_actions(role: Role) -> List<Action> {
 pub check Viewer {}
 
 pub fn State.viewer(self, user: User, now: Moment) -> Viewer {
-  // Staff can always read, and anyone else only until the end of a day that an admin has given.
-  claim succeeds
-    == ([Role.clerk.rank, Role.officer.rank, Role.admin.rank].has(user.role)
-      or (@last_days.row(user.id) is some(last) and factory_time.date(now) <= last))
+  claim succeeds == @lets_read(user, now)
 
   if roles.with_rank(user.role) is not :inspector { return Viewer {} }
   last_day = @last_days.get(user.id)
@@ -82,29 +79,31 @@ pub fn State.current_tolerance(self, _viewer: Viewer) -> Tolerance { @tolerance 
 
 // ## Bundles
 
-// How a claim in another module reads a breakage. Code can't call this, so it needs no Viewer.
-pub spec fn State.saved_breakage(self, number: Int) -> Breakage? { @breakages.row(number) }
-
 pub fn State.breakage(self, _viewer: Viewer, number: Int) -> Breakage {
   @breakages.get(number) else fail calls.not_found("There's no such breakage.")
 }
 
 pub fn State.breakages_of(self, _viewer: Viewer, bundle: Str) -> List<(Int, Breakage)> {
+  claim every (number, saved) in result {
+    @saved_breakage(number) == saved and saved.bundle == bundle
+  }
+
+  claim every number: Int {
+    if @saved_breakage(number)?.bundle == bundle { result.any(listed => listed.0 == number) }
+  }
+
   @breakages.all_with_key(it => it.bundle, bundle).to_list()
 }
 
 pub fn State.is_on_hold(self, _viewer: Viewer, bundle: Str) -> Bool {
-  claim result == any number: Int {
-    @breakages.row(number) is some(saved)
-      and saved.bundle == bundle
-      and saved.is_short_and_unsearched()
-  }
+  claim result == @holds(bundle)
 
   @breakages.all_with_key(it => it.bundle, bundle).values().any(saved => saved.holds_bundle())
 }
 
 // Every breakage that holds its bundle, oldest first.
 pub fn State.holding_breakages(self, _viewer: Viewer) -> List<(Int, Breakage)> {
+  claim every (number, saved) in result { @saved_breakage(number) == saved }
   claim every number: Int {
     result.any(listed => listed.0 == number)
       == (@breakages.row(number) is some(saved) and saved.is_short_and_unsearched())
@@ -130,3 +129,24 @@ pub fn State.breakages_between(
 }
 
 pub fn State.all_changes(self, _viewer: Viewer) -> Map<Int, Change> { @changes.all().to_map() }
+
+// ## What claims say of the records
+// Code can't call these, so they need no Viewer.
+
+pub spec fn State.saved_breakage(self, number: Int) -> Breakage? { @breakages.row(number) }
+pub spec fn State.saved_name(self, user_id: Str) -> Text? { @names.row(user_id) }
+
+// The brief's rule for a bundle.
+pub spec fn State.holds(self, bundle: Str) -> Bool {
+  any number: Int {
+    @saved_breakage(number) is some(saved)
+      and saved.bundle == bundle
+      and saved.is_short_and_unsearched()
+  }
+}
+
+// Staff can always read, and anyone else only until the end of a day that an admin has given.
+pub spec fn State.lets_read(self, user: User, now: Moment) -> Bool {
+  [Role.clerk.rank, Role.officer.rank, Role.admin.rank].has(user.role)
+    or (@last_days.row(user.id) is some(last) and factory_time.date(now) <= last)
+}

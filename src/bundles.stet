@@ -9,12 +9,35 @@ import ./state { State, Viewer }
 pub data Bundle { key code: Text, is_on_hold: Bool, entries: List<Entry> }
 
 pub fn Bundle.new(db: State, viewer: Viewer, code: Str) -> Bundle {
+  claim result.code == code and result.is_true_of(db)
+
   entries = db.breakages_of(viewer, code).map(((number, saved)) => Entry(db, viewer, number, saved))
   Bundle { code, is_on_hold: db.is_on_hold(viewer, code), entries }
 }
 
 export query find(user: User, db: State, now: Now, typed: Text) -> Bundle {
+  claim succeeds == (db.lets_read(user, now) and typing.tidy_code(typed) is not none)
+  claim if succeeds {
+    result.code == typing.tidy_code(typed) and result.is_true_of(db)
+  }
+
+  // Nobody is told to move a bundle on while a card below the verdict says that it's held.
+  claim if succeeds {
+    result.is_on_hold == result.entries.any(entry => entry.status is :on_hold)
+  }
+
   viewer = db.viewer(user, now)
   code = typing.tidy_code(typed) else fail calls.invalid(typing.code_advice)
   Bundle(db, viewer, code)
+}
+
+// The verdict is the brief's, and the entries are the bundle's breakages, with none left out.
+pub spec fn Bundle.is_true_of(self, db: State) -> Bool {
+  @is_on_hold == db.holds(@code)
+    and every entry in @entries { entry.bundle == @code and entry.is_true_of(db) }
+    and every number: Int {
+      if db.saved_breakage(number)?.bundle == @code {
+        @entries.any(entry => entry.number == number)
+      }
+    }
 }

@@ -1,6 +1,6 @@
 // A breakage as the page is sent it, with people's names in place of their ids.
 import ../share/findings { Method, Status }
-import ../share/lengths { PieceLength }
+import ../share/lengths { Mm, PieceLength }
 import ../share/tally { Tally }
 import ./breakage { Breakage, Origin, Piece }
 import ./stamp { Stamp }
@@ -26,6 +26,8 @@ pub data ShownStrike { reason: Text, struck: Signature }
 pub data ShownSearch { method: Method, note: Text, signed: Signature }
 
 pub fn Entry.new(db: State, viewer: Viewer, number: Int, saved: Breakage) -> Entry {
+  claim result.number == number and result.shows(db, saved)
+
   Entry {
     number,
     bundle: saved.bundle,
@@ -59,4 +61,45 @@ fn shown_piece(db: State, viewer: Viewer, piece: Piece) -> ShownPiece {
 
 fn signature(db: State, viewer: Viewer, stamp: Stamp) -> Signature {
   Signature { name: db.name_of(viewer, stamp.user_id), at: stamp.at }
+}
+
+// ## What it takes for an entry to be true
+
+// Whether this is the breakage that's saved under its number.
+pub spec fn Entry.is_true_of(self, db: State) -> Bool {
+  db.saved_breakage(@number) is some(saved) and @shows(db, saved)
+}
+
+pub spec fn Entry.shows(self, db: State, saved: Breakage) -> Bool {
+  (@bundle, @machine, @line) == (saved.bundle, saved.machine, saved.line)
+    and (@needle, @note) == (saved.needle.name, saved.note)
+    and (@tally.needle, @tally.tolerance) == (saved.needle.length, saved.tolerance)
+    and @tally.needle - @tally.pieces.sum(piece => Mm(piece)) == saved.shortfall()
+    and (@status is :on_hold) == saved.is_short_and_unsearched()
+    and (@status is :whole | :recovered) == (saved.shortfall() <= saved.tolerance)
+    and (@status is :recovered | :not_found) == (saved.search is not none)
+    and @recorded.shows(db, saved.recorded)
+    and @pieces.size == saved.pieces.size
+    and every i in 0..@pieces.size { @pieces[i].shows(db, saved.pieces[i]) }
+    and match (@search, saved.search) {
+      (none, none) => true
+      (some(shown), some(search)) => (shown.method, shown.note) == (search.method, search.note)
+        and shown.signed.shows(db, search.signed)
+      else => false
+    }
+}
+
+spec fn ShownPiece.shows(self, db: State, saved: Piece) -> Bool {
+  (@length, @origin) == (saved.length, saved.origin)
+    and @added.shows(db, saved.added)
+    and match (@strike, saved.strike) {
+      (none, none) => true
+      (some(shown), some(strike)) =>
+        shown.reason == strike.reason and shown.struck.shows(db, strike.stamp)
+      else => false
+    }
+}
+
+spec fn Signature.shows(self, db: State, stamp: Stamp) -> Bool {
+  @at == stamp.at and @name == (db.saved_name(stamp.user_id) else "")
 }
