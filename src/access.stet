@@ -135,6 +135,13 @@ pub fn State.all_changes(self, _viewer: Viewer) -> Map<Int, Change> { @changes.a
 
 pub spec fn State.saved_breakage(self, number: Int) -> Breakage? { @breakages.row(number) }
 pub spec fn State.saved_name(self, user_id: Str) -> Text? { @names.row(user_id) }
+pub spec fn State.saved_tolerance(self) -> Tolerance { @tolerance }
+
+// It's none unless that machine is in use.
+pub spec fn State.needle_at(self, code: Str) -> NeedleType? {
+  machine = try @machines.row(code)
+  if machine.is_in_use { @needle_types.row(machine.needle_type_id) } else { none }
+}
 
 // The brief's rule for a bundle.
 pub spec fn State.holds(self, bundle: Str) -> Bool {

@@ -15,6 +15,16 @@ export mutation add(
   length: PieceLength,
   place: Reason,
 ) {
+  claim if succeeds {
+    seen.value.is_true_of(old db) and changes_only(old db, db, seen.value.number)
+  }
+
+  claim if succeeds {
+    (old db).saved_breakage(seen.value.number) is some(earlier)
+      and db.saved_breakage(seen.value.number) is some(later)
+      and later.shortfall() == earlier.shortfall() - length
+  }
+
   viewer = state.permit(tx, :work_at_desk)
   var saved = as_seen(db, viewer, seen)
   saved.pieces.push(Piece { length, origin: :found_later(place), added: Stamp(tx) })
@@ -28,6 +38,23 @@ export mutation strike_out(
   index: Int,
   reason: Reason,
 ) {
+  claim if succeeds {
+    seen.value.is_true_of(old db) and changes_only(old db, db, seen.value.number)
+  }
+
+  claim if succeeds {
+    (old db).saved_breakage(seen.value.number) is some(earlier)
+      and db.saved_breakage(seen.value.number) is some(later)
+      and later.pieces.size == earlier.pieces.size
+      and every i in 0..earlier.pieces.size {
+        if i == index {
+          later.pieces[i].strike?.reason == reason
+        } else {
+          later.pieces[i] == earlier.pieces[i]
+        }
+      }
+  }
+
   viewer = state.permit(tx, :work_at_desk)
   var saved = as_seen(db, viewer, seen)
   if saved.search is not none {
@@ -50,4 +77,10 @@ fn as_seen(db: State, viewer: Viewer, seen: Seen<Entry>) -> Breakage {
   saved = db.breakage(viewer, number)
   seen.check_unchanged(Entry(db, viewer, number, saved))
   saved
+}
+
+spec fn changes_only(before: State, after: State, number: Int) -> Bool {
+  every other: Int {
+    other == number or after.saved_breakage(other) == before.saved_breakage(other)
+  }
 }

@@ -21,6 +21,26 @@ export mutation sign_off(
   note: Note,
   found: List<FoundPiece>,
 ) {
+  // A search covers only the breakages that the officer was shown as holding, just as they were
+  // shown, and changes nothing else.
+  claim if succeeds {
+    search = Search { method, note, signed: Stamp(tx) }
+    every number: Int {
+      db.saved_breakage(number) == (old db).saved_breakage(number)
+        or (seen.value.entries.any(
+          entry => entry.number == number and entry.status is :on_hold and entry.is_true_of(old db)
+        ) and is_signed_off(old db, db, number, search, found))
+    }
+  }
+
+  // It releases this bundle, and no other.
+  claim if succeeds { not db.holds(seen.value.code) }
+  claim if succeeds {
+    every other: Text {
+      other == seen.value.code or db.holds(other) == (old db).holds(other)
+    }
+  }
+
   viewer = state.permit(tx, :sign_off_search)
   bundle = Bundle(db, viewer, seen.value.code)
   seen.check_unchanged(bundle)
@@ -34,10 +54,14 @@ export mutation sign_off(
     fail calls.invalid("A piece has to be from one of the breakages that hold this bundle.")
   }
 
-  for number in holding {
+  search = Search { method, note, signed: Stamp(tx) }
+  for done, number in holding {
     invariant every other: Int {
-      db.saved_breakage(other) == (old db).saved_breakage(other)
-        or is_signed_off((old db).saved_breakage(other), db.saved_breakage(other), Stamp(tx))
+      if holding[..done].has(other) {
+        is_signed_off(old db, db, other, search, found)
+      } else {
+        db.saved_breakage(other) == (old db).saved_breakage(other)
+      }
     }
 
     var saved = db.breakage(viewer, number)
@@ -46,8 +70,8 @@ export mutation sign_off(
     if not saved.holds_bundle() { panic("each of these breakages holds its bundle") }
 
     saved.pieces.append(pieces_for(number, found, Stamp(tx)))
-    saved.search = Search { method, note, signed: Stamp(tx) }
-    db.put_breakage(number, saved)
+    saved.search = search
+    db.put_searched_breakage(number, saved)
   }
 }
 
@@ -57,17 +81,27 @@ fn pieces_for(number: Int, found: [FoundPiece], added: Stamp) -> List<Piece> {
     .map(piece => Piece { length: piece.length, origin: :found_in_search, added })
 }
 
-// Whether `now` is the hold `was`, with a search and the pieces that it found.
-spec fn is_signed_off(was: Breakage?, now: Breakage?, stamp: Stamp) -> Bool {
-  (some(earlier), some(later)) = (was, now) else return false
+// Whether the breakage held its bundle, and has gained just this search and the pieces that it
+// found.
+spec fn is_signed_off(
+  before: State,
+  after: State,
+  number: Int,
+  search: Search,
+  found: [FoundPiece],
+) -> Bool {
+  (some(earlier), some(later)) =
+    (before.saved_breakage(number), after.saved_breakage(number)) else return false
+  own = found.filter(piece => piece.number == number)
   earlier.is_short_and_unsearched()
-    and later == Breakage { ..earlier, pieces: later.pieces, search: later.search }
-    and later.search?.signed == stamp
-    and later.pieces.size >= earlier.pieces.size
+    and later == Breakage { ..earlier, pieces: later.pieces, search }
+    and later.pieces.size == earlier.pieces.size + own.size
     and every i in 0..earlier.pieces.size { later.pieces[i] == earlier.pieces[i] }
     and every i in earlier.pieces.size..later.pieces.size {
-      later.pieces[i].origin is :found_in_search
-        and later.pieces[i].added == stamp
-        and later.pieces[i].strike is none
+      later.pieces[i] == Piece {
+        length: own[i - earlier.pieces.size].length,
+        origin: :found_in_search,
+        added: search.signed,
+      }
     }
 }

@@ -124,6 +124,14 @@ pub fn State.add_breakage(edit self, take added: Breakage) -> Int {
 }
 
 pub fn State.put_breakage(edit self, number: Int, take changed: Breakage) {
+  proved require @saved_breakage(number)?.search == changed.search
+
   changed.check_pieces()
   @breakages.put(number, changed)
+}
+
+// This is the only way to save a search, and main.stet says who may call it.
+pub fn State.put_searched_breakage(edit self, number: Int, take searched: Breakage) {
+  searched.check_pieces()
+  @breakages.put(number, searched)
 }
