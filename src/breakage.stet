@@ -62,6 +62,13 @@ pub fn Breakage.holds_bundle(self) -> Bool {
   @status() is :on_hold
 }
 
+// Whether any part of this entry is in that person's name.
+pub fn Breakage.names(self, user_id: Str) -> Bool {
+  @recorded.user_id == user_id
+    or @search?.signed.user_id == user_id
+    or @pieces.any(piece => piece.added.user_id == user_id or piece.strike?.stamp.user_id == user_id)
+}
+
 // A surplus would hide a missing piece, so it's refused, and doesn't count as whole.
 pub fn Breakage.check_pieces(self) {
   claim succeeds == (@pieces.size <= max_pieces and -@shortfall() <= @tolerance)

@@ -21,7 +21,11 @@ pub fn add_first_admin() {
     "ADMIN_PASSWORD",
     database,
     Role.admin.rank,
-    (draft, admin) => { draft.state.set_name(admin.id, "Admin") },
+    (draft, admin) => {
+      // The proof that only an admin sets a name rests on this test.
+      if draft.tx.role != Role.admin.rank { panic("this change is the new admin's own") }
+      draft.state.add_name(admin.id, "Admin")
+    },
   )
 }
 
@@ -73,6 +77,7 @@ data Invitation { name: UserName, email: Text, role: Role, last_day: time.Date? 
 
 Invitation is backend.Change {
   fn save(self, staff: Staff, edit db: State, edit tx: Tx) {
+    _ = state.permit(tx, :manage_people)
     member = password_reset.invite(edit tx, @email, members.as_staff(staff), database)
     members.set_role(edit tx, member.id, @role.rank, members.as_staff(staff), database)
     db.set_name(member.id, @name)
@@ -84,6 +89,7 @@ Invitation is backend.Change {
 }
 
 export mutation set_last_day(_: Staff, edit db: State, edit tx: Tx, id: Text, last_day: time.Date) {
+  _ = state.permit(tx, :manage_people)
   member =
     tx.members.get(id) else fail calls.not_found("That person's invitation has been withdrawn.")
   if member.role != Role.inspector.rank {
@@ -100,12 +106,14 @@ fn check_last_day(tx: Tx, chosen: time.Date?) -> time.Date {
 
 // Removes someone who hasn't accepted, which ends their link and frees their address.
 export mutation withdraw(staff: Staff, edit db: State, edit tx: Tx, id: Text) {
+  _ = state.permit(tx, :manage_people)
   members.withdraw_invitation(edit tx, id, members.as_staff(staff), database)
   db.log_access_change(tx, id, :withdrawn)
   db.remove_person(id)
 }
 
 export mutation set_role(staff: Staff, edit db: State, edit tx: Tx, id: Text, role: Role) {
+  _ = state.permit(tx, :manage_people)
   members.set_role(edit tx, id, role.rank, members.as_staff(staff), database)
   db.log_access_change(tx, id, :given_role(role))
 }
@@ -118,6 +126,7 @@ export mutation set_disabled(
   id: Text,
   is_disabled: Bool,
 ) {
+  _ = state.permit(tx, :manage_people)
   if is_disabled {
     members.disable(edit tx, id, members.as_staff(staff), database)
   } else {

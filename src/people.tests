@@ -64,6 +64,20 @@ test "an invitation that's withdrawn stays in the log of changes" with scenarios
   })
 }
 
+test "inviting someone again corrects their name, but not once they've joined" with scenarios {
+  play(() => {
+    (admin, _) = (signed_in("admin"), joined("bo", :clerk))
+    for name in ["Anne", "Ann"] {
+      admin.send(Server.people.invite(name, "ann@example.com", :clerk))
+    }
+
+    expect admin.send(Server.people.invite("Sokha", "bo@example.com", :clerk)) fails e
+      and e.code == "taken"
+    expect admin.send(Server.people.withdraw(id_of(admin, "bo"))) fails e and e.code == "in_use"
+    expect admin.send(Server.people.list()).map(person => person.name) == ["Admin", "bo", "Ann"]
+  })
+}
+
 test "only an admin can see people's addresses, invite someone or change an account"
     with scenarios {
   play(() => {

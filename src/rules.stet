@@ -17,11 +17,26 @@ pub State is saved_state.Stored {
 
     // ## People
 
-    only_own_name = names.all_changes(before.names, (user_id, _, _) => user_id == tx.user_id)
-    tx.guard_rule("only an admin can set someone else's name", is_admin or only_own_name)
+    same_names = names.all_changes(before.names, (_, _, _) => false)
+    kept_naming = tx.keeps_rule("only an admin can set a name", is_admin or same_names)
+    proved require kept_naming
+
+    kept_authors = tx.keeps_rule(
+      "a name that's in the history is never changed or removed",
+      keeps_authors_names(before, after),
+    )
+    proved require kept_authors
+
+    // A proof can't see that every account was given a name, so this is only checked.
+    tx.guard_rule(
+      "whoever writes in the history has a name",
+      names.has(tx.user_id) or has_same_history(before, after),
+    )
 
     same_visits = last_days.all_changes(before.last_days, (_, _, _) => false)
-    tx.guard_rule("only an admin can extend an inspector's visit", is_admin or same_visits)
+    kept_visits =
+      tx.keeps_rule("only an admin can extend an inspector's visit", is_admin or same_visits)
+    proved require kept_visits
 
     // ## Equipment
 

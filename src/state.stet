@@ -4,6 +4,7 @@ part access
 part rules
 part equipment_rules
 part log_rules
+part people_rules
 
 import calls
 import time
@@ -66,9 +67,22 @@ pub const store_options: saved_state.Options = saved_state.Options {
 // ## Changing rows
 // rules.stet checks every change that's made through these.
 
-pub fn State.set_name(edit self, user_id: Str, take name: UserName) { @names.put(user_id, name) }
+pub fn State.add_name(edit self, user_id: Str, take name: UserName) { @names.insert(user_id, name) }
+
+pub fn State.set_name(edit self, user_id: Str, take name: UserName) {
+  @check_name_can_change(user_id)
+  @names.put(user_id, name)
+}
+
+// An entry has only its author's id, so a new name would show on all of their old ones.
+fn State.check_name_can_change(self, user_id: Str) {
+  if @names.has(user_id) and @has_entry_by(user_id) {
+    fail calls.invalid("That person's name is in the history, so it has to stay as it is.")
+  }
+}
 
 pub fn State.remove_person(edit self, user_id: Str) {
+  @check_name_can_change(user_id)
   @names.remove(user_id)
   @last_days.remove(user_id)
 }

@@ -5,6 +5,7 @@ import ./breakage { Origin, Strike, breakage_of, piece_of, search_by, stamp_of }
 
 fn sample_state() -> State {
   var sample = State {}
+  for name in ["ann", "bo", "cy", "dara"] { sample.names.insert(name, name) }
   sample.needle_types.insert("long", needle_of(38))
   sample.needle_types.insert("short", needle_of(33))
   sample.machines.insert("A-07", machine_with("long"))
@@ -46,11 +47,41 @@ fn broken_rule_from(before: State, role: Role, make_edit: fn(edit State)) -> Tex
   if tx.broken_rule is some(broken) { "{broken.text()}" } else { "" }
 }
 
-test "only an admin can set someone else's name" {
-  expect broken_rule(:clerk, db => db.set_name("ann", "Ann")) == ""
-  expect broken_rule(:admin, db => db.set_name("bo", "Bo")) == ""
-  expect broken_rule(:officer, db => db.set_name("bo", "Bo"))
-    == "only an admin can set someone else's name"
+test "only an admin can set a name, even the caller's own" {
+  user_id = each("ann", "cy", "someone new")
+  expect broken_rule(:admin, db => db.names.put(user_id, "Sokha")) == ""
+  expect broken_rule(each(:inspector, :clerk, :officer), db => db.names.put(user_id, "Sokha"))
+    == "only an admin can set a name"
+}
+
+test "a name that's in the history is never changed or removed" {
+  var before = sample_state()
+  plain = breakage_of([30])
+  strike = Strike { reason: "Wrong", stamp: stamp_of("cy") }
+  match each("records", "adds", "strikes", "signs", "changes") {
+    "records" => before.breakages.put(2, breakage_of([], "cy"))
+    "adds" => before.breakages.put(2, Breakage { ..plain, pieces: [late_piece("cy")] })
+    "strikes" => before.breakages.put(2, Breakage {
+      ..plain,
+      pieces: [Piece { ..piece_of(8, "dara"), strike }],
+    })
+    "signs" => before.breakages.put(2, Breakage { ..plain, search: search_by("cy") })
+    else => before.changes.put(2, change_by("cy"))
+  }
+
+  rule = "a name that's in the history is never changed or removed"
+  expect broken_rule_from(before, :admin, db => db.names.put("cy", "Sokha")) == rule
+  expect broken_rule_from(before, :admin, db => db.names.remove("cy")) == rule
+  expect before.set_name("cy", "Sokha") fails e and e.kind is :invalid
+  expect before.remove_person("cy") fails e and e.kind is :invalid
+}
+
+test "whoever writes in the history has a name" {
+  var before = sample_state()
+  before.names.remove("ann")
+  rule = "whoever writes in the history has a name"
+  expect broken_rule_from(before, :clerk, db => db.breakages.put(2, breakage_of([], "ann"))) == rule
+  expect broken_rule_from(before, :clerk, db => set_length(edit db, 39)) == rule
 }
 
 test "only an admin can extend an inspector's visit" {

@@ -1,0 +1,24 @@
+// What rules.stet asks about people.
+part of state
+
+fn keeps_authors_names(before: State, after: State) -> Bool {
+  after.names.all_changes(before.names, (user_id, was, _) => {
+    was is none or not before.has_entry_by(user_id)
+  })
+}
+
+// This reads the whole history, but only when an invitation is sent again or withdrawn.
+fn State.has_entry_by(self, user_id: Str) -> Bool {
+  claim result
+    == (any number: Int {
+      @breakages.row(number) is some(saved) and saved.names(user_id)
+    } or any number: Int { @changes.row(number)?.stamp.user_id == user_id })
+
+  @breakages.all().values().any(saved => saved.names(user_id))
+    or @changes.all().values().any(change => change.stamp.user_id == user_id)
+}
+
+fn has_same_history(before: State, after: State) -> Bool {
+  has_same_breakages(before, after)
+    and after.changes.all_changes(before.changes, (_, _, _) => false)
+}
