@@ -66,7 +66,9 @@ pub fn Breakage.holds_bundle(self) -> Bool {
 pub fn Breakage.names(self, user_id: Str) -> Bool {
   @recorded.user_id == user_id
     or @search?.signed.user_id == user_id
-    or @pieces.any(piece => piece.added.user_id == user_id or piece.strike?.stamp.user_id == user_id)
+    or @pieces.any(
+      piece => piece.added.user_id == user_id or piece.strike?.stamp.user_id == user_id
+    )
 }
 
 // A surplus would hide a missing piece, so it's refused, and doesn't count as whole.

@@ -106,6 +106,9 @@ spec fn Signature.shows(self, db: State, stamp: Stamp) -> Bool {
 
 // The rules keep each name that `Breakage.names` finds, and this shows that it misses none.
 pub proof fn shows_no_other_name(entry: Entry, saved: Breakage, before: State, after: State) {
-  require every id: Text { if saved.names(id) { after.saved_name(id) == before.saved_name(id) } }
+  require every id: Text {
+    if saved.names(id) { after.saved_name(id) == before.saved_name(id) }
+  }
+
   claim if entry.shows(before, saved) { entry.shows(after, saved) }
 }

@@ -1,4 +1,4 @@
-// What rules.stet asks about the equipment, and about the log of changes to it.
+// What rules.stet asks about the equipment.
 part of state
 
 fn has_same_equipment(before: State, after: State) -> Bool {
@@ -25,12 +25,17 @@ fn fits_no_shorter_needle(before: State, after: State) -> Bool {
   })
 }
 
-fn only_adds_changes(before: State, after: State, stamp: Stamp) -> Bool {
-  after.changes.all_changes(before.changes, (_, was, now) => was is none and now?.stamp == stamp)
-}
-
 fn keeps_fitted_needle_types(before: State, after: State) -> Bool {
   State { needle_types, machines, .. } = after
   machines.all_new_values(before.machines, it => it.needle_type_id, id => needle_types.has(id))
     and needle_types.all_changes(before.needle_types, (id, _, _) => needle_types.has(id))
+}
+
+fn takes_no_name_twice(before: State, after: State) -> Bool {
+  after.needle_types.all_changes(before.needle_types, (id, _, now) => {
+    named = now else return true
+    after.needle_types.all().to_list().all(((other_id, other)) => {
+      other_id == id or unicode.name_key(other.name) != unicode.name_key(named.name)
+    })
+  })
 }

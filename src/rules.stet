@@ -9,7 +9,7 @@ pub State is saved_state.Stored {
 
   fn rules(before: State, after: State, edit tx: saved_state.Tx) {
     // A new table won't compile until it's listed here.
-    State { names, last_days, tolerance, changes, needle_types: _, machines: _, breakages: _ } =
+    State { names, last_days, tolerance, changes: _, needle_types: _, machines: _, breakages: _ } =
       after
     is_admin = tx.role == Role.admin.rank
     is_officer = tx.role == Role.officer.rank
@@ -64,11 +64,25 @@ pub State is saved_state.Stored {
     )
     proved require kept_tolerance
 
+    kept_codes = tx.keeps_rule(
+      "a machine is never removed",
+      after.machines.all_changes(before.machines, (_, _, now) => now is not none),
+    )
+    proved require kept_codes
+
+    tx.guard_rule("no two needle types have the same name", takes_no_name_twice(before, after))
+
+    // ## The log of changes
+
     kept_logging = tx.keeps_rule(
-      "a change to the equipment is logged",
-      has_same_equipment(before, after) or changes.size() > before.changes.size(),
+      "a change to the equipment is logged, with what it was and what it is now",
+      logs_equipment(before, after),
     )
     proved require kept_logging
+
+    kept_truth =
+      tx.keeps_rule("what's logged about the equipment is true", logs_nothing_false(before, after))
+    proved require kept_truth
 
     kept_changes = tx.keeps_rule(
       "the log of changes is only added to, in the caller's name",

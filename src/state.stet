@@ -3,11 +3,13 @@
 part access
 part rules
 part equipment_rules
+part change_rules
 part log_rules
 part people_rules
 
 import calls
 import time
+import unicode
 import server/backend { Tx, User }
 import server/members
 import server/saved_state

@@ -7,7 +7,7 @@ fn sample_state() -> State {
   var sample = State {}
   for name in ["ann", "bo", "cy", "dara"] { sample.names.insert(name, name) }
   sample.needle_types.insert("long", needle_of(38))
-  sample.needle_types.insert("short", needle_of(33))
+  sample.needle_types.insert("short", NeedleType { name: "DC×27", length: 33 })
   sample.machines.insert("A-07", machine_with("long"))
   sample.machines.insert("A-08", Machine { ..machine_with("long"), is_in_use: false })
   sample.breakages.insert(1, breakage_of([30]))
@@ -15,9 +15,11 @@ fn sample_state() -> State {
   sample
 }
 
-fn change_by(user_id: Str) -> Change {
-  Change { stamp: stamp_of(user_id), what: :needle_type(none, needle_of(38)) }
+fn change_by(user_id: Str, take what: Altered = :person("cy", :enabled)) -> Change {
+  Change { stamp: stamp_of(user_id), what }
 }
+
+fn anns_tx() -> Tx { saved_state.fake_tx("ann", Moment.epoch()) }
 
 fn needle_of(length: Mm) -> NeedleType { NeedleType { name: "DB×1", length } }
 
@@ -26,13 +28,11 @@ fn machine_with(needle_type_id: Str) -> Machine {
 }
 
 fn fit(edit db: State, needle_type_id: Str) {
-  db.machines.put("A-07", machine_with(needle_type_id))
-  db.changes.put(2, change_by("ann"))
+  db.put_machine(anns_tx(), "A-07", machine_with(needle_type_id))
 }
 
 fn set_length(edit db: State, length: Mm) {
-  db.needle_types.put("long", needle_of(length))
-  db.changes.put(2, change_by("ann"))
+  db.put_needle_type(anns_tx(), "long", needle_of(length))
 }
 
 // Returns the name of the rule that stops Ann from making this edit, or "" if none does.
@@ -110,10 +110,7 @@ test "only the compliance officer can give a machine a shorter needle" {
   expect broken_rule(:clerk, db => db.machines.remove("A-07")) == rule
 }
 
-fn widen_tolerance(edit db: State) {
-  db.tolerance = 2
-  db.changes.put(2, change_by("ann"))
-}
+fn widen_tolerance(edit db: State) { db.set_tolerance(anns_tx(), 2) }
 
 test "only the compliance officer can change the tolerance" {
   expect broken_rule(:officer, widen_tolerance) == ""
@@ -121,13 +118,87 @@ test "only the compliance officer can change the tolerance" {
     == "only the compliance officer can change the tolerance"
 }
 
+// A change can't log such a machine, so that rule stops it first. A start has only the invariant.
 test "a machine's needle type exists" {
-  expect broken_rule(:officer, db => fit(edit db, "nothing")) == "a machine's needle type exists"
+  var rows = sample_state()
+  expect keeps_fitted_needle_types(State {}, rows)
+  rows.machines.put("A-07", machine_with("nothing"))
+  expect not keeps_fitted_needle_types(State {}, rows)
+  expect broken_rule(:officer, db => db.machines.put("A-07", machine_with("nothing"))) == is_logged
 }
 
-test "a change to the equipment is logged" {
-  expect broken_rule(:officer, db => db.needle_types.put("long", needle_of(30)))
-    == "a change to the equipment is logged"
+test "a machine is never removed, even by the officer" {
+  expect broken_rule(:officer, db => db.machines.remove("A-07")) == "a machine is never removed"
+}
+
+test "no two needle types have the same name" {
+  twin = NeedleType { name: each("DB×1", " db×1"), length: 40 }
+  rule = "no two needle types have the same name"
+  expect broken_rule(:officer, db => db.add_needle_type(anns_tx(), "new", twin)) == rule
+  expect broken_rule(:officer, db => db.put_needle_type(anns_tx(), "short", twin)) == rule
+  expect broken_rule(:officer, db => db.put_needle_type(anns_tx(), "long", twin)) == ""
+}
+
+// ## The log of changes
+
+const is_logged = "a change to the equipment is logged, with what it was and what it is now"
+
+// The officer makes the edit, and logs these entries.
+fn rule_against_logging(entries: [Altered], make_edit: fn(edit State)) -> Text {
+  broken_rule(:officer, db => {
+    make_edit(edit db)
+    for i, what in entries { db.changes.put(2 + i, change_by("ann", what)) }
+  })
+}
+
+fn lower_length(edit db: State) { db.needle_types.put("long", needle_of(30)) }
+
+test "a change to a needle type is logged as it is" {
+  expect rule_against_logging([:needle_type(needle_of(38), needle_of(30))], lower_length) == ""
+  expect rule_against_logging([], lower_length) == is_logged
+  wrong: Altered = each(
+    :needle_type(none, needle_of(30)),
+    :needle_type(needle_of(29), needle_of(30)),
+    :needle_type(needle_of(38), needle_of(39)),
+    :person("cy", :enabled),
+  )
+  expect rule_against_logging([wrong], lower_length) == is_logged
+}
+
+fn setup_on(line: Str) -> Setup { Setup { line, needle: needle_of(38), is_in_use: true } }
+
+fn move_machine(edit db: State) {
+  db.machines.put("A-07", Machine { ..machine_with("long"), line: "Line B" })
+}
+
+test "a change to a machine is logged as it is" {
+  (was, now) = (setup_on("Line A"), setup_on("Line B"))
+  expect rule_against_logging([:machine("A-07", was, now)], move_machine) == ""
+  wrong: Altered =
+    each(:machine("A-08", was, now), :machine("A-07", none, now), :machine("A-07", was, was))
+  expect rule_against_logging([wrong], move_machine) == is_logged
+}
+
+test "a change to the tolerance is logged as it is" {
+  expect rule_against_logging([:tolerance(0.5, 2)], db => { db.tolerance = 2 }) == ""
+  wrong: Altered = each(:tolerance(1, 2), :tolerance(0.5, 1), :tolerance(2, 0.5))
+  expect rule_against_logging([wrong], db => { db.tolerance = 2 }) == is_logged
+}
+
+test "one entry doesn't cover a second change" {
+  expect rule_against_logging([:tolerance(0.5, 2)], db => {
+    db.tolerance = 2
+    lower_length(edit db)
+  }) == is_logged
+}
+
+test "what's logged about the equipment is true" {
+  made_up: Altered = each(
+    :needle_type(needle_of(30), needle_of(38)),
+    :machine("A-07", setup_on("Line B"), setup_on("Line A")),
+    :tolerance(2, 0.5),
+  )
+  expect rule_against_logging([made_up], _ => {}) == "what's logged about the equipment is true"
 }
 
 test "the log of changes is only added to, in the caller's name" {
@@ -285,7 +356,7 @@ test "a breakage is saved under a tidy code" {
 }
 
 test "a machine is saved under a tidy code" {
-  tx = saved_state.fake_tx("ann", Moment.epoch())
+  tx = anns_tx()
   expect broken_rule(:clerk, db => db.put_machine(tx, "A-09", machine_with("long"))) == ""
   expect broken_rule(:clerk, db => db.put_machine(tx, "a09", machine_with("long")))
     == "a machine is saved under a tidy code"
