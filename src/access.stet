@@ -157,3 +157,10 @@ pub spec fn State.lets_read(self, user: User, now: Moment) -> Bool {
   [Role.clerk.rank, Role.officer.rank, Role.admin.rank].has(user.role)
     or (@last_days.row(user.id) is some(last) and factory_time.date(now) <= last)
 }
+
+// Whether the log of changes has gained this entry since `before`.
+pub spec fn State.has_logged(self, before: State, name: Text?, what: AccessChange) -> Bool {
+  any number: Int {
+    before.changes.row(number) is none and @changes.row(number)?.what == :person(name else "", what)
+  }
+}

@@ -21,6 +21,25 @@ fn logs_equipment(before: State, after: State) -> Bool {
       or logs(before, after, :tolerance(before.tolerance, after.tolerance)))
 }
 
+// Taking the last day away is part of withdrawing an invitation.
+fn logs_visits(before: State, after: State) -> Bool {
+  after.last_days.all_changes(before.last_days, (user_id, _, now) => {
+    match now {
+      some(last_day) =>
+        logs(before, after, :person(after.names.get(user_id) else "", :may_read_until(last_day)))
+      none => logs(before, after, :person(before.names.get(user_id) else "", :withdrawn))
+    }
+  })
+}
+
+fn logs_roles(before: State, after: State, given: [members.NewRole]) -> Bool {
+  given.all(it => {
+    (name, role) = (after.names.get(it.id) else "", roles.with_rank(it.role))
+    logs(before, after, :person(name, :given_role(role)))
+      or logs(before, after, :person(name, :invited(role)))
+  })
+}
+
 fn logs_nothing_false(before: State, after: State) -> Bool {
   after.changes.all_changes(before.changes, (_, _, entry) => {
     added = entry else return true

@@ -10,6 +10,8 @@ import server/compression
 import server/config
 import server/earlier_pages
 import server/http
+import server/members
+import server/password_reset
 import server/saved_state
 import ./people
 import ./routes
@@ -18,6 +20,13 @@ import ./state { database, State }
 
 // So the claims on sign_off are true of every search.
 claim never uses State.put_searched_breakage except [searches.sign_off]
+
+// Each function that's listed here claims that it's an admin's doing, and is logged.
+claim never uses password_reset.invite except [people.Invitation.save]
+claim never uses members.set_role except [people.Invitation.save, people.set_role]
+claim never uses members.withdraw_invitation except [people.withdraw]
+claim never uses members.disable except [people.set_disabled]
+claim never uses members.enable except [people.set_disabled]
 
 fn main() {
   system.private_file_modes()  // so that this machine's other users can't read what it saves

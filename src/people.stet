@@ -77,6 +77,13 @@ data Invitation { name: UserName, email: Text, role: Role, last_day: time.Date? 
 
 Invitation is backend.Change {
   fn save(self, staff: Staff, edit db: State, edit tx: Tx) {
+    claim before password_reset.invite(_, _, _, _) { (old tx).role == Role.admin.rank }
+    claim before members.set_role(_, whom, rank, _, _) {
+      rank == @role.rank and last password_reset.invite returned member and whom == member.id
+    }
+
+    claim if succeeds { db.has_logged(old db, @name, :invited(@role)) }
+
     _ = state.permit(tx, :manage_people)
     member = password_reset.invite(edit tx, @email, members.as_staff(staff), database)
     members.set_role(edit tx, member.id, @role.rank, members.as_staff(staff), database)
@@ -106,6 +113,12 @@ fn check_last_day(tx: Tx, chosen: time.Date?) -> time.Date {
 
 // Removes someone who hasn't accepted, which ends their link and frees their address.
 export mutation withdraw(staff: Staff, edit db: State, edit tx: Tx, id: Text) {
+  claim before members.withdraw_invitation(_, whom, _, _) {
+    (old tx).role == Role.admin.rank and whom == id
+  }
+
+  claim if succeeds { db.has_logged(old db, (old db).saved_name(id), :withdrawn) }
+
   _ = state.permit(tx, :manage_people)
   members.withdraw_invitation(edit tx, id, members.as_staff(staff), database)
   db.log_access_change(tx, id, :withdrawn)
@@ -113,6 +126,12 @@ export mutation withdraw(staff: Staff, edit db: State, edit tx: Tx, id: Text) {
 }
 
 export mutation set_role(staff: Staff, edit db: State, edit tx: Tx, id: Text, role: Role) {
+  claim before members.set_role(_, whom, rank, _, _) {
+    (old tx).role == Role.admin.rank and whom == id and rank == role.rank
+  }
+
+  claim if succeeds { db.has_logged(old db, db.saved_name(id), :given_role(role)) }
+
   _ = state.permit(tx, :manage_people)
   members.set_role(edit tx, id, role.rank, members.as_staff(staff), database)
   db.log_access_change(tx, id, :given_role(role))
@@ -126,6 +145,18 @@ export mutation set_disabled(
   id: Text,
   is_disabled: Bool,
 ) {
+  claim before members.disable(_, whom, _, _) {
+    (old tx).role == Role.admin.rank and whom == id and is_disabled
+  }
+
+  claim before members.enable(_, whom, _, _) {
+    (old tx).role == Role.admin.rank and whom == id and not is_disabled
+  }
+
+  claim if succeeds {
+    db.has_logged(old db, db.saved_name(id), if is_disabled { :disabled } else { :enabled })
+  }
+
   _ = state.permit(tx, :manage_people)
   if is_disabled {
     members.disable(edit tx, id, members.as_staff(staff), database)

@@ -6,6 +6,7 @@ import ./people
 import ./reset
 import ../share/roles { Role }
 import ./changes
+import ./holds
 
 // A scene's inspectors can read until this day.
 pub const end_of_visit = time.Date { year: 2027, month: 3, day: 3 }
@@ -97,6 +98,28 @@ test "an admin can disable another, even the first, but not themselves" with sce
     ann.send(Server.people.set_disabled(id_of(ann, "admin"), true))
     expect first.send(Server.people.list()) fails e and e.kind is :signed_out
     expect ann.send(Server.people.set_disabled(ann_id, true)) fails e and e.kind is :forbidden
+  })
+}
+
+test "someone who is enabled again can sign in, and both changes are logged" with scenarios {
+  play(() => {
+    (admin, (_, ann_id)) = (signed_in("admin"), invited("ann", :clerk))
+    admin.send(Server.people.set_disabled(ann_id, true))
+    expect anonymous().send(Server.account.sign_in("ann@example.com", "a-password")) fails e
+      and e.kind is :forbidden
+    admin.send(Server.people.set_disabled(ann_id, false))
+    expect signed_in("ann").send(Server.changes.list()).map(change => change.what)
+      == ["Invited ann as clerk", "Disabled the account of ann", "Enabled the account of ann"]
+  })
+}
+
+test "an inspector keeps their last day through a spell in another role" with scenarios {
+  play(() => {
+    (admin, (_, ann_id)) = (signed_in("admin"), invited("ann", :inspector))
+    for role in [Role.clerk, :inspector] { admin.send(Server.people.set_role(ann_id, role)) }
+    expect signed_in("ann").send(Server.holds.board()).holds.is_empty()
+    wait(56h + 1m)  // It's now just past midnight on 4 March.
+    expect signed_in("ann").send(Server.holds.board()) fails e and e.kind is :forbidden
   })
 }
 

@@ -84,6 +84,15 @@ pub State is saved_state.Stored {
       tx.keeps_rule("what's logged about the equipment is true", logs_nothing_false(before, after))
     proved require kept_truth
 
+    kept_visit_log =
+      tx.keeps_rule("a change to an inspector's last day is logged", logs_visits(before, after))
+    proved require kept_visit_log
+
+    // Roles aren't in the State. This checks them, and people.stet has their proofs.
+    given = tx.members.new_roles()
+    has_fair_roles = given.is_empty() or (is_admin and logs_roles(before, after, given))
+    tx.guard_rule("only an admin can give a role, and it's logged", has_fair_roles)
+
     kept_changes = tx.keeps_rule(
       "the log of changes is only added to, in the caller's name",
       only_adds_changes(before, after, Stamp(tx)),

@@ -86,7 +86,7 @@ test "whoever writes in the history has a name" {
 
 test "only an admin can extend an inspector's visit" {
   last_day = time.Date { year: 2030, month: 1, day: 1 }
-  expect broken_rule(:admin, db => db.last_days.put("ann", last_day)) == ""
+  expect broken_rule(:admin, db => db.set_last_day(anns_tx(), "ann", last_day)) == ""
   expect broken_rule(each(:inspector, :officer), db => db.last_days.put("ann", last_day))
     == "only an admin can extend an inspector's visit"
 }
@@ -199,6 +199,35 @@ test "what's logged about the equipment is true" {
     :tolerance(2, 0.5),
   )
   expect rule_against_logging([made_up], _ => {}) == "what's logged about the equipment is true"
+}
+
+test "a change to an inspector's last day is logged" {
+  rule = "a change to an inspector's last day is logged"
+  (first, second) =
+    (time.Date { year: 2030, month: 1, day: 1 }, time.Date { year: 2030, month: 1, day: 2 })
+  var before = sample_state()
+  before.last_days.put("cy", first)
+  expect broken_rule_from(before, :admin, db => db.last_days.remove("cy")) == rule
+
+  (name, logged_day) = (each("cy", "bo"), each(first, second))
+  broken = broken_rule_from(before, :admin, db => {
+    db.last_days.put("cy", second)
+    db.changes.put(2, change_by("ann", :person(name, :may_read_until(logged_day))))
+  })
+
+  expect broken == if name == "cy" and logged_day == second { "" } else { rule }
+}
+
+test "only an admin can give a role, and it's logged" {
+  (caller, logged) = (each(Role.admin, Role.officer), each(Role.officer, Role.clerk))
+  var tx = saved_state.fake_tx("ann", Moment.epoch(), caller.rank), before = sample_state()
+  member = members.add_account(edit tx, "eve", members.no_password(), database)
+  before.names.insert(member.id, "Eve")
+  members.set_role(edit tx, member.id, Role.officer.rank, members.allowed_by_app(), database)
+  var after = copy before
+  after.log_access_change(tx, member.id, :given_role(logged))
+  saved_state.run_rules(before, after, edit tx)
+  expect (tx.broken_rule is none) == (caller is :admin and logged is :officer)
 }
 
 test "the log of changes is only added to, in the caller's name" {
