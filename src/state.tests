@@ -390,3 +390,10 @@ test "a machine is saved under a tidy code" {
   expect broken_rule(:clerk, db => db.put_machine(tx, "a09", machine_with("long")))
     == "a machine is saved under a tidy code"
 }
+
+// A factory with no breakages, where Ann may work. Its machine A-07 has the needle type "long".
+pub fn new_factory() -> State {
+  var factory = sample_state()
+  factory.breakages.remove(1)
+  factory
+}

@@ -1,0 +1,238 @@
+// Compares the mutations with a plain model of NOTES.md. The store makes one change at a time, so
+// people who act at once come down to some order of calls, each made from a screen that may be out
+// of date. These tests need no server, and so can try thousands of such orders.
+import calls { Edit, Seen }
+import random
+import server/saved_state
+import ../share/lengths { Mm }
+import ../share/roles { Role }
+import ./bundles { Bundle }
+import ./desk
+import ./needles { NeedleDetails }
+import ./pieces
+import ./searches { FoundPiece }
+import ./state { State, new_factory }
+import ./tolerance
+
+// ## The model
+
+// Lengths are in hundredths of a millimeter. A piece that's struck out is negative.
+pub data Row {
+  number: Int,
+  needle: Int,
+  tolerance: Int,
+  pieces: List<Int>,
+  is_searched: Bool = false,
+}
+
+fn Row.missing(self) -> Int { @needle - @pieces.filter(piece => piece > 0).sum() }
+fn Row.holds(self) -> Bool { @missing() > @tolerance and not @is_searched }
+fn Row.is_possible(self) -> Bool { -@missing() <= @tolerance and @pieces.size <= 30 }
+
+// Each act is on one bundle. An act that edits picks the oldest or newest entry on the screen.
+pub type Act =
+  | record(pieces: List<Int>)
+  | add(Which, length: Int)
+  | strike(Which)
+  | sign(found: Int?)
+  | set_length(Int)
+  | set_tolerance(Int)
+
+pub type Which = oldest | newest
+
+pub data Model {
+  bundles: Map<Text, List<Row>> = Map(),
+  count: Int = 0,
+  needle: Int = 3800,
+  tolerance: Int = 50,
+}
+
+pub fn Model.rows(self, code: Str) -> List<Row> { @bundles.get(code) else [] }
+pub fn Model.holds(self, code: Str) -> Bool { @rows(code).any(row => row.holds()) }
+
+// Returns the model after the act, or none if it's refused. `shown` is what the caller's screen
+// has.
+pub fn Model.after(self, role: Role, code: Str, shown: [Row], act: Act) -> Model? {
+  var next = copy self, rows = @rows(code)
+  works_at_desk = role is :clerk | :officer
+  match act {
+    :record(lengths) => {
+      if not works_at_desk { return none }
+      next.count += 1
+      rows.push(Row { number: next.count, needle: @needle, tolerance: @tolerance, pieces: lengths })
+    }
+    :add(which, length) => {
+      at = position(which, shown.size)
+      if not works_at_desk or rows[at] != shown[at] { return none }
+      rows[at].pieces.push(length)
+    }
+    :strike(which) => {
+      at = position(which, shown.size)
+      if not works_at_desk or rows[at] != shown[at] or rows[at].is_searched { return none }
+      if (rows[at].pieces.first() else 0) <= 0 { return none }
+      rows[at].pieces[0] *= -1
+    }
+    :sign(found) => {
+      if role is not :officer or rows != shown or not @holds(code) { return none }
+      if found is some(length) and not rows[0].holds() { return none }
+      for edit row in rows {
+        if row.holds() { row.is_searched = true }
+      }
+
+      if found is some(length) { rows[0].pieces.push(length) }
+    }
+    :set_length(length) => {
+      if role is :inspector or (length < @needle and role is not :officer) { return none }
+      next.needle = length
+    }
+    :set_tolerance(amount) => {
+      if role is not :officer { return none }
+      next.tolerance = amount
+    }
+  }
+
+  if not rows.all(row => row.is_possible()) { return none }
+  next.bundles[code] = rows
+  next
+}
+
+pub fn position(which: Which, count: Int) -> Int {
+  if which is :oldest { 0 } else { count - 1 }
+}
+
+// A screen with no entries has no buttons for these.
+pub fn needs_an_entry(act: Act) -> Bool { act is :add(_, _) | :strike(_) | :sign(some(_)) }
+
+pub fn rows_of(bundle: Bundle) -> List<Row> {
+  bundle.entries.map(entry => Row {
+    number: entry.number,
+    needle: entry.tally.needle.units,
+    tolerance: entry.tally.tolerance.units,
+    pieces: entry.pieces.map(
+      piece => piece.length.units * if piece.strike is none { 1 } else { -1 }
+    ),
+    is_searched: entry.search is not none,
+  })
+}
+
+// ## The real code beside it
+
+type Both { db: State = new_factory(), model: Model = Model {} }
+
+fn Both.screen(self, code: Str) -> Bundle {
+  tx = saved_state.fake_tx("ann", Moment.epoch(), Role.clerk.rank)
+  Bundle(@db, state.permit(tx, :work_at_desk), code)
+}
+
+// Makes one change as the store does, and expects it to end as the model's does.
+fn Both.try_act(edit self, role: Role, shown: Bundle, act: Act) {
+  if shown.entries.is_empty() and needs_an_entry(act) { return }
+  var draft = copy @db, tx = saved_state.fake_tx("ann", Moment.epoch(), role.rank)
+  is_saved = {
+    call(edit draft, edit tx, @model, shown, act)
+    true
+  } catch _ {
+    false
+  }
+
+  expected = @model.after(role, shown.code, rows_of(shown), act)
+  expect is_saved == (expected is not none)
+  @model = expected else return
+
+  saved_state.run_rules(@db, draft, edit tx)
+  expect tx.broken_rule is none
+  @db = draft
+  for code in ["B-1", "B-2"] {
+    bundle = @screen(code)
+    expect rows_of(bundle) == @model.rows(code) and bundle.is_on_hold == @model.holds(code)
+  }
+}
+
+fn call(edit db: State, edit tx: saved_state.Tx, model: Model, shown: Bundle, act: Act) {
+  match act {
+    :record(lengths) => {
+      typed = shown.code.lower_ascii().replace("-", "")
+      _ = desk.record(edit db, edit tx, "A-07", typed, lengths.map(it => Mm.units(it)), "")
+    }
+    :add(which, length) => {
+      seen = Seen.of(shown.entries[position(which, shown.entries.size)])
+      pieces.add(edit db, edit tx, seen, Mm.units(length), "On the floor")
+    }
+    :strike(which) => {
+      seen = Seen.of(shown.entries[position(which, shown.entries.size)])
+      pieces.strike_out(edit db, edit tx, seen, 0, "Wrong")
+    }
+    :sign(found) =>
+      searches.sign_off(edit db, edit tx, Seen.of(shown), :both, "", found_pieces(shown, found))
+    :set_length(length) => {
+      was = NeedleDetails { name: "DB×1", length: Mm.units(model.needle) }
+      _ = needles.update(edit db, edit tx, "long", Edit.of(was, NeedleDetails {
+        ..was,
+        length: Mm.units(length),
+      }))
+    }
+    :set_tolerance(amount) => {
+      _ = tolerance.update(edit db, edit tx, Edit.of(Mm.units(model.tolerance), Mm.units(amount)))
+    }
+  }
+}
+
+// What a search finds is put down to the oldest entry.
+pub fn found_pieces(shown: Bundle, found: Int?) -> List<FoundPiece> {
+  length = found else return []
+  [FoundPiece { number: shown.entries[0].number, length: Mm.units(length) }]
+}
+
+test "every order of six calls that are made from the same screen ends as the model's does" {
+  set_time_limit(2m)
+  var start = Both {}
+  start.try_act(:clerk, start.screen("B-1"), :record([3000]))
+  start.try_act(:clerk, start.screen("B-1"), :record([3000, 750]))
+  calls_to_make: List<(Role, Act)> = [
+    (:officer, :sign(none)),
+    (:officer, :sign(800)),
+    (:clerk, :record([2000])),
+    (:clerk, :add(:oldest, 400)),
+    (:officer, :add(:oldest, 400)),
+    (:clerk, :strike(:newest)),
+  ]
+  expect try_each_order(start, start.screen("B-1"), calls_to_make) == 720
+}
+
+// Returns how many orders there were.
+fn try_each_order(so_far: Both, shown: Bundle, left: [(Role, Act)]) -> Int {
+  // Whoever gets in first, the needle that breaks meanwhile holds the bundle.
+  if left.is_empty() {
+    expect so_far.screen(shown.code).is_on_hold
+    return 1
+  }
+
+  var orders = 0
+  for i, (role, act) in left {
+    var next = copy so_far
+    next.try_act(role, shown, act)
+    orders += try_each_order(next, shown, left[..i] + left[i + 1..])
+  }
+
+  orders
+}
+
+// These sit on each side of the limits, for a 38 mm needle and a tolerance of 0.5 mm.
+const acts: List<Act> = [
+  :record([]), :record([3000]), :record([3000, 749]), :record([3000, 750]), :record([3000, 851]),
+  :add(:oldest, 1), :add(:newest, 1), :add(:oldest, 750), :add(:newest, 850),
+  :strike(:oldest), :strike(:newest),
+  :sign(none), :sign(none), :sign(1), :sign(850),
+  :set_length(3799), :set_length(3801), :set_tolerance(0), :set_tolerance(200),
+]
+
+test "a day of calls from screens that may be out of date ends as the model's does" (seed: u32) {
+  var rng = random.new(seed), both = Both {}
+  var screens = ["B-1", "B-2"].map(code => both.screen(code))
+  roles: List<Role> = [:officer, :officer, :officer, :clerk, :clerk, :admin, :inspector]
+  for _ in 0..40 {
+    edit shown = screens[rng.below(2)]
+    if rng.below(3) > 0 { shown = both.screen(shown.code) }
+    both.try_act(roles[rng.below(roles.size)], shown, acts[rng.below(acts.size)])
+  }
+}
