@@ -94,7 +94,8 @@ test "an inspector, an admin or a stranger can't record a breakage" {
   })
 }
 
-test "clerks who record at the same moment get different numbers, with no gap" {
+// Each value of the parameter runs the tasks in another order.
+test "clerks who record at the same moment get different numbers, with no gap" (_order: u32) {
   play(() => {
     clerks = [open_desk(), joined("bopha", :clerk), joined("vanna", :clerk)]
     simulate(only: [], () => {

@@ -55,7 +55,8 @@ test "a piece that's struck out stays in view, and its bundle goes on hold" with
   })
 }
 
-test "a piece that two people enter at once is counted once" {
+// Each value of the parameter runs the tasks in another order.
+test "a piece that two people enter at once is counted once" (_order: u32) {
   play(() => {
     people = [open_desk(), joined("sokha", :officer)]
     break_needle(people[0], "B-1", [30])

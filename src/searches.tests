@@ -111,7 +111,8 @@ test "a piece that's typed for a breakage which no longer holds doesn't block th
   })
 }
 
-test "a needle that breaks at the moment of a sign-off still holds the bundle" {
+// Each value of the parameter runs the tasks in another order.
+test "a needle that breaks at the moment of a sign-off still holds the bundle" (_order: u32) {
   play(() => {
     (dara, sokha) = (open_desk(), joined("sokha", :officer))
     break_needle(dara, "B-1", [30])
