@@ -6,11 +6,13 @@ import ./account { signed_in }
 import ./desk { break_needle }
 import ./machines { add_two_machines }
 import ./main { play }
+import ./needles { NeedleDetails }
 import ./people { invited, joined }
 import ./pieces { first_entry }
 import ./searches { signing_off }
 import ./tolerance
 import ./report
+import ./holds
 
 // Everyone works on the same records, so this tests the roles. It finds each export by itself.
 test "each route refuses the roles that may not use it" with scenarios {
@@ -37,6 +39,26 @@ test "only an admin can tell what someone's email address is" with scenarios {
     bo.send(Server.pieces.strike_out(first_entry(bo, "B-1"), 1, "Wrong"))
     bo.send(signing_off(bo, "B-1"))
     _ = bo.send(Server.tolerance.update(Edit.of(0.5, 1)))
+  })
+}
+
+test "someone whose access has ended can't tell that a needle broke" with scenarios {
+  set_time_limit(5m)
+  two_worlds.run(play_with_machines, worlds => {
+    (dara, (leaver, leaver_id)) = (joined("dara", :clerk), invited("bo", :officer))
+    signed_in("admin").send(Server.people.set_disabled(leaver_id, true))
+    ingrid = joined("ingrid", :inspector)
+    scenarios.move_clock(57h)  // Her visit ended an hour ago.
+    expect ingrid.send(Server.holds.board()) fails e and e.kind is :forbidden
+
+    // Each world has a write, or the random numbers in later sign-ins' cookies would differ.
+    other_write = Server.needles.add(NeedleDetails { name: "DP×5", length: 39 })
+    _ = worlds.secretly_either(
+      owner: dara,
+      outsiders: [ingrid, leaver, anonymous()],
+      () => dara.post_call(Server.desk.record("A-07", "B-1", [30], "Hit the zip")),
+      () => dara.post_call(other_write),
+    )
   })
 }
 
