@@ -14,8 +14,14 @@ limits src/main.stet
   // Accounts and their email addresses are the business of one module, which only admins can call.
   only src/people may use server/members except members.Members.new_roles
 
+  // Nobody joins without an invitation.
+  nobody may use backend.sign_up, backend.sign_up_with_code, members.sign_up
+  nobody may use members.sign_up_and_log_in, members.sign_up_by_name, members.sign_up_as_guest
+  nobody may use members.sign_up_with_identity
+
   // These would change who has access with no entry in the log, or let an admin sign as the officer.
   nobody may use members.add_account, members.remove_account, members.delete_account
+  nobody may use password_reset.invite_by_hand
   nobody may use members.set_password, members.set_name, members.allowed_by_app
 
 // The sites that the page may load from or send to. It checks each address against this as it runs (stet doc NEEDS, Pages).
