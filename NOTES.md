@@ -11,6 +11,8 @@ The brief is silent on these, so each has a decision that the owner may want to 
 6. **May the clerk add needle types and machines?** They may, so that a new machine never stops a breakage from being recorded. They could then give a new machine too short a needle, which the log of changes would show.
 7. **May the compliance officer work at the desk?** They may, and can then sign off the search of a breakage that they recorded.
 8. **Is Khmer needed?** The screens are in English. Names and notes can be in Khmer, and lengths and codes can be typed in Khmer digits.
+9. **Can a misspelled name be corrected?** Only until that person joins, by inviting them again. A new name would otherwise show on all of their old entries.
+10. **Should an admin who's added by ADMIN_EMAIL be logged?** They aren't, and each is named "Admin", so the history doesn't tell two of them apart.
 
 ## Rules that always hold
 
@@ -29,7 +31,9 @@ Nobody joins without an invitation, and someone who isn't signed in sees nothing
 ### Holds
 - A bundle is on hold exactly while one of its breakages is short by more than the tolerance and hasn't been searched.
 - Only the compliance officer can sign off a search, and only in their own name.
+- A search is only signed on a breakage that holds its bundle.
 - A search covers only the breakages that the officer was shown. A later one holds the bundle again.
+- A breakage is saved under its bundle's tidy code, so its ticket always finds it.
 - The pieces of a breakage never add up to more than its needle and the tolerance, so a slip such as 83 for 8.3 can't pass as a whole needle.
 
 ### Lengths
@@ -38,8 +42,9 @@ Nobody joins without an invitation, and someone who isn't signed in sees nothing
 
 ### The history
 - No breakage, piece or search is ever deleted or rewritten. A wrong piece is struck out, with a reason, and stays in view.
-- Every entry has the name of whoever made it, and the server's time.
-- Every change to a needle type, a machine or the tolerance is logged, and so is each that an admin makes to someone's access. That log is never edited.
+- Every entry has the name of whoever made it, and the server's time. That name is never changed or removed.
+- A piece says truly whether it was handed in, found later or found in the search.
+- Every change to a needle type, a machine or the tolerance is logged with its old and new values, and so is each that an admin makes to someone's access. That log is never edited.
 
 ## Other rules
 - Lengths are in millimeters, to two decimal places. A piece's length can be typed with a comma for the point. A needle is 10 to 100 mm long.
@@ -50,4 +55,4 @@ Nobody joins without an invitation, and someone who isn't signed in sees nothing
 - A machine's code never changes. Machines and needle types aren't deleted, but a machine can be taken out of use, and then takes no breakages.
 - No two needle types have the same name, whatever its case.
 - Dates and times are Cambodia's, wherever the reader is.
-- An inspector can read until the end of the last day that the admin gave them. Someone who is made an inspector reads nothing until they have such a day.
+- An inspector can read until the end of the last day that the admin gave them. Someone who is made an inspector reads nothing until they have such a day, though one from an earlier visit still counts if it hasn't passed.

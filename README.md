@@ -16,26 +16,44 @@ NOTES.md has the rules, and the questions that the brief left open.
 Open http://127.0.0.1:8081 and sign in. Invite a clerk and a compliance officer under People, where each gets a link that `stet run` prints in place of mailing it. Then list the needle types and machines under Equipment. `stet test` runs the tests, which need Node 22.15 or later and Chromium, and `stet prove` checks the proofs.
 
 ## What's proved
-For every mutation, including any that's added later (src/rules.stet):
+**For every change to the records,** including any that's added later (src/rules.stet):
 - Only the compliance officer can sign off a search, lower a needle type's length, give a machine a shorter needle type, or change the tolerance.
-- Only a clerk or the officer can write in the log of breakages, and an inspector can't change the equipment.
-- A new breakage gets its machine's needle type and the factory's tolerance, and its pieces never add up to more than those allow.
-- A breakage is never deleted or rewritten. It can only gain a piece, have a piece struck out, or gain one search, each under the caller's account and the server's time.
-- A change to the equipment adds an entry to the log of changes, which is never edited. What the entry says is only tested.
+- Only a clerk or the officer can write in the log of breakages, and an inspector can't change the equipment. Only an admin can set a name or an inspector's last day.
+- A new breakage is at a machine that's in use, and gets that machine's line and needle type, and the factory's tolerance. It has at most 30 pieces, which never add up to more than its needle and that tolerance.
+- A breakage or a machine is saved under a code that leads back to it when it's typed as it's shown. That other spellings lead there too, such as "b 1042" or Khmer digits, is only tested.
+- A breakage is never deleted or rewritten. It can only gain a piece, have a piece struck out before any search, or gain one search while it holds its bundle, each under the caller's account and the server's time. A piece's label, such as "found in the search", fits the change that added it.
+- A name that's on any entry is never changed or removed. This holds because the one place that changes a name searches the history first, on every call.
+- Each change to a needle type, a machine or the tolerance is logged with its old and new values, and no such entry is made up. Each change to a last day is logged too, and the log is never edited. Machines and needle types are never removed.
 
-For the functions that decide (src/breakage.stet and src/access.stet):
-- A bundle is on hold exactly when a breakage with its code is short by more than the tolerance and hasn't been searched, and the list of holds is made from exactly those breakages. Turning a typed ticket into that code, and showing the answer, are only tested.
-- Whatever the settings, a breakage that hasn't been searched holds its bundle if over 2 mm is missing, or if nothing was handed in.
-- An inspector is allowed to read exactly until their last day has passed. Working out the date in Cambodia is only tested.
+**For the answers that the page is sent** (src/bundles.stet and src/holds.stet):
+- Checking a ticket says "on hold" exactly when a breakage with its code is short by more than the tolerance and hasn't been searched. It lists every breakage with that code, and no other.
+- The board has exactly the bundles that are on hold, each once, with the breakages that hold it.
+- Each entry in those two answers has the saved pieces, status, names and times. The order of the lists, and the board's count for today, are only tested.
+- Both answer staff, and an inspector until their last day has passed, and refuse anyone else. Working out the date in Cambodia is only tested.
+
+**For what people do** (src/desk.stet, src/pieces.stet, src/searches.stet and src/people.stet):
+- The desk accepts every valid breakage from a clerk or the officer, and saves what was entered. Whatever the settings, the bundle is on hold at once if over 2 mm is missing, and recording a breakage never releases one.
+- A search covers only the breakages that the page sent back as holding the bundle, and only if they're still just as they were shown. It releases that bundle and no other. Only `sign_off` may call the function that saves a search.
+- A piece is only added to, or struck out of, an entry that's still as it was shown.
+- Only an admin can invite someone, withdraw an invitation, give a role, or disable or enable an account, and each is logged under that person's name. The compiler keeps other code from making those calls, or from using the library's ways to sign up (src/main.stet and package.stet). An admin who's added by ADMIN_EMAIL isn't logged.
+
+The proofs stop at what the server's functions take and return, and say nothing of a call that panics. They take Stet's store, and its word on who is signed in, on trust. Of rows that another release saved, a start checks only the codes, the pieces' count and total, and that each machine's needle type exists.
+
+## What's checked at each change, and not proved
+A change is refused if it gives two needle types the same name, or writes in the history for someone who has no name. One that gives a role is also checked for being an admin's, and logged.
 
 ## What's only tested
-Those proofs would also hold of a server that refused everything, so the tests have each person do their job through the page, and read back its figures, lists and drawings. They also cover screens that are out of date, people who act at once, lost replies, crashes, and each role calling the server directly. That a search covers only what the officer saw, and all that's to do with accounts, is tested and not proved. A script runs 20,000 breakages and a restart through the built server.
+- **That valid work is accepted,** other than recording a breakage and the two answers above. The tests have each person do their job through the page, and compare the desk's and the officer's mutations with a plain model (src/model.tests).
+- **All that the page does,** including that it draws those answers and sends back what it showed. So are the log's search, the spreadsheet, the report and the wording of the log of changes.
+- **People who act at once.** Six calls from one screen are tried in all 720 orders. Through the real server, three people work on one bundle, and a sign-off races a dismissal, each in hundreds of orders (src/races.tests). Other tests lose replies, and crash the server.
+- **Signing in, passwords and secrets.** Each role calls every route. No reply may depend on an email address unless it's to an admin, or on a breakage if it's to someone whose access has ended (src/access.tests).
+- **Size.** A script runs 20,000 breakages and a restart through the built server.
 
 ## What it can't know
 It can't tell whether a length was measured honestly, or a bundle was really searched. It shows who said so, and when. An admin can make anyone the compliance officer, including a second account of their own, and can demote or disable another admin. Inspectors see all of that under Changes.
 
 ## The code
-Start at src/breakage.stet, which says when a bundle is held. src/state.stet has the tables, which are private, and src/access.stet is the only way to read them. Most other files in src/ export what the screens in site/src/ call, and share/ has what both sides use.
+Start at src/breakage.stet, which says when a bundle is held. src/state.stet has the tables, which are private, src/access.stet is the only way to read them, and src/rules.stet says how they may change. Most other files in src/ export what the screens in site/src/ call, and share/ has what both sides use.
 
 The page uses Stet's look, data table, dialogs, toasts, menus and combobox. People and a needle's pieces are plain lists, since they're short and aren't sorted or filtered. The machine's field is a `Combobox` and not a `SearchableSelect`, so that a code can be scanned or typed in any spelling. Stet has no part for charts, so the report draws its own bars.
 

@@ -19,7 +19,7 @@ limits src/main.stet
   nobody may use members.sign_up_and_log_in, members.sign_up_by_name, members.sign_up_as_guest
   nobody may use members.sign_up_with_identity
 
-  // These would change who has access with no entry in the log, or let an admin sign as the officer.
+  // These would change who has access without logging it, or let an admin sign as the officer.
   nobody may use members.add_account, members.remove_account, members.delete_account
   nobody may use password_reset.invite_by_hand
   nobody may use members.set_password, members.set_name, members.allowed_by_app
