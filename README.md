@@ -22,11 +22,12 @@ Open http://127.0.0.1:8081 and sign in. Invite a clerk and a compliance officer 
 - A new breakage is at a machine that's in use, and gets that machine's line and needle type, and the factory's tolerance. It has at most 30 pieces, which never add up to more than its needle and that tolerance.
 - A breakage or a machine is saved under a code that leads back to it when it's typed as it's shown. That other spellings lead there too, such as "b 1042" or Khmer digits, is only tested.
 - A breakage is never deleted or rewritten. It can only gain a piece, have a piece struck out before any search, or gain one search while it holds its bundle, each under the caller's account and the server's time. A piece's label, such as "found in the search", fits the change that added it.
-- A name that's on any entry is never changed or removed. This holds because the one place that changes a name searches the history first, on every call.
+- A name that's on any entry is never changed or removed. That's checked on every call, by a search of the history before a name changes.
 - Each change to a needle type, a machine or the tolerance is logged with its old and new values, and no such entry is made up. Each change to a last day is logged too, and the log is never edited. Machines and needle types are never removed.
 
 **For the answers that the page is sent** (src/bundles.stet and src/holds.stet):
 - Checking a ticket says "on hold" exactly when a breakage with its code is short by more than the tolerance and hasn't been searched. It lists every breakage with that code, and no other.
+- Whatever the settings, a breakage that hasn't been searched holds its bundle if over 2 mm is missing, or if nothing was handed in.
 - The board has exactly the bundles that are on hold, each once, with the breakages that hold it.
 - Each entry in those two answers has the saved pieces, status, names and times. The order of the lists, and the board's count for today, are only tested.
 - Both answer staff, and an inspector until their last day has passed, and refuse anyone else. Working out the date in Cambodia is only tested.
@@ -37,7 +38,7 @@ Open http://127.0.0.1:8081 and sign in. Invite a clerk and a compliance officer 
 - A piece is only added to, or struck out of, an entry that's still as it was shown.
 - Only an admin can invite someone, withdraw an invitation, give a role, or disable or enable an account, and each is logged under that person's name. The compiler keeps other code from making those calls, or from using the library's ways to sign up (src/main.stet and package.stet). An admin who's added by ADMIN_EMAIL isn't logged.
 
-The proofs stop at what the server's functions take and return, and say nothing of a call that panics. They take Stet's store, and its word on who is signed in, on trust. Of rows that another release saved, a start checks only the codes, the pieces' count and total, and that each machine's needle type exists.
+The proofs stop at what the server's functions take and return, and say nothing of a call that panics. Two of them rest on a test that's made on every call, and panics if it fails: that a breakage holds its bundle as it's signed off, and that the first admin's name is set by that admin. They take Stet's store, and its word on who is signed in, on trust. Of rows that another release saved, a start checks only the codes, the pieces' count and total, and that each machine's needle type exists.
 
 ## What's checked at each change, and not proved
 A change is refused if it gives two needle types the same name, or writes in the history for someone who has no name. One that gives a role is also checked for being an admin's, and logged.
@@ -45,7 +46,7 @@ A change is refused if it gives two needle types the same name, or writes in the
 ## What's only tested
 - **That valid work is accepted,** other than recording a breakage and the two answers above. The tests have each person do their job through the page, and compare the desk's and the officer's mutations with a plain model (src/model.tests).
 - **All that the page does,** including that it draws those answers and sends back what it showed. So are the log's search, the spreadsheet, the report and the wording of the log of changes.
-- **People who act at once.** Six calls from one screen are tried in all 720 orders. Through the real server, three people work on one bundle, and a sign-off races a dismissal, each in hundreds of orders (src/races.tests). Other tests lose replies, and crash the server.
+- **People who act at once.** Six calls from one screen are tried in all 720 orders. Through the real server, three people work on one bundle, and a sign-off races a dismissal, each in hundreds of runs (src/races.tests). Other tests lose replies, and crash the server.
 - **Signing in, passwords and secrets.** Each role calls every route. No reply may depend on an email address unless it's to an admin, or on a breakage if it's to someone whose access has ended (src/access.tests).
 - **Size.** A script runs 20,000 breakages and a restart through the built server.
 
