@@ -87,3 +87,20 @@ test "a form that's out of date can't undo a raise" {
     expect sokha.send(Server.needles.list())[0].details.length == 39
   })
 }
+
+test "a clerk can't lower a length by putting a new needle type in the old one's place" {
+  play(() => {
+    (dara, sokha) = (joined("dara", :clerk), joined("sokha", :officer))
+    real = NeedleDetails { name: "DB×1", length: 38 }
+    id = sokha.send(Server.needles.add(real))
+    _ = dara.post_call(Server.needles.update(id, Edit.of(real, NeedleDetails {
+      ..real,
+      name: "Old",
+    })))
+
+    // The last has a Cyrillic letter.
+    name = each("DB×1", "DB\u{200b}×1", "DBx1", "D\u{412}×1")
+    _ = dara.post_call(Server.needles.add(NeedleDetails { name, length: 30 }))
+    expect dara.send(Server.needles.list()).map(needle => needle.details) == [real]
+  })
+}
