@@ -15,6 +15,15 @@ fn lowers_no_length(before: State, after: State) -> Bool {
   })
 }
 
+// People know a type by its name, and no comparison can tell every name that looks like another. So
+// a new name could stand for an old needle with a shorter length.
+fn keeps_officers_lengths(before: State, after: State) -> Bool {
+  after.needle_types.all_changes(before.needle_types, (_, was, now) => {
+    (some(earlier), some(later)) = (was, now) else return false
+    later.name == earlier.name and later.length >= earlier.length
+  })
+}
+
 fn fits_no_shorter_needle(before: State, after: State) -> Bool {
   after.machines.all_changes(before.machines, (_, was, now) => {
     earlier = was else return true

@@ -52,6 +52,12 @@ pub State is saved_state.Stored {
     )
     proved require kept_lengths
 
+    kept_standard = tx.keeps_rule(
+      "a needle type is at least as long as the compliance officer made it, under the same name",
+      is_officer or keeps_officers_lengths(before, after),
+    )
+    proved require kept_standard
+
     kept_needles = tx.keeps_rule(
       "only the compliance officer can give a machine a shorter needle",
       is_officer or fits_no_shorter_needle(before, after),

@@ -103,6 +103,13 @@ test "only the compliance officer can lower a needle type's length" {
     == "only the compliance officer can lower a needle type's length"
 }
 
+test "a needle type is at least as long as the compliance officer made it, under the same name" {
+  rule = "a needle type is at least as long as the compliance officer made it, under the same name"
+  (id, needle) = (each("long", "new"), NeedleType { name: "DBx1", length: each(38, 40) })
+  expect broken_rule(:officer, db => db.put_needle_type(anns_tx(), id, needle)) == ""
+  expect broken_rule(each(:clerk, :admin), db => db.put_needle_type(anns_tx(), id, needle)) == rule
+}
+
 test "only the compliance officer can give a machine a shorter needle" {
   rule = "only the compliance officer can give a machine a shorter needle"
   expect broken_rule(:officer, db => fit(edit db, "short")) == ""
