@@ -8,7 +8,7 @@ The brief is silent on these, so each has a decision that the owner may want to 
 3. **Does a corrected length apply to earlier breakages?** It doesn't. Each keeps the length and the tolerance that it was recorded with, so lowering a length releases nothing, and raising one holds nothing.
 4. **Does a search that finds nothing release the bundle?** It does, as the brief's rule says. The log goes on showing how much was never found.
 5. **What if the clerk records the wrong bundle?** They record the breakage again under the right one. The wrong one stays on hold until it's searched, since cancelling an entry would be a way round the hold.
-6. **May the clerk add needle types and machines?** They may, so that a new machine never stops a breakage from being recorded. They could then give a new machine too short a needle, which the log of changes would show.
+6. **May the clerk add needle types and machines?** Only machines. A new type with the same or a similar name would lower a length in all but its id, so a new kind of needle waits for the compliance officer. A new machine never stops a breakage from being recorded, but the clerk can list an old one again, as A-7 for A-07, with a shorter one of the officer's types. The entry then names that type, and the log of changes doesn't mark it "Less strict". The alternative is for the officer to add machines too.
 7. **May the compliance officer work at the desk?** They may, and can then sign off the search of a breakage that they recorded.
 8. **Is Khmer needed?** The screens are in English. Names and notes can be in Khmer, and lengths and codes can be typed in Khmer digits.
 9. **Can a misspelled name be corrected?** Only until that person joins, by inviting them again. A new name would otherwise show on all of their old entries.
@@ -21,8 +21,8 @@ The brief is silent on these, so each has a decision that the owner may want to 
 |-|-|-|-|-|
 | Read the holds, the log and the changes | during their visit | yes | yes | yes |
 | Record a breakage, and add or strike out a piece | | yes | yes | |
-| Add needle types and machines, and raise a length | | yes | yes | yes |
-| Lower a length, or change the tolerance | | | yes | |
+| Add a machine, and raise a length | | yes | yes | yes |
+| Add or rename a needle type, lower a length, or change the tolerance | | | yes | |
 | Sign off a search | | | yes | |
 | Invite people, give roles and see email addresses | | | | yes |
 
@@ -37,7 +37,7 @@ Nobody joins without an invitation, and someone who isn't signed in sees nothing
 - The pieces of a breakage never add up to more than its needle and the tolerance, so a slip such as 83 for 8.3 can't pass as a whole needle.
 
 ### Lengths
-- Only the compliance officer can lower a needle type's length, give a machine a shorter needle type, or change the tolerance.
+- Only the compliance officer can add or rename a needle type, lower its length, give a machine a shorter needle type, or change the tolerance.
 - A breakage is measured against the needle type of its machine, and the tolerance, as they were when it was recorded.
 
 ### The history

@@ -13,11 +13,11 @@ NOTES.md has the rules, and the questions that the brief left open.
 
     ADMIN_EMAIL=you@example.com ADMIN_PASSWORD=a-long-password stet run --watch
 
-Open http://127.0.0.1:8081 and sign in. Invite a clerk and a compliance officer under People, where each gets a link that `stet run` prints in place of mailing it. Then list the needle types and machines under Equipment. `stet test` runs the tests, which need Node 22.15 or later and Chromium, and `stet prove` checks the proofs.
+Open http://127.0.0.1:8081 and sign in. Invite a clerk and a compliance officer under People, where each gets a link that `stet run` prints in place of mailing it. Then, as the officer, list the needle types and machines under Equipment. `stet test` runs the tests, which need Node 22.15 or later and Chromium, and `stet prove` checks the proofs.
 
 ## What's proved
 **For every change to the records,** including any that's added later (src/rules.stet):
-- Only the compliance officer can sign off a search, lower a needle type's length, give a machine a shorter needle type, or change the tolerance.
+- Only the compliance officer can sign off a search, add or rename a needle type, lower its length, give a machine a shorter needle type, or change the tolerance.
 - Only a clerk or the officer can write in the log of breakages, and an inspector can't change the equipment. Only an admin can set a name or an inspector's last day.
 - A new breakage is at a machine that's in use, and gets that machine's line and needle type, and the factory's tolerance. It has at most 30 pieces, which never add up to more than its needle and that tolerance.
 - A breakage or a machine is saved under a code that leads back to it when it's typed as it's shown. That other spellings lead there too, such as "b 1042" or Khmer digits, is only tested.

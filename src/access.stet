@@ -4,13 +4,20 @@ part of state
 
 // ## What each role may do
 
-pub type Action = work_at_desk | sign_off_search | set_up_equipment | loosen_checks | manage_people
+pub type Action =
+  | work_at_desk
+  | sign_off_search
+  | set_up_equipment
+  | name_needle_type
+  | loosen_checks
+  | manage_people
 
 // The first row that matches wins.
 table may(role: Role, action: Action) -> Bool {
   :inspector         | _                 => false
   _                  | :set_up_equipment => true
   :clerk or :officer | :work_at_desk     => true
+  :officer           | :name_needle_type => true
   :officer           | :loosen_checks    => true
   :officer           | :sign_off_search  => true
   :admin             | :manage_people    => true
@@ -21,6 +28,7 @@ table refusal(action: Action) -> Str {
   :work_at_desk     => "Only a clerk or the compliance officer can record a needle's pieces."
   :sign_off_search  => "Only the compliance officer can sign off a search."
   :set_up_equipment => "An inspector can read the records, but can't change them."
+  :name_needle_type => "Only the compliance officer can add or rename a needle type."
   :loosen_checks    => "Only the compliance officer can lower a length, fit a shorter needle or change the tolerance."
   :manage_people    => "Only an admin can manage people."
 }

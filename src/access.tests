@@ -6,7 +6,6 @@ import ./account { signed_in }
 import ./desk { break_needle }
 import ./machines { add_two_machines }
 import ./main { play }
-import ./needles { NeedleDetails }
 import ./people { invited, joined }
 import ./pieces { first_entry }
 import ./searches { signing_off }
@@ -52,7 +51,7 @@ test "someone whose access has ended can't tell that a needle broke" with scenar
     expect ingrid.send(Server.holds.board()) fails e and e.kind is :forbidden
 
     // Each world has a write, or the random numbers in later sign-ins' cookies would differ.
-    other_write = Server.needles.add(NeedleDetails { name: "DP×5", length: 39 })
+    other_write = Server.machines.add("C-01", dara.send(Server.machines.list())[0].details)
     _ = worlds.secretly_either(
       owner: dara,
       outsiders: [ingrid, leaver, anonymous()],
@@ -65,7 +64,7 @@ test "someone whose access has ended can't tell that a needle broke" with scenar
 const all_records =
   "/_calls/* except /_calls/account/* /_calls/reset/* /_calls/session /_calls/sign_out"
 
-const only_for_officers = "/_calls/searches/* /_calls/tolerance/update"
+const only_for_officers = "/_calls/searches/* /_calls/needles/add /_calls/tolerance/update"
 
 // This says what they may use after `except`, so a route that's added later is refused too.
 const not_for_inspectors = """

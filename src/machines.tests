@@ -8,8 +8,9 @@ with scenarios
 
 // Sets up A-07, whose needle is 38 mm long, and B-02, whose needle is 33.3 mm.
 pub fn add_two_machines(client: TestClient) {
-  long = client.send(Server.needles.add(NeedleDetails { name: "DB×1", length: 38 }))
-  short = client.send(Server.needles.add(NeedleDetails { name: "DC×27", length: 33.3 }))
+  officer = joined("malis", :officer)
+  long = officer.send(Server.needles.add(NeedleDetails { name: "DB×1", length: 38 }))
+  short = officer.send(Server.needles.add(NeedleDetails { name: "DC×27", length: 33.3 }))
   client.send(Server.machines.add("A-07", MachineDetails { line: "Line A", needle_type_id: long }))
   client.send(Server.machines.add("B-02", MachineDetails { line: "Line B", needle_type_id: short }))
 }

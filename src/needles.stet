@@ -20,7 +20,7 @@ export query list(user: User, db: State, now: Now) -> List<ListedNeedle> {
 }
 
 export mutation add(edit db: State, edit tx: Tx, details: NeedleDetails) -> Text {
-  viewer = state.permit(tx, :set_up_equipment)
+  viewer = state.permit(tx, :name_needle_type)
   id = tx.new_id()
   check_name_is_free(db, viewer, id, details.name)
   db.add_needle_type(tx, id, NeedleType { name: details.name, length: details.length })
@@ -36,6 +36,7 @@ export mutation update(
   viewer = state.permit(tx, :set_up_equipment)
   saved = db.needle_type(viewer, id)
   details = change.over(details_of(saved))
+  if details.name != saved.name { _ = state.permit(tx, :name_needle_type) }
   if details.length < saved.length { _ = state.permit(tx, :loosen_checks) }
   check_name_is_free(db, viewer, id, details.name)
   db.put_needle_type(tx, id, NeedleType { name: details.name, length: details.length })

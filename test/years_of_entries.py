@@ -68,8 +68,8 @@ def signed_in(name):
     return client
 
 
-def invite_clerk():
-    signed_in("admin").call("people/invite", name="Dara", email="dara@example.com", role="clerk")
+def invite_officer():
+    signed_in("admin").call("people/invite", name="Dara", email="dara@example.com", role="officer")
 
     # With SMTP=log, the server prints the invitation.
     link = wait_for(lambda: re.search(r"/reset#([\w-]+)", open("server.log").read()))
@@ -77,31 +77,31 @@ def invite_clerk():
     return signed_in("dara")
 
 
-def fill_log(clerk):
-    needle = clerk.call("needles/add", details={"name": "DB×1", "length": 38})
-    clerk.call("machines/add", code="A-07", details={"line": "Line A", "needle_type_id": needle})
+def fill_log(officer):
+    needle = officer.call("needles/add", details={"name": "DB×1", "length": 38})
+    officer.call("machines/add", code="A-07", details={"line": "Line A", "needle_type_id": needle})
 
     def record(i):
         pieces = [30] if i % SHORT_EVERY == 0 else [30, 8]
-        clerk.call("desk/record", machine="A-07", bundle=f"B-{i}", pieces=pieces, note="")
+        officer.call("desk/record", machine="A-07", bundle=f"B-{i}", pieces=pieces, note="")
 
     with concurrent.futures.ThreadPoolExecutor(16) as pool:
         list(pool.map(record, range(BREAKAGES)))
 
 
-def check_log(clerk):
-    held = {hold["bundle"] for hold in clerk.timed("holds/board")["holds"]}
+def check_log(officer):
+    held = {hold["bundle"] for hold in officer.timed("holds/board")["holds"]}
     assert held == {f"B-{i}" for i in range(0, BREAKAGES, SHORT_EVERY)}
-    assert clerk.timed("history/page", period={}, query={})["total"] == BREAKAGES
-    assert clerk.timed("history/page", period={}, query={"search": "b19999"})["total"] == 1
-    assert clerk.timed("history/spreadsheet", period={}, query={}).count("\n") == BREAKAGES + 1
-    clerk.timed("report/monthly", wanted=None)
+    assert officer.timed("history/page", period={}, query={})["total"] == BREAKAGES
+    assert officer.timed("history/page", period={}, query={"search": "b19999"})["total"] == 1
+    assert officer.timed("history/spreadsheet", period={}, query={}).count("\n") == BREAKAGES + 1
+    officer.timed("report/monthly", wanted=None)
 
 
 server = start_server()
 try:
     wait_for(is_up)
-    dara = invite_clerk()
+    dara = invite_officer()
     fill_log(dara)
     server.kill()
     server.wait()

@@ -118,7 +118,7 @@ view GettingStarted(may_invite: Bool) {
         </li>
       }
       <li>
-        "The factory's needle types and machines are listed under "
+        "The compliance officer lists the needle types, and any of the staff the machines, under "
         <a href="/equipment">"Equipment"</a> "."
       </li>
       <li>"When a needle breaks, the clerk measures its pieces at the desk."</li>

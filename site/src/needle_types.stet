@@ -21,14 +21,14 @@ pub view NeedleTypes(needles: List<ListedNeedle>, actions: List<Action>) {
   <section class="wide stack needle-types">
     <header>
       <h2>"Needle types"</h2>
-      if @may_edit {
+      if actions.has(:name_needle_type) {
         <button on.click={@is_adding = true}><Icon name={icons.plus}/>"Add a needle type"</button>
       }
     </header>
     <data_table.Table
       table={@table}
       label="Needle types"
-      empty="There are no needle types yet."
+      empty="There are no needle types yet. The compliance officer adds them."
       cards={false}
     >
       view cell(needle, field) {
@@ -44,11 +44,7 @@ pub view NeedleTypes(needles: List<ListedNeedle>, actions: List<Action>) {
   </section>
   if @is_adding { <NewNeedleDialog on.close={@is_adding = false}/> }
   if needles.first_where(needle => needle.id == @edited_id) is some(needle) {
-    <NeedleDialog
-      needle={needle}
-      may_lower={actions.has(:loosen_checks)}
-      on.close={@edited_id = ""}
-    />
+    <NeedleDialog needle={needle} actions={actions} on.close={@edited_id = ""}/>
   }
 }
 
@@ -65,15 +61,16 @@ view NewNeedleDialog(on.close) {
         await on.close()
       }
     >
-      <NeedleFields needle={edit @draft} hint="Measure a new needle from its butt to its point."/>
+      <NameField needle={edit @draft}/>
+      <LengthField needle={edit @draft} hint="Measure a new needle from its butt to its point."/>
       <FormButtons submit="Add" on.cancel={on.close()}/>
     </form>
   </dialog.Dialog>
 }
 
-view NeedleDialog(needle: ListedNeedle, may_lower: Bool, on.close) {
+view NeedleDialog(needle: ListedNeedle, actions: List<Action>, on.close) {
   var draft = Draft.of(needle.details)
-  live hint = if may_lower {
+  live hint = if actions.has(:loosen_checks) {
     "Breakages that are already in the log keep the length that they were recorded with."
   } else {
     "You can raise the length, but only the compliance officer can lower it again."
@@ -89,14 +86,18 @@ view NeedleDialog(needle: ListedNeedle, may_lower: Bool, on.close) {
         await on.close()
       }
     >
-      <NeedleFields needle={edit @draft} hint={@hint}/>
+      if actions.has(:name_needle_type) { <NameField needle={edit @draft}/> }
+      <LengthField needle={edit @draft} hint={@hint}/>
       <FormButtons submit="Save" on.cancel={on.close()}/>
     </form>
   </dialog.Dialog>
 }
 
-view NeedleFields(edit needle: Draft<NeedleDetails>, hint: Str) {
+view NameField(edit needle: Draft<NeedleDetails>) {
   <Field label="Name" value={edit @needle.name} placeholder="DB×1 #11" required autocomplete="off"/>
+}
+
+view LengthField(edit needle: Draft<NeedleDetails>, hint: Str) {
   <Field
     label="Length (mm)"
     hint={hint}

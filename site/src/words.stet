@@ -18,7 +18,7 @@ pub fn date_time(at: Moment) -> Text { locale.date_time(at, zone: factory_time.z
 
 pub table duties(role: Role) -> Str {
   :inspector => "Reads everything, and changes nothing."
-  :clerk     => "Records breakages and lists the equipment, but can't lower a length."
-  :officer   => "Does what a clerk does, signs off searches, and sets lengths and the tolerance."
+  :clerk     => "Records breakages and lists the machines, but can't add a needle type or lower a length."
+  :officer   => "Does what a clerk does, signs off searches, and sets the needle types and the tolerance."
   :admin     => "Manages people, and can demote or disable you. Can't sign off a search."
 }
