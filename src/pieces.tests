@@ -84,6 +84,19 @@ test "a form that's open when someone else adds the piece is stopped" with test_
   })
 }
 
+test "a piece that someone else added just before the form was opened isn't counted twice"
+    with test_tabs {
+  play(() => {
+    (dara, sokha) = (open_desk(), joined("sokha", :officer))
+    break_needle(dara, "B-1", [30])
+    tab = dara.open_tab("/bundles/B-1")
+    sokha.send(Server.pieces.add(first_entry(sokha, "B-1"), 4, "Under the plate"))
+    scenarios.wait(3s)
+    add_piece(tab, "4")
+    expect is_held(dara, "B-1") and tab.has_text(css("body"), "changed since")
+  })
+}
+
 test "an inspector or an admin can't add a piece or strike one out" with test_tabs {
   play(() => {
     break_needle(open_desk(), "B-1", [30])
