@@ -1,9 +1,10 @@
 import test_tabs { BrowserTab, css, open_blank_tab }
-import server/scenarios { becomes_true }
+import server/scenarios { becomes_true, wait }
 import ./account { sign_in_by_form }
 import ./desk { break_needle, open_desk }
 import ./main { play }
 import ./people { joined }
+import ./pieces { first_entry }
 
 with scenarios
 
@@ -52,5 +53,47 @@ test "a screen that's open follows its bundle, and a whole needle doesn't undo a
     expect becomes_true(15s, () => tab.count(css(".entry")) == 3)
     expect verdict(tab) == "On hold"
     expect tab.texts(css(".entry .badge")) == ["Whole needle", "On hold", "Whole needle"]
+  })
+}
+
+// ## Deciding on a screen that has changed
+
+table Decision | opener: Str                   | sender: Str {
+  add          | "Add a piece to No. 1"        | "Add the piece"
+  strike       | "Strike out piece 1 of No. 1" | "Strike it out"
+  sign         | "Sign off a search"           | "Sign off and release"
+}
+
+fn fill_in(tab: BrowserTab, decision: Decision) {
+  match decision {
+    :add => {
+      tab.type("Length", "1")
+      tab.type("Where was it found?", "On the floor")
+    }
+    :strike => tab.type("Reason", "Wrong")
+    :sign => {
+      tab.click("By hand")
+      tab.click("I searched every garment in this bundle")
+    }
+  }
+}
+
+test "no decision is saved until its maker has been told of someone else's change" with test_tabs {
+  play(() => {
+    (dara, sokha) = (open_desk(), joined("sokha", :officer))
+    break_needle(dara, "B-1", [30])
+    (tab, decision) = (sokha.open_tab("/bundles/B-1"), each(Decision.all))
+    is_open_first = each(true, false)
+    if is_open_first { tab.click(decision.opener) }
+    dara.send(Server.pieces.add(first_entry(dara, "B-1"), 4, "Under the plate"))
+    changed = first_entry(dara, "B-1").value
+    wait(each(0s, 3s, 1h))
+    if not is_open_first { tab.click(decision.opener) }
+
+    fill_in(tab, decision)
+    tab.click(decision.sender)
+    expect first_entry(dara, "B-1").value == changed and tab.has_text(css("body"), "changed since")
+    tab.click(decision.sender)
+    expect first_entry(dara, "B-1").value != changed
   })
 }
