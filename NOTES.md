@@ -51,6 +51,7 @@ Nobody joins without an invitation, and someone who isn't signed in sees nothing
 - A needle that's short by exactly the tolerance counts as whole.
 - A breakage can be recorded with no pieces at all, and has at most 30, counting those that were struck out.
 - A piece that turns up later is added to its breakage, even after a search. A piece can't be struck out after a search.
+- If someone else changes a bundle while it's on your screen, your next save there is stopped once, so that you can look again.
 - Bundle and machine codes are tidied, so "b 1042", "B1042" and "B-១០៤២" are all B-1042. They have Latin letters and digits.
 - A machine's code never changes. Machines and needle types aren't deleted, but a machine can be taken out of use, and then takes no breakages.
 - No two needle types have the same name, whatever its case.

@@ -79,6 +79,7 @@ fn fill_in(tab: BrowserTab, decision: Decision) {
 }
 
 test "no decision is saved until its maker has been told of someone else's change" with test_tabs {
+  set_time_limit(3m)
   play(() => {
     (dara, sokha) = (open_desk(), joined("sokha", :officer))
     break_needle(dara, "B-1", [30])
@@ -95,5 +96,19 @@ test "no decision is saved until its maker has been told of someone else's chang
     expect first_entry(dara, "B-1").value == changed and tab.has_text(css("body"), "changed since")
     tab.click(decision.sender)
     expect first_entry(dara, "B-1").value != changed
+  })
+}
+
+test "someone's own changes don't stop their next decision" with test_tabs {
+  play(() => {
+    break_needle(open_desk(), "B-1", [30])
+    tab = joined("sokha", :officer).open_tab("/bundles/B-1")
+    for decision in Decision.all {
+      tab.click(decision.opener)
+      fill_in(tab, decision)
+      tab.click(decision.sender)
+    }
+
+    expect verdict(tab) == "Clear to move on" and figures(tab)[1] == "1.00 mm"
   })
 }

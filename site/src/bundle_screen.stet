@@ -1,4 +1,5 @@
 // One bundle: whether it may move on, and each of its breakages.
+import calls
 import icons { Icon }
 import ../../src/bundles { Bundle }
 import ./entry_card { EntryCard }
@@ -10,6 +11,9 @@ view BundleScreen(code: Text) at "/bundles/{code}" in Shell {
   live me = await Server.account.me()
   live bundle = await Server.bundles.find(code)
   var is_signing = false
+
+  // In the dialog, this would miss a needle that broke before the dialog opened.
+  live decision = calls.deciding_on(@bundle)
 
   <title>"Bundle {@bundle.code}"</title>
   <header>
@@ -30,7 +34,7 @@ view BundleScreen(code: Text) at "/bundles/{code}" in Shell {
     </div>
   </header>
   if @is_signing {
-    <SearchDialog bundle={@bundle} on.close={@is_signing = false}/>
+    <SearchDialog bundle={@bundle} seen={@decision.seen} on.close={@is_signing = false}/>
   }
   <Verdict bundle={@bundle}/>
   for entry in @bundle.entries.reversed() {

@@ -1,4 +1,5 @@
 // One breakage, with its pieces and everything that has happened to it.
+import calls
 import icons { Icon }
 import ../../share/findings { Status }
 import ../../src/entry { Entry, ShownPiece, ShownSearch }
@@ -9,6 +10,9 @@ import ./words
 pub view EntryCard(entry: Entry, may_edit: Bool) {
   var is_adding = false
   var struck_index: Int? = none
+
+  // In a dialog, this would miss a change that came before the dialog opened.
+  live decision = calls.deciding_on(entry)
 
   <article class="card stack entry">
     <header class="row">
@@ -47,10 +51,10 @@ pub view EntryCard(entry: Entry, may_edit: Bool) {
     }
   </article>
   if @is_adding {
-    <LatePieceDialog entry={entry} on.close={@is_adding = false}/>
+    <LatePieceDialog entry={entry} seen={@decision.seen} on.close={@is_adding = false}/>
   }
   if @struck_index is some(index) {
-    <StrikeDialog entry={entry} index={index} on.close={@struck_index = none}/>
+    <StrikeDialog entry={entry} seen={@decision.seen} index={index} on.close={@struck_index = none}/>
   }
 }
 

@@ -1,5 +1,5 @@
 // The forms that add a piece to a breakage, and strike one out.
-import calls
+import calls { Seen }
 import widgets/dialog
 import ../../src/breakage { Reason }
 import ../../src/entry { Entry }
@@ -7,13 +7,11 @@ import ../../src/pieces
 import ./fields { Field, FormButtons }
 import ./piece_fields { LengthField }
 
-pub view LatePieceDialog(entry: Entry, on.close) {
-  live decision = calls.deciding_on(entry)
-
+pub view LatePieceDialog(entry: Entry, seen: Seen<Entry>, on.close) {
   action add(length: Text, place: Reason) {
     skip if running
 
-    await Server.pieces.add(@decision.seen, piece_fields.read_length(length, "length"), place)
+    await Server.pieces.add(seen, piece_fields.read_length(length, "length"), place)
     await on.close()
   }
 
@@ -33,9 +31,7 @@ pub view LatePieceDialog(entry: Entry, on.close) {
   </dialog.Dialog>
 }
 
-pub view StrikeDialog(entry: Entry, index: Int, on.close) {
-  live decision = calls.deciding_on(entry)
-
+pub view StrikeDialog(entry: Entry, seen: Seen<Entry>, index: Int, on.close) {
   <dialog.Dialog aria-label="Strike out a piece" on.close={on.close()}>
     <h2>"Strike out the {entry.pieces[index].length} mm piece?"</h2>
     <p class="muted">
@@ -44,7 +40,7 @@ pub view StrikeDialog(entry: Entry, index: Int, on.close) {
     <form
       key={entry.number}
       on.submit={
-        await Server.pieces.strike_out(@decision.seen, index, form)
+        await Server.pieces.strike_out(seen, index, form)
         await on.close()
       }
     >

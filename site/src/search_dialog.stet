@@ -1,5 +1,5 @@
 // The form with which the compliance officer signs off a search.
-import calls
+import calls { Seen }
 import widgets/dialog
 import widgets/toasts
 import ../../share/findings { Method }
@@ -9,9 +9,8 @@ import ../../src/searches { FoundPiece }
 import ./fields { FormButtons }
 import ./piece_fields { LengthField }
 
-pub view SearchDialog(bundle: Bundle, on.close) {
+pub view SearchDialog(bundle: Bundle, seen: Seen<Bundle>, on.close) {
   var typed_lengths = Map<Int, Text>()  // by the breakage's number
-  live decision = calls.deciding_on(bundle)
   live holding = bundle.entries.filter(entry => entry.status is :on_hold)
 
   action sign_off(method: Method, note: Note) {
@@ -24,7 +23,7 @@ pub view SearchDialog(bundle: Bundle, on.close) {
       found.push(FoundPiece { number, length })
     }
 
-    await Server.searches.sign_off(@decision.seen, method, note, found)
+    await Server.searches.sign_off(seen, method, note, found)
     toasts.show("The search of {bundle.code} is signed off.", kind: :success)
     await on.close()
   }
