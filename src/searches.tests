@@ -111,6 +111,23 @@ test "a piece that's typed for a breakage which no longer holds doesn't block th
   })
 }
 
+test "a search doesn't record a piece that its form doesn't show" with test_tabs {
+  play(() => {
+    dara = open_desk()
+    break_needle(dara, "B-1", [30])
+    tab = joined("sokha", :officer).open_tab("/bundles/B-1")
+    begin_search(tab)
+    tab.type("Piece found for No. 1", "8")
+    dara.send(Server.pieces.add(first_entry(dara, "B-1"), 8, "Brought to the desk"))
+    wait(3s)
+    dara.send(Server.pieces.strike_out(first_entry(dara, "B-1"), 1, "It's from another needle"))
+    wait(3s)
+    is_blank = tab.value("Piece found for No. 1").is_empty()
+    for _ in 0..2 { tab.click("Sign off and release") }  // The first is stopped by the change.
+    expect first_entry(dara, "B-1").value.status == if is_blank { :not_found } else { :recovered }
+  })
+}
+
 // Each value of the parameter runs the tasks in another order.
 test "a needle that breaks at the moment of a sign-off still holds the bundle" (_order: u32) {
   play(() => {
