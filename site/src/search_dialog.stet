@@ -49,6 +49,7 @@ pub view SearchDialog(bundle: Bundle, seen: Seen<Bundle>, on.close) {
             label="Piece found for No. {entry.number}"
             name="found-{entry.number}"
             placeholder="Leave blank if none"
+            value={@typed_lengths.get(entry.number) else ""}
             on.input={@typed_lengths[entry.number] = value}
           />
         </div>
