@@ -185,6 +185,21 @@ test "a length or a machine that can't be read stops the form" with test_tabs {
   })
 }
 
+test "scanning a machine that isn't listed doesn't choose another" with test_tabs {
+  play(() => {
+    dara = open_desk()
+    dara.send(Server.machines.add("A-12", dara.send(Server.machines.list())[1].details))
+    tab = dara.open_tab("/desk")
+    tab.type("Machine", "A-1")
+    tab.press_in("Machine", "enter")
+    tab.type("Bundle", "B-7")
+    tab.type("Piece 1", "33.3")
+    tab.click("Record the breakage")
+    expect dara.send(Server.bundles.find("B-7")).entries.is_empty()
+    expect tab.is_visible("Choose a machine from the list.")
+  })
+}
+
 test "Enter from a scanner or a caliper moves on, and doesn't send the form" with test_tabs {
   play(() => {
     tab = open_desk().open_tab("/desk")
