@@ -200,6 +200,25 @@ test "scanning a machine that isn't listed doesn't choose another" with test_tab
   })
 }
 
+test "a scanned code chooses the machine that has that code, or none" with test_tabs {
+  play(() => {
+    (dara, codes) = (open_desk(), ["A-12", "A-120", "BA-12", "BA-1"])
+    details = copy dara.send(Server.machines.list())[0].details
+    for code in codes { dara.send(Server.machines.add(code, details)) }
+    tab = dara.open_tab("/desk")
+    for code in codes {
+      for start in 0..code.size {
+        for end in start + 1..=code.size {
+          tab.type("Machine", code[start..end].lower_ascii())
+          tab.press_in("Machine", "enter")
+          scanned = codes.filter(it => typing.tidy_code(code[start..end]) == it)
+          expect tab.texts(css(".comparison h2")) == scanned.map(it => "DB×1 on {it}")
+        }
+      }
+    }
+  })
+}
+
 test "Enter from a scanner or a caliper moves on, and doesn't send the form" with test_tabs {
   play(() => {
     tab = open_desk().open_tab("/desk")
