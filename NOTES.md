@@ -53,6 +53,7 @@ Nobody joins without an invitation, and someone who isn't signed in sees nothing
 - A piece that turns up later is added to its breakage, even after a search. A piece can't be struck out after a search.
 - If someone else changes a bundle while it's on your screen, your next save there is stopped once, so that you can look again.
 - Bundle and machine codes are tidied, so "b 1042", "B1042" and "B-១០៤២" are all B-1042. They have Latin letters and digits.
+- At the desk, Enter only picks a machine whose whole code was typed or scanned. For part of a code, choose from the suggestions.
 - A machine's code never changes. Machines and needle types aren't deleted, but a machine can be taken out of use, and then takes no breakages.
 - No two needle types have the same name, whatever its case.
 - Dates and times are Cambodia's, wherever the reader is.

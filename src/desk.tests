@@ -219,6 +219,16 @@ test "a scanned code chooses the machine that has that code, or none" with test_
   })
 }
 
+test "part of a code suggests machines, and an arrow chooses one" with test_tabs {
+  play(() => {
+    tab = open_desk().open_tab("/desk")
+    tab.type("Machine", "02")
+    tab.press_in("Machine", "arrowdown")
+    tab.press("enter")
+    expect tab.value("Machine") == "B-02" and tab.is_focused("Bundle")
+  })
+}
+
 test "Enter from a scanner or a caliper moves on, and doesn't send the form" with test_tabs {
   play(() => {
     tab = open_desk().open_tab("/desk")

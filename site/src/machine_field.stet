@@ -10,6 +10,9 @@ pub view MachineField(machines: List<ListedMachine>, edit typed: Text) {
   live wanted = typing.tidy_code(@typed) else @typed
   live suggestions = suggest(machines, @wanted)
 
+  // A scanner presses Enter, which mustn't pick A-12 for A-1.
+  live is_listed = machines.any(machine => machine.code == @wanted)
+
   <div>
     <label>
       "Machine"
@@ -17,7 +20,7 @@ pub view MachineField(machines: List<ListedMachine>, edit typed: Text) {
         name="machine"
         text={@typed}
         options={@suggestions}
-        mode={:auto_highlight}
+        mode={if @is_listed { :auto_highlight } else { :suggest }}
         no_options="No machine has that code."
         placeholder="Type its code"
         required
