@@ -1,10 +1,11 @@
 import test_tabs { css }
 import server/scenarios { wait }
 import ./account { signed_in }
-import ./desk { break_needle }
+import ./desk { break_needle, open_desk }
 import ./history { record_two_days }
 import ./main { play }
 import ./searches { signing_off }
+import ./machines
 
 with scenarios
 
@@ -53,5 +54,20 @@ test "a month ends at midnight in Cambodia, and one that's still to come isn't o
       and tab.is_visible("Later")
     tab.click("Earlier")
     expect tab.is_visible("No breakage was recorded in this month.")
+  })
+}
+
+test "a machine's link leads to its own entries, and not those with a code like its own"
+    with test_tabs {
+  play(() => {
+    dara = open_desk()
+    dara.send(Server.machines.add("A-071", dara.send(Server.machines.list())[0].details))
+    for (machine, bundle) in [("A-07", "B-1"), ("A-071", "B-2"), ("B-02", "A-0742")] {
+      _ = dara.send(Server.desk.record(machine, bundle, [30], ""))
+    }
+
+    tab = dara.open_tab("/report")
+    tab.click("Machine A-07")
+    expect tab.texts(css(".machine")) == ["A-07"]
   })
 }
