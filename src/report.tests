@@ -4,6 +4,7 @@ import ./account { signed_in }
 import ./desk { break_needle, open_desk }
 import ./history { record_two_days }
 import ./main { play }
+import ./people { joined }
 import ./searches { signing_off }
 import ./machines
 
@@ -69,5 +70,30 @@ test "a machine's link leads to its own entries, and not those with a code like 
     tab = dara.open_tab("/report")
     tab.click("Machine A-07")
     expect tab.texts(css(".machine")) == ["A-07"]
+  })
+}
+
+test "every figure that links to the log leads to just that many entries" with test_tabs {
+  play(() => {
+    (dara, sokha, codes) = (open_desk(), joined("sokha", :officer), ["A-1", "A-12", "BA-1", "1"])
+    details = copy dara.send(Server.machines.list())[0].details
+    for i, code in codes {
+      dara.send(Server.machines.add(code, details))
+      for bundle in codes[..=i] {
+        _ = dara.send(Server.desk.record(code, bundle, if i == 2 { [38] } else { [30] }, ""))
+      }
+    }
+
+    sokha.send(signing_off(sokha, "A-12"))
+    tab = dara.open_tab("/report")
+    for (links, figures) in [(".stats > div", "dd"), (".ranking > li", "b")] {
+      counts = tab.texts(css("{links} {figures}"))
+      expect counts.size == 4
+      for i, count in counts {
+        tab.click(css("{links}:nth-child({i + 1}) a"))
+        expect "{tab.count(css(".machine"))}" == count
+        tab.back()
+      }
+    }
   })
 }
