@@ -52,6 +52,8 @@ fn matching_rows(db: State, viewer: Viewer, period: Period, query: Query) -> Lis
 
   statuses = query.filter_values("status")
   if not statuses.is_empty() { rows.retain(row => statuses.has(row.status.name)) }
+  machines = query.filter_values("machine")
+  if not machines.is_empty() { rows.retain(row => machines.has(row.machine)) }
   if not query.search.is_blank() { keep_matches(edit rows, query) }
   sort(edit rows, query.order("-number"))
   rows

@@ -5,6 +5,7 @@ import time
 import extra/data_table { DataTable, FilterOption, Query }
 import ../../share/findings { Status }
 import ../../src/history { LogRow, Period }
+import ../../src/machines { ListedMachine }
 import ./entry_card { StatusBadge }
 import ./layout { Shell }
 import ./words
@@ -22,6 +23,7 @@ view HistoryScreen(
     Period { first: @first, last: @last },
     Query { search: @search, filter: @filter, sort: @sort, page: @page, page_size: @page_size },
   )
+  live all_machines = await Server.machines.list()
   live query = Query {
     search: @search,
     filter: @filter,
@@ -30,7 +32,7 @@ view HistoryScreen(
     page_size: @page_size,
   }
 
-  live shown_columns = columns()
+  live shown_columns = columns(@all_machines)
   live table = data_table.table(
     @found.rows,
     row => "{row.number}",
@@ -79,13 +81,14 @@ view HistoryScreen(
   </DataTable>
 }
 
-fn columns() -> List<data_table.Column> {
+fn columns(machines: [ListedMachine]) -> List<data_table.Column> {
+  codes = machines.map(machine => FilterOption { value: machine.code, label: machine.code })
   statuses = Status.all.map(status => FilterOption { value: status.name, label: status.label })
   [
     data_table.column("bundle", "Bundle"),
     data_table.column("number", "No."),
     data_table.column("at", "Recorded", sortable: false),
-    data_table.column("machine", "Machine"),
+    data_table.column("machine", "Machine", options: codes),
     data_table.column("missing", "Missing"),
     data_table.column(
       "status",

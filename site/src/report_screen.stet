@@ -91,7 +91,7 @@ view MachineRanking(machines: List<MachineCount>, first: time.Date, last: time.D
     for ranked in machines {
       <li>
         <div>
-          <a href="/log?first={first}&last={last}&search={ranked.machine}">
+          <a href="/log?first={first}&last={last}&filter=machine:{ranked.machine}">
             "Machine {ranked.machine}"
           </a>
         </div>
