@@ -67,6 +67,15 @@ test "the log is narrowed by the factory's dates, by status or by a search, and 
   })
 }
 
+test "a search that's typed on a Khmer keyboard finds a name" {
+  play(() => {
+    dara = open_desk()
+    break_needle(dara, "B-1", [38])
+    query = Query { search: each("dara\u{200b}", "Line\u{200b}A") }
+    expect dara.send(Server.history.page(Period {}, query)).total == 1
+  })
+}
+
 test "the second page starts where the first one ends" {
   play(() => {
     query = Query { page: 2, page_size: 2 }
