@@ -2,7 +2,9 @@ import csv
 import test_tabs { BrowserTab, css }
 import server/scenarios { TestClient, wait }
 import ./desk { break_needle, open_desk }
+import ./machines { MachineDetails }
 import ./main { play }
+import ./needles { NeedleDetails }
 import ./people { joined }
 import ./searches { FoundPiece, signing_off }
 
@@ -73,6 +75,26 @@ test "a search that's typed on a Khmer keyboard finds a name" {
     break_needle(dara, "B-1", [38])
     query = Query { search: each("dara\u{200b}", "Line\u{200b}A") }
     expect dara.send(Server.history.page(Period {}, query)).total == 1
+  })
+}
+
+test "two spellings that differ only in their spaces are the same name" {
+  play(() => {
+    spaces = [" ", "", "\u{200b}", "\u{a0}", "\u{200b} "]
+    (sokha, saved_space) = (joined("sokha", :officer), each(spaces))
+    id = sokha.send(Server.needles.add(NeedleDetails { name: "ម្ជុល{saved_space}វែង", length: 38 }))
+    details = MachineDetails { line: "ខ្សែ{saved_space}មួយ", needle_type_id: id }
+    sokha.send(Server.machines.add("A-07", details))
+    break_needle(sokha, "B-1", [38])
+    for space in spaces {
+      name: Text = "{space}ម្ជុល{space}វែង{space}"
+      for (search, total) in [(copy name, 1), ("ខ្សែ{space}មួយ", 1), ("ខ្សែ{space}ពីរ", 0)] {
+        expect sokha.send(Server.history.page(Period {}, Query { search })).total == total
+      }
+
+      adding = Server.needles.add(NeedleDetails { name, length: 30 })
+      expect sokha.send(adding) fails e and e.message.contains("already")
+    }
   })
 }
 
