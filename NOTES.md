@@ -55,6 +55,6 @@ Nobody joins without an invitation, and someone who isn't signed in sees nothing
 - Bundle and machine codes are tidied, so "b 1042", "B1042" and "B-១០៤២" are all B-1042. They have Latin letters and digits.
 - At the desk, Enter only picks a machine whose whole code was typed or scanned. For part of a code, choose from the suggestions.
 - A machine's code never changes. Machines and needle types aren't deleted, but a machine can be taken out of use, and then takes no breakages.
-- No two needle types have the same name, whatever its case.
+- No two needle types have the same name, whatever its case or its spaces. The log's search ignores those too, including the invisible space of a Khmer keyboard.
 - Dates and times are Cambodia's, wherever the reader is.
 - An inspector can read until the end of the last day that the admin gave them. Someone who is made an inspector reads nothing until they have such a day, though one from an earlier visit still counts if it hasn't passed.

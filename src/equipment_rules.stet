@@ -44,7 +44,7 @@ fn takes_no_name_twice(before: State, after: State) -> Bool {
   after.needle_types.all_changes(before.needle_types, (id, _, now) => {
     named = now else return true
     after.needle_types.all().to_list().all(((other_id, other)) => {
-      other_id == id or unicode.name_key(other.name) != unicode.name_key(named.name)
+      other_id == id or not equipment.are_same_name(other.name, named.name)
     })
   })
 }

@@ -10,6 +10,7 @@ import ../share/typing
 import ./breakage { Breakage }
 import ./entry { Entry }
 import ./sheet
+import ./spacing
 import ./state { State, Viewer }
 
 // Both days are included, and none leaves that end open.
@@ -78,12 +79,14 @@ fn row_of(db: State, viewer: Viewer, number: Int, saved: Breakage) -> LogRow {
 
 // The search is one phrase, since as separate words "Line A" would match nearly everything.
 fn keep_matches(edit rows: List<LogRow>, query: Query) {
-  phrase = query.search.trim()
-  code = typing.tidy_code(phrase) else phrase
+  phrase = spacing.removed_from(query.search)
+  code = typing.tidy_code(query.search) else phrase
   rows.retain(row => {
     row.bundle.contains(code)
       or row.machine.contains(code)
-      or text_search.contains("{row.line}\n{row.needle}\n{row.clerk}", phrase)
+      or [row.line[..], row.needle[..], row.clerk[..]].any(
+        name => text_search.contains(spacing.removed_from(name), phrase)
+      )
   })
 }
 

@@ -49,7 +49,7 @@ fn details_of(needle: NeedleType) -> NeedleDetails {
 
 fn check_name_is_free(db: State, viewer: Viewer, id: Str, name: Str) {
   for other_id, other in db.all_needle_types(viewer) {
-    if other_id != id and unicode.name_key(other.name) == unicode.name_key(name) {
+    if other_id != id and equipment.are_same_name(other.name, name) {
       fail calls.invalid("There's already a needle type with that name.", field: "name")
     }
   }

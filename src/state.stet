@@ -9,7 +9,6 @@ part people_rules
 
 import calls
 import time
-import unicode
 import server/backend { Tx, User }
 import server/members
 import server/saved_state
