@@ -94,6 +94,7 @@ def check_log(officer):
     assert held == {f"B-{i}" for i in range(0, BREAKAGES, SHORT_EVERY)}
     assert officer.timed("history/page", period={}, query={})["total"] == BREAKAGES
     assert officer.timed("history/page", period={}, query={"search": "b19999"})["total"] == 1
+    assert officer.timed("history/page", period={}, query={"search": "ក" * 300_000})["total"] == 0
     assert officer.timed("history/spreadsheet", period={}, query={}).count("\n") == BREAKAGES + 1
     officer.timed("report/monthly", wanted=None)
 
