@@ -1,4 +1,5 @@
 // The log of every breakage, which inspectors search a page at a time.
+import calls
 import fields
 import text_search
 import time
@@ -47,13 +48,18 @@ export query spreadsheet(user: User, db: State, now: Now, period: Period, query:
   sheet.write(rows.map(row => Entry(db, viewer, row.number, db.breakage(viewer, row.number))))
 }
 
+// This has room for thousands of machines. Reading a filter of a megabyte would time out.
+const max_filter_size = 64_000
+
 fn matching_rows(db: State, viewer: Viewer, period: Period, query: Query) -> List<LogRow> {
+  if query.filter.size > max_filter_size { fail calls.invalid("Choose fewer machines.") }
+
   var rows = db.breakages_between(viewer, period.first else earliest, period.last else latest)
     .map(((number, saved)) => row_of(db, viewer, number, saved))
 
-  statuses = query.filter_values("status")
+  statuses = Set.of(query.filter_values("status"))
   if not statuses.is_empty() { rows.retain(row => statuses.has(row.status.name)) }
-  machines = query.filter_values("machine")
+  machines = Set.of(query.filter_values("machine"))
   if not machines.is_empty() { rows.retain(row => machines.has(row.machine)) }
   if not query.search.is_blank() { keep_matches(edit rows, query) }
   sort(edit rows, query.order("-number"))
@@ -79,16 +85,16 @@ fn row_of(db: State, viewer: Viewer, number: Int, saved: Breakage) -> LogRow {
 
 // The search is one phrase, since as separate words "Line A" would match nearly everything.
 fn keep_matches(edit rows: List<LogRow>, query: Query) {
-  phrase = spacing.removed_from(query.search)
-  code = typing.tidy_code(query.search) else phrase
+  phrase = folded(query.search)
+  code = typing.tidy_code(query.search) else spacing.removed_from(query.search)
   rows.retain(row => {
     row.bundle.contains(code)
       or row.machine.contains(code)
-      or [row.line[..], row.needle[..], row.clerk[..]].any(
-        name => text_search.contains(spacing.removed_from(name), phrase)
-      )
+      or [row.line[..], row.needle[..], row.clerk[..]].any(name => folded(name).contains(phrase))
   })
 }
+
+fn folded(text: Str) -> Text { text_search.fold(spacing.removed_from(text)) }
 
 fn sort(edit rows: List<LogRow>, order: data_table.Sort) {
   match order.field {

@@ -7,6 +7,7 @@ import os
 import re
 import subprocess
 import time
+import urllib.error
 import urllib.request
 import uuid
 
@@ -89,12 +90,23 @@ def fill_log(officer):
         list(pool.map(record, range(BREAKAGES)))
 
 
+def filter_by_machines(officer, count):
+    chosen = ",".join(f"machine:A-{i:02}" for i in range(count))
+    return officer.timed("history/page", period={}, query={"filter": chosen})
+
+
 def check_log(officer):
     held = {hold["bundle"] for hold in officer.timed("holds/board")["holds"]}
     assert held == {f"B-{i}" for i in range(0, BREAKAGES, SHORT_EVERY)}
     assert officer.timed("history/page", period={}, query={})["total"] == BREAKAGES
     assert officer.timed("history/page", period={}, query={"search": "b19999"})["total"] == 1
     assert officer.timed("history/page", period={}, query={"search": "ក" * 300_000})["total"] == 0
+    assert filter_by_machines(officer, 4_000)["total"] == BREAKAGES
+    try:
+        filter_by_machines(officer, 100_000)
+        assert False, "a filter of a megabyte is refused"
+    except urllib.error.HTTPError as refusal:
+        assert refusal.code == 400
     assert officer.timed("history/spreadsheet", period={}, query={}).count("\n") == BREAKAGES + 1
     officer.timed("report/monthly", wanted=None)
 
