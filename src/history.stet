@@ -48,11 +48,14 @@ export query spreadsheet(user: User, db: State, now: Now, period: Period, query:
   sheet.write(rows.map(row => Entry(db, viewer, row.number, db.breakage(viewer, row.number))))
 }
 
-// This has room for thousands of machines. Reading a filter of a megabyte would time out.
-const max_filter_size = 64_000
+// This has room for thousands of machines. Reading a filter or an order of a megabyte would time
+// out.
+const max_choices_size = 64_000
 
 fn matching_rows(db: State, viewer: Viewer, period: Period, query: Query) -> List<LogRow> {
-  if query.filter.size > max_filter_size { fail calls.invalid("Choose fewer machines.") }
+  if query.filter.size + query.sort.size > max_choices_size {
+    fail calls.invalid("Choose fewer machines.")
+  }
 
   var rows = db.breakages_between(viewer, period.first else earliest, period.last else latest)
     .map(((number, saved)) => row_of(db, viewer, number, saved))

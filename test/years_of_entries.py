@@ -90,9 +90,16 @@ def fill_log(officer):
         list(pool.map(record, range(BREAKAGES)))
 
 
-def filter_by_machines(officer, count):
-    chosen = ",".join(f"machine:A-{i:02}" for i in range(count))
-    return officer.timed("history/page", period={}, query={"filter": chosen})
+def choices(count):
+    return ",".join(f"machine:A-{i:02}" for i in range(count))
+
+
+def is_refused(officer, query):
+    try:
+        officer.call("history/page", period={}, query=query)
+        return False
+    except urllib.error.HTTPError as refusal:
+        return refusal.code == 400
 
 
 def check_log(officer):
@@ -101,12 +108,9 @@ def check_log(officer):
     assert officer.timed("history/page", period={}, query={})["total"] == BREAKAGES
     assert officer.timed("history/page", period={}, query={"search": "b19999"})["total"] == 1
     assert officer.timed("history/page", period={}, query={"search": "ក" * 300_000})["total"] == 0
-    assert filter_by_machines(officer, 4_000)["total"] == BREAKAGES
-    try:
-        filter_by_machines(officer, 100_000)
-        assert False, "a filter of a megabyte is refused"
-    except urllib.error.HTTPError as refusal:
-        assert refusal.code == 400
+    widest = {"filter": choices(4_000), "sort": "-missing"}
+    assert officer.timed("history/page", period={}, query=widest)["total"] == BREAKAGES
+    assert all(is_refused(officer, {part: choices(100_000)}) for part in ["filter", "sort"])
     assert officer.timed("history/spreadsheet", period={}, query={}).count("\n") == BREAKAGES + 1
     officer.timed("report/monthly", wanted=None)
 
