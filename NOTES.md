@@ -13,6 +13,10 @@ The brief is silent on these, so each has a decision that the owner may want to 
 8. **Is Khmer needed?** The screens are in English. Names and notes can be in Khmer, and lengths and codes can be typed in Khmer digits.
 9. **Can a misspelled name be corrected?** Only until that person joins, by inviting them again. A new name would otherwise show on all of their old entries.
 10. **Should an admin who's added by ADMIN_EMAIL be logged?** They aren't, and each is named "Admin", so the history doesn't tell two of them apart.
+11. **May two accounts have the same name?** They may, since two people can. So an admin can invite a second "Sokha" as the officer, at their own address, and sign a search that reads just like hers. Under Changes it looks like an invitation that was sent again. The alternative is to show an account number beside every name.
+12. **May the clerk alone release a held bundle by entering a piece that turned up?** They may, since the needle is then no longer short. The log's list and the report then call it "Whole needle", and only the bundle's screen and the spreadsheet say that a piece came later. The alternative is for the officer to confirm such a piece.
+13. **Can a piece that's entered after a search be corrected?** It can't. A slip there turns "Searched, not found" into "Searched, all found" for good, though it changes no hold. The alternative is to allow striking out just those pieces.
+14. **Are bundle codes ever reused?** They're taken to be unique. A sign-off sends back all of its bundle's entries, and is refused above 2 MB, which is about 6,000 plain entries or 430 with 30 pieces and the longest Khmer note. Such a bundle couldn't be signed off. The alternative is to send back a digest.
 
 ## Rules that always hold
 
@@ -56,5 +60,6 @@ Nobody joins without an invitation, and someone who isn't signed in sees nothing
 - At the desk, Enter only picks a machine whose whole code was typed or scanned. For part of a code, choose from the suggestions.
 - A machine's code never changes. Machines and needle types aren't deleted, but a machine can be taken out of use, and then takes no breakages.
 - No two needle types have the same name, whatever its case or its spaces. The log's search ignores those too, including the invisible space of a Khmer keyboard.
+- If two admins change the same person's access, the change that arrives last stands, and both are logged.
 - Dates and times are Cambodia's, wherever the reader is.
 - An inspector can read until the end of the last day that the admin gave them. Someone who is made an inspector reads nothing until they have such a day, though one from an earlier visit still counts if it hasn't passed.

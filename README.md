@@ -17,7 +17,7 @@ Open http://127.0.0.1:8081 and sign in. Invite a clerk and a compliance officer 
 
 ## What's proved
 **For every change to the records,** including any that's added later (src/rules.stet):
-- Only the compliance officer can sign off a search, add or rename a needle type, lower its length, give a machine a shorter needle type, or change the tolerance.
+- Only the compliance officer can sign off a search, add or rename a needle type, lower its length, give a machine a shorter needle type, or change the tolerance. That doesn't cover which of the officer's types a new machine gets, or which machine the clerk names.
 - Only a clerk or the officer can write in the log of breakages, and an inspector can't change the equipment. Only an admin can set a name or an inspector's last day.
 - A new breakage is at a machine that's in use, and gets that machine's line and needle type, and the factory's tolerance. It has at most 30 pieces, which never add up to more than its needle and that tolerance.
 - A breakage or a machine is saved under a code that leads back to it when it's typed as it's shown. That other spellings lead there too, such as "b 1042" or Khmer digits, is only tested.
@@ -27,13 +27,13 @@ Open http://127.0.0.1:8081 and sign in. Invite a clerk and a compliance officer 
 
 **For the answers that the page is sent** (src/bundles.stet and src/holds.stet):
 - Checking a ticket says "on hold" exactly when a breakage with its code is short by more than the tolerance and hasn't been searched. It lists every breakage with that code, and no other.
-- Whatever the settings, a breakage that hasn't been searched holds its bundle if over 2 mm is missing, or if nothing was handed in.
+- Whatever the tolerance, a breakage that hasn't been searched holds its bundle if its pieces are over 2 mm short of the length that it was recorded with, or if it has no pieces.
 - The board has exactly the bundles that are on hold, each once, with the breakages that hold it.
 - Each entry in those two answers has the saved pieces, status, names and times. The order of the lists, and the board's count for today, are only tested.
 - Both answer staff, and an inspector until their last day has passed, and refuse anyone else. Working out the date in Cambodia is only tested.
 
 **For what people do** (src/desk.stet, src/pieces.stet, src/searches.stet and src/people.stet):
-- The desk accepts every valid breakage from a clerk or the officer, and saves what was entered. Whatever the settings, the bundle is on hold at once if over 2 mm is missing, and recording a breakage never releases one.
+- The desk accepts every valid breakage from a clerk or the officer, and saves what was entered. Whatever the tolerance, the bundle is on hold at once if the pieces are over 2 mm short of that machine's needle type, and recording a breakage never releases one.
 - A search covers only the breakages that the page sent back as holding the bundle, and only if they're still just as they were shown. It releases that bundle and no other. Only `sign_off` may call the function that saves a search.
 - A piece is only added to, or struck out of, an entry that's still as it was shown.
 - Only an admin can invite someone, withdraw an invitation, give a role, or disable or enable an account, and each is logged under that person's name. The compiler keeps other code from making those calls, or from using the library's ways to sign up (src/main.stet and package.stet). An admin who's added by ADMIN_EMAIL isn't logged.
@@ -48,10 +48,10 @@ A change is refused if it gives two needle types the same name, or writes in the
 - **All that the page does,** including that it draws those answers and sends back what it showed. So are the log's search, the spreadsheet, the report and the wording of the log of changes.
 - **People who act at once.** Six calls from one screen are tried in all 720 orders. Through the real server, three people work on one bundle, and a sign-off races a dismissal, each in hundreds of runs (src/races.tests). Other tests lose replies, and crash the server.
 - **Signing in, passwords and secrets.** Each role calls every route. No reply may depend on an email address unless it's to an admin, or on a breakage if it's to someone whose access has ended (src/access.tests).
-- **Size.** A script runs 20,000 breakages and a restart through the built server.
+- **Size.** A script runs 20,000 breakages and a restart through the built server, and then the longest searches and filters.
 
 ## What it can't know
-It can't tell whether a length was measured honestly, or a bundle was really searched. It shows who said so, and when. An admin can make anyone the compliance officer, including a second account of their own, and can demote or disable another admin. Inspectors see all of that under Changes.
+It can't tell whether a length was measured honestly, or a bundle was really searched. It shows the name of whoever said so, and when. An admin can make anyone the compliance officer, including a second account of their own, and can demote or disable another admin. Inspectors see all of that under Changes, but only by name, so they can't tell apart two accounts that have the same one.
 
 ## The code
 Start at src/breakage.stet, which says when a bundle is held. src/state.stet has the tables, which are private, src/access.stet is the only way to read them, and src/rules.stet says how they may change. Most other files in src/ export what the screens in site/src/ call, and share/ has what both sides use.

@@ -43,7 +43,7 @@ pub fn Breakage.tally(self) -> Tally {
 pub fn Breakage.status(self) -> Status {
   claim (result is :on_hold) == @is_short_and_unsearched()
 
-  // Whatever the settings, a bundle isn't let go unsearched with over 2 mm of a needle missing, or
+  // Whatever the tolerance, a bundle isn't let go unsearched with over 2 mm of a needle missing, or
   // when nothing was handed in.
   claim if result is not :on_hold and @search is none { @shortfall() <= 2 and @pieces.size > 0 }
 

@@ -34,7 +34,7 @@ export mutation record(
       and saved.pieces.map(piece => piece.length) == pieces
   }
 
-  // A bundle with over 2 mm of needle missing is on hold at once, whatever the settings.
+  // A bundle with over 2 mm of needle missing is on hold at once, whatever the tolerance.
   claim if succeeds
       and (old db).needle_at(machine) is some(needle)
       and needle.length - pieces.sum(piece => Mm(piece)) > 2 {

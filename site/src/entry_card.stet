@@ -54,7 +54,12 @@ pub view EntryCard(entry: Entry, may_edit: Bool) {
     <LatePieceDialog entry={entry} seen={@decision.seen} on.close={@is_adding = false}/>
   }
   if @struck_index is some(index) {
-    <StrikeDialog entry={entry} seen={@decision.seen} index={index} on.close={@struck_index = none}/>
+    <StrikeDialog
+      entry={entry}
+      seen={@decision.seen}
+      index={index}
+      on.close={@struck_index = none}
+    />
   }
 }
 
