@@ -1,7 +1,9 @@
 import calls { Edit }
 import tasks
 import test_tabs { BrowserTab, css }
+import extra/data_table { Query }
 import server/scenarios { TestClient, anonymous, kill, start, wait }
+import ./history { LogRow, Period }
 import ./machines { MachineDetails, add_two_machines }
 import ./main { play }
 import ./needles { NeedleDetails }
@@ -252,5 +254,46 @@ test "a breakage is recorded once, whatever the network does" with test_tabs {
     wait(45s)
     expect dara.send(Server.bundles.find("B-7")).entries.size == 1
       and tab.address() == "/bundles/B-7"
+  })
+}
+
+// ## A form that isn't recorded yet
+
+const unrecorded = "This breakage isn't recorded yet."
+const typed_form: List<Text> = ["A-07", "B-77", "25,4", "9", "Hit the zip"]
+const empty_form: List<Text> = ["", "", "", "", ""]
+
+fn form_values(tab: BrowserTab) -> List<Text> {
+  ["Machine", "Bundle", "Piece 1", "Piece 2", "Note (optional)"].map(label => tab.value(label))
+}
+
+fn type_form(tab: BrowserTab) {
+  fill_in(tab, "B-77", ["25,4", "9"])
+  tab.type("Note (optional)", "Hit the zip")
+}
+
+fn log_of(client: TestClient) -> List<LogRow> {
+  client.send(Server.history.page(Period {}, Query {})).rows
+}
+
+test "the desk keeps its form through another screen and a reload, until it's recorded"
+    with test_tabs {
+  play(() => {
+    dara = open_desk()
+    tab = dara.open_tab("/desk")
+    type_form(tab)
+    tab.click("Record the breakage")
+    tab.click("Go back")
+    tab.click("Equipment")
+    tab.click("Desk")
+    tab.reload()
+    expect form_values(tab) == typed_form and tab.is_visible(unrecorded) and log_of(dara).is_empty()
+
+    tab.click("Record the breakage")
+    tab.click("Record and hold")
+    expect log_of(dara).map(row => (row.bundle, row.missing)) == [("B-77", 3.6)]
+    expect tab.is_visible("Hit the zip")
+    tab.click("Desk")
+    expect form_values(tab) == empty_form and not tab.is_visible(unrecorded)
   })
 }
