@@ -60,3 +60,11 @@ test "a new factory's first screen says how to begin" with test_tabs {
     expect tab.is_visible("The log is empty") and tab.is_visible("0 breakages today")
   })
 }
+
+test "the menu leads back to the holds" with test_tabs {
+  play(() => {
+    tab = signed_in("admin").open_tab("/account")
+    tab.click("Holds")
+    expect tab.address() == "/" and tab.is_visible("No bundle is on hold")
+  })
+}
