@@ -68,3 +68,14 @@ test "the menu leads back to the holds" with test_tabs {
     expect tab.address() == "/" and tab.is_visible("No bundle is on hold")
   })
 }
+
+test "each link in the menu opens its own screen, for each role" with test_tabs {
+  play(() => {
+    tab = joined("ann", each(:inspector, :clerk, :officer, :admin)).open_tab("/account")
+    for label in tab.texts(css("nav a")) {
+      tab.click(css("nav a", text: label))
+      expect tab.texts(css("nav [aria-current=page]")) == [label]
+        and not tab.is_visible(css(".refusal"))
+    }
+  })
+}
