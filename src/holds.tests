@@ -72,9 +72,9 @@ test "the menu leads back to the holds" with test_tabs {
 test "each link in the menu opens its own screen, for each role" with test_tabs {
   play(() => {
     tab = joined("ann", each(:inspector, :clerk, :officer, :admin)).open_tab("/account")
-    for label in tab.texts(css("nav a")) {
-      tab.click(css("nav a", text: label))
-      expect tab.texts(css("nav [aria-current=page]")) == [label]
+    for label in tab.texts(css("header nav a")) {
+      tab.click(css("header nav a", text: label))
+      expect tab.texts(css("header nav [aria-current=page]")) == [label]
         and not tab.is_visible(css(".refusal"))
     }
   })

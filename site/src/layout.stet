@@ -64,8 +64,9 @@ pub view Shell(children: view()) in Layout {
 // `section` is the first part of the address, or "" for the first screen.
 view NavLink(section: Str, icon: icons.Drawing, label: Str) {
   live is_current = (router.segments().first() else "") == section
+  live address: Href = if section.is_empty() { "/" } else { "/{section}" }
 
-  <a href="/{section}" aria-current={if @is_current { "page" }}>
+  <a href={@address} aria-current={if @is_current { "page" }}>
     <Icon name={icon}/>{label}
   </a>
 }
