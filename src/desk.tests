@@ -3,6 +3,7 @@ import tasks
 import test_tabs { BrowserTab, css }
 import extra/data_table { Query }
 import server/scenarios { TestClient, anonymous, kill, start, wait }
+import ./account { sign_in_by_form }
 import ./history { LogRow, Period }
 import ./machines { MachineDetails, add_two_machines }
 import ./main { play }
@@ -295,5 +296,99 @@ test "the desk keeps its form through another screen and a reload, until it's re
     expect tab.is_visible("Hit the zip")
     tab.click("Desk")
     expect form_values(tab) == empty_form and not tab.is_visible(unrecorded)
+  })
+}
+
+// The ways to leave the desk and come back to it.
+type Detour = link | back | reload | address | new_tab | sign_out | other_account
+
+fn switch_account(tab: BrowserTab, name: Str) {
+  tab.click("Sign out")
+  sign_in_by_form(tab, name, "a-password")
+  tab.click("Desk")
+}
+
+fn come_back(dara: TestClient, tab: BrowserTab, detour: Detour) -> BrowserTab {
+  match detour {
+    :link => {
+      tab.click("Holds")
+      tab.click("Desk")
+    }
+    :back => {
+      tab.click("Holds")
+      tab.back()
+    }
+    :reload => tab.reload()
+    :address => tab.visit("/desk")
+    :new_tab => {
+      tab.close()
+      return dara.open_tab("/desk")
+    }
+    :sign_out => switch_account(tab, "dara")
+    :other_account => {
+      switch_account(tab, "malis")
+      expect form_values(tab) == empty_form and not tab.screen().contains("B-77")
+      switch_account(tab, "dara")
+    }
+  }
+
+  tab
+}
+
+type Ending = typed | declined | refused | cleared | recorded
+
+test "however the desk is left, its form comes back just if it wasn't recorded or cleared"
+    with test_tabs {
+  set_time_limit(5m)
+  play(() => {
+    (dara, ending) = (open_desk(), each(Ending.all))
+    var tab = dara.open_tab("/desk"), expected = copy typed_form
+    type_form(tab)
+    match ending {
+      :typed => {}
+      :declined => {
+        tab.click("Record the breakage")
+        tab.click("Go back")
+      }
+      :refused => {
+        expected[3] = "90"
+        tab.type("Piece 2", "90")
+        tab.click("Record the breakage")
+      }
+      :cleared => {
+        tab.reload()
+        tab.click("Clear the form")
+      }
+      :recorded => {
+        tab.click("Record the breakage")
+        tab.click("Record and hold")
+        tab.back()
+      }
+    }
+
+    is_kept = ending is :typed | :declined | :refused
+    tab = come_back(dara, tab, each(Detour.all))
+    expect form_values(tab) == if is_kept { expected } else { empty_form }
+    expect tab.is_visible(unrecorded) == is_kept
+    expect log_of(dara).size == if ending is :recorded { 1 } else { 0 }
+  })
+}
+
+test "a form that's on its way as the desk is left is recorded or comes back, but not both"
+    with test_tabs {
+  set_time_limit(5m)
+  play(() => {
+    dara = open_desk()
+    first = dara.open_tab("/desk")
+    type_form(first)
+    first.click("Record the breakage")
+    first.set_allowed(:dialogs, true)
+    first.set_network(each(:lost_request(1), :lost_reply(1), :late_request(5s)))
+    first.click("Record and hold")
+    tab = come_back(dara, first, each(:link, :reload, :new_tab))
+    wait(2m)
+    tab.visit("/desk")
+    expect form_values(tab) == if log_of(dara).is_empty() { typed_form } else { empty_form }
+    expect log_of(dara).size <= 1
   })
 }
