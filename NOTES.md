@@ -47,6 +47,7 @@ Nobody joins without an invitation, and someone who isn't signed in sees nothing
 ### Breakages and searches
 - Lengths are in millimeters, to two decimal places. A piece's length can be typed with a comma for the point. A needle is 10 to 100 mm long.
 - The tolerance is for the whole factory. It starts at 0.50 mm, and can be set from 0 to 2 mm. A needle that's short by exactly the tolerance counts as whole.
+- The desk keeps its form on that browser, for that account alone, until it's recorded or discarded. It outlasts a sign-out, but not six months of nobody opening it. A form that comes back says that it isn't recorded yet, and one that's open in another tab is offered to continue.
 - A breakage can be recorded with no pieces at all, and has at most 30, counting those that were struck out.
 - A breakage that was recorded under the wrong bundle is recorded again under the right one. The wrong one stays on hold until it's searched, since cancelling an entry would be a way round the hold.
 - A piece that turns up later is added to its breakage, even after a search, and the clerk alone can release a bundle in that way.

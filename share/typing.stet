@@ -7,6 +7,8 @@ pub fn read_length(typed: Str) -> PieceLength? {
   PieceLength.of(try Mm.read(number.trim()))
 }
 
+pub const length_advice = "Enter millimeters, such as 12.5."
+
 const max_code_size = 32
 
 type Kind = letter | digit

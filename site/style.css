@@ -33,6 +33,8 @@
 
 /* The desk */
 .desk { display: grid; grid-template-columns: repeat(auto-fit, minmax(min(21rem, 100%), 1fr)); align-items: start; gap: 2rem; max-width: none }
+.kept { display: contents }
+.kept.alert { display: block }
 .desk input { font-size: 1.15rem }
 .desk .primary { width: 100%; min-height: 3rem; font-size: 1.05rem }
 .piece-fields { display: grid; grid-template-columns: repeat(auto-fill, minmax(7.5rem, 1fr)); gap: .75rem }

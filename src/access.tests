@@ -3,7 +3,7 @@ import server/access_test { Customer }
 import server/scenarios { anonymous }
 import server/two_worlds
 import ./account { signed_in }
-import ./desk { break_needle }
+import ./desk { break_needle, recording }
 import ./machines { add_two_machines }
 import ./main { play }
 import ./people { invited, joined }
@@ -55,7 +55,7 @@ test "someone whose access has ended can't tell that a needle broke" with scenar
     _ = worlds.secretly_either(
       owner: dara,
       outsiders: [ingrid, leaver, anonymous()],
-      () => dara.post_call(Server.desk.record("A-07", "B-1", [30], "Hit the zip")),
+      () => dara.post_call(recording("A-07", "B-1", [30], "Hit the zip")),
       () => dara.post_call(other_write),
     )
   })

@@ -1,44 +1,47 @@
 // The needle desk, where a breakage and its pieces are recorded.
 import calls
 import server/backend { Tx }
-import ../share/lengths { Mm, PieceLength }
+import ../share/lengths { Mm }
 import ../share/roles { Role }
 import ../share/typing
 import ./breakage { Breakage, Note, Piece }
 import ./stamp { Stamp }
 import ./state { State }
 
+// The desk's form, as it was typed. A blank piece is a field that wasn't needed. The page sends its
+// whole draft, since only then can it tell, after a lost reply and a reload, that this was
+// recorded.
+pub data Slip { machine: Text, bundle: Text, pieces: List<Text>, note: Note }
+
 // Returns the new entry's number. The needle and the tolerance are the server's, and not the
 // page's.
-export mutation record(
-  edit db: State,
-  edit tx: Tx,
-  machine: Text,
-  bundle: Text,
-  pieces: List<PieceLength>,
-  note: Note,
-) -> Int {
+export mutation record(edit db: State, edit tx: Tx, slip: Slip) -> Int {
+  spec entered = slip.pieces.filter_map(typed => typing.read_length(typed))
+  spec fitted = (old db).needle_at(typing.tidy_code(slip.machine) else slip.machine)
+
   // Nothing else stops a breakage from being recorded, since that would leave its bundle free.
   claim succeeds
     == ([Role.clerk.rank, Role.officer.rank].has((old tx).role)
-      and typing.tidy_code(bundle) is not none
-      and pieces.size <= 30
-      and (old db).needle_at(machine) is some(needle)
-      and pieces.sum(piece => Mm(piece)) <= needle.length + (old db).saved_tolerance())
+      and typing.tidy_code(slip.bundle) is not none
+      and slip.pieces.all(typed => typed.is_blank() or typing.read_length(typed) is not none)
+      and entered.size <= 30
+      and fitted is some(needle)
+      and entered.sum(piece => Mm(piece)) <= needle.length + (old db).saved_tolerance())
 
   // What's saved is what the clerk entered, under the code that checking the ticket looks up.
   claim if succeeds {
     db.saved_breakage(result) is some(saved)
-      and saved.bundle == typing.tidy_code(bundle)
-      and (saved.machine, saved.note) == (machine, note)
-      and saved.pieces.map(piece => piece.length) == pieces
+      and saved.bundle == typing.tidy_code(slip.bundle)
+      and saved.machine == (typing.tidy_code(slip.machine) else slip.machine)
+      and saved.note == slip.note
+      and saved.pieces.map(piece => piece.length) == entered
   }
 
   // A bundle with over 2 mm of needle missing is on hold at once, whatever the tolerance.
   claim if succeeds
-      and (old db).needle_at(machine) is some(needle)
-      and needle.length - pieces.sum(piece => Mm(piece)) > 2 {
-    typing.tidy_code(bundle) is some(code) and db.holds(code)
+      and fitted is some(needle)
+      and needle.length - entered.sum(piece => Mm(piece)) > 2 {
+    typing.tidy_code(slip.bundle) is some(code) and db.holds(code)
   }
 
   // Recording a breakage never releases a bundle.
@@ -49,7 +52,13 @@ export mutation record(
   }
 
   viewer = state.permit(tx, :work_at_desk)
-  code = typing.tidy_code(bundle) else fail calls.invalid(typing.code_advice, field: "bundle")
+  code = typing.tidy_code(slip.bundle) else fail calls.invalid(typing.code_advice, field: "bundle")
+  if slip.pieces.any(typed => not typed.is_blank() and typing.read_length(typed) is none) {
+    fail calls.invalid(typing.length_advice)
+  }
+
+  pieces = slip.pieces.filter_map(typed => typing.read_length(typed))
+  machine = typing.tidy_code(slip.machine) else copy slip.machine
   setup = db.machine(viewer, machine)
     else fail calls.invalid("There's no such machine.", field: "machine")
   if not setup.is_in_use {
@@ -65,7 +74,7 @@ export mutation record(
     line: setup.line,
     needle: db.needle_type(viewer, setup.needle_type_id),
     tolerance: db.current_tolerance(viewer),
-    note,
+    note: slip.note,
     recorded: Stamp(tx),
     pieces: pieces.map(length => Piece { length, origin: :handed_in, added: Stamp(tx) }),
   })

@@ -3,7 +3,8 @@ import tasks
 import test_tabs { BrowserTab, css }
 import extra/data_table { Query }
 import server/scenarios { TestClient, anonymous, kill, start, wait }
-import ./account { sign_in_by_form }
+import ../share/lengths { PieceLength }
+import ./account { sign_in_by_form, signed_in }
 import ./history { LogRow, Period }
 import ./machines { MachineDetails, add_two_machines }
 import ./main { play }
@@ -21,9 +22,18 @@ pub fn open_desk() -> TestClient {
   dara
 }
 
+pub fn recording(
+  machine: Str,
+  bundle: Str,
+  pieces: [PieceLength],
+  note: Str,
+) -> calls.ExportCall<Int> {
+  Server.desk.record(Slip { machine, bundle, pieces: pieces.map(length => "{length}"), note })
+}
+
 // Records a breakage at A-07, whose needle is 38 mm long.
 pub fn break_needle(clerk: TestClient, bundle: Str, take pieces: List<PieceLength>) {
-  _ = clerk.send(Server.desk.record("A-07", bundle, pieces, ""))
+  _ = clerk.send(recording("A-07", bundle, pieces, ""))
 }
 
 pub fn is_held(client: TestClient, bundle: Str) -> Bool {
@@ -46,8 +56,8 @@ test "a bundle is held if any of its breakages is short, however its code is typ
 test "the pieces are compared with the needle of their own machine" {
   play(() => {
     dara = open_desk()
-    _ = dara.send(Server.desk.record("A-07", "B-1", [33.3], ""))
-    _ = dara.send(Server.desk.record("B-02", "B-2", [33.3], ""))
+    _ = dara.send(recording("A-07", "B-1", [33.3], ""))
+    _ = dara.send(recording("B-02", "B-2", [33.3], ""))
     expect is_held(dara, "B-1") and not is_held(dara, "B-2")
   })
 }
@@ -73,8 +83,10 @@ test "a breakage that can't be right is refused, with the reason" {
     expect break_needle(dara, "B-1", List.filled(31, 1)) fails e
       and e.message == "A breakage can have at most 30 pieces."
     expect break_needle(dara, " ", [38]) fails e and e.message == typing.code_advice
-    expect dara.send(Server.desk.record("Z-1", "B-1", [], "")) fails e
+    expect dara.send(recording("Z-1", "B-1", [], "")) fails e
       and e.message == "There's no such machine."
+    unreadable = Slip { machine: "A-07", bundle: "B-1", pieces: ["38", "1..5"], note: "" }
+    expect dara.send(Server.desk.record(unreadable)) fails e and e.message == typing.length_advice
 
     details = copy dara.send(Server.machines.list())[0].details
     _ = dara.send(Server.machines.update("A-07", Edit.of(details, MachineDetails {
@@ -102,7 +114,7 @@ test "clerks who record at the same moment get different numbers, with no gap" (
   play(() => {
     clerks = [open_desk(), joined("bopha", :clerk), joined("vanna", :clerk)]
     simulate(only: [], () => {
-      numbers = tasks.map_index(3, i => clerks[i].send(Server.desk.record("A-07", "B-1", [], "")))
+      numbers = tasks.map_index(3, i => clerks[i].send(recording("A-07", "B-1", [], "")))
       expect numbers.sorted() == [1, 2, 3]
     })
   })
@@ -112,7 +124,7 @@ test "a breakage is saved once, and still holds, if the server crashes or its di
   play(() => {
     dara = open_desk()
     (same_call, recording) =
-      (dara.with_header("idempotency-key", "k1"), Server.desk.record("A-07", "B-1", [30], ""))
+      (dara.with_header("idempotency-key", "k1"), recording("A-07", "B-1", [30], ""))
     _ = simulate(() => same_call.post_call(recording))
     expect same_call.send(recording) == 1
     kill()
@@ -357,7 +369,8 @@ test "however the desk is left, its form comes back just if it wasn't recorded o
       }
       :cleared => {
         tab.reload()
-        tab.click("Clear the form")
+        tab.click("Discard")
+        expect form_values(tab) == empty_form
       }
       :recorded => {
         tab.click("Record the breakage")
@@ -370,7 +383,7 @@ test "however the desk is left, its form comes back just if it wasn't recorded o
     tab = come_back(dara, tab, each(Detour.all))
     expect form_values(tab) == if is_kept { expected } else { empty_form }
     expect tab.is_visible(unrecorded) == is_kept
-    expect log_of(dara).size == if ending is :recorded { 1 } else { 0 }
+    expect log_of(signed_in("dara")).size == if ending is :recorded { 1 } else { 0 }
   })
 }
 
@@ -389,6 +402,25 @@ test "a form that's on its way as the desk is left is recorded or comes back, bu
     wait(2m)
     tab.visit("/desk")
     expect form_values(tab) == if log_of(dara).is_empty() { typed_form } else { empty_form }
-    expect log_of(dara).size <= 1
+    expect not tab.screen().contains("may already have been saved")
+    expect tab.is_visible(unrecorded) == log_of(dara).is_empty() and log_of(dara).size <= 1
+  })
+}
+
+test "a form that's continued in a second tab is recorded from there, and leaves the first"
+    with test_tabs {
+  play(() => {
+    dara = open_desk()
+    first = dara.open_tab("/desk")
+    type_form(first)
+    second = dara.open_tab("/desk")
+    second.click("Continue here")
+    expect form_values(second) == typed_form
+    second.click("Record the breakage")
+    second.click("Record and hold")
+    wait(5s)
+    expect form_values(first) == empty_form and log_of(dara).size == 1
+    first.reload()
+    expect not first.screen().contains("B-77")
   })
 }

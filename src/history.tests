@@ -1,7 +1,7 @@
 import csv
 import test_tabs { BrowserTab, css }
 import server/scenarios { TestClient, wait }
-import ./desk { break_needle, open_desk }
+import ./desk { break_needle, open_desk, recording }
 import ./machines { MachineDetails }
 import ./main { play }
 import ./needles { NeedleDetails }
@@ -18,7 +18,7 @@ pub fn record_two_days() -> TestClient {
   wait(9h)
   break_needle(dara, "B-2", [26])
   break_needle(dara, "B-3", [35])
-  _ = dara.send(Server.desk.record("B-02", "B-4", [31.3], ""))
+  _ = dara.send(recording("B-02", "B-4", [31.3], ""))
   break_needle(sokha, "B-5", [20, 13])
   sokha.send(signing_off(sokha, "B-2"))
   sokha.send(signing_off(sokha, "B-3", [FoundPiece { number: 3, length: 3 }]))
@@ -122,7 +122,7 @@ test "the spreadsheet has every row that matches, with its pieces and its search
 test "a note can't run as a formula in an inspector's spreadsheet" {
   play(() => {
     dara = open_desk()
-    _ = dara.send(Server.desk.record("A-07", "B-1", [38], "=1+1"))
+    _ = dara.send(recording("A-07", "B-1", [38], "=1+1"))
     expect dara.send(Server.history.spreadsheet(Period {}, Query {})).contains("'=1+1")
   })
 }

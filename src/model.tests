@@ -7,7 +7,7 @@ import server/saved_state
 import ../share/lengths { Mm }
 import ../share/roles { Role }
 import ./bundles { Bundle }
-import ./desk
+import ./desk { Slip }
 import ./needles { NeedleDetails }
 import ./pieces
 import ./searches { FoundPiece }
@@ -152,7 +152,14 @@ fn call(edit db: State, edit tx: saved_state.Tx, model: Model, shown: Bundle, ac
   match act {
     :record(lengths) => {
       typed = shown.code.lower_ascii().replace("-", "")
-      _ = desk.record(edit db, edit tx, "A-07", typed, lengths.map(it => Mm.units(it)), "")
+      slip = Slip {
+        machine: "a07",
+        bundle: typed,
+        pieces: lengths.map(it => "{Mm.units(it)}") + [""],
+        note: "",
+      }
+
+      _ = desk.record(edit db, edit tx, slip)
     }
     :add(which, length) => {
       seen = Seen.of(shown.entries[position(which, shown.entries.size)])

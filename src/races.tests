@@ -8,7 +8,7 @@ import server/scenarios { TestClient, wait }
 import ../share/lengths { Mm }
 import ../share/roles { Role }
 import ./bundles { Bundle }
-import ./desk { break_needle, open_desk }
+import ./desk { break_needle, open_desk, recording }
 import ./main { play }
 import ./model { Act, Model, Row, found_pieces, position, rows_of }
 import ./people { invited, joined }
@@ -85,7 +85,7 @@ fn look(client: TestClient) -> Call<Request, Answer> {
 fn send(client: TestClient, shown: Bundle, act: Act) -> Answer {
   reply = match act {
     :record(lengths) =>
-      client.post_call(Server.desk.record("A-07", "b1", lengths.map(it => Mm.units(it)), ""))
+      client.post_call(recording("A-07", "b1", lengths.map(it => Mm.units(it)), ""))
     :add(which, length) => {
       seen = Seen.of(shown.entries[position(which, shown.entries.size)])
       client.post_call(Server.pieces.add(seen, Mm.units(length), "On the floor"))

@@ -1,7 +1,7 @@
 import test_tabs { css }
 import server/scenarios { wait }
 import ./account { signed_in }
-import ./desk { break_needle, open_desk }
+import ./desk { break_needle, open_desk, recording }
 import ./history { record_two_days }
 import ./main { play }
 import ./people { joined }
@@ -64,7 +64,7 @@ test "a machine's link leads to its own entries, and not those with a code like 
     dara = open_desk()
     dara.send(Server.machines.add("A-071", dara.send(Server.machines.list())[0].details))
     for (machine, bundle) in [("A-07", "B-1"), ("A-071", "B-2"), ("B-02", "A-0742")] {
-      _ = dara.send(Server.desk.record(machine, bundle, [30], ""))
+      _ = dara.send(recording(machine, bundle, [30], ""))
     }
 
     tab = dara.open_tab("/report")
@@ -80,7 +80,7 @@ test "every figure that links to the log leads to just that many entries" with t
     for i, code in codes {
       dara.send(Server.machines.add(code, details))
       for bundle in codes[..=i] {
-        _ = dara.send(Server.desk.record(code, bundle, if i == 2 { [38] } else { [30] }, ""))
+        _ = dara.send(recording(code, bundle, if i == 2 { [38] } else { [30] }, ""))
       }
     }
 

@@ -2,7 +2,7 @@ import tasks
 import test_tabs { BrowserTab, css }
 import server/scenarios { TestClient, kill, start, wait }
 import ./bundles { verdict }
-import ./desk { break_needle, is_held, open_desk }
+import ./desk { break_needle, is_held, open_desk, recording }
 import ./main { play }
 import ./people { invited, joined }
 import ./pieces { first_entry }
@@ -139,7 +139,7 @@ test "a needle that breaks at the moment of a sign-off still holds the bundle" (
         if i == 0 {
           sokha.post_call(signing)
         } else {
-          dara.post_call(Server.desk.record("A-07", "B-1", [20], ""))
+          dara.post_call(recording("A-07", "B-1", [20], ""))
         }
       })
 

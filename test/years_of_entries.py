@@ -83,8 +83,9 @@ def fill_log(officer):
     officer.call("machines/add", code="A-07", details={"line": "Line A", "needle_type_id": needle})
 
     def record(i):
-        pieces = [30] if i % SHORT_EVERY == 0 else [30, 8]
-        officer.call("desk/record", machine="A-07", bundle=f"B-{i}", pieces=pieces, note="")
+        pieces = ["30"] if i % SHORT_EVERY == 0 else ["30", "8"]
+        slip = {"machine": "A-07", "bundle": f"B-{i}", "pieces": pieces, "note": ""}
+        officer.call("desk/record", slip=slip)
 
     with concurrent.futures.ThreadPoolExecutor(16) as pool:
         list(pool.map(record, range(BREAKAGES)))

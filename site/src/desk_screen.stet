@@ -1,12 +1,13 @@
 // The needle desk's form. It compares the pieces with the needle as the clerk types.
 import calls
+import drafts
+import editing { Draft }
 import router
 import widgets/dialog
 import ../../share/lengths { Tolerance }
 import ../../share/tally { Tally }
 import ../../share/typing
-import ../../src/breakage { Note }
-import ../../src/desk
+import ../../src/desk { Slip }
 import ../../src/machines { ListedMachine }
 import ./fields { Field }
 import ./layout { Shell }
@@ -42,45 +43,61 @@ view DeskScreen() at "/desk" in Shell {
   }
 }
 
+const blank_slip = Slip { machine: "", bundle: "", pieces: ["", ""], note: "" }
+
 view BreakageForm(machines: List<ListedMachine>, allowed: Tolerance) {
-  var typed_machine = ""
-  var typed_bundle = ""
-  var typed_pieces: List<Text> = ["", ""]
-  live machine = machines.first_where(it => typing.tidy_code(@typed_machine) == it.code)
-  live pieces = @typed_pieces.filter_map(typed => typing.read_length(typed))
+  var draft = Draft.of(blank_slip)
+  live machine = machines.first_where(it => typing.tidy_code(@draft.machine.text()) == it.code)
+  live pieces = @draft.pieces.filter_map(typed => typing.read_length(typed.text()))
   live tally = @machine.map(it => Tally { needle: it.length, tolerance: allowed, pieces: @pieces })
+  live has_come_back =
+    drafts.all.any(kept => kept.has_form and kept.status is :restored | :not_saved)
 
-  action record(note: Note) {
-    skip if running
-
-    (some(chosen), some(counted)) = (copy @machine, copy @tally)
-      else fail calls.invalid("Choose a machine from the list.", field: "machine")
+  // Returns the bundle's code, or none if the clerk goes back to the form.
+  fn review(slip: Slip) -> Text? {
+    counted =
+      copy @tally else fail calls.invalid("Choose a machine from the list.", field: "machine")
     bundle =
-      typing.tidy_code(@typed_bundle) else fail calls.invalid(typing.code_advice, field: "bundle")
-    for i, typed in @typed_pieces { _ = piece_fields.read_optional_length(typed, "piece-{i}") }
-    if counted.verdict() is :short and not await confirm_hold(bundle, counted) { return }
-    _ = await Server.desk.record(chosen.code, bundle, counted.pieces, note)
-    router.push("/bundles/{bundle}")
+      typing.tidy_code(slip.bundle) else fail calls.invalid(typing.code_advice, field: "bundle")
+    for i, piece in slip.pieces { _ = piece_fields.read_optional_length(piece, "pieces[{i}]") }
+    if counted.verdict() is :short and not await confirm_hold(bundle, counted) { return none }
+    bundle
   }
 
-  <form class="desk" key="desk" on.submit={record(form)}>
+  <form
+    class="desk"
+    edits={edit @draft}
+    key="desk"
+    on.submit={
+      if await review(form) is some(bundle) {
+        _ = await Server.desk.record(form)
+        router.push("/bundles/{bundle}")
+      }
+    }
+  >
     <div class="stack">
-      <MachineField machines={machines} typed={edit @typed_machine}/>
+      <div class="kept" class.alert={@has_come_back} class.warning={@has_come_back}>
+        if @has_come_back { <b>"This breakage isn't recorded yet."</b> }
+        <drafts.Autosave name="breakage"/>
+      </div>
+      <MachineField machines={machines} typed={edit @draft.machine}/>
       <Field
         label="Bundle"
-        name="bundle"
         id="bundle"
-        value={edit @typed_bundle}
+        value={edit @draft.bundle}
         placeholder="Scan or type its ticket"
         required
         autocomplete="off"
         autocapitalize="characters"
         on.keydown.enter.prevent={Window.focus("piece-0")}
       />
-      <PieceFields typed={edit @typed_pieces}/>
+      <PieceFields typed={edit @draft.pieces}/>
       <label>
         "Note (optional)"
-        <textarea name="note" placeholder="What was being sewn, or why it broke"></textarea>
+        <textarea
+          value={edit @draft.note}
+          placeholder="What was being sewn, or why it broke"
+        ></textarea>
       </label>
     </div>
     <div class="card stack comparison">

@@ -1,5 +1,6 @@
 // The frames that the screens are drawn in.
 import avatar { Avatar }
+import drafts
 import icons { Icon }
 import router
 import widgets/dialog
@@ -57,7 +58,10 @@ pub view Shell(children: view()) in Layout {
         </button>
       </div>
     </header>
-    <main class="flow">children()</main>
+    <main class="flow">
+      <drafts.UnsavedDrafts/>
+      children()
+    </main>
   </div>
 }
 

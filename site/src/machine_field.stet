@@ -1,4 +1,5 @@
 // The desk's field for a machine, which suggests codes as the clerk types.
+import editing { Draft }
 import text_search
 import widgets/combobox { Combobox }
 import ../../share/typing
@@ -6,8 +7,8 @@ import ../../src/machines { ListedMachine }
 
 const max_suggestions = 30
 
-pub view MachineField(machines: List<ListedMachine>, edit typed: Text) {
-  live wanted = typing.tidy_code(@typed) else @typed
+pub view MachineField(machines: List<ListedMachine>, edit typed: Draft<Text>) {
+  live wanted = typing.tidy_code(@typed.text()) else @typed.text()
   live suggestions = suggest(machines, @wanted)
 
   // A scanner presses Enter, which mustn't pick A-12 for A-1.
@@ -17,8 +18,8 @@ pub view MachineField(machines: List<ListedMachine>, edit typed: Text) {
     <label>
       "Machine"
       <Combobox
-        name="machine"
-        text={@typed}
+        form-part={edit @typed}
+        text={@typed.text()}
         options={@suggestions}
         mode={if @is_listed { :auto_highlight } else { :suggest }}
         no_options="No machine has that code."
@@ -26,9 +27,9 @@ pub view MachineField(machines: List<ListedMachine>, edit typed: Text) {
         required
         autofocus
         autocapitalize="characters"
-        on.input={@typed = value}
+        on.input={@typed.set(value)}
         on.pick={
-          @typed = value.code
+          @typed.set(value.code)
           Window.focus("bundle")
         }
       >
