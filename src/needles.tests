@@ -52,6 +52,16 @@ fn set_length(tab: BrowserTab, length: Str) {
   tab.click("Save")
 }
 
+test "a needle type's length can be typed with a comma" with test_tabs {
+  play(() => {
+    sokha = joined("sokha", :officer)
+    _ = sokha.send(Server.needles.add(NeedleDetails { name: "DB×1", length: 38 }))
+    tab = sokha.open_tab("/equipment")
+    set_length(tab, "38,5")
+    expect tab.texts(css(".needle-types td:nth-child(2)")) == ["38.50 mm"]
+  })
+}
+
 test "a clerk can raise a length, only the officer can lower it, and both are logged"
     with test_tabs {
   play(() => {

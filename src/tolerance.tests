@@ -1,4 +1,4 @@
-import test_tabs { css }
+import test_tabs { BrowserTab, css }
 import server/scenarios
 import ./main { play }
 import ./people { joined }
@@ -26,5 +26,23 @@ test "nobody else can change the tolerance" with test_tabs {
     ann = joined("ann", each(:inspector, :clerk, :admin))
     expect not ann.open_tab("/equipment").is_visible("Change the tolerance")
     expect ann.send(Server.tolerance.update(Edit.of(0.5, 2))) fails e and e.kind is :forbidden
+  })
+}
+
+fn enter_tolerance(tab: BrowserTab, typed: Str) {
+  tab.click("Change the tolerance")
+  tab.type("Tolerance (mm)", typed)
+  tab.click("Save")
+}
+
+test "a tolerance can be typed with a comma, but isn't rounded or let past its limit"
+    with test_tabs {
+  play(() => {
+    sokha = joined("sokha", :officer)
+    tab = sokha.open_tab("/equipment")
+    enter_tolerance(tab, "0,3")
+    expect tab.texts(css(".tolerance .figure")) == ["0.30 mm"]
+    enter_tolerance(tab, each("2,01", "0,305"))
+    expect tab.is_visible(css(".field-error")) and sokha.send(Server.tolerance.current()) == 0.3
   })
 }
