@@ -45,7 +45,7 @@ Nobody joins without an invitation, and someone who isn't signed in sees nothing
 ## Other rules
 
 ### Breakages and searches
-- Lengths are in millimeters, to two decimal places. A piece's length can be typed with a comma for the point. A needle is 10 to 100 mm long.
+- Lengths are in millimeters, to two decimal places. Any length, and the tolerance, can be typed with a comma for the point. A needle is 10 to 100 mm long.
 - The tolerance is for the whole factory. It starts at 0.50 mm, and can be set from 0 to 2 mm. A needle that's short by exactly the tolerance counts as whole.
 - The desk keeps its form on that browser, for that account alone, until it's recorded or discarded. It outlasts a sign-out, but not six months of nobody opening it. A form that comes back says that it isn't recorded yet, and one that's open in another tab is offered to continue.
 - A breakage can be recorded with no pieces at all, and has at most 30, counting those that were struck out.

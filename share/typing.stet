@@ -2,10 +2,12 @@
 import ./lengths { Mm, PieceLength }
 
 // Cambodia writes its decimals with a comma, and a caliper with a point, so either will do.
-pub fn read_length(typed: Str) -> PieceLength? {
+pub fn read_millimeters(typed: Str) -> Mm? {
   number = with_latin_digits(typed).replace(",", ".").replace("\u{200b}", "")
-  PieceLength.of(try Mm.read(number.trim()))
+  Mm.read(number.trim())
 }
+
+pub fn read_length(typed: Str) -> PieceLength? { PieceLength.of(try read_millimeters(typed)) }
 
 pub const length_advice = "Enter millimeters, such as 12.5."
 

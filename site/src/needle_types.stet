@@ -3,6 +3,7 @@ import editing { Draft }
 import icons { Icon }
 import extra/data_table
 import widgets/dialog
+import ../../share/typing
 import ../../src/needles { ListedNeedle, NeedleDetails }
 import ../../src/state { Action }
 import ./fields { EditButton, Field, FormButtons }
@@ -101,7 +102,14 @@ view LengthField(edit needle: Draft<NeedleDetails>, hint: Str) {
   <Field
     label="Length (mm)"
     hint={hint}
-    value={edit @needle.length}
+    value={@needle.length.text()}
+    form-part={edit @needle.length}
+    on.input={
+      match typing.read_millimeters(value) {
+        some(length) => editing.enter(edit @needle.length, "{length}", shown: value)
+        none => editing.enter_invalid(edit @needle.length, value)
+      }
+    }
     inputmode="decimal"
     required
     autocomplete="off"

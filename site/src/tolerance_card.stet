@@ -2,6 +2,7 @@
 import editing { Draft }
 import widgets/dialog
 import ../../share/lengths { Tolerance }
+import ../../share/typing
 import ../../src/tolerance
 import ./fields { Field, FormButtons }
 
@@ -41,7 +42,14 @@ view ToleranceDialog(allowed: Tolerance, on.close) {
       <Field
         label="Tolerance (mm)"
         hint="This applies to new breakages. It releases no bundle that's on hold."
-        value={edit @draft}
+        value={@draft.text()}
+        form-part={edit @draft}
+        on.input={
+          match typing.read_millimeters(value) {
+            some(length) => editing.enter(edit @draft, "{length}", shown: value)
+            none => editing.enter_invalid(edit @draft, value)
+          }
+        }
         inputmode="decimal"
         required
       />
