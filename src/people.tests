@@ -160,3 +160,22 @@ test "an inspector with no last day can't be invited, and reads nothing" with sc
     expect ann.send(Server.changes.list()) fails e and e.kind is :forbidden
   })
 }
+
+// ## Calls that change nothing
+
+fn logged(client: TestClient) -> List<Text> {
+  client.send(Server.changes.list()).map(change => change.what)
+}
+
+test "enabling, disabling or giving a role that changes nothing succeeds, and isn't logged"
+    with scenarios {
+  play(() => {
+    (admin, (_, dara_id)) = (signed_in("admin"), invited("dara", :clerk))
+    before = logged(admin)
+    admin.send(Server.people.set_disabled(dara_id, false))
+    admin.send(Server.people.set_role(dara_id, :clerk))
+    expect logged(admin) == before
+    for _ in 0..2 { admin.send(Server.people.set_disabled(dara_id, true)) }
+    expect logged(admin) == before + ["Disabled the account of dara"]
+  })
+}
