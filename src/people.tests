@@ -1,3 +1,4 @@
+import tasks
 import test_tabs { css }
 import server/scenarios { TestClient, anonymous, checkpoint, wait }
 import ./account { mailed_code, signed_in }
@@ -177,5 +178,42 @@ test "enabling, disabling or giving a role that changes nothing succeeds, and is
     expect logged(admin) == before
     for _ in 0..2 { admin.send(Server.people.set_disabled(dara_id, true)) }
     expect logged(admin) == before + ["Disabled the account of dara"]
+  })
+}
+
+type Step = give(Role) | set_disabled(Bool) | set_last_day(is_longer: Bool)
+
+test "the log gains an entry for each change that People shows, and no other" (steps: [Step; 8])
+    with scenarios {
+  set_time_limit(3m)
+  play(() => {
+    (admin, (_, id)) = (signed_in("admin"), invited("ann", :inspector))
+    for step in steps {
+      (people_before, count_before) = (admin.send(Server.people.list()), logged(admin).size)
+      match step {
+        :give(role) => admin.send(Server.people.set_role(id, role))
+        :set_disabled(is_disabled) => admin.send(Server.people.set_disabled(id, is_disabled))
+        :set_last_day(is_longer) => if people_before[1].role is :inspector {
+          day = time.Date { ..end_of_visit, day: if is_longer { 4 } else { 3 } }
+          admin.send(Server.people.set_last_day(id, day))
+        }
+      }
+
+      has_changed = admin.send(Server.people.list()) != people_before
+      expect logged(admin).size - count_before == if has_changed { 1 } else { 0 }
+    }
+  })
+}
+
+// Each value of the parameter runs the tasks in another order.
+test "two admins who disable someone at once both succeed, and it's logged once" (_order: u32)
+    with scenarios {
+  play(() => {
+    (admins, (_, id)) = ([signed_in("admin"), joined("bo", :admin)], invited("ann", :clerk))
+    simulate(only: [], () => {
+      replies = tasks.map_index(2, i => admins[i].post_call(Server.people.set_disabled(id, true)))
+      expect replies.all(reply => reply.status() == 200)
+      expect logged(admins[0]).count(what => what.starts_with("Disabled")) == 1
+    })
   })
 }
