@@ -130,9 +130,12 @@ export mutation set_role(staff: Staff, edit db: State, edit tx: Tx, id: Text, ro
     (old tx).role == Role.admin.rank and whom == id and rank == role.rank
   }
 
-  claim if succeeds { db.has_logged(old db, db.saved_name(id), :given_role(role)) }
+  spec is_change = (old tx).members.get(id)?.role != role.rank
+  claim if succeeds and is_change { db.has_logged(old db, db.saved_name(id), :given_role(role)) }
+  claim if not is_change { identical(db, old db) }
 
   _ = state.permit(tx, :manage_people)
+  if tx.members.get(id)?.role == role.rank { return }
   members.set_role(edit tx, id, role.rank, members.as_staff(staff), database)
   db.log_access_change(tx, id, :given_role(role))
 }
@@ -153,11 +156,15 @@ export mutation set_disabled(
     (old tx).role == Role.admin.rank and whom == id and not is_disabled
   }
 
-  claim if succeeds {
+  spec is_change = (old tx).members.get(id)?.disabled != is_disabled
+  claim if succeeds and is_change {
     db.has_logged(old db, db.saved_name(id), if is_disabled { :disabled } else { :enabled })
   }
 
+  claim if not is_change { identical(db, old db) }
+
   _ = state.permit(tx, :manage_people)
+  if tx.members.get(id)?.disabled == is_disabled { return }
   if is_disabled {
     members.disable(edit tx, id, members.as_staff(staff), database)
   } else {

@@ -89,6 +89,7 @@ pub fn State.remove_person(edit self, user_id: Str) {
 }
 
 pub fn State.set_last_day(edit self, tx: Tx, user_id: Str, last_day: time.Date) {
+  if @last_days.get(user_id) == last_day { return }
   @last_days.put(user_id, last_day)
   @log_access_change(tx, user_id, :may_read_until(last_day))
 }
