@@ -4,6 +4,7 @@
 pub table Status | label: Str {
   on_hold        | "On hold"
   whole          | "Whole needle"
+  made_whole     | "Made whole later"
   recovered      | "Searched, all found"
   not_found      | "Searched, not found"
 }

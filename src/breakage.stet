@@ -47,13 +47,27 @@ pub fn Breakage.status(self) -> Status {
   // when nothing was handed in.
   claim if result is not :on_hold and @search is none { @shortfall() <= 2 and @pieces.size > 0 }
 
+  // A needle only counts as whole if it was whole at the desk.
+  spec is_let_go = @search is none and @shortfall() <= @tolerance
+  claim (result is :whole) == (is_let_go and @shortfall_at_desk() <= @tolerance)
+  claim (result is :made_whole) == (is_let_go and @shortfall_at_desk() > @tolerance)
+
   is_short = @tally().verdict() is :short
   match (@search, is_short) {
     (none, true) => :on_hold
-    (none, false) => :whole
+    (none, false) => if @is_short_without_late_pieces() { :made_whole } else { :whole }
     (some(_), true) => :not_found
     (some(_), false) => :recovered
   }
+}
+
+fn Breakage.is_short_without_late_pieces(self) -> Bool {
+  var handed_in: Mm = 0
+  for piece in @pieces {
+    if piece.origin is :handed_in and piece.strike is none { handed_in += piece.length }
+  }
+
+  handed_in < @needle.length - @tolerance
 }
 
 pub fn Breakage.holds_bundle(self) -> Bool {
@@ -96,4 +110,9 @@ pub spec fn Breakage.is_short_and_unsearched(self) -> Bool {
 
 pub spec fn Breakage.shortfall(self) -> Mm {
   @needle.length - @pieces.filter(piece => piece.strike is none).sum(piece => Mm(piece.length))
+}
+
+pub spec fn Breakage.shortfall_at_desk(self) -> Mm {
+  at_desk = @pieces.filter(piece => piece.origin is :handed_in and piece.strike is none)
+  @needle.length - at_desk.sum(piece => Mm(piece.length))
 }

@@ -34,3 +34,19 @@ test "a piece that's struck out doesn't count" {
   breakage.pieces[1].strike = Strike { reason: "Typed twice", stamp: stamp_of("dara") }
   expect breakage.holds_bundle() and breakage.tally().missing() == 8
 }
+
+test "a needle is made whole later if it would be short without its late pieces" {
+  late = Piece { ..piece_of(0.5, "dara"), origin: :found_later("On the floor") }
+  for (second, status) in [(Mm.units(749), Status.made_whole), (Mm.units(750), Status.whole)] {
+    var breakage = breakage_of([30, second])
+    breakage.pieces.push(late)
+    expect breakage.status() == status and not breakage.holds_bundle()
+  }
+}
+
+test "a piece that's struck out and entered again was still added later" {
+  var breakage = breakage_of([30, 8])
+  breakage.pieces[1].strike = Strike { reason: "It was 7.8 mm", stamp: stamp_of("dara") }
+  breakage.pieces.push(Piece { ..piece_of(7.8, "dara"), origin: :found_later("At the desk") })
+  expect breakage.status() is :made_whole
+}

@@ -76,7 +76,9 @@ pub spec fn Entry.shows(self, db: State, saved: Breakage) -> Bool {
     and (@tally.needle, @tally.tolerance) == (saved.needle.length, saved.tolerance)
     and @tally.needle - @tally.pieces.sum(piece => Mm(piece)) == saved.shortfall()
     and (@status is :on_hold) == saved.is_short_and_unsearched()
-    and (@status is :whole | :recovered) == (saved.shortfall() <= saved.tolerance)
+    and (@status is :whole | :made_whole | :recovered) == (saved.shortfall() <= saved.tolerance)
+    and (if @status is :whole { saved.shortfall_at_desk() <= saved.tolerance })
+    and (if @status is :made_whole { saved.shortfall_at_desk() > saved.tolerance })
     and (@status is :recovered | :not_found) == (saved.search is not none)
     and @recorded.shows(db, saved.recorded)
     and @pieces.size == saved.pieces.size

@@ -4,6 +4,7 @@
 import calls { Edit, Seen }
 import random
 import server/saved_state
+import ../share/findings { Status }
 import ../share/lengths { Mm }
 import ../share/roles { Role }
 import ./bundles { Bundle }
@@ -22,12 +23,23 @@ pub data Row {
   needle: Int,
   tolerance: Int,
   pieces: List<Int>,
+  handed_in: Int,  // How many of them came with the breakage.
   is_searched: Bool = false,
 }
 
 fn Row.missing(self) -> Int { @needle - @pieces.filter(piece => piece > 0).sum() }
 fn Row.holds(self) -> Bool { @missing() > @tolerance and not @is_searched }
 fn Row.is_possible(self) -> Bool { -@missing() <= @tolerance and @pieces.size <= 30 }
+
+fn Row.status(self) -> Status {
+  if @missing() > @tolerance {
+    return if @is_searched { :not_found } else { :on_hold }
+  }
+
+  if @is_searched { return :recovered }
+  at_desk = Row { ..self, pieces: @pieces[..@handed_in] }
+  if at_desk.holds() { :made_whole } else { :whole }
+}
 
 // Each act is on one bundle. An act that edits picks the oldest or newest entry on the screen.
 pub type Act =
@@ -59,7 +71,13 @@ pub fn Model.after(self, role: Role, code: Str, shown: [Row], act: Act) -> Model
     :record(lengths) => {
       if not works_at_desk { return none }
       next.count += 1
-      rows.push(Row { number: next.count, needle: @needle, tolerance: @tolerance, pieces: lengths })
+      rows.push(Row {
+        number: next.count,
+        needle: @needle,
+        tolerance: @tolerance,
+        pieces: lengths,
+        handed_in: lengths.size,
+      })
     }
     :add(which, length) => {
       at = position(which, shown.size)
@@ -111,6 +129,7 @@ pub fn rows_of(bundle: Bundle) -> List<Row> {
     pieces: entry.pieces.map(
       piece => piece.length.units * if piece.strike is none { 1 } else { -1 }
     ),
+    handed_in: entry.pieces.count(piece => piece.origin is :handed_in),
     is_searched: entry.search is not none,
   })
 }
@@ -145,6 +164,7 @@ fn Both.try_act(edit self, role: Role, shown: Bundle, act: Act) {
   for code in ["B-1", "B-2"] {
     bundle = @screen(code)
     expect rows_of(bundle) == @model.rows(code) and bundle.is_on_hold == @model.holds(code)
+    expect bundle.entries.map(entry => entry.status) == @model.rows(code).map(row => row.status())
   }
 }
 

@@ -17,7 +17,7 @@ pub data Report {
 pub data Outcome { key status: Status, count: Int }
 
 // `others` are on hold, or were searched.
-pub data Day { key date: time.Date, whole: Int, others: Int }
+pub data Day { key date: time.Date, whole: Int, made_whole: Int, others: Int }
 pub data MachineCount { key machine: Text, count: Int }
 
 const machines_listed = 5
@@ -43,7 +43,8 @@ export query monthly(user: User, db: State, now: Now, wanted: time.YearMonth?) -
 fn count_day(breakages: [Breakage], date: time.Date) -> Day {
   that_day = breakages.filter(it => factory_time.date(it.recorded.at) == date)
   whole = that_day.count(it => it.status() is :whole)
-  Day { date, whole, others: that_day.size - whole }
+  made_whole = that_day.count(it => it.status() is :made_whole)
+  Day { date, whole, made_whole, others: that_day.size - whole - made_whole }
 }
 
 fn worst_machines(breakages: [Breakage]) -> List<MachineCount> {

@@ -1,10 +1,12 @@
 import test_tabs { css }
+import extra/data_table { Query }
 import server/scenarios { wait }
 import ./account { signed_in }
 import ./desk { break_needle, open_desk, recording }
-import ./history { record_two_days }
+import ./history { Period, record_two_days }
 import ./main { play }
 import ./people { joined }
+import ./pieces { first_entry }
 import ./searches { signing_off }
 import ./machines
 
@@ -14,12 +16,17 @@ test "the report counts a month by outcome, by day and by machine" with test_tab
   play(() => {
     tab = record_two_days().open_tab("/report")
     expect tab.texts(css("h1")) == ["March 2027"] and tab.is_visible("5 broken needles")
-    expect tab.texts(css(".stats dt"))
-      == ["On hold", "Whole needle", "Searched, all found", "Searched, not found"]
-    expect tab.texts(css(".stats dd")) == ["2", "1", "1", "1"]
+    expect tab.texts(css(".stats dt")) == [
+      "On hold",
+      "Whole needle",
+      "Made whole later",
+      "Searched, all found",
+      "Searched, not found",
+    ]
+    expect tab.texts(css(".stats dd")) == ["2", "1", "0", "1", "1"]
     expect tab.count(css(".days > li")) == 31 and tab.texts(css(".days .count")) == ["1", "4"]
     expect tab.attribute(css(".days > li:nth-child(2)"), "aria-label")
-      == "Mar 2: 0 whole, 4 held or searched"
+      == "Mar 2: 0 whole, 0 made whole later, 4 held or searched"
     expect (tab.attribute(css(".days > li:nth-child(1) .whole"), "style") else "").contains("22.5%")
     expect (tab.attribute(css(".days > li:nth-child(2) .others"), "style") else "").contains("90%")
     expect tab.texts(css(".ranking a")) == ["Machine A-07", "Machine B-02"]
@@ -34,7 +41,7 @@ test "the report tells a search that found everything from one that didn't" with
   play(() => {
     sokha = record_two_days()
     sokha.send(signing_off(sokha, "B-4"))
-    expect sokha.open_tab("/report").texts(css(".stats dd")) == ["1", "1", "1", "2"]
+    expect sokha.open_tab("/report").texts(css(".stats dd")) == ["1", "1", "0", "1", "2"]
   })
 }
 
@@ -86,14 +93,47 @@ test "every figure that links to the log leads to just that many entries" with t
 
     sokha.send(signing_off(sokha, "A-12"))
     tab = dara.open_tab("/report")
-    for (links, figures) in [(".stats > div", "dd"), (".ranking > li", "b")] {
+    for (links, figures, size) in [(".stats > div", "dd", 5), (".ranking > li", "b", 4)] {
       counts = tab.texts(css("{links} {figures}"))
-      expect counts.size == 4
+      expect counts.size == size
       for i, count in counts {
         tab.click(css("{links}:nth-child({i + 1}) a"))
         expect "{tab.count(css(".machine"))}" == count
         tab.back()
       }
     }
+  })
+}
+
+test "a needle that was made whole later is told from a whole one, wherever it's shown"
+    with test_tabs {
+  play(() => {
+    dara = open_desk()
+    break_needle(dara, "B-1", [30])
+    dara.send(Server.pieces.add(first_entry(dara, "B-1"), 7.5, "On the floor"))
+    break_needle(dara, "B-2", [30, 7.5])
+    dara.send(Server.pieces.add(first_entry(dara, "B-2"), 0.5, "On the floor"))
+
+    tab = joined("ingrid", :inspector).open_tab("/report")
+    expect tab.texts(css(".stats dd")) == ["0", "1", "1", "0", "0"]
+    expect tab.attribute(css(".days > li:nth-child(1)"), "aria-label")
+      == "Mar 1: 1 whole, 1 made whole later, 0 held or searched"
+    expect (tab.attribute(css(".days > li:nth-child(1) .made-whole"), "style") else "").contains(
+      "45%"
+    )
+    for (position, bundle, status) in [(2, "B-2", "Whole needle"), (3, "B-1", "Made whole later")] {
+      tab.visit("/report")
+      tab.click(css(".stats > div:nth-child({position}) a"))
+      expect tab.texts(css("td:nth-child(1)")) == [bundle]
+        and tab.texts(css("td .badge")) == [status]
+      tab.click(bundle)
+      expect tab.texts(css(".entry .badge")) == [status] and tab.is_visible("Clear to move on")
+      sheet = dara.send(Server.history.spreadsheet(Period {}, Query { search: bundle }))
+      expect sheet.lines()[1].contains("\"{status}\"")
+    }
+
+    dara.send(Server.pieces.strike_out(first_entry(dara, "B-1"), 1, "It's from another needle"))
+    tab.visit("/bundles/B-1")
+    expect tab.texts(css(".entry .badge")) == ["On hold"]
   })
 }

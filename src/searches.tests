@@ -107,7 +107,7 @@ test "a piece that's typed for a breakage which no longer holds doesn't block th
     tab.click("Sign off and release")
     expect tab.has_text(css("body"), "changed since")
     tab.click("Sign off and release")
-    expect tab.texts(css(".entry .badge")) == ["Searched, not found", "Whole needle"]
+    expect tab.texts(css(".entry .badge")) == ["Searched, not found", "Made whole later"]
   })
 }
 

@@ -101,5 +101,6 @@ pub view StatusBadge(status: Status) {
 table tone(status: Status) -> Literal {
   :on_hold             => "danger"
   :whole or :recovered => "success"
+  :made_whole          => "primary"
   :not_found           => "warning"
 }

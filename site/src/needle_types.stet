@@ -104,12 +104,10 @@ view LengthField(edit needle: Draft<NeedleDetails>, hint: Str) {
     hint={hint}
     value={@needle.length.text()}
     form-part={edit @needle.length}
-    on.input={
-      match typing.read_millimeters(value) {
-        some(length) => editing.enter(edit @needle.length, "{length}", shown: value)
-        none => editing.enter_invalid(edit @needle.length, value)
-      }
-    }
+    on.input={match typing.read_millimeters(value) {
+      some(length) => editing.enter(edit @needle.length, "{length}", shown: value)
+      none => editing.enter_invalid(edit @needle.length, value)
+    }}
     inputmode="decimal"
     required
     autocomplete="off"

@@ -7,7 +7,8 @@
 .count, .date { display: flex; justify-content: center; color: var(--muted-foreground); font-size: .75rem }
 
 .whole { background: var(--chart-1) }
+.made-whole { background: var(--chart-2) }
 .others { background: var(--warning-mark) }
-.whole, .others { print-color-adjust: exact }
+.whole, .made-whole, .others { print-color-adjust: exact }
 .legend { --gap: 1.25rem; font-size: .85rem }
 .legend i { display: inline-block; width: .7rem; height: .7rem; margin-inline-end: .4rem; border-radius: 2px }

@@ -60,15 +60,16 @@ view Figures(summary: Report) {
 }
 
 view DayChart(days: List<Day>) {
-  live most = max(days.map(day => day.whole + day.others).max() else 0, 1)
+  live most = max(days.map(breakages_on).max() else 0, 1)
 
   <ol class="days">
     for day in days {
-      count = day.whole + day.others
-      <li aria-label="{locale.date(day.date, :month_and_day)}: {day.whole} whole, {day.others} held or searched">
+      count = breakages_on(day)
+      <li aria-label="{locale.date(day.date, :month_and_day)}: {day.whole} whole, {day.made_whole} made whole later, {day.others} held or searched">
         <div class="bar">
           if count > 0 { <small class="count">"{count}"</small> }
           <div class="others" style.height="{bar_height(day.others, @most)}%"></div>
+          <div class="made-whole" style.height="{bar_height(day.made_whole, @most)}%"></div>
           <div class="whole" style.height="{bar_height(day.whole, @most)}%"></div>
         </div>
         <small class="date">
@@ -79,9 +80,12 @@ view DayChart(days: List<Day>) {
   </ol>
   <p class="row legend muted">
     <span><i class="whole"></i>"Whole needle"</span>
+    <span><i class="made-whole"></i>"Made whole later"</span>
     <span><i class="others"></i>"On hold or searched"</span>
   </p>
 }
+
+fn breakages_on(day: Day) -> Int { day.whole + day.made_whole + day.others }
 
 // In percent. The tallest bar leaves room for its count.
 fn bar_height(count: Int, most: Int) -> F64 { 90.0 * F64(count) / F64(most) }

@@ -44,12 +44,10 @@ view ToleranceDialog(allowed: Tolerance, on.close) {
         hint="This applies to new breakages. It releases no bundle that's on hold."
         value={@draft.text()}
         form-part={edit @draft}
-        on.input={
-          match typing.read_millimeters(value) {
-            some(length) => editing.enter(edit @draft, "{length}", shown: value)
-            none => editing.enter_invalid(edit @draft, value)
-          }
-        }
+        on.input={match typing.read_millimeters(value) {
+          some(length) => editing.enter(edit @draft, "{length}", shown: value)
+          none => editing.enter_invalid(edit @draft, value)
+        }}
         inputmode="decimal"
         required
       />
