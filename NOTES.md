@@ -39,7 +39,7 @@ Nobody joins without an invitation, and someone who isn't signed in sees nothing
 ### The history
 - No breakage, piece or search is ever deleted or rewritten. A wrong piece is struck out, with a reason, and stays in view.
 - Every entry has the name of whoever made it, and the server's time. That name is never changed or removed.
-- A piece says truly whether it was handed in, found later or found in the search.
+- A piece says truly whether it was handed in, or found before, in or after the search.
 - Every change to a needle type, a machine or the tolerance is logged with its old and new values, and so is each that an admin makes to someone's access, and each admin who's added by ADMIN_EMAIL. That log is never edited.
 
 ## Other rules
@@ -54,7 +54,7 @@ Nobody joins without an invitation, and someone who isn't signed in sees nothing
 - An unsearched breakage that's whole, but would be short without the pieces that were added after it was recorded, is "Made whole later". It holds nothing. Struck-out pieces never count.
 - A search that finds nothing releases the bundle. The log goes on showing how much was never found.
 - The compliance officer may sign off the search of a breakage that they recorded.
-- Once a search is signed, only a piece that was added after it can be struck out. The status follows the pieces that remain.
+- Once a search is signed, only a piece that was added after it can be struck out. The status follows the pieces that remain. An entry from before this rule goes by the order of its pieces, and then by their times, so a piece with the search's own time counts as signed for.
 - If someone else changes a bundle while it's on your screen, your next save there is stopped once, so that you can look again.
 - Bundle codes are taken to be unique. A sign-off sends back all of its bundle's entries, and is refused above 2 MB, which is about 6,000 plain entries or 430 with 30 pieces and the longest Khmer note.
 

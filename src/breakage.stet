@@ -1,5 +1,6 @@
 // One broken needle as it's saved, and whether it holds its bundle.
 import calls
+import server/store
 import ../share/findings { Method, Status }
 import ../share/lengths { Mm, PieceLength, Tolerance }
 import ../share/tally { Tally, max_pieces }
@@ -26,7 +27,14 @@ pub data Breakage {
 
 // A piece that was entered by mistake is struck out, as in a paper log, and then doesn't count.
 pub data Piece { length: PieceLength, origin: Origin, added: Stamp, strike: Strike? = none }
-pub type Origin = handed_in | found_later(place: Reason) | found_in_search
+
+// A search covers every piece that's there when it's signed, which is all but the last kind.
+pub type Origin =
+  | handed_in
+  | found_later(place: Reason)
+  | found_in_search
+  | found_after_search(place: Reason)
+
 pub data Strike { reason: Reason, stamp: Stamp }
 
 pub data Search { method: Method, note: Note, signed: Stamp }
@@ -101,6 +109,58 @@ pub fn Breakage.check_pieces(self) {
   }
 }
 
+// ## What earlier releases saved
+
+// These labeled a piece `found_later` whether it came before the search or after it.
+data BreakageV1 {
+  bundle: Text,
+  machine: Text,
+  line: Text,
+  needle: NeedleType,
+  tolerance: Tolerance,
+  note: Note,
+  recorded: Stamp,
+  pieces: List<Piece>,
+  search: Search? = none,
+}
+
+pub BreakageV1 is store.Row
+
+pub Breakage is store.Row {
+  version = 2
+
+  fn upgrade(take old: BreakageV1) -> Breakage {
+    BreakageV1 { bundle, machine, line, needle, tolerance, note, recorded, pieces, search } =
+      take old
+    labeled = if search is some(signed) { labeled_by_search(pieces, signed) } else { pieces }
+    Breakage { bundle, machine, line, needle, tolerance, note, recorded, pieces: labeled, search }
+  }
+}
+
+// Pieces are in the order that they were added, so those that follow a search's own came after it.
+// If it found none, the times have to tell, and a piece that's in doubt counts as signed for. No
+// piece could then be struck out after a search.
+fn labeled_by_search(pieces: [Piece], search: Search) -> List<Piece> {
+  last_signed = pieces.find_last_where(piece => piece.origin is :found_in_search)
+    else pieces.find_last_where(
+      piece => piece.added.at <= search.signed.at or piece.strike is not none
+    )
+    else -1
+
+  var labeled = List<Piece>()
+  for i, piece in pieces {
+    labeled.push(match piece.origin {
+      :found_later(place) if i > last_signed => Piece {
+        ..piece,
+        origin: :found_after_search(place),
+      }
+      else => piece
+    })
+  }
+
+  labeled
+}
+
 // ## The brief's rule
 // The claims use these, which share no code with what they check.
 
@@ -115,4 +175,8 @@ pub spec fn Breakage.shortfall(self) -> Mm {
 pub spec fn Breakage.shortfall_at_desk(self) -> Mm {
   at_desk = @pieces.filter(piece => piece.origin is :handed_in and piece.strike is none)
   @needle.length - at_desk.sum(piece => Mm(piece.length))
+}
+
+pub spec fn Breakage.signed_pieces(self) -> List<Piece> {
+  @pieces.filter(piece => piece.origin is not :found_after_search(_))
 }

@@ -37,11 +37,12 @@ fn searches_only_holds(before: State, after: State) -> Bool {
 }
 
 // This covers the change that signs the search too.
-fn strikes_nothing_searched(before: State, after: State) -> Bool {
+fn strikes_nothing_signed_for(before: State, after: State) -> Bool {
   after.breakages.all_changes(before.breakages, (_, was, now) => {
     (some(earlier), some(later)) = (was, now) else return true
     later.search is none or every i in 0..min(earlier.pieces.size, later.pieces.size) {
       later.pieces[i].strike == earlier.pieces[i].strike
+        or (earlier.search is not none and earlier.pieces[i].origin is :found_after_search(_))
     }
   })
 }
@@ -54,8 +55,9 @@ fn gives_true_origins(before: State, after: State) -> Bool {
     every i in earlier.pieces.size..later.pieces.size {
       match later.pieces[i].origin {
         :handed_in => false
-        :found_later(_) => not is_signing
+        :found_later(_) => later.search is none
         :found_in_search => is_signing
+        :found_after_search(_) => earlier.search is not none
       }
     }
   })

@@ -23,20 +23,21 @@ pub data Row {
   needle: Int,
   tolerance: Int,
   pieces: List<Int>,
-  handed_in: Int,  // How many of them came with the breakage.
-  is_searched: Bool = false,
+  handed_in: Int,           // How many of them came with the breakage.
+  signed_for: Int? = none,  // How many there were when its search was signed.
 }
 
 fn Row.missing(self) -> Int { @needle - @pieces.filter(piece => piece > 0).sum() }
-fn Row.holds(self) -> Bool { @missing() > @tolerance and not @is_searched }
+fn Row.is_searched(self) -> Bool { @signed_for is not none }
+fn Row.holds(self) -> Bool { @missing() > @tolerance and not @is_searched() }
 fn Row.is_possible(self) -> Bool { -@missing() <= @tolerance and @pieces.size <= 30 }
 
 fn Row.status(self) -> Status {
   if @missing() > @tolerance {
-    return if @is_searched { :not_found } else { :on_hold }
+    return if @is_searched() { :not_found } else { :on_hold }
   }
 
-  if @is_searched { return :recovered }
+  if @is_searched() { return :recovered }
   at_desk = Row { ..self, pieces: @pieces[..@handed_in] }
   if at_desk.holds() { :made_whole } else { :whole }
 }
@@ -45,7 +46,7 @@ fn Row.status(self) -> Status {
 pub type Act =
   | record(pieces: List<Int>)
   | add(Which, length: Int)
-  | strike(Which)
+  | strike(Which, piece: Which)
   | sign(found: Int?)
   | set_length(Int)
   | set_tolerance(Int)
@@ -84,20 +85,21 @@ pub fn Model.after(self, role: Role, code: Str, shown: [Row], act: Act) -> Model
       if not works_at_desk or rows[at] != shown[at] { return none }
       rows[at].pieces.push(length)
     }
-    :strike(which) => {
+    :strike(which, piece) => {
       at = position(which, shown.size)
-      if not works_at_desk or rows[at] != shown[at] or rows[at].is_searched { return none }
-      if (rows[at].pieces.first() else 0) <= 0 { return none }
-      rows[at].pieces[0] *= -1
+      if not works_at_desk or rows[at] != shown[at] or rows[at].pieces.is_empty() { return none }
+      index = position(piece, rows[at].pieces.size)
+      if rows[at].pieces[index] < 0 or index < (rows[at].signed_for else 0) { return none }
+      rows[at].pieces[index] *= -1
     }
     :sign(found) => {
       if role is not :officer or rows != shown or not @holds(code) { return none }
       if found is some(length) and not rows[0].holds() { return none }
-      for edit row in rows {
-        if row.holds() { row.is_searched = true }
+      for i in 0..rows.size {
+        if not rows[i].holds() { continue }
+        if i == 0 and found is some(length) { rows[i].pieces.push(length) }
+        rows[i].signed_for = rows[i].pieces.size
       }
-
-      if found is some(length) { rows[0].pieces.push(length) }
     }
     :set_length(length) => {
       if role is :inspector or (length < @needle and role is not :officer) { return none }
@@ -119,7 +121,7 @@ pub fn position(which: Which, count: Int) -> Int {
 }
 
 // A screen with no entries has no buttons for these.
-pub fn needs_an_entry(act: Act) -> Bool { act is :add(_, _) | :strike(_) | :sign(some(_)) }
+pub fn needs_an_entry(act: Act) -> Bool { act is :add(_, _) | :strike(_, _) | :sign(some(_)) }
 
 pub fn rows_of(bundle: Bundle) -> List<Row> {
   bundle.entries.map(entry => Row {
@@ -130,7 +132,9 @@ pub fn rows_of(bundle: Bundle) -> List<Row> {
       piece => piece.length.units * if piece.strike is none { 1 } else { -1 }
     ),
     handed_in: entry.pieces.count(piece => piece.origin is :handed_in),
-    is_searched: entry.search is not none,
+    signed_for: entry.search.map(
+      _ => entry.pieces.count(piece => piece.origin is not :found_after_search(_))
+    ),
   })
 }
 
@@ -185,9 +189,9 @@ fn call(edit db: State, edit tx: saved_state.Tx, model: Model, shown: Bundle, ac
       seen = Seen.of(shown.entries[position(which, shown.entries.size)])
       pieces.add(edit db, edit tx, seen, Mm.units(length), "On the floor")
     }
-    :strike(which) => {
+    :strike(which, piece) => {
       seen = Seen.of(shown.entries[position(which, shown.entries.size)])
-      pieces.strike_out(edit db, edit tx, seen, 0, "Wrong")
+      pieces.strike_out(edit db, edit tx, seen, position(piece, seen.value.pieces.size), "Wrong")
     }
     :sign(found) =>
       searches.sign_off(edit db, edit tx, Seen.of(shown), :both, "", found_pieces(shown, found))
@@ -221,7 +225,7 @@ test "every order of six calls that are made from the same screen ends as the mo
     (:clerk, :record([2000])),
     (:clerk, :add(:oldest, 400)),
     (:officer, :add(:oldest, 400)),
-    (:clerk, :strike(:newest)),
+    (:clerk, :strike(:newest, :oldest)),
   ]
   expect try_each_order(start, start.screen("B-1"), calls_to_make) == 720
 }
@@ -248,7 +252,8 @@ fn try_each_order(so_far: Both, shown: Bundle, left: [(Role, Act)]) -> Int {
 const acts: List<Act> = [
   :record([]), :record([3000]), :record([3000, 749]), :record([3000, 750]), :record([3000, 851]),
   :add(:oldest, 1), :add(:newest, 1), :add(:oldest, 750), :add(:newest, 850),
-  :strike(:oldest), :strike(:newest),
+  :strike(:oldest, :oldest), :strike(:newest, :oldest), :strike(:oldest, :newest),
+  :strike(:newest, :newest),
   :sign(none), :sign(none), :sign(1), :sign(850),
   :set_length(3799), :set_length(3801), :set_tolerance(0), :set_tolerance(200),
 ]

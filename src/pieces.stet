@@ -3,7 +3,7 @@
 import calls { Seen }
 import server/backend { Tx }
 import ../share/lengths { PieceLength }
-import ./breakage { Breakage, Piece, Reason, Strike }
+import ./breakage { Breakage, Origin, Piece, Reason, Strike }
 import ./entry { Entry }
 import ./stamp { Stamp }
 import ./state { State, Viewer }
@@ -25,9 +25,17 @@ export mutation add(
       and later.shortfall() == earlier.shortfall() - length
   }
 
+  claim if succeeds { respects_search(old db, db, seen.value.number) }
+
   viewer = state.permit(tx, :work_at_desk)
   var saved = as_seen(db, viewer, seen)
-  saved.pieces.push(Piece { length, origin: :found_later(place), added: Stamp(tx) })
+  origin: Origin = if saved.search is none {
+    :found_later(place)
+  } else {
+    :found_after_search(place)
+  }
+
+  saved.pieces.push(Piece { length, origin, added: Stamp(tx) })
   db.put_breakage(seen.value.number, saved)
 }
 
@@ -55,15 +63,17 @@ export mutation strike_out(
       }
   }
 
+  claim if succeeds { respects_search(old db, db, seen.value.number) }
+
   viewer = state.permit(tx, :work_at_desk)
   var saved = as_seen(db, viewer, seen)
-  if saved.search is not none {
+  if not (0 <= index < saved.pieces.size) { fail calls.not_found("There's no such piece.") }
+  if saved.search is not none and saved.pieces[index].origin is not :found_after_search(_) {
     fail calls.invalid(
-      "This breakage's search has been signed off, so its pieces can't be struck out."
+      "This breakage's search has been signed off with that piece, so it can't be struck out."
     )
   }
 
-  if not (0 <= index < saved.pieces.size) { fail calls.not_found("There's no such piece.") }
   if saved.pieces[index].strike is not none {
     fail calls.invalid("That piece is already struck out.")
   }
@@ -83,4 +93,15 @@ spec fn changes_only(before: State, after: State, number: Int) -> Bool {
   every other: Int {
     other == number or after.saved_breakage(other) == before.saved_breakage(other)
   }
+}
+
+// If that breakage had been searched, every hold is as it was, and so is what the officer signed
+// for.
+spec fn respects_search(before: State, after: State, number: Int) -> Bool {
+  earlier = before.saved_breakage(number) else return false
+  later = after.saved_breakage(number) else return false
+  if earlier.search is none { return true }
+  later.search == earlier.search
+    and later.signed_pieces() == earlier.signed_pieces()
+    and every code: Text { after.holds(code) == before.holds(code) }
 }

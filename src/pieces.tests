@@ -5,6 +5,7 @@ import ./bundles { figures, verdict }
 import ./desk { break_needle, is_held, open_desk }
 import ./main { play }
 import ./people { joined }
+import ./searches { FoundPiece, signing_off }
 
 with scenarios
 
@@ -52,6 +53,50 @@ test "a piece that's struck out stays in view, and its bundle goes on hold" with
       and e.message.contains("already")
     expect dara.send(Server.pieces.strike_out(seen, each(-1, 2), "Which?")) fails e
       and e.kind is :not_found
+  })
+}
+
+test "a piece that's added after a search can be struck out, and those that were signed for can't"
+    with test_tabs {
+  play(() => {
+    people = [open_desk(), joined("sokha", :officer)]
+    break_needle(people[0], "B-3", [30])
+    people[1].send(signing_off(people[1], "B-3", [FoundPiece { number: 1, length: 3 }]))
+    tab = people[each(0, 1)].open_tab("/bundles/B-3")
+    expect tab.texts(css(".entry .badge")) == ["Searched, not found"]
+    add_piece(tab, "5")
+    expect tab.texts(css(".entry .badge")) == ["Searched, all found"]
+    expect tab.count(css(".pieces button")) == 1
+    tab.click("Strike out piece 3 of No. 1")
+    expect tab.has_text(css("dialog"), "this puts nothing on hold")
+    tab.type("Reason", "It's from another needle")
+    tab.click("Strike it out")
+    expect tab.texts(css(".entry .badge")) == ["Searched, not found"]
+      and figures(tab)[2] == "5.00 mm"
+    expect tab.texts(css(".pieces del")) == ["5.00 mm"] and verdict(tab) == "Clear to move on"
+    expect tab.has_text(css(".pieces li:last-child"), "Found later: Under the plate")
+    for person in people {
+      for index in 0..2 {
+        striking = Server.pieces.strike_out(first_entry(person, "B-3"), index, "Wrong")
+        expect person.send(striking) fails e and e.message.contains("has been signed off")
+      }
+    }
+  })
+}
+
+test "a piece that was there at the signing can't be struck out, though the clock was put back" {
+  play(() => {
+    (dara, sokha) = (open_desk(), joined("sokha", :officer))
+    break_needle(dara, "B-1", [30])
+    scenarios.move_clock(1h)
+    dara.send(Server.pieces.add(first_entry(dara, "B-1"), 1, "Before"))
+    scenarios.move_clock(-20m)
+    sokha.send(signing_off(sokha, "B-1"))
+    scenarios.move_clock(-20m)
+    dara.send(Server.pieces.add(first_entry(dara, "B-1"), 1, "After"))
+    expect dara.send(Server.pieces.strike_out(first_entry(dara, "B-1"), 1, "Wrong")) fails e
+      and e.message.contains("has been signed off")
+    dara.send(Server.pieces.strike_out(first_entry(dara, "B-1"), 2, "Wrong"))
   })
 }
 

@@ -27,7 +27,8 @@ const acts: List<Act> = [
   :record([3800]),
   :add(:newest, 400),
   :add(:oldest, 400),
-  :strike(:newest),
+  :strike(:newest, :oldest),
+  :strike(:oldest, :newest),
   :sign(none),
   :sign(none),
 ]
@@ -90,9 +91,11 @@ fn send(client: TestClient, shown: Bundle, act: Act) -> Answer {
       seen = Seen.of(shown.entries[position(which, shown.entries.size)])
       client.post_call(Server.pieces.add(seen, Mm.units(length), "On the floor"))
     }
-    :strike(which) => {
+    :strike(which, piece) => {
       seen = Seen.of(shown.entries[position(which, shown.entries.size)])
-      client.post_call(Server.pieces.strike_out(seen, 0, "Wrong"))
+      client.post_call(
+        Server.pieces.strike_out(seen, position(piece, seen.value.pieces.size), "Wrong")
+      )
     }
     :sign(found) => client.post_call(
       Server.searches.sign_off(Seen.of(shown), :both, "", found_pieces(shown, found))

@@ -144,13 +144,13 @@ pub State is saved_state.Stored {
     proved require kept_purpose
 
     kept_strikes = tx.keeps_rule(
-      "a piece isn't struck out after a search",
-      strikes_nothing_searched(before, after),
+      "a piece that a search was signed with is never struck out",
+      strikes_nothing_signed_for(before, after),
     )
     proved require kept_strikes
 
     kept_origins = tx.keeps_rule(
-      "a piece says truly whether it was handed in, found later or found in the search",
+      "a piece says truly whether it was handed in, or found before, in or after the search",
       gives_true_origins(before, after),
     )
     proved require kept_origins

@@ -55,7 +55,7 @@ fn piece_text(piece: ShownPiece) -> Text {
   if piece.strike is some(strike) { return "{piece.length} (struck out: {strike.reason})" }
   match piece.origin {
     :handed_in => "{piece.length}"
-    :found_later(place) => "{piece.length} (found later: {place})"
+    :found_later(place) | :found_after_search(place) => "{piece.length} (found later: {place})"
     :found_in_search => "{piece.length} (found in the search)"
   }
 }

@@ -353,30 +353,40 @@ test "a search is only signed on a breakage that holds its bundle" {
     == "a search is only signed on a breakage that holds its bundle"
 }
 
+const origins: List<Origin> = [
+  :handed_in, :found_later("On the floor"), :found_in_search, :found_after_search("In a hem"),
+]
+
 fn strike_first(edit saved: Breakage) {
   saved.pieces[0].strike = Strike { reason: "Wrong", stamp: stamp_of("ann") }
 }
 
-test "a piece isn't struck out after a search, or with one" {
-  rule = "a piece isn't struck out after a search"
-  expect rule_against_changing(searched_breakage(), each(:clerk, :officer), strike_first) == rule
+test "a piece that a search was signed with is never struck out, even as it's signed" {
+  rule = "a piece that a search was signed with is never struck out"
+  origin = each(origins)
+  searched = Breakage { ..searched_breakage(), pieces: [late_piece("dara", origin)] }
+  expect rule_against_changing(searched, each(:clerk, :officer), strike_first)
+    == if origin is :found_after_search(_) { "" } else { rule }
   expect rule_against_editing(:officer, saved => {
     strike_first(edit saved)
     sign(edit saved)
   }) == rule
 }
 
-test "a piece says truly whether it was handed in, found later or found in the search" {
-  rule = "a piece says truly whether it was handed in, found later or found in the search"
-  origin: Origin = each(:handed_in, :found_later("On the floor"), :found_in_search)
+test "a piece says truly whether it was handed in, or found before, in or after the search" {
+  rule = "a piece says truly whether it was handed in, or found before, in or after the search"
+  origin = each(origins)
   piece = late_piece("ann", origin)
 
   at_the_desk = rule_against_adding(:clerk, Breakage { ..breakage_of([], "ann"), pieces: [piece] })
   expect at_the_desk == if origin is :handed_in { "" } else { rule }
 
-  earlier = each(breakage_of([30]), searched_breakage())
-  afterward = rule_against_changing(earlier, :clerk, saved => saved.pieces.push(piece))
+  afterward = rule_against_editing(:clerk, saved => saved.pieces.push(piece))
   expect afterward == if origin is :found_later(_) { "" } else { rule }
+
+  after_search =
+    rule_against_changing(searched_breakage(), :clerk, saved => saved.pieces.push(piece))
+  expect after_search == if origin is :found_after_search(_) { "" } else { rule }
 
   with_search = rule_against_editing(:officer, saved => {
     saved.pieces.push(piece)

@@ -28,7 +28,7 @@ pub view EntryCard(entry: Entry, may_edit: Bool) {
     <ul class="list pieces">
       for i, piece in entry.pieces key i {
         <PieceRow piece={piece}>
-          if may_edit and piece.strike is none and entry.search is none {
+          if may_edit and can_be_struck(entry, piece) {
             <button
               class="ghost small screen-only"
               aria-label="Strike out piece {i + 1} of No. {entry.number}"
@@ -61,6 +61,10 @@ pub view EntryCard(entry: Entry, may_edit: Bool) {
       on.close={@struck_index = none}
     />
   }
+}
+
+fn can_be_struck(entry: Entry, piece: ShownPiece) -> Bool {
+  piece.strike is none and (entry.search is none or piece.origin is :found_after_search(_))
 }
 
 view PieceRow(piece: ShownPiece, children: view()) {

@@ -35,7 +35,12 @@ pub view StrikeDialog(entry: Entry, seen: Seen<Entry>, index: Int, on.close) {
   <dialog.Dialog aria-label="Strike out a piece" on.close={on.close()}>
     <h2>"Strike out the {entry.pieces[index].length} mm piece?"</h2>
     <p class="muted">
-      "It stays in the log, but no longer counts. If the needle is then short, the bundle goes on hold."
+      "It stays in the log, but no longer counts. "
+      if entry.search is none {
+        "If the needle is then short, the bundle goes on hold."
+      } else {
+        "The search still stands, so this puts nothing on hold."
+      }
     </p>
     <form
       key={entry.number}

@@ -8,7 +8,7 @@ import ../../src/entry { Signature }
 pub fn origin(origin: Origin) -> Text {
   match origin {
     :handed_in => "Handed in at the desk"
-    :found_later(place) => "Found later: {place}"
+    :found_later(place) | :found_after_search(place) => "Found later: {place}"
     :found_in_search => "Found in the search"
   }
 }
