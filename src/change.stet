@@ -5,7 +5,9 @@ import ../share/roles { Role }
 import ./equipment { NeedleType }
 import ./stamp { Stamp }
 
-pub data Change { stamp: Stamp, what: Altered }
+// `adds_short_machine` says that someone other than the officer added a machine with less than the
+// longest needle type. It's saved, since roles and lengths can change later.
+pub data Change { stamp: Stamp, what: Altered, adds_short_machine: Bool = false }
 
 // `was` is none for something that was added.
 pub type Altered =
@@ -77,10 +79,11 @@ fn movement(was: Mm, now: Mm) -> Text {
 }
 
 // Whether this makes it easier for a breakage to pass as whole.
-pub fn Altered.loosens_a_check(self) -> Bool {
-  match self {
+pub fn Change.loosens_a_check(self) -> Bool {
+  match @what {
     :needle_type(was, now) => was is some(earlier) and now.length < earlier.length
-    :machine(_, was, now) => was is some(earlier) and now.needle.length < earlier.needle.length
+    :machine(_, none, _) => @adds_short_machine
+    :machine(_, some(earlier), now) => now.needle.length < earlier.needle.length
     :tolerance(was, now) => now > was
     :person(_, _) => false
   }

@@ -55,6 +55,15 @@ fn logs_nothing_false(before: State, after: State) -> Bool {
   })
 }
 
+fn marks_short_machines(before: State, after: State, is_officer: Bool) -> Bool {
+  after.changes.all_changes(before.changes, (_, _, entry) => {
+    added = entry else return true
+    :machine(_, none, now) = added.what else return not added.adds_short_machine
+    is_longest = before.needle_types.all().values().all(it => it.length <= now.needle.length)
+    added.adds_short_machine != (is_officer or is_longest)
+  })
+}
+
 // What the log should say about this machine.
 fn machine_entry(before: State, after: State, code: Str) -> Altered? {
   some(:machine(code, setup_in(before, code), try setup_in(after, code)))

@@ -14,6 +14,6 @@ export query list(user: User, db: State, now: Now) -> List<ListedChange> {
     at: change.stamp.at,
     who: db.name_of(viewer, change.stamp.user_id),
     what: change.what.sentence(),
-    loosens_a_check: change.what.loosens_a_check(),
+    loosens_a_check: change.loosens_a_check(),
   })
 }

@@ -1,8 +1,9 @@
 import test_tabs { BrowserTab, css }
 import server/scenarios { TestClient }
+import ./account { signed_in }
 import ./main { play }
 import ./needles { NeedleDetails }
-import ./people { joined }
+import ./people { invited, joined }
 
 with scenarios
 
@@ -72,5 +73,29 @@ test "a machine needs a code and a needle type that exists" {
     details = MachineDetails { line: "Line A", needle_type_id: "nothing" }
     expect dara.send(Server.machines.add("?", details)) fails e and e.message == typing.code_advice
     expect dara.send(Server.machines.add("A-07", details)) fails e and e.kind is :not_found
+  })
+}
+
+test "a machine with less than the longest needle is marked for good, unless the officer adds it"
+    with test_tabs {
+  play(() => {
+    ((dara, dara_id), sokha) = (invited("dara", each(:clerk, :admin)), joined("sokha", :officer))
+    long = sokha.send(Server.needles.add(NeedleDetails { name: "DB×1", length: 38 }))
+    short = sokha.send(Server.needles.add(NeedleDetails { name: "DC×27", length: 33 }))
+    for (person, code, id) in [(dara, "C-1", short), (dara, "C-2", long), (sokha, "C-3", short)] {
+      person.send(Server.machines.add(code, MachineDetails { line: "Line C", needle_type_id: id }))
+    }
+
+    tab = sokha.open_tab("/changes")
+    expected: List<Text> = [
+      "Added machine C-3 to Line C, with DC×27 (33.00 mm)",
+      "Added machine C-2 to Line C, with DB×1 (38.00 mm)",
+      "Added machine C-1 to Line C, with DC×27 (33.00 mm) Less strict",
+    ]
+    expect tab.texts(css("td:nth-child(1)"))[..3] == expected
+    _ = sokha.send(Server.needles.add(NeedleDetails { name: "DP×5", length: 40 }))
+    signed_in("admin").send(Server.people.set_role(dara_id, :officer))
+    tab.reload()
+    expect tab.texts(css("td:nth-child(1)"))[2..5] == expected
   })
 }

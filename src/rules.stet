@@ -90,6 +90,12 @@ pub State is saved_state.Stored {
       tx.keeps_rule("what's logged about the equipment is true", logs_nothing_false(before, after))
     proved require kept_truth
 
+    kept_marks = tx.keeps_rule(
+      "a new machine is marked just if it has less than the longest needle, and isn't the officer's",
+      marks_short_machines(before, after, is_officer),
+    )
+    proved require kept_marks
+
     kept_visit_log =
       tx.keeps_rule("a change to an inspector's last day is logged", logs_visits(before, after))
     proved require kept_visit_log

@@ -94,8 +94,8 @@ pub fn State.set_last_day(edit self, tx: Tx, user_id: Str, last_day: time.Date) 
   @log_access_change(tx, user_id, :may_read_until(last_day))
 }
 
-fn State.log_change(edit self, tx: Tx, take what: Altered) {
-  @changes.insert(@changes.size() + 1, Change { stamp: Stamp(tx), what })
+fn State.log_change(edit self, tx: Tx, take what: Altered, adds_short_machine: Bool = false) {
+  @changes.insert(@changes.size() + 1, Change { stamp: Stamp(tx), what, adds_short_machine })
 }
 
 pub fn State.log_access_change(edit self, tx: Tx, user_id: Str, take what: AccessChange) {
@@ -117,7 +117,11 @@ pub fn State.put_needle_type(edit self, tx: Tx, id: Str, take needle: NeedleType
 pub fn State.put_machine(edit self, tx: Tx, code: Str, take machine: Machine) {
   was = @machines.get(code)
   if was == machine { return }
-  @log_change(tx, :machine(code, was.map(earlier => @setup_of(earlier)), @setup_of(machine)))
+  setup = @setup_of(machine)
+  adds_short_machine = was is none
+    and tx.role != Role.officer.rank
+    and @needle_types.all().values().any(other => other.length > setup.needle.length)
+  @log_change(tx, :machine(code, was.map(earlier => @setup_of(earlier)), setup), adds_short_machine)
   @machines.put(code, machine)
 }
 

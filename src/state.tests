@@ -208,6 +208,21 @@ test "what's logged about the equipment is true" {
   expect rule_against_logging([made_up], _ => {}) == "what's logged about the equipment is true"
 }
 
+test "a new machine is marked just if it has less than the longest needle, and isn't the officer's" {
+  (role, id, is_marked) =
+    (each(Role.clerk, Role.officer, Role.admin), each("long", "short"), each(true, false))
+  broken = broken_rule(role, db => {
+    db.put_machine(anns_tx(), "C-1", machine_with(id))
+    _ = db.changes.update(2, change => { change.adds_short_machine = is_marked })
+  })
+
+  rule =
+    "a new machine is marked just if it has less than the longest needle, and isn't the officer's"
+  expect broken == if is_marked == (id == "short" and role is not :officer) { "" } else { rule }
+  other = Change { ..change_by("ann"), adds_short_machine: true }
+  expect broken_rule(role, db => db.changes.put(2, other)) == rule
+}
+
 test "a change to an inspector's last day is logged" {
   rule = "a change to an inspector's last day is logged"
   (first, second) =
