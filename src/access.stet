@@ -67,6 +67,8 @@ pub fn permit(tx: Tx, action: Action) -> Viewer {
 pub fn State.own_name(self, user: User) -> Text { @names.get(user.id) else "" }
 pub fn State.name_of(self, _viewer: Viewer, user_id: Str) -> Text { @names.get(user_id) else "" }
 
+pub fn State.who_is(self, _viewer: Viewer, user_id: Str) -> Who { @who(user_id) }
+
 pub fn State.last_day_of(self, _viewer: Viewer, user_id: Str) -> time.Date? {
   @last_days.get(user_id)
 }

@@ -8,10 +8,19 @@ import time
 import server/backend { After, Now, Staff, Tx, User }
 import server/members
 import server/password_reset
+import server/rules
 import ./account_mail
 import ../share/factory_time
 import ../share/roles { Role }
+import ../share/who { Who }
 import ./state { database, State, UserName }
+
+// Earlier releases gave accounts no numbers. This runs before a new one can be made.
+pub fn number_old_accounts() {
+  for member in database.members().list().items {
+    database.change(rules.no_caller(), (db, _) => db.give_number(member.id))
+  }
+}
 
 // If the role went to whoever joined first, a stranger could take over a new server. If no admin
 // can sign in, a new ADMIN_EMAIL adds another, who can then disable the old ones.
@@ -31,7 +40,7 @@ pub fn add_first_admin() {
 
 pub data Person {
   key id: Text,
-  name: Text,
+  who: Who,
   email: Text,
   role: Role,
   is_invited: Bool,
@@ -48,7 +57,7 @@ export query list(staff: Staff, now: Now) -> List<Person> {
   viewer = db.viewer(User.of_staff(staff), now)
   database.members().list().items.map(member => Person {
     id: member.id,
-    name: db.name_of(viewer, member.id),
+    who: db.who_is(viewer, member.id),
     email: member.name,
     role: roles.with_rank(member.role),
     is_invited: member.invited,

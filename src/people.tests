@@ -1,6 +1,6 @@
 import tasks
 import test_tabs { css }
-import server/scenarios { TestClient, anonymous, checkpoint, wait }
+import server/scenarios { TestClient, anonymous, checkpoint, kill, start, wait }
 import ./account { mailed_code, signed_in }
 import ./main { play }
 import ./people
@@ -25,6 +25,10 @@ pub fn joined(name: Str, role: Role) -> TestClient { invited(name, role).0 }
 fn id_of(staff: TestClient, name: Str) -> Text {
   everyone = staff.send(Server.people.list())
   copy (everyone.first_where(it => it.email == "{name}@example.com") else panic("not listed")).id
+}
+
+fn listed(admin: TestClient) -> List<Text> {
+  admin.send(Server.people.list()).map(person => person.who.label())
 }
 
 test "an admin invites someone as an admin, demotes them, and disables them"
@@ -76,7 +80,7 @@ test "inviting someone again corrects their name, but not once they've joined" w
     expect admin.send(Server.people.invite("Sokha", "bo@example.com", :clerk)) fails e
       and e.code == "taken"
     expect admin.send(Server.people.withdraw(id_of(admin, "bo"))) fails e and e.code == "in_use"
-    expect admin.send(Server.people.list()).map(person => person.name) == ["Admin", "bo", "Ann"]
+    expect listed(admin) == ["Admin (no. 1)", "bo (no. 2)", "Ann (no. 3)"]
   })
 }
 
@@ -214,6 +218,39 @@ test "two admins who disable someone at once both succeed, and it's logged once"
       replies = tasks.map_index(2, i => admins[i].post_call(Server.people.set_disabled(id, true)))
       expect replies.all(reply => reply.status() == 200)
       expect logged(admins[0]).count(what => what.starts_with("Disabled")) == 1
+    })
+  })
+}
+
+// ## Numbers
+
+test "accounts are numbered in order, and a withdrawn invitation's number isn't used again"
+    with scenarios, test_tabs {
+  play(() => {
+    (admin, _, _) = (signed_in("admin"), joined("dara", :clerk), joined("sokha", :officer))
+    admin.send(Server.people.invite("Vanna", "vanna@example.com", :clerk))
+    admin.send(Server.people.withdraw(id_of(admin, "vanna")))
+    kill()
+    start(["ADMIN_EMAIL=second@example.com"])
+    admin.send(Server.people.invite("Vanna", "vanna@example.com", :clerk))
+    expect admin.open_tab("/people").texts(css(".who"))
+      == ["Admin (no. 1)", "dara (no. 2)", "sokha (no. 3)", "Admin (no. 5)", "Vanna (no. 6)"]
+  })
+}
+
+// Each value of the parameter runs the tasks in another order.
+test "people who are invited at once get different numbers, with no gap" (_order: u32)
+    with scenarios {
+  play(() => {
+    admins = [signed_in("admin"), joined("bo", :admin)]
+    simulate(only: [], () => {
+      // Each admin invites the same two people.
+      _ = tasks.map_index(4, i => {
+        admins[i % 2].send(Server.people.invite("Ann", "ann{i / 2}@example.com", :clerk))
+      })
+
+      expect admins[0].send(Server.people.list()).filter_map(it => it.who.number).sorted()
+        == [1, 2, 3, 4]
     })
   })
 }

@@ -7,6 +7,12 @@ fn keeps_authors_names(before: State, after: State) -> Bool {
   })
 }
 
+fn takes_no_number_twice(before: State, after: State) -> Bool {
+  after.numbers.all_changes(before.numbers, (user_id, _, now) => {
+    after.numbers.all().to_list().all(((other_id, other)) => other_id == user_id or other != now)
+  })
+}
+
 // This reads the whole history, but only when an invitation is sent again or withdrawn.
 fn State.has_entry_by(self, user_id: Str) -> Bool {
   spec in_breakages = any number: Int { @breakages.row(number)?.names(user_id) == true }

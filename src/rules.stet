@@ -9,8 +9,17 @@ pub State is saved_state.Stored {
 
   fn rules(before: State, after: State, edit tx: saved_state.Tx) {
     // A new table won't compile until it's listed here.
-    State { names, last_days, tolerance, changes: _, needle_types: _, machines: _, breakages: _ } =
-      after
+    State {
+      names,
+      numbers,
+      last_days,
+      tolerance,
+      changes: _,
+      needle_types: _,
+      machines: _,
+      breakages: _,
+    } = after
+
     is_admin = tx.role == Role.admin.rank
     is_officer = tx.role == Role.officer.rank
     is_clerk = tx.role == Role.clerk.rank
@@ -26,6 +35,18 @@ pub State is saved_state.Stored {
       keeps_authors_names(before, after),
     )
     proved require kept_authors
+
+    kept_numbers = tx.keeps_rule(
+      "an account's number is never changed or removed",
+      numbers.all_old_rows(before.numbers, _ => false),
+    )
+    proved require kept_numbers
+
+    kept_numbering = tx.keeps_rule(
+      "an account that's given a name has a number",
+      names.all_changes(before.names, (user_id, _, now) => now is none or numbers.has(user_id)),
+    )
+    proved require kept_numbering
 
     // A proof can't see that every account was given a name, so this is only checked.
     tx.guard_rule(
@@ -164,6 +185,12 @@ pub State is saved_state.Stored {
 
   // These hold of all the rows, and a release tests them on the rows that it starts with.
   fn invariants(before: State, after: State, edit checks: saved_state.Checks) {
+    kept_apart = checks.keeps_rule(
+      "no two accounts have the same number",
+      takes_no_number_twice(before, after),
+    )
+    proved require kept_apart
+
     kept_types =
       checks.keeps_rule("a machine's needle type exists", keeps_fitted_needle_types(before, after))
     proved require kept_types

@@ -17,6 +17,7 @@ import ../share/factory_time
 import ../share/findings { Status }
 import ../share/lengths { Tolerance }
 import ../share/typing
+import ../share/who { Who }
 import ./breakage { Breakage, Piece }
 import ./change { AccessChange, Altered, Change, Setup }
 import ./equipment { Machine, NeedleType }
@@ -42,7 +43,9 @@ pub BreakageIndexes is store.Indexes<Int, Breakage> {
 
 // A hold isn't saved, but worked out from the breakages, so the two can't disagree.
 pub type State {
-  names: store.Table<Text, UserName> = store.Table(),           // by user id
+  names: store.Table<Text, UserName> = store.Table(),  // by user id
+  // by user id. A withdrawn invitation's row stays, so that its number isn't used again.
+  numbers: store.Table<Text, Int> = store.Table(),
   last_days: store.Table<Text, time.Date> = store.Table(),      // by inspector's user id
   needle_types: store.Table<Text, NeedleType> = store.Table(),  // by id
   machines: store.Table<Text, Machine> = store.Table(),         // by code
@@ -68,11 +71,25 @@ pub const store_options: saved_state.Options = saved_state.Options {
 // ## Changing rows
 // rules.stet checks every change that's made through these.
 
-pub fn State.add_name(edit self, user_id: Str, take name: UserName) { @names.insert(user_id, name) }
+pub fn State.add_name(edit self, user_id: Str, take name: UserName) {
+  @names.insert(user_id, name)
+  @give_number(user_id)
+}
 
 pub fn State.set_name(edit self, user_id: Str, take name: UserName) {
   @check_name_can_change(user_id)
   @names.put(user_id, name)
+  @give_number(user_id)
+}
+
+// An account that already has a number keeps it.
+pub fn State.give_number(edit self, user_id: Str) {
+  if @numbers.has(user_id) { return }
+  @numbers.insert(user_id, (@numbers.all().values().max() else 0) + 1)
+}
+
+fn State.who(self, user_id: Str) -> Who {
+  Who { name: @names.get(user_id) else "", number: @numbers.get(user_id) }
 }
 
 // An entry has only its author's id, so a new name would show on all of their old ones.

@@ -5,7 +5,7 @@ import ./breakage { Origin, Strike, breakage_of, piece_of, search_by, stamp_of }
 
 fn sample_state() -> State {
   var sample = State {}
-  for name in ["ann", "bo", "cy", "dara"] { sample.names.insert(name, name) }
+  for name in ["ann", "bo", "cy", "dara"] { sample.add_name(name, name) }
   sample.needle_types.insert("long", needle_of(38))
   sample.needle_types.insert("short", NeedleType { name: "DC×27", length: 33 })
   sample.machines.insert("A-07", machine_with("long"))
@@ -49,7 +49,7 @@ fn broken_rule_from(before: State, role: Role, make_edit: fn(edit State)) -> Tex
 
 test "only an admin can set a name, even the caller's own" {
   user_id = each("ann", "cy", "someone new")
-  expect broken_rule(:admin, db => db.names.put(user_id, "Sokha")) == ""
+  expect broken_rule(:admin, db => db.set_name(user_id, "Sokha") catch e { panic("{e}") }) == ""
   expect broken_rule(each(:inspector, :clerk, :officer), db => db.names.put(user_id, "Sokha"))
     == "only an admin can set a name"
 }
@@ -74,6 +74,29 @@ test "a name that's in the history is never changed or removed" {
   expect broken_rule_from(before, :admin, db => db.names.remove("cy")) == rule
   expect before.set_name("cy", "Sokha") fails e and e.kind is :invalid
   expect before.remove_person("cy") fails e and e.kind is :invalid
+}
+
+test "an account's number is never changed or removed, even with its invitation" {
+  rule = "an account's number is never changed or removed"
+  expect broken_rule(:admin, db => db.numbers.put("cy", 9)) == rule
+  expect broken_rule(:admin, db => {
+    db.names.remove("cy")
+    db.numbers.remove("cy")
+  }) == rule
+}
+
+test "an account that's given a name has a number" {
+  expect broken_rule(:admin, db => db.names.put("eve", "Eve"))
+    == "an account that's given a name has a number"
+}
+
+test "no two accounts have the same number" {
+  rule = "no two accounts have the same number"
+  expect broken_rule(:admin, db => db.numbers.put("eve", 5)) == ""
+  expect broken_rule(:admin, db => db.numbers.put("eve", 4)) == rule
+  expect broken_rule(:admin, db => {
+    for user_id in ["eve", "fay"] { db.numbers.put(user_id, 5) }
+  }) == rule
 }
 
 test "whoever writes in the history has a name" {
@@ -244,7 +267,7 @@ test "only an admin can give a role, and it's logged" {
   (caller, logged) = (each(Role.admin, Role.officer), each(Role.officer, Role.clerk))
   var tx = saved_state.fake_tx("ann", Moment.epoch(), caller.rank), before = sample_state()
   member = members.add_account(edit tx, "eve", members.no_password(), database)
-  before.names.insert(member.id, "Eve")
+  before.add_name(member.id, "Eve")
   members.set_role(edit tx, member.id, Role.officer.rank, members.allowed_by_app(), database)
   var after = copy before
   after.log_access_change(tx, member.id, :given_role(logged))

@@ -37,7 +37,7 @@ pub view InviteDialog(on.close) {
 
 pub view LastDayDialog(person: Person, on.close) {
   <dialog.Dialog aria-label="An inspector's visit" on.close={on.close()}>
-    <h2>"{person.name}'s visit"</h2>
+    <h2>"{person.who.label()}'s visit"</h2>
     <form
       key={person.id}
       on.submit={

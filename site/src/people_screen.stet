@@ -32,9 +32,9 @@ view PeopleScreen() at "/people" in Shell {
 
 view PersonRow(person: Person) {
   <li tabindex="-1">
-    <Avatar name={person.name}/>
+    <Avatar name={person.who.name}/>
     <div>
-      {person.name}
+      <span class="who">{person.who.label()}</span>
       <small>{person.email}</small>
       <Standing person={person}/>
     </div>
@@ -68,7 +68,7 @@ view PersonMenu(person: Person) {
   action give_role(role: Role) {
     skip if running
 
-    question = "Change {person.name}'s role to {role.label.lower_ascii()}?"
+    question = "Change {person.who.label()}'s role to {role.label.lower_ascii()}?"
     if await dialog.confirm(question, detail: words.duties(role), accept: "Change the role") {
       await Server.people.set_role(person.id, role)
     }
