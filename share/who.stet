@@ -1,7 +1,10 @@
 // How the screens and the spreadsheet name an account. Names can repeat, and numbers can't.
+import fields
 
 // The number is none in an old entry of the log of changes, which saved only a name.
 pub data Who { name: Text, number: Int? }
+
+pub Who is fields.Fields
 
 // As in "Sokha (no. 3)".
 pub fn Who.label(self) -> Text {

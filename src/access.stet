@@ -65,8 +65,6 @@ pub fn permit(tx: Tx, action: Action) -> Viewer {
 // ## People
 
 pub fn State.own_name(self, user: User) -> Text { @names.get(user.id) else "" }
-pub fn State.name_of(self, _viewer: Viewer, user_id: Str) -> Text { @names.get(user_id) else "" }
-
 pub fn State.who_is(self, _viewer: Viewer, user_id: Str) -> Who { @who(user_id) }
 
 pub fn State.last_day_of(self, _viewer: Viewer, user_id: Str) -> time.Date? {
@@ -145,6 +143,11 @@ pub fn State.all_changes(self, _viewer: Viewer) -> Map<Int, Change> { @changes.a
 
 pub spec fn State.saved_breakage(self, number: Int) -> Breakage? { @breakages.row(number) }
 pub spec fn State.saved_name(self, user_id: Str) -> Text? { @names.row(user_id) }
+
+pub spec fn State.saved_who(self, user_id: Str) -> Who {
+  Who { name: @names.row(user_id) else "", number: @numbers.row(user_id) }
+}
+
 pub spec fn State.saved_tolerance(self) -> Tolerance { @tolerance }
 
 // It's none unless that machine is in use.

@@ -36,7 +36,7 @@ test "a reader abroad sees the factory's time" with test_tabs {
     tab.set_time_zone("America/New_York")
     tab.visit("/bundles/B-1")
     sign_in_by_form(tab, "dara", "a-password")
-    expect tab.has_text(css(".entry hgroup"), "Line A · DB×1 · dara, Mar 1, 2027, 4:0")
+    expect tab.has_text(css(".entry hgroup"), "Line A · DB×1 · dara (no. 2), Mar 1, 2027, 4:0")
   })
 }
 

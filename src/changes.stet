@@ -12,7 +12,7 @@ export query list(user: User, db: State, now: Now) -> List<ListedChange> {
   db.all_changes(viewer).map((number, change) => ListedChange {
     number,
     at: change.stamp.at,
-    who: db.name_of(viewer, change.stamp.user_id),
+    who: db.who_is(viewer, change.stamp.user_id).label(),
     what: change.what.sentence(),
     loosens_a_check: change.loosens_a_check(),
   })

@@ -1,4 +1,4 @@
-// A breakage as the page is sent it, with people's names in place of their ids.
+// A breakage as the page is sent it, with people's names and numbers in place of their ids.
 import ../share/findings { Method, Status }
 import ../share/lengths { Mm, PieceLength }
 import ../share/tally { Tally }
@@ -20,7 +20,9 @@ pub data Entry {
   search: ShownSearch?,
 }
 
-pub data Signature { name: Text, at: Moment }
+// `who` is as in "Sokha (no. 3)".
+pub data Signature { who: Text, at: Moment }
+
 pub data ShownPiece { length: PieceLength, origin: Origin, added: Signature, strike: ShownStrike? }
 pub data ShownStrike { reason: Text, struck: Signature }
 pub data ShownSearch { method: Method, note: Text, signed: Signature }
@@ -60,7 +62,7 @@ fn shown_piece(db: State, viewer: Viewer, piece: Piece) -> ShownPiece {
 }
 
 fn signature(db: State, viewer: Viewer, stamp: Stamp) -> Signature {
-  Signature { name: db.name_of(viewer, stamp.user_id), at: stamp.at }
+  Signature { who: db.who_is(viewer, stamp.user_id).label(), at: stamp.at }
 }
 
 // ## What it takes for an entry to be true
@@ -103,13 +105,14 @@ spec fn ShownPiece.shows(self, db: State, saved: Piece) -> Bool {
 }
 
 spec fn Signature.shows(self, db: State, stamp: Stamp) -> Bool {
-  @at == stamp.at and @name == (db.saved_name(stamp.user_id) else "")
+  @at == stamp.at and @who == db.saved_who(stamp.user_id).label()
 }
 
-// The rules keep each name that `Breakage.names` finds, and this shows that it misses none.
+// The rules keep the name and number of each account that `Breakage.names` finds, and this shows
+// that it misses none.
 pub proof fn shows_no_other_name(entry: Entry, saved: Breakage, before: State, after: State) {
   require every id: Text {
-    if saved.names(id) { after.saved_name(id) == before.saved_name(id) }
+    if saved.names(id) { after.saved_who(id) == before.saved_who(id) }
   }
 
   claim if entry.shows(before, saved) { entry.shows(after, saved) }

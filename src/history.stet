@@ -8,6 +8,7 @@ import server/backend { Now, User }
 import ../share/findings { Status }
 import ../share/lengths { Mm }
 import ../share/typing
+import ../share/who { Who }
 import ./breakage { Breakage }
 import ./entry { Entry }
 import ./sheet
@@ -26,7 +27,7 @@ pub data LogRow {
   needle: Text,
   missing: Mm,
   status: Status,
-  clerk: Text,
+  clerk: Who,
 }
 
 pub LogRow is fields.Fields
@@ -82,7 +83,7 @@ fn row_of(db: State, viewer: Viewer, number: Int, saved: Breakage) -> LogRow {
     needle: saved.needle.name,
     missing: saved.tally().missing(),
     status: saved.status(),
-    clerk: db.name_of(viewer, saved.recorded.user_id),
+    clerk: db.who_is(viewer, saved.recorded.user_id),
   }
 }
 
@@ -90,10 +91,14 @@ fn row_of(db: State, viewer: Viewer, number: Int, saved: Breakage) -> LogRow {
 fn keep_matches(edit rows: List<LogRow>, query: Query) {
   phrase = folded(query.search)
   code = typing.tidy_code(query.search) else spacing.removed_from(query.search)
+
+  // Otherwise a search for 2 would find every entry by account no. 2.
+  wants_number = phrase.has('(')
   rows.retain(row => {
+    clerk = if wants_number { row.clerk.label() } else { row.clerk.name }
     row.bundle.contains(code)
       or row.machine.contains(code)
-      or [row.line[..], row.needle[..], row.clerk[..]].any(name => folded(name).contains(phrase))
+      or [row.line[..], row.needle[..], clerk[..]].any(name => folded(name).contains(phrase))
   })
 }
 

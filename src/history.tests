@@ -36,7 +36,7 @@ test "an inspector reads the log, newest first, and opens a bundle from it" with
     tab = joined("ingrid", :inspector).open_tab("/log")
     expect column(tab, 2) == ["5", "4", "3", "2", "1"]
     expect tab.texts(css(".machine")) == ["A-07", "B-02", "A-07", "A-07", "A-07"]
-    expect tab.texts(css(".clerk")) == ["sokha", "dara", "dara", "dara", "dara"]
+    expect tab.texts(css(".clerk")) == ["sokha (no. 4)"] + List<Text>.filled(4, "dara (no. 2)")
     expect column(tab, 5) == ["5.00 mm", "2.00 mm", "0.00 mm", "12.00 mm", "0.20 mm"]
     expect column(tab, 6)
       == ["On hold", "On hold", "Searched, all found", "Searched, not found", "Whole needle"]
@@ -65,6 +65,17 @@ test "the log is narrowed by the factory's dates, by status or by a search, and 
       tab.visit("/log")
       tab.type("Search", search)
       expect column(tab, 1) == [bundle]
+    }
+  })
+}
+
+test "a search finds a clerk as they're shown, but a bare number doesn't find their account" {
+  play(() => {
+    sokha = record_two_days()
+    for (search, total) in [
+      ("Dara (no. 2)", 4), ("(no. 4)", 1), ("dara (no. 4)", 0), ("4", 1), ("no", 0),
+    ] {
+      expect sokha.send(Server.history.page(Period {}, Query { search })).total == total
     }
   })
 }
@@ -113,9 +124,9 @@ test "the spreadsheet has every row that matches, with its pieces and its search
     lines = csv.rows(tab.downloads()[0].text(), ',').map(cells => cells.join("|"))
     expect lines.size == 3 and lines[0].contains("No.|Recorded (Cambodian time)|Recorded by|Bundle")
     expect lines[1]
-      == "3|2027-03-02 01:00|dara|'B-3|'A-07|Line A|DB×1|38.00|35.00; 3.00 (found in the search)|0.00|0.50|Searched, all found||2027-03-02 01:00|sokha|Metal detector and by hand|"
+      == "3|2027-03-02 01:00|dara (no. 2)|'B-3|'A-07|Line A|DB×1|38.00|35.00; 3.00 (found in the search)|0.00|0.50|Searched, all found||2027-03-02 01:00|sokha (no. 4)|Metal detector and by hand|"
     expect lines[2]
-      == "1|2027-03-01 16:00|dara|'B-1|'A-07|Line A|DB×1|38.00|30.00; 7.80|0.20|0.50|Whole needle|||||"
+      == "1|2027-03-01 16:00|dara (no. 2)|'B-1|'A-07|Line A|DB×1|38.00|30.00; 7.80|0.20|0.50|Whole needle|||||"
   })
 }
 

@@ -82,7 +82,8 @@ test "a clerk can raise a length, only the officer can lower it, and both are lo
       "Invited sokha as compliance officer",
       "Invited dara as clerk",
     ]
-    expect office.texts(css("td:nth-child(2)")) == ["sokha", "dara", "sokha", "Admin", "Admin"]
+    expect office.texts(css("td:nth-child(2)"))
+      == ["sokha (no. 3)", "dara (no. 2)", "sokha (no. 3)", "Admin (no. 1)", "Admin (no. 1)"]
   })
 }
 

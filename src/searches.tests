@@ -1,12 +1,16 @@
 import tasks
 import test_tabs { BrowserTab, css }
-import server/scenarios { TestClient, kill, start, wait }
+import extra/data_table { Query }
+import server/scenarios { TestClient, anonymous, checkpoint, kill, start, wait }
 import ./bundles { verdict }
 import ./desk { break_needle, is_held, open_desk, recording }
 import ./main { play }
 import ./people { invited, joined }
 import ./pieces { first_entry }
 import ./account
+import ./history { Period }
+import ./reset
+import ./changes
 
 with scenarios
 
@@ -174,5 +178,33 @@ test "a piece that's too long, or is for another bundle, stops the whole sign-of
     found = each(FoundPiece { number: 2, length: 9 }, FoundPiece { number: 3, length: 8 })
     expect sokha.send(signing_off(sokha, "B-1", [found])) fails e and e.kind is :invalid
     expect first_entry(dara, "B-1").value.status is :on_hold
+  })
+}
+
+test "a second officer with the same name signs under her own number, even after a restart"
+    with test_tabs {
+  play(() => {
+    (dara, _) = (open_desk(), joined("sokha", :officer))  // They're no. 2 and no. 4.
+    since = checkpoint()
+    account.signed_in("admin").send(Server.people.invite("sokha", "twin@example.com", :officer))
+    anonymous().send(Server.reset.set_password(account.mailed_code("twin", since), "a-password"))
+    twin = account.signed_in("twin")
+    break_needle(dara, "B-1", [30, 1])
+    dara.send(Server.pieces.strike_out(first_entry(dara, "B-1"), 1, "Wrong"))
+    twin.send(signing_off(twin, "B-1"))
+    ingrid = joined("ingrid", :inspector)
+    if each(false, true) {
+      kill()
+      start([])
+    }
+
+    tab = ingrid.open_tab("/bundles/B-1")
+    expect tab.has_text(css(".search"), "Search signed off by sokha (no. 5), Mar 1")
+    expect tab.texts(css(".pieces small")).filter(it => it.contains("dara (no. 2), Mar 1")).size
+      == 3
+    sheet = ingrid.send(Server.history.spreadsheet(Period {}, Query {}))
+    expect sheet.contains(`"sokha (no. 5)"`) and not sheet.contains("@")
+    expect not tab.screen().contains("@")
+    expect ingrid.send(Server.changes.list()).all(it => not "{it.who}{it.what}".contains("@"))
   })
 }

@@ -27,7 +27,7 @@ fn breakage_cells(entry: Entry) -> List<Text> {
   [
     "{entry.number}",
     factory_time.to_the_minute(entry.recorded.at),
-    entry.recorded.name,
+    entry.recorded.who,
     entry.bundle,
     entry.machine,
     entry.line,
@@ -45,7 +45,7 @@ fn search_cells(entry: Entry) -> List<Text> {
   search = entry.search else return ["", "", "", ""]
   [
     factory_time.to_the_minute(search.signed.at),
-    search.signed.name,
+    search.signed.who,
     search.method.label,
     search.note,
   ]

@@ -104,7 +104,9 @@ view Cell(row: LogRow, field: Text) {
   match field {
     "bundle" => <a class="row-link" href="/bundles/{row.bundle}">{row.bundle}</a>
     "number" => "{row.number}"
-    "at" => <span>{words.date_time(row.at)} <small class="under clerk">{row.clerk}</small></span>
+    "at" => <span>
+      {words.date_time(row.at)} <small class="under clerk">{row.clerk.label()}</small>
+    </span>
     "machine" => <span>
       <span class="machine">{row.machine}</span> <small class="under">
         "{row.line} · {row.needle}"

@@ -13,7 +13,7 @@ pub fn origin(origin: Origin) -> Text {
   }
 }
 
-pub fn signature(signed: Signature) -> Text { "{signed.name}, {date_time(signed.at)}" }
+pub fn signature(signed: Signature) -> Text { "{signed.who}, {date_time(signed.at)}" }
 pub fn date_time(at: Moment) -> Text { locale.date_time(at, zone: factory_time.zone) }
 
 pub table duties(role: Role) -> Str {
