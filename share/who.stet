@@ -1,10 +1,17 @@
 // How the screens and the spreadsheet name an account. Names can repeat, and numbers can't.
+import bytes { Bytes }
 import fields
 
 // The number is none in an old entry of the log of changes, which saved only a name.
 pub data Who { name: Text, number: Int? }
 
 pub Who is fields.Fields
+
+pub Who is Bytes {
+  version = 2
+
+  fn upgrade(take old: Text) -> Who { Who { name: old, number: none } }
+}
 
 // As in "Sokha (no. 3)".
 pub fn Who.label(self) -> Text {

@@ -172,8 +172,8 @@ pub spec fn State.lets_read(self, user: User, now: Moment) -> Bool {
 }
 
 // Whether the log of changes has gained this entry since `before`.
-pub spec fn State.has_logged(self, before: State, name: Text?, what: AccessChange) -> Bool {
+pub spec fn State.has_logged(self, before: State, who: Who, what: AccessChange) -> Bool {
   any number: Int {
-    before.changes.row(number) is none and @changes.row(number)?.what == :person(name else "", what)
+    before.changes.row(number) is none and @changes.row(number)?.what == :person(who, what)
   }
 }

@@ -2,6 +2,7 @@
 import time
 import ../share/lengths { Mm }
 import ../share/roles { Role }
+import ../share/who { Who }
 import ./equipment { NeedleType }
 import ./stamp { Stamp }
 
@@ -14,7 +15,7 @@ pub type Altered =
   | needle_type(was: NeedleType?, now: NeedleType)
   | machine(code: Text, was: Setup?, now: Setup)
   | tolerance(was: Mm, now: Mm)
-  | person(name: Text, what: AccessChange)
+  | person(name: Who, what: AccessChange)
 
 pub type AccessChange =
   | invited(Role)
@@ -23,6 +24,7 @@ pub type AccessChange =
   | disabled
   | enabled
   | may_read_until(time.Date)
+  | added_by_settings
 
 // A machine, with its needle type as that was at the time.
 pub data Setup { line: Text, needle: NeedleType, is_in_use: Bool }
@@ -35,7 +37,7 @@ pub fn Altered.sentence(self) -> Text {
       "Added machine {code} to {now.line}, with {needle_text(now.needle)}"
     :machine(code, some(was), now) => machine_sentence(code, was, now)
     :tolerance(was, now) => "Tolerance {movement(was, now)}"
-    :person(name, what) => person_sentence(name, what)
+    :person(name, what) => person_sentence(name.label(), what)
   }
 }
 
@@ -69,6 +71,7 @@ fn person_sentence(name: Str, what: AccessChange) -> Text {
     :disabled => "Disabled the account of {name}"
     :may_read_until(last_day) => "Let {name} read the records until {last_day}"
     :enabled => "Enabled the account of {name}"
+    :added_by_settings => "Added {name} as admin, from the server's settings"
   }
 }
 

@@ -25,18 +25,17 @@ fn logs_equipment(before: State, after: State) -> Bool {
 fn logs_visits(before: State, after: State) -> Bool {
   after.last_days.all_changes(before.last_days, (user_id, _, now) => {
     match now {
-      some(last_day) =>
-        logs(before, after, :person(after.names.get(user_id) else "", :may_read_until(last_day)))
-      none => logs(before, after, :person(before.names.get(user_id) else "", :withdrawn))
+      some(last_day) => logs(before, after, :person(after.who(user_id), :may_read_until(last_day)))
+      none => logs(before, after, :person(before.who(user_id), :withdrawn))
     }
   })
 }
 
 fn logs_roles(before: State, after: State, given: [members.NewRole]) -> Bool {
   given.all(it => {
-    (name, role) = (after.names.get(it.id) else "", roles.with_rank(it.role))
-    logs(before, after, :person(name, :given_role(role)))
-      or logs(before, after, :person(name, :invited(role)))
+    (who, role) = (after.who(it.id), roles.with_rank(it.role))
+    logs(before, after, :person(who, :given_role(role)))
+      or logs(before, after, :person(who, :invited(role)))
   })
 }
 

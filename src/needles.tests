@@ -79,11 +79,14 @@ test "a clerk can raise a length, only the officer can lower it, and both are lo
       "Needle type DB×1: length lowered from 38.50 to 38.10 mm Less strict",
       "Needle type DB×1: length raised from 38.00 to 38.50 mm",
       "Added needle type DB×1, 38.00 mm long",
-      "Invited sokha as compliance officer",
-      "Invited dara as clerk",
+      "Invited sokha (no. 3) as compliance officer",
+      "Invited dara (no. 2) as clerk",
+      "Added Admin (no. 1) as admin, from the server's settings",
     ]
-    expect office.texts(css("td:nth-child(2)"))
-      == ["sokha (no. 3)", "dara (no. 2)", "sokha (no. 3)", "Admin (no. 1)", "Admin (no. 1)"]
+    expect office.texts(css("td:nth-child(2)")) == [
+      "sokha (no. 3)", "dara (no. 2)", "sokha (no. 3)", "Admin (no. 1)", "Admin (no. 1)",
+      "Admin (no. 1)",
+    ]
   })
 }
 

@@ -34,6 +34,7 @@ pub fn add_first_admin() {
       // The proof that only an admin sets a name rests on this test.
       if draft.tx.role != Role.admin.rank { panic("this change is the new admin's own") }
       draft.state.add_name(admin.id, "Admin")
+      draft.state.log_access_change(draft.tx, admin.id, :added_by_settings)
     },
   )
 }
@@ -91,7 +92,11 @@ Invitation is backend.Change {
       rank == @role.rank and last password_reset.invite returned member and whom == member.id
     }
 
-    claim if succeeds { db.has_logged(old db, @name, :invited(@role)) }
+    claim if succeeds {
+      any id: Text {
+        db.saved_name(id) == @name and db.has_logged(old db, db.saved_who(id), :invited(@role))
+      }
+    }
 
     _ = state.permit(tx, :manage_people)
     member = password_reset.invite(edit tx, @email, members.as_staff(staff), database)
@@ -126,7 +131,7 @@ export mutation withdraw(staff: Staff, edit db: State, edit tx: Tx, id: Text) {
     (old tx).role == Role.admin.rank and whom == id
   }
 
-  claim if succeeds { db.has_logged(old db, (old db).saved_name(id), :withdrawn) }
+  claim if succeeds { db.has_logged(old db, (old db).saved_who(id), :withdrawn) }
 
   _ = state.permit(tx, :manage_people)
   members.withdraw_invitation(edit tx, id, members.as_staff(staff), database)
@@ -140,7 +145,7 @@ export mutation set_role(staff: Staff, edit db: State, edit tx: Tx, id: Text, ro
   }
 
   spec is_change = (old tx).members.get(id)?.role != role.rank
-  claim if succeeds and is_change { db.has_logged(old db, db.saved_name(id), :given_role(role)) }
+  claim if succeeds and is_change { db.has_logged(old db, db.saved_who(id), :given_role(role)) }
   claim if not is_change { identical(db, old db) }
 
   _ = state.permit(tx, :manage_people)
@@ -167,7 +172,7 @@ export mutation set_disabled(
 
   spec is_change = (old tx).members.get(id)?.disabled != is_disabled
   claim if succeeds and is_change {
-    db.has_logged(old db, db.saved_name(id), if is_disabled { :disabled } else { :enabled })
+    db.has_logged(old db, db.saved_who(id), if is_disabled { :disabled } else { :enabled })
   }
 
   claim if not is_change { identical(db, old db) }

@@ -27,6 +27,8 @@ fn id_of(staff: TestClient, name: Str) -> Text {
   copy (everyone.first_where(it => it.email == "{name}@example.com") else panic("not listed")).id
 }
 
+const admin_added = "Added Admin (no. 1) as admin, from the server's settings"
+
 fn listed(admin: TestClient) -> List<Text> {
   admin.send(Server.people.list()).map(person => person.who.label())
 }
@@ -55,8 +57,12 @@ test "an admin invites someone as an admin, demotes them, and disables them"
     expect office.texts(css(".people .badge")) == ["Admin", "Clerk", "Disabled"]
 
     office.click("Changes")
-    expect office.texts(css(".change"))
-      == ["Disabled the account of ann", "Changed the role of ann to clerk", "Invited ann as admin"]
+    expect office.texts(css(".change")) == [
+      "Disabled the account of ann (no. 2)",
+      "Changed the role of ann (no. 2) to clerk",
+      "Invited ann (no. 2) as admin",
+      admin_added,
+    ]
   })
 }
 
@@ -65,8 +71,11 @@ test "an invitation that's withdrawn stays in the log of changes" with scenarios
     admin = signed_in("admin")
     admin.send(Server.people.invite("Ann", "ann@example.com", :officer))
     admin.send(Server.people.withdraw(id_of(admin, "ann")))
-    expect admin.send(Server.changes.list()).map(change => change.what)
-      == ["Invited Ann as compliance officer", "Withdrew the invitation to Ann"]
+    expect admin.send(Server.changes.list()).map(change => change.what) == [
+      admin_added,
+      "Invited Ann (no. 2) as compliance officer",
+      "Withdrew the invitation to Ann (no. 2)",
+    ]
   })
 }
 
@@ -113,8 +122,12 @@ test "someone who is enabled again can sign in, and both changes are logged" wit
     expect anonymous().send(Server.account.sign_in("ann@example.com", "a-password")) fails e
       and e.kind is :forbidden
     admin.send(Server.people.set_disabled(ann_id, false))
-    expect signed_in("ann").send(Server.changes.list()).map(change => change.what)
-      == ["Invited ann as clerk", "Disabled the account of ann", "Enabled the account of ann"]
+    expect signed_in("ann").send(Server.changes.list()).map(change => change.what) == [
+      admin_added,
+      "Invited ann (no. 2) as clerk",
+      "Disabled the account of ann (no. 2)",
+      "Enabled the account of ann (no. 2)",
+    ]
   })
 }
 
@@ -150,7 +163,7 @@ test "an inspector reads until midnight on their last day, and again if it's ext
     office.click("Save")
     expect office.texts(css(".visit")) == ["Until Mar 4, 2027"]
     tab.visit("/changes")
-    expect tab.is_visible("Let ingrid read the records until 2027-03-04")
+    expect tab.is_visible("Let ingrid (no. 2) read the records until 2027-03-04")
   })
 }
 
@@ -181,7 +194,7 @@ test "enabling, disabling or giving a role that changes nothing succeeds, and is
     admin.send(Server.people.set_role(dara_id, :clerk))
     expect logged(admin) == before
     for _ in 0..2 { admin.send(Server.people.set_disabled(dara_id, true)) }
-    expect logged(admin) == before + ["Disabled the account of dara"]
+    expect logged(admin) == before + ["Disabled the account of dara (no. 2)"]
   })
 }
 
@@ -228,13 +241,29 @@ test "accounts are numbered in order, and a withdrawn invitation's number isn't 
     with scenarios, test_tabs {
   play(() => {
     (admin, _, _) = (signed_in("admin"), joined("dara", :clerk), joined("sokha", :officer))
-    admin.send(Server.people.invite("Vanna", "vanna@example.com", :clerk))
+    for _ in 0..2 {
+      admin.send(Server.people.invite("Vanna", "vanna@example.com", :clerk))
+    }
+
     admin.send(Server.people.withdraw(id_of(admin, "vanna")))
-    kill()
-    start(["ADMIN_EMAIL=second@example.com"])
+    for _ in 0..2 {
+      kill()
+      start(["ADMIN_EMAIL=second@example.com"])
+    }
+
     admin.send(Server.people.invite("Vanna", "vanna@example.com", :clerk))
     expect admin.open_tab("/people").texts(css(".who"))
       == ["Admin (no. 1)", "dara (no. 2)", "sokha (no. 3)", "Admin (no. 5)", "Vanna (no. 6)"]
+    expect logged(admin) == [
+      admin_added,
+      "Invited dara (no. 2) as clerk",
+      "Invited sokha (no. 3) as compliance officer",
+      "Invited Vanna (no. 4) as clerk",
+      "Invited Vanna (no. 4) as clerk",
+      "Withdrew the invitation to Vanna (no. 4)",
+      "Added Admin (no. 5) as admin, from the server's settings",
+      "Invited Vanna (no. 6) as clerk",
+    ]
   })
 }
 

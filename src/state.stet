@@ -116,7 +116,7 @@ fn State.log_change(edit self, tx: Tx, take what: Altered, adds_short_machine: B
 }
 
 pub fn State.log_access_change(edit self, tx: Tx, user_id: Str, take what: AccessChange) {
-  @log_change(tx, :person(@names.get(user_id) else "", what))
+  @log_change(tx, :person(@who(user_id), what))
 }
 
 pub fn State.add_needle_type(edit self, tx: Tx, id: Str, take needle: NeedleType) {

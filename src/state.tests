@@ -15,7 +15,10 @@ fn sample_state() -> State {
   sample
 }
 
-fn change_by(user_id: Str, take what: Altered = :person("cy", :enabled)) -> Change {
+fn change_by(
+  user_id: Str,
+  take what: Altered = :person(Who { name: "cy", number: 3 }, :enabled),
+) -> Change {
   Change { stamp: stamp_of(user_id), what }
 }
 
@@ -190,7 +193,7 @@ test "a change to a needle type is logged as it is" {
     :needle_type(none, needle_of(30)),
     :needle_type(needle_of(29), needle_of(30)),
     :needle_type(needle_of(38), needle_of(39)),
-    :person("cy", :enabled),
+    :person(Who { name: "cy", number: 3 }, :enabled),
   )
   expect rule_against_logging([wrong], lower_length) == is_logged
 }
@@ -254,13 +257,15 @@ test "a change to an inspector's last day is logged" {
   before.last_days.put("cy", first)
   expect broken_rule_from(before, :admin, db => db.last_days.remove("cy")) == rule
 
-  (name, logged_day) = (each("cy", "bo"), each(first, second))
+  who = Who { name: each("cy", "bo"), number: each(3, 2) }
+  logged_day = each(first, second)
   broken = broken_rule_from(before, :admin, db => {
     db.last_days.put("cy", second)
-    db.changes.put(2, change_by("ann", :person(name, :may_read_until(logged_day))))
+    db.changes.put(2, change_by("ann", :person(who, :may_read_until(logged_day))))
   })
 
-  expect broken == if name == "cy" and logged_day == second { "" } else { rule }
+  expect broken
+    == if who == Who { name: "cy", number: 3 } and logged_day == second { "" } else { rule }
 }
 
 test "only an admin can give a role, and it's logged" {
