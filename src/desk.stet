@@ -68,7 +68,7 @@ export mutation record(edit db: State, edit tx: Tx, slip: Slip) -> Int {
     )
   }
 
-  db.add_breakage(Breakage {
+  added = Breakage {
     bundle: code,
     machine,
     line: setup.line,
@@ -77,5 +77,11 @@ export mutation record(edit db: State, edit tx: Tx, slip: Slip) -> Int {
     note: slip.note,
     recorded: Stamp(tx),
     pieces: pieces.map(length => Piece { length, origin: :handed_in, added: Stamp(tx) }),
-  })
+  }
+
+  prove pieces == entered
+  prove added.pieces.size == entered.size
+  prove added.pieces.sum(piece => Mm(piece.length)) == entered.sum(piece => Mm(piece))
+  prove added.shortfall() == added.needle.length - entered.sum(piece => Mm(piece))
+  db.add_breakage(added)
 }

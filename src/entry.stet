@@ -73,6 +73,8 @@ pub spec fn Entry.is_true_of(self, db: State) -> Bool {
 }
 
 pub spec fn Entry.shows(self, db: State, saved: Breakage) -> Bool {
+  opaque
+
   (@bundle, @machine, @line) == (saved.bundle, saved.machine, saved.line)
     and (@needle, @note) == (saved.needle.name, saved.note)
     and (@tally.needle, @tally.tolerance) == (saved.needle.length, saved.tolerance)
