@@ -1,9 +1,17 @@
 // Scenes run the real main on a simulated network, disk and clock.
-import server/scenarios
+import extra/data_table { Query }
+import server/scenarios { kill, start }
+import ./account { signed_in }
+import ./changes
+import ./history { Period }
+import ./holds
 import ./people { joined }  // so that stet eval has it
+import ./pieces { first_entry }
 
 // Starts the server and runs a scene. It begins on 1 March 2027, at 16:00 in Cambodia.
-pub fn play(scene: fn()) {
+pub fn play(scene: fn()) { play_from([], scene) }
+
+fn play_from(files: [(Str, [u8])], scene: fn()) {
   settings: [Str] = [
     "ADMIN_EMAIL=admin@example.com",
     "ADMIN_PASSWORD=a-password",
@@ -12,5 +20,65 @@ pub fn play(scene: fn()) {
     "SITE_URL=https://app.example",
   ]
 
-  scenarios.run(main, settings: settings, scene)
+  scenarios.run(main, settings: settings, files: files, scene)
+}
+
+// The first release saved this. It has another Admin, Dara, Sokha, a withdrawn invitation, Dara's
+// machine C-1 with a short needle, and these breakages of a 38 mm needle:
+// - B-1 has 30 mm, and B-2 has 30 and 8.
+// - B-3 has 30, and 7.5 that came later.
+// - B-4 has 30, then 3 that came later, a search that found nothing, and then 5.
+// - B-5 has 30, a search that found 3, and then 5.
+fn play_on_old_data(scene: fn()) {
+  files: [(Str, [u8])] = [
+    ("data/state.0", old_start),
+    ("data/state.1", old_journal),
+    ("data/state.end", old_end),
+    ("data/state.repeats", old_repeats),
+  ]
+
+  play_from(files, scene)
+}
+
+const old_start: [u8] = embed "../test/first_release/state.0"
+const old_journal: [u8] = embed "../test/first_release/state.1"
+const old_end: [u8] = embed "../test/first_release/state.end"
+const old_repeats: [u8] = embed "../test/first_release/state.repeats"
+
+test "the first release's data opens with the same holds, and its accounts are numbered once"
+    with scenarios {
+  play_on_old_data(() => {
+    admin = signed_in("admin")
+    for _ in 0..2 {
+      expect admin.send(Server.holds.board()).holds.map(hold => hold.bundle) == ["B-1"]
+      rows = admin.send(Server.history.page(Period {}, Query { sort: "number" })).rows
+      expect rows.map(row => row.status) == [:on_hold, :whole, :made_whole, :recovered, :recovered]
+      expect rows.all(row => row.clerk.label() == "Dara (no. 2)")
+      expect admin.send(Server.people.list()).map(person => person.who.label())
+        == ["Admin (no. 1)", "Dara (no. 2)", "Sokha (no. 3)", "Admin (no. 4)"]
+
+      logged = admin.send(Server.changes.list())
+      expect (logged[0].what, logged[0].who) == ("Invited Dara as clerk", "Admin (no. 1)")
+      expect logged.size == 9 and logged[8].what.starts_with("Added Admin (no. 4)")
+      expect logged.all(change => not change.loosens_a_check)
+      kill()
+      start([])
+    }
+  })
+}
+
+test "a piece that the first release added after a search can be struck out, and no other"
+    with scenarios {
+  play_on_old_data(() => {
+    (clerk, bundle) = (joined("bopha", :clerk), each("B-4", "B-5"))
+    for index in 0..2 {
+      striking = Server.pieces.strike_out(first_entry(clerk, bundle), index, "Wrong")
+      expect clerk.send(striking) fails e and e.message.contains("has been signed off")
+    }
+
+    clerk.send(Server.pieces.strike_out(first_entry(clerk, bundle), 2, "Wrong"))
+    kill()
+    start([])
+    expect first_entry(clerk, bundle).value.status is :not_found
+  })
 }

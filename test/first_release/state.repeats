@@ -1,0 +1,2 @@
+Ö‚½ºôP’a^+a€‚[	ˆ
+>¯“¸@·è™t:ëú0´EÝÏ
