@@ -7,7 +7,7 @@
 .count, .date { display: flex; justify-content: center; color: var(--muted-foreground); font-size: .75rem }
 
 .whole { background: var(--chart-1) }
-.made-whole { background: var(--chart-2) }
+.made-whole { background: color-mix(in oklab, var(--chart-1) 45%, var(--background)) }
 .others { background: var(--warning-mark) }
 .whole, .made-whole, .others { print-color-adjust: exact }
 .legend { --gap: 1.25rem; font-size: .85rem }
