@@ -424,3 +424,17 @@ test "a form that's continued in a second tab is recorded from there, and leaves
     expect not first.screen().contains("B-77")
   })
 }
+
+test "a form whose session has ended isn't shown to whoever signs in over it" with test_tabs {
+  play(() => {
+    tab = open_desk().open_tab("/desk")
+    type_form(tab)
+    scenarios.move_clock(31 * 24h)
+    tab.click("Record the breakage")
+    tab.click("Record and hold")
+    sign_in_by_form(tab, "malis", "a-password")
+    expect form_values(tab) == empty_form and not tab.screen().contains("B-77")
+    switch_account(tab, "dara")
+    expect form_values(tab) == typed_form and tab.is_visible(unrecorded)
+  })
+}
