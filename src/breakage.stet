@@ -138,8 +138,8 @@ pub Breakage is store.Row {
 }
 
 // Pieces are in the order that they were added, so those that follow a search's own came after it.
-// If it found none, the times have to tell, and a piece that's in doubt counts as signed for. No
-// piece could then be struck out after a search.
+// If it found none, the times have to tell, and a piece that's in doubt counts as signed for. So
+// does one that's struck out, since those releases only allowed that before a search.
 fn labeled_by_search(pieces: [Piece], search: Search) -> List<Piece> {
   last_signed = pieces.find_last_where(piece => piece.origin is :found_in_search)
     else pieces.find_last_where(

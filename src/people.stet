@@ -92,6 +92,11 @@ Invitation is backend.Change {
       rank == @role.rank and last password_reset.invite returned member and whom == member.id
     }
 
+    // Another account may have the same name.
+    claim before State.log_access_change(_, _, whom, _) {
+      last password_reset.invite returned member and whom == member.id
+    }
+
     claim if succeeds {
       any id: Text {
         db.saved_name(id) == @name and db.has_logged(old db, db.saved_who(id), :invited(@role))
