@@ -70,7 +70,7 @@ Nobody joins without an invitation, and someone who isn't signed in sees nothing
 - People shows "Sokha (no. 3)", and so does any screen or spreadsheet that says who did something, or whose access changed. An old entry under Changes that saved only a name stays as it is. The log's search looks at a number only if it has the bracket, as in "(no. 3)".
 - A misspelled name can only be corrected until that person joins, by inviting them again. A new name would otherwise show on all of their old entries.
 - Enabling, disabling, or giving a role or a last day, succeeds and logs nothing if it changes nothing.
-- If two admins change the same person's access, the change that arrives last stands, and both are logged.
+- If two admins change the same person's access, the change that arrives last stands, and each that changed anything is logged.
 - An inspector can read until the end of the last day that the admin gave them. Someone who is made an inspector reads nothing until they have such a day, though one from an earlier visit still counts if it hasn't passed.
 
 ### Language and time
