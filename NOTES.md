@@ -1,9 +1,7 @@
 # Notes
 
 ## Open questions
-The brief is silent on this, so it has a decision that the owner may want to change. It keeps the number that the tickets know it by.
-
-- **Question 2: Does "nearby clothing" mean more than one bundle?** A breakage holds only the bundle that was being sewn.
+None.
 
 ## Rules that always hold
 
@@ -11,7 +9,7 @@ The brief is silent on this, so it has a decision that the owner may want to cha
 | | Inspector | Clerk | Compliance officer | Admin |
 |-|-|-|-|-|
 | Read the holds, the log and the changes | during their visit | yes | yes | yes |
-| Record a breakage, and add or strike out a piece | | yes | yes | |
+| Record a breakage, add a nearby bundle, and add or strike out a piece | | yes | yes | |
 | Add a machine, and raise a length | | yes | yes | yes |
 | Add or rename a needle type, lower a length, or change the tolerance | | | yes | |
 | Sign off a search | | | yes | |
@@ -23,13 +21,16 @@ Nobody joins without an invitation, and someone who isn't signed in sees nothing
 - No two accounts ever have the same number, and an account's number never changes. A withdrawn invitation's number isn't used again.
 
 ### Holds
-- A bundle is on hold exactly while one of its breakages is short by more than the tolerance and hasn't been searched.
+- A breakage names one sewn bundle and up to 20 nearby ones, each once.
+- A bundle is on hold exactly while some breakage that names it, sewn or nearby, is short by more than its tolerance, and that bundle hasn't been searched for it.
+- Searching one bundle never releases another, unless the pieces found make whole every needle that held it.
+- A bundle is never taken off a breakage, and once it's searched for a breakage, that breakage never holds it again.
 - Only the compliance officer can sign off a search, and only in their own name.
-- A search is only signed on a breakage that holds its bundle.
-- A search covers only the breakages that the officer was shown. A later one holds the bundle again.
-- Adding or striking out a piece of a searched breakage never changes a hold, or the pieces that the officer signed for.
+- A search is of one bundle, and is only signed on a breakage that holds that bundle.
+- A search covers only the breakages that the officer was shown as holding the bundle. One that names it later holds it again.
+- A piece that was there when any of its breakage's searches was signed is never struck out. Adding or striking out another only changes the holds of that breakage's unsearched bundles.
 - A breakage's status is "Whole needle" only where the pieces handed in at the desk, less any struck out, are within the tolerance of a whole needle.
-- A breakage is saved under its bundle's tidy code, so its ticket always finds it.
+- A breakage is saved under the tidy code of each of its bundles, so their tickets always find it.
 - The pieces of a breakage never add up to more than its needle and the tolerance, so a slip such as 83 for 8.3 can't pass as a whole needle.
 
 ### Lengths
@@ -38,8 +39,8 @@ Nobody joins without an invitation, and someone who isn't signed in sees nothing
 
 ### The history
 - No breakage, piece or search is ever deleted or rewritten. A wrong piece is struck out, with a reason, and stays in view.
-- Every entry has the name of whoever made it, and the server's time. That name is never changed or removed.
-- A piece says truly whether it was handed in, or found before, in or after the search.
+- Every entry, including the naming of a nearby bundle, has the name of whoever made it, and the server's time. That name is never changed or removed.
+- A piece says truly whether it was handed in, or found before or after its breakage's first search, or in the search of which bundle.
 - Every change to a needle type, a machine or the tolerance is logged with its old and new values, and so is each that an admin makes to someone's access, and each admin who's added by ADMIN_EMAIL. That log is never edited.
 
 ## Other rules
@@ -49,14 +50,26 @@ Nobody joins without an invitation, and someone who isn't signed in sees nothing
 - The tolerance is for the whole factory. It starts at 0.50 mm, and can be set from 0 to 2 mm. A needle that's short by exactly the tolerance counts as whole.
 - The desk keeps its form on that browser, for that account alone, until it's recorded or discarded. It outlasts a sign-out, but not six months of nobody opening it. A form that comes back says that it isn't recorded yet, and one that's open in another tab is offered to continue.
 - A breakage can be recorded with no pieces at all, and has at most 30, counting those that were struck out.
-- A breakage that was recorded under the wrong bundle is recorded again under the right one. The wrong one stays on hold until it's searched, since cancelling an entry would be a way round the hold.
-- A piece that turns up later is added to its breakage, even after a search, and the clerk alone can release a bundle in that way.
+- A breakage that was recorded under the wrong bundle is recorded again under the right one. The wrong one stays on hold until it's searched, since cancelling an entry would be a way round the hold. So does a nearby bundle that was named by mistake.
+- A piece that turns up later is added to its breakage, even after a search, and the clerk alone can release its bundles in that way.
+- A breakage is "On hold" while it holds any bundle. Otherwise, with at least one search, it's "Searched, all found" or "Searched, not found".
 - An unsearched breakage that's whole, but would be short without the pieces that were added after it was recorded, is "Made whole later". It holds nothing. Struck-out pieces never count.
-- A search that finds nothing releases the bundle. The log goes on showing how much was never found.
+- A search that finds nothing releases that bundle. The log goes on showing how much was never found.
 - The compliance officer may sign off the search of a breakage that they recorded.
-- Once a search is signed, only a piece that was added after it can be struck out. The status follows the pieces that remain. An entry from before this rule goes by the order of its pieces, and then by their times, so a piece with the search's own time counts as signed for.
-- If someone else changes a bundle while it's on your screen, your next save there is stopped once, so that you can look again.
+- Only a piece that was added after its breakage's latest search can be struck out. The status and the holds follow the pieces that remain. An entry from the first release goes by the order of its pieces, and then by their times, so a piece with the search's own time counts as signed for.
+- If someone else changes a breakage while it's on your screen, even through another bundle's screen, your next save there is stopped once, so that you can look again.
 - Bundle codes are taken to be unique. A sign-off sends back all of its bundle's entries, and is refused above 2 MB, which is about 6,000 plain entries or 430 with 30 pieces and the longest Khmer note.
+
+### Nearby bundles
+- At the desk, blank fields, repeats and the sewn bundle's code are dropped. A bad code, or over 20 that remain, refuses the whole form. They're kept with the form, and saved even if the needle is whole.
+- Enter in a nearby bundle's field moves to the next one, and from the last, which is always blank, to the note. The verdict says how many bundles will be held, and on a phone it stays in view with its button.
+- A nearby bundle can be added to any breakage later, even a whole or a searched one. Adding one that it already has succeeds and changes nothing, even when it has 20.
+- A bundle's state is "On hold", "Searched" or "No search needed", and is for one breakage. Another may still hold that bundle, which only its own verdict and Holds say.
+- A bundle's screen lists every breakage that names it, each with all of its bundles. Where a breakage's status isn't true of this bundle, its card says "Holds other bundles" in place of "On hold", or "All found" in place of "Searched, all found".
+- One press prints a tag for each bundle that a breakage holds, one to a sheet.
+- Holds shows each held bundle once, and a nearby one says which was being sewn. Its age and its place go by the earliest time that it was named by a breakage that now holds it. Ties go by the breakage's number, and then by the order named.
+- The log, the report and today's count have each breakage once. The log's search finds it by any of its bundles, and sorting by bundle goes by the sewn one.
+- The spreadsheet has a row for each bundle of each breakage that matches, with the sewn one first and the others in the order named. The search columns are that bundle's own. The pieces and what's missing are the breakage's, and repeat on each of its rows.
 
 ### Codes and equipment
 - Bundle and machine codes are tidied, so "b 1042", "B1042" and "B-១០៤២" are all B-1042. They have Latin letters and digits.
