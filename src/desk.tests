@@ -438,3 +438,19 @@ test "a form whose session has ended isn't shown to whoever signs in over it" wi
     expect form_values(tab) == typed_form and tab.is_visible(unrecorded)
   })
 }
+
+// What the second release's page stored for `type_form`.
+const old_draft: Str = embed "../test/second_release/draft.json"
+
+test "a form that the second release kept comes back, and can be recorded" with test_tabs {
+  play(() => {
+    dara = open_desk()
+    tab = dara.open_tab("/")
+    tab.store(:unsent, "stet-draft/f9e5098d-6e22-4d31-8730-355878c2ef2f", old_draft)
+    tab.visit("/desk")
+    expect form_values(tab) == typed_form and tab.is_visible(unrecorded)
+    tab.click("Record the breakage")
+    tab.click("Record and hold")
+    expect log_of(dara).map(row => (row.bundle, row.missing)) == [("B-77", 3.6)]
+  })
+}

@@ -1,4 +1,5 @@
 // Scenes run the real main on a simulated network, disk and clock.
+import csv
 import extra/data_table { Query }
 import server/scenarios { kill, start }
 import ./account { signed_in }
@@ -76,5 +77,57 @@ test "a piece that the first release added after a search can be struck out, and
     kill()
     start([])
     expect first_entry(clerk, bundle).value.status is :not_found
+  })
+}
+
+// The second release saved this, when a breakage had one bundle. Its needles are 38 mm long:
+// - B-1 has 30 mm, and B-2 has 30 and 8.
+// - B-3 has 30, and 7.5 that came later.
+// - B-4 has 30, then 3, a search that found nothing, 1 that was struck out, and then 2.
+// - B-5 has 30, a search that found 3, and then 5.
+// - B-4 has a second breakage, with 20.
+const second_files: [(Str, [u8])] = [
+  ("data/state.0", second_start),
+  ("data/state.1", second_journal),
+  ("data/state.end", second_end),
+  ("data/state.repeats", second_repeats),
+]
+
+const second_start: [u8] = embed "../test/second_release/state.0"
+const second_journal: [u8] = embed "../test/second_release/state.1"
+const second_end: [u8] = embed "../test/second_release/state.end"
+const second_repeats: [u8] = embed "../test/second_release/state.repeats"
+
+test "the second release's data opens with the same holds, statuses and searches" with scenarios {
+  play_from(second_files, () => {
+    admin = signed_in("admin")
+    for _ in 0..2 {
+      expect admin.send(Server.holds.board()).holds.map(hold => hold.bundle) == ["B-1", "B-4"]
+      sheet = admin.send(Server.history.spreadsheet(Period {}, Query { sort: "number" }))
+      expect csv.rows(sheet, ',')[1..].map(cells => "{cells[3]}|{cells[11..17].join("|")}") == [
+        "'B-1|On hold|||||",
+        "'B-2|Whole needle|||||",
+        "'B-3|Made whole later|||||",
+        "'B-4|Searched, not found||2027-01-09 06:44|Dara (no. 2)|By hand|Forty shirts",
+        "'B-5|Searched, all found||2027-01-09 06:44|Dara (no. 2)|Metal detector|",
+        "'B-4|On hold|||||",
+      ]
+      kill()
+      start([])
+    }
+  })
+}
+
+test "a piece that the second release added after a search can be struck out, and no other"
+    with scenarios {
+  play_from(second_files, () => {
+    (clerk, (bundle, last)) = (joined("bopha", :clerk), each(("B-4", 3), ("B-5", 2)))
+    for index in 0..2 {
+      striking = Server.pieces.strike_out(first_entry(clerk, bundle), index, "Wrong")
+      expect clerk.send(striking) fails e and e.message.contains("has been signed off")
+    }
+
+    clerk.send(Server.pieces.strike_out(first_entry(clerk, bundle), last, "Wrong"))
+    expect first_entry(clerk, bundle).value.tally.missing() == 5
   })
 }

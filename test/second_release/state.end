@@ -1,0 +1,2 @@
+
+3266332438 19076 28 2 5631

@@ -1,0 +1,1 @@
+#ηψΙΝςΣHω©CΜ•SZ¶½Κ³·U~°β#›“²^βάτ'tg
