@@ -93,11 +93,13 @@ pub fn State.breakage(self, _viewer: Viewer, number: Int) -> Breakage {
 
 pub fn State.breakages_of(self, _viewer: Viewer, bundle: Str) -> List<(Int, Breakage)> {
   claim every (number, saved) in result {
-    @saved_breakage(number) == saved and saved.bundle == bundle
+    @saved_breakage(number) == saved and saved.names_bundle(bundle)
   }
 
   claim every number: Int {
-    if @saved_breakage(number)?.bundle == bundle { result.any(listed => listed.0 == number) }
+    if @saved_breakage(number)?.names_bundle(bundle) == true {
+      result.any(listed => listed.0 == number)
+    }
   }
 
   @breakages.all_with_key(it => it.bundle, bundle).to_list()
@@ -106,15 +108,15 @@ pub fn State.breakages_of(self, _viewer: Viewer, bundle: Str) -> List<(Int, Brea
 pub fn State.is_on_hold(self, _viewer: Viewer, bundle: Str) -> Bool {
   claim result == @holds(bundle)
 
-  @breakages.all_with_key(it => it.bundle, bundle).values().any(saved => saved.holds_bundle())
+  @breakages.all_with_key(it => it.bundle, bundle).values().any(saved => saved.holds_bundle(bundle))
 }
 
-// Every breakage that holds its bundle, oldest first.
+// Every breakage that holds a bundle, oldest first.
 pub fn State.holding_breakages(self, _viewer: Viewer) -> List<(Int, Breakage)> {
   claim every (number, saved) in result { @saved_breakage(number) == saved }
   claim every number: Int {
     result.any(listed => listed.0 == number)
-      == (@breakages.row(number) is some(saved) and saved.is_short_and_unsearched())
+      == (@breakages.row(number) is some(saved) and saved.holds_any())
   }
 
   @breakages.all_with_key(it => it.status, Int(Status.on_hold)).to_list()
@@ -159,9 +161,7 @@ pub spec fn State.needle_at(self, code: Str) -> NeedleType? {
 // The brief's rule for a bundle.
 pub spec fn State.holds(self, bundle: Str) -> Bool {
   any number: Int {
-    @saved_breakage(number) is some(saved)
-      and saved.bundle == bundle
-      and saved.is_short_and_unsearched()
+    @saved_breakage(number) is some(saved) and saved.holds(bundle)
   }
 }
 

@@ -1,10 +1,12 @@
-// One broken needle as it's saved, and whether it holds its bundle.
+// One broken needle as it's saved, and which of its bundles it holds.
 import calls
 import server/store
-import ../share/findings { Method, Status }
+import ../share/findings { BundleState, Method, Status }
 import ../share/lengths { Mm, PieceLength, Tolerance }
+import ../share/nearby { max_nearby }
 import ../share/tally { Tally, max_pieces }
 import ./equipment { NeedleType }
+import ./old_breakage { BreakageV2 }
 import ./stamp { Stamp }
 
 pub type Note = Text where it.char_count() <= 500, "Keep the note to 500 characters."
@@ -14,7 +16,7 @@ pub type Reason = Text
 
 // The line, the needle and the tolerance are copies, so a later change can't release a bundle.
 pub data Breakage {
-  bundle: Text,
+  bundles: List<NamedBundle>,  // The sewn one is first, and the rest are in the order named.
   machine: Text,
   line: Text,
   needle: NeedleType,
@@ -22,22 +24,39 @@ pub data Breakage {
   note: Note,
   recorded: Stamp,
   pieces: List<Piece>,
-  search: Search? = none,
+} where 1 <= bundles.size <= 1 + max_nearby and has_no_repeats(bundles)
+
+fn has_no_repeats(bundles: [NamedBundle]) -> Bool {
+  every i in 0..bundles.size {
+    every j in 0..i { bundles[i].code != bundles[j].code }
+  }
 }
+
+pub Breakage is store.Row {
+  version = 3
+
+  fn upgrade(take old: BreakageV2) -> Breakage { old.with_one_bundle() }
+}
+
+// `search` is of this bundle, for this breakage alone.
+pub data NamedBundle { code: Text, named: Stamp, search: Search? = none }
 
 // A piece that was entered by mistake is struck out, as in a paper log, and then doesn't count.
 pub data Piece { length: PieceLength, origin: Origin, added: Stamp, strike: Strike? = none }
 
-// A search covers every piece that's there when it's signed, which is all but the last kind.
+// A piece is `found_later` until its breakage's first search, and `found_after_search` from then
+// on.
 pub type Origin =
   | handed_in
   | found_later(place: Reason)
-  | found_in_search
+  | found_in_search(bundle: Text)
   | found_after_search(place: Reason)
 
 pub data Strike { reason: Reason, stamp: Stamp }
 
-pub data Search { method: Method, note: Note, signed: Stamp }
+// `piece_count` is how many pieces the breakage had once this was signed. A clock can be put back,
+// so the times couldn't tell.
+pub data Search { method: Method, note: Note, signed: Stamp, piece_count: Int }
 
 pub fn Breakage.tally(self) -> Tally {
   counted = @pieces.filter(piece => piece.strike is none)
@@ -49,25 +68,29 @@ pub fn Breakage.tally(self) -> Tally {
 }
 
 pub fn Breakage.status(self) -> Status {
-  claim (result is :on_hold) == @is_short_and_unsearched()
+  claim (result is :on_hold) == @holds_any()
 
-  // Whatever the tolerance, a bundle isn't let go unsearched with over 2 mm of a needle missing, or
+  // Whatever the tolerance, no bundle is let go unsearched with over 2 mm of a needle missing, or
   // when nothing was handed in.
-  claim if result is not :on_hold and @search is none { @shortfall() <= 2 and @pieces.size > 0 }
+  claim if result is not :on_hold and @bundles.any(bundle => bundle.search is none) {
+    @shortfall() <= 2 and @pieces.size > 0
+  }
 
   // A needle only counts as whole if it was whole at the desk.
-  spec is_let_go = @search is none and @shortfall() <= @tolerance
+  spec is_let_go = not @has_search() and @shortfall() <= @tolerance
   claim (result is :whole) == (is_let_go and @shortfall_at_desk() <= @tolerance)
   claim (result is :made_whole) == (is_let_go and @shortfall_at_desk() > @tolerance)
 
-  is_short = @tally().verdict() is :short
-  match (@search, is_short) {
-    (none, true) => :on_hold
-    (none, false) => if @is_short_without_late_pieces() { :made_whole } else { :whole }
-    (some(_), true) => :not_found
-    (some(_), false) => :recovered
+  if @tally().verdict() is :short {
+    return if @bundles.any(bundle => bundle.search is none) { :on_hold } else { :not_found }
   }
+
+  if @is_searched() { return :recovered }
+  if @is_short_without_late_pieces() { :made_whole } else { :whole }
 }
+
+// Whether any of its bundles has been.
+pub fn Breakage.is_searched(self) -> Bool { @bundles.any(bundle => bundle.search is not none) }
 
 fn Breakage.is_short_without_late_pieces(self) -> Bool {
   var handed_in: Mm = 0
@@ -78,16 +101,28 @@ fn Breakage.is_short_without_late_pieces(self) -> Bool {
   handed_in < @needle.length - @tolerance
 }
 
-pub fn Breakage.holds_bundle(self) -> Bool {
-  claim result == @is_short_and_unsearched()
+pub fn Breakage.state_of(self, bundle: NamedBundle) -> BundleState {
+  if bundle.search is not none { return :searched }
+  if @tally().verdict() is :short { :on_hold } else { :no_search_needed }
+}
 
-  @status() is :on_hold
+pub fn Breakage.holds_bundle(self, code: Str) -> Bool {
+  claim result == @holds(code)
+
+  @bundles.any(bundle => bundle.code == code and @state_of(bundle) is :on_hold)
+}
+
+// The first this many pieces were there when one of the searches was signed.
+pub fn Breakage.signed_piece_count(self) -> Int {
+  @bundles.map(bundle => bundle.search?.piece_count else 0).max() else 0
 }
 
 // Whether any part of this entry is in that person's name.
 pub fn Breakage.names(self, user_id: Str) -> Bool {
   @recorded.user_id == user_id
-    or @search?.signed.user_id == user_id
+    or @bundles.any(
+      bundle => bundle.named.user_id == user_id or bundle.search?.signed.user_id == user_id
+    )
     or @pieces.any(
       piece => piece.added.user_id == user_id or piece.strike?.stamp.user_id == user_id
     )
@@ -109,64 +144,24 @@ pub fn Breakage.check_pieces(self) {
   }
 }
 
-// ## What earlier releases saved
-
-// These labeled a piece `found_later` whether it came before the search or after it.
-data BreakageV1 {
-  bundle: Text,
-  machine: Text,
-  line: Text,
-  needle: NeedleType,
-  tolerance: Tolerance,
-  note: Note,
-  recorded: Stamp,
-  pieces: List<Piece>,
-  search: Search? = none,
-}
-
-pub BreakageV1 is store.Row
-
-pub Breakage is store.Row {
-  version = 2
-
-  fn upgrade(take old: BreakageV1) -> Breakage {
-    BreakageV1 { bundle, machine, line, needle, tolerance, note, recorded, pieces, search } =
-      take old
-    labeled = if search is some(signed) { labeled_by_search(pieces, signed) } else { pieces }
-    Breakage { bundle, machine, line, needle, tolerance, note, recorded, pieces: labeled, search }
-  }
-}
-
-// Pieces are in the order that they were added, so those that follow a search's own came after it.
-// If it found none, the times have to tell, and a piece that's in doubt counts as signed for. So
-// does one that's struck out, since those releases only allowed that before a search.
-fn labeled_by_search(pieces: [Piece], search: Search) -> List<Piece> {
-  last_signed = pieces.find_last_where(piece => piece.origin is :found_in_search)
-    else pieces.find_last_where(
-      piece => piece.added.at <= search.signed.at or piece.strike is not none
-    )
-    else -1
-
-  var labeled = List<Piece>()
-  for i, piece in pieces {
-    labeled.push(match piece.origin {
-      :found_later(place) if i > last_signed => Piece {
-        ..piece,
-        origin: :found_after_search(place),
-      }
-      else => piece
-    })
-  }
-
-  labeled
-}
-
 // ## The brief's rule
 // The claims use these, which share no code with what they check.
 
-pub spec fn Breakage.is_short_and_unsearched(self) -> Bool {
-  @shortfall() > @tolerance and @search is none
+pub spec fn Breakage.holds(self, code: Str) -> Bool {
+  @names_bundle(code) and @shortfall() > @tolerance and not @has_search_of(code)
 }
+
+pub spec fn Breakage.holds_any(self) -> Bool { @bundles.any(bundle => @holds(bundle.code)) }
+
+pub spec fn Breakage.names_bundle(self, code: Str) -> Bool {
+  @bundles.any(bundle => bundle.code == code)
+}
+
+pub spec fn Breakage.has_search_of(self, code: Str) -> Bool {
+  @bundles.any(bundle => bundle.code == code and bundle.search is not none)
+}
+
+pub spec fn Breakage.has_search(self) -> Bool { @bundles.any(bundle => bundle.search is not none) }
 
 pub spec fn Breakage.shortfall(self) -> Mm {
   @needle.length - @pieces.filter(piece => piece.strike is none).sum(piece => Mm(piece.length))
@@ -175,8 +170,4 @@ pub spec fn Breakage.shortfall(self) -> Mm {
 pub spec fn Breakage.shortfall_at_desk(self) -> Mm {
   at_desk = @pieces.filter(piece => piece.origin is :handed_in and piece.strike is none)
   @needle.length - at_desk.sum(piece => Mm(piece.length))
-}
-
-pub spec fn Breakage.signed_pieces(self) -> List<Piece> {
-  @pieces.filter(piece => piece.origin is not :found_after_search(_))
 }

@@ -23,7 +23,7 @@ export query find(user: User, db: State, now: Now, typed: Text) -> Bundle {
 
   // Nobody is told to move a bundle on while a card below the verdict says that it's held.
   claim if succeeds {
-    result.is_on_hold == result.entries.any(entry => entry.status is :on_hold)
+    result.is_on_hold == result.entries.any(entry => entry.holds(result.code))
   }
 
   viewer = db.viewer(user, now)
@@ -34,9 +34,11 @@ export query find(user: User, db: State, now: Now, typed: Text) -> Bundle {
 // The verdict is the brief's, and the entries are the bundle's breakages, with none left out.
 pub spec fn Bundle.is_true_of(self, db: State) -> Bool {
   @is_on_hold == db.holds(@code)
-    and every entry in @entries { entry.bundle == @code and entry.is_true_of(db) }
+    and every entry in @entries {
+      entry.bundles.any(bundle => bundle.code == @code) and entry.is_true_of(db)
+    }
     and every number: Int {
-      if db.saved_breakage(number)?.bundle == @code {
+      if db.saved_breakage(number)?.names_bundle(@code) == true {
         @entries.any(entry => entry.number == number)
       }
     }

@@ -4,7 +4,7 @@ import server/backend { Tx }
 import ../share/lengths { Mm }
 import ../share/roles { Role }
 import ../share/typing
-import ./breakage { Breakage, Note, Piece }
+import ./breakage { Breakage, NamedBundle, Note, Piece }
 import ./stamp { Stamp }
 import ./state { State }
 
@@ -31,7 +31,7 @@ export mutation record(edit db: State, edit tx: Tx, slip: Slip) -> Int {
   // What's saved is what the clerk entered, under the code that checking the ticket looks up.
   claim if succeeds {
     db.saved_breakage(result) is some(saved)
-      and saved.bundle == typing.tidy_code(slip.bundle)
+      and saved.bundles[0].code == typing.tidy_code(slip.bundle)
       and saved.machine == (typing.tidy_code(slip.machine) else slip.machine)
       and saved.note == slip.note
       and saved.pieces.map(piece => piece.length) == entered
@@ -69,7 +69,7 @@ export mutation record(edit db: State, edit tx: Tx, slip: Slip) -> Int {
   }
 
   added = Breakage {
-    bundle: code,
+    bundles: [NamedBundle { code, named: Stamp(tx) }],
     machine,
     line: setup.line,
     needle: db.needle_type(viewer, setup.needle_type_id),

@@ -1,14 +1,14 @@
 // A breakage as the page is sent it, with people's names and numbers in place of their ids.
-import ../share/findings { Method, Status }
+import ../share/findings { BundleState, Method, Status }
 import ../share/lengths { Mm, PieceLength }
 import ../share/tally { Tally }
-import ./breakage { Breakage, Origin, Piece }
+import ./breakage { Breakage, NamedBundle, Origin, Piece }
 import ./stamp { Stamp }
 import ./state { State, Viewer }
 
 pub data Entry {
   key number: Int,
-  bundle: Text,
+  bundles: List<ShownBundle>,  // The sewn one is first.
   machine: Text,
   line: Text,
   needle: Text,
@@ -17,12 +17,13 @@ pub data Entry {
   note: Text,
   recorded: Signature,
   pieces: List<ShownPiece>,
-  search: ShownSearch?,
+  signed_piece_count: Int,  // The first this many can't be struck out.
 }
 
 // `who` is as in "Sokha (no. 3)".
 pub data Signature { who: Text, at: Moment }
 
+pub data ShownBundle { key code: Text, state: BundleState, named: Signature, search: ShownSearch? }
 pub data ShownPiece { length: PieceLength, origin: Origin, added: Signature, strike: ShownStrike? }
 pub data ShownStrike { reason: Text, struck: Signature }
 pub data ShownSearch { method: Method, note: Text, signed: Signature }
@@ -32,7 +33,7 @@ pub fn Entry.new(db: State, viewer: Viewer, number: Int, saved: Breakage) -> Ent
 
   Entry {
     number,
-    bundle: saved.bundle,
+    bundles: saved.bundles.map(bundle => shown_bundle(db, viewer, saved, bundle)),
     machine: saved.machine,
     line: saved.line,
     needle: saved.needle.name,
@@ -41,7 +42,20 @@ pub fn Entry.new(db: State, viewer: Viewer, number: Int, saved: Breakage) -> Ent
     note: saved.note,
     recorded: signature(db, viewer, saved.recorded),
     pieces: saved.pieces.map(piece => shown_piece(db, viewer, piece)),
-    search: saved.search.map(search => ShownSearch {
+    signed_piece_count: saved.signed_piece_count(),
+  }
+}
+
+pub fn Entry.holds(self, code: Str) -> Bool {
+  @bundles.any(bundle => bundle.code == code and bundle.state is :on_hold)
+}
+
+fn shown_bundle(db: State, viewer: Viewer, saved: Breakage, bundle: NamedBundle) -> ShownBundle {
+  ShownBundle {
+    code: bundle.code,
+    state: saved.state_of(bundle),
+    named: signature(db, viewer, bundle.named),
+    search: bundle.search.map(search => ShownSearch {
       method: search.method,
       note: search.note,
       signed: signature(db, viewer, search.signed),
@@ -75,18 +89,27 @@ pub spec fn Entry.is_true_of(self, db: State) -> Bool {
 pub spec fn Entry.shows(self, db: State, saved: Breakage) -> Bool {
   opaque
 
-  (@bundle, @machine, @line) == (saved.bundle, saved.machine, saved.line)
+  (@machine, @line) == (saved.machine, saved.line)
     and (@needle, @note) == (saved.needle.name, saved.note)
     and (@tally.needle, @tally.tolerance) == (saved.needle.length, saved.tolerance)
     and @tally.needle - @tally.pieces.sum(piece => Mm(piece)) == saved.shortfall()
-    and (@status is :on_hold) == saved.is_short_and_unsearched()
+    and (@status is :on_hold) == saved.holds_any()
     and (@status is :whole | :made_whole | :recovered) == (saved.shortfall() <= saved.tolerance)
     and (if @status is :whole { saved.shortfall_at_desk() <= saved.tolerance })
     and (if @status is :made_whole { saved.shortfall_at_desk() > saved.tolerance })
-    and (@status is :recovered | :not_found) == (saved.search is not none)
+    and (@status is :recovered | :not_found) == (saved.has_search() and not saved.holds_any())
     and @recorded.shows(db, saved.recorded)
     and @pieces.size == saved.pieces.size
     and every i in 0..@pieces.size { @pieces[i].shows(db, saved.pieces[i]) }
+    and @bundles.size == saved.bundles.size
+    and every i in 0..@bundles.size { @bundles[i].shows(db, saved, saved.bundles[i]) }
+}
+
+spec fn ShownBundle.shows(self, db: State, breakage: Breakage, saved: NamedBundle) -> Bool {
+  @code == saved.code
+    and (@state is :on_hold) == breakage.holds(@code)
+    and (@state is :searched) == (saved.search is not none)
+    and @named.shows(db, saved.named)
     and match (@search, saved.search) {
       (none, none) => true
       (some(shown), some(search)) => (shown.method, shown.note) == (search.method, search.note)

@@ -77,7 +77,7 @@ fn row_of(db: State, viewer: Viewer, number: Int, saved: Breakage) -> LogRow {
   LogRow {
     number,
     at: saved.recorded.at,
-    bundle: saved.bundle,
+    bundle: saved.bundles[0].code,
     machine: saved.machine,
     line: saved.line,
     needle: saved.needle.name,

@@ -45,11 +45,11 @@ fn current_holds(db: State, viewer: Viewer) -> List<Hold> {
   for done, (number, saved) in holding {
     invariant every code, hold in holds { hold.bundle == code and hold.is_true_of(db) }
     invariant every (earlier, row) in holding[..done] {
-      holds.get(row.bundle) is some(hold) and hold.lists(earlier)
+      holds.get(row.bundles[0].code) is some(hold) and hold.lists(earlier)
     }
 
-    first = Hold { bundle: saved.bundle, since: saved.recorded.at, entries: [] }
-    holds.get_or_insert(saved.bundle, first).entries.push(Entry(db, viewer, number, saved))
+    first = Hold { bundle: saved.bundles[0].code, since: saved.recorded.at, entries: [] }
+    holds.get_or_insert(saved.bundles[0].code, first).entries.push(Entry(db, viewer, number, saved))
   }
 
   holds.values()
@@ -64,16 +64,16 @@ spec fn are_the_holds(holds: [Hold], db: State) -> Bool {
       every j in 0..i { holds[i].bundle != holds[j].bundle }
     }
     and every number: Int {
-      if db.saved_breakage(number) is some(saved) and saved.is_short_and_unsearched() {
-        holds.any(hold => hold.bundle == saved.bundle and hold.lists(number))
+      if db.saved_breakage(number) is some(saved) and saved.holds_any() {
+        holds.any(hold => hold.bundle == saved.bundles[0].code and hold.lists(number))
       }
     }
 }
 
 spec fn Hold.is_true_of(self, db: State) -> Bool {
-  @entries.size > 0 and @since == @entries[0].recorded.at and every entry in @entries {
-    entry.bundle == @bundle and entry.status is :on_hold and entry.is_true_of(db)
-  }
+  @entries.size > 0
+    and @since == @entries[0].recorded.at
+    and every entry in @entries { entry.holds(@bundle) and entry.is_true_of(db) }
 }
 
 spec fn Hold.lists(self, number: Int) -> Bool { @entries.any(entry => entry.number == number) }

@@ -7,7 +7,18 @@ fn has_same_breakages(before: State, after: State) -> Bool {
 }
 
 fn has_same_searches(before: State, after: State) -> Bool {
-  after.breakages.all_changes(before.breakages, (_, was, now) => was?.search == now?.search)
+  after.breakages.all_changes(before.breakages, (_, was, now) => keeps_searches(was, now))
+}
+
+fn keeps_searches(was: Breakage?, now: Breakage?) -> Bool {
+  count = max(was?.bundles.size else 0, now?.bundles.size else 0)
+  every i in 0..count { search_at(was, i) == search_at(now, i) }
+}
+
+// It's none if that bundle isn't searched, or isn't there.
+fn search_at(saved: Breakage?, index: Int) -> Search? {
+  breakage = try saved
+  (try breakage.bundles.get(index)).search
 }
 
 fn measures_fairly(before: State, after: State) -> Bool {
@@ -32,17 +43,28 @@ fn records_at_working_machines(before: State, after: State) -> Bool {
 
 fn searches_only_holds(before: State, after: State) -> Bool {
   after.breakages.all_changes(before.breakages, (_, was, now) => {
-    was?.search == now?.search or (was is some(earlier) and earlier.holds_bundle())
+    later = now else return true
+    every i in 0..later.bundles.size {
+      later.bundles[i].search == search_at(was, i)
+        or (was is some(earlier) and earlier.holds_bundle(later.bundles[i].code))
+    }
   })
 }
 
-// This covers the change that signs the search too.
+fn holds_no_searched_bundle(before: State, after: State) -> Bool {
+  after.breakages.all_changes(before.breakages, (_, was, now) => {
+    (some(earlier), some(later)) = (was, now) else return true
+    earlier.bundles.all(bundle => bundle.search is none or not later.holds_bundle(bundle.code))
+  })
+}
+
+// This covers the change that signs a search too.
 fn strikes_nothing_signed_for(before: State, after: State) -> Bool {
   after.breakages.all_changes(before.breakages, (_, was, now) => {
     (some(earlier), some(later)) = (was, now) else return true
-    later.search is none or every i in 0..min(earlier.pieces.size, later.pieces.size) {
+    every i in 0..min(earlier.pieces.size, later.pieces.size) {
       later.pieces[i].strike == earlier.pieces[i].strike
-        or (earlier.search is not none and earlier.pieces[i].origin is :found_after_search(_))
+        or later.bundles.all(bundle => (bundle.search?.piece_count else 0) <= i)
     }
   })
 }
@@ -51,13 +73,14 @@ fn gives_true_origins(before: State, after: State) -> Bool {
   after.breakages.all_changes(before.breakages, (_, was, now) => {
     later = now else return true
     earlier = was else return later.pieces.all(piece => piece.origin is :handed_in)
-    is_signing = later.search != earlier.search
     every i in earlier.pieces.size..later.pieces.size {
       match later.pieces[i].origin {
         :handed_in => false
-        :found_later(_) => later.search is none
-        :found_in_search => is_signing
-        :found_after_search(_) => earlier.search is not none
+        :found_later(_) => later.bundles.all(bundle => bundle.search is none)
+        :found_in_search(code) => any j in 0..later.bundles.size {
+          later.bundles[j].code == code and later.bundles[j].search != search_at(was, j)
+        }
+        :found_after_search(_) => earlier.bundles.any(bundle => bundle.search is not none)
       }
     }
   })
@@ -70,14 +93,38 @@ fn only_adds_to_breakages(before: State, after: State, stamp: Stamp) -> Bool {
 // `stamp` is the caller's, which has to be on whatever is new.
 fn is_only_added_to(was: Breakage?, now: Breakage?, stamp: Stamp) -> Bool {
   later = now else return false
-  earlier = was else return later.recorded == stamp
-    and later.search is none
-    and pieces_are_kept([], later.pieces, stamp)
+  earlier = was
+    else return later.recorded == stamp
+      and bundles_are_kept([], later, stamp)
+      and pieces_are_kept([], later.pieces, stamp)
 
-  later == Breakage { ..earlier, pieces: later.pieces, search: later.search }
+  later == Breakage { ..earlier, bundles: later.bundles, pieces: later.pieces }
+    and bundles_are_kept(earlier.bundles, later, stamp)
     and pieces_are_kept(earlier.pieces, later.pieces, stamp)
-    and (later.search == earlier.search
-      or (earlier.search is none and later.search?.signed == stamp))
+}
+
+fn bundles_are_kept(earlier: [NamedBundle], later: Breakage, stamp: Stamp) -> Bool {
+  later.bundles.size >= earlier.size
+    and every i in 0..earlier.size {
+      bundle_is_kept(earlier[i], later.bundles[i], later.pieces.size, stamp)
+    }
+    and every i in earlier.size..later.bundles.size {
+      later.bundles[i].named == stamp and later.bundles[i].search is none
+    }
+}
+
+// All that can happen to a bundle is that it's searched, once, with every piece that's then there.
+fn bundle_is_kept(
+  earlier: NamedBundle,
+  later: NamedBundle,
+  piece_count: Int,
+  stamp: Stamp,
+) -> Bool {
+  later == earlier
+    or (earlier.search is none
+      and later.search is some(search)
+      and (search.signed, search.piece_count) == (stamp, piece_count)
+      and later == NamedBundle { ..earlier, search })
 }
 
 fn pieces_are_kept(earlier: [Piece], later: [Piece], stamp: Stamp) -> Bool {

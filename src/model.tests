@@ -132,9 +132,7 @@ pub fn rows_of(bundle: Bundle) -> List<Row> {
       piece => piece.length.units * if piece.strike is none { 1 } else { -1 }
     ),
     handed_in: entry.pieces.count(piece => piece.origin is :handed_in),
-    signed_for: entry.search.map(
-      _ => entry.pieces.count(piece => piece.origin is not :found_after_search(_))
-    ),
+    signed_for: entry.bundles[0].search.map(_ => entry.signed_piece_count),
   })
 }
 

@@ -25,14 +25,14 @@ export mutation add(
       and later.shortfall() == earlier.shortfall() - length
   }
 
-  claim if succeeds { respects_search(old db, db, seen.value.number) }
+  claim if succeeds { respects_searches(old db, db, seen.value.number) }
 
   viewer = state.permit(tx, :work_at_desk)
   var saved = as_seen(db, viewer, seen)
-  origin: Origin = if saved.search is none {
-    :found_later(place)
-  } else {
+  origin: Origin = if saved.is_searched() {
     :found_after_search(place)
+  } else {
+    :found_later(place)
   }
 
   saved.pieces.push(Piece { length, origin, added: Stamp(tx) })
@@ -63,12 +63,12 @@ export mutation strike_out(
       }
   }
 
-  claim if succeeds { respects_search(old db, db, seen.value.number) }
+  claim if succeeds { respects_searches(old db, db, seen.value.number) }
 
   viewer = state.permit(tx, :work_at_desk)
   var saved = as_seen(db, viewer, seen)
   if not (0 <= index < saved.pieces.size) { fail calls.not_found("There's no such piece.") }
-  if saved.search is not none and saved.pieces[index].origin is not :found_after_search(_) {
+  if index < saved.signed_piece_count() {
     fail calls.invalid(
       "This breakage's search has been signed off with that piece, so it can't be struck out."
     )
@@ -95,13 +95,19 @@ spec fn changes_only(before: State, after: State, number: Int) -> Bool {
   }
 }
 
-// If that breakage had been searched, every hold is as it was, and so is what the officer signed
-// for.
-spec fn respects_search(before: State, after: State, number: Int) -> Bool {
+// The searches are as they were, and so are the pieces that the officer signed for. The only holds
+// that may change are those of this breakage's unsearched bundles.
+spec fn respects_searches(before: State, after: State, number: Int) -> Bool {
   earlier = before.saved_breakage(number) else return false
   later = after.saved_breakage(number) else return false
-  if earlier.search is none { return true }
-  later.search == earlier.search
-    and later.signed_pieces() == earlier.signed_pieces()
-    and every code: Text { after.holds(code) == before.holds(code) }
+  later.bundles == earlier.bundles
+    and every bundle in earlier.bundles {
+      every i in 0..min(bundle.search?.piece_count else 0, earlier.pieces.size) {
+        later.pieces.get(i) == earlier.pieces[i]
+      }
+    }
+    and every code: Text {
+      after.holds(code) == before.holds(code)
+        or (earlier.names_bundle(code) and not earlier.has_search_of(code))
+    }
 }

@@ -147,7 +147,7 @@ test "a sign-off that meets the officer's dismissal is saved before it, or not a
 
     expect dismissed.status() == 200
     change = copy admin.send(Server.changes.list()).last() else panic("the dismissal is logged")
-    match admin.send(Server.bundles.find("B-1")).entries[0].search {
+    match admin.send(Server.bundles.find("B-1")).entries[0].bundles[0].search {
       some(search) => expect signed.status() == 200 and search.signed.at <= change.at
       none => expect signed.status() == if is_disabled { 401 } else { 403 }
     }

@@ -152,6 +152,12 @@ pub State is saved_state.Stored {
     )
     proved require kept_measure
 
+    kept_released = tx.keeps_rule(
+      "a breakage never again holds a bundle that was searched for it",
+      holds_no_searched_bundle(before, after),
+    )
+    proved require kept_released
+
     kept_history = tx.keeps_rule(
       "a breakage is only added to, in the caller's name",
       only_adds_to_breakages(before, after, Stamp(tx)),
@@ -208,7 +214,8 @@ pub State is saved_state.Stored {
     proved require kept_count
 
     // A hold is looked up by the tidy form of what's typed, so any other would never be found.
-    tidy_bundles = after.breakages.all_new_values(before.breakages, it => it.bundle, is_own_code)
+    tidy_bundles =
+      after.breakages.all_changes(before.breakages, (_, was, now) => adds_tidy_codes(was, now))
     kept_bundles = checks.keeps_rule("a breakage is saved under a tidy code", tidy_bundles)
     proved require kept_bundles
 
@@ -218,6 +225,14 @@ pub State is saved_state.Stored {
     )
     kept_machines = checks.keeps_rule("a machine is saved under a tidy code", tidy_machines)
     proved require kept_machines
+  }
+}
+
+fn adds_tidy_codes(was: Breakage?, now: Breakage?) -> Bool {
+  later = now else return true
+  every i in 0..later.bundles.size {
+    code = later.bundles[i].code
+    (was is some(earlier) and earlier.bundles.get(i)?.code == code) or is_own_code(code)
   }
 }
 

@@ -3,7 +3,7 @@ import calls { Seen }
 import server/backend { Tx }
 import ../share/findings { Method }
 import ../share/lengths { PieceLength }
-import ./breakage { Breakage, Note, Piece, Search }
+import ./breakage { Breakage, NamedBundle, Note, Piece, Search }
 import ./bundles { Bundle }
 import ./stamp { Stamp }
 import ./state { State }
@@ -11,8 +11,8 @@ import ./state { State }
 // A piece that the search turned up, and the number of the breakage that it's from.
 pub data FoundPiece { number: Int, length: PieceLength }
 
-// Signs off each breakage that holds the bundle. If the bundle has changed since the officer saw
-// it, as when another needle has broken in it, nothing is signed.
+// Signs off this one bundle, for each breakage that holds it. If any of its breakages has changed
+// since the officer saw it, or another has named it, nothing is signed.
 export mutation sign_off(
   edit db: State,
   edit tx: Tx,
@@ -21,23 +21,37 @@ export mutation sign_off(
   note: Note,
   found: List<FoundPiece>,
 ) {
-  // A search covers only the breakages that the officer was shown as holding, just as they were
-  // shown, and changes nothing else.
+  spec signing = Signing { code: seen.value.code, method, note, signed: Stamp(old tx) }
+
+  // A search covers only the breakages that the officer was shown as holding this bundle, just as
+  // they were shown, and changes nothing else.
   claim if succeeds {
-    search = Search { method, note, signed: Stamp(tx) }
     every number: Int {
       db.saved_breakage(number) == (old db).saved_breakage(number)
         or (seen.value.entries.any(
-          entry => entry.number == number and entry.status is :on_hold and entry.is_true_of(old db)
-        ) and is_signed_off(old db, db, number, search, found))
+          entry => entry.number == number
+            and entry.holds(seen.value.code)
+            and entry.is_true_of(old db)
+        ) and is_signed_off(old db, db, number, signing, found))
     }
   }
 
-  // It releases this bundle, and no other.
+  // It releases this bundle, and holds no other.
   claim if succeeds { not db.holds(seen.value.code) }
   claim if succeeds {
     every other: Text {
-      other == seen.value.code or db.holds(other) == (old db).holds(other)
+      if db.holds(other) { (old db).holds(other) }
+    }
+  }
+
+  // It releases another only by making whole every needle that held it.
+  claim if succeeds {
+    every other: Text {
+      other == seen.value.code or db.holds(other) or every number: Int {
+        if (old db).saved_breakage(number)?.holds(other) == true {
+          db.saved_breakage(number) is some(later) and later.shortfall() <= later.tolerance
+        }
+      }
     }
   }
 
@@ -45,7 +59,7 @@ export mutation sign_off(
   bundle = Bundle(db, viewer, seen.value.code)
   seen.check_unchanged(bundle)
 
-  holding = bundle.entries.filter(entry => entry.status is :on_hold).map(entry => entry.number)
+  holding = bundle.entries.filter(entry => entry.holds(bundle.code)).map(entry => entry.number)
   if holding.is_empty() {
     fail calls.invalid("This bundle isn't on hold, so there's nothing to sign off.")
   }
@@ -54,11 +68,10 @@ export mutation sign_off(
     fail calls.invalid("A piece has to be from one of the breakages that hold this bundle.")
   }
 
-  search = Search { method, note, signed: Stamp(tx) }
   for done, number in holding {
     invariant every other: Int {
       if holding[..done].has(other) {
-        is_signed_off(old db, db, other, search, found)
+        is_signed_off(old db, db, other, signing, found)
       } else {
         db.saved_breakage(other) == (old db).saved_breakage(other)
       }
@@ -67,41 +80,57 @@ export mutation sign_off(
     var saved = db.breakage(viewer, number)
 
     // The proofs that no search is replaced, or signed for nothing, rest on this test.
-    if not saved.holds_bundle() { panic("each of these breakages holds its bundle") }
+    if not saved.holds_bundle(bundle.code) { panic("each of these breakages holds this bundle") }
 
-    saved.pieces.append(pieces_for(number, found, Stamp(tx)))
-    saved.search = search
+    at = saved.bundles.find_where(it => it.code == bundle.code) else panic("it names what it holds")
+    saved.pieces.append(pieces_for(number, found, bundle.code, Stamp(tx)))
+    saved.bundles[at].search = Search {
+      method,
+      note,
+      signed: Stamp(tx),
+      piece_count: saved.pieces.size,
+    }
+
     db.put_searched_breakage(number, saved)
   }
 }
 
-fn pieces_for(number: Int, found: [FoundPiece], added: Stamp) -> List<Piece> {
+fn pieces_for(number: Int, found: [FoundPiece], code: Str, added: Stamp) -> List<Piece> {
   found
     .filter(piece => piece.number == number)
-    .map(piece => Piece { length: piece.length, origin: :found_in_search, added })
+    .map(piece => Piece { length: piece.length, origin: :found_in_search(code), added })
 }
 
-// Whether the breakage held its bundle, and has gained just this search and the pieces that it
-// found.
+spec data Signing { code: Text, method: Method, note: Note, signed: Stamp }
+
+// Whether the breakage held the bundle, and has gained just this search of it and the pieces that
+// it found.
 spec fn is_signed_off(
   before: State,
   after: State,
   number: Int,
-  search: Search,
+  signing: Signing,
   found: [FoundPiece],
 ) -> Bool {
   (some(earlier), some(later)) =
     (before.saved_breakage(number), after.saved_breakage(number)) else return false
+  Signing { code, method, note, signed } = signing
+  search = Search { method, note, signed, piece_count: later.pieces.size }
   own = found.filter(piece => piece.number == number)
-  earlier.is_short_and_unsearched()
-    and later == Breakage { ..earlier, pieces: later.pieces, search }
+  earlier.holds(code)
+    and later == Breakage { ..earlier, bundles: later.bundles, pieces: later.pieces }
+    and later.bundles.size == earlier.bundles.size
+    and every i in 0..earlier.bundles.size {
+      was = earlier.bundles[i]
+      later.bundles[i] == if was.code == code { NamedBundle { ..was, search } } else { was }
+    }
     and later.pieces.size == earlier.pieces.size + own.size
     and every i in 0..earlier.pieces.size { later.pieces[i] == earlier.pieces[i] }
     and every i in earlier.pieces.size..later.pieces.size {
       later.pieces[i] == Piece {
         length: own[i - earlier.pieces.size].length,
-        origin: :found_in_search,
-        added: search.signed,
+        origin: :found_in_search(code),
+        added: signed,
       }
     }
 }

@@ -28,7 +28,7 @@ fn breakage_cells(entry: Entry) -> List<Text> {
     "{entry.number}",
     factory_time.to_the_minute(entry.recorded.at),
     entry.recorded.who,
-    entry.bundle,
+    entry.bundles[0].code,
     entry.machine,
     entry.line,
     entry.needle,
@@ -42,7 +42,7 @@ fn breakage_cells(entry: Entry) -> List<Text> {
 }
 
 fn search_cells(entry: Entry) -> List<Text> {
-  search = entry.search else return ["", "", "", ""]
+  search = entry.bundles[0].search else return ["", "", "", ""]
   [
     factory_time.to_the_minute(search.signed.at),
     search.signed.who,
@@ -56,6 +56,6 @@ fn piece_text(piece: ShownPiece) -> Text {
   match piece.origin {
     :handed_in => "{piece.length}"
     :found_later(place) | :found_after_search(place) => "{piece.length} (found later: {place})"
-    :found_in_search => "{piece.length} (found in the search)"
+    :found_in_search(_) => "{piece.length} (found in the search)"
   }
 }

@@ -18,7 +18,7 @@ import ../share/findings { Status }
 import ../share/lengths { Tolerance }
 import ../share/typing
 import ../share/who { Who }
-import ./breakage { Breakage, Piece }
+import ./breakage { Breakage, NamedBundle, Piece, Search }
 import ./change { AccessChange, Altered, Change, Setup }
 import ./equipment { Machine, NeedleType }
 import ../share/roles { Role }
@@ -35,7 +35,7 @@ pub data BreakageIndexes {
 
 pub BreakageIndexes is store.Indexes<Int, Breakage> {
   fn add_keys(edit self, _number: Int, saved: Breakage) {
-    @bundle.add(saved.bundle)
+    for named in saved.bundles { @bundle.add(named.code) }
     @day.add(factory_time.date(saved.recorded.at))
     @status.add(Int(saved.status()))
   }
@@ -161,7 +161,7 @@ pub fn State.add_breakage(edit self, take added: Breakage) -> Int {
 }
 
 pub fn State.put_breakage(edit self, number: Int, take changed: Breakage) {
-  proved require @saved_breakage(number)?.search == changed.search
+  proved require keeps_searches(@saved_breakage(number), changed)
 
   changed.check_pieces()
   @breakages.put(number, changed)

@@ -1,7 +1,9 @@
 // These tests break each rule in rules.stet on purpose. The mutations never do, so nothing else
 // would notice if a rule were weakened or removed.
 import ../share/lengths { Mm }
-import ./breakage { Origin, Strike, breakage_of, piece_of, search_by, stamp_of }
+import ./breakage {
+  Origin, Strike, breakage_of, bundle_of, piece_of, search_by, stamp_of, with_nearby, with_search,
+}
 
 fn sample_state() -> State {
   var sample = State {}
@@ -61,14 +63,15 @@ test "a name that's in the history is never changed or removed" {
   var before = sample_state()
   plain = breakage_of([30])
   strike = Strike { reason: "Wrong", stamp: stamp_of("cy") }
-  match each("records", "adds", "strikes", "signs", "changes") {
+  match each("records", "names", "adds", "strikes", "signs", "changes") {
     "records" => before.breakages.put(2, breakage_of([], "cy"))
     "adds" => before.breakages.put(2, Breakage { ..plain, pieces: [late_piece("cy")] })
     "strikes" => before.breakages.put(2, Breakage {
       ..plain,
       pieces: [Piece { ..piece_of(8, "dara"), strike }],
     })
-    "signs" => before.breakages.put(2, Breakage { ..plain, search: search_by("cy") })
+    "signs" => before.breakages.put(2, with_search(with_nearby(plain, "B-2"), "cy", each(0, 1)))
+    "names" => before.breakages.put(2, with_nearby(plain, "B-2", "cy"))
     else => before.changes.put(2, change_by("cy"))
   }
 
@@ -309,7 +312,7 @@ fn late_piece(user_id: Str, origin: Origin = :found_later("On the floor")) -> Pi
   Piece { ..piece_of(8, user_id), origin }
 }
 
-fn searched_breakage() -> Breakage { Breakage { ..breakage_of([30]), search: search_by("bo") } }
+fn searched_breakage() -> Breakage { with_search(breakage_of([30]), "bo") }
 
 test "only a clerk or the compliance officer writes in the log of breakages" {
   expect rule_against_adding(each(:clerk, :officer), breakage_of([30], "ann")) == ""
@@ -334,23 +337,25 @@ test "a breakage is only added to, in the caller's name" {
   expect rule_against_editing(:officer, saved => saved.pieces.push(late_piece("bo"))) == rule
   expect rule_against_editing(:officer, saved => { saved.pieces[0].length = 38 }) == rule
   expect rule_against_editing(:officer, saved => saved.pieces.clear()) == rule
-  expect rule_against_editing(:officer, saved => { saved.bundle = "B-2" }) == rule
+  expect rule_against_editing(:officer, saved => { saved.bundles[0].code = "B-2" }) == rule
   expect rule_against_editing(:officer, saved => { saved.needle.length = 30 }) == rule
   expect rule_against_adding(:officer, breakage_of([], "bo")) == rule
   expect broken_rule(:officer, db => db.breakages.remove(1)) == rule
 }
 
 test "only the compliance officer can sign off a search, in their own name" {
-  expect rule_against_editing(:officer, saved => { saved.search = search_by("ann") }) == ""
-  expect rule_against_editing(:officer, saved => { saved.search = search_by("bo") }) != ""
-  expect rule_against_editing(:clerk, saved => { saved.search = search_by("ann") })
+  expect rule_against_editing(:officer, saved => { saved.bundles[0].search = search_by("ann") })
+    == ""
+  expect rule_against_editing(:officer, saved => { saved.bundles[0].search = search_by("bo") })
+    != ""
+  expect rule_against_editing(:clerk, saved => { saved.bundles[0].search = search_by("ann") })
     == "only the compliance officer can sign off a search"
 }
 
 test "a search is never replaced or taken back" {
   unsearched = breakage_of([30])
-  searched = Breakage { ..unsearched, search: search_by("bo") }
-  later = each(unsearched, Breakage { ..unsearched, search: search_by("ann") })
+  searched = with_search(unsearched, "bo")
+  later = each(unsearched, with_search(unsearched, "ann"))
   expect not is_only_added_to(searched, later, stamp_of("ann"))
 }
 
@@ -388,7 +393,8 @@ test "a breakage is recorded at a machine that's in use, on that machine's line"
     == "a breakage is recorded at a machine that's in use, on that machine's line"
 }
 
-fn sign(edit saved: Breakage) { saved.search = search_by("ann") }
+fn sign(edit saved: Breakage) { saved = with_search(saved, "ann") }
+fn sign_nearby(edit saved: Breakage) { saved = with_search(saved, "ann", 1) }
 
 test "a search is only signed on a breakage that holds its bundle" {
   expect rule_against_changing(breakage_of([37.49]), :officer, sign) == ""
@@ -396,8 +402,40 @@ test "a search is only signed on a breakage that holds its bundle" {
     == "a search is only signed on a breakage that holds its bundle"
 }
 
+test "a bundle is named in the caller's name, and is never taken off, moved or put down to another" {
+  rule = "a breakage is only added to, in the caller's name"
+  expect rule_against_editing(:clerk, saved => saved.bundles.push(bundle_of("B-2", "ann"))) == ""
+  expect rule_against_editing(:clerk, saved => saved.bundles.push(bundle_of("B-2", "bo"))) == rule
+  expect rule_against_adding(:clerk, with_nearby(breakage_of([], "ann"), "B-2", "bo")) == rule
+
+  two = with_nearby(breakage_of([30]), "B-2")
+  expect rule_against_changing(two, :officer, saved => saved.bundles.truncate(1)) == rule
+  expect rule_against_changing(two, :officer, saved => saved.bundles.reverse()) == rule
+  expect rule_against_changing(two, :officer, saved => { saved.bundles[1].named = stamp_of("ann") })
+    == rule
+}
+
+test "a nearby bundle's search is the officer's, of a held bundle, and counts every piece" {
+  short = with_nearby(searched_breakage(), "B-2")
+  expect rule_against_changing(short, :officer, sign_nearby) == ""
+  expect rule_against_changing(short, :clerk, sign_nearby)
+    == "only the compliance officer can sign off a search"
+  expect rule_against_changing(with_nearby(breakage_of([38]), "B-2"), :officer, sign_nearby)
+    == "a search is only signed on a breakage that holds its bundle"
+  miscounted = search_by("ann", each(0, 2))
+  expect rule_against_changing(short, :officer, saved => { saved.bundles[1].search = miscounted })
+    == "a breakage is only added to, in the caller's name"
+}
+
+test "a breakage never again holds a bundle that was searched for it" {
+  expect rule_against_changing(searched_breakage(), :officer, saved => {
+    saved.bundles[0].search = none
+  }) == "a breakage never again holds a bundle that was searched for it"
+}
+
 const origins: List<Origin> = [
-  :handed_in, :found_later("On the floor"), :found_in_search, :found_after_search("In a hem"),
+  :handed_in, :found_later("On the floor"),
+  :found_in_search("B-1"), :found_in_search("B-2"), :found_after_search("In a hem"),
 ]
 
 fn strike_first(edit saved: Breakage) {
@@ -406,10 +444,16 @@ fn strike_first(edit saved: Breakage) {
 
 test "a piece that a search was signed with is never struck out, even as it's signed" {
   rule = "a piece that a search was signed with is never struck out"
-  origin = each(origins)
-  searched = Breakage { ..searched_breakage(), pieces: [late_piece("dara", origin)] }
+  (piece_count, index) = (each(0, 1), each(0, 1))
+  var searched = Breakage {
+    ..with_nearby(breakage_of([]), "B-2"),
+    pieces: [late_piece("dara", each(origins))],
+  }
+
+  searched.bundles[index].search = search_by("bo", piece_count)
+  if each(false, true) { searched.bundles[1 - index].search = search_by("bo", 0) }
   expect rule_against_changing(searched, each(:clerk, :officer), strike_first)
-    == if origin is :found_after_search(_) { "" } else { rule }
+    == if piece_count == 0 { "" } else { rule }
   expect rule_against_editing(:officer, saved => {
     strike_first(edit saved)
     sign(edit saved)
@@ -431,17 +475,20 @@ test "a piece says truly whether it was handed in, or found before, in or after 
     rule_against_changing(searched_breakage(), :clerk, saved => saved.pieces.push(piece))
   expect after_search == if origin is :found_after_search(_) { "" } else { rule }
 
-  with_search = rule_against_editing(:officer, saved => {
+  in_search = rule_against_editing(:officer, saved => {
     saved.pieces.push(piece)
     sign(edit saved)
   })
 
-  expect with_search == if origin is :found_in_search { "" } else { rule }
+  expect in_search == if origin == :found_in_search("B-1") { "" } else { rule }
 }
 
 test "a breakage is saved under a tidy code" {
-  untidy = Breakage { ..breakage_of([30], "ann"), bundle: each("b-1", "B1", "B-1 ", "B-១", "") }
-  expect rule_against_adding(:clerk, untidy) == "a breakage is saved under a tidy code"
+  rule = "a breakage is saved under a tidy code"
+  untidy = bundle_of(each("b-1", "B1", "B-1 ", "B-១", ""), "ann")
+  expect rule_against_adding(:clerk, Breakage { ..breakage_of([30], "ann"), bundles: [untidy] })
+    == rule
+  expect rule_against_editing(:clerk, saved => saved.bundles.push(untidy)) == rule
 }
 
 test "a machine is saved under a tidy code" {

@@ -28,7 +28,7 @@ pub view EntryCard(entry: Entry, may_edit: Bool) {
     <ul class="list pieces">
       for i, piece in entry.pieces key i {
         <PieceRow piece={piece}>
-          if may_edit and can_be_struck(entry, piece) {
+          if may_edit and piece.strike is none and i >= entry.signed_piece_count {
             <button
               class="ghost small screen-only"
               aria-label="Strike out piece {i + 1} of No. {entry.number}"
@@ -41,7 +41,7 @@ pub view EntryCard(entry: Entry, may_edit: Bool) {
       }
       if entry.pieces.is_empty() { <li class="muted">"No pieces were handed in."</li> }
     </ul>
-    if entry.search is some(search) { <SearchRecord search={search}/> }
+    if entry.bundles[0].search is some(search) { <SearchRecord search={search}/> }
     if may_edit and entry.tally.verdict() is :short {
       <div class="row screen-only">
         <button aria-label="Add a piece to No. {entry.number}" on.click={@is_adding = true}>
@@ -61,10 +61,6 @@ pub view EntryCard(entry: Entry, may_edit: Bool) {
       on.close={@struck_index = none}
     />
   }
-}
-
-fn can_be_struck(entry: Entry, piece: ShownPiece) -> Bool {
-  piece.strike is none and (entry.search is none or piece.origin is :found_after_search(_))
 }
 
 view PieceRow(piece: ShownPiece, children: view()) {

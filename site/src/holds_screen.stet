@@ -98,7 +98,7 @@ view HoldCard(hold: Hold) {
 view LatestRow(entry: Entry) {
   <li>
     <div>
-      <a href="/bundles/{entry.bundle}">{entry.bundle}</a>
+      <a href="/bundles/{entry.bundles[0].code}">{entry.bundles[0].code}</a>
       <small>
         "No. {entry.number} · {entry.machine} · "
         <RelativeTime at={entry.recorded.at} is_past={true}/>

@@ -36,7 +36,7 @@ pub view StrikeDialog(entry: Entry, seen: Seen<Entry>, index: Int, on.close) {
     <h2>"Strike out the {entry.pieces[index].length} mm piece?"</h2>
     <p class="muted">
       "It stays in the log, but no longer counts. "
-      if entry.search is none {
+      if entry.bundles[0].search is none {
         "If the needle is then short, the bundle goes on hold."
       } else {
         "The search still stands, so this puts nothing on hold."

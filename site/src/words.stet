@@ -9,7 +9,7 @@ pub fn origin(origin: Origin) -> Text {
   match origin {
     :handed_in => "Handed in at the desk"
     :found_later(place) | :found_after_search(place) => "Found later: {place}"
-    :found_in_search => "Found in the search"
+    :found_in_search(bundle) => "Found in the search of {bundle}"
   }
 }
 
