@@ -25,7 +25,7 @@ table may(role: Role, action: Action) -> Bool {
 }
 
 table refusal(action: Action) -> Str {
-  :work_at_desk     => "Only a clerk or the compliance officer can record a needle's pieces."
+  :work_at_desk     => "Only a clerk or the compliance officer can record a needle's pieces or its bundles."
   :sign_off_search  => "Only the compliance officer can sign off a search."
   :set_up_equipment => "An inspector can read the records, but can't change them."
   :name_needle_type => "Only the compliance officer can add or rename a needle type."

@@ -6,6 +6,7 @@ import ./account { signed_in }
 import ./desk { break_needle, recording }
 import ./machines { add_two_machines }
 import ./main { play }
+import ./nearby
 import ./people { invited, joined }
 import ./pieces { first_entry }
 import ./searches { signing_off }
@@ -36,6 +37,7 @@ test "only an admin can tell what someone's email address is" with scenarios {
     break_needle(bo, "B-1", [30])
     bo.send(Server.pieces.add(first_entry(bo, "B-1"), 1, "On the floor"))
     bo.send(Server.pieces.strike_out(first_entry(bo, "B-1"), 1, "Wrong"))
+    bo.send(Server.nearby.add(first_entry(bo, "B-1"), "B-2"))
     bo.send(signing_off(bo, "B-1"))
     _ = bo.send(Server.tolerance.update(Edit.of(0.5, 1)))
   })
@@ -47,6 +49,8 @@ test "someone whose access has ended can't tell that a needle broke" with scenar
     (dara, (leaver, leaver_id)) = (joined("dara", :clerk), invited("bo", :officer))
     signed_in("admin").send(Server.people.set_disabled(leaver_id, true))
     ingrid = joined("ingrid", :inspector)
+    break_needle(dara, "B-1", [30])
+    seen = first_entry(ingrid, "B-1")
     scenarios.move_clock(57h)  // Her visit ended an hour ago.
     expect ingrid.send(Server.holds.board()) fails e and e.kind is :forbidden
 
@@ -58,6 +62,13 @@ test "someone whose access has ended can't tell that a needle broke" with scenar
       () => dara.post_call(recording("A-07", "B-1", [30], "Hit the zip")),
       () => dara.post_call(other_write),
     )
+
+    // The test can't make up these writes by itself.
+    for outsider in [ingrid, leaver] {
+      _ = outsider.post_call(Server.pieces.add(seen, 1, "On the floor"))
+      _ = outsider.post_call(Server.pieces.strike_out(seen, 0, "Wrong"))
+      _ = outsider.post_call(Server.nearby.add(seen, "B-2"))
+    }
   })
 }
 

@@ -3,7 +3,7 @@ import calls
 import server/store
 import ../share/findings { BundleState, Method, Status }
 import ../share/lengths { Mm, PieceLength, Tolerance }
-import ../share/nearby { max_nearby }
+import ../share/nearby_codes { max_nearby }
 import ../share/tally { Tally, max_pieces }
 import ./equipment { NeedleType }
 import ./old_breakage { BreakageV2 }

@@ -2,46 +2,60 @@
 import calls
 import server/backend { Tx }
 import ../share/lengths { Mm }
+import ../share/nearby_codes { is_bad_code, max_nearby, read_nearby, too_many_nearby }
 import ../share/roles { Role }
 import ../share/typing
 import ./breakage { Breakage, NamedBundle, Note, Piece }
 import ./stamp { Stamp }
 import ./state { State }
 
-// The desk's form, as it was typed. A blank piece is a field that wasn't needed. The page sends its
-// whole draft, since only then can it tell, after a lost reply and a reload, that this was
-// recorded.
-pub data Slip { machine: Text, bundle: Text, pieces: List<Text>, note: Note }
+// The desk's form, as it was typed. A blank piece or nearby bundle is a field that wasn't needed.
+// The page sends its whole draft, since only then can it tell, after a lost reply and a reload,
+// that this was recorded.
+pub data Slip {
+  machine: Text,
+  bundle: Text,
+  pieces: List<Text>,
+  nearby: List<Text> = [],
+  note: Note,
+}
 
 // Returns the new entry's number. The needle and the tolerance are the server's, and not the
 // page's.
 export mutation record(edit db: State, edit tx: Tx, slip: Slip) -> Int {
   spec entered = slip.pieces.filter_map(typed => typing.read_length(typed))
+  spec beside = read_nearby(typing.tidy_code(slip.bundle) else slip.bundle, slip.nearby)
   spec fitted = (old db).needle_at(typing.tidy_code(slip.machine) else slip.machine)
 
-  // Nothing else stops a breakage from being recorded, since that would leave its bundle free.
+  // Nothing else stops a breakage from being recorded, since that would leave its bundles free.
   claim succeeds
     == ([Role.clerk.rank, Role.officer.rank].has((old tx).role)
       and typing.tidy_code(slip.bundle) is not none
       and slip.pieces.all(typed => typed.is_blank() or typing.read_length(typed) is not none)
       and entered.size <= 30
+      and slip.nearby.all(typed => typed.is_blank() or typing.tidy_code(typed) is not none)
+      and beside.size <= 20
       and fitted is some(needle)
       and entered.sum(piece => Mm(piece)) <= needle.length + (old db).saved_tolerance())
 
-  // What's saved is what the clerk entered, under the code that checking the ticket looks up.
+  // What's saved is what the clerk entered, under the codes that checking the tickets looks up.
   claim if succeeds {
     db.saved_breakage(result) is some(saved)
       and saved.bundles[0].code == typing.tidy_code(slip.bundle)
+      and saved.bundles[1..].map(bundle => bundle.code) == beside
       and saved.machine == (typing.tidy_code(slip.machine) else slip.machine)
       and saved.note == slip.note
       and saved.pieces.map(piece => piece.length) == entered
   }
 
-  // A bundle with over 2 mm of needle missing is on hold at once, whatever the tolerance.
+  // With over 2 mm of needle missing, every bundle that was typed is on hold at once, whatever the
+  // tolerance.
   claim if succeeds
       and fitted is some(needle)
       and needle.length - entered.sum(piece => Mm(piece)) > 2 {
-    typing.tidy_code(slip.bundle) is some(code) and db.holds(code)
+    typing.tidy_code(slip.bundle) is some(code) and db.holds(code) and every typed in slip.nearby {
+      typed.is_blank() or (typing.tidy_code(typed) is some(other) and db.holds(other))
+    }
   }
 
   // Recording a breakage never releases a bundle.
@@ -57,6 +71,10 @@ export mutation record(edit db: State, edit tx: Tx, slip: Slip) -> Int {
     fail calls.invalid(typing.length_advice)
   }
 
+  if slip.nearby.any(typed => is_bad_code(typed)) { fail calls.invalid(typing.code_advice) }
+  others = read_nearby(code, slip.nearby)
+  if others.size > max_nearby { fail calls.invalid(too_many_nearby) }
+
   pieces = slip.pieces.filter_map(typed => typing.read_length(typed))
   machine = typing.tidy_code(slip.machine) else copy slip.machine
   setup = db.machine(viewer, machine)
@@ -69,7 +87,7 @@ export mutation record(edit db: State, edit tx: Tx, slip: Slip) -> Int {
   }
 
   added = Breakage {
-    bundles: [NamedBundle { code, named: Stamp(tx) }],
+    bundles: ([code] + others).map(it => NamedBundle { code: it, named: Stamp(tx) }),
     machine,
     line: setup.line,
     needle: db.needle_type(viewer, setup.needle_type_id),

@@ -27,13 +27,25 @@ pub fn recording(
   bundle: Str,
   pieces: [PieceLength],
   note: Str,
+  nearby: [Text] = [],
 ) -> calls.ExportCall<Int> {
-  Server.desk.record(Slip { machine, bundle, pieces: pieces.map(length => "{length}"), note })
+  Server.desk.record(Slip {
+    machine,
+    bundle,
+    pieces: pieces.map(length => "{length}"),
+    nearby,
+    note,
+  })
 }
 
 // Records a breakage at A-07, whose needle is 38 mm long.
-pub fn break_needle(clerk: TestClient, bundle: Str, take pieces: List<PieceLength>) {
-  _ = clerk.send(recording("A-07", bundle, pieces, ""))
+pub fn break_needle(
+  clerk: TestClient,
+  bundle: Str,
+  take pieces: List<PieceLength>,
+  nearby: [Text] = [],
+) {
+  _ = clerk.send(recording("A-07", bundle, pieces, "", nearby))
 }
 
 pub fn is_held(client: TestClient, bundle: Str) -> Bool {
@@ -96,6 +108,25 @@ test "a breakage that can't be right is refused, with the reason" {
 
     expect break_needle(dara, "B-1", [38]) fails e and e.message.contains("out of use")
     expect dara.send(Server.bundles.find("B-1")).entries.is_empty()
+  })
+}
+
+// N-1, N-2 and so on.
+pub fn many_codes(count: Int) -> List<Text> { List.filled_by(count, i => "N-{i + 1}") }
+
+test "a bad nearby code, or over 20 that remain, is refused and records nothing" {
+  play(() => {
+    dara = open_desk()
+    expect break_needle(dara, "B-1", [30], many_codes(21)) fails e
+      and e.message == "A breakage can have at most 20 nearby bundles."
+    expect break_needle(dara, "B-1", [30], ["B-2", "ក1"]) fails e
+      and e.message == typing.code_advice
+    expect log_of(dara).is_empty()
+
+    break_needle(dara, "B-1", [30], many_codes(20) + ["n 7", "", "b1"])
+    saved = copy dara.send(Server.bundles.find("N-20")).entries[0].bundles
+    expect saved.map(bundle => bundle.code) == ["B-1"] + many_codes(20)
+    expect saved.all(bundle => is_held(dara, bundle.code))
   })
 }
 

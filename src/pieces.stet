@@ -82,14 +82,14 @@ export mutation strike_out(
   db.put_breakage(seen.value.number, saved)
 }
 
-fn as_seen(db: State, viewer: Viewer, seen: Seen<Entry>) -> Breakage {
+pub fn as_seen(db: State, viewer: Viewer, seen: Seen<Entry>) -> Breakage {
   number = seen.value.number
   saved = db.breakage(viewer, number)
   seen.check_unchanged(Entry(db, viewer, number, saved))
   saved
 }
 
-spec fn changes_only(before: State, after: State, number: Int) -> Bool {
+pub spec fn changes_only(before: State, after: State, number: Int) -> Bool {
   every other: Int {
     other == number or after.saved_breakage(other) == before.saved_breakage(other)
   }

@@ -9,6 +9,7 @@ import ./desk
 import ./history
 import ./holds
 import ./machines
+import ./nearby
 import ./needles
 import ./people
 import ./pieces
@@ -34,6 +35,7 @@ pub fn add(edit router: backend.Router) {
   history.add_routes(edit router)
   holds.add_routes(edit router)
   machines.add_routes(edit router)
+  nearby.add_routes(edit router)
   needles.add_routes(edit router)
   people.add_routes(edit router)
   pieces.add_routes(edit router)
