@@ -11,6 +11,7 @@ import ./bundles { Bundle }
 import ./desk { break_needle, open_desk, recording }
 import ./main { play }
 import ./model { Act, Model, Row, found_pieces, position, rows_of }
+import ./nearby
 import ./people { invited, joined }
 import ./pieces
 import ./searches { signing_off }
@@ -19,12 +20,15 @@ import ./changes
 
 with scenarios
 
-type Request = look | act(Role, shown: List<Row>, Act)
+type Request = look(code: Text) | act(Role, code: Text, shown: List<Row>, Act)
 type Answer = screen(Bundle) | saved | refused
 
 const acts: List<Act> = [
-  :record([3000]),
-  :record([3800]),
+  :record([3000], []),
+  :record([3800], []),
+  :record([3000], ["B-1", "B-2"]),
+  :name(:newest, "B-1"),
+  :name(:newest, "B-2"),
   :add(:newest, 400),
   :add(:oldest, 400),
   :strike(:newest, :oldest),
@@ -33,9 +37,10 @@ const acts: List<Act> = [
   :sign(none),
 ]
 
+const codes: List<Text> = ["B-1", "B-2"]
 const pace = Timing { gaps: [0s, 0s, 1ms, 3ms] }
 
-test "a clerk and two officers who work on one bundle at once get answers that fit one order" (
+test "a clerk and two officers who work on two bundles at once get answers that fit one order" (
   seed: u32,
 ) {
   set_time_limit(5m)
@@ -45,29 +50,30 @@ test "a clerk and two officers who work on one bundle at once get answers that f
       (joined("sokha", :officer), Role.officer),
       (joined("vanna", :officer), Role.officer),
     ]
-    break_needle(people[0].0, "B-1", [30])
-    first = Model {}.after(:clerk, "B-1", [], :record([3000])) else panic("a clerk can record")
+    break_needle(people[0].0, "B-1", [30], ["B-2"])
+    first =
+      Model {}.after(:clerk, "B-1", [], :record([3000], ["B-2"])) else panic("a clerk can record")
 
     var history = concurrency_check.merge(
       tasks.map_index(3, i => work(people[i].0, people[i].1, Int(seed) * 3 + i))
     )
-    history.push(look(people[0].0))
+    for code in codes { history.push(look(people[0].0, code)) }
     expect history.all(call => call.result is not none)
     expect concurrency_check.find_violation(first, history, fits) is none
   })
 }
 
-// Looks at the bundle and acts on what's shown, several times.
+// Looks at a bundle and acts on what's shown, several times.
 fn work(client: TestClient, role: Role, seed: Int) -> List<Call<Request, Answer>> {
   var rng = random.new(u64(seed)), history = List<Call<Request, Answer>>()
   for _ in 0..8 {
-    looking = look(client)
+    looking = look(client, codes[rng.below(codes.size)])
     some(:screen(shown)) = looking.result else panic("looking gives a screen")
     act = acts[rng.below(acts.size)]
     history.push(looking)
     history.push(
       concurrency_check.call(
-        Request.act(role, rows_of(shown), act),
+        Request.act(role, shown.code, rows_of(shown), act),
         pace,
         _ => send(client, shown, act),
       )
@@ -77,16 +83,20 @@ fn work(client: TestClient, role: Role, seed: Int) -> List<Call<Request, Answer>
   history
 }
 
-fn look(client: TestClient) -> Call<Request, Answer> {
-  concurrency_check.call(Request.look, pace, _ => {
-    Answer.screen(client.send(Server.bundles.find("B-1")) catch e { panic("staff may look: {e}") })
+fn look(client: TestClient, code: Str) -> Call<Request, Answer> {
+  concurrency_check.call(Request.look(code), pace, _ => {
+    Answer.screen(client.send(Server.bundles.find(code)) catch e { panic("staff may look: {e}") })
   })
 }
 
 fn send(client: TestClient, shown: Bundle, act: Act) -> Answer {
   reply = match act {
-    :record(lengths) =>
-      client.post_call(recording("A-07", "b1", lengths.map(it => Mm.units(it)), ""))
+    :record(lengths, others) =>
+      client.post_call(recording("A-07", shown.code, lengths.map(it => Mm.units(it)), "", others))
+    :name(which, other) => {
+      seen = Seen.of(shown.entries[position(which, shown.entries.size)])
+      client.post_call(Server.nearby.add(seen, other))
+    }
     :add(which, length) => {
       seen = Seen.of(shown.entries[position(which, shown.entries.size)])
       client.post_call(Server.pieces.add(seen, Mm.units(length), "On the floor"))
@@ -109,11 +119,11 @@ fn send(client: TestClient, shown: Bundle, act: Act) -> Answer {
 
 fn fits(edit model: Model, call: Call<Request, Answer>) -> Bool {
   match call.request {
-    :look => call.result is some(:screen(shown))
-      and rows_of(shown) == model.rows("B-1")
-      and shown.is_on_hold == model.holds("B-1")
-    :act(role, shown, act) => {
-      model = model.after(role, "B-1", shown, act) else return call.result == Answer.refused
+    :look(code) => call.result is some(:screen(shown))
+      and rows_of(shown) == model.rows(code)
+      and shown.is_on_hold == model.holds(code)
+    :act(role, code, shown, act) => {
+      model = model.after(role, code, shown, act) else return call.result == Answer.refused
       call.result == Answer.saved
     }
   }
