@@ -29,6 +29,7 @@
 .hold:hover { background: var(--muted) }
 .hold h2 { font-size: 1.35rem }
 .shortfall { display: flex; flex-wrap: wrap; justify-content: space-between; align-items: baseline; gap: .4rem }
+.beside { flex-basis: 100% }
 .steps { display: grid; gap: .5rem }
 
 /* The desk */

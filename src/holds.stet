@@ -1,12 +1,25 @@
 // The first screen's view of the factory: what's held now, and what has just happened.
 import server/backend { Now, User }
 import ../share/factory_time
+import ../share/lengths { Mm }
+import ../share/tally { Tally }
+import ./breakage { Breakage, NamedBundle }
 import ./entry { Entry }
 import ./state { State, Viewer }
 
-// `entries` has only the breakages that hold the bundle, and `since` is when the first was
-// recorded.
-pub data Hold { key bundle: Text, since: Moment, entries: List<Entry> }
+// `since` is the earliest time that one of its causes named the bundle.
+pub data Hold { key bundle: Text, since: Moment, causes: List<Cause> }
+
+// A breakage that holds a bundle. A whole Entry would repeat all of its bundles under each of them.
+pub data Cause {
+  key number: Int,
+  sewn_bundle: Text,
+  machine: Text,
+  line: Text,
+  tally: Tally,
+  recorded_at: Moment,
+  named_at: Moment,
+}
 
 // `holds` begins with the longest, and `latest` with the newest.
 pub data Board { holds: List<Hold>, breakages_today: Int, latest: List<Entry> }
@@ -16,6 +29,10 @@ const latest_count = 6
 export query board(user: User, db: State, now: Now) -> Board {
   claim succeeds == db.lets_read(user, now)
   claim if succeeds { are_the_holds(result.holds, db) }
+  claim if succeeds {
+    every i in 1..result.holds.size { result.holds[i - 1].since <= result.holds[i].since }
+  }
+
   claim if succeeds {
     every entry in result.latest { entry.is_true_of(db) }
   }
@@ -39,20 +56,37 @@ export query board(user: User, db: State, now: Now) -> Board {
 
 fn current_holds(db: State, viewer: Viewer) -> List<Hold> {
   claim are_the_holds(result, db)
+  claim every i in 1..result.size { result[i - 1].since <= result[i].since }
 
   var holds = Map<Text, Hold>()
   holding = db.holding_breakages(viewer)
-  for done, (number, saved) in holding {
-    invariant every code, hold in holds { hold.bundle == code and hold.is_true_of(db) }
-    invariant every (earlier, row) in holding[..done] {
-      holds.get(row.bundles[0].code) is some(hold) and hold.lists(earlier)
+  for (number, saved) in holding {
+    for bundle in saved.bundles {
+      if saved.state_of(bundle) is :on_hold {
+        add_cause(edit holds, bundle.code, cause_of(number, saved, bundle))
+      }
     }
-
-    first = Hold { bundle: saved.bundles[0].code, since: saved.recorded.at, entries: [] }
-    holds.get_or_insert(saved.bundles[0].code, first).entries.push(Entry(db, viewer, number, saved))
   }
 
-  holds.values()
+  holds.values().sorted_by(hold => hold.since)
+}
+
+fn add_cause(edit holds: Map<Text, Hold>, code: Str, take cause: Cause) {
+  edit hold = holds.get_or_insert(code, Hold { bundle: code, since: cause.named_at, causes: [] })
+  if cause.named_at < hold.since { hold.since = cause.named_at }
+  hold.causes.push(cause)
+}
+
+fn cause_of(number: Int, saved: Breakage, bundle: NamedBundle) -> Cause {
+  Cause {
+    number,
+    sewn_bundle: saved.bundles[0].code,
+    machine: saved.machine,
+    line: saved.line,
+    tally: saved.tally(),
+    recorded_at: saved.recorded.at,
+    named_at: bundle.named.at,
+  }
 }
 
 // ## What it takes for the board to be true
@@ -64,16 +98,27 @@ spec fn are_the_holds(holds: [Hold], db: State) -> Bool {
       every j in 0..i { holds[i].bundle != holds[j].bundle }
     }
     and every number: Int {
-      if db.saved_breakage(number) is some(saved) and saved.holds_any() {
-        holds.any(hold => hold.bundle == saved.bundles[0].code and hold.lists(number))
+      every code: Text {
+        if db.saved_breakage(number) is some(saved) and saved.holds(code) {
+          holds.any(hold => hold.bundle == code and hold.lists(number))
+        }
       }
     }
 }
 
 spec fn Hold.is_true_of(self, db: State) -> Bool {
-  @entries.size > 0
-    and @since == @entries[0].recorded.at
-    and every entry in @entries { entry.holds(@bundle) and entry.is_true_of(db) }
+  @causes.any(cause => cause.named_at == @since)
+    and every cause in @causes { @since <= cause.named_at and cause.is_true_of(db, @bundle) }
 }
 
-spec fn Hold.lists(self, number: Int) -> Bool { @entries.any(entry => entry.number == number) }
+spec fn Cause.is_true_of(self, db: State, code: Str) -> Bool {
+  saved = db.saved_breakage(@number) else return false
+  saved.holds(code)
+    and saved.bundles.any(bundle => bundle.code == code and bundle.named.at == @named_at)
+    and (@sewn_bundle, @recorded_at) == (saved.bundles[0].code, saved.recorded.at)
+    and (@machine, @line) == (saved.machine, saved.line)
+    and (@tally.needle, @tally.tolerance) == (saved.needle.length, saved.tolerance)
+    and @tally.needle - @tally.pieces.sum(piece => Mm(piece)) == saved.shortfall()
+}
+
+spec fn Hold.lists(self, number: Int) -> Bool { @causes.any(cause => cause.number == number) }

@@ -1,10 +1,13 @@
-import test_tabs { css }
+import calls { Seen }
+import test_tabs { BrowserTab, css }
 import server/scenarios { becomes_true, wait }
 import ./account { signed_in }
 import ./bundles { verdict }
 import ./desk { break_needle, open_desk }
 import ./main { play }
+import ./nearby { naming, three_bundles }
 import ./people { joined }
+import ./pieces
 import ./searches { signing_off }
 
 with scenarios
@@ -38,6 +41,62 @@ test "the first screen lists each held bundle once, longest first, with what's m
 
     for bundle in ["B-2", "B-9"] { sokha.send(signing_off(sokha, bundle)) }
     expect becomes_true(15s, () => tab.is_visible("No bundle is on hold"))
+  })
+}
+
+// Each held bundle's code, and how long it has been held.
+fn cards(tab: BrowserTab) -> List<Text> {
+  tab.reload()
+  ages = tab.texts(css(".hold hgroup p"))
+  codes = tab.texts(css(".hold h2"))
+  List.filled_by(codes.size, i => "{codes[i]}: {ages[i]}")
+}
+
+test "each held bundle is shown once, and a nearby one says which was being sewn" with test_tabs {
+  play(() => {
+    (dara, _) = three_bundles()
+    tab = dara.open_tab("/")
+    expect tab.texts(css("h1")) == ["3 bundles on hold"] and tab.is_visible("1 breakage today")
+    expect tab.texts(css(".hold h2")) == ["B-1", "B-2", "B-3"]
+    expect tab.texts(css(".beside")) == List<Text>.filled(2, "Nearby while B-1 was being sewn")
+    expect tab.count(css(".latest li")) == 1 and tab.has_text(css(".latest li"), "B-1 and 2 nearby")
+
+    break_needle(dara, "B-2", [20], ["B-5"])
+    tab.reload()
+    expect tab.texts(css(".hold h2")) == ["B-1", "B-2", "B-3", "B-5"]
+    expect tab.texts(css("[aria-label='Bundle B-2'] b")) == ["8.00 mm missing", "18.00 mm missing"]
+    expect tab.count(css("[aria-label='Bundle B-2'] .beside")) == 1
+    tab.type("Bundle's ticket", "b3")
+    tab.click("Check")
+    expect verdict(tab) == "On hold"
+  })
+}
+
+test "a bundle's age and place go by the earliest naming of it that still holds it" with test_tabs {
+  play(() => {
+    (dara, sokha) = three_bundles()
+    for bundle in ["B-1", "B-2"] { sokha.send(signing_off(sokha, bundle)) }
+    wait(1h)
+    break_needle(dara, "B-5", [20], ["B-2"])
+    wait(1h)
+    for bundle in ["B-4", "B-5"] { dara.send(naming(dara, bundle)) }
+    wait(121m)
+    tab = dara.open_tab("/")
+    expect cards(tab) == [
+      "B-3: Needle broke 4 hours ago",
+      "B-5: Needle broke 3 hours ago",
+      "B-2: Needle broke 3 hours ago",
+      "B-4: Added as nearby 2 hours ago",
+    ]
+
+    // No. 2 is now whole, so B-5 is only held since No. 1 named it.
+    second = Seen.of(dara.send(Server.bundles.find("B-5")).entries[1])
+    dara.send(Server.pieces.add(second, 18, "On the floor"))
+    expect cards(tab) == [
+      "B-3: Needle broke 4 hours ago",
+      "B-4: Added as nearby 2 hours ago",
+      "B-5: Added as nearby 2 hours ago",
+    ]
   })
 }
 

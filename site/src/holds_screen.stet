@@ -41,7 +41,7 @@ view HoldsScreen() at "/" in Shell {
   } else {
     if @board.holds.is_empty() {
       <p class="alert success">
-        "Every broken needle has been made whole, or its bundle has been searched."
+        "Every broken needle has been made whole, or its bundles have been searched."
       </p>
     } else {
       <ul class="holds">
@@ -82,13 +82,23 @@ view HoldCard(hold: Hold) {
     <a class="card stack hold" href="/bundles/{hold.bundle}" aria-label="Bundle {hold.bundle}">
       <hgroup>
         <h2>{hold.bundle}</h2>
-        <p>"Needle broke " <RelativeTime at={hold.since} is_past={true}/></p>
+        <p>
+          if hold.causes.any(cause => cause.recorded_at == hold.since) {
+            "Needle broke "
+          } else {
+            "Added as nearby "
+          }
+          <RelativeTime at={hold.since} is_past={true}/>
+        </p>
       </hgroup>
-      for entry in hold.entries {
+      for cause in hold.causes {
         <div class="shortfall">
-          <NeedleDrawing tally={entry.tally}/>
-          <b class="danger">"{entry.tally.missing()} mm missing"</b>
-          <small class="muted">"{entry.line} · {entry.machine}"</small>
+          <NeedleDrawing tally={cause.tally}/>
+          <b class="danger">"{cause.tally.missing()} mm missing"</b>
+          <small class="muted">"{cause.line} · {cause.machine}"</small>
+          if cause.sewn_bundle != hold.bundle {
+            <span class="beside">"Nearby while {cause.sewn_bundle} was being sewn"</span>
+          }
         </div>
       }
     </a>
@@ -96,9 +106,13 @@ view HoldCard(hold: Hold) {
 }
 
 view LatestRow(entry: Entry) {
+  live sewn = entry.bundles[0].code
+
   <li>
     <div>
-      <a href="/bundles/{entry.bundles[0].code}">{entry.bundles[0].code}</a>
+      <a href="/bundles/{@sewn}">{@sewn}</a>
+      // The status is the breakage's, and may not be true of the sewn bundle.
+      if entry.bundles.size > 1 { <span class="muted">" and {entry.bundles.size - 1} nearby"</span> }
       <small>
         "No. {entry.number} · {entry.machine} · "
         <RelativeTime at={entry.recorded.at} is_past={true}/>
