@@ -57,6 +57,11 @@
 .search > svg { margin-top: .2rem }
 .sought { --gap: .5rem }
 .sought small { display: block }
+.named > li { flex-wrap: wrap; gap: .5rem 1rem }
+.named > li > :first-child { flex: 1 }
+.named > li > .search { flex-basis: 100% }
+.named a { font-weight: 600 }
+.named small { white-space: normal; overflow-wrap: anywhere }
 .pieces > li { gap: clamp(.6rem, 2vw, 1.25rem); align-items: center }
 .pieces .number { min-width: 4.5rem; text-align: end }
 .pieces small { white-space: normal; overflow-wrap: anywhere }

@@ -3,8 +3,10 @@ import server/scenarios { becomes_true, wait }
 import ./account { sign_in_by_form }
 import ./desk { break_needle, open_desk }
 import ./main { play }
+import ./nearby { held, three_bundles }
 import ./people { joined }
 import ./pieces { first_entry }
+import ./searches { signing_off }
 
 with scenarios
 
@@ -56,12 +58,124 @@ test "a screen that's open follows its bundle, and a whole needle doesn't undo a
   })
 }
 
+// ## Nearby bundles
+
+fn states(tab: BrowserTab) -> List<Text> { tab.texts(css(".named .status")) }
+
+test "a released bundle doesn't look held because its neighbors are, and links to them"
+    with test_tabs {
+  play(() => {
+    (_, sokha) = three_bundles()
+    sokha.send(signing_off(sokha, "B-1"))
+    tab = sokha.open_tab("/bundles/B-1")
+    expect verdict(tab) == "Clear to move on" and not tab.has_text(css(".verdict"), "accounted")
+    expect tab.texts(css(".entry .badge")) == ["Holds other bundles"]
+    expect not tab.is_visible("Sign off a search") and not tab.is_visible("Print a hold tag")
+    expect tab.texts(css(".named a")) == ["B-1", "B-2", "B-3"]
+    expect states(tab) == ["Searched", "On hold", "On hold"]
+    expect tab.has_text(css(".named li:first-child .search"), "sokha (no. 4), Mar 1, 2027, 4:00")
+    expect tab.has_text(css(".search"), "Metal detector and by hand")
+
+    tab.click("B-3")
+    expect tab.texts(css("h1")) == ["Bundle B-3"] and verdict(tab) == "On hold"
+    expect tab.texts(css(".entry .badge")) == ["On hold"]
+  })
+}
+
+test "a piece says where it was found, and the bundles that it releases don't look searched"
+    with test_tabs {
+  play(() => {
+    tab = three_bundles().1.open_tab("/bundles/B-2")
+    tab.click("Sign off a search")
+    fill_in(tab, :sign)
+    tab.type("Piece found for No. 1", "7.5")
+    tab.click("Sign off and release")
+    expect tab.texts(css(".entry .badge")) == ["Searched, all found"]
+    for code in ["B-1", "B-3"] {
+      tab.click(code)
+      expect tab.has_text(css(".pieces li:last-child"), "Found in the search of B-2")
+      expect states(tab) == ["No search needed", "Searched", "No search needed"]
+      expect tab.count(css(".search")) == 1
+        and tab.count(css(".named li:nth-child(2) .search")) == 1
+      expect tab.texts(css(".verdict p")) == ["Every piece of needle is accounted for."]
+      expect tab.texts(css(".entry .badge")) == ["All found"]
+    }
+  })
+}
+
+test "a search's form leaves out a breakage that only holds other bundles" with test_tabs {
+  play(() => {
+    (dara, sokha) = three_bundles()
+    sokha.send(signing_off(sokha, "B-2"))
+    break_needle(dara, "B-2", [20])
+    tab = sokha.open_tab("/bundles/B-2")
+    expect tab.texts(css(".entry .badge")) == ["On hold", "Holds other bundles"]
+    tab.click("Sign off a search")
+    expect tab.texts(css(".sought b")) == ["No. 2: 18.00 mm missing"]
+  })
+}
+
+test "a nearby bundle is added from any of the breakage's screens, under the adder's name"
+    with test_tabs {
+  play(() => {
+    (dara, sokha) = three_bundles()
+    tab = sokha.open_tab("/bundles/B-2")
+    wait(1h)
+    tab.click("Add a nearby bundle to No. 1")
+    tab.type("Nearby bundle", "ក1")
+    tab.click("Add the bundle")
+    expect tab.has_text(css("dialog"), "Enter a short code")
+    tab.type("Nearby bundle", "b4")
+    tab.press_in("Nearby bundle", "enter")
+    expect held(dara) == ["B-1", "B-2", "B-3", "B-4"] and tab.count(css("dialog")) == 0
+    expect tab.has_text(css(".named li:last-child"), "named by sokha (no. 4), Mar 1, 2027, 5:00")
+  })
+}
+
+test "only a piece that no search signed for has a button, which says what it would hold"
+    with test_tabs {
+  play(() => {
+    (dara, sokha) = three_bundles()
+    sokha.send(signing_off(sokha, "B-1"))
+    dara.send(Server.pieces.add(first_entry(dara, "B-1"), 8, "On the floor"))
+    tab = dara.open_tab("/bundles/B-1")
+    expect tab.count(css(".pieces button")) == 1
+    tab.click("Strike out piece 2 of No. 1")
+    expect tab.has_text(css("dialog"), "it holds B-2, B-3.")
+    fill_in(tab, :strike)
+    tab.click("Strike it out")
+    expect states(tab) == ["Searched", "On hold", "On hold"]
+
+    dara.send(Server.pieces.add(first_entry(dara, "B-1"), 3, "On the floor"))
+    sokha.send(signing_off(sokha, "B-2"))
+    tab.reload()
+    expect tab.count(css(".pieces li")) == 3 and tab.count(css(".pieces button")) == 0
+  })
+}
+
+test "a piece that's added from another bundle's screen stops a search of this one" with test_tabs {
+  play(() => {
+    (dara, sokha) = three_bundles()
+    tab = sokha.open_tab("/bundles/B-2")
+    tab.click("Sign off a search")
+    dara.send(Server.pieces.add(first_entry(dara, "B-1"), 4, "On the floor"))
+    changed = first_entry(dara, "B-1").value
+    wait(each(0s, 1m))
+    fill_in(tab, :sign)
+    tab.type("Piece found for No. 1", "4")
+    tab.click("Sign off and release")
+    expect tab.has_text(css("body"), "changed since") and first_entry(dara, "B-1").value == changed
+    expect held(dara) == ["B-1", "B-2", "B-3"] and changed.tally.missing() == 4
+  })
+}
+
 // ## Deciding on a screen that has changed
 
-table Decision | opener: Str                   | sender: Str {
-  add          | "Add a piece to No. 1"        | "Add the piece"
-  strike       | "Strike out piece 1 of No. 1" | "Strike it out"
-  sign         | "Sign off a search"           | "Sign off and release"
+table Decision | opener: Str                    | sender: Str {
+  add          | "Add a piece to No. 1"         | "Add the piece"
+  strike       | "Strike out piece 1 of No. 1"  | "Strike it out"
+  name_bundle  | "Add a nearby bundle to No. 1" | "Add the bundle"
+  sign         | "Sign off a search"            | "Sign off and release"
 }
 
 fn fill_in(tab: BrowserTab, decision: Decision) {
@@ -71,6 +185,7 @@ fn fill_in(tab: BrowserTab, decision: Decision) {
       tab.type("Where was it found?", "On the floor")
     }
     :strike => tab.type("Reason", "Wrong")
+    :name_bundle => tab.type("Nearby bundle", "B-9")
     :sign => {
       tab.click("By hand")
       tab.click("I searched every garment in this bundle")

@@ -38,7 +38,7 @@ view BundleScreen(code: Text) at "/bundles/{code}" in Shell {
   }
   <Verdict bundle={@bundle}/>
   for entry in @bundle.entries.reversed() {
-    <EntryCard entry={entry} may_edit={@me.actions.has(:work_at_desk)}/>
+    <EntryCard entry={entry} code={@bundle.code} may_edit={@me.actions.has(:work_at_desk)}/>
   }
 }
 
@@ -53,7 +53,10 @@ view Verdict(bundle: Bundle) {
     </Banner>
   } else {
     <Banner tone="clear" icon={icons.circle_check} heading="Clear to move on">
-      if bundle.entries.any(entry => entry.status is :not_found) {
+      // A needle that's still short only lets go of a bundle that was searched for it.
+      if bundle.entries.any(entry => entry.status is :on_hold) {
+        "The compliance officer has searched this bundle. The missing piece may be in another one."
+      } else if bundle.entries.any(entry => entry.status is :not_found) {
         "The compliance officer has searched this bundle. Part of a needle was never found."
       } else {
         "Every piece of needle is accounted for."

@@ -2,13 +2,16 @@
 import calls
 import icons { Icon }
 import ../../share/findings { Status }
-import ../../src/entry { Entry, ShownPiece, ShownSearch }
+import ../../src/entry { Entry, ShownPiece }
+import ./named_bundles { NamedBundles, NearbyDialog, state_in }
 import ./needle_drawing { NeedleDrawing, TallyFigures }
 import ./piece_dialogs { LatePieceDialog, StrikeDialog }
 import ./words
 
-pub view EntryCard(entry: Entry, may_edit: Bool) {
+// `code` is the bundle whose screen this is on.
+pub view EntryCard(entry: Entry, code: Str, may_edit: Bool) {
   var is_adding = false
+  var is_naming = false
   var struck_index: Int? = none
 
   // In a dialog, this would miss a change that came before the dialog opened.
@@ -20,7 +23,7 @@ pub view EntryCard(entry: Entry, may_edit: Bool) {
         <h2>"No. {entry.number} · Machine {entry.machine}"</h2>
         <p>"{entry.line} · {entry.needle} · {words.signature(entry.recorded)}"</p>
       </hgroup>
-      <StatusBadge status={entry.status}/>
+      <EntryBadge entry={entry} code={code}/>
     </header>
     if not entry.note.is_blank() { <p class="note">{entry.note}</p> }
     <NeedleDrawing tally={entry.tally}/>
@@ -41,17 +44,25 @@ pub view EntryCard(entry: Entry, may_edit: Bool) {
       }
       if entry.pieces.is_empty() { <li class="muted">"No pieces were handed in."</li> }
     </ul>
-    if entry.bundles[0].search is some(search) { <SearchRecord search={search}/> }
-    if may_edit and entry.tally.verdict() is :short {
+    <NamedBundles entry={entry} code={code}/>
+    if may_edit {
       <div class="row screen-only">
-        <button aria-label="Add a piece to No. {entry.number}" on.click={@is_adding = true}>
-          <Icon name={icons.plus}/>"Add a piece that has turned up"
+        if entry.tally.verdict() is :short {
+          <button aria-label="Add a piece to No. {entry.number}" on.click={@is_adding = true}>
+            <Icon name={icons.plus}/>"Add a piece that has turned up"
+          </button>
+        }
+        <button aria-label="Add a nearby bundle to No. {entry.number}" on.click={@is_naming = true}>
+          <Icon name={icons.plus}/>"Add a nearby bundle"
         </button>
       </div>
     }
   </article>
   if @is_adding {
     <LatePieceDialog entry={entry} seen={@decision.seen} on.close={@is_adding = false}/>
+  }
+  if @is_naming {
+    <NearbyDialog entry={entry} seen={@decision.seen} on.close={@is_naming = false}/>
   }
   if @struck_index is some(index) {
     <StrikeDialog
@@ -83,15 +94,15 @@ view PieceRow(piece: ShownPiece, children: view()) {
   </li>
 }
 
-view SearchRecord(search: ShownSearch) {
-  <div class="search">
-    <Icon name={icons.scan_search}/>
-    <div>
-      <b>"Search signed off by {words.signature(search.signed)}"</b>
-      <p class="muted">{search.method.label}</p>
-      if not search.note.is_blank() { <p class="note">{search.note}</p> }
-    </div>
-  </div>
+// A breakage's status mustn't make this bundle look held, or searched, because another one is.
+view EntryBadge(entry: Entry, code: Str) {
+  live own = state_in(entry, code)
+
+  match entry.status {
+    :on_hold if @own is not some(:on_hold) => <span class="badge">"Holds other bundles"</span>
+    :recovered if @own is not some(:searched) => <span class="badge success">"All found"</span>
+    else => <StatusBadge status={entry.status}/>
+  }
 }
 
 pub view StatusBadge(status: Status) {

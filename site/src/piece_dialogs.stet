@@ -32,14 +32,16 @@ pub view LatePieceDialog(entry: Entry, seen: Seen<Entry>, on.close) {
 }
 
 pub view StrikeDialog(entry: Entry, seen: Seen<Entry>, index: Int, on.close) {
+  live unsearched = entry.bundles.filter(bundle => bundle.search is none).map(bundle => bundle.code)
+
   <dialog.Dialog aria-label="Strike out a piece" on.close={on.close()}>
     <h2>"Strike out the {entry.pieces[index].length} mm piece?"</h2>
     <p class="muted">
       "It stays in the log, but no longer counts. "
-      if entry.bundles[0].search is none {
-        "If the needle is then short, the bundle goes on hold."
-      } else {
-        "The search still stands, so this puts nothing on hold."
+      match @unsearched {
+        [] => "The search still stands, so this puts nothing on hold."
+        _ if entry.bundles.size == 1 => "If the needle is then short, the bundle goes on hold."
+        else => "If the needle is then short, it holds {@unsearched.join(", ")}."
       }
     </p>
     <form

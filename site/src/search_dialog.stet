@@ -7,11 +7,12 @@ import ../../src/breakage { Note }
 import ../../src/bundles { Bundle }
 import ../../src/searches { FoundPiece }
 import ./fields { FormButtons }
+import ./named_bundles { state_in }
 import ./piece_fields { LengthField }
 
 pub view SearchDialog(bundle: Bundle, seen: Seen<Bundle>, on.close) {
   var typed_lengths = Map<Int, Text>()  // by the breakage's number
-  live holding = bundle.entries.filter(entry => entry.status is :on_hold)
+  live holding = bundle.entries.filter(entry => state_in(entry, bundle.code) is some(:on_hold))
 
   action sign_off(method: Method, note: Note) {
     skip if running

@@ -1,0 +1,85 @@
+// A breakage's sewn and nearby bundles, and the form that adds another.
+import calls { Seen }
+import icons { Icon }
+import widgets/dialog
+import ../../share/findings { BundleState }
+import ../../src/entry { Entry, ShownSearch }
+import ../../src/nearby
+import ./fields { Field, FormButtons }
+import ./words
+
+// It's none if the breakage doesn't name that bundle.
+pub fn state_in(entry: Entry, code: Str) -> BundleState? {
+  entry.bundles.first_where(bundle => bundle.code == code)?.state
+}
+
+// `code` is the bundle whose screen this is on.
+pub view NamedBundles(entry: Entry, code: Str) {
+  <h3>"Bundles of this breakage"</h3>
+  <ul class="list named">
+    for i, bundle in entry.bundles {
+      <li>
+        <div>
+          <a href="/bundles/{bundle.code}" aria-current={if bundle.code == code { "page" }}>
+            {bundle.code}
+          </a>
+          if bundle.code == code { <span class="muted">" (this bundle)"</span> }
+          <small>
+            if i == 0 { "Sewn" } else { "Nearby, named by {words.signature(bundle.named)}" }
+          </small>
+        </div>
+        <span class="status {tone(bundle.state, bundle.code == code)}">{bundle.state.label}</span>
+        if bundle.search is some(search) { <SearchRecord search={search}/> }
+      </li>
+    }
+  </ul>
+}
+
+// Red is kept for this bundle's own hold.
+table tone(state: BundleState, is_this_bundle: Bool) -> Literal {
+  :on_hold                       | true  => "danger"
+  :on_hold                       | false => "warning"
+  :searched or :no_search_needed | _     => "success"
+}
+
+view SearchRecord(search: ShownSearch) {
+  <div class="search">
+    <Icon name={icons.scan_search}/>
+    <div>
+      <b>"Search signed off by {words.signature(search.signed)}"</b>
+      <p class="muted">{search.method.label}</p>
+      if not search.note.is_blank() { <p class="note">{search.note}</p> }
+    </div>
+  </div>
+}
+
+pub view NearbyDialog(entry: Entry, seen: Seen<Entry>, on.close) {
+  <dialog.Dialog aria-label="Add a nearby bundle" on.close={on.close()}>
+    <h2>"Add a nearby bundle to No. {entry.number}"</h2>
+    <p class="muted">
+      "It can't be taken off again. "
+      if entry.tally.verdict() is :short {
+        "{entry.tally.missing()} mm of this needle is missing, so a new one goes on hold."
+      } else {
+        "This needle is whole, so this puts nothing on hold."
+      }
+    </p>
+    <form
+      key={entry.number}
+      on.submit={
+        await Server.nearby.add(seen, form)
+        await on.close()
+      }
+    >
+      <Field
+        label="Nearby bundle"
+        name="bundle"
+        placeholder="Scan or type its ticket"
+        required
+        autocomplete="off"
+        autocapitalize="characters"
+      />
+      <FormButtons submit="Add the bundle" on.cancel={on.close()}/>
+    </form>
+  </dialog.Dialog>
+}
