@@ -38,7 +38,7 @@
 .kept.alert { display: block }
 .desk input { font-size: 1.15rem }
 .desk .primary { width: 100%; min-height: 3rem; font-size: 1.05rem }
-.piece-fields { display: grid; grid-template-columns: repeat(auto-fill, minmax(7.5rem, 1fr)); gap: .75rem }
+.piece-fields, .nearby-fields { display: grid; grid-template-columns: repeat(auto-fill, minmax(7.5rem, 1fr)); gap: .75rem }
 
 /* A bundle's verdict. It has to be read from across a table, so it has an icon and words as well as a color. */
 .verdict { display: flex; align-items: center; gap: 1.1rem; padding: 1.1rem 1.4rem; border-radius: calc(var(--radius) * 1.5); background: var(--secondary) }

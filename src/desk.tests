@@ -301,6 +301,87 @@ test "a breakage is recorded once, whatever the network does" with test_tabs {
   })
 }
 
+// ## Nearby bundles
+
+fn type_nearby(tab: BrowserTab, codes: [Text]) {
+  for i, code in codes { tab.type("Nearby bundle {i + 1}", code) }
+}
+
+fn typed_nearby(tab: BrowserTab) -> List<Text> {
+  List.filled_by(tab.count(css(".nearby-fields input")), i => tab.value("Nearby bundle {i + 1}"))
+}
+
+test "nearby bundles are kept with the form, counted in its verdict, and recorded" with test_tabs {
+  play(() => {
+    tab = open_desk().open_tab("/desk")
+    fill_in(tab, "B-1", ["30"])
+    type_nearby(tab, ["b 2", "B-៣", "B2", "B-1"])
+    tab.reload()
+    expect typed_nearby(tab) == ["b 2", "B-៣", "B2", "B-1", ""] and tab.is_visible(unrecorded)
+    expect tab.is_visible("8.00 mm is missing, so 3 bundles will be held.")
+    tab.click("Record the breakage")
+    expect tab.is_visible("Put bundles B-1, B-2, B-3 on hold?")
+    tab.click("Record and hold")
+    expect tab.texts(css(".named a")) == ["B-1", "B-2", "B-3"]
+    expect tab.texts(css(".named .status")) == ["On hold", "On hold", "On hold"]
+    tab.click("Record another breakage")
+    expect typed_nearby(tab) == [""]
+  })
+}
+
+test "a whole needle's nearby bundles are recorded, and nothing is held" with test_tabs {
+  play(() => {
+    tab = open_desk().open_tab("/desk")
+    fill_in(tab, "B-7", ["30", "8"])
+    type_nearby(tab, ["B-8"])
+    expect tab.is_visible("The pieces make a whole needle, so no bundle will be held.")
+    tab.click("Record the breakage")
+    expect tab.texts(css(".entry .badge")) == ["Whole needle"]
+    expect tab.texts(css(".named .status")) == ["No search needed", "No search needed"]
+  })
+}
+
+test "Enter after a nearby bundle moves to the next field, and doesn't send the form"
+    with test_tabs {
+  play(() => {
+    tab = open_desk().open_tab("/desk")
+    fill_in(tab, "B-7", ["38"])
+    type_nearby(tab, ["B-8"])
+    tab.press_in("Nearby bundle 1", "enter")
+    expect tab.is_focused("Nearby bundle 2")
+    tab.press("enter")
+    expect tab.is_focused("Note (optional)") and tab.address() == "/desk"
+  })
+}
+
+test "a bad nearby code, or 21 of them, leaves the form as it was typed, and 20 are accepted"
+    with test_tabs {
+  set_time_limit(2m)
+  play(() => {
+    dara = open_desk()
+    tab = dara.open_tab("/desk")
+    fill_in(tab, "B-1", ["30"])
+    type_nearby(tab, ["ក1"])
+    tab.click("Record the breakage")
+    expect tab.has_text(css(".nearby-fields"), typing.code_advice)
+      and typed_nearby(tab) == ["ក1", ""]
+
+    type_nearby(tab, many_codes(21))
+    expect tab.is_visible("That's 21 nearby bundles, and the most is 20.")
+    tab.click("Record the breakage")
+    expect tab.is_visible("A breakage can have at most 20 nearby bundles.")
+    expect typed_nearby(tab) == many_codes(21) + [""] and log_of(dara).is_empty()
+
+    tab.type("Nearby bundle 21", "n 7")
+    tab.type("Nearby bundle 22", "b1")
+    expect tab.is_visible("8.00 mm is missing, so 21 bundles will be held.")
+    tab.click("Record the breakage")
+    tab.click("Record and hold")
+    tab.click("Holds")
+    expect tab.texts(css("h1")) == ["21 bundles on hold"]
+  })
+}
+
 // ## A form that isn't recorded yet
 
 const unrecorded = "This breakage isn't recorded yet."
@@ -480,6 +561,7 @@ test "a form that the second release kept comes back, and can be recorded" with 
     tab.store(:unsent, "stet-draft/f9e5098d-6e22-4d31-8730-355878c2ef2f", old_draft)
     tab.visit("/desk")
     expect form_values(tab) == typed_form and tab.is_visible(unrecorded)
+    expect typed_nearby(tab) == [""]
     tab.click("Record the breakage")
     tab.click("Record and hold")
     expect log_of(dara).map(row => (row.bundle, row.missing)) == [("B-77", 3.6)]

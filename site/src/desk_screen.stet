@@ -5,6 +5,7 @@ import editing { Draft }
 import router
 import widgets/dialog
 import ../../share/lengths { Tolerance }
+import ../../share/nearby_codes { is_bad_code, max_nearby, read_nearby, too_many_nearby }
 import ../../share/tally { Tally }
 import ../../share/typing
 import ../../src/desk { Slip }
@@ -12,6 +13,7 @@ import ../../src/machines { ListedMachine }
 import ./fields { Field }
 import ./layout { Shell }
 import ./machine_field { MachineField }
+import ./nearby_fields { NearbyFields }
 import ./needle_drawing { NeedleDrawing, TallyFigures }
 import ./piece_fields { PieceFields }
 import ../../src/account
@@ -43,13 +45,17 @@ view DeskScreen() at "/desk" in Shell {
   }
 }
 
-const blank_slip = Slip { machine: "", bundle: "", pieces: ["", ""], note: "" }
+const blank_slip = Slip { machine: "", bundle: "", pieces: ["", ""], nearby: [""], note: "" }
 
 view BreakageForm(machines: List<ListedMachine>, allowed: Tolerance) {
   var draft = Draft.of(blank_slip)
   live machine = machines.first_where(it => typing.tidy_code(@draft.machine.text()) == it.code)
   live pieces = @draft.pieces.filter_map(typed => typing.read_length(typed.text()))
   live tally = @machine.map(it => Tally { needle: it.length, tolerance: allowed, pieces: @pieces })
+  live nearby = read_nearby(
+    typing.tidy_code(@draft.bundle.text()) else "",
+    @draft.nearby.map(typed => typed.text()),
+  )
   live has_come_back =
     drafts.all.any(kept => kept.has_form and kept.status is :restored | :not_saved)
 
@@ -60,7 +66,13 @@ view BreakageForm(machines: List<ListedMachine>, allowed: Tolerance) {
     bundle =
       typing.tidy_code(slip.bundle) else fail calls.invalid(typing.code_advice, field: "bundle")
     for i, piece in slip.pieces { _ = piece_fields.read_optional_length(piece, "pieces[{i}]") }
-    if counted.verdict() is :short and not await confirm_hold(bundle, counted) { return none }
+    for i, typed in slip.nearby {
+      if is_bad_code(typed) { fail calls.invalid(typing.code_advice, field: "nearby[{i}]") }
+    }
+
+    others = read_nearby(bundle, slip.nearby)
+    if others.size > max_nearby { fail calls.invalid(too_many_nearby) }
+    if counted.verdict() is :short and not await confirm_hold([bundle] + others, counted) { return none }
     bundle
   }
 
@@ -92,9 +104,11 @@ view BreakageForm(machines: List<ListedMachine>, allowed: Tolerance) {
         on.keydown.enter.prevent={Window.focus("piece-0")}
       />
       <PieceFields typed={edit @draft.pieces}/>
+      <NearbyFields typed={edit @draft.nearby}/>
       <label>
         "Note (optional)"
         <textarea
+          id="note"
           value={edit @draft.note}
           placeholder="What was being sewn, or why it broke"
         ></textarea>
@@ -105,7 +119,7 @@ view BreakageForm(machines: List<ListedMachine>, allowed: Tolerance) {
         <h2>"{machine.needle} on {machine.code}"</h2>
         <NeedleDrawing tally={tally}/>
         <TallyFigures tally={tally}/>
-        <Advice tally={tally}/>
+        <Advice tally={tally} nearby_count={@nearby.size}/>
       } else {
         <p class="empty">"Choose the machine to see its needle."</p>
       }
@@ -114,24 +128,38 @@ view BreakageForm(machines: List<ListedMachine>, allowed: Tolerance) {
   </form>
 }
 
-// A hold can't be cancelled, so a slip in the bundle's code is worth catching here.
-fn confirm_hold(bundle: Str, tally: Tally) -> Bool {
+// A hold can't be cancelled, so a slip in a bundle's code is worth catching here.
+fn confirm_hold(bundles: [Text], tally: Tally) -> Bool {
+  (named, subject) = if bundles is [only] {
+    ("bundle {only}", "The bundle")
+  } else {
+    ("bundles {bundles.join(", ")}", "Each bundle")
+  }
+
   await dialog.confirm(
-    "Put bundle {bundle} on hold?",
-    detail: "{tally.missing()} mm of the needle is missing. The bundle stays on hold until the rest is found, or the compliance officer has searched it.",
+    "Put {named} on hold?",
+    detail: "{tally.missing()} mm of the needle is missing. {subject} stays on hold until the rest is found, or the compliance officer has searched it.",
     accept: "Record and hold",
     decline: "Go back",
   )
 }
 
-view Advice(tally: Tally) {
+view Advice(tally: Tally, nearby_count: Int) {
+  live held = if nearby_count == 0 { "the bundle" } else { "{nearby_count + 1} bundles" }
+
   <div class="advice" role="status">
     match tally.verdict() {
+      _ if nearby_count > max_nearby => <p class="alert warning">
+        "That's {nearby_count} nearby bundles, and the most is {max_nearby}."
+      </p>
       :short if tally.pieces.is_empty() => <p class="alert">
-        "Enter each piece. With none, the bundle will be held."
+        "Enter each piece. With none, {@held} will be held."
       </p>
       :short => <p class="alert danger">
-        "{tally.missing()} mm is missing, so the bundle will be held."
+        "{tally.missing()} mm is missing, so {@held} will be held."
+      </p>
+      :whole if nearby_count > 0 => <p class="alert success">
+        "The pieces make a whole needle, so no bundle will be held."
       </p>
       :whole => <p class="alert success">"The pieces make a whole needle."</p>
       :too_long => <p class="alert warning">
