@@ -40,6 +40,17 @@
 .desk .primary { width: 100%; min-height: 3rem; font-size: 1.05rem }
 .piece-fields, .nearby-fields { display: grid; grid-template-columns: repeat(auto-fill, minmax(7.5rem, 1fr)); gap: .75rem }
 
+/* However long the form gets, its verdict and its button stay in view: beside it, or else along the bottom, above a phone's nav. */
+.desk-frame { container-type: inline-size; --nav-height: 0px }
+.comparison { position: sticky; top: 4.5rem }
+@media (width < 48rem) { .desk-frame { --nav-height: calc(3.5rem + env(safe-area-inset-bottom)) } }
+@media (width < 66rem) { :root:has(.desk) { scroll-padding-bottom: 13rem } }
+@container (width < 44rem) {
+  .desk { display: flex; flex-direction: column; align-items: stretch; gap: 1rem }
+  .comparison { display: contents }
+  .decision { --gap: .5rem; position: sticky; bottom: var(--nav-height); z-index: 1; padding-block: .5rem; border-top: 1px solid var(--border); background: var(--background) }
+}
+
 /* A bundle's verdict. It has to be read from across a table, so it has an icon and words as well as a color. */
 .verdict { display: flex; align-items: center; gap: 1.1rem; padding: 1.1rem 1.4rem; border-radius: calc(var(--radius) * 1.5); background: var(--secondary) }
 .verdict > svg { flex: none; width: 2.6rem; height: 2.6rem }

@@ -382,6 +382,27 @@ test "a bad nearby code, or 21 of them, leaves the form as it was typed, and 20 
   })
 }
 
+test "the verdict and its button stay in view, and don't cover the field that's being scanned"
+    with test_tabs {
+  set_time_limit(2m)
+  play(() => {
+    tab = open_desk().open_tab("/desk")
+    (width, height, nav_height) = each((360, 640, 56), (844, 390, 0), (1280, 600, 0))
+    tab.resize(width, height)
+    fill_in(tab, "B-1", ["30"])
+    for i, code in many_codes(20) {
+      tab.type("Nearby bundle {i + 1}", code)
+      tab.press("enter")
+      (bar, field) = (tab.bounding_box(css(".decision")), tab.bounding_box("Nearby bundle {i + 2}"))
+      expect bar.y >= 0.0 and bar.y + bar.height <= F64(height - nav_height) + 0.5
+      expect field.y >= 0.0 and field.y + field.height <= F64(height) and not bar.overlaps(field)
+    }
+
+    expect tab.has_text(css(".decision"), "21 bundles will be held")
+    expect tab.has_text(css(".decision"), "Record the breakage")
+  })
+}
+
 // ## A form that isn't recorded yet
 
 const unrecorded = "This breakage isn't recorded yet."

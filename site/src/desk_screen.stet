@@ -41,7 +41,7 @@ view DeskScreen() at "/desk" in Shell {
       </span>
     </p>
   } else {
-    <BreakageForm machines={@in_use} allowed={@allowed}/>
+    <div class="desk-frame"><BreakageForm machines={@in_use} allowed={@allowed}/></div>
   }
 }
 
@@ -119,11 +119,13 @@ view BreakageForm(machines: List<ListedMachine>, allowed: Tolerance) {
         <h2>"{machine.needle} on {machine.code}"</h2>
         <NeedleDrawing tally={tally}/>
         <TallyFigures tally={tally}/>
-        <Advice tally={tally} nearby_count={@nearby.size}/>
       } else {
         <p class="empty">"Choose the machine to see its needle."</p>
       }
-      <button id="record" class="primary">"Record the breakage"</button>
+      <div class="stack decision">
+        if @tally is some(tally) { <Advice tally={tally} nearby_count={@nearby.size}/> }
+        <button id="record" class="primary">"Record the breakage"</button>
+      </div>
     </div>
   </form>
 }
