@@ -77,6 +77,7 @@
 .pieces .number { min-width: 4.5rem; text-align: end }
 .pieces small { white-space: normal; overflow-wrap: anywhere }
 .pieces .strike { color: var(--warning) }
+.hold-tag > h2 { font-size: 2rem; overflow-wrap: anywhere }
 
 /* The log */
 .period { display: flex; gap: .75rem }
@@ -103,4 +104,5 @@
   .screen-only, .account { display: none }
   .verdict.held { border: 6px solid; background: none; color: #000 }
   .verdict.held h2 { font-size: 3.5rem; text-transform: uppercase }
+  .hold-tag + .hold-tag { break-before: page }
 }

@@ -169,6 +169,31 @@ test "a piece that's added from another bundle's screen stops a search of this o
   })
 }
 
+test "one press prints a tag for each bundle that a breakage holds, with its own code"
+    with test_tabs {
+  play(() => {
+    (dara, sokha) = three_bundles()
+    break_needle(dara, "B-2", [20], ["B-5"])
+    tab = dara.open_tab("/bundles/B-2")
+    tab.click("Print 3 hold tags")
+    tab.set_printing(true)
+    expect tab.texts(css(".hold-tag > h2")) == ["Bundle B-1", "Bundle B-2", "Bundle B-3"]
+    expect tab.count(css(".hold-tag .verdict.held")) == 3 and not tab.is_visible("Back to B-2")
+    expect tab.texts(css(".hold-tag")).all(tag => tag.split_text("B-").list().size == 2)
+    expect tab.texts(css(".hold-tag b")).all(it => it == "No. 1 · Machine A-07 · 8.00 mm missing")
+    tab.set_printing(false)
+
+    sokha.send(signing_off(sokha, "B-2"))
+    tab.click("Back to B-2")
+    tab.click("Print 2 hold tags")
+    expect tab.texts(css(".hold-tag > h2")) == ["Bundle B-1", "Bundle B-3"]
+    dara.send(Server.pieces.add(first_entry(dara, "B-1"), 8, "On the floor"))
+    expect becomes_true(15s, () => tab.is_visible("No. 1 holds no bundle."))
+    tab.visit("/bundles/B-1/tags/2")
+    expect tab.count(css(".hold-tag")) == 0
+  })
+}
+
 // ## Deciding on a screen that has changed
 
 table Decision | opener: Str                    | sender: Str {

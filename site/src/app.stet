@@ -13,6 +13,7 @@ import ./holds_screen
 import ./people_screen
 import ./report_screen
 import ./reset_screens
+import ./tags_screen
 import ./sign_in { SignInForm }
 
 // The page's settings.

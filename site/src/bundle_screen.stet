@@ -44,9 +44,7 @@ view BundleScreen(code: Text) at "/bundles/{code}" in Shell {
 
 view Verdict(bundle: Bundle) {
   if bundle.is_on_hold {
-    <Banner tone="held" icon={icons.octagon_x} heading="On hold">
-      "Part of a needle may be in these garments. Keep the bundle off the line until the missing pieces are found, or the compliance officer has searched it."
-    </Banner>
+    <HoldBanner/>
   } else if bundle.entries.is_empty() {
     <Banner tone="unknown" icon={icons.circle_help} heading="No breakage recorded">
       "The log has nothing under {bundle.code}. Check that this is the code on the bundle's ticket."
@@ -63,6 +61,12 @@ view Verdict(bundle: Bundle) {
       }
     </Banner>
   }
+}
+
+pub view HoldBanner() {
+  <Banner tone="held" icon={icons.octagon_x} heading="On hold">
+    "Part of a needle may be in these garments. Keep the bundle off the line until the missing pieces are found, or the compliance officer has searched it."
+  </Banner>
 }
 
 view Banner(tone: Literal, icon: icons.Drawing, heading: Str, children: view()) {

@@ -15,7 +15,17 @@ pub fn state_in(entry: Entry, code: Str) -> BundleState? {
 
 // `code` is the bundle whose screen this is on.
 pub view NamedBundles(entry: Entry, code: Str) {
-  <h3>"Bundles of this breakage"</h3>
+  live held_count = entry.bundles.count(bundle => bundle.state is :on_hold)
+
+  <div class="row">
+    <h3>"Bundles of this breakage"</h3>
+    // A lone bundle's tag is its own screen.
+    if entry.bundles.size > 1 and @held_count > 0 {
+      <a class="button end screen-only" href="/bundles/{code}/tags/{entry.number}">
+        <Icon name={icons.printer}/>"Print {@held_count.with_noun("hold tag", "hold tags")}"
+      </a>
+    }
+  </div>
   <ul class="list named">
     for i, bundle in entry.bundles {
       <li>
