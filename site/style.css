@@ -82,6 +82,8 @@
 /* The log */
 .period { display: flex; gap: .75rem }
 .under { display: block; color: var(--muted-foreground) }
+.nearby { max-width: 16rem; white-space: normal; font-weight: 400 }
+.nearby a { position: relative; z-index: 1; margin-inline-end: .3rem; white-space: nowrap }
 .day { display: flex; align-items: center; gap: .4rem; color: var(--muted-foreground) }
 .day input { width: auto }
 

@@ -22,6 +22,7 @@ pub data LogRow {
   key number: Int,
   at: Moment,
   bundle: Text,
+  nearby: List<Text>,
   machine: Text,
   line: Text,
   needle: Text,
@@ -78,6 +79,7 @@ fn row_of(db: State, viewer: Viewer, number: Int, saved: Breakage) -> LogRow {
     number,
     at: saved.recorded.at,
     bundle: saved.bundles[0].code,
+    nearby: saved.bundles[1..].map(bundle => bundle.code),
     machine: saved.machine,
     line: saved.line,
     needle: saved.needle.name,
@@ -97,6 +99,7 @@ fn keep_matches(edit rows: List<LogRow>, query: Query) {
   rows.retain(row => {
     clerk = if wants_number { row.clerk.label() } else { row.clerk.name }
     row.bundle.contains(code)
+      or row.nearby.any(bundle => bundle.contains(code))
       or row.machine.contains(code)
       or [row.line[..], row.needle[..], clerk[..]].any(name => folded(name).contains(phrase))
   })

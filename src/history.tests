@@ -1,12 +1,15 @@
+import calls { Seen }
 import csv
 import test_tabs { BrowserTab, css }
 import server/scenarios { TestClient, wait }
 import ./desk { break_needle, open_desk, recording }
 import ./machines { MachineDetails }
 import ./main { play }
+import ./nearby { naming, three_bundles }
 import ./needles { NeedleDetails }
 import ./people { joined }
 import ./searches { FoundPiece, signing_off }
+import ./bundles
 
 with scenarios
 
@@ -124,9 +127,64 @@ test "the spreadsheet has every row that matches, with its pieces and its search
     lines = csv.rows(tab.downloads()[0].text(), ',').map(cells => cells.join("|"))
     expect lines.size == 3 and lines[0].contains("No.|Recorded (Cambodian time)|Recorded by|Bundle")
     expect lines[1]
-      == "3|2027-03-02 01:00|dara (no. 2)|'B-3|'A-07|Line A|DB×1|38.00|35.00; 3.00 (found in the search)|0.00|0.50|Searched, all found||2027-03-02 01:00|sokha (no. 4)|Metal detector and by hand|"
+      == "3|2027-03-02 01:00|dara (no. 2)|'B-3|'A-07|Line A|DB×1|38.00|35.00; 3.00 (found in the search)|0.00|0.50|Searched, all found||2027-03-02 01:00|sokha (no. 4)|Metal detector and by hand||Sewn|Searched|dara (no. 2)|2027-03-02 01:00"
     expect lines[2]
-      == "1|2027-03-01 16:00|dara (no. 2)|'B-1|'A-07|Line A|DB×1|38.00|30.00; 7.80|0.20|0.50|Whole needle|||||"
+      == "1|2027-03-01 16:00|dara (no. 2)|'B-1|'A-07|Line A|DB×1|38.00|30.00; 7.80|0.20|0.50|Whole needle||||||Sewn|No search needed|dara (no. 2)|2027-03-01 16:00"
+  })
+}
+
+test "a breakage is once in the log and the report, and any of its bundles finds it"
+    with test_tabs {
+  play(() => {
+    (dara, sokha) = three_bundles()
+    sokha.send(signing_off(sokha, "B-1"))
+    tab = dara.open_tab("/report")
+    expect tab.is_visible("1 broken needle")
+      and tab.texts(css(".stats dd")) == ["1", "0", "0", "0", "0"]
+    tab.click("Log")
+    expect column(tab, 6) == ["On hold"] and tab.texts(css(".nearby")) == ["Nearby: B-2 B-3"]
+
+    break_needle(dara, "B-9", [38])
+    tab.type("Search", each("b1", "B-2", "b៣"))
+    expect column(tab, 2) == ["1"]
+    tab.click("B-3")
+    expect tab.address() == "/bundles/B-3"
+  })
+}
+
+test "the spreadsheet has a row for each bundle, with its own search and who named it" {
+  play(() => {
+    (dara, sokha) = three_bundles()
+    for bundle in ["B-3", "B-1", "B-2"] {
+      wait(1m)
+      seen = Seen.of(sokha.send(Server.bundles.find(bundle)))
+      sokha.send(Server.searches.sign_off(seen, :by_hand, "All of {bundle}", []))
+    }
+
+    wait(1h)
+    dara.send(naming(dara, "B-4"))
+    sokha.send(naming(sokha, "A-5"))
+    rows = csv.rows(dara.send(Server.history.spreadsheet(Period {}, Query { search: "b4" })), ',')
+    expect rows[0][17..]
+      == ["Sewn or nearby", "Bundle's state", "Named by", "Named (Cambodian time)"]
+    expect rows[1..].all(cells => cells[0] == "1" and cells[9] == "8.00" and cells[11] == "On hold")
+    expect rows[1..].map(cells => "{cells[3]}|{cells[13..].join("|")}") == [
+      "'B-1|2027-03-01 16:02|sokha (no. 4)|By hand|All of B-1|Sewn|Searched|dara (no. 2)|2027-03-01 16:00",
+      "'B-2|2027-03-01 16:03|sokha (no. 4)|By hand|All of B-2|Nearby|Searched|dara (no. 2)|2027-03-01 16:00",
+      "'B-3|2027-03-01 16:01|sokha (no. 4)|By hand|All of B-3|Nearby|Searched|dara (no. 2)|2027-03-01 16:00",
+      "'B-4|||||Nearby|On hold|dara (no. 2)|2027-03-01 17:03",
+      "'A-5|||||Nearby|On hold|sokha (no. 4)|2027-03-01 17:03",
+    ]
+  })
+}
+
+test "the spreadsheet says which of a breakage's bundles a piece was in" {
+  play(() => {
+    (_, sokha) = three_bundles()
+    sokha.send(signing_off(sokha, "B-2", [FoundPiece { number: 1, length: 7.5 }]))
+    rows = csv.rows(sokha.send(Server.history.spreadsheet(Period {}, Query {})), ',')
+    expect rows[1..].all(cells => cells[8] == "30.00; 7.50 (found in the search of B-2)")
+    expect rows[1..].map(cells => cells[18]) == ["No search needed", "Searched", "No search needed"]
   })
 }
 

@@ -1,12 +1,14 @@
-// Writes entries of the log as a spreadsheet, for an inspector to take away.
+// Writes entries of the log as a spreadsheet, for an inspector to take away. Each has a row for
+// each of its bundles.
 import csv
 import ../share/factory_time
-import ./entry { Entry, ShownPiece }
+import ./entry { Entry, ShownBundle, ShownPiece }
 
 const headings: List<Text> = [
   "No.", "Recorded (Cambodian time)", "Recorded by", "Bundle", "Machine", "Line", "Needle type",
   "Whole needle (mm)", "Pieces (mm)", "Missing (mm)", "Tolerance (mm)", "Status", "Note",
   "Searched (Cambodian time)", "Searched by", "Search method", "Search note",
+  "Sewn or nearby", "Bundle's state", "Named by", "Named (Cambodian time)",
 ]
 
 // A spreadsheet would read a code such as 12-3 or MAR-12 as a date.
@@ -16,24 +18,26 @@ pub fn write(entries: [Entry]) -> Text {
   var writer = csv.Writer.for_people(',', formats)
   writer.write_row(headings)
   for entry in entries {
-    writer.write_row(breakage_cells(entry) + search_cells(entry))
+    for i, bundle in entry.bundles {
+      writer.write_row(breakage_cells(entry, bundle) + search_cells(bundle) + naming_cells(bundle, i == 0))
+    }
   }
 
   // Excel needs this mark to show Khmer.
   "\u{feff}{writer.take_text()}"
 }
 
-fn breakage_cells(entry: Entry) -> List<Text> {
+fn breakage_cells(entry: Entry, bundle: ShownBundle) -> List<Text> {
   [
     "{entry.number}",
     factory_time.to_the_minute(entry.recorded.at),
     entry.recorded.who,
-    entry.bundles[0].code,
+    bundle.code,
     entry.machine,
     entry.line,
     entry.needle,
     "{entry.tally.needle}",
-    entry.pieces.map(piece_text).join("; "),
+    entry.pieces.map(piece => piece_text(entry, piece)).join("; "),
     "{entry.tally.missing()}",
     "{entry.tally.tolerance}",
     entry.status.label,
@@ -41,8 +45,8 @@ fn breakage_cells(entry: Entry) -> List<Text> {
   ]
 }
 
-fn search_cells(entry: Entry) -> List<Text> {
-  search = entry.bundles[0].search else return ["", "", "", ""]
+fn search_cells(bundle: ShownBundle) -> List<Text> {
+  search = bundle.search else return ["", "", "", ""]
   [
     factory_time.to_the_minute(search.signed.at),
     search.signed.who,
@@ -51,11 +55,21 @@ fn search_cells(entry: Entry) -> List<Text> {
   ]
 }
 
-fn piece_text(piece: ShownPiece) -> Text {
+fn naming_cells(bundle: ShownBundle, is_sewn: Bool) -> List<Text> {
+  [
+    if is_sewn { "Sewn" } else { "Nearby" },
+    bundle.state.label,
+    bundle.named.who,
+    factory_time.to_the_minute(bundle.named.at),
+  ]
+}
+
+fn piece_text(entry: Entry, piece: ShownPiece) -> Text {
   if piece.strike is some(strike) { return "{piece.length} (struck out: {strike.reason})" }
   match piece.origin {
     :handed_in => "{piece.length}"
     :found_later(place) | :found_after_search(place) => "{piece.length} (found later: {place})"
-    :found_in_search(_) => "{piece.length} (found in the search)"
+    :found_in_search(_) if entry.bundles.size == 1 => "{piece.length} (found in the search)"
+    :found_in_search(bundle) => "{piece.length} (found in the search of {bundle})"
   }
 }

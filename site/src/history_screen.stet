@@ -102,7 +102,15 @@ fn columns(machines: [ListedMachine]) -> List<data_table.Column> {
 
 view Cell(row: LogRow, field: Text) {
   match field {
-    "bundle" => <a class="row-link" href="/bundles/{row.bundle}">{row.bundle}</a>
+    "bundle" => <span>
+      <a class="row-link" href="/bundles/{row.bundle}">{row.bundle}</a>
+      if not row.nearby.is_empty() {
+        <small class="under nearby">
+          "Nearby:"
+          for code in row.nearby { " " <a href="/bundles/{code}">{code}</a> }
+        </small>
+      }
+    </span>
     "number" => "{row.number}"
     "at" => <span>
       {words.date_time(row.at)} <small class="under clerk">{row.clerk.label()}</small>
