@@ -46,8 +46,8 @@ export query page(
 // The text of a CSV file, with every row that matches and not just one page of them.
 export query spreadsheet(user: User, db: State, now: Now, period: Period, query: Query) -> Text {
   viewer = db.viewer(user, now)
-  rows = matching_rows(db, viewer, period, query)
-  sheet.write(rows.map(row => Entry(db, viewer, row.number, db.breakage(viewer, row.number))))
+  numbers = matching_rows(db, viewer, period, query).map(row => row.number)
+  sheet.write(numbers, number => Entry(db, viewer, number, db.breakage(viewer, number)))
 }
 
 // This has room for thousands of machines. Reading a filter or an order of a megabyte would time

@@ -14,17 +14,25 @@ const headings: List<Text> = [
 // A spreadsheet would read a code such as 12-3 or MAR-12 as a date.
 const formats: List<csv.ColumnFormat> = [:general, :general, :words, :codes, :codes, :words, :words]
 
-pub fn write(entries: [Entry]) -> Text {
+// This reads one entry at a time, since years of them with all their bundles would take more memory
+// than a request has.
+pub fn write<E>(numbers: [Int], read_entry: fn(Int) -> Entry fails E) -> Text {
   var writer = csv.Writer.for_people(',', formats)
+  var text = "\u{feff}"  // Excel needs this mark to show Khmer.
   writer.write_row(headings)
-  for entry in entries {
+  text.add(writer.take_text())
+  for number in numbers {
+    entry = read_entry(number)
     for i, bundle in entry.bundles {
-      writer.write_row(breakage_cells(entry, bundle) + search_cells(bundle) + naming_cells(bundle, i == 0))
+      writer.write_row(
+        breakage_cells(entry, bundle) + search_cells(bundle) + naming_cells(bundle, i == 0)
+      )
     }
+
+    text.add(writer.take_text())
   }
 
-  // Excel needs this mark to show Khmer.
-  "\u{feff}{writer.take_text()}"
+  text
 }
 
 fn breakage_cells(entry: Entry, bundle: ShownBundle) -> List<Text> {

@@ -78,13 +78,18 @@ def invite_officer():
     return signed_in("dara")
 
 
+def nearby(i):
+    """A short needle has the most that's allowed, and the rest have a few."""
+    return [f"N-{i}-{j}" for j in range(20 if i % SHORT_EVERY == 0 else i % 4)]
+
+
 def fill_log(officer):
     needle = officer.call("needles/add", details={"name": "DB×1", "length": 38})
     officer.call("machines/add", code="A-07", details={"line": "Line A", "needle_type_id": needle})
 
     def record(i):
         pieces = ["30"] if i % SHORT_EVERY == 0 else ["30", "8"]
-        slip = {"machine": "A-07", "bundle": f"B-{i}", "pieces": pieces, "note": ""}
+        slip = {"machine": "A-07", "bundle": f"B-{i}", "pieces": pieces, "nearby": nearby(i), "note": ""}
         officer.call("desk/record", slip=slip)
 
     with concurrent.futures.ThreadPoolExecutor(16) as pool:
@@ -95,9 +100,9 @@ def choices(count):
     return ",".join(f"machine:A-{i:02}" for i in range(count))
 
 
-def is_refused(officer, query):
+def is_refused(officer, export, **arguments):
     try:
-        officer.call("history/page", period={}, query=query)
+        officer.call(export, **arguments)
         return False
     except urllib.error.HTTPError as refusal:
         return refusal.code == 400
@@ -105,15 +110,31 @@ def is_refused(officer, query):
 
 def check_log(officer):
     held = {hold["bundle"] for hold in officer.timed("holds/board")["holds"]}
-    assert held == {f"B-{i}" for i in range(0, BREAKAGES, SHORT_EVERY)}
+    short = range(0, BREAKAGES, SHORT_EVERY)
+    assert held == {code for i in short for code in [f"B-{i}", *nearby(i)]}
     assert officer.timed("history/page", period={}, query={})["total"] == BREAKAGES
     assert officer.timed("history/page", period={}, query={"search": "b19999"})["total"] == 1
+    assert officer.timed("history/page", period={}, query={"search": "n19900 19"})["total"] == 1
     assert officer.timed("history/page", period={}, query={"search": "ក" * 300_000})["total"] == 0
     widest = {"filter": choices(4_000), "sort": "-missing"}
     assert officer.timed("history/page", period={}, query=widest)["total"] == BREAKAGES
-    assert all(is_refused(officer, {part: choices(100_000)}) for part in ["filter", "sort"])
-    assert officer.timed("history/spreadsheet", period={}, query={}).count("\n") == BREAKAGES + 1
+    for part in ["filter", "sort"]:
+        assert is_refused(officer, "history/page", period={}, query={part: choices(100_000)})
+    rows = sum(1 + len(nearby(i)) for i in range(BREAKAGES))
+    assert officer.timed("history/spreadsheet", period={}, query={}).count("\n") == rows + 1
     officer.timed("report/monthly", wanted=None)
+
+
+def check_longest_forms(officer):
+    slip = {"machine": "A-07", "bundle": "C-1", "pieces": ["30"], "note": ""}
+    different = [f"C-{i}" for i in range(100_000)]
+    assert is_refused(officer, "desk/record", slip={**slip, "nearby": different})
+    officer.timed("desk/record", slip={**slip, "nearby": different[:21] * 5_000})
+    for code in different[:21]:
+        seen = officer.call("bundles/find", typed=code)
+        assert seen["is_on_hold"]
+        officer.call("searches/sign_off", seen=seen, method="both", note="ក" * 500, found=[])
+    assert officer.timed("bundles/find", typed="C-1")["entries"][0]["status"] == "not_found"
 
 
 server = start_server()
@@ -126,6 +147,7 @@ try:
     server = start_server()
     wait_for(is_up)
     check_log(dara)
+    check_longest_forms(dara)
 finally:
     server.kill()
     server.wait()

@@ -72,7 +72,10 @@ view BreakageForm(machines: List<ListedMachine>, allowed: Tolerance) {
 
     others = read_nearby(bundle, slip.nearby)
     if others.size > max_nearby { fail calls.invalid(too_many_nearby) }
-    if counted.verdict() is :short and not await confirm_hold([bundle] + others, counted) { return none }
+    if counted.verdict() is :short and not await confirm_hold([bundle] + others, counted) {
+      return none
+    }
+
     bundle
   }
 

@@ -112,7 +112,9 @@ view LatestRow(entry: Entry) {
     <div>
       <a href="/bundles/{@sewn}">{@sewn}</a>
       // The status is the breakage's, and may not be true of the sewn bundle.
-      if entry.bundles.size > 1 { <span class="muted">" and {entry.bundles.size - 1} nearby"</span> }
+      if entry.bundles.size > 1 {
+        <span class="muted">" and {entry.bundles.size - 1} nearby"</span>
+      }
       <small>
         "No. {entry.number} · {entry.machine} · "
         <RelativeTime at={entry.recorded.at} is_past={true}/>
