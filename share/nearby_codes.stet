@@ -14,12 +14,18 @@ pub fn read_nearby(sewn: Str, typed: [Text]) -> List<Text> {
     result.has(code) == (code != sewn and typed.any(text => typing.tidy_code(text) == code))
   }
 
+  claim every code in result { typing.is_tidy(code) }
   claim every i in 0..result.size {
     every j in 0..i { result[i] != result[j] }
   }
 
   var codes = List<Text>(), known = Set<Text>()
   for text in typed {
+    invariant every code: Text { known.has(code) == codes.has(code) }
+    invariant every i in 0..codes.size {
+      every j in 0..i { codes[i] != codes[j] }
+    }
+
     code = typing.tidy_code(text) else continue
     if code == sewn or known.has(code) { continue }
     known.add(code)

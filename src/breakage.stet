@@ -114,6 +114,8 @@ pub fn Breakage.holds_bundle(self, code: Str) -> Bool {
 
 // The first this many pieces were there when one of the searches was signed.
 pub fn Breakage.signed_piece_count(self) -> Int {
+  claim every i in 0..@pieces.size { (i < result) == @was_signed_with(i) }
+
   @bundles.map(bundle => bundle.search?.piece_count else 0).max() else 0
 }
 
@@ -162,6 +164,10 @@ pub spec fn Breakage.has_search_of(self, code: Str) -> Bool {
 }
 
 pub spec fn Breakage.has_search(self) -> Bool { @bundles.any(bundle => bundle.search is not none) }
+
+pub spec fn Breakage.was_signed_with(self, piece_index: Int) -> Bool {
+  @bundles.any(bundle => bundle.search is some(search) and piece_index < search.piece_count)
+}
 
 pub spec fn Breakage.shortfall(self) -> Mm {
   @needle.length - @pieces.filter(piece => piece.strike is none).sum(piece => Mm(piece.length))

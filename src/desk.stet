@@ -71,10 +71,7 @@ export mutation record(edit db: State, edit tx: Tx, slip: Slip) -> Int {
     fail calls.invalid(typing.length_advice)
   }
 
-  if slip.nearby.any(typed => is_bad_code(typed)) { fail calls.invalid(typing.code_advice) }
-  others = read_nearby(code, slip.nearby)
-  if others.size > max_nearby { fail calls.invalid(too_many_nearby) }
-
+  bundles = name_bundles(code, slip.nearby, Stamp(tx))
   pieces = slip.pieces.filter_map(typed => typing.read_length(typed))
   machine = typing.tidy_code(slip.machine) else copy slip.machine
   setup = db.machine(viewer, machine)
@@ -87,7 +84,7 @@ export mutation record(edit db: State, edit tx: Tx, slip: Slip) -> Int {
   }
 
   added = Breakage {
-    bundles: ([code] + others).map(it => NamedBundle { code: it, named: Stamp(tx) }),
+    bundles,
     machine,
     line: setup.line,
     needle: db.needle_type(viewer, setup.needle_type_id),
@@ -102,4 +99,39 @@ export mutation record(edit db: State, edit tx: Tx, slip: Slip) -> Int {
   prove added.pieces.sum(piece => Mm(piece.length)) == entered.sum(piece => Mm(piece))
   prove added.shortfall() == added.needle.length - entered.sum(piece => Mm(piece))
   db.add_breakage(added)
+}
+
+fn name_bundles(sewn: Str, typed: [Text], named: Stamp) -> List<NamedBundle> {
+  spec beside = read_nearby(sewn, typed)
+  claim succeeds
+    == (typed.all(it => it.is_blank() or typing.tidy_code(it) is not none) and beside.size <= 20)
+  claim if succeeds {
+    result.size == 1 + beside.size
+      and result[0].code == sewn
+      and result[1..].map(bundle => bundle.code) == beside
+      and every bundle in result {
+        bundle.named == named
+          and bundle.search is none
+          and (bundle.code == sewn or typing.is_tidy(bundle.code))
+      }
+  }
+
+  claim if succeeds {
+    every text in typed {
+      text.is_blank()
+        or (typing.tidy_code(text) is some(code) and result.any(bundle => bundle.code == code))
+    }
+  }
+
+  if typed.any(it => is_bad_code(it)) { fail calls.invalid(typing.code_advice) }
+  others = read_nearby(sewn, typed)
+  if others.size > max_nearby { fail calls.invalid(too_many_nearby) }
+  bundles = [NamedBundle { code: sewn, named }] + others.map(code => NamedBundle { code, named })
+  prove every i in 0..beside.size { bundles[i + 1].code == beside[i] }
+  prove every code in beside { bundles.any(bundle => bundle.code == code) }
+  prove every text in typed {
+    if typing.tidy_code(text) is some(code) { code == sewn or beside.has(code) }
+  }
+
+  bundles
 }

@@ -101,6 +101,7 @@ pub spec fn Entry.shows(self, db: State, saved: Breakage) -> Bool {
     and @recorded.shows(db, saved.recorded)
     and @pieces.size == saved.pieces.size
     and every i in 0..@pieces.size { @pieces[i].shows(db, saved.pieces[i]) }
+    and every i in 0..@pieces.size { (i < @signed_piece_count) == saved.was_signed_with(i) }
     and @bundles.size == saved.bundles.size
     and every i in 0..@bundles.size { @bundles[i].shows(db, saved, saved.bundles[i]) }
 }

@@ -60,15 +60,48 @@ fn current_holds(db: State, viewer: Viewer) -> List<Hold> {
 
   var holds = Map<Text, Hold>()
   holding = db.holding_breakages(viewer)
-  for (number, saved) in holding {
-    for bundle in saved.bundles {
-      if saved.state_of(bundle) is :on_hold {
-        add_cause(edit holds, bundle.code, cause_of(number, saved, bundle))
+  for done, (number, saved) in holding {
+    invariant are_true(holds, db)
+    invariant every (earlier, row) in holding[..done] {
+      every code: Text {
+        if row.holds(code) { is_listed(holds, code, earlier) }
       }
     }
+
+    add_holds(edit holds, db, number, saved)
   }
 
-  holds.values().sorted_by(hold => hold.since)
+  listed = holds.values()
+  prove are_the_holds(listed, db)
+  longest_first(listed)
+}
+
+fn longest_first(holds: [Hold]) -> List<Hold> {
+  claim every hold in result { holds.has(hold) }
+  claim every hold in holds { result.has(hold) }
+  claim if has_each_bundle_once(holds) { has_each_bundle_once(result) }
+  claim every i in 1..result.size { result[i - 1].since <= result[i].since }
+
+  holds.sorted_by(hold => hold.since)
+}
+
+fn add_holds(edit holds: Map<Text, Hold>, db: State, number: Int, saved: Breakage) {
+  proved require are_true(holds, db) and db.saved_breakage(number) == saved
+  claim are_true(holds, db) and keeps_listed(old holds, holds)
+  claim every code: Text {
+    if saved.holds(code) { is_listed(holds, code, number) }
+  }
+
+  for done, bundle in saved.bundles {
+    invariant are_true(holds, db) and keeps_listed(old holds, holds)
+    invariant every earlier in saved.bundles[..done] {
+      if saved.holds(earlier.code) { is_listed(holds, earlier.code, number) }
+    }
+
+    if saved.state_of(bundle) is :on_hold {
+      add_cause(edit holds, bundle.code, cause_of(number, saved, bundle))
+    }
+  }
 }
 
 fn add_cause(edit holds: Map<Text, Hold>, code: Str, take cause: Cause) {
@@ -94,9 +127,7 @@ fn cause_of(number: Int, saved: Breakage, bundle: NamedBundle) -> Cause {
 // Each bundle is there once, and no breakage that holds one is left out.
 spec fn are_the_holds(holds: [Hold], db: State) -> Bool {
   every hold in holds { hold.is_true_of(db) }
-    and every i in 0..holds.size {
-      every j in 0..i { holds[i].bundle != holds[j].bundle }
-    }
+    and has_each_bundle_once(holds)
     and every number: Int {
       every code: Text {
         if db.saved_breakage(number) is some(saved) and saved.holds(code) {
@@ -104,6 +135,12 @@ spec fn are_the_holds(holds: [Hold], db: State) -> Bool {
         }
       }
     }
+}
+
+spec fn has_each_bundle_once(holds: [Hold]) -> Bool {
+  every i in 0..holds.size {
+    every j in 0..i { holds[i].bundle != holds[j].bundle }
+  }
 }
 
 spec fn Hold.is_true_of(self, db: State) -> Bool {
@@ -122,3 +159,19 @@ spec fn Cause.is_true_of(self, db: State, code: Str) -> Bool {
 }
 
 spec fn Hold.lists(self, number: Int) -> Bool { @causes.any(cause => cause.number == number) }
+
+spec fn are_true(holds: Map<Text, Hold>, db: State) -> Bool {
+  every code, hold in holds { hold.bundle == code and hold.is_true_of(db) }
+}
+
+spec fn is_listed(holds: Map<Text, Hold>, code: Str, number: Int) -> Bool {
+  holds.get(code) is some(hold) and hold.lists(number)
+}
+
+spec fn keeps_listed(before: Map<Text, Hold>, after: Map<Text, Hold>) -> Bool {
+  every code: Text {
+    every number: Int {
+      if is_listed(before, code, number) { is_listed(after, code, number) }
+    }
+  }
+}

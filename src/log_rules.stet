@@ -77,13 +77,15 @@ fn gives_true_origins(before: State, after: State) -> Bool {
       match later.pieces[i].origin {
         :handed_in => false
         :found_later(_) => later.bundles.all(bundle => bundle.search is none)
-        :found_in_search(code) => any j in 0..later.bundles.size {
-          later.bundles[j].code == code and later.bundles[j].search != search_at(was, j)
-        }
+        :found_in_search(code) => is_searched_in(later, code) and not is_searched_in(earlier, code)
         :found_after_search(_) => earlier.bundles.any(bundle => bundle.search is not none)
       }
     }
   })
+}
+
+fn is_searched_in(saved: Breakage, code: Str) -> Bool {
+  saved.bundles.any(bundle => bundle.code == code and bundle.search is not none)
 }
 
 fn only_adds_to_breakages(before: State, after: State, stamp: Stamp) -> Bool {

@@ -21,18 +21,17 @@ export mutation sign_off(
   note: Note,
   found: List<FoundPiece>,
 ) {
-  spec signing = Signing { code: seen.value.code, method, note, signed: Stamp(old tx) }
-
   // A search covers only the breakages that the officer was shown as holding this bundle, just as
   // they were shown, and changes nothing else.
   claim if succeeds {
+    wanted = Signing { code: seen.value.code, method, note, signed: Stamp(tx) }
     every number: Int {
       db.saved_breakage(number) == (old db).saved_breakage(number)
         or (seen.value.entries.any(
           entry => entry.number == number
             and entry.holds(seen.value.code)
             and entry.is_true_of(old db)
-        ) and is_signed_off(old db, db, number, signing, found))
+        ) and is_signed_off(old db, db, number, wanted, found))
     }
   }
 
@@ -68,6 +67,11 @@ export mutation sign_off(
     fail calls.invalid("A piece has to be from one of the breakages that hold this bundle.")
   }
 
+  prove every number: Int {
+    if db.saved_breakage(number) is some(saved) and saved.holds(bundle.code) { holding.has(number) }
+  }
+
+  signing = Signing { code: bundle.code, method, note, signed: Stamp(tx) }
   for done, number in holding {
     invariant every other: Int {
       if holding[..done].has(other) {
@@ -77,31 +81,36 @@ export mutation sign_off(
       }
     }
 
-    var saved = db.breakage(viewer, number)
+    saved = db.breakage(viewer, number)
 
     // The proofs that no search is replaced, or signed for nothing, rest on this test.
     if not saved.holds_bundle(bundle.code) { panic("each of these breakages holds this bundle") }
 
-    at = saved.bundles.find_where(it => it.code == bundle.code) else panic("it names what it holds")
-    saved.pieces.append(pieces_for(number, found, bundle.code, Stamp(tx)))
-    saved.bundles[at].search = Search {
-      method,
-      note,
-      signed: Stamp(tx),
-      piece_count: saved.pieces.size,
-    }
-
-    db.put_searched_breakage(number, saved)
+    db.put_searched_breakage(
+      number,
+      searched(saved, signing, found.filter(piece => piece.number == number)),
+    )
   }
 }
 
-fn pieces_for(number: Int, found: [FoundPiece], code: Str, added: Stamp) -> List<Piece> {
-  found
-    .filter(piece => piece.number == number)
-    .map(piece => Piece { length: piece.length, origin: :found_in_search(code), added })
-}
+data Signing { code: Text, method: Method, note: Note, signed: Stamp }
 
-spec data Signing { code: Text, method: Method, note: Note, signed: Stamp }
+fn searched(take saved: Breakage, signing: Signing, found: [FoundPiece]) -> Breakage {
+  proved require saved.holds(signing.code)
+  claim gains_just(old saved, result, signing, found)
+  claim releases_just(old saved, result, signing.code)
+
+  Signing { code, method, note, signed } = signing
+  at = saved.bundles.find_where(bundle => bundle.code == code) else panic("it names that bundle")
+  saved.pieces.append(found.map(piece => Piece {
+    length: piece.length,
+    origin: :found_in_search(code),
+    added: signed,
+  }))
+
+  saved.bundles[at].search = Search { method, note, signed, piece_count: saved.pieces.size }
+  saved
+}
 
 // Whether the breakage held the bundle, and has gained just this search of it and the pieces that
 // it found.
@@ -114,23 +123,40 @@ spec fn is_signed_off(
 ) -> Bool {
   (some(earlier), some(later)) =
     (before.saved_breakage(number), after.saved_breakage(number)) else return false
+  earlier.holds(signing.code)
+    and gains_just(earlier, later, signing, found.filter(piece => piece.number == number))
+    and releases_just(earlier, later, signing.code)
+}
+
+spec fn gains_just(
+  earlier: Breakage,
+  later: Breakage,
+  signing: Signing,
+  found: [FoundPiece],
+) -> Bool {
   Signing { code, method, note, signed } = signing
   search = Search { method, note, signed, piece_count: later.pieces.size }
-  own = found.filter(piece => piece.number == number)
-  earlier.holds(code)
-    and later == Breakage { ..earlier, bundles: later.bundles, pieces: later.pieces }
+  later == Breakage { ..earlier, bundles: later.bundles, pieces: later.pieces }
     and later.bundles.size == earlier.bundles.size
     and every i in 0..earlier.bundles.size {
       was = earlier.bundles[i]
       later.bundles[i] == if was.code == code { NamedBundle { ..was, search } } else { was }
     }
-    and later.pieces.size == earlier.pieces.size + own.size
+    and later.pieces.size == earlier.pieces.size + found.size
     and every i in 0..earlier.pieces.size { later.pieces[i] == earlier.pieces[i] }
     and every i in earlier.pieces.size..later.pieces.size {
       later.pieces[i] == Piece {
-        length: own[i - earlier.pieces.size].length,
+        length: found[i - earlier.pieces.size].length,
         origin: :found_in_search(code),
         added: signed,
       }
     }
+}
+
+// That bundle is newly searched, and the others are still held unless the needle is now whole.
+spec fn releases_just(earlier: Breakage, later: Breakage, code: Str) -> Bool {
+  later.has_search_of(code) and every other: Text {
+    later.holds(other)
+      == (other != code and earlier.holds(other) and later.shortfall() > later.tolerance)
+  }
 }

@@ -35,6 +35,14 @@ pub data BreakageIndexes {
 
 pub BreakageIndexes is store.Indexes<Int, Breakage> {
   fn add_keys(edit self, _number: Int, saved: Breakage) {
+    claim every code: Text {
+      @bundle.has(code) == ((old @bundle).has(code) or saved.names_bundle(code))
+    }
+
+    claim every status: Int {
+      @status.has(status) == ((old @status).has(status) or status == Int(saved.status()))
+    }
+
     for named in saved.bundles { @bundle.add(named.code) }
     @day.add(factory_time.date(saved.recorded.at))
     @status.add(Int(saved.status()))
