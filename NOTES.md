@@ -58,7 +58,7 @@ Nobody joins without an invitation, and someone who isn't signed in sees nothing
 - The compliance officer may sign off the search of a breakage that they recorded.
 - Only a piece that was added after its breakage's latest search can be struck out. The status and the holds follow the pieces that remain. An entry from the first release goes by the order of its pieces, and then by their times, so a piece with the search's own time counts as signed for.
 - If someone else changes a breakage while it's on your screen, even through another bundle's screen, your next save there is stopped once, so that you can look again.
-- Bundle codes are taken to be unique. A sign-off sends back all of its bundle's entries, and is refused above 2 MB, which is about 6,000 plain entries or 430 with 30 pieces and the longest Khmer note.
+- Bundle codes are taken to be unique. A sign-off sends back all of its bundle's entries, and is refused above 2 MB, which is about 3,500 plain entries, 800 with 20 nearby bundles, or 49 that are as long as they can be, with every note full of Khmer.
 
 ### Nearby bundles
 - At the desk, blank fields, repeats and the sewn bundle's code are dropped. A bad code, or over 20 that remain, refuses the whole form. They're kept with the form, and saved even if the needle is whole.
@@ -66,10 +66,10 @@ Nobody joins without an invitation, and someone who isn't signed in sees nothing
 - A nearby bundle can be added to any breakage later, even a whole or a searched one. Adding one that it already has succeeds and changes nothing, even when it has 20.
 - A bundle's state is "On hold", "Searched" or "No search needed", and is for one breakage. Another may still hold that bundle, which only its own verdict and Holds say.
 - A bundle's screen lists every breakage that names it, each with all of its bundles. Where a breakage's status isn't true of this bundle, its card says "Holds other bundles" in place of "On hold", or "All found" in place of "Searched, all found".
-- One press prints a tag for each bundle that a breakage holds, one to a sheet.
+- One press on a breakage with nearby bundles opens and prints a tag for each bundle that it holds, one to a sheet. A lone bundle's tag is its own screen.
 - Holds shows each held bundle once, and a nearby one says which was being sewn. Its age and its place go by the earliest time that it was named by a breakage that now holds it. Ties go by the breakage's number, and then by the order named.
 - The log, the report and today's count have each breakage once. The log's search finds it by any of its bundles, and sorting by bundle goes by the sewn one.
-- The spreadsheet has a row for each bundle of each breakage that matches, with the sewn one first and the others in the order named. The search columns are that bundle's own. The pieces and what's missing are the breakage's, and repeat on each of its rows.
+- The spreadsheet has a row for each bundle of each breakage that matches, with the sewn one first and the others in the order named. The search columns are that bundle's own. The pieces and what's missing are the breakage's, and repeat on each of its rows. A piece from a search names its bundle there unless the breakage has only one.
 
 ### Codes and equipment
 - Bundle and machine codes are tidied, so "b 1042", "B1042" and "B-១០៤២" are all B-1042. They have Latin letters and digits.
