@@ -98,6 +98,12 @@ fn set_up_users(name: Str) -> Customer {
   break_needle(clerk, "B-1", [30])
   _ = clerk.send(Server.report.monthly(people.end_of_visit.year_month()))
 
+  // The test can't make up these calls by itself.
+  break_needle(clerk, "S-{name}", [30], ["N-{name}"])
+  officer.send(signing_off(officer, "N-{name}"))
+  allowed = officer.send(Server.tolerance.current())
+  _ = officer.send(Server.tolerance.update(Edit.of(allowed, allowed + 0.1)))
+
   // This inspector has no visit.
   (guest, guest_id) = invited("guest-{name}", :clerk)
   admin.send(Server.people.set_role(guest_id, :inspector))
