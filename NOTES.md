@@ -1,7 +1,7 @@
 # Notes
 
 ## Open questions
-None.
+1. **Should signing off a breakage's bundles together also cover other breakages that hold them?** The ticket says that the listed bundles are then released, but its form shows one breakage, and a search covers only those that the officer was shown. So for now, a bundle that another breakage also holds gets its search for this one and stays on hold, and the message says so. To release it too, the form would have to show those other breakages.
 
 ## Rules that always hold
 
@@ -12,7 +12,7 @@ None.
 | Record a breakage, add a nearby bundle, and add or strike out a piece | | yes | yes | |
 | Add a machine, and raise a length | | yes | yes | yes |
 | Add or rename a needle type, lower a length, or change the tolerance | | | yes | |
-| Sign off a search | | | yes | |
+| Sign off a search, or a breakage's bundles together | | | yes | |
 | Invite people, give roles and see email addresses | | | | yes |
 
 Nobody joins without an invitation, and someone who isn't signed in sees nothing.
@@ -25,7 +25,9 @@ Nobody joins without an invitation, and someone who isn't signed in sees nothing
 - A bundle is on hold exactly while some breakage that names it, sewn or nearby, is short by more than its tolerance, and that bundle hasn't been searched for it.
 - Searching one bundle never releases another, unless the pieces found make whole every needle that held it.
 - A bundle is never taken off a breakage, and once it's searched for a breakage, that breakage never holds it again.
-- Only the compliance officer can sign off a search, and only in their own name.
+- Only the compliance officer can sign off a search, of one bundle or of several together, and only in their own name.
+- When bundles are signed off together, every one that the form listed gets its own search, or none does.
+- The officer is never told that a bundle was released if the sign-off left it on hold.
 - A search is of one bundle, and is only signed on a breakage that holds that bundle.
 - A search covers only the breakages that the officer was shown as holding the bundle. One that names it later holds it again.
 - A piece that was there when any of its breakage's searches was signed is never struck out. Adding or striking out another only changes the holds of that breakage's unsearched bundles.
@@ -58,7 +60,7 @@ Nobody joins without an invitation, and someone who isn't signed in sees nothing
 - The compliance officer may sign off the search of a breakage that they recorded.
 - Only a piece that was added after its breakage's latest search can be struck out. The status and the holds follow the pieces that remain. An entry from the first release goes by the order of its pieces, and then by their times, so a piece with the search's own time counts as signed for.
 - If someone else changes a breakage while it's on your screen, even through another bundle's screen, your next save there is stopped once, so that you can look again.
-- Bundle codes are taken to be unique. A sign-off sends back all of its bundle's entries, and is refused above 2 MB, which is about 3,500 plain entries, 800 with 20 nearby bundles, or 49 that are as long as they can be, with every note full of Khmer.
+- Bundle codes are taken to be unique. One bundle's sign-off sends back all of its entries, and is refused above 2 MB, which is about 3,500 plain entries, 800 with 20 nearby bundles, or 49 that are as long as they can be, with every note full of Khmer.
 
 ### Nearby bundles
 - At the desk, blank fields, repeats and the sewn bundle's code are dropped. A bad code, or over 20 that remain, refuses the whole form. They're kept with the form, and saved even if the needle is whole.
@@ -70,6 +72,13 @@ Nobody joins without an invitation, and someone who isn't signed in sees nothing
 - Holds shows each held bundle once, and a nearby one says which was being sewn. Its age and its place go by the earliest time that it was named by a breakage that now holds it. Ties go by the breakage's number, and then by the order named.
 - The log, the report and today's count have each breakage once. The log's search finds it by any of its bundles, and sorting by bundle goes by the sewn one.
 - The spreadsheet has a row for each bundle of each breakage that matches, with the sewn one first and the others in the order named. The search columns are that bundle's own. The pieces and what's missing are the breakage's, and repeat on each of its rows. A piece from a search names its bundle there unless the breakage has only one.
+
+### Signing off bundles together
+- A breakage that holds two or more bundles offers the officer "Sign off all 3 bundles", on the screen of any bundle that it names.
+- The form lists the bundles that the breakage holds, in the order named. It needs a method and a tick, and takes no pieces, so a bundle in which one was found is signed off on its own screen first.
+- Each listed bundle gets a search for that breakage alone, with the same method, note, name and time. One that was already searched keeps its search.
+- The message names the bundles that were released, and then any that another breakage still holds. It stays until it's dismissed, since the officer takes the tags off by it.
+- An open form follows its breakage, and keeps what was entered. After the one stop, it can be signed even if only one bundle is left, and is refused if none is.
 
 ### Codes and equipment
 - Bundle and machine codes are tidied, so "b 1042", "B1042" and "B-១០៤២" are all B-1042. They have Latin letters and digits.
