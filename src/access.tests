@@ -9,7 +9,7 @@ import ./main { play }
 import ./nearby
 import ./people { invited, joined }
 import ./pieces { first_entry }
-import ./searches { signing_off }
+import ./searches { signing_off, signing_together }
 import ./tolerance
 import ./report
 import ./holds
@@ -39,6 +39,7 @@ test "only an admin can tell what someone's email address is" with scenarios {
     bo.send(Server.pieces.strike_out(first_entry(bo, "B-1"), 1, "Wrong"))
     bo.send(Server.nearby.add(first_entry(bo, "B-1"), "B-2"))
     bo.send(signing_off(bo, "B-1"))
+    _ = bo.send(signing_together(bo))
     _ = bo.send(Server.tolerance.update(Edit.of(0.5, 1)))
   })
 }
@@ -68,6 +69,7 @@ test "someone whose access has ended can't tell that a needle broke" with scenar
       _ = outsider.post_call(Server.pieces.add(seen, 1, "On the floor"))
       _ = outsider.post_call(Server.pieces.strike_out(seen, 0, "Wrong"))
       _ = outsider.post_call(Server.nearby.add(seen, "B-2"))
+      _ = outsider.post_call(Server.searches.sign_off_together(seen, :both, ""))
     }
   })
 }
@@ -101,6 +103,8 @@ fn set_up_users(name: Str) -> Customer {
   // The test can't make up these calls by itself.
   break_needle(clerk, "S-{name}", [30], ["N-{name}"])
   officer.send(signing_off(officer, "N-{name}"))
+  break_needle(clerk, "T-{name}", [30], ["U-{name}"])
+  _ = officer.send(signing_together(officer, "T-{name}"))
   allowed = officer.send(Server.tolerance.current())
   _ = officer.send(Server.tolerance.update(Edit.of(allowed, allowed + 0.1)))
 

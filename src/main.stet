@@ -18,8 +18,8 @@ import ./routes
 import ./searches
 import ./state { database, State }
 
-// So the claims on sign_off are true of every search.
-claim never uses State.put_searched_breakage except [searches.sign_off]
+// Each of these claims that a search covers only what the officer was shown, so every search does.
+claim never uses State.put_searched_breakage except [searches.sign_off, searches.sign_off_together]
 
 // Each function that's listed here claims that it's an admin's doing, and is logged.
 claim never uses password_reset.invite except [people.Invitation.save]

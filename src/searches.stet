@@ -1,10 +1,13 @@
-// The compliance officer's search of a bundle that's on hold.
+// The compliance officer's search of a bundle that's on hold, or of all that one breakage holds.
 import calls { Seen }
 import server/backend { Tx }
 import ../share/findings { Method }
 import ../share/lengths { PieceLength }
+import ../share/roles { Role }
 import ./breakage { Breakage, NamedBundle, Note, Piece, Search }
 import ./bundles { Bundle }
+import ./entry { Entry }
+import ./pieces { as_seen, changes_only }
 import ./stamp { Stamp }
 import ./state { State }
 
@@ -159,4 +162,95 @@ spec fn releases_just(earlier: Breakage, later: Breakage, code: Str) -> Bool {
     later.holds(other)
       == (other != code and earlier.holds(other) and later.shortfall() > later.tolerance)
   }
+}
+
+// ## A breakage's bundles together
+
+// What became of the bundles that were signed off, in the order named. Those that are `still_held`
+// are held by another breakage.
+pub data Outcome { released: List<Text>, still_held: List<Text> }
+
+// Signs off each bundle that this breakage holds, with nothing found. The officer isn't shown any
+// other breakage, so no other is signed.
+export mutation sign_off_together(
+  edit db: State,
+  edit tx: Tx,
+  seen: Seen<Entry>,
+  method: Method,
+  note: Note,
+) -> Outcome {
+  claim if succeeds { tx.role == Role.officer.rank }
+
+  // The searches cover only the breakage that the officer was shown, just as it was shown.
+  claim if succeeds {
+    seen.value.is_true_of(old db) and changes_only(old db, db, seen.value.number)
+  }
+
+  // Every bundle that was listed gets its search, or none does.
+  claim if succeeds {
+    (old db).saved_breakage(seen.value.number) is some(earlier)
+      and db.saved_breakage(seen.value.number) is some(later)
+      and gains_listed_searches(earlier, later, seen.value, Search {
+        method,
+        note,
+        signed: Stamp(tx),
+        piece_count: earlier.pieces.size,
+      })
+  }
+
+  claim if fails {
+    every number: Int { db.saved_breakage(number) == (old db).saved_breakage(number) }
+  }
+
+  // A listed bundle is released unless another breakage holds it, and no other hold changes.
+  claim if succeeds {
+    every code: Text {
+      db.holds(code) == any number: Int {
+        number != seen.value.number and (old db).saved_breakage(number)?.holds(code) == true
+      }
+    }
+  }
+
+  // The officer is told of each listed bundle, and never to take the tag off one that's on hold.
+  claim if succeeds {
+    every code: Text {
+      result.released.has(code) == (seen.value.holds(code) and not db.holds(code))
+        and result.still_held.has(code) == (seen.value.holds(code) and db.holds(code))
+    }
+  }
+
+  viewer = state.permit(tx, :sign_off_search)
+  saved = as_seen(db, viewer, seen)
+  listed = saved.bundles.map(bundle => bundle.code).filter(code => saved.holds_bundle(code))
+  if listed.is_empty() {
+    fail calls.invalid("This breakage holds no bundle, so there's nothing to sign off.")
+  }
+
+  search = Search { method, note, signed: Stamp(tx), piece_count: saved.pieces.size }
+  bundles = saved.bundles.map(bundle => NamedBundle { ..bundle, search: bundle.search else search })
+  db.put_searched_breakage(seen.value.number, Breakage { ..saved, bundles })
+  Outcome {
+    released: listed.filter(code => not db.is_on_hold(viewer, code)),
+    still_held: listed.filter(code => db.is_on_hold(viewer, code)),
+  }
+}
+
+// Whether each bundle that was shown as held has gained this search, its first, and nothing else
+// has changed.
+spec fn gains_listed_searches(
+  earlier: Breakage,
+  later: Breakage,
+  shown: Entry,
+  search: Search,
+) -> Bool {
+  later == Breakage { ..earlier, bundles: later.bundles }
+    and later.bundles.size == earlier.bundles.size
+    and every i in 0..earlier.bundles.size {
+      was = earlier.bundles[i]
+      if shown.holds(was.code) {
+        earlier.holds(was.code) and later.bundles[i] == NamedBundle { ..was, search }
+      } else {
+        later.bundles[i] == was
+      }
+    }
 }

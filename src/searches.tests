@@ -1,10 +1,13 @@
+import csv
 import tasks
 import test_tabs { BrowserTab, css }
 import extra/data_table { Query }
 import server/scenarios { TestClient, anonymous, checkpoint, kill, start, wait }
 import ./bundles { verdict }
 import ./desk { break_needle, is_held, open_desk, recording }
+import ./holds
 import ./main { play }
+import ./nearby { held, naming, three_bundles }
 import ./people { invited, joined }
 import ./pieces { first_entry }
 import ./account
@@ -206,5 +209,94 @@ test "a second officer with the same name signs under her own number, even after
     expect sheet.contains(`"sokha (no. 5)"`) and not sheet.contains("@")
     expect not tab.screen().contains("@")
     expect ingrid.send(Server.changes.list()).all(it => not "{it.who}{it.what}".contains("@"))
+  })
+}
+
+// ## A breakage's bundles together
+
+// The call that signs off all that a bundle's first breakage holds, as `client` sees it now.
+pub fn signing_together(client: TestClient, bundle: Str = "B-1") -> calls.ExportCall<Outcome> {
+  Server.searches.sign_off_together(first_entry(client, bundle), :metal_detector, "One trolley")
+}
+
+fn search_count(client: TestClient, bundle: Str = "B-1") -> Int {
+  first_entry(client, bundle).value.bundles.count(it => it.search is not none)
+}
+
+test "bundles that are signed off together each get a search, which lasts through a restart" {
+  play(() => {
+    (dara, sokha) = three_bundles()
+    wait(1h)
+    expect sokha.send(signing_together(sokha))
+      == Outcome { released: ["B-1", "B-2", "B-3"], still_held: [] }
+    if each(false, true) {
+      kill()
+      start([])
+    }
+
+    entry = first_entry(dara, "B-1").value
+    expect held(dara).is_empty() and dara.send(Server.holds.board()).holds.is_empty()
+    expect entry.status is :not_found and entry.tally.missing() == 8
+    expect entry.bundles.all(it => it.search == entry.bundles[0].search)
+    rows = csv.rows(dara.send(Server.history.spreadsheet(Period {}, Query {})), ',')
+    expect rows[1..].map(cells => "{cells[3]}|{cells[13..19].join("|")}") == [
+      "'B-1|2027-03-01 17:00|sokha (no. 4)|Metal detector|One trolley|Sewn|Searched",
+      "'B-2|2027-03-01 17:00|sokha (no. 4)|Metal detector|One trolley|Nearby|Searched",
+      "'B-3|2027-03-01 17:00|sokha (no. 4)|Metal detector|One trolley|Nearby|Searched",
+    ]
+
+    expect sokha.send(signing_together(sokha)) fails e and e.message.contains("holds no bundle")
+  })
+}
+
+test "signing together signs for every piece, and doesn't cover a bundle that's named later" {
+  play(() => {
+    (dara, sokha) = three_bundles()
+    dara.send(Server.pieces.add(first_entry(dara, "B-1"), 3, "On the floor"))
+    _ = sokha.send(signing_together(sokha))
+    for person in [copy dara, sokha] {
+      for index in [0, 1] {
+        striking = Server.pieces.strike_out(first_entry(person, "B-1"), index, "Wrong")
+        expect person.send(striking) fails e and e.message.contains("has been signed off")
+      }
+    }
+
+    dara.send(naming(dara, "B-4"))
+    expect first_entry(dara, "B-1").value.status is :on_hold and held(dara) == ["B-4"]
+  })
+}
+
+test "signing together leaves a bundle on hold for another breakage, even one that came since" {
+  play(() => {
+    (dara, sokha) = three_bundles()
+    signing = signing_together(sokha)
+    break_needle(dara, "B-5", [20], ["B-2"])
+    break_needle(dara, "B-3", [38])
+    other = first_entry(dara, "B-5").value
+    expect sokha.send(signing) == Outcome { released: ["B-1", "B-3"], still_held: ["B-2"] }
+    expect held(dara) == ["B-2", "B-5"] and search_count(dara) == 3
+    expect first_entry(dara, "B-5").value == other
+  })
+}
+
+test "a sign-off that lists fewer bundles than its breakage holds saves no search" {
+  play(() => {
+    (dara, sokha) = three_bundles()
+    signing = signing_together(sokha)
+    dara.send(naming(dara, "B-4"))
+    expect sokha.send(signing) fails e and e.message.contains("changed since")
+    expect search_count(dara) == 0 and held(dara) == ["B-1", "B-2", "B-3", "B-4"]
+  })
+}
+
+test "nobody but the officer can sign off bundles together" {
+  play(() => {
+    (dara, _) = three_bundles()
+    for person in [copy dara, account.signed_in("admin"), joined("ingrid", :inspector)] {
+      expect person.send(signing_together(person)) fails e
+        and e.message == "Only the compliance officer can sign off a search."
+    }
+
+    expect held(dara) == ["B-1", "B-2", "B-3"]
   })
 }
