@@ -60,6 +60,7 @@ pub type Act =
   | add(Which, length: Int)
   | strike(Which, piece: Which)
   | sign(found: Int?)
+  | sign_all(Which)
   | set_length(Int)
   | set_tolerance(Int)
 
@@ -118,6 +119,12 @@ pub fn Model.after(self, role: Role, code: Str, shown: [Row], act: Act) -> Model
         rows[i].bundles = rows[i].bundles.map(it => (it.0, it.1 or it.0 == code))
       }
     }
+    :sign_all(which) => {
+      at = rows.find(shown[position(which, shown.size)]) else return none
+      if role is not :officer or rows[at].status() is not :on_hold { return none }
+      rows[at].signed_for = rows[at].pieces.size
+      rows[at].bundles = rows[at].bundles.map(it => (it.0, true))
+    }
     :set_length(length) => {
       if role is :inspector or (length < @needle and role is not :officer) { return none }
       next.needle = length
@@ -139,7 +146,7 @@ pub fn position(which: Which, count: Int) -> Int {
 
 // A screen with no entries has no buttons for these.
 pub fn needs_an_entry(act: Act) -> Bool {
-  act is :name(_, _) | :add(_, _) | :strike(_, _) | :sign(some(_))
+  act is :name(_, _) | :add(_, _) | :strike(_, _) | :sign(some(_)) | :sign_all(_)
 }
 
 pub fn rows_of(bundle: Bundle) -> List<Row> {
@@ -221,6 +228,15 @@ fn call(edit db: State, edit tx: saved_state.Tx, model: Model, shown: Bundle, ac
     }
     :sign(found) =>
       searches.sign_off(edit db, edit tx, Seen.of(shown), :both, "", found_pieces(shown, found))
+    :sign_all(which) => {
+      seen = Seen.of(shown.entries[position(which, shown.entries.size)])
+      outcome = searches.sign_off_together(edit db, edit tx, seen, :both, "")
+      row = model.log[seen.value.number - 1]
+      listed = row.bundles.map(it => it.0).filter(code => row.holds(code))
+      others = Model { log: model.log.filter(other => other != row) }
+      expect outcome.released == listed.filter(code => not others.holds(code))
+      expect outcome.still_held == listed.filter(code => others.holds(code))
+    }
     :set_length(length) => {
       was = NeedleDetails { name: "DB×1", length: Mm.units(model.needle) }
       _ = needles.update(edit db, edit tx, "long", Edit.of(was, NeedleDetails {
@@ -275,6 +291,22 @@ test "every order of six calls from the screens of one breakage's bundles ends a
   expect try_each_order(start, calls_to_make) == 720
 }
 
+test "every order of six calls that include signing off together ends as the model's does" {
+  set_time_limit(2m)
+  var start = Both {}
+  start.try_act(:clerk, start.screen("B-2"), :record([3000], ["B-1"]))
+  (nearby_screen, sewn_screen) = (start.screen("B-1"), start.screen("B-2"))
+  calls_to_make: List<(Role, Bundle, Act)> = [
+    (:officer, nearby_screen, :sign_all(:oldest)),
+    (:officer, sewn_screen, :sign_all(:oldest)),
+    (:officer, sewn_screen, :sign(400)),
+    (:clerk, start.screen("B-3"), :record([2000], ["B-1"])),
+    (:clerk, sewn_screen, :add(:oldest, 800)),
+    (:clerk, nearby_screen, :name(:oldest, "B-3")),
+  ]
+  expect try_each_order(start, calls_to_make) == 720
+}
+
 // Returns how many orders there were.
 fn try_each_order(so_far: Both, left: [(Role, Bundle, Act)]) -> Int {
   // Whoever gets in first, the needle that breaks meanwhile holds B-1.
@@ -303,7 +335,7 @@ const acts: List<Act> = [
   :add(:oldest, 1), :add(:newest, 1), :add(:oldest, 750), :add(:newest, 850),
   :strike(:oldest, :oldest), :strike(:newest, :oldest), :strike(:oldest, :newest),
   :strike(:newest, :newest),
-  :sign(none), :sign(none), :sign(1), :sign(850),
+  :sign(none), :sign(none), :sign(1), :sign(850), :sign_all(:oldest), :sign_all(:newest),
   :set_length(3799), :set_length(3801), :set_tolerance(0), :set_tolerance(200),
 ]
 

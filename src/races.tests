@@ -35,6 +35,7 @@ const acts: List<Act> = [
   :strike(:oldest, :newest),
   :sign(none),
   :sign(none),
+  :sign_all(:newest),
 ]
 
 const codes: List<Text> = ["B-1", "B-2"]
@@ -110,6 +111,10 @@ fn send(client: TestClient, shown: Bundle, act: Act) -> Answer {
     :sign(found) => client.post_call(
       Server.searches.sign_off(Seen.of(shown), :both, "", found_pieces(shown, found))
     )
+    :sign_all(which) => {
+      seen = Seen.of(shown.entries[position(which, shown.entries.size)])
+      client.post_call(Server.searches.sign_off_together(seen, :both, ""))
+    }
     :set_length(_) | :set_tolerance(_) => panic("these people don't change the equipment")
   }
 

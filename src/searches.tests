@@ -300,3 +300,13 @@ test "nobody but the officer can sign off bundles together" {
     expect held(dara) == ["B-1", "B-2", "B-3"]
   })
 }
+
+test "all of the bundles get their search or none does, if the server crashes or its disk fails" {
+  play(() => {
+    (dara, sokha) = three_bundles()
+    (same_call, signing) = (sokha.with_header("idempotency-key", "k1"), signing_together(sokha))
+    _ = simulate(() => same_call.post_call(signing))
+    expect (search_count(dara), held(dara).size) is (0, 3) | (3, 0)
+    expect same_call.send(signing).released == ["B-1", "B-2", "B-3"] and search_count(dara) == 3
+  })
+}
