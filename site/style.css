@@ -68,6 +68,12 @@
 .search > svg { margin-top: .2rem }
 .sought { --gap: .5rem }
 .sought small { display: block }
+.listed { display: flex; flex-wrap: wrap; gap: .4rem; margin: 0; padding: 0; list-style: none }
+.listed > li { margin: 0; padding: .15rem .5rem; border: 1px solid var(--border); border-radius: var(--radius); background: var(--background); font-weight: 600; overflow-wrap: anywhere }
+.outcome { display: grid; gap: .5rem; scroll-margin-block: 5rem }
+.outcome p { margin: 0 }
+.outcome b { display: inline-block; overflow-wrap: anywhere }
+.named-heading > h3 { flex-grow: 1 }
 .named > li { flex-wrap: wrap; gap: .5rem 1rem }
 .named > li > :first-child { flex: 1 }
 .named > li > .search { flex-basis: 100% }

@@ -219,7 +219,7 @@ pub fn signing_together(client: TestClient, bundle: Str = "B-1") -> calls.Export
   Server.searches.sign_off_together(first_entry(client, bundle), :metal_detector, "One trolley")
 }
 
-fn search_count(client: TestClient, bundle: Str = "B-1") -> Int {
+pub fn search_count(client: TestClient, bundle: Str = "B-1") -> Int {
   first_entry(client, bundle).value.bundles.count(it => it.search is not none)
 }
 

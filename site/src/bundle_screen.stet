@@ -38,7 +38,12 @@ view BundleScreen(code: Text) at "/bundles/{code}" in Shell {
   }
   <Verdict bundle={@bundle}/>
   for entry in @bundle.entries.reversed() {
-    <EntryCard entry={entry} code={@bundle.code} may_edit={@me.actions.has(:work_at_desk)}/>
+    <EntryCard
+      entry={entry}
+      code={@bundle.code}
+      may_edit={@me.actions.has(:work_at_desk)}
+      may_sign={@me.actions.has(:sign_off_search)}
+    />
   }
 }
 

@@ -3,15 +3,19 @@ import calls
 import icons { Icon }
 import ../../share/findings { Status }
 import ../../src/entry { Entry, ShownPiece }
+import ../../src/searches { Outcome }
 import ./named_bundles { NamedBundles, NearbyDialog, state_in }
 import ./needle_drawing { NeedleDrawing, TallyFigures }
 import ./piece_dialogs { LatePieceDialog, StrikeDialog }
+import ./search_dialog { OutcomeMessage, SearchTogetherDialog }
 import ./words
 
 // `code` is the bundle whose screen this is on.
-pub view EntryCard(entry: Entry, code: Str, may_edit: Bool) {
+pub view EntryCard(entry: Entry, code: Str, may_edit: Bool, may_sign: Bool) {
   var is_adding = false
   var is_naming = false
+  var is_signing = false
+  var outcome: Outcome? = none
   var struck_index: Int? = none
 
   // In a dialog, this would miss a change that came before the dialog opened.
@@ -44,7 +48,8 @@ pub view EntryCard(entry: Entry, code: Str, may_edit: Bool) {
       }
       if entry.pieces.is_empty() { <li class="muted">"No pieces were handed in."</li> }
     </ul>
-    <NamedBundles entry={entry} code={code}/>
+    if @outcome is some(outcome) { <OutcomeMessage outcome={outcome}/> }
+    <NamedBundles entry={entry} code={code} may_sign={may_sign} on.sign_off={@is_signing = true; @outcome = none}/>
     if may_edit {
       <div class="row screen-only">
         if entry.tally.verdict() is :short {
@@ -63,6 +68,9 @@ pub view EntryCard(entry: Entry, code: Str, may_edit: Bool) {
   }
   if @is_naming {
     <NearbyDialog entry={entry} seen={@decision.seen} on.close={@is_naming = false}/>
+  }
+  if @is_signing {
+    <SearchTogetherDialog entry={entry} seen={@decision.seen} on.signed={@is_signing = false; @outcome = value} on.close={@is_signing = false}/>
   }
   if @struck_index is some(index) {
     <StrikeDialog

@@ -13,17 +13,27 @@ pub fn state_in(entry: Entry, code: Str) -> BundleState? {
   entry.bundles.first_where(bundle => bundle.code == code)?.state
 }
 
-// `code` is the bundle whose screen this is on.
-pub view NamedBundles(entry: Entry, code: Str) {
-  live held_count = entry.bundles.count(bundle => bundle.state is :on_hold)
+// The bundles that the breakage holds, in the order named.
+pub fn held_codes(entry: Entry) -> List<Text> {
+  entry.bundles.filter(bundle => bundle.state is :on_hold).map(bundle => bundle.code)
+}
 
-  <div class="row">
+// `code` is the bundle whose screen this is on.
+pub view NamedBundles(entry: Entry, code: Str, may_sign: Bool, on.sign_off) {
+  live held_count = held_codes(entry).size
+
+  <div class="row named-heading">
     <h3>"Bundles of this breakage"</h3>
     // A lone bundle's tag is its own screen.
     if entry.bundles.size > 1 and @held_count > 0 {
-      <a class="button end screen-only" href="/bundles/{code}/tags/{entry.number}">
+      <a class="button screen-only" href="/bundles/{code}/tags/{entry.number}">
         <Icon name={icons.printer}/>"Print {@held_count.with_noun("hold tag", "hold tags")}"
       </a>
+    }
+    if may_sign and @held_count >= 2 {
+      <button class="screen-only" on.click={on.sign_off()}>
+        <Icon name={icons.scan_search}/>"Sign off all {@held_count} bundles"
+      </button>
     }
   </div>
   <ul class="list named">

@@ -1,13 +1,14 @@
-// The form with which the compliance officer signs off a search.
+// The forms with which the compliance officer signs off one bundle, or all of a breakage's.
 import calls { Seen }
 import widgets/dialog
 import widgets/toasts
 import ../../share/findings { Method }
 import ../../src/breakage { Note }
 import ../../src/bundles { Bundle }
-import ../../src/searches { FoundPiece }
+import ../../src/entry { Entry }
+import ../../src/searches { FoundPiece, Outcome }
 import ./fields { FormButtons }
-import ./named_bundles { state_in }
+import ./named_bundles { held_codes, state_in }
 import ./piece_fields { LengthField }
 
 pub view SearchDialog(bundle: Bundle, seen: Seen<Bundle>, on.close) {
@@ -32,20 +33,10 @@ pub view SearchDialog(bundle: Bundle, seen: Seen<Bundle>, on.close) {
   <dialog.Dialog aria-label="Sign off a search" on.close={on.close()}>
     <h2>"Search of bundle {bundle.code}"</h2>
     <form key={bundle.code} on.submit={sign_off(form)}>
-      <fieldset name="method">
-        <legend>"How was it searched?"</legend>
-        for method in Method.all {
-          <label>
-            <input type="radio" name="method" value={method.name} required/> {method.label}
-          </label>
-        }
-      </fieldset>
+      <MethodField question="How was it searched?"/>
       for entry in @holding {
         <div class="stack sought">
-          <p>
-            <b>"No. {entry.number}: {entry.tally.missing()} mm missing"</b>
-            <small class="muted">"{entry.needle} on machine {entry.machine}"</small>
-          </p>
+          <Sought entry={entry}/>
           <LengthField
             label="Piece found for No. {entry.number}"
             name="found-{entry.number}"
@@ -66,4 +57,91 @@ pub view SearchDialog(bundle: Bundle, seen: Seen<Bundle>, on.close) {
       <FormButtons submit="Sign off and release" on.cancel={on.close()}/>
     </form>
   </dialog.Dialog>
+}
+
+pub view SearchTogetherDialog(entry: Entry, seen: Seen<Entry>, on.signed: Outcome, on.close) {
+  live listed = held_codes(entry)
+
+  action sign_off(method: Method, note: Note) {
+    skip if running
+
+    outcome = await Server.searches.sign_off_together(seen, method, note)
+    await on.signed(outcome)
+  }
+
+  <dialog.Dialog aria-label="Sign off bundles together" on.close={on.close()}>
+    <h2>"Search of the bundles that No. {entry.number} holds"</h2>
+    <form key={entry.number} on.submit={sign_off(form)}>
+      <div class="stack sought">
+        <Sought entry={entry}/>
+        if @listed.is_empty() {
+          <p>"No. {entry.number} no longer holds any bundle."</p>
+        } else {
+          <ul class="listed" aria-label="Bundles to sign off">
+            for code in @listed { <li>{code}</li> }
+          </ul>
+        }
+        <p>"If you found a piece in a bundle, sign that one off on its own screen first."</p>
+      </div>
+      <MethodField question="How were they searched?"/>
+      <label>
+        "Note (optional)"
+        <textarea name="note" placeholder="How many garments"></textarea>
+      </label>
+      <label>
+        <input type="checkbox" required/>
+        "I searched every garment in these bundles, and found nothing"
+      </label>
+      <FormButtons submit="Sign off and release" on.cancel={on.close()}/>
+    </form>
+  </dialog.Dialog>
+}
+
+// This isn't a toast, since the officer takes the tags off by it. It gets the focus because the
+// button that had it has gone.
+pub view OutcomeMessage(outcome: Outcome) {
+  <div
+    class="alert outcome screen-only {if outcome.still_held.is_empty() { "success" } else { "warning" }}"
+    role="status"
+    tabindex="-1"
+    autofocus
+  >
+    if not outcome.released.is_empty() { <p>"Released " <Codes codes={outcome.released}/> "."</p> }
+    if not outcome.still_held.is_empty() {
+      <p>
+        <Codes codes={outcome.still_held}/>
+        if outcome.still_held.size == 1 {
+          " is still on hold for another breakage, so leave its tag on."
+        } else {
+          " are still on hold for other breakages, so leave their tags on."
+        }
+      </p>
+    }
+  </div>
+}
+
+// As in "B-1, B-2 and B-3", with no code broken at its hyphen.
+view Codes(codes: List<Text>) {
+  for i, code in codes key i {
+    if i > 0 { if i == codes.size - 1 { " and " } else { ", " } }
+    <b>{code}</b>
+  }
+}
+
+view Sought(entry: Entry) {
+  <p>
+    <b>"No. {entry.number}: {entry.tally.missing()} mm missing"</b>
+    <small class="muted">"{entry.needle} on machine {entry.machine}"</small>
+  </p>
+}
+
+view MethodField(question: Str) {
+  <fieldset name="method">
+    <legend>{question}</legend>
+    for method in Method.all {
+      <label>
+        <input type="radio" name="method" value={method.name} required/> {method.label}
+      </label>
+    }
+  </fieldset>
 }

@@ -1,0 +1,249 @@
+// The form that signs off a breakage's bundles together. searches.tests has the server's side.
+import test_tabs { BrowserTab, css }
+import server/scenarios { TestClient, wait }
+import ../share/lengths { PieceLength }
+import ./account { signed_in }
+import ./bundles { verdict }
+import ./desk { break_needle }
+import ./holds
+import ./main { play }
+import ./nearby { held, naming, three_bundles }
+import ./people { joined }
+import ./pieces { first_entry }
+import ./searches { search_count, signing_off }
+
+with scenarios
+
+const tick = "I searched every garment in these bundles, and found nothing"
+const sign = "Sign off and release"
+
+fn fill_in(tab: BrowserTab) {
+  tab.click("Metal detector")
+  tab.click(tick)
+}
+
+fn listed(tab: BrowserTab) -> List<Text> { tab.texts(css(".listed li")) }
+fn messages(tab: BrowserTab) -> List<Text> { tab.texts(css(".outcome p")) }
+fn is_offered(tab: BrowserTab) -> Bool { tab.has_text(css("main"), "Sign off all") }
+
+fn add_piece(dara: TestClient, length: PieceLength) {
+  dara.send(Server.pieces.add(first_entry(dara, "B-1"), length, "On the floor"))
+}
+
+test "one form, with a method and a tick, releases all of a breakage's bundles" with test_tabs {
+  play(() => {
+    (dara, sokha) = three_bundles()
+    tab = sokha.open_tab("/bundles/B-2")
+    tab.click("Sign off all 3 bundles")
+    expect tab.texts(css(".sought b")) == ["No. 1: 8.00 mm missing"]
+    expect listed(tab) == ["B-1", "B-2", "B-3"]
+    expect tab.has_text(css("dialog"), "sign that one off on its own screen first")
+
+    (first, second) = each(("Metal detector", tick), (tick, "Metal detector"))
+    tab.click(first)
+    tab.click(sign)
+    expect search_count(dara) == 0
+    tab.click(second)
+    tab.type("Note (optional)", "One trolley")
+    tab.click(sign)
+
+    wait(10m)
+    expect messages(tab) == ["Released B-1, B-2 and B-3."] and listed(tab).is_empty()
+    expect tab.is_focused(css(".outcome"))
+    for code in ["B-1", "B-3", "B-2"] {
+      tab.click(code)
+      expect verdict(tab) == "Clear to move on" and not is_offered(tab)
+      expect tab.texts(css(".entry .badge")) == ["Searched, not found"]
+      expect tab.texts(css(".search p")).join("|")
+        == List.filled(3, "Metal detector|One trolley").join("|")
+      expect tab.texts(css(".search b")).all(it => it.contains("sokha (no. 4), Mar 1, 2027, 4:00"))
+    }
+  })
+}
+
+test "a bundle that was searched on its own isn't listed, and keeps its search" with test_tabs {
+  play(() => {
+    (dara, sokha) = three_bundles()
+    tab = sokha.open_tab("/bundles/B-2")
+    tab.click("Sign off a search")
+    tab.click("By hand")
+    tab.type("Piece found for No. 1", "3")
+    tab.click("I searched every garment in this bundle")
+    tab.click(sign)
+    own = copy first_entry(dara, "B-2").value.bundles[1].search
+
+    wait(1h)
+    tab.click("Sign off all 2 bundles")
+    expect tab.texts(css(".sought b")) == ["No. 1: 5.00 mm missing"]
+    expect listed(tab) == ["B-1", "B-3"]
+    fill_in(tab)
+    tab.click(sign)
+    expect messages(tab) == ["Released B-1 and B-3."]
+    searched = first_entry(dara, "B-2").value.bundles.filter_map(it => copy it.search)
+    expect searched.map(it => it.method) == [:metal_detector, :by_hand, :metal_detector]
+    expect searched[1] == own and searched[0].signed.at - searched[1].signed.at >= 1h
+  })
+}
+
+test "a breakage that holds one bundle, or none, has no button to sign off all" with test_tabs {
+  play(() => {
+    (dara, sokha) = three_bundles()
+    for code in ["B-1", "B-2"] { sokha.send(signing_off(sokha, code)) }
+    tab = sokha.open_tab("/bundles/{each("B-1", "B-3")}")
+    expect held(dara) == ["B-3"] and not is_offered(tab)
+    add_piece(dara, 8)
+    tab.reload()
+    expect held(dara).is_empty() and not is_offered(tab)
+  })
+}
+
+test "nobody but the officer is offered the button" with test_tabs {
+  play(() => {
+    (dara, _) = three_bundles()
+    for person in [dara, signed_in("admin"), joined("ingrid", :inspector)] {
+      tab = person.open_tab("/bundles/B-2", browser: person.send(Server.account.me()).name)
+      expect verdict(tab) == "On hold" and not is_offered(tab)
+    }
+  })
+}
+
+test "a bundle that's named meanwhile stops the form once, and is then listed" with test_tabs {
+  play(() => {
+    (dara, sokha) = three_bundles()
+    (tab, is_open_first) = (sokha.open_tab("/bundles/B-2"), each(true, false))
+    if is_open_first { tab.click("Sign off all 3 bundles") }
+    dara.send(naming(dara, "B-4"))
+    wait(each(0s, 3s, 1h))
+    if not is_open_first { tab.click(css("button", showing: "Sign off all")) }
+
+    fill_in(tab)
+    tab.click(sign)
+    expect tab.has_text(css("body"), "changed since") and search_count(dara) == 0
+    expect listed(tab) == ["B-1", "B-2", "B-3", "B-4"]
+    tab.click(sign)
+    expect messages(tab) == ["Released B-1, B-2, B-3 and B-4."] and held(dara).is_empty()
+  })
+}
+
+test "a needle that's made whole meanwhile stops the form, and gets no search" with test_tabs {
+  play(() => {
+    (dara, sokha) = three_bundles()
+    tab = sokha.open_tab("/bundles/B-2")
+    tab.click("Sign off all 3 bundles")
+    fill_in(tab)
+    add_piece(dara, 8)
+    wait(each(0s, 1m))
+    tab.click(sign)
+    expect tab.has_text(css("body"), "changed since")
+    expect tab.is_visible("No. 1 no longer holds any bundle.") and listed(tab).is_empty()
+    tab.click(sign)
+    expect tab.has_text(css("dialog"), "nothing to sign off") and messages(tab).is_empty()
+    expect tab.texts(css(".entry .badge")) == ["Made whole later"] and search_count(dara) == 0
+  })
+}
+
+test "an open form can still be signed once others have left it one bundle" with test_tabs {
+  play(() => {
+    (dara, sokha) = three_bundles()
+    (tab, vanna) = (sokha.open_tab("/bundles/B-2"), joined("vanna", :officer))
+    tab.click("Sign off all 3 bundles")
+    fill_in(tab)
+    for code in ["B-1", "B-2"] { vanna.send(signing_off(vanna, code)) }
+    wait(each(0s, 1m))
+    tab.click(sign)
+    expect listed(tab) == ["B-3"] and held(dara) == ["B-3"]
+    tab.click(sign)
+    expect messages(tab) == ["Released B-3."] and held(dara).is_empty()
+  })
+}
+
+test "the message doesn't release a bundle that another breakage holds" with test_tabs {
+  play(() => {
+    (dara, sokha) = three_bundles()
+    (others, message): (List<Text>, List<Text>) = each(
+      (
+        ["B-2"],
+        [
+          "Released B-1 and B-3.",
+          "B-2 is still on hold for another breakage, so leave its tag on.",
+        ],
+      ),
+      (
+        ["B-1", "B-2", "B-3"],
+        ["B-1, B-2 and B-3 are still on hold for other breakages, so leave their tags on."],
+      ),
+    )
+    for code in others { break_needle(dara, code, [20]) }
+    tab = sokha.open_tab("/bundles/B-2")
+    tab.click("Sign off all 3 bundles")
+    fill_in(tab)
+    tab.click(sign)
+    expect messages(tab) == message and verdict(tab) == "On hold" and held(dara) == others
+
+    // Her own change doesn't stop her from finishing this bundle.
+    tab.click("Sign off a search")
+    tab.click("By hand")
+    tab.click("I searched every garment in this bundle")
+    tab.click(sign)
+    expect verdict(tab) == "Clear to move on"
+  })
+}
+
+test "the message comes even if the first reply is lost, and the next form starts blank"
+    with test_tabs {
+  play(() => {
+    (dara, sokha) = three_bundles()
+    tab = sokha.open_tab("/bundles/B-2")
+    tab.click("Sign off all 3 bundles")
+    fill_in(tab)
+    tab.set_network(:lost_reply(1))
+    tab.click(sign)
+    wait(1m)
+    expect messages(tab) == ["Released B-1, B-2 and B-3."]
+
+    for code in ["B-4", "B-5"] { dara.send(naming(dara, code)) }
+    wait(1m)
+    tab.click("Sign off all 2 bundles")
+    expect not tab.is_checked(tick) and not tab.is_checked("Metal detector")
+  })
+}
+
+test "the message comes even if the form was closed while it was being sent" with test_tabs {
+  play(() => {
+    tab = three_bundles().1.open_tab("/bundles/B-2")
+    tab.click("Sign off all 3 bundles")
+    fill_in(tab)
+    tab.set_network(:late_request(5s))
+    tab.click(sign)
+    tab.press("escape")
+    wait(1m)
+    expect messages(tab) == ["Released B-1, B-2 and B-3."]
+  })
+}
+
+test "on a phone, the officer can read all 21 codes, and signs for that breakage alone"
+    with test_tabs {
+  set_time_limit(2m)
+  play(() => {
+    (dara, sokha) = three_bundles()
+    stem = each("C", "ABCDEFGHIJKLMNOPQRSTUVWXYZWWW")  // The longest code has 32 characters.
+    codes = List.filled_by(21, i => "{stem}-{i + 1}")
+    break_needle(dara, codes[0], [], codes[1..])
+    tab = sokha.open_tab("/bundles/{codes[0]}")
+    tab.resize(360, 640)
+    tab.click("Sign off all 21 bundles")
+    expect listed(tab) == codes
+    frame = tab.bounding_box(css("dialog"))
+    for i in 1..=21 {
+      box = tab.bounding_box(css(".listed li:nth-child({i})"))
+      expect 0.0 <= frame.x <= box.x and box.x + box.width <= frame.x + frame.width <= 360.0
+    }
+
+    fill_in(tab)
+    tab.click(sign)
+    expect messages(tab) == ["Released {codes[..20].join(", ")} and {codes[20]}."]
+    expect 0.0 <= tab.bounding_box(css(".outcome b:first-child")).y < 560.0  // above the nav
+    expect search_count(dara, codes[0]) == 21
+    expect dara.send(Server.holds.board()).holds.map(hold => hold.bundle) == ["B-1", "B-2", "B-3"]
+  })
+}
