@@ -229,10 +229,8 @@ export mutation sign_off_together(
   search = Search { method, note, signed: Stamp(tx), piece_count: saved.pieces.size }
   bundles = saved.bundles.map(bundle => NamedBundle { ..bundle, search: bundle.search else search })
   db.put_searched_breakage(seen.value.number, Breakage { ..saved, bundles })
-  Outcome {
-    released: listed.filter(code => not db.is_on_hold(viewer, code)),
-    still_held: listed.filter(code => db.is_on_hold(viewer, code)),
-  }
+  still_held = listed.filter(code => db.is_on_hold(viewer, code))
+  Outcome { released: listed.filter(code => not still_held.has(code)), still_held }
 }
 
 // Whether each bundle that was shown as held has gained this search, its first, and nothing else

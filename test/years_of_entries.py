@@ -137,6 +137,31 @@ def check_longest_forms(officer):
     assert officer.timed("bundles/find", typed="C-1")["entries"][0]["status"] == "not_found"
 
 
+def check_largest_sign_off_together(officer):
+    """The longest entry that there can be, whose bundles 2,000 whole needles name too."""
+    codes = [f"{'D' * 29}-{i:02}" for i in range(21)]
+    slip = {"machine": "A-07", "bundle": codes[0], "nearby": codes[1:], "note": "ក" * 500}
+    number = officer.call("desk/record", slip={**slip, "pieces": []})
+
+    def entry():
+        return officer.call("bundles/find", typed=codes[0])["entries"][0]
+
+    for index in range(30):
+        officer.call("pieces/add", seen=entry(), length=1, place="ក" * 200)
+        officer.call("pieces/strike_out", seen=entry(), index=index, reason="ក" * 200)
+    seen = entry()
+    assert seen["number"] == number
+    whole = {**slip, "pieces": ["38"], "note": ""}
+    with concurrent.futures.ThreadPoolExecutor(16) as pool:
+        list(pool.map(lambda _: officer.call("desk/record", slip=whole), range(2_000)))
+
+    form = {"seen": seen, "method": "both"}
+    assert is_refused(officer, "searches/sign_off_together", **form, note="ក" * 501)
+    outcome = officer.timed("searches/sign_off_together", **form, note="ក" * 500)
+    assert outcome == {"released": codes, "still_held": []}
+    assert entry()["status"] == "not_found"
+
+
 server = start_server()
 try:
     wait_for(is_up)
@@ -148,6 +173,7 @@ try:
     wait_for(is_up)
     check_log(dara)
     check_longest_forms(dara)
+    check_largest_sign_off_together(dara)
 finally:
     server.kill()
     server.wait()
