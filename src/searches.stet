@@ -226,6 +226,11 @@ export mutation sign_off_together(
     fail calls.invalid("This breakage holds no bundle, so there's nothing to sign off.")
   }
 
+  // The form's list is the server's.
+  prove seen.value.shows(db, saved)
+  prove every code: Text { seen.value.holds(code) == saved.holds(code) }
+  prove every code: Text { listed.has(code) == saved.holds(code) }
+
   search = Search { method, note, signed: Stamp(tx), piece_count: saved.pieces.size }
   bundles = saved.bundles.map(bundle => NamedBundle { ..bundle, search: bundle.search else search })
   db.put_searched_breakage(seen.value.number, Breakage { ..saved, bundles })
