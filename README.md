@@ -3,7 +3,7 @@
 A garment factory's broken needle log. It holds back the bundle of clothing that was being sewn, and those nearby, until the pieces add up to a whole needle, or each bundle has been searched.
 
 - **The clerk** enters the machine, the bundle, each piece's length and up to 20 nearby bundles. The needle is drawn to scale as they type. If it's short, those bundles go on hold, with a tag to print for each. The form is kept until it's recorded.
-- **The compliance officer** sees every held bundle, and signs off the search of each.
+- **The compliance officer** sees every held bundle, and signs off the search of each. If nothing was found, one form signs off all that a breakage holds.
 - **A visiting inspector** reads the log, a monthly report and every change to the checks, and can download a spreadsheet, until their visit ends.
 - **An admin** invites those people, and can't release a bundle.
 
@@ -37,7 +37,10 @@ Open http://127.0.0.1:8081 and sign in. Invite a clerk and a compliance officer 
 
 **For what people do** (src/desk.stet, src/pieces.stet, src/nearby.stet, src/searches.stet and src/people.stet):
 - The desk accepts every valid breakage from a clerk or the officer, and saves what was entered, with each nearby code once. Reading a typed length, and keeping the nearby codes in order, are only tested. Whatever the tolerance, every bundle that was typed is on hold at once if the pieces are over 2 mm short of that machine's needle type, and recording a breakage never releases one.
-- A search covers only the breakages that the page sent back as holding the bundle, and only if they're still just as they were shown. It releases that bundle, and releases another only if the pieces found make whole every needle that held it. Only `sign_off` may call the function that saves a search.
+- One bundle's sign-off covers only the breakages that the page sent back as holding the bundle, and only if they're still just as they were shown. It releases that bundle, and releases another only if the pieces found make whole every needle that held it.
+- Only the officer can sign off a breakage's bundles together, and only if it's still just as it was shown. Every bundle that it was shown as holding then gets its own search, with the same method, note, name and time, and nothing else in the log changes. If it's refused, none does.
+- That releases each of those bundles unless another breakage holds it, and changes no other hold. The reply says exactly which were released, and which are still on hold. Their order, and the message that's made from the reply, are only tested.
+- No other code may call the function that saves a search.
 - A piece is only added to, or struck out of, an entry that's still as it was shown. That changes no hold but those of the entry's unsearched bundles, and none of the pieces that the officer signed for.
 - A nearby bundle is only added to an entry that's still as it was shown, and is then on hold if the needle is short. That changes no other hold, and adding one that the entry already has changes nothing.
 - Only an admin can invite someone, withdraw an invitation, give a role, or disable or enable an account, and each is logged under that person's name and number. Giving a role, disabling or enabling logs nothing if it changes nothing. The compiler keeps other code from making those calls, or from using the library's ways to sign up (src/main.stet and package.stet). Logging an admin who's added by ADMIN_EMAIL is only tested.
@@ -50,10 +53,10 @@ A change is refused if it gives two needle types the same name, or writes in the
 ## What's only tested
 - **That valid work is accepted,** other than recording a breakage and the two answers above. The tests have each person do their job through the page, and compare the desk's and the officer's mutations with a plain model (src/model.tests).
 - **All that the page does,** including that it draws those answers and sends back what it showed, that the desk keeps its form, and that its verdict stays in view on a phone. So are the tags, the log's search, the spreadsheet, the report and the wording of the log of changes.
-- **People who act at once.** Six calls from one screen, and six from the screens of neighboring bundles, are each tried in all 720 orders. Through the real server, three people work on two bundles that share breakages, and a sign-off races a dismissal, each in hundreds of runs (src/races.tests). Other tests lose replies, and crash the server.
+- **People who act at once.** Six calls from one screen, six from the screens of neighboring bundles, and six that include signing off together, are each tried in all 720 orders. Through the real server, three people work on two bundles that share breakages, and a sign-off races a dismissal, each in hundreds of runs (src/races.tests). Other tests lose replies, and crash the server.
 - **Signing in, passwords and secrets.** Each role calls every route. No reply may depend on an email address unless it's to an admin, or on a breakage if it's to someone whose access has ended (src/access.tests).
 - **Old data.** The server is started on small stores that the first and second releases saved, and the desk on a form that the second kept (test/, src/main.tests and src/desk.tests).
-- **Size.** A script runs 20,000 breakages with their nearby bundles, and a restart, through the built server, and then the longest searches, filters and forms.
+- **Size.** A script runs 20,000 breakages with their nearby bundles, and a restart, through the built server, and then the longest searches, filters and forms, including a sign-off of 21 bundles together.
 
 ## What it can't know
 It can't tell whether a length was measured honestly, a bundle was really searched, or every nearby bundle was named. It shows the name and number of whoever said so, and when. An admin can make anyone the compliance officer, including a second account of their own, and can demote or disable another admin. Inspectors see all of that under Changes, where numbers tell apart two accounts that have the same name. The first release's entries there have only a name for the person whose access changed.
@@ -61,7 +64,7 @@ It can't tell whether a length was measured honestly, a bundle was really search
 ## The code
 Start at src/breakage.stet, which says when a bundle is held. src/old_breakage.stet reads what earlier releases saved. src/state.stet has the tables, which are private, src/access.stet is the only way to read them, and src/rules.stet says how they may change. Most other files in src/ export what the screens in site/src/ call, and share/ has what both sides use.
 
-The page uses Stet's look, data table, dialogs, toasts, menus, combobox and saved drafts. People, a needle's pieces and its bundles are plain lists, since they're short and aren't sorted or filtered. The machine's field is a `Combobox` and not a `SearchableSelect`, so that a code can be scanned or typed in any spelling. Nearby bundles are plain fields and not a `MultiSelect`, since Enter has to move to the next field, and a half-typed code has to be kept with the form. Stet has no part for charts, so the report draws its own bars.
+The page uses Stet's look, data table, dialogs, toasts, menus, combobox and saved drafts. People, a needle's pieces and its bundles are plain lists, since they're short and aren't sorted or filtered. The machine's field is a `Combobox` and not a `SearchableSelect`, so that a code can be scanned or typed in any spelling. Nearby bundles are plain fields and not a `MultiSelect`, since Enter has to move to the next field, and a half-typed code has to be kept with the form. The message that names the released bundles is on the breakage's card and isn't a toast, since a toast that stayed while the tags came off would cover a phone's nav, and outlast the session. Stet has no part for charts, so the report draws its own bars.
 
 ## Putting it online
 For a hosting service, run `stet release --verify --target x86_64-linux-gnu` and then `stet deploy docker`, which adds a Dockerfile and out/backup. Ship everything in out/, and give it these settings. `stet doc DEPLOY BACKUPS` has the rest.
