@@ -49,7 +49,15 @@ pub view EntryCard(entry: Entry, code: Str, may_edit: Bool, may_sign: Bool) {
       if entry.pieces.is_empty() { <li class="muted">"No pieces were handed in."</li> }
     </ul>
     if @outcome is some(outcome) { <OutcomeMessage outcome={outcome}/> }
-    <NamedBundles entry={entry} code={code} may_sign={may_sign} on.sign_off={@is_signing = true; @outcome = none}/>
+    <NamedBundles
+      entry={entry}
+      code={code}
+      may_sign={may_sign}
+      on.sign_off={
+        @is_signing = true
+        @outcome = none
+      }
+    />
     if may_edit {
       <div class="row screen-only">
         if entry.tally.verdict() is :short {
@@ -70,7 +78,15 @@ pub view EntryCard(entry: Entry, code: Str, may_edit: Bool, may_sign: Bool) {
     <NearbyDialog entry={entry} seen={@decision.seen} on.close={@is_naming = false}/>
   }
   if @is_signing {
-    <SearchTogetherDialog entry={entry} seen={@decision.seen} on.signed={@is_signing = false; @outcome = value} on.close={@is_signing = false}/>
+    <SearchTogetherDialog
+      entry={entry}
+      seen={@decision.seen}
+      on.signed={
+        @is_signing = false
+        @outcome = value
+      }
+      on.close={@is_signing = false}
+    />
   }
   if @struck_index is some(index) {
     <StrikeDialog

@@ -123,7 +123,9 @@ pub view OutcomeMessage(outcome: Outcome) {
 // As in "B-1, B-2 and B-3", with no code broken at its hyphen.
 view Codes(codes: List<Text>) {
   for i, code in codes key i {
-    if i > 0 { if i == codes.size - 1 { " and " } else { ", " } }
+    if i > 0 {
+      if i == codes.size - 1 { " and " } else { ", " }
+    }
     <b>{code}</b>
   }
 }
