@@ -16,43 +16,53 @@ NOTES.md has the rules.
 Open http://127.0.0.1:8081 and sign in. Invite a clerk and a compliance officer under People, where each gets a link that `stet run` prints in place of mailing it. Then, as the officer, list the needle types and machines under Equipment. `stet test` runs the tests, which need Node 22.15 or later and Chromium, and `stet prove` checks the proofs.
 
 ## What's proved
-**For every change to the records,** including any that's added later (src/rules.stet):
+These are proved of the server. What the page does is only tested. A needle is *short* when its pieces, less any struck out, fall short of it by more than its tolerance.
+
+**For every change to the records,** even by code that's added later (src/rules.stet):
 - Only the compliance officer can sign off a search, add or rename a needle type, lower its length, give a machine a shorter needle type, or change the tolerance. That doesn't cover which of the officer's types a new machine gets, or which machine the clerk names.
 - Only a clerk or the officer can write in the log of breakages, and an inspector can't change the equipment. Only an admin can set a name or an inspector's last day.
-- A new breakage is at a machine that's in use, and gets that machine's line and needle type, and the factory's tolerance. It has at most 30 pieces, which never add up to more than its needle and that tolerance.
-- Each of a breakage's bundles, and each machine, is saved under a code that leads back to it when it's typed as it's shown. That other spellings lead there too, such as "b 1042" or Khmer digits, is only tested.
-- A breakage is never deleted or rewritten, and a bundle is never taken off it. It can only gain a piece or a nearby bundle, have a piece struck out, or gain one search of each bundle while it holds that bundle, each under the caller's account and the server's time. Once a bundle is searched for a breakage, that breakage never holds it again.
-- A piece's label, such as "found in the search of B-2", fits the change that added it. A piece that was there when any of its breakage's searches was signed is never struck out. Working out which those are in an earlier release's data is only tested.
-- A name that's on any entry is never changed or removed. That's checked on every call, by a search of the history before a name changes.
+- A new breakage is at a machine that's in use, and gets that machine's line and needle type, and the factory's tolerance.
+- A breakage has at most 30 pieces. Those that aren't struck out never add up to more than its needle and its tolerance.
+- Typing a bundle's or a machine's code as it's shown always finds it. That other spellings do too, such as "b 1042" or Khmer digits, is only tested.
+- A breakage is never deleted or rewritten, and a bundle is never taken off it. It can only gain a piece, a nearby bundle or a search, or have a piece struck out, each under the caller's account and the server's time.
+- A search is only signed on a breakage that holds its bundle, and that breakage never holds the bundle again.
+- A piece's label, such as "found in the search of B-2", says truly at which step it was entered.
+- A piece that was there when any of its breakage's searches was signed is never struck out. Working out which those are in an earlier release's data is only tested.
+- Once someone has made an entry, their name is never changed or removed. That's checked on every call, by a search of the history before a name changes.
 - Every account that's given a name has a number. No two have the same one, and a number is never changed or removed. That they count up from 1, and that the first release's accounts get theirs, is only tested.
 - Each change to a needle type, a machine or the tolerance is logged with its old and new values, and no such entry is made up. Each change to a last day is logged too, and the log is never edited. Machines and needle types are never removed.
-- A new machine's entry is marked exactly when someone other than the officer gives it less than the longest needle type. Showing that as "Less strict" is only tested.
+- A new machine is marked in that log exactly when someone other than the officer gives it a needle type that's shorter than the longest. Showing the mark as "Less strict" is only tested.
 
-**For the answers that the page is sent** (src/bundles.stet and src/holds.stet):
-- Checking a ticket says "on hold" exactly when some breakage that names its code, sewn or nearby, is short by more than its tolerance, and that bundle hasn't been searched for it. It lists every breakage that names the code, and no other.
-- Whatever the tolerance, a breakage holds each of its unsearched bundles if its pieces are over 2 mm short of the length that it was recorded with, or if it has no pieces.
-- The board has exactly the bundles that are on hold, each once, with the breakages that hold it, their sewn bundles and what's missing. A bundle's age is from the earliest time that one of those named it, and the oldest comes first.
-- Each entry under a ticket, or among the board's latest, has the saved pieces, bundles, searches, names, account numbers and times, and the right state for each bundle. Its status is "On hold" exactly while it holds a bundle, and otherwise says "Searched" exactly if it has a search. It's "Whole needle" only if the pieces handed in at the desk, less any struck out, are short by no more than the tolerance. An unsearched one that needed later pieces is "Made whole later". The wording of "Sokha (no. 3)", the order of the entries and of bundles with the same age, and the board's count for today, are only tested.
-- Both answer staff, and an inspector until their last day has passed, and refuse anyone else. Working out the date in Cambodia is only tested.
+**For checking a ticket, and for the Holds screen** (src/bundles.stet and src/holds.stet):
+- A ticket is "on hold" exactly when some breakage that names it, sewn or nearby, is short, and the bundle hasn't been searched for that breakage. The answer lists every breakage that names it, and no other.
+- Whatever the tolerance, a breakage holds each of its unsearched bundles if over 2 mm of its needle is missing, or if it has no pieces. That goes by the length that it was recorded with.
+- Holds has exactly the bundles that are on hold, each once, with the breakages that hold it, their sewn bundles and what's missing. A bundle's age is from the earliest time that one of those named it, and the oldest comes first.
+- A breakage that's listed on either screen has its saved pieces, bundles, searches, names, account numbers and times, and the right state for each bundle.
+- Its status is "On hold" exactly while it holds a bundle. Otherwise it's "Searched" if it has a search, "Whole needle" if the pieces handed in at the desk were enough, and "Made whole later" if it needed later ones.
+- Both answer staff, and an inspector until their last day has passed, and refuse anyone else.
+- These are only tested: the order of the breakages and of bundles with the same age, which breakages are the latest, the count for today, the date in Cambodia, and the wording of "Sokha (no. 3)".
 
 **For what people do** (src/desk.stet, src/pieces.stet, src/nearby.stet, src/searches.stet and src/people.stet):
-- The desk accepts every valid breakage from a clerk or the officer, and saves what was entered, with each nearby code once. Reading a typed length, and keeping the nearby codes in order, are only tested. Whatever the tolerance, every bundle that was typed is on hold at once if the pieces are over 2 mm short of that machine's needle type, and recording a breakage never releases one.
-- One bundle's sign-off covers only the breakages that the page sent back as holding the bundle, and only if they're still just as they were shown. It releases that bundle, and releases another only if the pieces found make whole every needle that held it.
-- Only the officer can sign off a breakage's bundles together, and only if it's still just as it was shown. Every bundle that it was shown as holding then gets its own search, with the same method, note, name and time, and nothing else in the log changes. If it's refused, none does.
-- That releases each of those bundles unless another breakage holds it, and changes no other hold. The reply says exactly which were released, and which are still on hold. Their order, and the message that's made from the reply, are only tested.
-- No other code may call the function that saves a search.
-- A piece is only added to, or struck out of, an entry that's still as it was shown. That changes no hold but those of the entry's unsearched bundles, and none of the pieces that the officer signed for.
-- A nearby bundle is only added to an entry that's still as it was shown, and is then on hold if the needle is short. That changes no other hold, and adding one that the entry already has changes nothing.
-- Only an admin can invite someone, withdraw an invitation, give a role, or disable or enable an account, and each is logged under that person's name and number. Giving a role, disabling or enabling logs nothing if it changes nothing. The compiler keeps other code from making those calls, or from using the library's ways to sign up (src/main.stet and package.stet). Logging an admin who's added by ADMIN_EMAIL is only tested.
+- The desk accepts every valid breakage from a clerk or the officer, and saves what was entered, with each nearby code once. Reading a typed length, and keeping the nearby codes in order, are only tested.
+- If over 2 mm of that machine's needle is missing, every bundle that was typed is on hold at once, whatever the tolerance. Recording a breakage never releases one.
+- A search, a piece, a striking out or a nearby bundle is only saved on a breakage that still matches the page's copy of it. But an open page follows other people's changes, so that doesn't show that the person noticed one. Stopping them once to look again is the page's job, and is only tested. REVIEWS.md has a case that it misses.
+- One bundle's sign-off covers only the breakages that the page had as holding it. It releases that bundle, and releases another only if the pieces found make whole every needle that held it.
+- Signing off a breakage's bundles together gives each one that the page had as held its own search, with the same method, note, name and time. Nothing else in the log changes. If it's refused, no bundle gets a search.
+- That releases each of those bundles unless another breakage holds it, and changes no other hold. The reply says exactly which were released at that moment, and which were still on hold. Their order, and the message on the screen, are only tested.
+- There's no other way to save a search than those two.
+- Adding or striking out a piece changes no hold but those of its breakage's unsearched bundles.
+- A nearby bundle that's added later is on hold if the needle is short, and no other hold changes. Adding one that the breakage already has changes nothing.
+- Only an admin can invite someone, withdraw an invitation, give a role, or disable or enable an account, and nobody can sign up without an invitation (src/main.stet and package.stet).
+- Each of those five is logged under the name and number of the person that it's about. Giving a role, disabling or enabling logs nothing if it changes nothing. That a logged change to someone's access really took effect is only tested, and so is logging an admin who's added by ADMIN_EMAIL.
 
-The proofs stop at what the server's functions take and return, and say nothing of a call that panics. Two of them rest on a test that's made on every call, and panics if it fails: that a breakage holds the bundle as it's signed off, and that the first admin's name is set by that admin. They take Stet's store, and its word on who is signed in, on trust. Of rows that another release saved, a start checks only the codes, that no account's number repeats, the pieces' count and total, and that each machine's needle type exists.
+**Where the proofs stop.** They cover what the server's functions take and return, and say nothing of a call that panics. Two of them rest on a check that's made on every call, and panics if it fails: that a breakage holds a bundle as that one bundle is signed off, and that the first admin's name is set by that admin. They trust Stet's store, and its word on who is signed in. When the server starts on another release's data, it checks only the codes, that no account's number repeats, the pieces' count and total, and that each machine's needle type exists.
 
 ## What's checked at each change, and not proved
 A change is refused if it gives two needle types the same name, or writes in the history for someone who has no name. One that gives a role is also checked for being an admin's, and logged. A breakage's type requires a sewn bundle, at most 20 nearby ones and no code twice, and the proofs above rely on that.
 
 ## What's only tested
 - **That valid work is accepted,** other than recording a breakage and the two answers above. The tests have each person do their job through the page, and compare the desk's and the officer's mutations with a plain model (src/model.tests).
-- **All that the page does,** including that it draws those answers and sends back what it showed, that the desk keeps its form, and that its verdict stays in view on a phone. So are the tags, the log's search, the spreadsheet, the report and the wording of the log of changes.
+- **All that the page does,** including that it draws those answers and sends back what it showed, that the desk keeps its form, and that its verdict stays in view on a phone. So are the tags, the Log screen's rows and search, the spreadsheet, the report and the wording of the log of changes.
 - **People who act at once.** Six calls from one screen, six from the screens of neighboring bundles, and six that include signing off together, are each tried in all 720 orders. Through the real server, three people work on two bundles that share breakages, and a sign-off races a dismissal, each in hundreds of runs (src/races.tests). Other tests lose replies, and crash the server.
 - **Signing in, passwords and secrets.** Each role calls every route. No reply may depend on an email address unless it's to an admin, or on a breakage if it's to someone whose access has ended (src/access.tests).
 - **Old data.** The server is started on small stores that the first and second releases saved, and the desk on a form that the second kept (test/, src/main.tests and src/desk.tests).
