@@ -36,3 +36,47 @@ I saw each of these. They follow NOTES.md or README.md, or aren't ruled out ther
 6. **Are bundle codes ever used again?** NOTES.md assumes not. Once 900 breakages with 20 nearby bundles had named one code, its sign-off was refused with "the request is too large", and it stayed on hold.
 
 The question in NOTES.md, on bundles that another breakage also holds, is still open.
+
+## 9 January 2027, at 1dc85a8
+
+This second review looked where the one above didn't, and the names and the needle are the same. I used the built server, by its calls and in Chromium, and scenes that aren't committed. I tried:
+- Someone else's change during a slow save, in a hidden tab, and around Back, a double click and a held Enter.
+- Plain http on a local network, which README.md offers, with the desk in two tabs.
+- The desk's form through lost replies, full storage, 150 days, and its machine going out of use.
+- Two people in the same equipment form, and two admins who demote or disable each other at once.
+- A ticket's screen through an outage, a restart and an ended session.
+- A data file that's cut short, edited, missing, linked or replaced in use, and two servers on one folder.
+- A mail relay that's down across a restart or refuses an address, and odd names and addresses.
+- Other time zones and languages, Khmer searches, printing from dark mode, 3,000 machines and 3,300 held bundles.
+
+I couldn't try `stet deploy docker` or out/backup, since this copy of Stet lacks the tool that writes them.
+
+I found three bugs, all in the page. The last is slight.
+
+### Bugs
+**1. A change that comes while your own save is slow doesn't stop your next one, so a piece can count twice and release unsearched bundles.**
+- Input: Dara records No. 1 in B-1, with 30 mm and two nearby bundles. Sokha signs off B-1 alone, with nothing found. The server saves that at once, but its replies to her are held up for five seconds. A second after she pressed, Dara adds a 4 mm piece to No. 1. Once the screen has caught up, Sokha adds that same piece there.
+- Right answer: she's stopped once, and the nearby bundles stay on hold. NOTES.md says "If someone else changes a breakage while it's on your screen, … your next save there is stopped once".
+- What it did: she wasn't stopped. No. 1 became "Searched, all found", with pieces of 30, 4 and 4 mm, and both nearby bundles became "No search needed", with 4 mm still missing.
+- I saw it twice in Chromium, through a proxy that held the replies, and in a scene with `:lost_reply(4)`. She is stopped if the delay is 1.8 seconds. It breaks the same rule as the first review's bug 1, but needs neither a second breakage nor ten minutes.
+
+**2. On plain http, a second tab takes the desk's form from the first, and recording another breakage there erases it.**
+- Input: start the server with STET_BEHIND_PROXY=none and HOSTS=nas.lan, and open the desk by that name. Dara enters A-07, B-1, 30 mm and nearby B-2, and doesn't record it yet. For the next needle she opens the desk in a new tab, enters C-1 and 38 mm in place of whatever is in its fields, and records that. She goes back to the first tab.
+- Right answer: the second tab starts blank, and B-1's form is still in the first. NOTES.md says that a form is kept "until it's recorded or discarded", and that "one that's open in another tab is offered to continue". The same steps at 127.0.0.1 do just that.
+- What it did: the second tab opened with B-1's form in its fields, and emptied the first. It said "This breakage isn't recorded yet", but nothing of another tab. Once C-1 was recorded, the first tab was blank with no message, even after a reload. The log had only C-1, so B-1 and B-2 weren't held.
+- Pressing the second tab's Discard loses it too. Nothing is lost if both tabs were open before she began.
+
+**3. On Holds, the time that shows on hovering is the reader's, and not Cambodia's.**
+- Input: a needle breaks at 8:18 AM on 9 January in Cambodia. A reader in Los Angeles points at its age, on a hold's card or under "Latest breakages".
+- Right answer: "Jan 9, 2027, 8:18 AM", as on the bundle's screen. NOTES.md says "Dates and times are Cambodia's, wherever the reader is."
+- What it did: the tooltip's text was "Jan 8, 2027, 5:18 PM", with no zone.
+
+### For the owner to decide
+I saw each of these. NOTES.md and README.md don't plainly rule them out, but they could hurt someone.
+1. **Should lowering a needle type's length show which machines have it?** Dara raises DC×27 from 33.3 to 38 mm, and can then move A-07 from DB×1 to it, since it's no shorter. Sokha puts the length back, on a form that names no machine. Now 33.3 mm of A-07's 38 mm needle is a "Whole needle". Changes lists all three steps, but marks only Sokha's as "Less strict".
+2. **Should Enter in a found piece's field sign the search?** With two breakages on B-1, Sokha picks a method, ticks the box, and then measures a piece for each with a caliper that sends Enter. The first reading signs for both, and the second is dropped, so No. 2 is "Searched, not found". The first can never be struck out. At the desk, that Enter only moves on.
+3. **Should a verdict that may be out of date still say "Clear to move on"?** A screen that's offline keeps that banner after its bundle is put on hold. A notice says that the page couldn't be brought up to date, but once that's dismissed, nothing did an hour later. Also, a ticket that's scanned on a bundle's screen is ignored, so the last bundle's "Clear to move on" stays there for a held one.
+4. **Should the stop outlast a visit to another screen?** Dara adds 4 mm while Sokha has B-1 open. Sokha presses "Print 3 hold tags", goes Back, and adds the same 4 mm. She isn't stopped, and all three bundles are released.
+5. **Should signing off ask for the password, or an idle session end sooner?** A browser that the officer had left signed in for 29 days signed off a search in her name. That matters if the desk's computer is shared.
+6. **Should the admin be told that an invitation's mail was refused?** When the relay refused the address, the invitation succeeded, and the person stayed listed as invited. Only the server's log said that it had given up.
+7. **Should the server start on a data file that was cut short?** I killed it and cut the last three breakages off its file, as an unfinished copy might. It started, even with DATA_THERE=1, and warned only in its log. Those holds were gone, and No. 18 was given out again. After a clean stop, or with the file edited or missing, it refuses to start.
