@@ -1,10 +1,14 @@
 // A save on a bundle's screen is stopped once if someone else has changed its breakage there.
+import calls { Seen }
 import test_tabs { BrowserTab, css }
 import server/scenarios { TestClient, wait }
-import ./desk { break_needle }
+import ./desk { break_needle, open_desk }
+import ./entry { Entry }
 import ./main { play }
 import ./nearby { held, naming, three_bundles }
+import ./people { joined }
 import ./pieces { first_entry }
+import ./bundles
 
 with scenarios
 
@@ -84,5 +88,138 @@ test "one change stops one save, whichever form the next is from" with test_tabs
     expect held(dara).is_empty()
     add_piece(tab, "3")
     expect not was_stopped(tab) and missing(dara) == "5.00"
+  })
+}
+
+// ## Any order of changes and saves
+
+type Number = Int where 1 <= it <= 2
+type Edit = piece | strike | nearby | repeated_nearby
+type Save = edit_one(Edit, Number) | together(Number) | alone
+type Pause = none_at_all | seconds | minutes
+
+// `during` comes after the server has Sokha's save, and before she has its reply.
+data Turn { before: (Edit, Number)?, pause: Pause, save: Save, during: (Edit, Number)? }
+
+fn entry_of(client: TestClient, number: Int) -> Entry {
+  copy client.send(Server.bundles.find("B-1")).entries[number - 1]
+}
+
+fn strikable(entry: Entry) -> Int? {
+  at = try entry.pieces.find_last_where(piece => piece.strike is none)
+  if at >= entry.signed_piece_count { at } else { none }
+}
+
+fn new_code(entry: Entry) -> Text { "N-{entry.number}-{entry.bundles.size}" }
+
+// Returns whether the breakage changed.
+fn change(dara: TestClient, what: Edit, number: Int) -> Bool {
+  entry = entry_of(dara, number)
+  seen = Seen.of(entry)
+  match what {
+    :strike if strikable(entry) is some(at) => dara.send(Server.pieces.strike_out(seen, at, "Slip"))
+    :piece | :strike => dara.send(Server.pieces.add(seen, 1, "Under the plate"))
+    :nearby => dara.send(Server.nearby.add(seen, new_code(entry)))
+    :repeated_nearby => dara.send(Server.nearby.add(seen, "B-1"))
+  }
+
+  entry_of(dara, number) != entry
+}
+
+// Returns the form's button, and the breakages that it saves on. It's none if there's no such form.
+fn fill_in(tab: BrowserTab, save: Save, shown: [Entry]) -> (Text, List<Int>)? {
+  match save {
+    :edit_one(:piece, number) => {
+      tab.click("Add a piece to No. {number}")
+      tab.type("Length", "1")
+      tab.type("Where was it found?", "Floor")
+      ("Add the piece", [number])
+    }
+    :edit_one(:strike, number) => {
+      tab.click("Strike out piece {(try strikable(shown[number - 1])) + 1} of No. {number}")
+      tab.type("Reason", "Slip")
+      ("Strike it out", [number])
+    }
+    :edit_one(what, number) => {
+      tab.click("Add a nearby bundle to No. {number}")
+      tab.type(
+        "Nearby bundle",
+        if what is :nearby { new_code(shown[number - 1]) + "-S" } else { "b1" },
+      )
+      ("Add the bundle", [number])
+    }
+    :together(number) => {
+      count = shown[number - 1].bundles.count(bundle => bundle.state is :on_hold)
+      if count < 2 { return none }
+      tab.click(css(".entry:nth-last-of-type({number}) .named-heading button"))
+      tab.click("By hand")
+      tab.click("I searched every garment in these bundles, and found nothing")
+      ("Sign off and release", [number])
+    }
+    :alone => {
+      holding = shown.filter(entry => entry.holds("B-1")).map(entry => entry.number)
+      found_for = try holding.first()
+      tab.click("Sign off a search")
+      tab.click("By hand")
+      tab.type("Piece found for No. {found_for}", "1")
+      tab.click("I searched every garment in this bundle")
+      ("Sign off and release", holding)
+    }
+  }
+}
+
+test "a save is stopped just if someone else has changed its breakage since the last stop" (
+  turns: [Turn; 5],
+) with test_tabs {
+  set_time_limit(5m)
+  play(() => {
+    (dara, sokha) = (open_desk(), joined("sokha", :officer))
+    for code in ["B-2", "B-3"] { break_needle(dara, "B-1", [5], [code, "B-4"]) }
+    tab = sokha.open_tab("/bundles/B-1")
+
+    // A bundle's own sign-off is also stopped by a change to a breakage that it doesn't save on.
+    var unnoticed = Set<Int>(), unnoticed_by_sign_off = Set<Int>()
+    for turn in turns {
+      shown = [entry_of(dara, 1), entry_of(dara, 2)]
+      (button, saved_on) = fill_in(tab, turn.save, shown) else continue
+
+      // Dara leaves alone the piece that Sokha's form is striking out.
+      if turn.before is some((what, number))
+          and (what is not :strike or turn.save != :edit_one(:strike, number))
+          and change(dara, what, number) {
+        unnoticed.add(number)
+        unnoticed_by_sign_off.add(number)
+      }
+
+      match turn.pause {
+        :none_at_all => {}
+        :seconds => wait(5s)
+        :minutes => wait(11m, jumps: 3)
+      }
+
+      is_alone = turn.save is :alone
+      if saved_on.any(it => unnoticed.has(it)) or (is_alone and unnoticed_by_sign_off.size > 0) {
+        earlier = dara.send(Server.bundles.find("B-1"))
+        tab.click(button)
+        expect was_stopped(tab) and dara.send(Server.bundles.find("B-1")) == earlier
+        for number in saved_on {
+          _ = unnoticed.swap_remove(number)
+          _ = unnoticed_by_sign_off.swap_remove(number)
+        }
+
+        if is_alone { unnoticed_by_sign_off = Set() }
+        wait(1s)
+      }
+
+      if turn.during is not none { tab.set_network(:lost_reply(2)) }
+      tab.click(button)
+      if turn.during is some((what, number)) and change(dara, what, number) {
+        unnoticed.add(number)
+        unnoticed_by_sign_off.add(number)
+      }
+
+      wait(15s)
+      expect tab.count(css("dialog")) == 0 and not was_stopped(tab)
+    }
   })
 }
