@@ -1,7 +1,7 @@
 # Notes
 
 ## Open questions
-1. **Should signing off a breakage's bundles together also cover other breakages that hold them?** The ticket says that the listed bundles are then released, but its form shows one breakage, and a search covers only those that the officer was shown. So for now, a bundle that another breakage also holds gets its search for this one and stays on hold, and the message says so. To release it too, the form would have to show those other breakages.
+1. **Should a save from the same account's other tab or device stop you?** The ticket says "Her own saves there never stop her". For now "there" means that screen, so one from elsewhere stops you once, as it always has. Otherwise two people at a shared account could count a piece twice.
 
 ## Rules that always hold
 
@@ -34,6 +34,7 @@ Nobody joins without an invitation, and someone who isn't signed in sees nothing
 - A breakage's status is "Whole needle" only where the pieces handed in at the desk, less any struck out, are within the tolerance of a whole needle.
 - A breakage is saved under the tidy code of each of its bundles, so their tickets always find it.
 - The pieces of a breakage never add up to more than its needle and the tolerance, so a slip such as 83 for 8.3 can't pass as a whole needle.
+- Nobody saves on a breakage that someone else changed on their screen without being stopped once.
 
 ### Lengths
 - Only the compliance officer can add or rename a needle type, lower its length, give a machine a shorter needle type, or change the tolerance.
@@ -59,7 +60,9 @@ Nobody joins without an invitation, and someone who isn't signed in sees nothing
 - A search that finds nothing releases that bundle. The log goes on showing how much was never found.
 - The compliance officer may sign off the search of a breakage that they recorded.
 - Only a piece that was added after its breakage's latest search can be struck out. The status and the holds follow the pieces that remain. An entry from the first release goes by the order of its pieces, and then by their times, so a piece with the search's own time counts as signed for.
-- If someone else changes a breakage while it's on your screen, even through another bundle's screen, your next save there is stopped once, so that you can look again.
+- If someone else changes a breakage while it's on your screen, even through another bundle's screen, your next save on it is stopped once, so that you can look again. That's however long ago the change came, even during a save of your own, and whatever you've saved on other breakages. Leaving the screen starts afresh.
+- Your own saves on that screen don't stop you, unless the screen couldn't show one or never learned whether it was saved.
+- One bundle's sign-off is also stopped once by a change to a breakage on its screen that doesn't hold it, or by a new one, unless that one first put it on hold there.
 - Bundle codes are taken to be unique. One bundle's sign-off sends back all of its entries, and is refused above 2 MB, which is about 3,500 plain entries, 800 with 20 nearby bundles, or 49 that are as long as they can be, with every note full of Khmer.
 
 ### Nearby bundles
@@ -76,7 +79,7 @@ Nobody joins without an invitation, and someone who isn't signed in sees nothing
 ### Signing off bundles together
 - A breakage that holds two or more bundles offers the officer "Sign off all 3 bundles", on the screen of any bundle that it names.
 - The form lists the bundles that the breakage holds, in the order named. It needs a method and a tick, and takes no pieces, so a bundle in which one was found is signed off on its own screen first.
-- Each listed bundle gets a search for that breakage alone, with the same method, note, name and time. One that was already searched keeps its search.
+- Each listed bundle gets a search for that breakage alone, with the same method, note, name and time, so one that another breakage holds stays on hold. One that was already searched keeps its search.
 - The message names the bundles that were released, and then any that another breakage still holds. It's as of the sign-off, and stays on the breakage's card until the officer leaves that screen.
 - An open form follows its breakage, and keeps what was entered. After the one stop, it can be signed even if only one bundle is left, and is refused if none is.
 

@@ -45,7 +45,7 @@ These are proved of the server. What the page does is only tested. A needle is *
 **For what people do** (src/desk.stet, src/pieces.stet, src/nearby.stet, src/searches.stet and src/people.stet):
 - The desk accepts every valid breakage from a clerk or the officer, and saves what was entered, with each nearby code once. Reading a typed length, and keeping the nearby codes in order, are only tested.
 - If over 2 mm of that machine's needle is missing, every bundle that was typed is on hold at once, whatever the tolerance. Recording a breakage never releases one.
-- A search, a piece, a striking out or a nearby bundle is only saved on a breakage that still matches the page's copy of it. But an open page follows other people's changes, so that doesn't show that the person noticed one. Stopping them once to look again is the page's job, and is only tested. REVIEWS.md has a case that it misses.
+- A search, a piece, a striking out or a nearby bundle is only saved on a breakage that still matches the page's copy of it. But an open page follows other people's changes, so that doesn't show that the person noticed one. Stopping them once to look again is the page's job, and is only tested.
 - One bundle's sign-off covers only the breakages that the page had as holding it. It releases that bundle, and releases another only if the pieces found make whole every needle that held it.
 - Signing off a breakage's bundles together gives each one that the page had as held its own search, with the same method, note, name and time. Nothing else in the log changes. If it's refused, no bundle gets a search.
 - That releases each of those bundles unless another breakage holds it, and changes no other hold. The reply says exactly which were released at that moment, and which were still on hold. Their order, and the message on the screen, are only tested.
@@ -63,7 +63,7 @@ A change is refused if it gives two needle types the same name, or writes in the
 ## What's only tested
 - **That valid work is accepted,** other than recording a breakage and the two answers above. The tests have each person do their job through the page, and compare the desk's and the officer's mutations with a plain model (src/model.tests).
 - **All that the page does,** including that it draws those answers and sends back what it showed, that the desk keeps its form, and that its verdict stays in view on a phone. So are the tags, the Log screen's rows and search, the spreadsheet, the report and the wording of the log of changes.
-- **People who act at once.** Six calls from one screen, six from the screens of neighboring bundles, and six that include signing off together, are each tried in all 720 orders. Through the real server, three people work on two bundles that share breakages, and a sign-off races a dismissal, each in hundreds of runs (src/races.tests). Other tests lose replies, and crash the server.
+- **People who act at once.** Six calls from one screen, six from the screens of neighboring bundles, and six that include signing off together, are each tried in all 720 orders. Through the real server, three people work on two bundles that share breakages, and a sign-off races a dismissal, each in hundreds of runs (src/races.tests). The stop for someone else's change is compared with a model, over drawn orders of changes, saves, waits and slow replies (src/stops.tests). Other tests lose replies, and crash the server.
 - **Signing in, passwords and secrets.** Each role calls every route. No reply may depend on an email address unless it's to an admin, or on a breakage if it's to someone whose access has ended (src/access.tests).
 - **Old data.** The server is started on small stores that the first and second releases saved, and the desk on a form that the second kept (test/, src/main.tests and src/desk.tests).
 - **Size.** A script runs 20,000 breakages with their nearby bundles, and a restart, through the built server, and then the longest searches, filters and forms, including a sign-off of 21 bundles together.

@@ -28,5 +28,8 @@ limits src/main.stet
 limits site
   may connect to self
 
+  // Every save on a breakage takes a Seen, so none can go round the stop for someone else's change.
+  only site/src/saves may use calls.Seen.of, calls.deciding_on
+
 ui site/
 shared share/  // Both the server and the page may import these files, so anyone can read them.

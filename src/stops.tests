@@ -8,6 +8,7 @@ import ./main { play }
 import ./nearby { held, naming, three_bundles }
 import ./people { joined }
 import ./pieces { first_entry }
+import ./searches { signing_off }
 import ./bundles
 
 with scenarios
@@ -88,6 +89,68 @@ test "one change stops one save, whichever form the next is from" with test_tabs
     expect held(dara).is_empty()
     add_piece(tab, "3")
     expect not was_stopped(tab) and missing(dara) == "5.00"
+  })
+}
+
+test "a double click is stopped, and doesn't save with its second half" with test_tabs {
+  play(() => {
+    (dara, sokha) = three_bundles()
+    tab = sokha.open_tab("/bundles/B-1")
+    add_four(dara)
+    wait(1m)
+    tab.click("Add a piece to No. 1")
+    tab.type("Length", "4")
+    tab.type("Where was it found?", "On the floor")
+    tab.double_click("Add the piece")
+    expect was_stopped(tab) and missing(dara) == "4.00"
+  })
+}
+
+test "a piece from the same account's other screen stops a save too" with test_tabs {
+  play(() => {
+    (dara, _) = three_bundles()
+    tab = dara.open_tab("/bundles/B-1")
+    add_piece(dara.open_tab("/bundles/B-2", browser: "phone"), "4")
+    wait(1m)
+    add_piece(tab, "4")
+    expect was_stopped(tab) and missing(dara) == "4.00"
+  })
+}
+
+test "a sign-off that's stopped for a breakage which it doesn't cover leaves that one's stop"
+    with test_tabs {
+  play(() => {
+    (dara, sokha) = three_bundles()
+    sokha.send(signing_off(sokha, "B-1"))
+    break_needle(dara, "B-1", [20])
+    tab = sokha.open_tab("/bundles/B-1")
+    add_four(dara)
+    wait(1m)
+    sign_off_alone(tab)
+    expect was_stopped(tab)
+    tab.click("Sign off and release")
+    add_piece(tab, "4")
+    expect was_stopped(tab) and held(dara) == ["B-2", "B-3"]
+  })
+}
+
+test "a breakage counts from when it first appears, and leaving the screen starts afresh"
+    with test_tabs {
+  play(() => {
+    (dara, sokha) = (open_desk(), joined("sokha", :officer))
+    tab = sokha.open_tab("/bundles/B-1")
+    break_needle(dara, "B-1", [30])
+    wait(1m)
+    (is_changed, has_left) = (each(false, true), each(false, true))
+    if is_changed { add_four(dara) }
+    wait(1m)
+    if has_left {
+      tab.click("Holds")
+      tab.back()
+    }
+
+    if each(false, true) { sign_off_alone(tab) } else { add_piece(tab, "1") }
+    expect was_stopped(tab) == (is_changed and not has_left)
   })
 }
 

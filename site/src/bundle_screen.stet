@@ -1,19 +1,17 @@
 // One bundle: whether it may move on, and each of its breakages.
-import calls
 import icons { Icon }
 import ../../src/bundles { Bundle }
 import ./entry_card { EntryCard }
 import ./layout { Shell }
+import ./saves { saves_on }
 import ./search_dialog { SearchDialog }
 import ../../src/account
 
 view BundleScreen(code: Text) at "/bundles/{code}" in Shell {
   live me = await Server.account.me()
   live bundle = await Server.bundles.find(code)
+  live saver = saves_on(@bundle)
   var is_signing = false
-
-  // In the dialog, this would miss a needle that broke before the dialog opened.
-  live decision = calls.deciding_on(@bundle)
 
   <title>"Bundle {@bundle.code}"</title>
   <header>
@@ -34,13 +32,14 @@ view BundleScreen(code: Text) at "/bundles/{code}" in Shell {
     </div>
   </header>
   if @is_signing {
-    <SearchDialog bundle={@bundle} seen={@decision.seen} on.close={@is_signing = false}/>
+    <SearchDialog bundle={@bundle} saver={@saver} on.close={@is_signing = false}/>
   }
   <Verdict bundle={@bundle}/>
   for entry in @bundle.entries.reversed() {
     <EntryCard
       entry={entry}
       code={@bundle.code}
+      saver={@saver}
       may_edit={@me.actions.has(:work_at_desk)}
       may_sign={@me.actions.has(:sign_off_search)}
     />

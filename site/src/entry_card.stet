@@ -1,5 +1,4 @@
 // One breakage, with its pieces and everything that has happened to it.
-import calls
 import icons { Icon }
 import ../../share/findings { Status }
 import ../../src/entry { Entry, ShownPiece }
@@ -7,19 +6,17 @@ import ../../src/searches { Outcome }
 import ./named_bundles { NamedBundles, NearbyDialog, state_in }
 import ./needle_drawing { NeedleDrawing, TallyFigures }
 import ./piece_dialogs { LatePieceDialog, StrikeDialog }
+import ./saves { saves_on }
 import ./search_dialog { OutcomeMessage, SearchTogetherDialog }
 import ./words
 
 // `code` is the bundle whose screen this is on.
-pub view EntryCard(entry: Entry, code: Str, may_edit: Bool, may_sign: Bool) {
+pub view EntryCard(entry: Entry, code: Str, saver: saves_on, may_edit: Bool, may_sign: Bool) {
   var is_adding = false
   var is_naming = false
   var is_signing = false
   var outcome: Outcome? = none
   var struck_index: Int? = none
-
-  // In a dialog, this would miss a change that came before the dialog opened.
-  live decision = calls.deciding_on(entry)
 
   <article class="card stack entry">
     <header class="row">
@@ -72,15 +69,15 @@ pub view EntryCard(entry: Entry, code: Str, may_edit: Bool, may_sign: Bool) {
     }
   </article>
   if @is_adding {
-    <LatePieceDialog entry={entry} seen={@decision.seen} on.close={@is_adding = false}/>
+    <LatePieceDialog entry={entry} saver={saver} on.close={@is_adding = false}/>
   }
   if @is_naming {
-    <NearbyDialog entry={entry} seen={@decision.seen} on.close={@is_naming = false}/>
+    <NearbyDialog entry={entry} saver={saver} on.close={@is_naming = false}/>
   }
   if @is_signing {
     <SearchTogetherDialog
       entry={entry}
-      seen={@decision.seen}
+      saver={saver}
       on.signed={
         @is_signing = false
         @outcome = value
@@ -89,12 +86,7 @@ pub view EntryCard(entry: Entry, code: Str, may_edit: Bool, may_sign: Bool) {
     />
   }
   if @struck_index is some(index) {
-    <StrikeDialog
-      entry={entry}
-      seen={@decision.seen}
-      index={index}
-      on.close={@struck_index = none}
-    />
+    <StrikeDialog entry={entry} saver={saver} index={index} on.close={@struck_index = none}/>
   }
 }
 

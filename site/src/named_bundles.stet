@@ -1,16 +1,21 @@
 // A breakage's sewn and nearby bundles, and the form that adds another.
-import calls { Seen }
 import icons { Icon }
 import widgets/dialog
 import ../../share/findings { BundleState }
+import ../../src/bundles { Bundle }
 import ../../src/entry { Entry, ShownSearch }
-import ../../src/nearby
 import ./fields { Field, FormButtons }
+import ./saves { saves_on }
 import ./words
 
 // It's none if the breakage doesn't name that bundle.
 pub fn state_in(entry: Entry, code: Str) -> BundleState? {
   entry.bundles.first_where(bundle => bundle.code == code)?.state
+}
+
+// The breakages that hold the bundle, oldest first.
+pub fn holding_entries(bundle: Bundle) -> List<Entry> {
+  bundle.entries.filter(entry => state_in(entry, bundle.code) is some(:on_hold))
 }
 
 // The bundles that the breakage holds, in the order named.
@@ -73,7 +78,7 @@ view SearchRecord(search: ShownSearch) {
   </div>
 }
 
-pub view NearbyDialog(entry: Entry, seen: Seen<Entry>, on.close) {
+pub view NearbyDialog(entry: Entry, saver: saves_on, on.close) {
   <dialog.Dialog aria-label="Add a nearby bundle" on.close={on.close()}>
     <h2>"Add a nearby bundle to No. {entry.number}"</h2>
     <p class="muted">
@@ -87,7 +92,7 @@ pub view NearbyDialog(entry: Entry, seen: Seen<Entry>, on.close) {
     <form
       key={entry.number}
       on.submit={
-        await Server.nearby.add(seen, form)
+        await saver.add_nearby(entry, form)
         await on.close()
       }
     >

@@ -1,17 +1,16 @@
 // The forms that add a piece to a breakage, and strike one out.
-import calls { Seen }
 import widgets/dialog
 import ../../src/breakage { Reason }
 import ../../src/entry { Entry }
-import ../../src/pieces
 import ./fields { Field, FormButtons }
 import ./piece_fields { LengthField }
+import ./saves { saves_on }
 
-pub view LatePieceDialog(entry: Entry, seen: Seen<Entry>, on.close) {
+pub view LatePieceDialog(entry: Entry, saver: saves_on, on.close) {
   action add(length: Text, place: Reason) {
     skip if running
 
-    await Server.pieces.add(seen, piece_fields.read_length(length, "length"), place)
+    await saver.add_piece(entry, piece_fields.read_length(length, "length"), place)
     await on.close()
   }
 
@@ -31,7 +30,7 @@ pub view LatePieceDialog(entry: Entry, seen: Seen<Entry>, on.close) {
   </dialog.Dialog>
 }
 
-pub view StrikeDialog(entry: Entry, seen: Seen<Entry>, index: Int, on.close) {
+pub view StrikeDialog(entry: Entry, saver: saves_on, index: Int, on.close) {
   live unsearched = entry.bundles.filter(bundle => bundle.search is none).map(bundle => bundle.code)
 
   <dialog.Dialog aria-label="Strike out a piece" on.close={on.close()}>
@@ -47,7 +46,7 @@ pub view StrikeDialog(entry: Entry, seen: Seen<Entry>, index: Int, on.close) {
     <form
       key={entry.number}
       on.submit={
-        await Server.pieces.strike_out(seen, index, form)
+        await saver.strike_out(entry, index, form)
         await on.close()
       }
     >

@@ -1,5 +1,4 @@
 // The forms with which the compliance officer signs off one bundle, or all of a breakage's.
-import calls { Seen }
 import widgets/dialog
 import widgets/toasts
 import ../../share/findings { Method }
@@ -8,12 +7,13 @@ import ../../src/bundles { Bundle }
 import ../../src/entry { Entry }
 import ../../src/searches { FoundPiece, Outcome }
 import ./fields { FormButtons }
-import ./named_bundles { held_codes, state_in }
+import ./named_bundles { held_codes, holding_entries }
 import ./piece_fields { LengthField }
+import ./saves { saves_on }
 
-pub view SearchDialog(bundle: Bundle, seen: Seen<Bundle>, on.close) {
+pub view SearchDialog(bundle: Bundle, saver: saves_on, on.close) {
   var typed_lengths = Map<Int, Text>()  // by the breakage's number
-  live holding = bundle.entries.filter(entry => state_in(entry, bundle.code) is some(:on_hold))
+  live holding = holding_entries(bundle)
 
   action sign_off(method: Method, note: Note) {
     skip if running
@@ -25,7 +25,7 @@ pub view SearchDialog(bundle: Bundle, seen: Seen<Bundle>, on.close) {
       found.push(FoundPiece { number, length })
     }
 
-    await Server.searches.sign_off(seen, method, note, found)
+    await saver.sign_off(method, note, found)
     toasts.show("The search of {bundle.code} is signed off.", kind: :success)
     await on.close()
   }
@@ -59,13 +59,13 @@ pub view SearchDialog(bundle: Bundle, seen: Seen<Bundle>, on.close) {
   </dialog.Dialog>
 }
 
-pub view SearchTogetherDialog(entry: Entry, seen: Seen<Entry>, on.signed: Outcome, on.close) {
+pub view SearchTogetherDialog(entry: Entry, saver: saves_on, on.signed: Outcome, on.close) {
   live listed = held_codes(entry)
 
   action sign_off(method: Method, note: Note) {
     skip if running
 
-    outcome = await Server.searches.sign_off_together(seen, method, note)
+    outcome = await saver.sign_off_together(entry, method, note)
     await on.signed(outcome)
   }
 
