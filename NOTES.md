@@ -83,6 +83,11 @@ Nobody joins without an invitation, and someone who isn't signed in sees nothing
 - The message names the bundles that were released, and then any that another breakage still holds. It's as of the sign-off, and stays on the breakage's card until the officer leaves that screen.
 - An open form follows its breakage, and keeps what was entered. After the one stop, it can be signed even if only one bundle is left, and is refused if none is.
 
+### Checking a ticket
+- Whenever no form is open on a bundle's screen, a ticket that's scanned or typed opens its own bundle, wherever the focus was. On a phone its verdict is then in view, and the keyboard only opens when the field is touched.
+- A bad code gets a message, and the next scan takes its place, there and on Holds.
+- Until the next bundle's screen has come, the last one's verdict gives way to "Checking B-2…".
+
 ### Codes and equipment
 - Bundle and machine codes are tidied, so "b 1042", "B1042" and "B-១០៤២" are all B-1042. They have Latin letters and digits.
 - At the desk, Enter only picks a machine whose whole code was typed or scanned. For part of a code, choose from the suggestions.

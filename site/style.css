@@ -23,7 +23,8 @@
 .sign-in-again::backdrop { background: var(--background) }
 
 /* Holds */
-.bundle-check { flex-wrap: nowrap; align-items: start }
+.bundle-check { flex-wrap: nowrap; align-items: start; max-width: 26rem }
+.bundle-check .field-error { color: var(--destructive) }
 .holds { display: grid; grid-template-columns: repeat(auto-fill, minmax(min(18rem, 100%), 1fr)); gap: 1rem; padding: 0; list-style: none }
 .hold { height: 100%; align-content: start; border-top: 4px solid var(--destructive-fill); color: inherit; text-decoration: none }
 .hold:hover { background: var(--muted) }

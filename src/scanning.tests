@@ -37,6 +37,7 @@ test "each ticket that's scanned opens its own bundle, unless a form is open" wi
     expect tab.is_visible(typing.code_advice)
     scan(tab, "B-1")
     expect answer(tab) == "Bundle B-1: Clear to move on" and not tab.is_visible(typing.code_advice)
+    expect not tab.screen().contains("??")
 
     tab.click("Add a nearby bundle to No. 1")
     scan(tab, "B-4")

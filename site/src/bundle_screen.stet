@@ -1,13 +1,14 @@
 // One bundle: whether it may move on, and each of its breakages.
 import icons { Icon }
+import router
 import ../../src/bundles { Bundle }
 import ./entry_card { EntryCard }
-import ./layout { Shell }
 import ./saves { saves_on }
 import ./search_dialog { SearchDialog }
+import ./ticket_check { ScanFrame }
 import ../../src/account
 
-view BundleScreen(code: Text) at "/bundles/{code}" in Shell {
+view BundleScreen(code: Text) at "/bundles/{code}" in ScanFrame {
   live me = await Server.account.me()
   live bundle = await Server.bundles.find(code)
   live saver = saves_on(@bundle)
@@ -47,7 +48,12 @@ view BundleScreen(code: Text) at "/bundles/{code}" in Shell {
 }
 
 view Verdict(bundle: Bundle) {
-  if bundle.is_on_hold {
+  // This screen stays until the next has come, and its verdict would be taken for that bundle's.
+  if router.url != router.shown_url() and router.segments() is ["bundles", next] {
+    <Banner tone="unknown" icon={icons.circle_help} heading="Checking {next}…">
+      "Wait for the answer before you move it on."
+    </Banner>
+  } else if bundle.is_on_hold {
     <HoldBanner/>
   } else if bundle.entries.is_empty() {
     <Banner tone="unknown" icon={icons.circle_help} heading="No breakage recorded">

@@ -1,15 +1,13 @@
 // The first screen, which lists every bundle that's on hold.
-import calls
 import icons { Icon }
-import router
 import widgets/relative_time { RelativeTime }
-import ../../share/typing
 import ../../src/account
 import ../../src/entry { Entry }
 import ../../src/holds { Hold }
 import ./entry_card { StatusBadge }
 import ./layout { Shell }
 import ./needle_drawing { NeedleDrawing }
+import ./ticket_check { TicketCheck }
 
 view HoldsScreen() at "/" in Shell {
   live me = await Server.account.me()
@@ -28,7 +26,7 @@ view HoldsScreen() at "/" in Shell {
       <p>"{@board.breakages_today.with_noun("breakage", "breakages")} today"</p>
     </hgroup>
     <div class="row">
-      <BundleCheck/>
+      <TicketCheck/>
       if @me.actions.has(:work_at_desk) {
         <a class="button primary wide-only" href="/desk">
           <Icon name={icons.plus}/>"Record a breakage"
@@ -55,26 +53,6 @@ view HoldsScreen() at "/" in Shell {
       </ul>
     </section>
   }
-}
-
-view BundleCheck() {
-  fn open(ticket: Text) {
-    code = typing.tidy_code(ticket) else fail calls.invalid(typing.code_advice, field: "ticket")
-    router.push("/bundles/{code}")
-  }
-
-  <form class="row bundle-check" role="search" on.submit={open(form)}>
-    <div>
-      <input
-        name="ticket"
-        aria-label="Bundle's ticket"
-        placeholder="Bundle's ticket"
-        required
-        autocomplete="off"
-      />
-    </div>
-    <button>"Check"</button>
-  </form>
 }
 
 view HoldCard(hold: Hold) {
