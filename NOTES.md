@@ -35,6 +35,7 @@ Nobody joins without an invitation, and someone who isn't signed in sees nothing
 - A breakage is saved under the tidy code of each of its bundles, so their tickets always find it.
 - The pieces of a breakage never add up to more than its needle and the tolerance, so a slip such as 83 for 8.3 can't pass as a whole needle.
 - Nobody saves on a breakage that someone else changed on their screen without being stopped once.
+- No screen goes on saying that a held bundle is clear or released.
 
 ### Lengths
 - Only the compliance officer can add or rename a needle type, lower its length, give a machine a shorter needle type, or change the tolerance.
@@ -87,6 +88,8 @@ Nobody joins without an invitation, and someone who isn't signed in sees nothing
 - Whenever no form is open on a bundle's screen, a ticket that's scanned or typed opens its own bundle, wherever the focus was. On a phone its verdict is then in view, and the keyboard only opens when the field is touched.
 - A bad code gets a message, and the next scan takes its place, there and on Holds.
 - Until the next bundle's screen has come, the last one's verdict gives way to "Checking B-2…".
+- Within a minute of losing the server, "Can't check this bundle" replaces "Clear to move on" or "No breakage recorded", and "Can't check the holds" replaces "No bundle is on hold". Neither can be dismissed, and each goes once the screen has caught up. "On hold" stays.
+- After Back or Forward, a screen says the same until the server has answered.
 
 ### Codes and equipment
 - Bundle and machine codes are tidied, so "b 1042", "B1042" and "B-១០៤២" are all B-1042. They have Latin letters and digits.

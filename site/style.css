@@ -58,6 +58,7 @@
 .verdict h2 { font-size: 1.5rem; color: inherit }
 .verdict p { max-width: 44rem }
 .verdict.held { background: var(--destructive-fill); color: var(--destructive-foreground) }
+.verdict.stale { background: var(--warning-soft); color: var(--warning) }
 .verdict.clear { background: var(--success-soft); color: var(--success) }
 
 /* A bundle's breakages and searches */

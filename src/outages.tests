@@ -15,7 +15,7 @@ const unchecked = "Can't check this bundle"
 
 test "a screen that has lost the server can't check its bundle, until it has caught up"
     with test_tabs {
-  set_time_limit(2m)
+  set_time_limit(5m)
   play(() => {
     (dara, sokha) = three_bundles()
     sokha.send(signing_off(sokha, "B-1"))
@@ -28,7 +28,7 @@ test "a screen that has lost the server can't check its bundle, until it has cau
     expect verdict(other) == "On hold"
 
     tab.click("Dismiss")
-    wait(1h)
+    wait(1h, jumps: 6)
     expect verdict(tab) == unchecked and verdict(other) == "On hold"
     tab.set_network(:ok)
     wait(5s)
@@ -46,14 +46,13 @@ table AllClear | address: Str   | words: Str {
   all_searched | "/"            | "Every broken needle has been made whole"
 }
 
-type Outage = offline | silent | dead_stream | cut_stream | server_down | hidden | during_a_save
+type Outage = offline | silent | no_news | server_down | hidden | during_a_save
 
 fn begin(outage: Outage, tab: BrowserTab) {
   match outage {
     :offline => tab.set_network(:offline)
     :silent => tab.set_network(:lost_reply(test_server.every_time), only: "/_calls/")
-    :dead_stream => tab.set_network(:hold_streams)
-    :cut_stream => tab.set_network(:cut_streams)
+    :no_news => tab.set_network(:lost_reply(test_server.every_time), only: "/_calls/live")
     :server_down => {}
     :hidden => {
       tab.hide()

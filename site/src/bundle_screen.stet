@@ -3,6 +3,7 @@ import icons { Icon }
 import router
 import ../../src/bundles { Bundle }
 import ./entry_card { EntryCard }
+import ./freshness { freshness }
 import ./saves { saves_on }
 import ./search_dialog { SearchDialog }
 import ./ticket_check { ScanFrame }
@@ -12,7 +13,12 @@ view BundleScreen(code: Text) at "/bundles/{code}" in ScanFrame {
   live me = await Server.account.me()
   live bundle = await Server.bundles.find(code)
   live saver = saves_on(@bundle)
+  live contact = freshness()
   var is_signing = false
+
+  task check {
+    await @contact.keep_checking(() => await Server.bundles.find(code) == @bundle)
+  }
 
   <title>"Bundle {@bundle.code}"</title>
   <header>
@@ -35,7 +41,7 @@ view BundleScreen(code: Text) at "/bundles/{code}" in ScanFrame {
   if @is_signing {
     <SearchDialog bundle={@bundle} saver={@saver} on.close={@is_signing = false}/>
   }
-  <Verdict bundle={@bundle}/>
+  <Verdict bundle={@bundle} is_stale={@contact.is_stale}/>
   for entry in @bundle.entries.reversed() {
     <EntryCard
       entry={entry}
@@ -47,7 +53,7 @@ view BundleScreen(code: Text) at "/bundles/{code}" in ScanFrame {
   }
 }
 
-view Verdict(bundle: Bundle) {
+view Verdict(bundle: Bundle, is_stale: Bool) {
   // This screen stays until the next has come, and its verdict would be taken for that bundle's.
   if router.url != router.shown_url() and router.segments() is ["bundles", next] {
     <Banner tone="unknown" icon={icons.circle_help} heading="Checking {next}…">
@@ -55,6 +61,10 @@ view Verdict(bundle: Bundle) {
     </Banner>
   } else if bundle.is_on_hold {
     <HoldBanner/>
+  } else if is_stale {
+    <Banner tone="stale" icon={icons.wifi_off} heading="Can't check this bundle">
+      "This screen has lost the server, and the bundle may have been held since. Keep it back until the screen catches up."
+    </Banner>
   } else if bundle.entries.is_empty() {
     <Banner tone="unknown" icon={icons.circle_help} heading="No breakage recorded">
       "The log has nothing under {bundle.code}. Check that this is the code on the bundle's ticket."

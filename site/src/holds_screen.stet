@@ -5,6 +5,7 @@ import ../../src/account
 import ../../src/entry { Entry }
 import ../../src/holds { Hold }
 import ./entry_card { StatusBadge }
+import ./freshness { freshness }
 import ./layout { Shell }
 import ./needle_drawing { NeedleDrawing }
 import ./ticket_check { TicketCheck }
@@ -12,15 +13,24 @@ import ./ticket_check { TicketCheck }
 view HoldsScreen() at "/" in Shell {
   live me = await Server.account.me()
   live board = await Server.holds.board()
+  live contact = freshness()
+
+  task check {
+    run while @board.holds.is_empty()
+
+    await @contact.keep_checking(() => (await Server.holds.board()).holds.is_empty())
+  }
 
   <title>"Holds"</title>
   <header>
     <hgroup>
       <h1>
-        if @board.holds.is_empty() {
-          "No bundle is on hold"
-        } else {
+        if not @board.holds.is_empty() {
           "{@board.holds.size.with_noun("bundle", "bundles")} on hold"
+        } else if @contact.is_stale {
+          "Can't check the holds"
+        } else {
+          "No bundle is on hold"
         }
       </h1>
       <p>"{@board.breakages_today.with_noun("breakage", "breakages")} today"</p>
@@ -37,7 +47,11 @@ view HoldsScreen() at "/" in Shell {
   if @board.latest.is_empty() {
     <GettingStarted may_invite={@me.actions.has(:manage_people)}/>
   } else {
-    if @board.holds.is_empty() {
+    if @board.holds.is_empty() and @contact.is_stale {
+      <p class="alert warning">
+        "This screen has lost the server, and a bundle may have been held since."
+      </p>
+    } else if @board.holds.is_empty() {
       <p class="alert success">
         "Every broken needle has been made whole, or its bundles have been searched."
       </p>
