@@ -1,4 +1,5 @@
 // The form that signs off a breakage's bundles together. searches.tests has the server's side.
+import calls { Seen }
 import test_tabs { BrowserTab, css }
 import server/scenarios { TestClient, wait }
 import ../share/lengths { PieceLength }
@@ -186,6 +187,33 @@ test "the message doesn't release a bundle that another breakage holds" with tes
     tab.click("I searched every garment in this bundle")
     tab.click(sign)
     expect verdict(tab) == "Clear to move on"
+  })
+}
+
+const b3_held: List<Text> = [
+  "Released B-1 and B-2.",
+  "B-3 is still on hold for another breakage, so leave its tag on.",
+]
+
+fn sign_all(tab: BrowserTab) {
+  tab.click("Sign off all 3 bundles")
+  fill_in(tab)
+  tab.click(sign)
+}
+
+test "the message follows a bundle that's held again, and then released" with test_tabs {
+  play(() => {
+    (dara, sokha) = three_bundles()
+    tab = sokha.open_tab("/bundles/B-1")
+    sign_all(tab)
+    expect messages(tab) == ["Released B-1, B-2 and B-3."]
+    break_needle(dara, "B-3", [30])
+    wait(3s)
+    expect messages(tab) == b3_held
+    second = Seen.of(dara.send(Server.bundles.find("B-3")).entries[1])
+    dara.send(Server.pieces.add(second, 8, "On the floor"))
+    wait(3s)
+    expect messages(tab) == ["Released B-1, B-2 and B-3."]
   })
 }
 
