@@ -1,11 +1,11 @@
 // The form that signs off a breakage's bundles together. searches.tests has the server's side.
 import calls { Seen }
 import test_tabs { BrowserTab, css }
-import server/scenarios { TestClient, wait }
+import server/scenarios { TestClient, becomes_true, consistently, wait }
 import ../share/lengths { PieceLength }
 import ./account { signed_in }
 import ./bundles { verdict }
-import ./desk { break_needle }
+import ./desk { break_needle, is_held }
 import ./holds
 import ./main { play }
 import ./nearby { held, naming, three_bundles }
@@ -273,5 +273,66 @@ test "on a phone, the officer can read all 21 codes, and signs for that breakage
     expect 0.0 <= tab.bounding_box(css(".outcome b:first-child")).y < 560.0  // above the nav
     expect search_count(dara, codes[0]) == 21
     expect dara.send(Server.holds.board()).holds.map(hold => hold.bundle) == ["B-1", "B-2", "B-3"]
+  })
+}
+
+// ## The message, as the holds change
+
+type Which = Int where 1 <= it <= 3
+type Event = broken(Which) | searched(Which) | outage(Which)
+
+const signed_codes: List<Text> = ["B-1", "B-2", "B-3"]
+
+// The codes that the message calls released, and those that it says are on hold.
+fn sorted_codes(tab: BrowserTab) -> (List<Text>, List<Text>) {
+  lines = messages(tab)
+  (
+    signed_codes.filter(
+      code => lines.any(line => line.contains("Released") and line.contains(code))
+    ),
+    signed_codes.filter(
+      code => lines.any(line => line.contains("on hold") and line.contains(code))
+    ),
+  )
+}
+
+fn sorted_by_holds(client: TestClient) -> (List<Text>, List<Text>) {
+  (signed_codes.filter(code => not is_held(client, code)), held(client))
+}
+
+test "the message sorts its bundles by their holds now, and releases none in an outage" (
+  during_lost_reply: Which?,
+  events: [Event; 3],
+) with test_tabs {
+  set_time_limit(5m)
+  play(() => {
+    (dara, sokha) = three_bundles()
+    tab = sokha.open_tab("/bundles/B-1")
+    if during_lost_reply is not none { tab.set_network(:lost_reply(2)) }
+    sign_all(tab)
+    if during_lost_reply is some(which) { break_needle(dara, "B-{which}", [30]) }
+    expect becomes_true(15s, () => sorted_codes(tab) != ([], []))
+    expect sorted_codes(tab) == sorted_by_holds(dara)
+
+    for event in events {
+      match event {
+        :broken(which) => break_needle(dara, "B-{which}", [30])
+        :searched(which) => if is_held(dara, "B-{which}") {
+          sokha.send(signing_off(sokha, "B-{which}"))
+        }
+        :outage(which) => {
+          was_held = held(dara)
+          tab.set_network(:offline)
+          break_needle(dara, "B-{which}", [30])
+          wait(20s)
+          expect sorted_codes(tab) == ([], was_held)
+          tab.set_network(:ok)
+          expect consistently(5s, () => not sorted_codes(tab).0.has("B-{which}"))
+        }
+      }
+
+      wait(3s)
+      expect sorted_codes(tab) == sorted_by_holds(dara)
+    }
   })
 }
