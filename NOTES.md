@@ -81,7 +81,7 @@ Nobody joins without an invitation, and someone who isn't signed in sees nothing
 - A breakage that holds two or more bundles offers the officer "Sign off all 3 bundles", on the screen of any bundle that it names.
 - The form lists the bundles that the breakage holds, in the order named. It needs a method and a tick, and takes no pieces, so a bundle in which one was found is signed off on its own screen first.
 - Each listed bundle gets a search for that breakage alone, with the same method, note, name and time, so one that another breakage holds stays on hold. One that was already searched keeps its search.
-- The message names the bundles that were released, and then any that another breakage still holds. It's as of the sign-off, and stays on the breakage's card until the officer leaves that screen.
+- The message names the bundles that were released, and then any that another breakage still holds. It keeps its bundles, sorts them by their holds now, and stays on the breakage's card until the officer leaves that screen. While the screen has lost the server, it names none as released, and says that it can't check them.
 - An open form follows its breakage, and keeps what was entered. After the one stop, it can be signed even if only one bundle is left, and is refused if none is.
 
 ### Checking a ticket

@@ -31,6 +31,20 @@ export query find(user: User, db: State, now: Now, typed: Text) -> Bundle {
   Bundle(db, viewer, code)
 }
 
+// Those of a breakage's bundles that are on hold, for it or for any other.
+export query held_among(user: User, db: State, now: Now, number: Int) -> List<Text> {
+  claim succeeds == (db.lets_read(user, now) and db.saved_breakage(number) is not none)
+  claim if succeeds {
+    every code: Text {
+      result.has(code) == (db.saved_breakage(number)?.names_bundle(code) == true and db.holds(code))
+    }
+  }
+
+  viewer = db.viewer(user, now)
+  named = db.breakage(viewer, number).bundles.map(bundle => bundle.code)
+  named.filter(code => db.is_on_hold(viewer, code))
+}
+
 // The verdict is the brief's, and the entries are the bundle's breakages, with none left out.
 pub spec fn Bundle.is_true_of(self, db: State) -> Bool {
   @is_on_hold == db.holds(@code)

@@ -155,11 +155,13 @@ def check_largest_sign_off_together(officer):
     with concurrent.futures.ThreadPoolExecutor(16) as pool:
         list(pool.map(lambda _: officer.call("desk/record", slip=whole), range(2_000)))
 
+    assert officer.timed("bundles/held_among", number=number) == codes
     form = {"seen": seen, "method": "both"}
     assert is_refused(officer, "searches/sign_off_together", **form, note="ក" * 501)
     outcome = officer.timed("searches/sign_off_together", **form, note="ក" * 500)
     assert outcome == {"released": codes, "still_held": []}
     assert entry()["status"] == "not_found"
+    assert officer.timed("bundles/held_among", number=number) == []
 
 
 server = start_server()

@@ -47,6 +47,7 @@ view BundleScreen(code: Text) at "/bundles/{code}" in ScanFrame {
       entry={entry}
       code={@bundle.code}
       saver={@saver}
+      is_stale={@contact.is_stale}
       may_edit={@me.actions.has(:work_at_desk)}
       may_sign={@me.actions.has(:sign_off_search)}
     />

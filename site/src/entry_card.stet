@@ -2,20 +2,27 @@
 import icons { Icon }
 import ../../share/findings { Status }
 import ../../src/entry { Entry, ShownPiece }
-import ../../src/searches { Outcome }
 import ./named_bundles { NamedBundles, NearbyDialog, state_in }
 import ./needle_drawing { NeedleDrawing, TallyFigures }
 import ./piece_dialogs { LatePieceDialog, StrikeDialog }
+import ./release_message { ReleaseMessage }
 import ./saves { saves_on }
-import ./search_dialog { OutcomeMessage, SearchTogetherDialog }
+import ./search_dialog { SearchTogetherDialog }
 import ./words
 
 // `code` is the bundle whose screen this is on.
-pub view EntryCard(entry: Entry, code: Str, saver: saves_on, may_edit: Bool, may_sign: Bool) {
+pub view EntryCard(
+  entry: Entry,
+  code: Str,
+  saver: saves_on,
+  is_stale: Bool,
+  may_edit: Bool,
+  may_sign: Bool,
+) {
   var is_adding = false
   var is_naming = false
   var is_signing = false
-  var outcome: Outcome? = none
+  var signed_together: List<Text>? = none
   var struck_index: Int? = none
 
   <article class="card stack entry">
@@ -45,14 +52,16 @@ pub view EntryCard(entry: Entry, code: Str, saver: saves_on, may_edit: Bool, may
       }
       if entry.pieces.is_empty() { <li class="muted">"No pieces were handed in."</li> }
     </ul>
-    if @outcome is some(outcome) { <OutcomeMessage outcome={outcome}/> }
+    if @signed_together is some(signed) {
+      <ReleaseMessage number={entry.number} signed={signed} is_screen_stale={is_stale}/>
+    }
     <NamedBundles
       entry={entry}
       code={code}
       may_sign={may_sign}
       on.sign_off={
         @is_signing = true
-        @outcome = none
+        @signed_together = none
       }
     />
     if may_edit {
@@ -80,7 +89,7 @@ pub view EntryCard(entry: Entry, code: Str, saver: saves_on, may_edit: Bool, may
       saver={saver}
       on.signed={
         @is_signing = false
-        @outcome = value
+        @signed_together = value
       }
       on.close={@is_signing = false}
     />

@@ -12,7 +12,7 @@ import ../../src/bundles { Bundle }
 import ../../src/entry { Entry }
 import ../../src/nearby
 import ../../src/pieces
-import ../../src/searches { FoundPiece, Outcome }
+import ../../src/searches { FoundPiece }
 import ./named_bundles { held_codes, holding_entries }
 import ./noticed { Noticed }
 
@@ -42,11 +42,11 @@ pub helper saves_on(shown: Bundle) {
   }
 
   // `own_marks` is how many the save adds to the breakage.
-  fn save<T: Owned>(entry: Entry, own_marks: Int, send: fn(Seen<Entry>) -> T fails CallError) -> T {
+  fn save(entry: Entry, own_marks: Int, send: fn(Seen<Entry>) fails CallError) {
     seen = @noticed.copy_of(entry) else panic("a breakage is noted as it appears")
 
     // allow(unchecked-edit): this copy has no change that the person hasn't noticed.
-    result = await send(Seen.of(seen)) catch error {
+    await send(Seen.of(seen)) catch error {
       if is_stop(error) {
         await next_draw()  // so that @latest has what came with the refusal
         for changed in @latest.entries.filter(it => it.number == seen.number) { note(changed) }
@@ -56,7 +56,6 @@ pub helper saves_on(shown: Bundle) {
     }
 
     note(seen, own_marks)
-    result
   }
 
   pub fn add_piece(entry: Entry, length: PieceLength, place: Reason) {
@@ -72,12 +71,11 @@ pub helper saves_on(shown: Bundle) {
     await save(entry, if is_new { 1 } else { 0 }, seen => await Server.nearby.add(seen, bundle))
   }
 
-  pub fn sign_off_together(entry: Entry, method: Method, remark: Note) -> Outcome {
-    await save(
-      entry,
-      held_codes(entry).size,
-      seen => await Server.searches.sign_off_together(seen, method, remark),
-    )
+  pub fn sign_off_together(entry: Entry, method: Method, remark: Note) {
+    await save(entry, held_codes(entry).size, seen => {
+      // The reply has the holds as they were then, which may be a while ago.
+      _ = await Server.searches.sign_off_together(seen, method, remark)
+    })
   }
 
   pub fn sign_off(method: Method, remark: Note, found: List<FoundPiece>) {

@@ -5,7 +5,7 @@ import ../../share/findings { Method }
 import ../../src/breakage { Note }
 import ../../src/bundles { Bundle }
 import ../../src/entry { Entry }
-import ../../src/searches { FoundPiece, Outcome }
+import ../../src/searches { FoundPiece }
 import ./fields { FormButtons }
 import ./named_bundles { held_codes, holding_entries }
 import ./piece_fields { LengthField }
@@ -59,14 +59,15 @@ pub view SearchDialog(bundle: Bundle, saver: saves_on, on.close) {
   </dialog.Dialog>
 }
 
-pub view SearchTogetherDialog(entry: Entry, saver: saves_on, on.signed: Outcome, on.close) {
+pub view SearchTogetherDialog(entry: Entry, saver: saves_on, on.signed: List<Text>, on.close) {
   live listed = held_codes(entry)
 
   action sign_off(method: Method, note: Note) {
     skip if running
 
-    outcome = await saver.sign_off_together(entry, method, note)
-    await on.signed(outcome)
+    signed = copy @listed
+    await saver.sign_off_together(entry, method, note)
+    await on.signed(signed)
   }
 
   <dialog.Dialog aria-label="Sign off bundles together" on.close={on.close()}>
@@ -95,39 +96,6 @@ pub view SearchTogetherDialog(entry: Entry, saver: saves_on, on.signed: Outcome,
       <FormButtons submit="Sign off and release" on.cancel={on.close()}/>
     </form>
   </dialog.Dialog>
-}
-
-// This isn't a toast, since the officer takes the tags off by it. It gets the focus because the
-// button that had it has gone.
-pub view OutcomeMessage(outcome: Outcome) {
-  <div
-    class="alert outcome screen-only {if outcome.still_held.is_empty() { "success" } else { "warning" }}"
-    role="status"
-    tabindex="-1"
-    autofocus
-  >
-    if not outcome.released.is_empty() { <p>"Released " <Codes codes={outcome.released}/> "."</p> }
-    if not outcome.still_held.is_empty() {
-      <p>
-        <Codes codes={outcome.still_held}/>
-        if outcome.still_held.size == 1 {
-          " is still on hold for another breakage, so leave its tag on."
-        } else {
-          " are still on hold for other breakages, so leave their tags on."
-        }
-      </p>
-    }
-  </div>
-}
-
-// As in "B-1, B-2 and B-3", with no code broken at its hyphen.
-view Codes(codes: List<Text>) {
-  for i, code in codes key i {
-    if i > 0 {
-      if i == codes.size - 1 { " and " } else { ", " }
-    }
-    <b>{code}</b>
-  }
 }
 
 view Sought(entry: Entry) {
