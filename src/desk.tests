@@ -11,6 +11,7 @@ import ./main { play }
 import ./needles { NeedleDetails }
 import ./people { joined }
 import ./bundles { figures, verdict }
+import ./scanning { scan }
 import ./tolerance
 
 with scenarios
@@ -351,6 +352,24 @@ test "Enter after a nearby bundle moves to the next field, and doesn't send the 
     expect tab.is_focused("Nearby bundle 2")
     tab.press("enter")
     expect tab.is_focused("Note (optional)") and tab.address() == "/desk"
+  })
+}
+
+test "tickets that are scanned after the pieces are nearby bundles, and record nothing"
+    with test_tabs {
+  play(() => {
+    dara = open_desk()
+    (tab, is_short) = (dara.open_tab("/desk"), each(true, false))
+    for entered in ["A-07", "C-1", if is_short { "30" } else { "38" }, "", "C-2", "C-3"] {
+      scan(tab, entered)
+    }
+
+    expect log_of(dara).is_empty() and tab.count(css("dialog")) == 0
+    expect typed_nearby(tab) == ["C-2", "C-3", ""]
+    expect tab.is_visible("8.00 mm is missing, so 3 bundles will be held.") == is_short
+    tab.click("Record the breakage")
+    if is_short { tab.click("Record and hold") }
+    expect tab.texts(css(".named a")) == ["C-1", "C-2", "C-3"]
   })
 }
 
