@@ -373,6 +373,33 @@ test "tickets that are scanned after the pieces are nearby bundles, and record n
   })
 }
 
+test "however the form was filled in, Enter leads from the pieces to the first blank nearby field"
+    with test_tabs {
+  set_time_limit(5m)
+  play(() => {
+    dara = open_desk()
+    tab = dara.open_tab("/desk")
+    pieces: List<Str> =
+      each([], ["1"], ["", "1"], ["1", "1", "1"], List.filled(29, "1"), List.filled(30, "1"))
+    fill_in(tab, "C-1", pieces)
+    (nearby, first_blank): (List<Text>, Int) = each(([], 0), (["C-2"], 1), (["C-2", "C-3"], 0))
+    type_nearby(tab, nearby)
+    if first_blank < nearby.size { tab.type("Nearby bundle {first_blank + 1}", "") }
+
+    // After a length there's a field for the next, unless it was the thirtieth.
+    tab.focus("Piece {max(pieces.size, 1)}")
+    if 0 < pieces.size < 30 {
+      tab.press("enter")
+      expect tab.is_focused("Piece {pieces.size + 1}")
+    }
+
+    tab.press("enter")
+    scan(tab, "C-9")
+    expect typed_nearby(tab)[first_blank] == "C-9"
+    expect log_of(dara).is_empty() and tab.count(css("dialog")) == 0
+  })
+}
+
 test "a bad nearby code, or 21 of them, leaves the form as it was typed, and 20 are accepted"
     with test_tabs {
   set_time_limit(2m)
