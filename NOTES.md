@@ -68,6 +68,7 @@ Nobody joins without an invitation, and someone who isn't signed in sees nothing
 
 ### Nearby bundles
 - At the desk, blank fields, repeats and the sewn bundle's code are dropped. A bad code, or over 20 that remain, refuses the whole form. They're kept with the form, and saved even if the needle is whole.
+- Enter after a piece's length moves to the next piece's field. In a blank one, or the thirtieth, it goes to the first blank nearby bundle's field.
 - Enter in a nearby bundle's field moves to the next one, and from the last, which is always blank, to the note. The verdict says how many bundles will be held, and on a phone it stays in view with its button.
 - A nearby bundle can be added to any breakage later, even a whole or a searched one. Adding one that it already has succeeds and changes nothing, even when it has 20.
 - A bundle's state is "On hold", "Searched" or "No search needed", and is for one breakage. Another may still hold that bundle, which only its own verdict and Holds say.

@@ -285,7 +285,7 @@ test "Enter from a scanner or a caliper moves on, and doesn't send the form" wit
     tab.press("enter")
     expect tab.is_focused("Piece 2")
     tab.press("enter")
-    expect tab.is_focused("Record the breakage") and tab.address() == "/desk"
+    expect tab.is_focused("Nearby bundle 1") and tab.address() == "/desk"
   })
 }
 

@@ -106,7 +106,7 @@ view BreakageForm(machines: List<ListedMachine>, allowed: Tolerance) {
         autocapitalize="characters"
         on.keydown.enter.prevent={Window.focus("piece-0")}
       />
-      <PieceFields typed={edit @draft.pieces}/>
+      <PieceFields typed={edit @draft.pieces} on.done={nearby_fields.focus_first_blank(@draft.nearby)}/>
       <NearbyFields typed={edit @draft.nearby}/>
       <label>
         "Note (optional)"
@@ -127,7 +127,7 @@ view BreakageForm(machines: List<ListedMachine>, allowed: Tolerance) {
       }
       <div class="stack decision">
         if @tally is some(tally) { <Advice tally={tally} nearby_count={@nearby.size}/> }
-        <button id="record" class="primary">"Record the breakage"</button>
+        <button class="primary">"Record the breakage"</button>
       </div>
     </div>
   </form>

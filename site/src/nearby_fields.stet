@@ -28,3 +28,8 @@ pub view NearbyFields(edit typed: Draft<List<Text>>) {
     }
   </div>
 }
+
+pub fn focus_first_blank(typed: Draft<List<Text>>) {
+  index = typed.find_where(field => field.text().is_blank()) else panic("the last field is blank")
+  Window.focus("nearby-{index}")
+}

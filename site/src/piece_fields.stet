@@ -6,15 +6,21 @@ import ../../share/tally { max_pieces }
 import ../../share/typing
 
 // There's always a blank field for the next piece. A caliper that types sends Enter after each
-// length, so that moves on, and doesn't send the form.
-pub view PieceFields(edit typed: Draft<List<Text>>) {
+// length, so that moves on, and doesn't send the form. `on.done` hears it after the last piece.
+pub view PieceFields(edit typed: Draft<List<Text>>, on.done) {
   fn make_room() {
     if @typed.all(it => not it.text().is_blank()) and @typed.size < max_pieces { _ = @typed.add() }
   }
 
   fn move_on(index: Int) {
-    is_last = @typed[index].text().is_blank() or index + 1 == @typed.size
-    if is_last { Window.focus("record") } else { Window.focus("piece-{index + 1}") }
+    if @typed[index].text().is_blank() or index + 1 == max_pieces {
+      on.done()
+      return
+    }
+
+    // A blank field further up has kept this one the last.
+    if index + 1 == @typed.size { _ = @typed.add() }
+    Window.focus("piece-{index + 1}")
   }
 
   <div class="piece-fields">
