@@ -90,6 +90,14 @@ class Tab:
     def reload(self):
         self.load("Page.reload")
 
+    def duplicate(self):
+        """The copy starts with this tab's session storage, as it does from the browser's menu."""
+        earlier = {it["targetId"] for it in self.browser.send("Target.getTargets")["targetInfos"]}
+        self.run("void window.open(location.href)")
+        targets = self.browser.send("Target.getTargets")["targetInfos"]
+        [copy] = [it for it in targets if it["type"] == "page" and it["targetId"] not in earlier]
+        return Tab(self.browser, copy["targetId"])
+
     def close(self):
         self.browser.send("Target.closeTarget", targetId=self.target)
 
