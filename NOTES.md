@@ -36,6 +36,7 @@ Nobody joins without an invitation, and someone who isn't signed in sees nothing
 - The pieces of a breakage never add up to more than its needle and the tolerance, so a slip such as 83 for 8.3 can't pass as a whole needle.
 - Nobody saves on a breakage that someone else changed on their screen without being stopped once.
 - No screen goes on saying that a held bundle is clear or released.
+- An unrecorded desk form is lost only by discarding it, or by the six months' limit.
 
 ### Lengths
 - Only the compliance officer can add or rename a needle type, lower its length, give a machine a shorter needle type, or change the tolerance.
@@ -52,7 +53,7 @@ Nobody joins without an invitation, and someone who isn't signed in sees nothing
 ### Breakages and searches
 - Lengths are in millimeters, to two decimal places. Any length, and the tolerance, can be typed with a comma for the point. A needle is 10 to 100 mm long.
 - The tolerance is for the whole factory. It starts at 0.50 mm, and can be set from 0 to 2 mm. A needle that's short by exactly the tolerance counts as whole.
-- The desk keeps its form on that browser, for that account alone, until it's recorded or discarded. It outlasts a sign-out, but not six months of nobody opening it. A form that comes back says that it isn't recorded yet, and one that's open in another tab is offered to continue.
+- The desk keeps its form on that browser, for that account alone, until it's recorded or discarded. It outlasts a sign-out, but not six months of nobody opening it. A form that comes back says that it isn't recorded yet, and one that's open in another tab is offered to continue, and stays there until it's continued or discarded.
 - A breakage can be recorded with no pieces at all, and has at most 30, counting those that were struck out.
 - A breakage that was recorded under the wrong bundle is recorded again under the right one. The wrong one stays on hold until it's searched, since cancelling an entry would be a way round the hold. So does a nearby bundle that was named by mistake.
 - A piece that turns up later is added to its breakage, even after a search, and the clerk alone can release its bundles in that way.

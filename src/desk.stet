@@ -11,13 +11,14 @@ import ./state { State }
 
 // The desk's form, as it was typed. A blank piece or nearby bundle is a field that wasn't needed.
 // The page sends its whole draft, since only then can it tell, after a lost reply and a reload,
-// that this was recorded.
+// that this was recorded. The defaults are the fields that a new form has.
 pub data Slip {
   machine: Text,
   bundle: Text,
-  pieces: List<Text>,
-  nearby: List<Text> = [],
+  pieces: List<Text> = ["", ""],
+  nearby: List<Text> = [""],
   note: Note,
+  page_id: Text = "",  // This isn't saved. It keeps two tabs' drafts apart (desk_screen.stet).
 }
 
 // Returns the new entry's number. The needle and the tolerance are the server's, and not the

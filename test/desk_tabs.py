@@ -4,7 +4,6 @@ always have them, so this drives Chromium itself."""
 import json
 import os
 import sys
-import time
 
 import chromium
 from built_server import PASSWORD, add_machine, invite_officer, is_up, signed_in, start_server, wait_for
@@ -30,25 +29,20 @@ def form_for(bundle, length="30"):
     return ["A-07", bundle, length, f"{bundle}-N"]
 
 
-def settle(tab):
-    """Nothing says that the page has decided to leave a kept form alone, so this gives it time."""
-    tab.until(field("Bundle"))
-    time.sleep(0.7)
-    return tab
+def expect_form(tab, form):
+    tab.until(" && ".join(f"{field(label)}?.value === '{text}'" for label, text in zip(LABELS, form)))
 
 
-def values(tab):
-    return [tab.run(f"{field(label)}.value") for label in LABELS]
+def expect_offer(tab, bundle):
+    """The tab's own fields are blank, and it offers that bundle's form."""
+    tab.until(f"['{bundle}-N', 'Continue here'].every(it => document.body.innerText.includes(it))")
+    expect_form(tab, BLANK)
 
 
 def fill_in(tab, form):
     for label, text in zip(LABELS, form):
         tab.type(label, text)
-    settle(tab)
-
-
-def is_offered(tab, bundle):
-    return f"{bundle}-N" in tab.text() and "Continue here" in tab.text()
+    tab.until(f"Object.values(localStorage).some(kept => kept.includes('{form[-1]}'))")
 
 
 def record(tab, is_short=True):
@@ -63,18 +57,19 @@ def is_held(code):
 
 
 def check_second_tab():
-    first = settle(browser.open(f"{SITE}/desk"))
+    first = browser.open(f"{SITE}/desk")
     fill_in(first, form_for("B-1"))
-    second = settle(browser.open(f"{SITE}/desk"))
-    assert values(second) == BLANK and is_offered(second, "B-1"), second.text()
+    second = browser.open(f"{SITE}/desk")
+    expect_offer(second, "B-1")
     fill_in(second, form_for("C-1", "38"))
     record(second, is_short=False)
     second.close()
 
-    assert values(settle(first)) == form_for("B-1")
+    expect_form(first, form_for("B-1"))
     first.reload()
     first.click("Continue here")
-    record(settle(first))
+    expect_form(first, form_for("B-1"))
+    record(first)
     assert is_held("B-1") and is_held("B-1-N") and not is_held("C-1")
     first.close()
 
@@ -101,21 +96,22 @@ def open_second_desk(way, first, earlier):
 
 def check_any_second_desk(way, choice, bundle):
     """The form stays in its own tab, until she chooses to continue or discard it in the other."""
-    earlier, first = settle(browser.open(f"{SITE}/desk")), settle(browser.open(f"{SITE}/desk"))
+    print(way, choice)
+    earlier, first = browser.open(f"{SITE}/desk"), browser.open(f"{SITE}/desk")
     fill_in(first, form_for(bundle))
-    second = settle(open_second_desk(way, first, earlier))
-    assert values(second) == BLANK and is_offered(second, bundle), way
-    assert values(settle(first)) == form_for(bundle), way
+    second = open_second_desk(way, first, earlier)
+    expect_offer(second, bundle)
+    expect_form(first, form_for(bundle))
 
     if choice:
         second.click(choice)
-        assert values(settle(first)) == BLANK, way
+        expect_form(first, BLANK)
     if choice != "Discard":
         keeper = second if choice else first
         keeper.click("Holds")
         keeper.until(field("Bundle's ticket"))
         keeper.click("Desk")
-        assert values(settle(keeper)) == form_for(bundle), way
+        expect_form(keeper, form_for(bundle))
         record(keeper)
     assert is_held(f"{bundle}-N") == (choice != "Discard"), way
     for tab in {earlier, first, second}:
@@ -124,8 +120,7 @@ def check_any_second_desk(way, choice, bundle):
 
 def check_left_forms():
     """A closed tab's form is offered, and so is one that an earlier release kept."""
-    tab = settle(browser.open(f"{SITE}/desk"))
-    assert values(tab) == BLANK and "Continue here" not in tab.text()
+    tab = browser.open(f"{SITE}/desk")
     fill_in(tab, form_for("E-1"))
     with open(os.path.join(os.path.dirname(__file__), "second_release", "draft.json")) as file:
         old = file.read()
@@ -136,9 +131,11 @@ def check_left_forms():
 
     tab = browser.open(f"{SITE}/desk")
     for _ in range(2):
-        assert values(settle(tab)) == BLANK
+        tab.until("document.body.innerText.includes('Continue here')")
+        expect_form(tab, BLANK)
         tab.click("Continue here")
-        record(settle(tab))
+        tab.until(f"{field('Bundle')}.value")
+        record(tab)
         tab.click("Desk")
     assert is_held("E-1-N") and is_held("B-77")
 

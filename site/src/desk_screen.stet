@@ -1,7 +1,9 @@
 // The needle desk's form. It compares the pieces with the needle as the clerk types.
+import browser
 import calls
 import drafts
 import editing { Draft }
+import page
 import router
 import widgets/dialog
 import ../../share/lengths { Tolerance }
@@ -45,10 +47,18 @@ view DeskScreen() at "/desk" in Shell {
   }
 }
 
-const blank_slip = Slip { machine: "", bundle: "", pieces: ["", ""], nearby: [""], note: "" }
+// On plain http, Stet can't tell that a kept form is open in another tab, and would take it from
+// there. If the form began with a different preset, Stet only offers it. So on plain http, each
+// page presets an id of its own.
+var page_id: Text? = page.uuid()
+
+task trust_secure_tabs {
+  if window.is_secure_context { @page_id = none }
+}
 
 view BreakageForm(machines: List<ListedMachine>, allowed: Tolerance) {
-  var draft = Draft.of(blank_slip)
+  var draft =
+    Draft<Slip>.blank().preset((edit slip) => if @page_id is some(id) { slip.page_id.set(id) })
   live machine = machines.first_where(it => typing.tidy_code(@draft.machine.text()) == it.code)
   live pieces = @draft.pieces.filter_map(typed => typing.read_length(typed.text()))
   live tally = @machine.map(it => Tally { needle: it.length, tolerance: allowed, pieces: @pieces })
@@ -106,7 +116,10 @@ view BreakageForm(machines: List<ListedMachine>, allowed: Tolerance) {
         autocapitalize="characters"
         on.keydown.enter.prevent={Window.focus("piece-0")}
       />
-      <PieceFields typed={edit @draft.pieces} on.done={nearby_fields.focus_first_blank(@draft.nearby)}/>
+      <PieceFields
+        typed={edit @draft.pieces}
+        on.done={nearby_fields.focus_first_blank(@draft.nearby)}
+      />
       <NearbyFields typed={edit @draft.nearby}/>
       <label>
         "Note (optional)"
