@@ -142,6 +142,20 @@ test "the last bundle's verdict doesn't stand for one whose answer is slow, and 
   })
 }
 
+test "a ticket that's scanned before the last one's answer has come gets its own" with test_tabs {
+  play(() => {
+    (dara, sokha) = three_bundles()
+    sokha.send(signing_off(sokha, "B-1"))
+    tab = dara.open_tab(each("/bundles/B-9", "/"))
+    tab.set_network(:late_reply(1500ms), only: "bundles/find")
+    tab.focus("Bundle's ticket")
+    scan(tab, "B-1")
+    scan(tab, "B-2")
+    wait(5s)
+    expect answer(tab) == "Bundle B-2: On hold" and not tab.screen().contains("typed")
+  })
+}
+
 test "on a phone, a scanned bundle's verdict is in view, however far the last was scrolled"
     with test_tabs {
   set_time_limit(2m)
