@@ -103,6 +103,8 @@ test "a double click is stopped, and doesn't save with its second half" with tes
     tab.type("Where was it found?", "On the floor")
     tab.double_click("Add the piece")
     expect was_stopped(tab) and missing(dara) == "4.00"
+    tab.click("Cancel")
+    expect not was_stopped(tab)
   })
 }
 

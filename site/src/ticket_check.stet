@@ -5,12 +5,23 @@ import router
 import ../../share/typing
 import ./layout { Shell }
 
+var checked: Text? = none
+
+// Until the last ticket's screen has come, Stet would drop a scan if the form's handler did this,
+// and would ignore any move by the screen that's being left.
+task go_to_bundle {
+  restart on @checked
+
+  code = copy @checked else return
+  @checked = none
+  router.push("/bundles/{code}")
+}
+
 pub view TicketCheck(on.check, ...input) {
   // The next scan mustn't be added to this one, so a bad code is selected, and a good one erased.
   fn open(ticket: Text) {
     ticket_field().select()
-    code = typing.tidy_code(ticket) else fail calls.invalid(typing.code_advice, field: "ticket")
-    router.push("/bundles/{code}")
+    @checked = typing.tidy_code(ticket) else fail calls.invalid(typing.code_advice, field: "ticket")
   }
 
   <form
