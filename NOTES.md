@@ -88,7 +88,7 @@ Nobody joins without an invitation, and someone who isn't signed in sees nothing
 
 ### Checking a ticket
 - Whenever no form is open on a bundle's screen, a ticket that's scanned or typed opens its own bundle, wherever the focus was. On a phone its verdict is then in view, and the keyboard only opens when the field is touched.
-- A bad code gets a message, and the next scan takes its place, there and on Holds.
+- A bad code gets a message, and the next scan takes its place, there and on Holds. A scan that's half typed on Holds just as a bundle's screen arrives is quoted in a notice, and has to be made again.
 - Until the next bundle's screen has come, the last one's verdict gives way to "Checking B-2…".
 - Within a minute of losing the server, "Can't check this bundle" replaces "Clear to move on" or "No breakage recorded", and "Can't check the holds" replaces "No bundle is on hold". Neither can be dismissed, and each goes once the screen has caught up. "On hold" stays.
 - After Back or Forward, a screen says the same until the server has answered.

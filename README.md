@@ -4,6 +4,7 @@ A garment factory's broken needle log. It holds back the bundle of clothing that
 
 - **The clerk** enters the machine, the bundle, each piece's length and up to 20 nearby bundles. The needle is drawn to scale as they type. If it's short, those bundles go on hold, with a tag to print for each. The form is kept until it's recorded.
 - **The compliance officer** sees every held bundle, and signs off the search of each. If nothing was found, one form signs off all that a breakage holds.
+- **Anyone who is signed in** can scan one ticket after another, and see whether each bundle may move on. A screen that has lost the server says that it can't check.
 - **A visiting inspector** reads the log, a monthly report and every change to the checks, and can download a spreadsheet, until their visit ends.
 - **An admin** invites those people, and can't release a bundle.
 
@@ -48,7 +49,8 @@ These are proved of the server. What the page does is only tested. A needle is *
 - A search, a piece, a striking out or a nearby bundle is only saved on a breakage that still matches the page's copy of it. But an open page follows other people's changes, so that doesn't show that the person noticed one. Stopping them once to look again is the page's job, and is only tested.
 - One bundle's sign-off covers only the breakages that the page had as holding it. It releases that bundle, and releases another only if the pieces found make whole every needle that held it.
 - Signing off a breakage's bundles together gives each one that the page had as held its own search, with the same method, note, name and time. Nothing else in the log changes. If it's refused, no bundle gets a search.
-- That releases each of those bundles unless another breakage holds it, and changes no other hold. The reply says exactly which were released at that moment, and which were still on hold. Their order, and the message on the screen, are only tested.
+- That releases each of those bundles unless another breakage holds it, and changes no other hold. The reply says exactly which were released at that moment, and which were still on hold. Their order is only tested.
+- When the message on the screen asks which of a breakage's bundles are on hold now, the answer has exactly those. That the page keeps asking, and sorts the message by it, is only tested.
 - There's no other way to save a search than those two.
 - Adding or striking out a piece changes no hold but those of its breakage's unsearched bundles.
 - A nearby bundle that's added later is on hold if the needle is short, and no other hold changes. Adding one that the breakage already has changes nothing.
@@ -63,6 +65,8 @@ A change is refused if it gives two needle types the same name, or writes in the
 ## What's only tested
 - **That valid work is accepted,** other than recording a breakage and the two answers above. The tests have each person do their job through the page, and compare the desk's and the officer's mutations with a plain model (src/model.tests).
 - **All that the page does,** including that it draws those answers and sends back what it showed, that the desk keeps its form, and that its verdict stays in view on a phone. So are the tags, the Log screen's rows and search, the spreadsheet, the report and the wording of the log of changes.
+- **Scanners and outages.** A ticket is scanned after each thing that can be done on a bundle's screen, and while the last answer is slow (src/scanning.tests). Each screen that says a bundle is clear is tried in six kinds of outage (src/outages.tests). No real scanner or phone was used.
+- **Plain http.** A script opens a second desk in Chromium in five ways, and checks that the first one's form stays (test/desk_tabs.py).
 - **People who act at once.** Six calls from one screen, six from the screens of neighboring bundles, and six that include signing off together, are each tried in all 720 orders. Through the real server, three people work on two bundles that share breakages, and a sign-off races a dismissal, each in hundreds of runs (src/races.tests). The stop for someone else's change is compared with a model, over drawn orders of changes, saves, waits and slow replies (src/stops.tests). Other tests lose replies, and crash the server.
 - **Signing in, passwords and secrets.** Each role calls every route. No reply may depend on an email address unless it's to an admin, or on a breakage if it's to someone whose access has ended (src/access.tests).
 - **Old data.** The server is started on small stores that the first and second releases saved, and the desk on a form that the second kept (test/, src/main.tests and src/desk.tests).
@@ -74,7 +78,7 @@ It can't tell whether a length was measured honestly, a bundle was really search
 ## The code
 Start at src/breakage.stet, which says when a bundle is held. src/old_breakage.stet reads what earlier releases saved. src/state.stet has the tables, which are private, src/access.stet is the only way to read them, and src/rules.stet says how they may change. Most other files in src/ export what the screens in site/src/ call, and share/ has what both sides use.
 
-The page uses Stet's look, data table, dialogs, toasts, menus, combobox and saved drafts. People, a needle's pieces and its bundles are plain lists, since they're short and aren't sorted or filtered. The machine's field is a `Combobox` and not a `SearchableSelect`, so that a code can be scanned or typed in any spelling. Nearby bundles are plain fields and not a `MultiSelect`, since Enter has to move to the next field, and a half-typed code has to be kept with the form. The message that names the released bundles is on the breakage's card and isn't a toast, since a toast that stayed while the tags came off would cover a phone's nav, and outlast the session. Stet has no part for charts, so the report draws its own bars.
+The page uses Stet's look, data table, dialogs, toasts, menus, combobox and saved drafts. People, a needle's pieces and its bundles are plain lists, since they're short and aren't sorted or filtered. The machine's field is a `Combobox` and not a `SearchableSelect`, so that a code can be scanned or typed in any spelling. Nearby bundles are plain fields and not a `MultiSelect`, since Enter has to move to the next field, and a half-typed code has to be kept with the form. The message that names the released bundles is on the breakage's card and isn't a toast, since a toast that stayed while the tags came off would cover a phone's nav, and outlast the session. A scan is caught by a listener of the page's own and not by widgets/shortcuts, which matches a list of commands and can't take free text. The stop for someone else's change is in site/src/saves.stet and doesn't use `calls.deciding_on`, which forgets an old change. Stet has no part for charts, so the report draws its own bars.
 
 ## Putting it online
 For a hosting service, run `stet release --verify --target x86_64-linux-gnu` and then `stet deploy docker`, which adds a Dockerfile and out/backup. Ship everything in out/, and give it these settings. `stet doc DEPLOY BACKUPS` has the rest.
