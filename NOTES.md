@@ -27,7 +27,7 @@ Nobody joins without an invitation, and someone who isn't signed in sees nothing
 - A bundle is never taken off a breakage, and once it's searched for a breakage, that breakage never holds it again.
 - Only the compliance officer can sign off a search, of one bundle or of several together, and only in their own name.
 - When bundles are signed off together, every one that the form listed gets its own search, or none does.
-- The officer is never told that a bundle was released if the sign-off left it on hold.
+- The officer is never told that a bundle was released while it has stayed on hold since the sign-off.
 - A search is of one bundle, and is only signed on a breakage that holds that bundle.
 - A search covers only the breakages that the officer was shown as holding the bundle. One that names it later holds it again.
 - A piece that was there when any of its breakage's searches was signed is never struck out. Adding or striking out another only changes the holds of that breakage's unsearched bundles.
