@@ -8,7 +8,7 @@ A garment factory's broken needle log. It holds back the bundle of clothing that
 - **A visiting inspector** reads the log, a monthly report and every change to the checks, and can download a spreadsheet, until their visit ends.
 - **An admin** invites those people, and can't release a bundle.
 
-NOTES.md has the rules.
+The tolerance starts at 0.50 mm. Dates and times are Cambodia's, wherever the reader is. NOTES.md has the rest of the rules.
 
 ## Starting it
 
@@ -71,6 +71,11 @@ A change is refused if it gives two needle types the same name, or writes in the
 - **Signing in, passwords and secrets.** Each role calls every route. No reply may depend on an email address unless it's to an admin, or on a breakage if it's to someone whose access has ended (src/access.tests).
 - **Old data.** The server is started on small stores that the first and second releases saved, and the desk on a form that the second kept (test/, src/main.tests and src/desk.tests).
 - **Size.** A script runs 20,000 breakages with their nearby bundles, and a restart, through the built server, and then the longest searches, filters and forms, including a sign-off of 21 bundles together.
+
+## Limits
+- A very long spreadsheet fails with "Something went wrong." With no notes, it worked at 420,000 rows and failed at 525,000. Choosing fewer dates works.
+- On Holds, the time that shows on pointing at an age is the reader's own, and not Cambodia's.
+- After a crash, the server starts on a data file that was then cut short, without the holds that were cut off.
 
 ## What it can't know
 It can't tell whether a length was measured honestly, a bundle was really searched, or every nearby bundle was named. It shows the name and number of whoever said so, and when. An admin can make anyone the compliance officer, including a second account of their own, and can demote or disable another admin. Inspectors see all of that under Changes, where numbers tell apart two accounts that have the same name. The first release's entries there have only a name for the person whose access changed.
