@@ -2,17 +2,18 @@ import calls { Edit }
 import server/access_test { Customer }
 import server/scenarios { anonymous }
 import server/two_worlds
-import ./account { signed_in }
-import ./desk { break_needle, recording }
-import ./machines { add_two_machines }
+import ./machines
 import ./main { play }
 import ./nearby
-import ./people { invited, joined }
-import ./pieces { first_entry }
-import ./searches { signing_off, signing_together }
+import ./people
+import ./pieces
+import ./searches
 import ./tolerance
 import ./report
 import ./holds
+import ./helpers/accounts { end_of_visit, invited, joined, signed_in }
+import ./helpers/factories { add_two_machines }
+import ./helpers/records { break_needle, first_entry, recording, signing_off, signing_together }
 
 // Everyone works on the same records, so this tests the roles. It finds each export by itself.
 test "each route refuses the roles that may not use it" with scenarios {
@@ -98,7 +99,7 @@ fn set_up_users(name: Str) -> Customer {
   (admin, officer) = (signed_in("admin"), joined("officer-{name}", :officer))
   (clerk, inspector) = (joined("clerk-{name}", :clerk), joined("inspector-{name}", :inspector))
   break_needle(clerk, "B-1", [30])
-  _ = clerk.send(Server.report.monthly(people.end_of_visit.year_month()))
+  _ = clerk.send(Server.report.monthly(end_of_visit.year_month()))
 
   // The test can't make up these calls by itself.
   break_needle(clerk, "S-{name}", [30], ["N-{name}"])

@@ -1,19 +1,13 @@
 import test_tabs { BrowserTab, css, open_blank_tab }
 import server/scenarios { becomes_true, wait }
-import ./account { sign_in_by_form }
-import ./desk { break_needle, open_desk }
 import ./main { play }
-import ./nearby { held, three_bundles }
-import ./people { joined }
-import ./pieces { first_entry }
-import ./searches { signing_off }
+import ./pieces
+import ./helpers/accounts { joined, sign_in_by_form }
+import ./helpers/factories { open_desk, three_bundles }
+import ./helpers/records { break_needle, first_entry, held, signing_off }
+import ./helpers/screens { figures, verdict, was_stopped }
 
 with scenarios
-
-pub fn verdict(tab: BrowserTab) -> Text { tab.texts(css(".verdict h2")).join("") }
-
-// The whole needle, the pieces, what's missing and the tolerance.
-pub fn figures(tab: BrowserTab) -> List<Text> { tab.texts(css(".tally dd")) }
 
 fn span(tab: BrowserTab, selector: Str) -> Text {
   "{tab.attribute(css(selector), "x") else "?"}+{tab.attribute(css(selector), "width") else "?"}"
@@ -164,7 +158,7 @@ test "a piece that's added from another bundle's screen stops a search of this o
     fill_in(tab, :sign)
     tab.type("Piece found for No. 1", "4")
     tab.click("Sign off and release")
-    expect tab.has_text(css("body"), "changed since") and first_entry(dara, "B-1").value == changed
+    expect was_stopped(tab) and first_entry(dara, "B-1").value == changed
     expect held(dara) == ["B-1", "B-2", "B-3"] and changed.tally.missing() == 4
   })
 }
@@ -233,7 +227,7 @@ test "no decision is saved until its maker has been told of someone else's chang
 
     fill_in(tab, decision)
     tab.click(decision.sender)
-    expect first_entry(dara, "B-1").value == changed and tab.has_text(css("body"), "changed since")
+    expect first_entry(dara, "B-1").value == changed and was_stopped(tab)
     tab.click(decision.sender)
     expect first_entry(dara, "B-1").value != changed
   })

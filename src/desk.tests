@@ -1,57 +1,18 @@
 import calls { Edit }
 import tasks
 import test_tabs { BrowserTab, css }
-import extra/data_table { Query }
 import server/scenarios { TestClient, anonymous, kill, start, wait }
-import ../share/lengths { PieceLength }
-import ./account { sign_in_by_form, signed_in }
-import ./history { LogRow, Period }
-import ./machines { MachineDetails, add_two_machines }
+import ./machines { MachineDetails }
 import ./main { play }
 import ./needles { NeedleDetails }
-import ./people { joined }
-import ./bundles { figures, verdict }
-import ./scanning { scan }
+import ./bundles
 import ./tolerance
+import ./helpers/accounts { joined, sign_in_by_form, signed_in }
+import ./helpers/factories { open_desk }
+import ./helpers/records { break_needle, is_held, log_of, many_codes, recording }
+import ./helpers/screens { figures, scan, verdict }
 
 with scenarios
-
-// Returns Dara, the clerk, once she has set up two machines.
-pub fn open_desk() -> TestClient {
-  dara = joined("dara", :clerk)
-  add_two_machines(dara)
-  dara
-}
-
-pub fn recording(
-  machine: Str,
-  bundle: Str,
-  pieces: [PieceLength],
-  note: Str,
-  nearby: [Text] = [],
-) -> calls.ExportCall<Int> {
-  Server.desk.record(Slip {
-    machine,
-    bundle,
-    pieces: pieces.map(length => "{length}"),
-    nearby,
-    note,
-  })
-}
-
-// Records a breakage at A-07, whose needle is 38 mm long.
-pub fn break_needle(
-  clerk: TestClient,
-  bundle: Str,
-  take pieces: List<PieceLength>,
-  nearby: [Text] = [],
-) {
-  _ = clerk.send(recording("A-07", bundle, pieces, "", nearby))
-}
-
-pub fn is_held(client: TestClient, bundle: Str) -> Bool {
-  client.send(Server.bundles.find(bundle)).is_on_hold
-}
 
 test "a bundle is held if any of its breakages is short, however its code is typed" {
   play(() => {
@@ -111,9 +72,6 @@ test "a breakage that can't be right is refused, with the reason" {
     expect dara.send(Server.bundles.find("B-1")).entries.is_empty()
   })
 }
-
-// N-1, N-2 and so on.
-pub fn many_codes(count: Int) -> List<Text> { List.filled_by(count, i => "N-{i + 1}") }
 
 test "a bad nearby code, or over 20 that remain, is refused and records nothing" {
   play(() => {
@@ -462,10 +420,6 @@ fn form_values(tab: BrowserTab) -> List<Text> {
 fn type_form(tab: BrowserTab) {
   fill_in(tab, "B-77", ["25,4", "9"])
   tab.type("Note (optional)", "Hit the zip")
-}
-
-fn log_of(client: TestClient) -> List<LogRow> {
-  client.send(Server.history.page(Period {}, Query {})).rows
 }
 
 test "the desk keeps its form through another screen and a reload, until it's recorded"

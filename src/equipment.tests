@@ -4,8 +4,8 @@ import ../share/lengths { Mm }
 import ../share/typing
 import ./main { play }
 import ./needles { NeedleDetails }
-import ./people { joined }
 import ./tolerance
+import ./helpers/accounts { joined }
 
 with scenarios
 

@@ -2,31 +2,16 @@ import calls { Seen }
 import csv
 import test_tabs { BrowserTab, css }
 import server/scenarios { TestClient, wait }
-import ./desk { break_needle, open_desk, recording }
 import ./machines { MachineDetails }
 import ./main { play }
-import ./nearby { naming, three_bundles }
 import ./needles { NeedleDetails }
-import ./people { joined }
-import ./searches { FoundPiece, signing_off }
+import ./searches { FoundPiece }
 import ./bundles
+import ./helpers/accounts { joined }
+import ./helpers/factories { open_desk, record_two_days, three_bundles }
+import ./helpers/records { break_needle, naming, recording, signing_off }
 
 with scenarios
-
-// Records five breakages, and returns the officer. The first is on 1 March. The rest are early on
-// 2 March, when it's still the first in UTC.
-pub fn record_two_days() -> TestClient {
-  (dara, sokha) = (open_desk(), joined("sokha", :officer))
-  break_needle(dara, "B-1", [30, 7.8])
-  wait(9h)
-  break_needle(dara, "B-2", [26])
-  break_needle(dara, "B-3", [35])
-  _ = dara.send(recording("B-02", "B-4", [31.3], ""))
-  break_needle(sokha, "B-5", [20, 13])
-  sokha.send(signing_off(sokha, "B-2"))
-  sokha.send(signing_off(sokha, "B-3", [FoundPiece { number: 3, length: 3 }]))
-  sokha
-}
 
 fn column(tab: BrowserTab, position: Int) -> List<Text> {
   wait(2s)

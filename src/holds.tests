@@ -1,14 +1,13 @@
 import calls { Seen }
 import test_tabs { BrowserTab, css }
 import server/scenarios { becomes_true, wait }
-import ./account { signed_in }
-import ./bundles { verdict }
-import ./desk { break_needle, open_desk }
+import ./bundles
 import ./main { play }
-import ./nearby { naming, three_bundles }
-import ./people { joined }
 import ./pieces
-import ./searches { signing_off }
+import ./helpers/accounts { joined, signed_in }
+import ./helpers/factories { open_desk, three_bundles }
+import ./helpers/records { break_needle, naming, signing_off }
+import ./helpers/screens { verdict }
 
 with scenarios
 

@@ -1,20 +1,12 @@
 import test_tabs { BrowserTab, css }
 import server/scenarios { TestClient }
-import ./account { signed_in }
 import ./main { play }
 import ./needles { NeedleDetails }
-import ./people { invited, joined }
+import ./people
+import ./helpers/accounts { invited, joined, signed_in }
+import ./helpers/factories { add_two_machines }
 
 with scenarios
-
-// Sets up A-07, whose needle is 38 mm long, and B-02, whose needle is 33.3 mm.
-pub fn add_two_machines(client: TestClient) {
-  officer = joined("malis", :officer)
-  long = officer.send(Server.needles.add(NeedleDetails { name: "DB×1", length: 38 }))
-  short = officer.send(Server.needles.add(NeedleDetails { name: "DC×27", length: 33.3 }))
-  client.send(Server.machines.add("A-07", MachineDetails { line: "Line A", needle_type_id: long }))
-  client.send(Server.machines.add("B-02", MachineDetails { line: "Line B", needle_type_id: short }))
-}
 
 fn rows(tab: BrowserTab) -> List<Text> {
   tab.texts(css(".machines td:nth-child(-n+4)")).chunks(4).map(cells => cells.join(" | "))

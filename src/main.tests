@@ -2,12 +2,12 @@
 import csv
 import extra/data_table { Query }
 import server/scenarios { kill, start }
-import ./account { signed_in }
 import ./changes
 import ./history { Period }
 import ./holds
-import ./people { joined }  // so that stet eval has it
-import ./pieces { first_entry }
+import ./pieces
+import ./helpers/accounts { joined, signed_in }
+import ./helpers/records { first_entry }
 
 // Starts the server and runs a scene. It begins on 1 March 2027, at 16:00 in Cambodia.
 pub fn play(scene: fn()) { play_from([], scene) }

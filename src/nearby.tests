@@ -1,30 +1,16 @@
 import tasks
 import server/scenarios { TestClient, kill, start, wait }
 import ../share/findings { BundleState, Status }
-import ./desk { break_needle, is_held, many_codes, open_desk }
 import ./main { play }
-import ./people { joined }
-import ./pieces { first_entry }
-import ./searches { FoundPiece, signing_off }
+import ./pieces
+import ./searches { FoundPiece }
+import ./helpers/accounts { joined }
+import ./helpers/factories { open_desk, three_bundles }
+import ./helpers/records {
+  break_needle, first_entry, held, is_held, many_codes, naming, signing_off,
+}
 
 with scenarios
-
-// Returns Dara and Sokha, once No. 1 is 8 mm short in B-1, with B-2 and B-3 nearby.
-pub fn three_bundles() -> (TestClient, TestClient) {
-  (dara, sokha) = (open_desk(), joined("sokha", :officer))
-  break_needle(dara, "B-1", [30], ["b 2", "B-៣", "B2", "B-1"])
-  (dara, sokha)
-}
-
-// The call that adds a nearby bundle to B-1's first breakage, as `client` sees it now.
-pub fn naming(client: TestClient, bundle: Str) -> calls.ExportCall<()> {
-  Server.nearby.add(first_entry(client, "B-1"), bundle)
-}
-
-// Those of B-1 to B-9 whose tickets say that they're on hold.
-pub fn held(client: TestClient) -> List<Text> {
-  List.filled_by(9, i => "B-{i + 1}").filter(code => is_held(client, code))
-}
 
 fn standing(client: TestClient, bundle: Str = "B-1") -> (Status, Text) {
   entry = first_entry(client, bundle).value

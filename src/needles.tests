@@ -1,7 +1,7 @@
 import test_tabs { BrowserTab, css }
 import server/scenarios
 import ./main { play }
-import ./people { joined }
+import ./helpers/accounts { joined }
 
 with scenarios
 

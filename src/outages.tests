@@ -2,12 +2,11 @@
 import test_server
 import test_tabs { BrowserTab, css }
 import server/scenarios { becomes_true, consistently, kill, start, wait }
-import ./bundles { verdict }
-import ./desk { break_needle, open_desk }
 import ./main { play }
-import ./nearby { three_bundles }
-import ./people { joined }
-import ./searches { signing_off, signing_together }
+import ./helpers/accounts { joined }
+import ./helpers/factories { open_desk, three_bundles }
+import ./helpers/records { break_needle, signing_off, signing_together }
+import ./helpers/screens { verdict }
 
 with scenarios
 

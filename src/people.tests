@@ -1,31 +1,14 @@
 import tasks
 import test_tabs { css }
 import server/scenarios { TestClient, anonymous, checkpoint, kill, start, wait }
-import ./account { mailed_code, signed_in }
+import ./account
 import ./main { play }
 import ./people
 import ./reset
 import ../share/roles { Role }
 import ./changes
 import ./holds
-
-// A scene's inspectors can read until this day.
-pub const end_of_visit = time.Date { year: 2027, month: 3, day: 3 }
-
-// Returns someone whom the admin has invited, and their account's id.
-pub fn invited(name: Str, role: Role) -> (TestClient, Text) {
-  (admin, since) = (signed_in("admin"), checkpoint())
-  admin.send(Server.people.invite(name, "{name}@example.com", role, end_of_visit))
-  anonymous().send(Server.reset.set_password(mailed_code(name, since), "a-password"))
-  (signed_in(name), id_of(admin, name))
-}
-
-pub fn joined(name: Str, role: Role) -> TestClient { invited(name, role).0 }
-
-fn id_of(staff: TestClient, name: Str) -> Text {
-  everyone = staff.send(Server.people.list())
-  copy (everyone.first_where(it => it.email == "{name}@example.com") else panic("not listed")).id
-}
+import ./helpers/accounts { end_of_visit, id_of, invited, joined, mailed_code, signed_in }
 
 const admin_added = "Added Admin (no. 1) as admin, from the server's settings"
 

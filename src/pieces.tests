@@ -1,17 +1,14 @@
 import tasks
 import test_tabs { BrowserTab, css }
 import server/scenarios { TestClient }
-import ./bundles { figures, verdict }
-import ./desk { break_needle, is_held, open_desk }
 import ./main { play }
-import ./people { joined }
-import ./searches { FoundPiece, signing_off }
+import ./searches { FoundPiece }
+import ./helpers/accounts { joined }
+import ./helpers/factories { open_desk }
+import ./helpers/records { break_needle, first_entry, is_held, signing_off }
+import ./helpers/screens { figures, verdict, was_stopped }
 
 with scenarios
-
-pub fn first_entry(client: TestClient, bundle: Str) -> Seen<Entry> {
-  Seen.of(client.send(Server.bundles.find(bundle)).entries[0])
-}
 
 fn add_piece(tab: BrowserTab, length: Str) {
   tab.click("Add a piece to No. 1")
@@ -125,7 +122,7 @@ test "a form that's open when someone else adds the piece is stopped" with test_
     sokha.send(Server.pieces.add(first_entry(sokha, "B-1"), 4, "On the floor"))
     scenarios.wait(each(0s, 1m))
     tab.click("Add the piece")
-    expect tab.has_text(css("body"), "changed since") and is_held(dara, "B-1")
+    expect was_stopped(tab) and is_held(dara, "B-1")
   })
 }
 
@@ -138,7 +135,7 @@ test "a piece that someone else added just before the form was opened isn't coun
     sokha.send(Server.pieces.add(first_entry(sokha, "B-1"), 4, "Under the plate"))
     scenarios.wait(3s)
     add_piece(tab, "4")
-    expect is_held(dara, "B-1") and tab.has_text(css("body"), "changed since")
+    expect is_held(dara, "B-1") and was_stopped(tab)
   })
 }
 

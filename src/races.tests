@@ -8,15 +8,16 @@ import server/scenarios { TestClient, wait }
 import ../share/lengths { Mm }
 import ../share/roles { Role }
 import ./bundles { Bundle }
-import ./desk { break_needle, open_desk, recording }
 import ./main { play }
 import ./model { Act, Model, Row, found_pieces, position, rows_of }
 import ./nearby
-import ./people { invited, joined }
+import ./people
 import ./pieces
-import ./searches { signing_off }
-import ./account { signed_in }
+import ./searches
 import ./changes
+import ./helpers/accounts { invited, joined, signed_in }
+import ./helpers/factories { open_desk }
+import ./helpers/records { break_needle, recording, signing_off }
 
 with scenarios
 

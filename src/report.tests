@@ -1,14 +1,13 @@
 import test_tabs { css }
 import extra/data_table { Query }
 import server/scenarios { wait }
-import ./account { signed_in }
-import ./desk { break_needle, open_desk, recording }
-import ./history { Period, record_two_days }
+import ./history { Period }
 import ./main { play }
-import ./people { joined }
-import ./pieces { first_entry }
-import ./searches { signing_off }
+import ./pieces
 import ./machines
+import ./helpers/accounts { joined, signed_in }
+import ./helpers/factories { open_desk, record_two_days }
+import ./helpers/records { break_needle, first_entry, recording, signing_off }
 
 with scenarios
 

@@ -3,21 +3,12 @@ import test_tabs { BrowserTab, css }
 import server/scenarios
 import server/scenarios { consistently, wait }
 import ../share/typing
-import ./bundles { verdict }
-import ./desk { break_needle, many_codes }
 import ./main { play }
-import ./nearby { held, three_bundles }
-import ./searches { signing_off }
+import ./helpers/factories { three_bundles }
+import ./helpers/records { break_needle, held, many_codes, signing_off }
+import ./helpers/screens { scan, verdict }
 
 with scenarios
-
-pub fn scan(tab: BrowserTab, ticket: Str) {
-  for key in ticket.chars {
-    tab.press(if key == ' ' { "space" } else { "{key}" })
-  }
-
-  tab.press("enter")
-}
 
 fn answer(tab: BrowserTab) -> Text { "{tab.texts(css("h1")).join("")}: {verdict(tab)}" }
 

@@ -3,28 +3,22 @@ import tasks
 import test_tabs { BrowserTab, css }
 import extra/data_table { Query }
 import server/scenarios { TestClient, anonymous, checkpoint, kill, start, wait }
-import ./bundles { verdict }
-import ./desk { break_needle, is_held, open_desk, recording }
 import ./holds
 import ./main { play }
-import ./nearby { held, naming, three_bundles }
-import ./people { invited, joined }
-import ./pieces { first_entry }
-import ./account
+import ./people
+import ./pieces
 import ./history { Period }
 import ./reset
 import ./changes
+import ./helpers/accounts { invited, joined, mailed_code, signed_in }
+import ./helpers/factories { open_desk, three_bundles }
+import ./helpers/records {
+  break_needle, first_entry, held, is_held, naming, recording, search_count, signing_off,
+  signing_together,
+}
+import ./helpers/screens { verdict, was_stopped }
 
 with scenarios
-
-// The call that signs off a bundle, as `client` sees it now.
-pub fn signing_off(
-  client: TestClient,
-  bundle: Str,
-  take found: List<FoundPiece> = [],
-) -> calls.ExportCall<()> {
-  Server.searches.sign_off(Seen.of(client.send(Server.bundles.find(bundle))), :both, "", found)
-}
 
 fn begin_search(tab: BrowserTab) {
   tab.click("Sign off a search")
@@ -83,7 +77,7 @@ test "an officer who has been given another role can't sign off a search" {
     break_needle(open_desk(), "B-1", [30])
     (sokha, sokha_id) = invited("sokha", :officer)
     signing = signing_off(sokha, "B-1")
-    account.signed_in("admin").send(Server.people.set_role(sokha_id, :clerk))
+    signed_in("admin").send(Server.people.set_role(sokha_id, :clerk))
     expect sokha.send(signing) fails e and e.kind is :forbidden
   })
 }
@@ -97,7 +91,7 @@ test "a search doesn't cover a needle that broke while its form was open" with t
     break_needle(dara, "B-1", [20])
     wait(each(0s, 1m))
     tab.click("Sign off and release")
-    expect tab.has_text(css("body"), "changed since") and is_held(dara, "B-1")
+    expect was_stopped(tab) and is_held(dara, "B-1")
   })
 }
 
@@ -112,7 +106,7 @@ test "a piece that's typed for a breakage which no longer holds doesn't block th
     dara.send(Server.pieces.add(first_entry(dara, "B-1"), 8, "Brought to the desk"))
     wait(1m)
     tab.click("Sign off and release")
-    expect tab.has_text(css("body"), "changed since")
+    expect was_stopped(tab)
     tab.click("Sign off and release")
     expect tab.texts(css(".entry .badge")) == ["Searched, not found", "Made whole later"]
   })
@@ -189,9 +183,9 @@ test "a second officer with the same name signs under her own number, even after
   play(() => {
     (dara, _) = (open_desk(), joined("sokha", :officer))  // They're no. 2 and no. 4.
     since = checkpoint()
-    account.signed_in("admin").send(Server.people.invite("sokha", "twin@example.com", :officer))
-    anonymous().send(Server.reset.set_password(account.mailed_code("twin", since), "a-password"))
-    twin = account.signed_in("twin")
+    signed_in("admin").send(Server.people.invite("sokha", "twin@example.com", :officer))
+    anonymous().send(Server.reset.set_password(mailed_code("twin", since), "a-password"))
+    twin = signed_in("twin")
     break_needle(dara, "B-1", [30, 1])
     dara.send(Server.pieces.strike_out(first_entry(dara, "B-1"), 1, "Wrong"))
     twin.send(signing_off(twin, "B-1"))
@@ -213,15 +207,6 @@ test "a second officer with the same name signs under her own number, even after
 }
 
 // ## A breakage's bundles together
-
-// The call that signs off all that a bundle's first breakage holds, as `client` sees it now.
-pub fn signing_together(client: TestClient, bundle: Str = "B-1") -> calls.ExportCall<Outcome> {
-  Server.searches.sign_off_together(first_entry(client, bundle), :metal_detector, "One trolley")
-}
-
-pub fn search_count(client: TestClient, bundle: Str = "B-1") -> Int {
-  first_entry(client, bundle).value.bundles.count(it => it.search is not none)
-}
 
 test "bundles that are signed off together each get a search, which lasts through a restart" {
   play(() => {
@@ -292,7 +277,7 @@ test "a sign-off that lists fewer bundles than its breakage holds saves no searc
 test "nobody but the officer can sign off bundles together" {
   play(() => {
     (dara, _) = three_bundles()
-    for person in [copy dara, account.signed_in("admin"), joined("ingrid", :inspector)] {
+    for person in [copy dara, signed_in("admin"), joined("ingrid", :inspector)] {
       expect person.send(signing_together(person)) fails e
         and e.message == "Only the compliance officer can sign off a search."
     }

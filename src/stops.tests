@@ -2,18 +2,18 @@
 import calls { Seen }
 import test_tabs { BrowserTab, css }
 import server/scenarios { TestClient, wait }
-import ./desk { break_needle, open_desk }
 import ./entry { Entry }
 import ./main { play }
-import ./nearby { held, naming, three_bundles }
-import ./people { joined }
-import ./pieces { first_entry }
-import ./searches { signing_off }
+import ./nearby
+import ./pieces
 import ./bundles
+import ./helpers/accounts { joined }
+import ./helpers/factories { open_desk, three_bundles }
+import ./helpers/records { break_needle, first_entry, held, naming, signing_off }
+import ./helpers/screens { was_stopped }
 
 with scenarios
 
-fn was_stopped(tab: BrowserTab) -> Bool { tab.has_text(css("body"), "changed since") }
 fn missing(client: TestClient) -> Text { "{first_entry(client, "B-1").value.tally.missing()}" }
 
 fn add_four(dara: TestClient) {

@@ -3,15 +3,17 @@ import calls { Seen }
 import test_tabs { BrowserTab, css }
 import server/scenarios { TestClient, becomes_true, consistently, wait }
 import ../share/lengths { PieceLength }
-import ./account { signed_in }
-import ./bundles { verdict }
-import ./desk { break_needle, is_held }
+import ./account
+import ./bundles
 import ./holds
 import ./main { play }
-import ./nearby { held, naming, three_bundles }
-import ./people { joined }
-import ./pieces { first_entry }
-import ./searches { search_count, signing_off }
+import ./pieces
+import ./helpers/accounts { joined, signed_in }
+import ./helpers/factories { three_bundles }
+import ./helpers/records {
+  break_needle, first_entry, held, is_held, naming, search_count, signing_off,
+}
+import ./helpers/screens { verdict, was_stopped }
 
 with scenarios
 
@@ -119,7 +121,7 @@ test "a bundle that's named meanwhile stops the form once, and is then listed" w
 
     fill_in(tab)
     tab.click(sign)
-    expect tab.has_text(css("body"), "changed since") and search_count(dara) == 0
+    expect was_stopped(tab) and search_count(dara) == 0
     expect listed(tab) == ["B-1", "B-2", "B-3", "B-4"]
     tab.click(sign)
     expect messages(tab) == ["Released B-1, B-2, B-3 and B-4."] and held(dara).is_empty()
@@ -135,7 +137,7 @@ test "a needle that's made whole meanwhile stops the form, and gets no search" w
     add_piece(dara, 8)
     wait(each(0s, 1m))
     tab.click(sign)
-    expect tab.has_text(css("body"), "changed since")
+    expect was_stopped(tab)
     expect tab.is_visible("No. 1 no longer holds any bundle.") and listed(tab).is_empty()
     tab.click(sign)
     expect tab.has_text(css("dialog"), "nothing to sign off") and messages(tab).is_empty()

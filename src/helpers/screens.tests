@@ -1,0 +1,19 @@
+// Reading what a screen says, and scanning a ticket on it.
+import test_tabs { BrowserTab, css }
+
+pub fn verdict(tab: BrowserTab) -> Text { tab.texts(css(".verdict h2")).join("") }
+
+// The whole needle, the pieces, what's missing and the tolerance.
+pub fn figures(tab: BrowserTab) -> List<Text> { tab.texts(css(".tally dd")) }
+
+// Whether the page says that it stopped a save, for someone else's change.
+pub fn was_stopped(tab: BrowserTab) -> Bool { tab.has_text(css("body"), "changed since") }
+
+// A scanner types the ticket and Enter, wherever the focus is.
+pub fn scan(tab: BrowserTab, ticket: Str) {
+  for key in ticket.chars {
+    tab.press(if key == ' ' { "space" } else { "{key}" })
+  }
+
+  tab.press("enter")
+}
