@@ -13,7 +13,9 @@ import ./report
 import ./holds
 import ./helpers/accounts { end_of_visit, invited, joined, signed_in }
 import ./helpers/factories { add_two_machines }
-import ./helpers/records { break_needle, first_entry, recording, signing_off, signing_together }
+import ./helpers/records {
+  adding_piece, break_needle, first_entry, recording, signing_off, signing_together, striking_out,
+}
 
 // Everyone works on the same records, so this tests the roles. It finds each export by itself.
 test "each route refuses the roles that may not use it" with scenarios {
@@ -36,8 +38,8 @@ test "only an admin can tell what someone's email address is" with scenarios {
 
     // The test can't make up these writes by itself.
     break_needle(bo, "B-1", [30])
-    bo.send(Server.pieces.add(first_entry(bo, "B-1"), 1, "On the floor"))
-    bo.send(Server.pieces.strike_out(first_entry(bo, "B-1"), 1, "Wrong"))
+    bo.send(adding_piece(bo, 1))
+    bo.send(striking_out(bo, 1))
     bo.send(Server.nearby.add(first_entry(bo, "B-1"), "B-2"))
     bo.send(signing_off(bo, "B-1"))
     _ = bo.send(signing_together(bo))

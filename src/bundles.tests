@@ -1,10 +1,10 @@
 import test_tabs { BrowserTab, css, open_blank_tab }
 import server/scenarios { becomes_true, wait }
 import ./main { play }
-import ./pieces
 import ./helpers/accounts { joined, sign_in_by_form }
 import ./helpers/factories { open_desk, three_bundles }
-import ./helpers/records { break_needle, first_entry, held, signing_off }
+import ./helpers/forms { enter_piece, enter_search, sign_off_alone }
+import ./helpers/records { adding_piece, break_needle, first_entry, held, signing_off }
 import ./helpers/screens { figures, verdict, was_stopped }
 
 with scenarios
@@ -80,10 +80,7 @@ test "a piece says where it was found, and the bundles that it releases don't lo
     with test_tabs {
   play(() => {
     tab = three_bundles().1.open_tab("/bundles/B-2")
-    tab.click("Sign off a search")
-    fill_in(tab, :sign)
-    tab.type("Piece found for No. 1", "7.5")
-    tab.click("Sign off and release")
+    sign_off_alone(tab, found: "7.5")
     expect tab.texts(css(".entry .badge")) == ["Searched, all found"]
     for code in ["B-1", "B-3"] {
       tab.click(code)
@@ -131,16 +128,16 @@ test "only a piece that no search signed for has a button, which says what it wo
   play(() => {
     (dara, sokha) = three_bundles()
     sokha.send(signing_off(sokha, "B-1"))
-    dara.send(Server.pieces.add(first_entry(dara, "B-1"), 8, "On the floor"))
+    dara.send(adding_piece(dara, 8))
     tab = dara.open_tab("/bundles/B-1")
     expect tab.count(css(".pieces button")) == 1
     tab.click("Strike out piece 2 of No. 1")
     expect tab.has_text(css("dialog"), "it holds B-2, B-3.")
-    fill_in(tab, :strike)
+    tab.type("Reason", "Wrong")
     tab.click("Strike it out")
     expect states(tab) == ["Searched", "On hold", "On hold"]
 
-    dara.send(Server.pieces.add(first_entry(dara, "B-1"), 3, "On the floor"))
+    dara.send(adding_piece(dara, 3))
     sokha.send(signing_off(sokha, "B-2"))
     tab.reload()
     expect tab.count(css(".pieces li")) == 3 and tab.count(css(".pieces button")) == 0
@@ -152,10 +149,10 @@ test "a piece that's added from another bundle's screen stops a search of this o
     (dara, sokha) = three_bundles()
     tab = sokha.open_tab("/bundles/B-2")
     tab.click("Sign off a search")
-    dara.send(Server.pieces.add(first_entry(dara, "B-1"), 4, "On the floor"))
+    dara.send(adding_piece(dara, 4))
     changed = first_entry(dara, "B-1").value
     wait(each(0s, 1m))
-    fill_in(tab, :sign)
+    enter_search(tab)
     tab.type("Piece found for No. 1", "4")
     tab.click("Sign off and release")
     expect was_stopped(tab) and first_entry(dara, "B-1").value == changed
@@ -181,7 +178,7 @@ test "one press prints a tag for each bundle that a breakage holds, with its own
     tab.click("Back to B-2")
     tab.click("Print 2 hold tags")
     expect tab.texts(css(".hold-tag > h2")) == ["Bundle B-1", "Bundle B-3"]
-    dara.send(Server.pieces.add(first_entry(dara, "B-1"), 8, "On the floor"))
+    dara.send(adding_piece(dara, 8))
     expect becomes_true(15s, () => tab.is_visible("No. 1 holds no bundle."))
     tab.visit("/bundles/B-1/tags/2")
     expect tab.count(css(".hold-tag")) == 0
@@ -197,18 +194,12 @@ table Decision | opener: Str                    | sender: Str {
   sign         | "Sign off a search"            | "Sign off and release"
 }
 
-fn fill_in(tab: BrowserTab, decision: Decision) {
+fn enter_decision(tab: BrowserTab, decision: Decision) {
   match decision {
-    :add => {
-      tab.type("Length", "1")
-      tab.type("Where was it found?", "On the floor")
-    }
+    :add => enter_piece(tab, "1")
     :strike => tab.type("Reason", "Wrong")
     :name_bundle => tab.type("Nearby bundle", "B-9")
-    :sign => {
-      tab.click("By hand")
-      tab.click("I searched every garment in this bundle")
-    }
+    :sign => enter_search(tab)
   }
 }
 
@@ -220,12 +211,12 @@ test "no decision is saved until its maker has been told of someone else's chang
     (tab, decision) = (sokha.open_tab("/bundles/B-1"), each(Decision.all))
     is_open_first = each(true, false)
     if is_open_first { tab.click(decision.opener) }
-    dara.send(Server.pieces.add(first_entry(dara, "B-1"), 4, "Under the plate"))
+    dara.send(adding_piece(dara, 4, "Under the plate"))
     changed = first_entry(dara, "B-1").value
     wait(each(0s, 3s, 1h))
     if not is_open_first { tab.click(decision.opener) }
 
-    fill_in(tab, decision)
+    enter_decision(tab, decision)
     tab.click(decision.sender)
     expect first_entry(dara, "B-1").value == changed and was_stopped(tab)
     tab.click(decision.sender)
@@ -239,7 +230,7 @@ test "someone's own changes don't stop their next decision" with test_tabs {
     tab = joined("sokha", :officer).open_tab("/bundles/B-1")
     for decision in Decision.all {
       tab.click(decision.opener)
-      fill_in(tab, decision)
+      enter_decision(tab, decision)
       tab.click(decision.sender)
     }
 

@@ -9,6 +9,7 @@ import ./bundles
 import ./tolerance
 import ./helpers/accounts { joined, sign_in_by_form, signed_in }
 import ./helpers/factories { open_desk }
+import ./helpers/forms { enter_breakage }
 import ./helpers/records { break_needle, is_held, log_of, many_codes, recording }
 import ./helpers/screens { figures, scan, verdict }
 
@@ -125,17 +126,10 @@ test "a breakage is saved once, and still holds, if the server crashes or its di
 
 // ## Through the page
 
-fn fill_in(tab: BrowserTab, bundle: Str, pieces: [Str]) {
-  tab.type("Machine", "a07")
-  tab.press_in("Machine", "enter")
-  tab.type("Bundle", bundle)
-  for i, piece in pieces { tab.type("Piece {i + 1}", piece) }
-}
-
 test "the desk adds up the pieces as they're typed, and records a whole needle" with test_tabs {
   play(() => {
     tab = open_desk().open_tab("/desk")
-    fill_in(tab, "b 7", ["20,1", "១០"])
+    enter_breakage(tab, "b 7", ["20,1", "១០"])
     expect figures(tab) == ["38.00 mm", "30.10 mm", "7.90 mm", "0.50 mm"]
     expect tab.is_visible("7.90 mm is missing, so the bundle will be held.")
     tab.type("Piece 3", "77")
@@ -155,7 +149,7 @@ test "the desk adds up the pieces as they're typed, and records a whole needle" 
 test "the desk uses the tolerance that the officer has set" with test_tabs {
   play(() => {
     tab = open_desk().open_tab("/desk")
-    fill_in(tab, "B-7", ["37"])
+    enter_breakage(tab, "B-7", ["37"])
     _ = joined("sokha", :officer).send(Server.tolerance.update(Edit.of(0.5, 1)))
     wait(15s)
     expect figures(tab)[3] == "1.00 mm" and tab.is_visible("The pieces make a whole needle.")
@@ -166,7 +160,7 @@ test "the desk asks before it holds a bundle" with test_tabs {
   play(() => {
     dara = open_desk()
     tab = dara.open_tab("/desk")
-    fill_in(tab, "B-7", ["30"])
+    enter_breakage(tab, "B-7", ["30"])
     tab.click("Record the breakage")
     tab.click("Go back")
     expect not is_held(dara, "B-7") and tab.value("Piece 1") == "30"
@@ -179,7 +173,7 @@ test "the desk asks before it holds a bundle" with test_tabs {
 test "a length or a machine that can't be read stops the form" with test_tabs {
   play(() => {
     tab = open_desk().open_tab("/desk")
-    fill_in(tab, "B-7", ["38", "1..5"])
+    enter_breakage(tab, "B-7", ["38", "1..5"])
     tab.click("Record the breakage")
     expect tab.is_visible("Enter millimeters, such as 12.5.") and tab.address() == "/desk"
     tab.type("Piece 2", "")
@@ -237,7 +231,7 @@ test "part of a code suggests machines, and an arrow chooses one" with test_tabs
 test "Enter from a scanner or a caliper moves on, and doesn't send the form" with test_tabs {
   play(() => {
     tab = open_desk().open_tab("/desk")
-    fill_in(tab, "B-7", ["38"])
+    enter_breakage(tab, "B-7", ["38"])
     tab.press_in("Bundle", "enter")
     expect tab.is_focused("Piece 1")
     tab.press("enter")
@@ -251,7 +245,7 @@ test "a breakage is recorded once, whatever the network does" with test_tabs {
   play(() => {
     dara = open_desk()
     tab = dara.open_tab("/desk")
-    fill_in(tab, "B-7", ["38"])
+    enter_breakage(tab, "B-7", ["38"])
     tab.set_network(each(:lost_request(1), :lost_reply(1), :repeat(5s)))
     tab.click("Record the breakage")
     wait(45s)
@@ -273,7 +267,7 @@ fn typed_nearby(tab: BrowserTab) -> List<Text> {
 test "nearby bundles are kept with the form, counted in its verdict, and recorded" with test_tabs {
   play(() => {
     tab = open_desk().open_tab("/desk")
-    fill_in(tab, "B-1", ["30"])
+    enter_breakage(tab, "B-1", ["30"])
     type_nearby(tab, ["b 2", "B-៣", "B2", "B-1"])
     tab.reload()
     expect typed_nearby(tab) == ["b 2", "B-៣", "B2", "B-1", ""] and tab.is_visible(unrecorded)
@@ -291,7 +285,7 @@ test "nearby bundles are kept with the form, counted in its verdict, and recorde
 test "a whole needle's nearby bundles are recorded, and nothing is held" with test_tabs {
   play(() => {
     tab = open_desk().open_tab("/desk")
-    fill_in(tab, "B-7", ["30", "8"])
+    enter_breakage(tab, "B-7", ["30", "8"])
     type_nearby(tab, ["B-8"])
     expect tab.is_visible("The pieces make a whole needle, so no bundle will be held.")
     tab.click("Record the breakage")
@@ -304,7 +298,7 @@ test "Enter after a nearby bundle moves to the next field, and doesn't send the 
     with test_tabs {
   play(() => {
     tab = open_desk().open_tab("/desk")
-    fill_in(tab, "B-7", ["38"])
+    enter_breakage(tab, "B-7", ["38"])
     type_nearby(tab, ["B-8"])
     tab.press_in("Nearby bundle 1", "enter")
     expect tab.is_focused("Nearby bundle 2")
@@ -339,7 +333,7 @@ test "however the form was filled in, Enter leads from the pieces to the first b
     tab = dara.open_tab("/desk")
     pieces: List<Str> =
       each([], ["1"], ["", "1"], ["1", "1", "1"], List.filled(29, "1"), List.filled(30, "1"))
-    fill_in(tab, "C-1", pieces)
+    enter_breakage(tab, "C-1", pieces)
     (nearby, first_blank): (List<Text>, Int) = each(([], 0), (["C-2"], 1), (["C-2", "C-3"], 0))
     type_nearby(tab, nearby)
     if first_blank < nearby.size { tab.type("Nearby bundle {first_blank + 1}", "") }
@@ -364,7 +358,7 @@ test "a bad nearby code, or 21 of them, leaves the form as it was typed, and 20 
   play(() => {
     dara = open_desk()
     tab = dara.open_tab("/desk")
-    fill_in(tab, "B-1", ["30"])
+    enter_breakage(tab, "B-1", ["30"])
     type_nearby(tab, ["ក1"])
     tab.click("Record the breakage")
     expect tab.has_text(css(".nearby-fields"), typing.code_advice)
@@ -393,7 +387,7 @@ test "the verdict and its button stay in view, and don't cover the field that's 
     tab = open_desk().open_tab("/desk")
     (width, height, nav_height) = each((360, 640, 56), (844, 390, 0), (1280, 600, 0))
     tab.resize(width, height)
-    fill_in(tab, "B-1", ["30"])
+    enter_breakage(tab, "B-1", ["30"])
     for i, code in many_codes(20) {
       tab.type("Nearby bundle {i + 1}", code)
       tab.press("enter")
@@ -418,7 +412,7 @@ fn form_values(tab: BrowserTab) -> List<Text> {
 }
 
 fn type_form(tab: BrowserTab) {
-  fill_in(tab, "B-77", ["25,4", "9"])
+  enter_breakage(tab, "B-77", ["25,4", "9"])
   tab.type("Note (optional)", "Hit the zip")
 }
 

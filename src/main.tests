@@ -5,9 +5,8 @@ import server/scenarios { kill, start }
 import ./changes
 import ./history { Period }
 import ./holds
-import ./pieces
 import ./helpers/accounts { joined, signed_in }
-import ./helpers/records { first_entry }
+import ./helpers/records { first_entry, striking_out }
 
 // Starts the server and runs a scene. It begins on 1 March 2027, at 16:00 in Cambodia.
 pub fn play(scene: fn()) { play_from([], scene) }
@@ -69,11 +68,11 @@ test "a piece that the first release added after a search can be struck out, and
   play_from(old_files, () => {
     (clerk, bundle) = (joined("bopha", :clerk), each("B-4", "B-5"))
     for index in 0..2 {
-      striking = Server.pieces.strike_out(first_entry(clerk, bundle), index, "Wrong")
+      striking = striking_out(clerk, index, bundle: bundle)
       expect clerk.send(striking) fails e and e.message.contains("has been signed off")
     }
 
-    clerk.send(Server.pieces.strike_out(first_entry(clerk, bundle), 2, "Wrong"))
+    clerk.send(striking_out(clerk, 2, bundle: bundle))
     kill()
     start([])
     expect first_entry(clerk, bundle).value.status is :not_found
@@ -123,11 +122,11 @@ test "a piece that the second release added after a search can be struck out, an
   play_from(second_files, () => {
     (clerk, (bundle, last)) = (joined("bopha", :clerk), each(("B-4", 3), ("B-5", 2)))
     for index in 0..2 {
-      striking = Server.pieces.strike_out(first_entry(clerk, bundle), index, "Wrong")
+      striking = striking_out(clerk, index, bundle: bundle)
       expect clerk.send(striking) fails e and e.message.contains("has been signed off")
     }
 
-    clerk.send(Server.pieces.strike_out(first_entry(clerk, bundle), last, "Wrong"))
+    clerk.send(striking_out(clerk, last, bundle: bundle))
     expect first_entry(clerk, bundle).value.tally.missing() == 5
   })
 }

@@ -2,12 +2,12 @@ import tasks
 import server/scenarios { TestClient, kill, start, wait }
 import ../share/findings { BundleState, Status }
 import ./main { play }
-import ./pieces
 import ./searches { FoundPiece }
 import ./helpers/accounts { joined }
 import ./helpers/factories { open_desk, three_bundles }
 import ./helpers/records {
-  break_needle, first_entry, held, is_held, many_codes, naming, signing_off,
+  adding_piece, break_needle, first_entry, held, is_held, many_codes, naming, signing_off,
+  striking_out,
 }
 
 with scenarios
@@ -61,16 +61,16 @@ test "striking out holds the unsearched bundles again, until a search signs for 
   play(() => {
     (dara, sokha) = three_bundles()
     sokha.send(signing_off(sokha, "B-1"))
-    dara.send(Server.pieces.add(first_entry(dara, "B-1"), 8, "On the floor"))
+    dara.send(adding_piece(dara, 8))
     expect held(dara).is_empty() and standing(dara) == (:recovered, "0.00")
-    dara.send(Server.pieces.strike_out(first_entry(dara, "B-1"), 1, "Wrong"))
+    dara.send(striking_out(dara, 1))
     expect held(dara) == ["B-2", "B-3"]
 
-    dara.send(Server.pieces.add(first_entry(dara, "B-1"), 3, "On the floor"))
+    dara.send(adding_piece(dara, 3))
     sokha.send(signing_off(sokha, "B-2"))
     for person in [copy dara, sokha] {
       for index in [0, 2] {
-        striking = Server.pieces.strike_out(first_entry(person, "B-3"), index, "Wrong")
+        striking = striking_out(person, index, bundle: "B-3")
         expect person.send(striking) fails e and e.message.contains("has been signed off")
       }
     }
@@ -99,7 +99,7 @@ test "a whole needle's nearby bundle is saved, and is held once a piece is struc
     break_needle(dara, "B-7", [30, 8], ["B-8"])
     expect held(dara).is_empty() and standing(dara, "B-8") == (:whole, "0.00")
     expect states(dara, "B-7") == [:no_search_needed, :no_search_needed]
-    dara.send(Server.pieces.strike_out(first_entry(dara, "B-7"), 1, "Wrong"))
+    dara.send(striking_out(dara, 1, bundle: "B-7"))
     expect held(dara) == ["B-7", "B-8"]
     kill()
     start([])

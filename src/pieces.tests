@@ -5,26 +5,22 @@ import ./main { play }
 import ./searches { FoundPiece }
 import ./helpers/accounts { joined }
 import ./helpers/factories { open_desk }
-import ./helpers/records { break_needle, first_entry, is_held, signing_off }
+import ./helpers/forms { add_piece, enter_piece }
+import ./helpers/records {
+  adding_piece, break_needle, first_entry, is_held, signing_off, striking_out,
+}
 import ./helpers/screens { figures, verdict, was_stopped }
 
 with scenarios
-
-fn add_piece(tab: BrowserTab, length: Str) {
-  tab.click("Add a piece to No. 1")
-  tab.type("Length", length)
-  tab.type("Where was it found?", "Under the plate")
-  tab.click("Add the piece")
-}
 
 test "pieces that turn up later release the bundle once they add up" with test_tabs {
   play(() => {
     dara = open_desk()
     break_needle(dara, "B-1", [30])
     tab = dara.open_tab("/bundles/B-1")
-    add_piece(tab, "5")
+    add_piece(tab, "5", "Under the plate")
     expect verdict(tab) == "On hold" and figures(tab)[2] == "3.00 mm"
-    add_piece(tab, "30")
+    add_piece(tab, "30", "Under the plate")
     expect tab.has_text(css("dialog"), "The pieces add up to 65.00 mm")
     tab.type("Length", "2,5")
     tab.click("Add the piece")
@@ -61,7 +57,7 @@ test "a piece that's added after a search can be struck out, and those that were
     people[1].send(signing_off(people[1], "B-3", [FoundPiece { number: 1, length: 3 }]))
     tab = people[each(0, 1)].open_tab("/bundles/B-3")
     expect tab.texts(css(".entry .badge")) == ["Searched, not found"]
-    add_piece(tab, "5")
+    add_piece(tab, "5", "Under the plate")
     expect tab.texts(css(".entry .badge")) == ["Searched, all found"]
     expect tab.count(css(".pieces button")) == 1
     tab.click("Strike out piece 3 of No. 1")
@@ -74,7 +70,7 @@ test "a piece that's added after a search can be struck out, and those that were
     expect tab.has_text(css(".pieces li:last-child"), "Found later: Under the plate")
     for person in people {
       for index in 0..2 {
-        striking = Server.pieces.strike_out(first_entry(person, "B-3"), index, "Wrong")
+        striking = striking_out(person, index, bundle: "B-3")
         expect person.send(striking) fails e and e.message.contains("has been signed off")
       }
     }
@@ -86,14 +82,13 @@ test "a piece that was there at the signing can't be struck out, though the cloc
     (dara, sokha) = (open_desk(), joined("sokha", :officer))
     break_needle(dara, "B-1", [30])
     scenarios.move_clock(1h)
-    dara.send(Server.pieces.add(first_entry(dara, "B-1"), 1, "Before"))
+    dara.send(adding_piece(dara, 1, "Before"))
     scenarios.move_clock(-20m)
     sokha.send(signing_off(sokha, "B-1"))
     scenarios.move_clock(-20m)
-    dara.send(Server.pieces.add(first_entry(dara, "B-1"), 1, "After"))
-    expect dara.send(Server.pieces.strike_out(first_entry(dara, "B-1"), 1, "Wrong")) fails e
-      and e.message.contains("has been signed off")
-    dara.send(Server.pieces.strike_out(first_entry(dara, "B-1"), 2, "Wrong"))
+    dara.send(adding_piece(dara, 1, "After"))
+    expect dara.send(striking_out(dara, 1)) fails e and e.message.contains("has been signed off")
+    dara.send(striking_out(dara, 2))
   })
 }
 
@@ -102,7 +97,7 @@ test "a piece that two people enter at once is counted once" (_order: u32) {
   play(() => {
     people = [open_desk(), joined("sokha", :officer)]
     break_needle(people[0], "B-1", [30])
-    adding = Server.pieces.add(first_entry(people[0], "B-1"), 4, "On the floor")
+    adding = adding_piece(people[0], 4)
     simulate(only: [], () => {
       replies = tasks.map_index(2, i => people[i].post_call(adding))
       expect replies.count(reply => reply.status() == 200) == 1
@@ -117,9 +112,8 @@ test "a form that's open when someone else adds the piece is stopped" with test_
     break_needle(dara, "B-1", [30])
     tab = dara.open_tab("/bundles/B-1")
     tab.click("Add a piece to No. 1")
-    tab.type("Length", "4")
-    tab.type("Where was it found?", "On the floor")
-    sokha.send(Server.pieces.add(first_entry(sokha, "B-1"), 4, "On the floor"))
+    enter_piece(tab, "4")
+    sokha.send(adding_piece(sokha, 4))
     scenarios.wait(each(0s, 1m))
     tab.click("Add the piece")
     expect was_stopped(tab) and is_held(dara, "B-1")
@@ -132,9 +126,9 @@ test "a piece that someone else added just before the form was opened isn't coun
     (dara, sokha) = (open_desk(), joined("sokha", :officer))
     break_needle(dara, "B-1", [30])
     tab = dara.open_tab("/bundles/B-1")
-    sokha.send(Server.pieces.add(first_entry(sokha, "B-1"), 4, "Under the plate"))
+    sokha.send(adding_piece(sokha, 4, "Under the plate"))
     scenarios.wait(3s)
-    add_piece(tab, "4")
+    add_piece(tab, "4", "Under the plate")
     expect is_held(dara, "B-1") and was_stopped(tab)
   })
 }

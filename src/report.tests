@@ -3,11 +3,10 @@ import extra/data_table { Query }
 import server/scenarios { wait }
 import ./history { Period }
 import ./main { play }
-import ./pieces
 import ./machines
 import ./helpers/accounts { joined, signed_in }
 import ./helpers/factories { open_desk, record_two_days }
-import ./helpers/records { break_needle, first_entry, recording, signing_off }
+import ./helpers/records { adding_piece, break_needle, recording, signing_off, striking_out }
 
 with scenarios
 
@@ -109,9 +108,9 @@ test "a needle that was made whole later is told from a whole one, wherever it's
   play(() => {
     dara = open_desk()
     break_needle(dara, "B-1", [30])
-    dara.send(Server.pieces.add(first_entry(dara, "B-1"), 7.5, "On the floor"))
+    dara.send(adding_piece(dara, 7.5))
     break_needle(dara, "B-2", [30, 7.5])
-    dara.send(Server.pieces.add(first_entry(dara, "B-2"), 0.5, "On the floor"))
+    dara.send(adding_piece(dara, 0.5, bundle: "B-2"))
 
     tab = joined("ingrid", :inspector).open_tab("/report")
     expect tab.texts(css(".stats dd")) == ["0", "1", "1", "0", "0"]
@@ -131,7 +130,7 @@ test "a needle that was made whole later is told from a whole one, wherever it's
       expect sheet.lines()[1].contains("\"{status}\"")
     }
 
-    dara.send(Server.pieces.strike_out(first_entry(dara, "B-1"), 1, "It's from another needle"))
+    dara.send(striking_out(dara, 1, "It's from another needle"))
     tab.visit("/bundles/B-1")
     expect tab.texts(css(".entry .badge")) == ["On hold"]
   })

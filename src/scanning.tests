@@ -5,6 +5,7 @@ import server/scenarios { consistently, wait }
 import ../share/typing
 import ./main { play }
 import ./helpers/factories { three_bundles }
+import ./helpers/forms { sign_off_all }
 import ./helpers/records { break_needle, held, many_codes, signing_off }
 import ./helpers/screens { scan, verdict }
 
@@ -71,12 +72,7 @@ fn act(tab: BrowserTab, last: LastAct) {
       tab.click("Add a nearby bundle to No. 1")
       scan(tab, "B-4")
     }
-    :signed_off_all => {
-      tab.click("Sign off all 2 bundles")
-      tab.click("By hand")
-      tab.click("I searched every garment in these bundles, and found nothing")
-      tab.click("Sign off and release")
-    }
+    :signed_off_all => sign_off_all(tab, 2)
   }
 
   wait(1s)

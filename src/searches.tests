@@ -6,25 +6,19 @@ import server/scenarios { TestClient, anonymous, checkpoint, kill, start, wait }
 import ./holds
 import ./main { play }
 import ./people
-import ./pieces
 import ./history { Period }
 import ./reset
 import ./changes
 import ./helpers/accounts { invited, joined, mailed_code, signed_in }
 import ./helpers/factories { open_desk, three_bundles }
+import ./helpers/forms { enter_search }
 import ./helpers/records {
-  break_needle, first_entry, held, is_held, naming, recording, search_count, signing_off,
-  signing_together,
+  adding_piece, break_needle, first_entry, held, is_held, naming, recording, search_count,
+  signing_off, signing_together, striking_out,
 }
 import ./helpers/screens { verdict, was_stopped }
 
 with scenarios
-
-fn begin_search(tab: BrowserTab) {
-  tab.click("Sign off a search")
-  tab.click("Metal detector")
-  tab.click("I searched every garment in this bundle")
-}
 
 test "the officer's search releases a bundle, and shows what was and wasn't found" with test_tabs {
   play(() => {
@@ -34,7 +28,8 @@ test "the officer's search releases a bundle, and shows what was and wasn't foun
     break_needle(dara, "B-1", [38])
     break_needle(dara, "B-2", [30])
     tab = joined("sokha", :officer).open_tab("/bundles/B-1")
-    begin_search(tab)
+    tab.click("Sign off a search")
+    enter_search(tab, "Metal detector")
     expect tab.texts(css(".sought b")) == ["No. 1: 8.00 mm missing", "No. 2: 3.00 mm missing"]
     tab.type("Piece found for No. 2", "2.9")
     tab.type("Note (optional)", "In a hem")
@@ -87,7 +82,8 @@ test "a search doesn't cover a needle that broke while its form was open" with t
     dara = open_desk()
     break_needle(dara, "B-1", [30])
     tab = joined("sokha", :officer).open_tab("/bundles/B-1")
-    begin_search(tab)
+    tab.click("Sign off a search")
+    enter_search(tab, "Metal detector")
     break_needle(dara, "B-1", [20])
     wait(each(0s, 1m))
     tab.click("Sign off and release")
@@ -101,9 +97,10 @@ test "a piece that's typed for a breakage which no longer holds doesn't block th
     dara = open_desk()
     for _ in 0..2 { break_needle(dara, "B-1", [30]) }
     tab = joined("sokha", :officer).open_tab("/bundles/B-1")
-    begin_search(tab)
+    tab.click("Sign off a search")
+    enter_search(tab, "Metal detector")
     tab.type("Piece found for No. 1", "8")
-    dara.send(Server.pieces.add(first_entry(dara, "B-1"), 8, "Brought to the desk"))
+    dara.send(adding_piece(dara, 8, "Brought to the desk"))
     wait(1m)
     tab.click("Sign off and release")
     expect was_stopped(tab)
@@ -117,11 +114,12 @@ test "a search doesn't record a piece that its form doesn't show" with test_tabs
     dara = open_desk()
     break_needle(dara, "B-1", [30])
     tab = joined("sokha", :officer).open_tab("/bundles/B-1")
-    begin_search(tab)
+    tab.click("Sign off a search")
+    enter_search(tab, "Metal detector")
     tab.type("Piece found for No. 1", "8")
-    dara.send(Server.pieces.add(first_entry(dara, "B-1"), 8, "Brought to the desk"))
+    dara.send(adding_piece(dara, 8, "Brought to the desk"))
     wait(3s)
-    dara.send(Server.pieces.strike_out(first_entry(dara, "B-1"), 1, "It's from another needle"))
+    dara.send(striking_out(dara, 1, "It's from another needle"))
     wait(3s)
     is_blank = tab.value("Piece found for No. 1").is_empty()
     for _ in 0..2 { tab.click("Sign off and release") }  // The first is stopped by the change.
@@ -158,10 +156,10 @@ test "a search lasts through a restart and can't be redone, and a new breakage h
     start([])
     expect not is_held(dara, "B-1")
     expect sokha.send(signing_off(sokha, "B-1")) fails e and e.message.contains("isn't on hold")
-    striking = Server.pieces.strike_out(first_entry(dara, "B-1"), 0, "Wrong")
+    striking = striking_out(dara, 0)
     expect dara.send(striking) fails e and e.message.contains("has been signed off")
 
-    dara.send(Server.pieces.add(first_entry(dara, "B-1"), 8, "In the bobbin case"))
+    dara.send(adding_piece(dara, 8, "In the bobbin case"))
     expect first_entry(dara, "B-1").value.status is :recovered
     break_needle(dara, "B-1", [30])
     expect is_held(dara, "B-1")
@@ -187,7 +185,7 @@ test "a second officer with the same name signs under her own number, even after
     anonymous().send(Server.reset.set_password(mailed_code("twin", since), "a-password"))
     twin = signed_in("twin")
     break_needle(dara, "B-1", [30, 1])
-    dara.send(Server.pieces.strike_out(first_entry(dara, "B-1"), 1, "Wrong"))
+    dara.send(striking_out(dara, 1))
     twin.send(signing_off(twin, "B-1"))
     ingrid = joined("ingrid", :inspector)
     if each(false, true) {
@@ -237,11 +235,11 @@ test "bundles that are signed off together each get a search, which lasts throug
 test "signing together signs for every piece, and doesn't cover a bundle that's named later" {
   play(() => {
     (dara, sokha) = three_bundles()
-    dara.send(Server.pieces.add(first_entry(dara, "B-1"), 3, "On the floor"))
+    dara.send(adding_piece(dara, 3))
     _ = sokha.send(signing_together(sokha))
     for person in [copy dara, sokha] {
       for index in [0, 1] {
-        striking = Server.pieces.strike_out(first_entry(person, "B-1"), index, "Wrong")
+        striking = striking_out(person, index)
         expect person.send(striking) fails e and e.message.contains("has been signed off")
       }
     }

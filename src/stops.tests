@@ -9,37 +9,17 @@ import ./pieces
 import ./bundles
 import ./helpers/accounts { joined }
 import ./helpers/factories { open_desk, three_bundles }
-import ./helpers/records { break_needle, first_entry, held, naming, signing_off }
+import ./helpers/forms {
+  add_piece, enter_piece, enter_search, enter_search_together, sign_off_all, sign_off_alone,
+}
+import ./helpers/records { adding_piece, break_needle, first_entry, held, naming, signing_off }
 import ./helpers/screens { was_stopped }
 
 with scenarios
 
 fn missing(client: TestClient) -> Text { "{first_entry(client, "B-1").value.tally.missing()}" }
 
-fn add_four(dara: TestClient) {
-  dara.send(Server.pieces.add(first_entry(dara, "B-1"), 4, "Under the plate"))
-}
-
-fn add_piece(tab: BrowserTab, length: Str) {
-  tab.click("Add a piece to No. 1")
-  tab.type("Length", length)
-  tab.type("Where was it found?", "On the floor")
-  tab.click("Add the piece")
-}
-
-fn sign_off_alone(tab: BrowserTab) {
-  tab.click("Sign off a search")
-  tab.click("By hand")
-  tab.click("I searched every garment in this bundle")
-  tab.click("Sign off and release")
-}
-
-fn sign_off_all(tab: BrowserTab, count: Int) {
-  tab.click("Sign off all {count} bundles")
-  tab.click("By hand")
-  tab.click("I searched every garment in these bundles, and found nothing")
-  tab.click("Sign off and release")
-}
+fn add_four(dara: TestClient) { dara.send(adding_piece(dara, 4, "Under the plate")) }
 
 test "an old change still stops a save, after one on another breakage" with test_tabs {
   set_time_limit(2m)
@@ -99,8 +79,7 @@ test "a double click is stopped, and doesn't save with its second half" with tes
     add_four(dara)
     wait(1m)
     tab.click("Add a piece to No. 1")
-    tab.type("Length", "4")
-    tab.type("Where was it found?", "On the floor")
+    enter_piece(tab, "4")
     tab.double_click("Add the piece")
     expect was_stopped(tab) and missing(dara) == "4.00"
     tab.click("Cancel")
@@ -192,12 +171,11 @@ fn change(dara: TestClient, what: Edit, number: Int) -> Bool {
 }
 
 // Returns the form's button, and the breakages that it saves on. It's none if there's no such form.
-fn fill_in(tab: BrowserTab, save: Save, shown: [Entry]) -> (Text, List<Int>)? {
+fn prepare(tab: BrowserTab, save: Save, shown: [Entry]) -> (Text, List<Int>)? {
   match save {
     :edit_one(:piece, number) => {
       tab.click("Add a piece to No. {number}")
-      tab.type("Length", "1")
-      tab.type("Where was it found?", "Floor")
+      enter_piece(tab, "1", "Floor")
       ("Add the piece", [number])
     }
     :edit_one(:strike, number) => {
@@ -217,17 +195,15 @@ fn fill_in(tab: BrowserTab, save: Save, shown: [Entry]) -> (Text, List<Int>)? {
       count = shown[number - 1].bundles.count(bundle => bundle.state is :on_hold)
       if count < 2 { return none }
       tab.click(css(".entry:nth-last-of-type({number}) .named-heading button"))
-      tab.click("By hand")
-      tab.click("I searched every garment in these bundles, and found nothing")
+      enter_search_together(tab)
       ("Sign off and release", [number])
     }
     :alone => {
       holding = shown.filter(entry => entry.holds("B-1")).map(entry => entry.number)
       found_for = try holding.first()
       tab.click("Sign off a search")
-      tab.click("By hand")
+      enter_search(tab)
       tab.type("Piece found for No. {found_for}", "1")
-      tab.click("I searched every garment in this bundle")
       ("Sign off and release", holding)
     }
   }
@@ -246,7 +222,7 @@ test "a save is stopped just if someone else has changed its breakage since the 
     var unnoticed = Set<Int>(), unnoticed_by_sign_off = Set<Int>()
     for turn in turns {
       shown = [entry_of(dara, 1), entry_of(dara, 2)]
-      (button, saved_on) = fill_in(tab, turn.save, shown) else continue
+      (button, saved_on) = prepare(tab, turn.save, shown) else continue
 
       // Dara leaves alone the piece that Sokha's form is striking out.
       if turn.before is some((what, number))

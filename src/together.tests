@@ -2,7 +2,6 @@
 import calls { Seen }
 import test_tabs { BrowserTab, css }
 import server/scenarios { TestClient, becomes_true, consistently, wait }
-import ../share/lengths { PieceLength }
 import ./account
 import ./bundles
 import ./holds
@@ -10,28 +9,19 @@ import ./main { play }
 import ./pieces
 import ./helpers/accounts { joined, signed_in }
 import ./helpers/factories { three_bundles }
+import ./helpers/forms { enter_search_together, sign_off_all, sign_off_alone, together_tick }
 import ./helpers/records {
-  break_needle, first_entry, held, is_held, naming, search_count, signing_off,
+  adding_piece, break_needle, first_entry, held, is_held, naming, search_count, signing_off,
 }
 import ./helpers/screens { verdict, was_stopped }
 
 with scenarios
 
-const tick = "I searched every garment in these bundles, and found nothing"
 const sign = "Sign off and release"
-
-fn fill_in(tab: BrowserTab) {
-  tab.click("Metal detector")
-  tab.click(tick)
-}
 
 fn listed(tab: BrowserTab) -> List<Text> { tab.texts(css(".listed li")) }
 fn messages(tab: BrowserTab) -> List<Text> { tab.texts(css(".outcome p")) }
 fn is_offered(tab: BrowserTab) -> Bool { tab.has_text(css("main"), "Sign off all") }
-
-fn add_piece(dara: TestClient, length: PieceLength) {
-  dara.send(Server.pieces.add(first_entry(dara, "B-1"), length, "On the floor"))
-}
 
 test "one form, with a method and a tick, releases all of a breakage's bundles" with test_tabs {
   play(() => {
@@ -42,7 +32,7 @@ test "one form, with a method and a tick, releases all of a breakage's bundles" 
     expect listed(tab) == ["B-1", "B-2", "B-3"]
     expect tab.has_text(css("dialog"), "sign that one off on its own screen first")
 
-    (first, second) = each(("Metal detector", tick), (tick, "Metal detector"))
+    (first, second) = each(("Metal detector", together_tick), (together_tick, "Metal detector"))
     tab.click(first)
     tab.click(sign)
     expect search_count(dara) == 0
@@ -68,18 +58,14 @@ test "a bundle that was searched on its own isn't listed, and keeps its search" 
   play(() => {
     (dara, sokha) = three_bundles()
     tab = sokha.open_tab("/bundles/B-2")
-    tab.click("Sign off a search")
-    tab.click("By hand")
-    tab.type("Piece found for No. 1", "3")
-    tab.click("I searched every garment in this bundle")
-    tab.click(sign)
+    sign_off_alone(tab, found: "3")
     own = copy first_entry(dara, "B-2").value.bundles[1].search
 
     wait(1h)
     tab.click("Sign off all 2 bundles")
     expect tab.texts(css(".sought b")) == ["No. 1: 5.00 mm missing"]
     expect listed(tab) == ["B-1", "B-3"]
-    fill_in(tab)
+    enter_search_together(tab, "Metal detector")
     tab.click(sign)
     expect messages(tab) == ["Released B-1 and B-3."]
     searched = first_entry(dara, "B-2").value.bundles.filter_map(it => copy it.search)
@@ -94,7 +80,7 @@ test "a breakage that holds one bundle, or none, has no button to sign off all" 
     for code in ["B-1", "B-2"] { sokha.send(signing_off(sokha, code)) }
     tab = sokha.open_tab("/bundles/{each("B-1", "B-3")}")
     expect held(dara) == ["B-3"] and not is_offered(tab)
-    add_piece(dara, 8)
+    dara.send(adding_piece(dara, 8))
     tab.reload()
     expect held(dara).is_empty() and not is_offered(tab)
   })
@@ -119,7 +105,7 @@ test "a bundle that's named meanwhile stops the form once, and is then listed" w
     wait(each(0s, 3s, 1h))
     if not is_open_first { tab.click(css("button", showing: "Sign off all")) }
 
-    fill_in(tab)
+    enter_search_together(tab)
     tab.click(sign)
     expect was_stopped(tab) and search_count(dara) == 0
     expect listed(tab) == ["B-1", "B-2", "B-3", "B-4"]
@@ -133,8 +119,8 @@ test "a needle that's made whole meanwhile stops the form, and gets no search" w
     (dara, sokha) = three_bundles()
     tab = sokha.open_tab("/bundles/B-2")
     tab.click("Sign off all 3 bundles")
-    fill_in(tab)
-    add_piece(dara, 8)
+    enter_search_together(tab)
+    dara.send(adding_piece(dara, 8))
     wait(each(0s, 1m))
     tab.click(sign)
     expect was_stopped(tab)
@@ -150,7 +136,7 @@ test "an open form can still be signed once others have left it one bundle" with
     (dara, sokha) = three_bundles()
     (tab, vanna) = (sokha.open_tab("/bundles/B-2"), joined("vanna", :officer))
     tab.click("Sign off all 3 bundles")
-    fill_in(tab)
+    enter_search_together(tab)
     for code in ["B-1", "B-2"] { vanna.send(signing_off(vanna, code)) }
     wait(each(0s, 1m))
     tab.click(sign)
@@ -178,16 +164,11 @@ test "the message doesn't release a bundle that another breakage holds" with tes
     )
     for code in others { break_needle(dara, code, [20]) }
     tab = sokha.open_tab("/bundles/B-2")
-    tab.click("Sign off all 3 bundles")
-    fill_in(tab)
-    tab.click(sign)
+    sign_off_all(tab, 3)
     expect messages(tab) == message and verdict(tab) == "On hold" and held(dara) == others
 
     // Her own change doesn't stop her from finishing this bundle.
-    tab.click("Sign off a search")
-    tab.click("By hand")
-    tab.click("I searched every garment in this bundle")
-    tab.click(sign)
+    sign_off_alone(tab)
     expect verdict(tab) == "Clear to move on"
   })
 }
@@ -197,17 +178,11 @@ const b3_held: List<Text> = [
   "B-3 is still on hold for another breakage, so leave its tag on.",
 ]
 
-fn sign_all(tab: BrowserTab) {
-  tab.click("Sign off all 3 bundles")
-  fill_in(tab)
-  tab.click(sign)
-}
-
 test "the message follows a bundle that's held again, and then released" with test_tabs {
   play(() => {
     (dara, sokha) = three_bundles()
     tab = sokha.open_tab("/bundles/B-1")
-    sign_all(tab)
+    sign_off_all(tab, 3)
     expect messages(tab) == ["Released B-1, B-2 and B-3."]
     break_needle(dara, "B-3", [30])
     wait(3s)
@@ -225,7 +200,7 @@ test "the message comes even if the first reply is lost, and the next form start
     (dara, sokha) = three_bundles()
     tab = sokha.open_tab("/bundles/B-2")
     tab.click("Sign off all 3 bundles")
-    fill_in(tab)
+    enter_search_together(tab, "Metal detector")
     tab.set_network(:lost_reply(1))
     tab.click(sign)
     wait(1m)
@@ -234,7 +209,7 @@ test "the message comes even if the first reply is lost, and the next form start
     for code in ["B-4", "B-5"] { dara.send(naming(dara, code)) }
     wait(1m)
     tab.click("Sign off all 2 bundles")
-    expect not tab.is_checked(tick) and not tab.is_checked("Metal detector")
+    expect not tab.is_checked(together_tick) and not tab.is_checked("Metal detector")
   })
 }
 
@@ -242,7 +217,7 @@ test "the message comes even if the form was closed while it was being sent" wit
   play(() => {
     tab = three_bundles().1.open_tab("/bundles/B-2")
     tab.click("Sign off all 3 bundles")
-    fill_in(tab)
+    enter_search_together(tab)
     tab.set_network(:late_request(5s))
     tab.click(sign)
     tab.press("escape")
@@ -269,7 +244,7 @@ test "on a phone, the officer can read all 21 codes, and signs for that breakage
       expect 0.0 <= frame.x <= box.x and box.x + box.width <= frame.x + frame.width <= 360.0
     }
 
-    fill_in(tab)
+    enter_search_together(tab)
     tab.click(sign)
     expect messages(tab) == ["Released {codes[..20].join(", ")} and {codes[20]}."]
     expect 0.0 <= tab.bounding_box(css(".outcome b:first-child")).y < 560.0  // above the nav
@@ -311,7 +286,7 @@ test "the message sorts its bundles by their holds now, and releases none in an 
     (dara, sokha) = three_bundles()
     tab = sokha.open_tab("/bundles/B-1")
     if during_lost_reply is not none { tab.set_network(:lost_reply(2)) }
-    sign_all(tab)
+    sign_off_all(tab, 3)
     if during_lost_reply is some(which) { break_needle(dara, "B-{which}", [30]) }
     expect becomes_true(15s, () => sorted_codes(tab) != ([], []))
     expect sorted_codes(tab) == sorted_by_holds(dara)

@@ -9,6 +9,7 @@ import ../desk { Slip }
 import ../entry { Entry }
 import ../history { LogRow, Period }
 import ../nearby
+import ../pieces
 import ../searches { FoundPiece, Outcome }
 
 // ## Reading
@@ -64,6 +65,26 @@ pub fn break_needle(
 
 // N-1, N-2 and so on.
 pub fn many_codes(count: Int) -> List<Text> { List.filled_by(count, i => "N-{i + 1}") }
+
+// The call that adds a piece to a bundle's first breakage, as `client` sees it now.
+pub fn adding_piece(
+  client: TestClient,
+  length: PieceLength,
+  place: Str = "On the floor",
+  bundle: Str = "B-1",
+) -> calls.ExportCall<()> {
+  Server.pieces.add(first_entry(client, bundle), length, place)
+}
+
+// The call that strikes a piece out of a bundle's first breakage, as `client` sees it now.
+pub fn striking_out(
+  client: TestClient,
+  index: Int,
+  reason: Str = "Wrong",
+  bundle: Str = "B-1",
+) -> calls.ExportCall<()> {
+  Server.pieces.strike_out(first_entry(client, bundle), index, reason)
+}
 
 // The call that adds a nearby bundle to B-1's first breakage, as `client` sees it now.
 pub fn naming(client: TestClient, bundle: Str) -> calls.ExportCall<()> {
