@@ -3,9 +3,9 @@ import server/scenarios { becomes_true, wait }
 import ./main { play }
 import ./helpers/accounts { joined, sign_in_by_form }
 import ./helpers/factories { open_desk, three_bundles }
-import ./helpers/forms { enter_piece, enter_search, sign_off_alone }
-import ./helpers/records { adding_piece, break_needle, first_entry, held, signing_off }
-import ./helpers/screens { figures, verdict, was_stopped }
+import ./helpers/forms { sign_off_alone }
+import ./helpers/records { adding_piece, break_needle, held, signing_off }
+import ./helpers/screens { figures, verdict }
 
 with scenarios
 
@@ -144,22 +144,6 @@ test "only a piece that no search signed for has a button, which says what it wo
   })
 }
 
-test "a piece that's added from another bundle's screen stops a search of this one" with test_tabs {
-  play(() => {
-    (dara, sokha) = three_bundles()
-    tab = sokha.open_tab("/bundles/B-2")
-    tab.click("Sign off a search")
-    dara.send(adding_piece(dara, 4))
-    changed = first_entry(dara, "B-1").value
-    wait(each(0s, 1m))
-    enter_search(tab)
-    tab.type("Piece found for No. 1", "4")
-    tab.click("Sign off and release")
-    expect was_stopped(tab) and first_entry(dara, "B-1").value == changed
-    expect held(dara) == ["B-1", "B-2", "B-3"] and changed.tally.missing() == 4
-  })
-}
-
 test "one press prints a tag for each bundle that a breakage holds, with its own code"
     with test_tabs {
   play(() => {
@@ -182,58 +166,5 @@ test "one press prints a tag for each bundle that a breakage holds, with its own
     expect becomes_true(15s, () => tab.is_visible("No. 1 holds no bundle."))
     tab.visit("/bundles/B-1/tags/2")
     expect tab.count(css(".hold-tag")) == 0
-  })
-}
-
-// ## Deciding on a screen that has changed
-
-table Decision | opener: Str                    | sender: Str {
-  add          | "Add a piece to No. 1"         | "Add the piece"
-  strike       | "Strike out piece 1 of No. 1"  | "Strike it out"
-  name_bundle  | "Add a nearby bundle to No. 1" | "Add the bundle"
-  sign         | "Sign off a search"            | "Sign off and release"
-}
-
-fn enter_decision(tab: BrowserTab, decision: Decision) {
-  match decision {
-    :add => enter_piece(tab, "1")
-    :strike => tab.type("Reason", "Wrong")
-    :name_bundle => tab.type("Nearby bundle", "B-9")
-    :sign => enter_search(tab)
-  }
-}
-
-test "no decision is saved until its maker has been told of someone else's change" with test_tabs {
-  set_time_limit(3m)
-  play(() => {
-    (dara, sokha) = (open_desk(), joined("sokha", :officer))
-    break_needle(dara, "B-1", [30])
-    (tab, decision) = (sokha.open_tab("/bundles/B-1"), each(Decision.all))
-    is_open_first = each(true, false)
-    if is_open_first { tab.click(decision.opener) }
-    dara.send(adding_piece(dara, 4, "Under the plate"))
-    changed = first_entry(dara, "B-1").value
-    wait(each(0s, 3s, 1h))
-    if not is_open_first { tab.click(decision.opener) }
-
-    enter_decision(tab, decision)
-    tab.click(decision.sender)
-    expect first_entry(dara, "B-1").value == changed and was_stopped(tab)
-    tab.click(decision.sender)
-    expect first_entry(dara, "B-1").value != changed
-  })
-}
-
-test "someone's own changes don't stop their next decision" with test_tabs {
-  play(() => {
-    break_needle(open_desk(), "B-1", [30])
-    tab = joined("sokha", :officer).open_tab("/bundles/B-1")
-    for decision in Decision.all {
-      tab.click(decision.opener)
-      enter_decision(tab, decision)
-      tab.click(decision.sender)
-    }
-
-    expect verdict(tab) == "Clear to move on" and figures(tab)[1] == "1.00 mm"
   })
 }

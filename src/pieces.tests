@@ -5,11 +5,9 @@ import ./main { play }
 import ./searches { FoundPiece }
 import ./helpers/accounts { joined }
 import ./helpers/factories { open_desk }
-import ./helpers/forms { add_piece, enter_piece }
-import ./helpers/records {
-  adding_piece, break_needle, first_entry, is_held, signing_off, striking_out,
-}
-import ./helpers/screens { figures, verdict, was_stopped }
+import ./helpers/forms { add_piece }
+import ./helpers/records { adding_piece, break_needle, first_entry, signing_off, striking_out }
+import ./helpers/screens { figures, verdict }
 
 with scenarios
 
@@ -89,47 +87,6 @@ test "a piece that was there at the signing can't be struck out, though the cloc
     dara.send(adding_piece(dara, 1, "After"))
     expect dara.send(striking_out(dara, 1)) fails e and e.message.contains("has been signed off")
     dara.send(striking_out(dara, 2))
-  })
-}
-
-// Each value of the parameter runs the tasks in another order.
-test "a piece that two people enter at once is counted once" (_order: u32) {
-  play(() => {
-    people = [open_desk(), joined("sokha", :officer)]
-    break_needle(people[0], "B-1", [30])
-    adding = adding_piece(people[0], 4)
-    simulate(only: [], () => {
-      replies = tasks.map_index(2, i => people[i].post_call(adding))
-      expect replies.count(reply => reply.status() == 200) == 1
-      expect is_held(people[0], "B-1")
-    })
-  })
-}
-
-test "a form that's open when someone else adds the piece is stopped" with test_tabs {
-  play(() => {
-    (dara, sokha) = (open_desk(), joined("sokha", :officer))
-    break_needle(dara, "B-1", [30])
-    tab = dara.open_tab("/bundles/B-1")
-    tab.click("Add a piece to No. 1")
-    enter_piece(tab, "4")
-    sokha.send(adding_piece(sokha, 4))
-    scenarios.wait(each(0s, 1m))
-    tab.click("Add the piece")
-    expect was_stopped(tab) and is_held(dara, "B-1")
-  })
-}
-
-test "a piece that someone else added just before the form was opened isn't counted twice"
-    with test_tabs {
-  play(() => {
-    (dara, sokha) = (open_desk(), joined("sokha", :officer))
-    break_needle(dara, "B-1", [30])
-    tab = dara.open_tab("/bundles/B-1")
-    sokha.send(adding_piece(sokha, 4, "Under the plate"))
-    scenarios.wait(3s)
-    add_piece(tab, "4", "Under the plate")
-    expect is_held(dara, "B-1") and was_stopped(tab)
   })
 }
 

@@ -16,7 +16,7 @@ import ./helpers/records {
   adding_piece, break_needle, first_entry, held, is_held, naming, recording, search_count,
   signing_off, signing_together, striking_out,
 }
-import ./helpers/screens { verdict, was_stopped }
+import ./helpers/screens { verdict }
 
 with scenarios
 
@@ -74,38 +74,6 @@ test "an officer who has been given another role can't sign off a search" {
     signing = signing_off(sokha, "B-1")
     signed_in("admin").send(Server.people.set_role(sokha_id, :clerk))
     expect sokha.send(signing) fails e and e.kind is :forbidden
-  })
-}
-
-test "a search doesn't cover a needle that broke while its form was open" with test_tabs {
-  play(() => {
-    dara = open_desk()
-    break_needle(dara, "B-1", [30])
-    tab = joined("sokha", :officer).open_tab("/bundles/B-1")
-    tab.click("Sign off a search")
-    enter_search(tab, "Metal detector")
-    break_needle(dara, "B-1", [20])
-    wait(each(0s, 1m))
-    tab.click("Sign off and release")
-    expect was_stopped(tab) and is_held(dara, "B-1")
-  })
-}
-
-test "a piece that's typed for a breakage which no longer holds doesn't block the form"
-    with test_tabs {
-  play(() => {
-    dara = open_desk()
-    for _ in 0..2 { break_needle(dara, "B-1", [30]) }
-    tab = joined("sokha", :officer).open_tab("/bundles/B-1")
-    tab.click("Sign off a search")
-    enter_search(tab, "Metal detector")
-    tab.type("Piece found for No. 1", "8")
-    dara.send(adding_piece(dara, 8, "Brought to the desk"))
-    wait(1m)
-    tab.click("Sign off and release")
-    expect was_stopped(tab)
-    tab.click("Sign off and release")
-    expect tab.texts(css(".entry .badge")) == ["Searched, not found", "Made whole later"]
   })
 }
 
@@ -259,16 +227,6 @@ test "signing together leaves a bundle on hold for another breakage, even one th
     expect sokha.send(signing) == Outcome { released: ["B-1", "B-3"], still_held: ["B-2"] }
     expect held(dara) == ["B-2", "B-5"] and search_count(dara) == 3
     expect first_entry(dara, "B-5").value == other
-  })
-}
-
-test "a sign-off that lists fewer bundles than its breakage holds saves no search" {
-  play(() => {
-    (dara, sokha) = three_bundles()
-    signing = signing_together(sokha)
-    dara.send(naming(dara, "B-4"))
-    expect sokha.send(signing) fails e and e.message.contains("changed since")
-    expect search_count(dara) == 0 and held(dara) == ["B-1", "B-2", "B-3", "B-4"]
   })
 }
 

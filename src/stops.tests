@@ -1,5 +1,6 @@
 // A save on a bundle's screen is stopped once if someone else has changed its breakage there.
 import calls { Seen }
+import tasks
 import test_tabs { BrowserTab, css }
 import server/scenarios { TestClient, wait }
 import ./entry { Entry }
@@ -12,14 +13,270 @@ import ./helpers/factories { open_desk, three_bundles }
 import ./helpers/forms {
   add_piece, enter_piece, enter_search, enter_search_together, sign_off_all, sign_off_alone,
 }
-import ./helpers/records { adding_piece, break_needle, first_entry, held, naming, signing_off }
-import ./helpers/screens { was_stopped }
+import ./helpers/records {
+  adding_piece, break_needle, first_entry, held, is_held, naming, search_count, signing_off,
+  signing_together,
+}
+import ./helpers/screens { figures, listed_to_sign, release_message, verdict, was_stopped }
 
 with scenarios
 
 fn missing(client: TestClient) -> Text { "{first_entry(client, "B-1").value.tally.missing()}" }
 
-fn add_four(dara: TestClient) { dara.send(adding_piece(dara, 4, "Under the plate")) }
+// ## The server
+
+// Each value of the parameter runs the tasks in another order.
+test "a piece that two people enter at once is counted once" (_order: u32) {
+  play(() => {
+    people = [open_desk(), joined("sokha", :officer)]
+    break_needle(people[0], "B-1", [30])
+    adding = adding_piece(people[0], 4)
+    simulate(only: [], () => {
+      replies = tasks.map_index(2, i => people[i].post_call(adding))
+      expect replies.count(reply => reply.status() == 200) == 1
+      expect is_held(people[0], "B-1")
+    })
+  })
+}
+
+test "a sign-off that lists fewer bundles than its breakage holds saves no search" {
+  play(() => {
+    (dara, sokha) = three_bundles()
+    signing = signing_together(sokha)
+    dara.send(naming(dara, "B-4"))
+    expect sokha.send(signing) fails e and e.message.contains("changed since")
+    expect search_count(dara) == 0 and held(dara) == ["B-1", "B-2", "B-3", "B-4"]
+  })
+}
+
+// ## Every form
+
+table Decision | opener: Str                    | sender: Str {
+  add          | "Add a piece to No. 1"         | "Add the piece"
+  strike       | "Strike out piece 1 of No. 1"  | "Strike it out"
+  name_bundle  | "Add a nearby bundle to No. 1" | "Add the bundle"
+  sign         | "Sign off a search"            | "Sign off and release"
+}
+
+fn enter_decision(tab: BrowserTab, decision: Decision) {
+  match decision {
+    :add => enter_piece(tab, "1")
+    :strike => tab.type("Reason", "Wrong")
+    :name_bundle => tab.type("Nearby bundle", "B-9")
+    :sign => enter_search(tab)
+  }
+}
+
+test "no decision is saved until its maker has been told of someone else's change" with test_tabs {
+  set_time_limit(3m)
+  play(() => {
+    (dara, sokha) = (open_desk(), joined("sokha", :officer))
+    break_needle(dara, "B-1", [30])
+    (tab, decision) = (sokha.open_tab("/bundles/B-1"), each(Decision.all))
+    is_open_first = each(true, false)
+    if is_open_first { tab.click(decision.opener) }
+    dara.send(adding_piece(dara, 4, "Under the plate"))
+    changed = first_entry(dara, "B-1").value
+    wait(each(0s, 3s, 1h))
+    if not is_open_first { tab.click(decision.opener) }
+
+    enter_decision(tab, decision)
+    tab.click(decision.sender)
+    expect first_entry(dara, "B-1").value == changed and was_stopped(tab)
+    tab.click(decision.sender)
+    expect first_entry(dara, "B-1").value != changed
+  })
+}
+
+test "someone's own changes don't stop their next decision" with test_tabs {
+  play(() => {
+    break_needle(open_desk(), "B-1", [30])
+    tab = joined("sokha", :officer).open_tab("/bundles/B-1")
+    for decision in Decision.all {
+      tab.click(decision.opener)
+      enter_decision(tab, decision)
+      tab.click(decision.sender)
+    }
+
+    expect verdict(tab) == "Clear to move on" and figures(tab)[1] == "1.00 mm"
+  })
+}
+
+// ## Adding a piece
+
+test "a form that's open when someone else adds the piece is stopped" with test_tabs {
+  play(() => {
+    (dara, sokha) = (open_desk(), joined("sokha", :officer))
+    break_needle(dara, "B-1", [30])
+    tab = dara.open_tab("/bundles/B-1")
+    tab.click("Add a piece to No. 1")
+    enter_piece(tab, "4")
+    sokha.send(adding_piece(sokha, 4))
+    wait(each(0s, 1m))
+    tab.click("Add the piece")
+    expect was_stopped(tab) and is_held(dara, "B-1")
+  })
+}
+
+test "a piece that someone else added just before the form was opened isn't counted twice"
+    with test_tabs {
+  play(() => {
+    (dara, sokha) = (open_desk(), joined("sokha", :officer))
+    break_needle(dara, "B-1", [30])
+    tab = dara.open_tab("/bundles/B-1")
+    sokha.send(adding_piece(sokha, 4, "Under the plate"))
+    wait(3s)
+    add_piece(tab, "4", "Under the plate")
+    expect is_held(dara, "B-1") and was_stopped(tab)
+  })
+}
+
+test "a double click is stopped, and doesn't save with its second half" with test_tabs {
+  play(() => {
+    (dara, sokha) = three_bundles()
+    tab = sokha.open_tab("/bundles/B-1")
+    dara.send(adding_piece(dara, 4))
+    wait(1m)
+    tab.click("Add a piece to No. 1")
+    enter_piece(tab, "4")
+    tab.double_click("Add the piece")
+    expect was_stopped(tab) and missing(dara) == "4.00"
+    tab.click("Cancel")
+    expect not was_stopped(tab)
+  })
+}
+
+test "a piece from the same account's other screen stops a save too" with test_tabs {
+  play(() => {
+    (dara, _) = three_bundles()
+    tab = dara.open_tab("/bundles/B-1")
+    add_piece(dara.open_tab("/bundles/B-2", browser: "phone"), "4")
+    wait(1m)
+    add_piece(tab, "4")
+    expect was_stopped(tab) and missing(dara) == "4.00"
+  })
+}
+
+// ## One bundle's sign-off
+
+test "a piece that's added from another bundle's screen stops a search of this one" with test_tabs {
+  play(() => {
+    (dara, sokha) = three_bundles()
+    tab = sokha.open_tab("/bundles/B-2")
+    tab.click("Sign off a search")
+    dara.send(adding_piece(dara, 4))
+    changed = first_entry(dara, "B-1").value
+    wait(each(0s, 1m))
+    enter_search(tab)
+    tab.type("Piece found for No. 1", "4")
+    tab.click("Sign off and release")
+    expect was_stopped(tab) and first_entry(dara, "B-1").value == changed
+    expect held(dara) == ["B-1", "B-2", "B-3"] and changed.tally.missing() == 4
+  })
+}
+
+test "a search doesn't cover a needle that broke while its form was open" with test_tabs {
+  play(() => {
+    dara = open_desk()
+    break_needle(dara, "B-1", [30])
+    tab = joined("sokha", :officer).open_tab("/bundles/B-1")
+    tab.click("Sign off a search")
+    enter_search(tab, "Metal detector")
+    break_needle(dara, "B-1", [20])
+    wait(each(0s, 1m))
+    tab.click("Sign off and release")
+    expect was_stopped(tab) and is_held(dara, "B-1")
+  })
+}
+
+test "a piece that's typed for a breakage which no longer holds doesn't block the form"
+    with test_tabs {
+  play(() => {
+    dara = open_desk()
+    for _ in 0..2 { break_needle(dara, "B-1", [30]) }
+    tab = joined("sokha", :officer).open_tab("/bundles/B-1")
+    tab.click("Sign off a search")
+    enter_search(tab, "Metal detector")
+    tab.type("Piece found for No. 1", "8")
+    dara.send(adding_piece(dara, 8, "Brought to the desk"))
+    wait(1m)
+    tab.click("Sign off and release")
+    expect was_stopped(tab)
+    tab.click("Sign off and release")
+    expect tab.texts(css(".entry .badge")) == ["Searched, not found", "Made whole later"]
+  })
+}
+
+test "a sign-off that's stopped for a breakage which it doesn't cover leaves that one's stop"
+    with test_tabs {
+  play(() => {
+    (dara, sokha) = three_bundles()
+    sokha.send(signing_off(sokha, "B-1"))
+    break_needle(dara, "B-1", [20])
+    tab = sokha.open_tab("/bundles/B-1")
+    dara.send(adding_piece(dara, 4))
+    wait(1m)
+    sign_off_alone(tab)
+    expect was_stopped(tab)
+    tab.click("Sign off and release")
+    add_piece(tab, "4")
+    expect was_stopped(tab) and held(dara) == ["B-2", "B-3"]
+  })
+}
+
+// ## Signing off together
+
+test "a bundle that's named meanwhile stops the form once, and is then listed" with test_tabs {
+  play(() => {
+    (dara, sokha) = three_bundles()
+    (tab, is_open_first) = (sokha.open_tab("/bundles/B-2"), each(true, false))
+    if is_open_first { tab.click("Sign off all 3 bundles") }
+    dara.send(naming(dara, "B-4"))
+    wait(each(0s, 3s, 1h))
+    if not is_open_first { tab.click(css("button", showing: "Sign off all")) }
+
+    enter_search_together(tab)
+    tab.click("Sign off and release")
+    expect was_stopped(tab) and search_count(dara) == 0
+    expect listed_to_sign(tab) == ["B-1", "B-2", "B-3", "B-4"]
+    tab.click("Sign off and release")
+    expect release_message(tab) == ["Released B-1, B-2, B-3 and B-4."] and held(dara).is_empty()
+  })
+}
+
+test "a needle that's made whole meanwhile stops the form, and gets no search" with test_tabs {
+  play(() => {
+    (dara, sokha) = three_bundles()
+    tab = sokha.open_tab("/bundles/B-2")
+    tab.click("Sign off all 3 bundles")
+    enter_search_together(tab)
+    dara.send(adding_piece(dara, 8))
+    wait(each(0s, 1m))
+    tab.click("Sign off and release")
+    expect was_stopped(tab)
+    expect tab.is_visible("No. 1 no longer holds any bundle.") and listed_to_sign(tab).is_empty()
+    tab.click("Sign off and release")
+    expect tab.has_text(css("dialog"), "nothing to sign off") and release_message(tab).is_empty()
+    expect tab.texts(css(".entry .badge")) == ["Made whole later"] and search_count(dara) == 0
+  })
+}
+
+test "an open form can still be signed once others have left it one bundle" with test_tabs {
+  play(() => {
+    (dara, sokha) = three_bundles()
+    (tab, vanna) = (sokha.open_tab("/bundles/B-2"), joined("vanna", :officer))
+    tab.click("Sign off all 3 bundles")
+    enter_search_together(tab)
+    for code in ["B-1", "B-2"] { vanna.send(signing_off(vanna, code)) }
+    wait(each(0s, 1m))
+    tab.click("Sign off and release")
+    expect listed_to_sign(tab) == ["B-3"] and held(dara) == ["B-3"]
+    tab.click("Sign off and release")
+    expect release_message(tab) == ["Released B-3."] and held(dara).is_empty()
+  })
+}
+
+// ## How long a change counts
 
 test "an old change still stops a save, after one on another breakage" with test_tabs {
   set_time_limit(2m)
@@ -27,7 +284,7 @@ test "an old change still stops a save, after one on another breakage" with test
     (dara, sokha) = three_bundles()
     break_needle(dara, "B-1", [20], ["B-4"])
     tab = sokha.open_tab("/bundles/B-1")
-    add_four(dara)
+    dara.send(adding_piece(dara, 4))
     wait(each(9m, 11m, 8h))
     sign_off_all(tab, 2)
     expect not was_stopped(tab) and held(dara) == ["B-1", "B-2", "B-3"]
@@ -48,7 +305,7 @@ test "a change that comes during a slow save stops the next one, and the slow sa
     sign_off_alone(tab)
     wait(1s)
     expect held(dara) == ["B-2", "B-3"] and tab.count(css("dialog")) == 1
-    if has_dara_added { add_four(dara) }
+    if has_dara_added { dara.send(adding_piece(dara, 4)) }
     wait(1m)
 
     add_piece(tab, "4")
@@ -72,49 +329,6 @@ test "one change stops one save, whichever form the next is from" with test_tabs
   })
 }
 
-test "a double click is stopped, and doesn't save with its second half" with test_tabs {
-  play(() => {
-    (dara, sokha) = three_bundles()
-    tab = sokha.open_tab("/bundles/B-1")
-    add_four(dara)
-    wait(1m)
-    tab.click("Add a piece to No. 1")
-    enter_piece(tab, "4")
-    tab.double_click("Add the piece")
-    expect was_stopped(tab) and missing(dara) == "4.00"
-    tab.click("Cancel")
-    expect not was_stopped(tab)
-  })
-}
-
-test "a piece from the same account's other screen stops a save too" with test_tabs {
-  play(() => {
-    (dara, _) = three_bundles()
-    tab = dara.open_tab("/bundles/B-1")
-    add_piece(dara.open_tab("/bundles/B-2", browser: "phone"), "4")
-    wait(1m)
-    add_piece(tab, "4")
-    expect was_stopped(tab) and missing(dara) == "4.00"
-  })
-}
-
-test "a sign-off that's stopped for a breakage which it doesn't cover leaves that one's stop"
-    with test_tabs {
-  play(() => {
-    (dara, sokha) = three_bundles()
-    sokha.send(signing_off(sokha, "B-1"))
-    break_needle(dara, "B-1", [20])
-    tab = sokha.open_tab("/bundles/B-1")
-    add_four(dara)
-    wait(1m)
-    sign_off_alone(tab)
-    expect was_stopped(tab)
-    tab.click("Sign off and release")
-    add_piece(tab, "4")
-    expect was_stopped(tab) and held(dara) == ["B-2", "B-3"]
-  })
-}
-
 test "a breakage counts from when it first appears, and leaving the screen starts afresh"
     with test_tabs {
   play(() => {
@@ -123,7 +337,7 @@ test "a breakage counts from when it first appears, and leaving the screen start
     break_needle(dara, "B-1", [30])
     wait(1m)
     (is_changed, has_left) = (each(false, true), each(false, true))
-    if is_changed { add_four(dara) }
+    if is_changed { dara.send(adding_piece(dara, 4)) }
     wait(1m)
     if has_left {
       tab.click("Holds")

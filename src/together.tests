@@ -1,4 +1,5 @@
-// The form that signs off a breakage's bundles together. searches.tests has the server's side.
+// The form that signs off a breakage's bundles together. searches.tests has the server's side, and
+// stops.tests what happens if someone else changes the breakage meanwhile.
 import calls { Seen }
 import test_tabs { BrowserTab, css }
 import server/scenarios { TestClient, becomes_true, consistently, wait }
@@ -13,14 +14,12 @@ import ./helpers/forms { enter_search_together, sign_off_all, sign_off_alone, to
 import ./helpers/records {
   adding_piece, break_needle, first_entry, held, is_held, naming, search_count, signing_off,
 }
-import ./helpers/screens { verdict, was_stopped }
+import ./helpers/screens { listed_to_sign, release_message, verdict }
 
 with scenarios
 
 const sign = "Sign off and release"
 
-fn listed(tab: BrowserTab) -> List<Text> { tab.texts(css(".listed li")) }
-fn messages(tab: BrowserTab) -> List<Text> { tab.texts(css(".outcome p")) }
 fn is_offered(tab: BrowserTab) -> Bool { tab.has_text(css("main"), "Sign off all") }
 
 test "one form, with a method and a tick, releases all of a breakage's bundles" with test_tabs {
@@ -29,7 +28,7 @@ test "one form, with a method and a tick, releases all of a breakage's bundles" 
     tab = sokha.open_tab("/bundles/B-2")
     tab.click("Sign off all 3 bundles")
     expect tab.texts(css(".sought b")) == ["No. 1: 8.00 mm missing"]
-    expect listed(tab) == ["B-1", "B-2", "B-3"]
+    expect listed_to_sign(tab) == ["B-1", "B-2", "B-3"]
     expect tab.has_text(css("dialog"), "sign that one off on its own screen first")
 
     (first, second) = each(("Metal detector", together_tick), (together_tick, "Metal detector"))
@@ -41,7 +40,7 @@ test "one form, with a method and a tick, releases all of a breakage's bundles" 
     tab.click(sign)
 
     wait(10m)
-    expect messages(tab) == ["Released B-1, B-2 and B-3."] and listed(tab).is_empty()
+    expect release_message(tab) == ["Released B-1, B-2 and B-3."] and listed_to_sign(tab).is_empty()
     expect tab.is_focused(css(".outcome"))
     for code in ["B-1", "B-3", "B-2"] {
       tab.click(code)
@@ -64,10 +63,10 @@ test "a bundle that was searched on its own isn't listed, and keeps its search" 
     wait(1h)
     tab.click("Sign off all 2 bundles")
     expect tab.texts(css(".sought b")) == ["No. 1: 5.00 mm missing"]
-    expect listed(tab) == ["B-1", "B-3"]
+    expect listed_to_sign(tab) == ["B-1", "B-3"]
     enter_search_together(tab, "Metal detector")
     tab.click(sign)
-    expect messages(tab) == ["Released B-1 and B-3."]
+    expect release_message(tab) == ["Released B-1 and B-3."]
     searched = first_entry(dara, "B-2").value.bundles.filter_map(it => copy it.search)
     expect searched.map(it => it.method) == [:metal_detector, :by_hand, :metal_detector]
     expect searched[1] == own and searched[0].signed.at - searched[1].signed.at >= 1h
@@ -96,56 +95,6 @@ test "nobody but the officer is offered the button" with test_tabs {
   })
 }
 
-test "a bundle that's named meanwhile stops the form once, and is then listed" with test_tabs {
-  play(() => {
-    (dara, sokha) = three_bundles()
-    (tab, is_open_first) = (sokha.open_tab("/bundles/B-2"), each(true, false))
-    if is_open_first { tab.click("Sign off all 3 bundles") }
-    dara.send(naming(dara, "B-4"))
-    wait(each(0s, 3s, 1h))
-    if not is_open_first { tab.click(css("button", showing: "Sign off all")) }
-
-    enter_search_together(tab)
-    tab.click(sign)
-    expect was_stopped(tab) and search_count(dara) == 0
-    expect listed(tab) == ["B-1", "B-2", "B-3", "B-4"]
-    tab.click(sign)
-    expect messages(tab) == ["Released B-1, B-2, B-3 and B-4."] and held(dara).is_empty()
-  })
-}
-
-test "a needle that's made whole meanwhile stops the form, and gets no search" with test_tabs {
-  play(() => {
-    (dara, sokha) = three_bundles()
-    tab = sokha.open_tab("/bundles/B-2")
-    tab.click("Sign off all 3 bundles")
-    enter_search_together(tab)
-    dara.send(adding_piece(dara, 8))
-    wait(each(0s, 1m))
-    tab.click(sign)
-    expect was_stopped(tab)
-    expect tab.is_visible("No. 1 no longer holds any bundle.") and listed(tab).is_empty()
-    tab.click(sign)
-    expect tab.has_text(css("dialog"), "nothing to sign off") and messages(tab).is_empty()
-    expect tab.texts(css(".entry .badge")) == ["Made whole later"] and search_count(dara) == 0
-  })
-}
-
-test "an open form can still be signed once others have left it one bundle" with test_tabs {
-  play(() => {
-    (dara, sokha) = three_bundles()
-    (tab, vanna) = (sokha.open_tab("/bundles/B-2"), joined("vanna", :officer))
-    tab.click("Sign off all 3 bundles")
-    enter_search_together(tab)
-    for code in ["B-1", "B-2"] { vanna.send(signing_off(vanna, code)) }
-    wait(each(0s, 1m))
-    tab.click(sign)
-    expect listed(tab) == ["B-3"] and held(dara) == ["B-3"]
-    tab.click(sign)
-    expect messages(tab) == ["Released B-3."] and held(dara).is_empty()
-  })
-}
-
 test "the message doesn't release a bundle that another breakage holds" with test_tabs {
   play(() => {
     (dara, sokha) = three_bundles()
@@ -165,7 +114,7 @@ test "the message doesn't release a bundle that another breakage holds" with tes
     for code in others { break_needle(dara, code, [20]) }
     tab = sokha.open_tab("/bundles/B-2")
     sign_off_all(tab, 3)
-    expect messages(tab) == message and verdict(tab) == "On hold" and held(dara) == others
+    expect release_message(tab) == message and verdict(tab) == "On hold" and held(dara) == others
 
     // Her own change doesn't stop her from finishing this bundle.
     sign_off_alone(tab)
@@ -183,14 +132,14 @@ test "the message follows a bundle that's held again, and then released" with te
     (dara, sokha) = three_bundles()
     tab = sokha.open_tab("/bundles/B-1")
     sign_off_all(tab, 3)
-    expect messages(tab) == ["Released B-1, B-2 and B-3."]
+    expect release_message(tab) == ["Released B-1, B-2 and B-3."]
     break_needle(dara, "B-3", [30])
     wait(3s)
-    expect messages(tab) == b3_held
+    expect release_message(tab) == b3_held
     second = Seen.of(dara.send(Server.bundles.find("B-3")).entries[1])
     dara.send(Server.pieces.add(second, 8, "On the floor"))
     wait(3s)
-    expect messages(tab) == ["Released B-1, B-2 and B-3."]
+    expect release_message(tab) == ["Released B-1, B-2 and B-3."]
   })
 }
 
@@ -204,7 +153,7 @@ test "the message comes even if the first reply is lost, and the next form start
     tab.set_network(:lost_reply(1))
     tab.click(sign)
     wait(1m)
-    expect messages(tab) == ["Released B-1, B-2 and B-3."]
+    expect release_message(tab) == ["Released B-1, B-2 and B-3."]
 
     for code in ["B-4", "B-5"] { dara.send(naming(dara, code)) }
     wait(1m)
@@ -222,7 +171,7 @@ test "the message comes even if the form was closed while it was being sent" wit
     tab.click(sign)
     tab.press("escape")
     wait(1m)
-    expect messages(tab) == ["Released B-1, B-2 and B-3."]
+    expect release_message(tab) == ["Released B-1, B-2 and B-3."]
   })
 }
 
@@ -237,7 +186,7 @@ test "on a phone, the officer can read all 21 codes, and signs for that breakage
     tab = sokha.open_tab("/bundles/{codes[0]}")
     tab.resize(360, 640)
     tab.click("Sign off all 21 bundles")
-    expect listed(tab) == codes
+    expect listed_to_sign(tab) == codes
     frame = tab.bounding_box(css("dialog"))
     for i in 1..=21 {
       box = tab.bounding_box(css(".listed li:nth-child({i})"))
@@ -246,7 +195,7 @@ test "on a phone, the officer can read all 21 codes, and signs for that breakage
 
     enter_search_together(tab)
     tab.click(sign)
-    expect messages(tab) == ["Released {codes[..20].join(", ")} and {codes[20]}."]
+    expect release_message(tab) == ["Released {codes[..20].join(", ")} and {codes[20]}."]
     expect 0.0 <= tab.bounding_box(css(".outcome b:first-child")).y < 560.0  // above the nav
     expect search_count(dara, codes[0]) == 21
     expect dara.send(Server.holds.board()).holds.map(hold => hold.bundle) == ["B-1", "B-2", "B-3"]
@@ -262,7 +211,7 @@ const signed_codes: List<Text> = ["B-1", "B-2", "B-3"]
 
 // The codes that the message calls released, and those that it says are on hold.
 fn sorted_codes(tab: BrowserTab) -> (List<Text>, List<Text>) {
-  lines = messages(tab)
+  lines = release_message(tab)
   (
     signed_codes.filter(
       code => lines.any(line => line.contains("Released") and line.contains(code))

@@ -6,6 +6,12 @@ pub fn verdict(tab: BrowserTab) -> Text { tab.texts(css(".verdict h2")).join("")
 // The whole needle, the pieces, what's missing and the tolerance.
 pub fn figures(tab: BrowserTab) -> List<Text> { tab.texts(css(".tally dd")) }
 
+// The bundles in the form that signs them off together.
+pub fn listed_to_sign(tab: BrowserTab) -> List<Text> { tab.texts(css(".listed li")) }
+
+// The sentences that say which tags may come off, once that form is signed.
+pub fn release_message(tab: BrowserTab) -> List<Text> { tab.texts(css(".outcome p")) }
+
 // Whether the page says that it stopped a save, for someone else's change.
 pub fn was_stopped(tab: BrowserTab) -> Bool { tab.has_text(css("body"), "changed since") }
 
