@@ -13,7 +13,9 @@ import ./report
 import ./holds
 import ./helpers/accounts { end_of_visit, invited, joined, signed_in }
 import ./helpers/factories { add_two_machines }
-import ./helpers/records { adding_piece, break_needle, first_entry, recording, signing_off, signing_together, striking_out }
+import ./helpers/records {
+  adding_piece, break_needle, first_entry, recording, signing_off, signing_together, striking_out,
+}
 
 // Everyone works on the same records, so this tests the roles. It finds each export by itself.
 test "each route refuses the roles that may not use it" with scenarios {

@@ -1,7 +1,7 @@
 import calls { Seen }
 import csv
 import test_tabs { BrowserTab, css }
-import server/scenarios { TestClient, wait }
+import server/scenarios { wait }
 import ./machines { MachineDetails }
 import ./main { play }
 import ./needles { NeedleDetails }

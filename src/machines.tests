@@ -1,5 +1,5 @@
 import test_tabs { BrowserTab, css }
-import server/scenarios { TestClient }
+import server/scenarios
 import ./main { play }
 import ./needles { NeedleDetails }
 import ./people

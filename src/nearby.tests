@@ -5,7 +5,10 @@ import ./main { play }
 import ./searches { FoundPiece }
 import ./helpers/accounts { joined }
 import ./helpers/factories { open_desk, three_bundles }
-import ./helpers/records { adding_piece, break_needle, first_entry, held, is_held, many_codes, naming, signing_off, striking_out }
+import ./helpers/records {
+  adding_piece, break_needle, first_entry, held, is_held, many_codes, naming, signing_off,
+  striking_out,
+}
 
 with scenarios
 

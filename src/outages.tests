@@ -1,7 +1,7 @@
 // What a screen says of a bundle while it can't hear from the server.
 import test_server
 import test_tabs { BrowserTab, css }
-import server/scenarios { becomes_true, consistently, kill, start, wait }
+import server/scenarios { consistently, kill, start, wait }
 import ./main { play }
 import ./helpers/accounts { joined }
 import ./helpers/factories { open_desk, three_bundles }

@@ -1,6 +1,6 @@
 import tasks
-import test_tabs { BrowserTab, css }
-import server/scenarios { TestClient }
+import test_tabs { css }
+import server/scenarios
 import ./main { play }
 import ./searches { FoundPiece }
 import ./helpers/accounts { joined }

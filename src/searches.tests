@@ -1,8 +1,8 @@
 import csv
 import tasks
-import test_tabs { BrowserTab, css }
+import test_tabs { css }
 import extra/data_table { Query }
-import server/scenarios { TestClient, anonymous, checkpoint, kill, start, wait }
+import server/scenarios { anonymous, checkpoint, kill, start, wait }
 import ./holds
 import ./main { play }
 import ./people

@@ -12,6 +12,10 @@ pub fn enter_breakage(tab: BrowserTab, bundle: Str, pieces: [Str]) {
   for i, piece in pieces { tab.type("Piece {i + 1}", piece) }
 }
 
+pub fn enter_nearby(tab: BrowserTab, codes: [Text]) {
+  for i, code in codes { tab.type("Nearby bundle {i + 1}", code) }
+}
+
 // ## A piece
 
 pub fn enter_piece(tab: BrowserTab, length: Str, place: Str = "On the floor") {

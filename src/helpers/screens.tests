@@ -6,6 +6,11 @@ pub fn verdict(tab: BrowserTab) -> Text { tab.texts(css(".verdict h2")).join("")
 // The whole needle, the pieces, what's missing and the tolerance.
 pub fn figures(tab: BrowserTab) -> List<Text> { tab.texts(css(".tally dd")) }
 
+// What's in the desk's fields for nearby bundles, including the blank one at the end.
+pub fn typed_nearby(tab: BrowserTab) -> List<Text> {
+  List.filled_by(tab.count(css(".nearby-fields input")), i => tab.value("Nearby bundle {i + 1}"))
+}
+
 // The bundles in the form that signs them off together.
 pub fn listed_to_sign(tab: BrowserTab) -> List<Text> { tab.texts(css(".listed li")) }
 
