@@ -8,7 +8,7 @@ import ./machines
 import ./main { play }
 import ./tolerance
 import ./helpers/accounts { joined }
-import ./helpers/factories { open_desk }
+import ./helpers/factories { open_desk, three_bundles_at_one_machine }
 import ./helpers/forms { enter_breakage, enter_nearby }
 import ./helpers/records { is_held, log_of, many_codes }
 import ./helpers/screens { figures, scan, typed_nearby, verdict }
@@ -144,6 +144,22 @@ test "a breakage is recorded once, whatever the network does" with test_tabs {
 }
 
 // ## Nearby bundles
+
+test "a breakage with no pieces holds each of its bundles, with the whole needle missing"
+    with test_tabs {
+  play(() => {
+    tab = three_bundles_at_one_machine().0.open_tab("/desk")
+    enter_breakage(tab, "C-1", [])
+    enter_nearby(tab, ["C-2"])
+    expect tab.is_visible("Enter each piece. With none, 2 bundles will be held.")
+    tab.click("Record the breakage")
+    tab.click("Record and hold")
+    expect tab.address() == "/bundles/C-1" and tab.is_visible("No pieces were handed in.")
+    expect figures(tab)[2] == "38.00 mm"
+    tab.click("Holds")
+    expect tab.texts(css(".hold h2")) == ["B-1", "B-2", "B-3", "C-1", "C-2"]
+  })
+}
 
 test "a whole needle's nearby bundles are recorded, and nothing is held" with test_tabs {
   play(() => {

@@ -6,6 +6,8 @@ import ./main { play }
 import ./needles { NeedleDetails }
 import ./tolerance
 import ./helpers/accounts { joined }
+import ./helpers/factories { three_bundles_at_one_machine }
+import ./helpers/screens { figures }
 
 with scenarios
 
@@ -48,5 +50,34 @@ test "every field for a length reads what's typed as the desk reads a piece" wit
         tab.click("Cancel")
       }
     }
+  })
+}
+
+test "two edits in one save are one entry under Changes, and an old breakage keeps what it had"
+    with test_tabs {
+  play(() => {
+    (dara, sokha) = three_bundles_at_one_machine()
+    desk = dara.open_tab("/equipment")
+    desk.click("Edit A-07")
+    desk.type("Sewing line", "Line B")
+    desk.click("In use")
+    desk.click("Save")
+    desk.click("Desk")
+    expect desk.has_text(css("main"), "No machine is set up yet.")
+
+    office = sokha.open_tab("/equipment")
+    office.click("Edit DB×1")
+    office.type("Name", "DB×1 #11")
+    office.type("Length (mm)", "37,5")
+    office.click("Save")
+    office.click("Changes")
+    expect office.texts(css("td:nth-child(1)"))[..2] == [
+      "Needle type DB×1: renamed to DB×1 #11, length lowered from 38.00 to 37.50 mm Less strict",
+      "Machine A-07: moved from Line A to Line B, taken out of use",
+    ]
+
+    office.visit("/bundles/B-1")
+    expect office.has_text(css(".entry hgroup"), "Line A · DB×1 · dara")
+    expect figures(office)[2] == "8.00 mm"
   })
 }

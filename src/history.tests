@@ -8,8 +8,12 @@ import ./needles { NeedleDetails }
 import ./searches { FoundPiece }
 import ./bundles
 import ./helpers/accounts { joined }
-import ./helpers/factories { open_desk, record_two_days, three_bundles }
-import ./helpers/records { break_needle, naming, recording, signing_off }
+import ./helpers/factories {
+  open_desk, record_two_days, three_bundles, three_bundles_at_one_machine,
+}
+import ./helpers/records {
+  adding_piece, break_needle, naming, recording, signing_off, striking_out,
+}
 
 with scenarios
 
@@ -54,6 +58,19 @@ test "the log is narrowed by the factory's dates, by status or by a search, and 
       tab.type("Search", search)
       expect column(tab, 1) == [bundle]
     }
+  })
+}
+
+test "sorting by bundle goes by the sewn one, and then by the breakage's number" with test_tabs {
+  play(() => {
+    (dara, _) = three_bundles_at_one_machine()
+    break_needle(dara, "C-1", [38], ["A-1"])
+    for bundle in ["A-5", "B-1"] { break_needle(dara, bundle, [38]) }
+    tab = dara.open_tab("/log")
+    tab.click(css("th button", showing: "Bundle"))
+    expect column(tab, 2) == ["3", "1", "4", "2"]
+    tab.click(css("th button", showing: "Bundle"))
+    expect column(tab, 2) == ["2", "4", "1", "3"]
   })
 }
 
@@ -170,6 +187,22 @@ test "the spreadsheet says which of a breakage's bundles a piece was in" {
     rows = csv.rows(sokha.send(Server.history.spreadsheet(Period {}, Query {})), ',')
     expect rows[1..].all(cells => cells[8] == "30.00; 7.50 (found in the search of B-2)")
     expect rows[1..].map(cells => cells[18]) == ["No search needed", "Searched", "No search needed"]
+  })
+}
+
+test "the spreadsheet has a breakage's struck-out, late and found pieces on each of its rows" {
+  play(() => {
+    (dara, sokha) = three_bundles_at_one_machine()
+    dara.send(adding_piece(dara, 4, "Floor"))
+    dara.send(striking_out(dara, 1, "Slip"))
+    dara.send(adding_piece(dara, 3, "Bobbin case"))
+    sokha.send(signing_off(sokha, "B-2", [FoundPiece { number: 1, length: 2 }]))
+    rows = csv.rows(dara.send(Server.history.spreadsheet(Period {}, Query {})), ',')
+    listed = "30.00; 4.00 (struck out: Slip); 3.00 (found later: Bobbin case); 2.00 (found in the search of B-2)"
+    expect rows[1..].all(
+      cells => cells[8] == listed and cells[9] == "3.00" and cells[11] == "On hold"
+    )
+    expect rows[1..].map(cells => cells[18]) == ["On hold", "Searched", "On hold"]
   })
 }
 

@@ -4,9 +4,10 @@ import test_tabs { BrowserTab, css }
 import server/scenarios { consistently, kill, start, wait }
 import ./main { play }
 import ./helpers/accounts { joined }
-import ./helpers/factories { open_desk, three_bundles }
+import ./helpers/factories { open_desk, three_bundles, three_bundles_at_one_machine }
+import ./helpers/forms { sign_off_all }
 import ./helpers/records { break_needle, signing_off, signing_together }
-import ./helpers/screens { verdict }
+import ./helpers/screens { release_message, scan, verdict }
 
 with scenarios
 
@@ -32,6 +33,45 @@ test "a screen that has lost the server can't check its bundle, until it has cau
     tab.set_network(:ok)
     wait(5s)
     expect verdict(tab) == if is_held_meanwhile { "On hold" } else { "Clear to move on" }
+  })
+}
+
+test "the officer's message and Holds both say that they can't check, and both recover"
+    with test_tabs {
+  play(() => {
+    (_, sokha) = three_bundles_at_one_machine()
+    tab = sokha.open_tab("/bundles/B-1")
+    sign_off_all(tab, 3)
+    board = sokha.open_tab("/")
+    tab.set_network(:offline)
+    board.set_network(:offline)
+    wait(1m)
+    expect release_message(tab)
+      == ["Can't check B-1, B-2 and B-3, so take no tag off until this screen catches up."]
+    expect board.texts(css("h1")) == ["Can't check the holds"]
+
+    tab.set_network(:ok)
+    board.set_network(:ok)
+    wait(5s)
+    expect release_message(tab) == ["Released B-1, B-2 and B-3."]
+    expect board.texts(css("h1")) == ["No bundle is on hold"]
+  })
+}
+
+test "a ticket that's scanned in an outage is never called clear, and is answered afterward"
+    with test_tabs {
+  play(() => {
+    (dara, sokha) = three_bundles_at_one_machine()
+    sokha.send(signing_off(sokha, "B-1"))
+    tab = dara.open_tab("/bundles/B-1")
+    tab.set_network(:offline)
+    scan(tab, "b2")
+    expect consistently(1m, () => not tab.screen().contains("Clear to move on"))
+    expect tab.is_visible("The server can't be reached. Please try again.")
+
+    tab.set_network(:ok)
+    expect consistently(15s, () => not tab.screen().contains("Clear to move on"))
+    expect tab.texts(css("h1")) == ["Bundle B-2"] and verdict(tab) == "On hold"
   })
 }
 

@@ -5,7 +5,7 @@ import ./history { Period }
 import ./main { play }
 import ./machines
 import ./helpers/accounts { joined, signed_in }
-import ./helpers/factories { open_desk, record_two_days }
+import ./helpers/factories { open_desk, record_two_days, three_bundles_at_one_machine }
 import ./helpers/records { adding_piece, break_needle, recording, signing_off, striking_out }
 
 with scenarios
@@ -32,6 +32,20 @@ test "the report counts a month by outcome, by day and by machine" with test_tab
 
     tab.click(css(".stats a", text: "2"))
     expect tab.texts(css("td:nth-child(1)")) == ["B-5", "B-4"]
+  })
+}
+
+test "the report lists the five machines with the most breakages, and ties go by their codes"
+    with test_tabs {
+  play(() => {
+    (dara, _) = three_bundles_at_one_machine()
+    details = copy dara.send(Server.machines.list())[0].details
+    for i in 1..=5 { dara.send(Server.machines.add("A-0{i}", details)) }
+    for i in [5, 5, 4, 3, 2, 1] { _ = dara.send(recording("A-0{i}", "C-{i}", [38], "")) }
+    tab = dara.open_tab("/report")
+    expect tab.is_visible("7 broken needles")
+    expect tab.texts(css(".ranking a")) == [5, 1, 2, 3, 4].map(i => "Machine A-0{i}")
+    expect tab.texts(css(".ranking b")) == ["2", "1", "1", "1", "1"]
   })
 }
 

@@ -4,7 +4,7 @@ import server/scenarios
 import server/scenarios { consistently, wait }
 import ../share/typing
 import ./main { play }
-import ./helpers/factories { three_bundles }
+import ./helpers/factories { three_bundles, three_bundles_at_one_machine }
 import ./helpers/forms { sign_off_all }
 import ./helpers/records { break_needle, held, many_codes, signing_off }
 import ./helpers/screens { scan, verdict }
@@ -107,6 +107,25 @@ test "whatever was last done on a bundle's screen, a scan opens its ticket and d
 
     scan(tab, "c 12")
     expect answer(tab) == "Bundle C-12: On hold" and tab.count(css("dialog")) == 0
+  })
+}
+
+test "the banner says which ticket is being checked, until its answer comes" with test_tabs {
+  play(() => {
+    (dara, sokha) = three_bundles_at_one_machine()
+    sokha.send(signing_off(sokha, "B-1"))
+    tab = dara.open_tab("/bundles/B-1")
+    expect tab.texts(css(".verdict h2, .verdict p")) == [
+      "Clear to move on",
+      "The compliance officer has searched this bundle. The missing piece may be in another one.",
+    ]
+
+    tab.set_network(:late_reply(1500ms), only: "bundles/find")
+    scan(tab, "b2")
+    checking: List<Text> = ["Checking B-2…", "Wait for the answer before you move it on."]
+    expect consistently(1s, () => tab.texts(css(".verdict h2, .verdict p")) == checking)
+    wait(5s)
+    expect answer(tab) == "Bundle B-2: On hold"
   })
 }
 

@@ -29,6 +29,15 @@ pub fn three_bundles() -> (TestClient, TestClient) {
   (dara, sokha)
 }
 
+// The same, in a factory that has nothing but Dara, Sokha, A-07 and its needle type DB×1.
+pub fn three_bundles_at_one_machine() -> (TestClient, TestClient) {
+  (dara, sokha) = (joined("dara", :clerk), joined("sokha", :officer))
+  id = sokha.send(Server.needles.add(NeedleDetails { name: "DB×1", length: 38 }))
+  dara.send(Server.machines.add("A-07", MachineDetails { line: "Line A", needle_type_id: id }))
+  break_needle(dara, "B-1", [30], ["B-2", "B-3"])
+  (dara, sokha)
+}
+
 // Records five breakages, and returns the officer. The first is on 1 March. The rest are early on
 // 2 March, when it's still the first in UTC.
 pub fn record_two_days() -> TestClient {
