@@ -1,7 +1,7 @@
 // One broken needle as it's saved, and which of its bundles it holds.
 import calls
 import server/store
-import ../share/findings { BundleState, Method, Status }
+import ../share/findings { BundleState, Method, Origin, Reason, Status }
 import ../share/lengths { Mm, PieceLength, Tolerance }
 import ../share/nearby_codes { max_nearby }
 import ../share/tally { Tally, max_pieces }
@@ -10,9 +10,6 @@ import ./old_breakage { BreakageV2 }
 import ./stamp { Stamp }
 
 pub type Note = Text where it.char_count() <= 500, "Keep the note to 500 characters."
-
-pub type Reason = Text
-  where not it.is_blank() and it.char_count() <= 200, "Enter a few words, of up to 200 characters."
 
 // The line, the needle and the tolerance are copies, so a later change can't release a bundle.
 pub data Breakage {
@@ -43,14 +40,6 @@ pub data NamedBundle { code: Text, named: Stamp, search: Search? = none }
 
 // A piece that was entered by mistake is struck out, as in a paper log, and then doesn't count.
 pub data Piece { length: PieceLength, origin: Origin, added: Stamp, strike: Strike? = none }
-
-// A piece is `found_later` until its breakage's first search, and `found_after_search` from then
-// on.
-pub type Origin =
-  | handed_in
-  | found_later(place: Reason)
-  | found_in_search(bundle: Text)
-  | found_after_search(place: Reason)
 
 pub data Strike { reason: Reason, stamp: Stamp }
 

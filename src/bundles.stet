@@ -1,8 +1,9 @@
 // Whether a bundle may move on, and why.
 import calls
 import server/backend { Now, User }
+import ../share/entry { Entry }
 import ../share/typing
-import ./entry { Entry }
+import ./showing { entry_of, is_true_entry }
 import ./state { State, Viewer }
 
 // A bundle isn't saved. It's whatever breakages name its code, oldest first.
@@ -11,7 +12,8 @@ pub data Bundle { key code: Text, is_on_hold: Bool, entries: List<Entry> }
 pub fn Bundle.new(db: State, viewer: Viewer, code: Str) -> Bundle {
   claim result.code == code and result.is_true_of(db)
 
-  entries = db.breakages_of(viewer, code).map(((number, saved)) => Entry(db, viewer, number, saved))
+  entries =
+    db.breakages_of(viewer, code).map(((number, saved)) => entry_of(db, viewer, number, saved))
   Bundle { code, is_on_hold: db.is_on_hold(viewer, code), entries }
 }
 
@@ -49,7 +51,7 @@ export query held_among(user: User, db: State, now: Now, number: Int) -> List<Te
 pub spec fn Bundle.is_true_of(self, db: State) -> Bool {
   @is_on_hold == db.holds(@code)
     and every entry in @entries {
-      entry.bundles.any(bundle => bundle.code == @code) and entry.is_true_of(db)
+      entry.bundles.any(bundle => bundle.code == @code) and is_true_entry(entry, db)
     }
     and every number: Int {
       if db.saved_breakage(number)?.names_bundle(@code) == true {

@@ -10,8 +10,8 @@ import ../share/lengths { Mm }
 import ../share/typing
 import ../share/who { Who }
 import ./breakage { Breakage }
-import ./entry { Entry }
 import ./sheet
+import ./showing { entry_of }
 import ./spacing
 import ./state { State, Viewer }
 
@@ -47,7 +47,7 @@ export query page(
 export query spreadsheet(user: User, db: State, now: Now, period: Period, query: Query) -> Text {
   viewer = db.viewer(user, now)
   numbers = matching_rows(db, viewer, period, query).map(row => row.number)
-  sheet.write(numbers, number => Entry(db, viewer, number, db.breakage(viewer, number)))
+  sheet.write(numbers, number => entry_of(db, viewer, number, db.breakage(viewer, number)))
 }
 
 // This has room for thousands of machines. Reading a filter or an order of a megabyte would time

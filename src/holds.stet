@@ -1,10 +1,11 @@
 // The first screen's view of the factory: what's held now, and what has just happened.
 import server/backend { Now, User }
+import ../share/entry { Entry }
 import ../share/factory_time
 import ../share/lengths { Mm }
 import ../share/tally { Tally }
 import ./breakage { Breakage, NamedBundle }
-import ./entry { Entry }
+import ./showing { entry_of, is_true_entry }
 import ./state { State, Viewer }
 
 // `since` is the earliest time that one of its causes named the bundle.
@@ -34,7 +35,7 @@ export query board(user: User, db: State, now: Now) -> Board {
   }
 
   claim if succeeds {
-    every entry in result.latest { entry.is_true_of(db) }
+    every entry in result.latest { is_true_entry(entry, db) }
   }
 
   // The board never disagrees with a check of the bundle's ticket.
@@ -50,7 +51,7 @@ export query board(user: User, db: State, now: Now) -> Board {
     holds: current_holds(db, viewer),
     breakages_today: db.breakages_between(viewer, today, today).size,
     latest: db.latest_breakages(viewer, latest_count)
-      .map(((number, saved)) => Entry(db, viewer, number, saved)),
+      .map(((number, saved)) => entry_of(db, viewer, number, saved)),
   }
 }
 

@@ -1,18 +1,19 @@
 // Naming another nearby bundle, after its breakage has been recorded.
 import calls { Seen }
 import server/backend { Tx }
+import ../share/entry { Entry }
 import ../share/nearby_codes { max_nearby, too_many_nearby }
 import ../share/typing
 import ./breakage { Breakage, NamedBundle }
-import ./entry { Entry }
 import ./pieces { as_seen, changes_only }
+import ./showing { is_true_entry }
 import ./stamp { Stamp }
 import ./state { State }
 
 // Adding a bundle that the breakage already has changes nothing.
 export mutation add(edit db: State, edit tx: Tx, seen: Seen<Entry>, bundle: Text) {
   claim if succeeds {
-    seen.value.is_true_of(old db) and changes_only(old db, db, seen.value.number)
+    is_true_entry(seen.value, old db) and changes_only(old db, db, seen.value.number)
   }
 
   claim if succeeds {

@@ -1,8 +1,8 @@
 // Breakages as earlier releases saved them, and how each is read today.
 import server/store
-import ../share/findings { Method }
+import ../share/findings { Method, Origin, Reason }
 import ../share/lengths { PieceLength, Tolerance }
-import ./breakage { Breakage, NamedBundle, Note, Origin, Piece, Reason, Search, Strike }
+import ./breakage { Breakage, NamedBundle, Note, Piece, Search, Strike }
 import ./equipment { NeedleType }
 import ./stamp { Stamp }
 

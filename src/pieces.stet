@@ -2,9 +2,11 @@
 // saw it, so that two people who enter the same piece can't count it twice.
 import calls { Seen }
 import server/backend { Tx }
+import ../share/entry { Entry }
+import ../share/findings { Origin, Reason }
 import ../share/lengths { PieceLength }
-import ./breakage { Breakage, Origin, Piece, Reason, Strike }
-import ./entry { Entry }
+import ./breakage { Breakage, Piece, Strike }
+import ./showing { entry_of, is_true_entry }
 import ./stamp { Stamp }
 import ./state { State, Viewer }
 
@@ -16,7 +18,7 @@ export mutation add(
   place: Reason,
 ) {
   claim if succeeds {
-    seen.value.is_true_of(old db) and changes_only(old db, db, seen.value.number)
+    is_true_entry(seen.value, old db) and changes_only(old db, db, seen.value.number)
   }
 
   claim if succeeds {
@@ -47,7 +49,7 @@ export mutation strike_out(
   reason: Reason,
 ) {
   claim if succeeds {
-    seen.value.is_true_of(old db) and changes_only(old db, db, seen.value.number)
+    is_true_entry(seen.value, old db) and changes_only(old db, db, seen.value.number)
   }
 
   claim if succeeds {
@@ -85,7 +87,7 @@ export mutation strike_out(
 pub fn as_seen(db: State, viewer: Viewer, seen: Seen<Entry>) -> Breakage {
   number = seen.value.number
   saved = db.breakage(viewer, number)
-  seen.check_unchanged(Entry(db, viewer, number, saved))
+  seen.check_unchanged(entry_of(db, viewer, number, saved))
   saved
 }
 

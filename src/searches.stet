@@ -1,13 +1,14 @@
 // The compliance officer's search of a bundle that's on hold, or of all that one breakage holds.
 import calls { Seen }
 import server/backend { Tx }
+import ../share/entry { Entry }
 import ../share/findings { Method }
 import ../share/lengths { PieceLength }
 import ../share/roles { Role }
 import ./breakage { Breakage, NamedBundle, Note, Piece, Search }
 import ./bundles { Bundle }
-import ./entry { Entry }
 import ./pieces { as_seen, changes_only }
+import ./showing { is_true_entry }
 import ./stamp { Stamp }
 import ./state { State }
 
@@ -33,7 +34,7 @@ export mutation sign_off(
         or (seen.value.entries.any(
           entry => entry.number == number
             and entry.holds(seen.value.code)
-            and entry.is_true_of(old db)
+            and is_true_entry(entry, old db)
         ) and is_signed_off(old db, db, number, wanted, found))
     }
   }
@@ -183,7 +184,7 @@ export mutation sign_off_together(
 
   // The searches cover only the breakage that the officer was shown, just as it was shown.
   claim if succeeds {
-    seen.value.is_true_of(old db) and changes_only(old db, db, seen.value.number)
+    is_true_entry(seen.value, old db) and changes_only(old db, db, seen.value.number)
   }
 
   // Every bundle that was listed gets its search, or none does.
@@ -227,7 +228,7 @@ export mutation sign_off_together(
   }
 
   // The form's list is the server's.
-  prove seen.value.shows(db, saved)
+  prove showing.shows(seen.value, db, saved)
   prove every code: Text { seen.value.holds(code) == saved.holds(code) }
   prove every code: Text { listed.has(code) == saved.holds(code) }
 

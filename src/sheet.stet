@@ -1,8 +1,8 @@
 // Writes entries of the log as a spreadsheet, for an inspector to take away. Each has a row for
 // each of its bundles.
 import csv
+import ../share/entry { Entry, ShownBundle, ShownPiece }
 import ../share/factory_time
-import ./entry { Entry, ShownBundle, ShownPiece }
 
 const headings: List<Text> = [
   "No.", "Recorded (Cambodian time)", "Recorded by", "Bundle", "Machine", "Line", "Needle type",

@@ -1,8 +1,9 @@
 // These tests break each rule in rules.stet on purpose. The mutations never do, so nothing else
 // would notice if a rule were weakened or removed.
+import ../share/findings { Origin }
 import ../share/lengths { Mm }
 import ./breakage {
-  Origin, Strike, breakage_of, bundle_of, piece_of, search_by, stamp_of, with_nearby, with_search,
+  Strike, breakage_of, bundle_of, piece_of, search_by, stamp_of, with_nearby, with_search,
 }
 
 fn sample_state() -> State {

@@ -3,7 +3,7 @@ import calls { Seen }
 import tasks
 import test_tabs { BrowserTab, css }
 import server/scenarios { TestClient, wait }
-import ./entry { Entry }
+import ../share/entry { Entry }
 import ./main { play }
 import ./nearby
 import ./pieces

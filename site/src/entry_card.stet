@@ -1,8 +1,8 @@
 // One breakage, with its pieces and everything that has happened to it.
 import icons { Icon }
+import ../../share/entry { Entry, ShownPiece }
 import ../../share/findings { Status }
-import ../../src/entry { Entry, ShownPiece }
-import ./named_bundles { NamedBundles, NearbyDialog, state_in }
+import ./named_bundles { NamedBundles, NearbyDialog }
 import ./needle_drawing { NeedleDrawing, TallyFigures }
 import ./piece_dialogs { LatePieceDialog, StrikeDialog }
 import ./release_message { ReleaseMessage }
@@ -121,11 +121,9 @@ view PieceRow(piece: ShownPiece, children: view()) {
 
 // A breakage's status mustn't make this bundle look held, or searched, because another one is.
 view EntryBadge(entry: Entry, code: Str) {
-  live own = state_in(entry, code)
-
   match entry.status {
-    :on_hold if @own is not some(:on_hold) => <span class="badge">"Holds other bundles"</span>
-    :recovered if @own is not some(:searched) => <span class="badge success">"All found"</span>
+    :on_hold if not entry.holds(code) => <span class="badge">"Holds other bundles"</span>
+    :recovered if not entry.has_search_of(code) => <span class="badge success">"All found"</span>
     else => <StatusBadge status={entry.status}/>
   }
 }

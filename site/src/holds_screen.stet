@@ -1,8 +1,8 @@
 // The first screen, which lists every bundle that's on hold.
 import icons { Icon }
 import widgets/relative_time { RelativeTime }
+import ../../share/entry { Entry }
 import ../../src/account
-import ../../src/entry { Entry }
 import ../../src/holds { Hold }
 import ./entry_card { StatusBadge }
 import ./freshness { freshness }

@@ -1,31 +1,15 @@
 // A breakage's sewn and nearby bundles, and the form that adds another.
 import icons { Icon }
 import widgets/dialog
+import ../../share/entry { Entry, ShownSearch }
 import ../../share/findings { BundleState }
-import ../../src/bundles { Bundle }
-import ../../src/entry { Entry, ShownSearch }
 import ./fields { Field, FormButtons }
 import ./saves { saves_on }
 import ./words
 
-// It's none if the breakage doesn't name that bundle.
-pub fn state_in(entry: Entry, code: Str) -> BundleState? {
-  entry.bundles.first_where(bundle => bundle.code == code)?.state
-}
-
-// The breakages that hold the bundle, oldest first.
-pub fn holding_entries(bundle: Bundle) -> List<Entry> {
-  bundle.entries.filter(entry => state_in(entry, bundle.code) is some(:on_hold))
-}
-
-// The bundles that the breakage holds, in the order named.
-pub fn held_codes(entry: Entry) -> List<Text> {
-  entry.bundles.filter(bundle => bundle.state is :on_hold).map(bundle => bundle.code)
-}
-
 // `code` is the bundle whose screen this is on.
 pub view NamedBundles(entry: Entry, code: Str, may_sign: Bool, on.sign_off) {
-  live held_count = held_codes(entry).size
+  live held_count = entry.held_codes().size
 
   <div class="row named-heading">
     <h3>"Bundles of this breakage"</h3>

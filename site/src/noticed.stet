@@ -1,5 +1,5 @@
 // How much of each breakage on a screen its reader can be taken to know.
-import ../../src/entry { Entry }
+import ../../share/entry { Entry }
 
 // Every change to a breakage adds a mark, and none is ever taken off.
 fn count_marks(entry: Entry) -> Int {

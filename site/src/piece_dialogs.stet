@@ -1,7 +1,7 @@
 // The forms that add a piece to a breakage, and strike one out.
 import widgets/dialog
-import ../../src/breakage { Reason }
-import ../../src/entry { Entry }
+import ../../share/entry { Entry }
+import ../../share/findings { Reason }
 import ./fields { Field, FormButtons }
 import ./piece_fields { LengthField }
 import ./saves { saves_on }

@@ -4,16 +4,15 @@
 // calls.deciding_on won't do. It forgets a change after ten minutes, and takes all that comes with
 // a save's reply for the person's own.
 import calls { CallError, Seen }
-import ../../share/findings { Method }
+import ../../share/entry { Entry }
+import ../../share/findings { Method, Reason }
 import ../../share/lengths { PieceLength }
 import ../../share/typing
-import ../../src/breakage { Note, Reason }
+import ../../src/breakage { Note }
 import ../../src/bundles { Bundle }
-import ../../src/entry { Entry }
 import ../../src/nearby
 import ../../src/pieces
 import ../../src/searches { FoundPiece }
-import ./named_bundles { held_codes, holding_entries }
 import ./noticed { Noticed }
 
 pub helper saves_on(shown: Bundle) {
@@ -72,14 +71,14 @@ pub helper saves_on(shown: Bundle) {
   }
 
   pub fn sign_off_together(entry: Entry, method: Method, remark: Note) {
-    await save(entry, held_codes(entry).size, seen => {
+    await save(entry, entry.held_codes().size, seen => {
       // The reply has the holds as they were then, which may be a while ago.
       _ = await Server.searches.sign_off_together(seen, method, remark)
     })
   }
 
   pub fn sign_off(method: Method, remark: Note, found: List<FoundPiece>) {
-    signed = holding_entries(shown)
+    signed = shown.entries.filter(it => it.holds(shown.code))
     entries = shown.entries.filter_map(entry => @noticed_for_sign_off.copy_of(entry))
 
     // allow(unchecked-edit): these copies have no change that the person hasn't noticed.
@@ -88,7 +87,7 @@ pub helper saves_on(shown: Bundle) {
       if is_stop(error) {
         await next_draw()  // so that @latest has what came with the refusal
         for entry in @latest.entries { @noticed_for_sign_off.note(entry) }
-        for entry in holding_entries(@latest) { @noticed.note(entry) }
+        for entry in @latest.entries.filter(it => it.holds(@latest.code)) { @noticed.note(entry) }
       }
 
       fail error

@@ -1,19 +1,18 @@
 // The forms with which the compliance officer signs off one bundle, or all of a breakage's.
 import widgets/dialog
 import widgets/toasts
+import ../../share/entry { Entry }
 import ../../share/findings { Method }
 import ../../src/breakage { Note }
 import ../../src/bundles { Bundle }
-import ../../src/entry { Entry }
 import ../../src/searches { FoundPiece }
 import ./fields { FormButtons }
-import ./named_bundles { held_codes, holding_entries }
 import ./piece_fields { LengthField }
 import ./saves { saves_on }
 
 pub view SearchDialog(bundle: Bundle, saver: saves_on, on.close) {
   var typed_lengths = Map<Int, Text>()  // by the breakage's number
-  live holding = holding_entries(bundle)
+  live holding = bundle.entries.filter(it => it.holds(bundle.code))
 
   action sign_off(method: Method, note: Note) {
     skip if running
@@ -60,7 +59,7 @@ pub view SearchDialog(bundle: Bundle, saver: saves_on, on.close) {
 }
 
 pub view SearchTogetherDialog(entry: Entry, saver: saves_on, on.signed: List<Text>, on.close) {
-  live listed = held_codes(entry)
+  live listed = entry.held_codes()
 
   action sign_off(method: Method, note: Note) {
     skip if running

@@ -1,8 +1,8 @@
 // A hold tag for each bundle that one breakage holds. It's a screen of its own because a phone goes
 // on reading the page after `print` has returned, so the tags have to stay there.
 import icons { Icon }
+import ../../share/entry { Entry }
 import ../../src/bundles
-import ../../src/entry { Entry }
 import ./bundle_screen { HoldBanner }
 import ./layout { Shell }
 import ./words
@@ -11,7 +11,7 @@ import ./words
 view TagsScreen(code: Text, number: Int) at "/bundles/{code}/tags/{number}" in Shell {
   live bundle = await Server.bundles.find(code)
   live breakage = @bundle.entries.first_where(entry => entry.number == number)
-  live held = (@breakage?.bundles else []).filter(it => it.state is :on_hold)
+  live held = @breakage?.held_codes() else []
 
   task print_at_once {
     if not @held.is_empty() { Window.print() }
@@ -28,7 +28,7 @@ view TagsScreen(code: Text, number: Int) at "/bundles/{code}/tags/{number}" in S
     </div>
   </header>
   if @breakage is some(entry) {
-    for tagged in @held { <Tag code={tagged.code} entry={entry}/> }
+    for tagged in @held { <Tag code={tagged} entry={entry}/> }
     if @held.is_empty() { <p class="empty">"No. {number} holds no bundle."</p> }
   } else {
     <p class="empty">"No. {number} isn't one of {@bundle.code}'s breakages."</p>

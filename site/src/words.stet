@@ -1,9 +1,9 @@
 // How the screens word the server's values.
 import locale
+import ../../share/entry { Signature }
 import ../../share/factory_time
+import ../../share/findings { Origin }
 import ../../share/roles { Role }
-import ../../src/breakage { Origin }
-import ../../src/entry { Signature }
 
 pub fn origin(origin: Origin) -> Text {
   match origin {

@@ -3,10 +3,10 @@
 import calls { Seen }
 import extra/data_table { Query }
 import server/scenarios { TestClient }
+import ../../share/entry { Entry }
 import ../../share/lengths { PieceLength }
 import ../bundles
 import ../desk { Slip }
-import ../entry { Entry }
 import ../history { LogRow, Period }
 import ../nearby
 import ../pieces
