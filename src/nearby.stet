@@ -4,8 +4,8 @@ import server/backend { Tx }
 import ../share/entry { Entry }
 import ../share/nearby_codes { max_nearby, too_many_nearby }
 import ../share/typing
-import ./breakage { Breakage, NamedBundle }
-import ./pieces { as_seen, changes_only }
+import ./breakage { NamedBundle }
+import ./breakage_saves { as_seen, changes_only }
 import ./showing { is_true_entry }
 import ./stamp { Stamp }
 import ./state { State }

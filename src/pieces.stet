@@ -1,14 +1,14 @@
-// Changes to a breakage's pieces, after it has been recorded. Each takes the entry as its caller
-// saw it, so that two people who enter the same piece can't count it twice.
+// Changes to a breakage's pieces, after it has been recorded.
 import calls { Seen }
 import server/backend { Tx }
 import ../share/entry { Entry }
 import ../share/findings { Origin, Reason }
 import ../share/lengths { PieceLength }
-import ./breakage { Breakage, Piece, Strike }
-import ./showing { entry_of, is_true_entry }
+import ./breakage { Piece, Strike }
+import ./breakage_saves { as_seen, changes_only }
+import ./showing { is_true_entry }
 import ./stamp { Stamp }
-import ./state { State, Viewer }
+import ./state { State }
 
 export mutation add(
   edit db: State,
@@ -82,19 +82,6 @@ export mutation strike_out(
 
   saved.pieces[index].strike = Strike { reason, stamp: Stamp(tx) }
   db.put_breakage(seen.value.number, saved)
-}
-
-pub fn as_seen(db: State, viewer: Viewer, seen: Seen<Entry>) -> Breakage {
-  number = seen.value.number
-  saved = db.breakage(viewer, number)
-  seen.check_unchanged(entry_of(db, viewer, number, saved))
-  saved
-}
-
-pub spec fn changes_only(before: State, after: State, number: Int) -> Bool {
-  every other: Int {
-    other == number or after.saved_breakage(other) == before.saved_breakage(other)
-  }
 }
 
 // The searches are as they were, and so are the pieces that the officer signed for. The only holds

@@ -6,8 +6,8 @@ import ../share/findings { Method }
 import ../share/lengths { PieceLength }
 import ../share/roles { Role }
 import ./breakage { Breakage, NamedBundle, Note, Piece, Search }
+import ./breakage_saves { as_seen, changes_only }
 import ./bundles { Bundle }
-import ./pieces { as_seen, changes_only }
 import ./showing { is_true_entry }
 import ./stamp { Stamp }
 import ./state { State }
