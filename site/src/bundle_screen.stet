@@ -2,7 +2,7 @@
 import icons { Icon }
 import router
 import ../../src/bundles { Bundle }
-import ./entry_card { EntryCard }
+import ./entry_forms { EntryWithForms }
 import ./freshness { freshness }
 import ./saves { saves_on }
 import ./search_dialog { SearchDialog }
@@ -43,7 +43,7 @@ view BundleScreen(code: Text) at "/bundles/{code}" in ScanFrame {
   }
   <Verdict bundle={@bundle} is_stale={@contact.is_stale}/>
   for entry in @bundle.entries.reversed() {
-    <EntryCard
+    <EntryWithForms
       entry={entry}
       code={@bundle.code}
       saver={@saver}

@@ -1,30 +1,24 @@
-// One breakage, with its pieces and everything that has happened to it.
+// Draws one breakage, with its pieces and everything that has happened to it. entry_forms.stet
+// answers its buttons.
 import icons { Icon }
 import ../../share/entry { Entry, ShownPiece }
 import ../../share/findings { Status }
-import ./named_bundles { NamedBundles, NearbyDialog }
+import ./named_bundles { NamedBundles }
 import ./needle_drawing { NeedleDrawing, TallyFigures }
-import ./piece_dialogs { LatePieceDialog, StrikeDialog }
-import ./release_message { ReleaseMessage }
-import ./saves { saves_on }
-import ./search_dialog { SearchTogetherDialog }
 import ./words
 
-// `code` is the bundle whose screen this is on.
+// `code` is the bundle whose screen this is on, and `children` go above the list of bundles.
 pub view EntryCard(
   entry: Entry,
   code: Str,
-  saver: saves_on,
-  is_stale: Bool,
   may_edit: Bool,
   may_sign: Bool,
+  children: view(),
+  on.add_piece,
+  on.strike_out: Int,
+  on.add_nearby,
+  on.sign_off,
 ) {
-  var is_adding = false
-  var is_naming = false
-  var is_signing = false
-  var signed_together: List<Text>? = none
-  var struck_index: Int? = none
-
   <article class="card stack entry">
     <header class="row">
       <hgroup>
@@ -43,7 +37,7 @@ pub view EntryCard(
             <button
               class="ghost small screen-only"
               aria-label="Strike out piece {i + 1} of No. {entry.number}"
-              on.click={@struck_index = i}
+              on.click={on.strike_out(i)}
             >
               "Strike out"
             </button>
@@ -52,51 +46,21 @@ pub view EntryCard(
       }
       if entry.pieces.is_empty() { <li class="muted">"No pieces were handed in."</li> }
     </ul>
-    if @signed_together is some(signed) {
-      <ReleaseMessage number={entry.number} signed={signed} is_screen_stale={is_stale}/>
-    }
-    <NamedBundles
-      entry={entry}
-      code={code}
-      may_sign={may_sign}
-      on.sign_off={
-        @is_signing = true
-        @signed_together = none
-      }
-    />
+    children()
+    <NamedBundles entry={entry} code={code} may_sign={may_sign} on.sign_off={on.sign_off()}/>
     if may_edit {
       <div class="row screen-only">
         if entry.tally.verdict() is :short {
-          <button aria-label="Add a piece to No. {entry.number}" on.click={@is_adding = true}>
+          <button aria-label="Add a piece to No. {entry.number}" on.click={on.add_piece()}>
             <Icon name={icons.plus}/>"Add a piece that has turned up"
           </button>
         }
-        <button aria-label="Add a nearby bundle to No. {entry.number}" on.click={@is_naming = true}>
+        <button aria-label="Add a nearby bundle to No. {entry.number}" on.click={on.add_nearby()}>
           <Icon name={icons.plus}/>"Add a nearby bundle"
         </button>
       </div>
     }
   </article>
-  if @is_adding {
-    <LatePieceDialog entry={entry} saver={saver} on.close={@is_adding = false}/>
-  }
-  if @is_naming {
-    <NearbyDialog entry={entry} saver={saver} on.close={@is_naming = false}/>
-  }
-  if @is_signing {
-    <SearchTogetherDialog
-      entry={entry}
-      saver={saver}
-      on.signed={
-        @is_signing = false
-        @signed_together = value
-      }
-      on.close={@is_signing = false}
-    />
-  }
-  if @struck_index is some(index) {
-    <StrikeDialog entry={entry} saver={saver} index={index} on.close={@struck_index = none}/>
-  }
 }
 
 view PieceRow(piece: ShownPiece, children: view()) {

@@ -1,10 +1,7 @@
-// A breakage's sewn and nearby bundles, and the form that adds another.
+// A breakage's sewn and nearby bundles.
 import icons { Icon }
-import widgets/dialog
 import ../../share/entry { Entry, ShownSearch }
 import ../../share/findings { BundleState }
-import ./fields { Field, FormButtons }
-import ./saves { saves_on }
 import ./words
 
 // `code` is the bundle whose screen this is on.
@@ -60,35 +57,4 @@ view SearchRecord(search: ShownSearch) {
       if not search.note.is_blank() { <p class="note">{search.note}</p> }
     </div>
   </div>
-}
-
-pub view NearbyDialog(entry: Entry, saver: saves_on, on.close) {
-  <dialog.Dialog aria-label="Add a nearby bundle" on.close={on.close()}>
-    <h2>"Add a nearby bundle to No. {entry.number}"</h2>
-    <p class="muted">
-      "It can't be taken off again. "
-      if entry.tally.verdict() is :short {
-        "{entry.tally.missing()} mm of this needle is missing, so a new one goes on hold."
-      } else {
-        "This needle is whole, so this puts nothing on hold."
-      }
-    </p>
-    <form
-      key={entry.number}
-      on.submit={
-        await saver.add_nearby(entry, form)
-        await on.close()
-      }
-    >
-      <Field
-        label="Nearby bundle"
-        name="bundle"
-        placeholder="Scan or type its ticket"
-        required
-        autocomplete="off"
-        autocapitalize="characters"
-      />
-      <FormButtons submit="Add the bundle" on.cancel={on.close()}/>
-    </form>
-  </dialog.Dialog>
 }
