@@ -4,10 +4,12 @@ import tasks
 import test_tabs { BrowserTab, css }
 import server/scenarios { TestClient, wait }
 import ../share/entry { Entry }
+import ../site/src/marks { marks_on }
 import ./main { play }
 import ./nearby
 import ./pieces
 import ./bundles
+import ./searches { FoundPiece }
 import ./helpers/accounts { joined }
 import ./helpers/factories { open_desk, three_bundles }
 import ./helpers/forms {
@@ -15,7 +17,7 @@ import ./helpers/forms {
 }
 import ./helpers/records {
   adding_piece, break_needle, first_entry, held, is_held, naming, search_count, signing_off,
-  signing_together,
+  signing_together, striking_out,
 }
 import ./helpers/screens { figures, listed_to_sign, release_message, verdict, was_stopped }
 
@@ -46,6 +48,46 @@ test "a sign-off that lists fewer bundles than its breakage holds saves no searc
     dara.send(naming(dara, "B-4"))
     expect sokha.send(signing) fails e and e.message.contains("changed since")
     expect search_count(dara) == 0 and held(dara) == ["B-1", "B-2", "B-3", "B-4"]
+  })
+}
+
+// A mark that the page expected and didn't get could be someone else's, and go unnoticed.
+test "each save adds just the marks that the page expects of it" {
+  play(() => {
+    (dara, sokha) = three_bundles()
+    break_needle(dara, "B-4", [20], ["B-1"])
+    break_needle(dara, "B-1", [38])
+    sokha.send(signing_off(sokha, "B-3"))
+    dara.send(adding_piece(dara, 1))
+    earlier = sokha.send(Server.bundles.find("B-1")).entries
+    save: marks.Save = each(
+      :add_piece(1),
+      :strike_out(1, 1),
+      :add_nearby(1, "b 9"),
+      :add_nearby(1, "b2"),
+      :sign_off_together(1),
+      :sign_off("B-1", []),
+      :sign_off("B-1", [2, 1, 2]),
+    )
+
+    match save {
+      :add_piece(_) => sokha.send(adding_piece(sokha, 1))
+      :strike_out(_, index) => sokha.send(striking_out(sokha, index))
+      :add_nearby(_, typed) => sokha.send(naming(sokha, typed))
+      :sign_off_together(_) => _ = sokha.send(signing_together(sokha))
+      :sign_off(code, found_for) => {
+        found = found_for.map(number => FoundPiece { number, length: 1 })
+        sokha.send(signing_off(sokha, code, found))
+      }
+    }
+
+    for i, later in sokha.send(Server.bundles.find("B-1")).entries {
+      var expected = marks_on(earlier[i])
+      if save.is_on(earlier[i]) { expected += save.marks_added_to(earlier[i]) }
+      expect marks_on(later).all(mark => expected.has(mark))
+      expect expected.all(mark => marks_on(later).has(mark))
+      expect (marks_on(later) == marks_on(earlier[i])) == (later == earlier[i])
+    }
   })
 }
 

@@ -1,35 +1,84 @@
-// How much of each breakage on a screen its reader can be taken to know.
+// The stop: which changes the reader of a bundle's screen has noticed, and so what a save sends.
+// The server refuses a save unless it's sent the breakage as that is now. So to stop one, this
+// gives it an earlier copy, or leaves the breakage out.
 import ../../share/entry { Entry }
+import ../../src/bundles { Bundle }
+import ./marks { Mark, Save, marks_on }
 
-// Every change to a breakage adds a mark, and none is ever taken off.
-fn count_marks(entry: Entry) -> Int {
-  entry.pieces.size
-    + entry.pieces.count(piece => piece.strike is not none)
-    + entry.bundles.size
-    + entry.bundles.count(bundle => bundle.search is not none)
+// Each rule keeps its own account, so that a sign-off which is stopped for a breakage that it isn't
+// on doesn't use up the stop for the next save that is.
+pub type Noticed {
+  // Rule 1. A save on one breakage is stopped once by someone else's change to that breakage.
+  for_one_breakage: Copies = Copies {},
+
+  // Rule 2. The bundle's own sign-off is stopped once by a change to any breakage on the screen, or
+  // by one that has appeared since the screen first offered that sign-off.
+  for_sign_off: Copies = Copies {},
+  has_offered_sign_off: Bool = false,
 }
-
-// `mark_count` includes the marks that the reader has since added to `entry`.
-data Known { entry: Entry, mark_count: Int }
-
-pub type Noticed { known: Map<Int, Known> = Map() }  // by the breakage's number
 
 pub fn Noticed.new() -> Noticed { Noticed {} }
 
-// A breakage is known as it first appears.
-pub fn Noticed.add_new(edit self, shown: [Entry]) {
-  for entry in shown {
-    if not @known.has(entry.number) { @note(entry) }
+// ## What a save sends
+
+pub fn Noticed.entry_to_send(self, shown: Entry) -> Entry {
+  @for_one_breakage.as_noticed(shown) else panic("a breakage is noticed as it appears")
+}
+
+pub fn Noticed.bundle_to_send(self, shown: Bundle) -> Bundle {
+  Bundle { ..shown, entries: shown.entries.filter_map(entry => @for_sign_off.as_noticed(entry)) }
+}
+
+// ## The three ways to notice something
+
+// A breakage is noticed as it first appears, but a later change to it isn't.
+pub fn Noticed.after_showing(edit self, shown: Bundle) {
+  for entry in shown.entries {
+    @for_one_breakage.notice_if_new(entry)
+    if not @has_offered_sign_off { @for_sign_off.notice_if_new(entry) }
+  }
+
+  if shown.is_on_hold { @has_offered_sign_off = true }
+}
+
+// The reader has been told to look again, at whatever could have stopped this save.
+pub fn Noticed.after_stop(edit self, save: Save, shown: Bundle) {
+  for entry in shown.entries {
+    if save.is_on(entry) { @for_one_breakage.notice(entry) }
+    if save.is_on(entry) or save is :sign_off(_, _) { @for_sign_off.notice(entry) }
   }
 }
 
-pub fn Noticed.note(edit self, entry: Entry, own_marks: Int = 0) {
-  mark_count = max(count_marks(entry) + own_marks, @known.get(entry.number)?.mark_count else 0)
-  @known[entry.number] = Known { entry, mark_count }
+// The reader knows what they've just saved, but nothing else that came with its reply.
+pub fn Noticed.after_saving(edit self, save: Save, sent: [Entry]) {
+  for entry in sent {
+    if not save.is_on(entry) { continue }
+    own_marks = save.marks_added_to(entry)
+    @for_one_breakage.notice(entry, own_marks)
+    @for_sign_off.notice(entry, own_marks)
+  }
 }
 
-// Returns `shown` if the reader knows of all its marks, and otherwise an earlier copy, if any.
-pub fn Noticed.copy_of(self, shown: Entry) -> Entry? {
-  known = try @known.get(shown.number)
-  if count_marks(shown) <= known.mark_count { copy shown } else { copy known.entry }
+// ## One rule's account
+
+type Copies { by_number: Map<Int, NoticedCopy> = Map() }
+
+// `marks` are those of `entry`, and any that the reader has since added to it.
+data NoticedCopy { entry: Entry, marks: Set<Mark> }
+
+fn Copies.notice(edit self, entry: Entry, own_marks: [Mark] = []) {
+  var marks = copy @by_number.get(entry.number)?.marks else Set<Mark>()
+  for mark in marks_on(entry) + own_marks { marks.add(mark) }
+  @by_number[entry.number] = NoticedCopy { entry, marks }
+}
+
+fn Copies.notice_if_new(edit self, entry: Entry) {
+  if not @by_number.has(entry.number) { @notice(entry) }
+}
+
+// Returns `shown` if the reader has noticed all of its marks, and otherwise an earlier copy, if
+// any.
+fn Copies.as_noticed(self, shown: Entry) -> Entry? {
+  noticed = try @by_number.get(shown.number)
+  if marks_on(shown).all(mark => noticed.marks.has(mark)) { copy shown } else { copy noticed.entry }
 }
