@@ -75,7 +75,7 @@ view BreakageForm(machines: List<ListedMachine>, allowed: Tolerance) {
       copy @tally else fail calls.invalid("Choose a machine from the list.", field: "machine")
     bundle =
       typing.tidy_code(slip.bundle) else fail calls.invalid(typing.code_advice, field: "bundle")
-    for i, piece in slip.pieces { _ = piece_fields.read_optional_length(piece, "pieces[{i}]") }
+    for i, piece in slip.pieces { _ = piece_fields.check_optional_length(piece, "pieces[{i}]") }
     for i, typed in slip.nearby {
       if is_bad_code(typed) { fail calls.invalid(typing.code_advice, field: "nearby[{i}]") }
     }

@@ -3,10 +3,9 @@ import editing { Draft }
 import icons { Icon }
 import extra/data_table
 import widgets/dialog
-import ../../share/typing
 import ../../src/needles { ListedNeedle, NeedleDetails }
 import ../../src/state { Action }
-import ./fields { EditButton, Field, FormButtons }
+import ./fields { EditButton, Field, FormButtons, MillimetersField }
 
 pub view NeedleTypes(needles: List<ListedNeedle>, actions: List<Action>) {
   var is_adding = false
@@ -63,7 +62,10 @@ view NewNeedleDialog(on.close) {
       }
     >
       <NameField needle={edit @draft}/>
-      <LengthField needle={edit @draft} hint="Measure a new needle from its butt to its point."/>
+      <NeedleLengthField
+        needle={edit @draft}
+        hint="Measure a new needle from its butt to its point."
+      />
       <FormButtons submit="Add" on.cancel={on.close()}/>
     </form>
   </dialog.Dialog>
@@ -88,7 +90,7 @@ view NeedleDialog(needle: ListedNeedle, actions: List<Action>, on.close) {
       }
     >
       if actions.has(:name_needle_type) { <NameField needle={edit @draft}/> }
-      <LengthField needle={edit @draft} hint={@hint}/>
+      <NeedleLengthField needle={edit @draft} hint={@hint}/>
       <FormButtons submit="Save" on.cancel={on.close()}/>
     </form>
   </dialog.Dialog>
@@ -98,18 +100,14 @@ view NameField(edit needle: Draft<NeedleDetails>) {
   <Field label="Name" value={edit @needle.name} placeholder="DB×1 #11" required autocomplete="off"/>
 }
 
-view LengthField(edit needle: Draft<NeedleDetails>, hint: Str) {
-  <Field
+view NeedleLengthField(edit needle: Draft<NeedleDetails>, hint: Str) {
+  <MillimetersField
     label="Length (mm)"
     hint={hint}
     value={@needle.length.text()}
     form-part={edit @needle.length}
-    on.input={match typing.read_millimeters(value) {
-      some(length) => editing.enter(edit @needle.length, "{length}", shown: value)
-      none => editing.enter_invalid(edit @needle.length, value)
-    }}
-    inputmode="decimal"
-    required
+    on.length={editing.enter(edit @needle.length, value.plain, shown: value.typed)}
+    on.unreadable={editing.enter_invalid(edit @needle.length, value)}
     autocomplete="off"
   />
 }

@@ -3,14 +3,14 @@ import widgets/dialog
 import ../../share/entry { Entry }
 import ../../share/findings { Reason }
 import ./fields { Field, FormButtons }
-import ./piece_fields { LengthField }
+import ./piece_fields { PieceLengthField }
 import ./saves { saves_on }
 
 pub view LatePieceDialog(entry: Entry, saver: saves_on, on.close) {
   action add(length: Text, place: Reason) {
     skip if running
 
-    await saver.add_piece(entry, piece_fields.read_length(length, "length"), place)
+    await saver.add_piece(entry, piece_fields.check_length(length, "length"), place)
     await on.close()
   }
 
@@ -18,7 +18,7 @@ pub view LatePieceDialog(entry: Entry, saver: saves_on, on.close) {
     <h2>"Add a piece to No. {entry.number}"</h2>
     <p class="muted">"{entry.tally.missing()} mm of this needle is missing."</p>
     <form key={entry.number} on.submit={add(form)}>
-      <LengthField label="Length" name="length" required/>
+      <PieceLengthField label="Length" name="length" required/>
       <Field
         label="Where was it found?"
         name="place"

@@ -25,7 +25,7 @@ pub view PieceFields(edit typed: Draft<List<Text>>, on.done) {
 
   <div class="piece-fields">
     for i, _ in @typed key i {
-      <LengthField
+      <PieceLengthField
         label="Piece {i + 1}"
         value={edit @typed[i]}
         id="piece-{i}"
@@ -36,7 +36,7 @@ pub view PieceFields(edit typed: Draft<List<Text>>, on.done) {
   </div>
 }
 
-pub view LengthField(label: Str, ...input) {
+pub view PieceLengthField(label: Str, ...input) {
   <div>
     <label>
       {label}
@@ -47,11 +47,11 @@ pub view LengthField(label: Str, ...input) {
   </div>
 }
 
-// Anything that isn't a length gets a message at `field`.
-pub fn read_length(typed: Str, field: Str) -> PieceLength {
+// Returns the length, or fails with a message at `field`.
+pub fn check_length(typed: Str, field: Str) -> PieceLength {
   typing.read_length(typed) else fail calls.invalid(typing.length_advice, field: field)
 }
 
-pub fn read_optional_length(typed: Str, field: Str) -> PieceLength? {
-  if typed.is_blank() { none } else { read_length(typed, field) }
+pub fn check_optional_length(typed: Str, field: Str) -> PieceLength? {
+  if typed.is_blank() { none } else { check_length(typed, field) }
 }

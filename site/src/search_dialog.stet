@@ -7,7 +7,7 @@ import ../../src/breakage { Note }
 import ../../src/bundles { Bundle }
 import ../../src/searches { FoundPiece }
 import ./fields { FormButtons }
-import ./piece_fields { LengthField }
+import ./piece_fields { PieceLengthField }
 import ./saves { saves_on }
 
 pub view SearchDialog(bundle: Bundle, saver: saves_on, on.close) {
@@ -20,7 +20,7 @@ pub view SearchDialog(bundle: Bundle, saver: saves_on, on.close) {
     var found = List<FoundPiece>()
     for number in @holding.map(entry => entry.number) {
       typed = @typed_lengths.get(number) else continue
-      length = piece_fields.read_optional_length(typed, "found-{number}") else continue
+      length = piece_fields.check_optional_length(typed, "found-{number}") else continue
       found.push(FoundPiece { number, length })
     }
 
@@ -36,7 +36,7 @@ pub view SearchDialog(bundle: Bundle, saver: saves_on, on.close) {
       for entry in @holding {
         <div class="stack sought">
           <Sought entry={entry}/>
-          <LengthField
+          <PieceLengthField
             label="Piece found for No. {entry.number}"
             name="found-{entry.number}"
             placeholder="Leave blank if none"

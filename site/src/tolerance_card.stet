@@ -2,9 +2,8 @@
 import editing { Draft }
 import widgets/dialog
 import ../../share/lengths { Tolerance }
-import ../../share/typing
 import ../../src/tolerance
-import ./fields { Field, FormButtons }
+import ./fields { FormButtons, MillimetersField }
 
 pub view ToleranceCard(allowed: Tolerance, may_edit: Bool) {
   var is_editing = false
@@ -39,17 +38,13 @@ view ToleranceDialog(allowed: Tolerance, on.close) {
         await on.close()
       }
     >
-      <Field
+      <MillimetersField
         label="Tolerance (mm)"
         hint="This applies to new breakages. It releases no bundle that's on hold."
         value={@draft.text()}
         form-part={edit @draft}
-        on.input={match typing.read_millimeters(value) {
-          some(length) => editing.enter(edit @draft, "{length}", shown: value)
-          none => editing.enter_invalid(edit @draft, value)
-        }}
-        inputmode="decimal"
-        required
+        on.length={editing.enter(edit @draft, value.plain, shown: value.typed)}
+        on.unreadable={editing.enter_invalid(edit @draft, value)}
       />
       <FormButtons submit="Save" on.cancel={on.close()}/>
     </form>
