@@ -18,7 +18,7 @@ pub data Slip {
   pieces: List<Text> = ["", ""],
   nearby: List<Text> = [""],
   note: Note,
-  page_id: Text = "",  // This isn't saved. It keeps two tabs' drafts apart (desk_screen.stet).
+  page_id: Text = "",  // The server ignores this. site/src/plain_http.stet says why it's here.
 }
 
 // Returns the new entry's number. The needle and the tolerance are the server's, and not the

@@ -1,9 +1,7 @@
 // The needle desk's form. It compares the pieces with the needle as the clerk types.
-import browser
 import calls
 import drafts
 import editing { Draft }
-import page
 import router
 import widgets/dialog
 import ../../share/lengths { Tolerance }
@@ -18,6 +16,7 @@ import ./machine_field { MachineField }
 import ./nearby_fields { NearbyFields }
 import ./needle_drawing { NeedleDrawing, TallyFigures }
 import ./piece_fields { PieceFields }
+import ./plain_http
 import ../../src/account
 import ../../src/tolerance
 
@@ -47,18 +46,8 @@ view DeskScreen() at "/desk" in Shell {
   }
 }
 
-// On plain http, Stet can't tell that a kept form is open in another tab, and would take it from
-// there. If the form began with a different preset, Stet only offers it. So on plain http, each
-// page presets an id of its own.
-var page_id: Text? = page.uuid()
-
-task trust_secure_tabs {
-  if window.is_secure_context { @page_id = none }
-}
-
 view BreakageForm(machines: List<ListedMachine>, allowed: Tolerance) {
-  var draft =
-    Draft<Slip>.blank().preset((edit slip) => if @page_id is some(id) { slip.page_id.set(id) })
+  var draft = Draft<Slip>.blank().preset((edit slip) => plain_http.preset_page_id(edit slip))
   live machine = machines.first_where(it => typing.tidy_code(@draft.machine.text()) == it.code)
   live pieces = @draft.pieces.filter_map(typed => typing.read_length(typed.text()))
   live tally = @machine.map(it => Tally { needle: it.length, tolerance: allowed, pieces: @pieces })
