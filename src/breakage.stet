@@ -109,7 +109,7 @@ pub fn Breakage.signed_piece_count(self) -> Int {
 }
 
 // Whether any part of this entry is in that person's name.
-pub fn Breakage.names(self, user_id: Str) -> Bool {
+pub fn Breakage.names_person(self, user_id: Str) -> Bool {
   @recorded.user_id == user_id
     or @bundles.any(
       bundle => bundle.named.user_id == user_id or bundle.search?.signed.user_id == user_id

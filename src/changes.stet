@@ -1,4 +1,4 @@
-// Reading the log of changes.
+// The Changes screen, which reads the log of changes. logged_change.stet has its entries.
 import fields
 import server/backend { Now, User }
 import ./state { State }

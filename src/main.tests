@@ -29,21 +29,21 @@ fn play_from(files: [(Str, [u8])], scene: fn()) {
 // - B-3 has 30, and 7.5 that came later.
 // - B-4 has 30, then 3 that came later, a search that found nothing, and then 5.
 // - B-5 has 30, a search that found 3, and then 5.
-const old_files: [(Str, [u8])] = [
-  ("data/state.0", old_start),
-  ("data/state.1", old_journal),
-  ("data/state.end", old_end),
-  ("data/state.repeats", old_repeats),
+const first_files: [(Str, [u8])] = [
+  ("data/state.0", first_start),
+  ("data/state.1", first_journal),
+  ("data/state.end", first_end),
+  ("data/state.repeats", first_repeats),
 ]
 
-const old_start: [u8] = embed "../test/first_release/state.0"
-const old_journal: [u8] = embed "../test/first_release/state.1"
-const old_end: [u8] = embed "../test/first_release/state.end"
-const old_repeats: [u8] = embed "../test/first_release/state.repeats"
+const first_start: [u8] = embed "../test/first_release/state.0"
+const first_journal: [u8] = embed "../test/first_release/state.1"
+const first_end: [u8] = embed "../test/first_release/state.end"
+const first_repeats: [u8] = embed "../test/first_release/state.repeats"
 
 test "the first release's data opens with the same holds, and its accounts are numbered once"
     with scenarios {
-  play_from(old_files, () => {
+  play_from(first_files, () => {
     admin = signed_in("admin")
     for _ in 0..2 {
       expect admin.send(Server.holds.board()).holds.map(hold => hold.bundle) == ["B-1"]
@@ -65,7 +65,7 @@ test "the first release's data opens with the same holds, and its accounts are n
 
 test "a piece that the first release added after a search can be struck out, and no other"
     with scenarios {
-  play_from(old_files, () => {
+  play_from(first_files, () => {
     (clerk, bundle) = (joined("bopha", :clerk), each("B-4", "B-5"))
     for index in 0..2 {
       striking = striking_out(clerk, index, bundle: bundle)

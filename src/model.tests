@@ -31,7 +31,7 @@ pub data Row {
 
 fn Row.missing(self) -> Int { @needle - @pieces.filter(piece => piece > 0).sum() }
 fn Row.is_short(self) -> Bool { @missing() > @tolerance }
-fn Row.names(self, code: Str) -> Bool { @bundles.any(it => it.0 == code) }
+fn Row.names_bundle(self, code: Str) -> Bool { @bundles.any(it => it.0 == code) }
 fn Row.holds(self, code: Str) -> Bool { @is_short() and @bundles.has((code, false)) }
 
 fn Row.is_possible(self) -> Bool {
@@ -39,7 +39,7 @@ fn Row.is_possible(self) -> Bool {
 }
 
 fn Row.name(edit self, code: Str) {
-  if not @names(code) { @bundles.push((code, false)) }
+  if not @names_bundle(code) { @bundles.push((code, false)) }
 }
 
 fn Row.status(self) -> Status {
@@ -68,7 +68,7 @@ pub type Which = oldest | newest
 
 pub data Model { log: List<Row> = [], needle: Int = 3800, tolerance: Int = 50 }
 
-pub fn Model.rows(self, code: Str) -> List<Row> { @log.filter(row => row.names(code)) }
+pub fn Model.rows(self, code: Str) -> List<Row> { @log.filter(row => row.names_bundle(code)) }
 pub fn Model.holds(self, code: Str) -> Bool { @log.any(row => row.holds(code)) }
 
 // Returns the model after the act, or none if it's refused. `shown` is what the caller's screen

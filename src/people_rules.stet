@@ -15,11 +15,11 @@ fn takes_no_number_twice(before: State, after: State) -> Bool {
 
 // This reads the whole history, but only when an invitation is sent again or withdrawn.
 fn State.has_entry_by(self, user_id: Str) -> Bool {
-  spec in_breakages = any number: Int { @breakages.row(number)?.names(user_id) == true }
+  spec in_breakages = any number: Int { @breakages.row(number)?.names_person(user_id) == true }
   spec in_changes = any number: Int { @changes.row(number)?.stamp.user_id == user_id }
   claim result == (in_breakages or in_changes)
 
-  @breakages.all().values().any(saved => saved.names(user_id))
+  @breakages.all().values().any(saved => saved.names_person(user_id))
     or @changes.all().values().any(change => change.stamp.user_id == user_id)
 }
 

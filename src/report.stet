@@ -9,12 +9,12 @@ import ./state { State }
 pub data Report {
   month: time.YearMonth,
   is_current: Bool,
-  outcomes: List<Outcome>,
+  outcomes: List<StatusCount>,
   days: List<Day>,
   worst_machines: List<MachineCount>,
 }
 
-pub data Outcome { key status: Status, count: Int }
+pub data StatusCount { key status: Status, count: Int }
 
 // `others` are on hold, or were searched.
 pub data Day { key date: time.Date, whole: Int, made_whole: Int, others: Int }
@@ -31,7 +31,7 @@ export query monthly(user: User, db: State, now: Now, wanted: time.YearMonth?) -
   Report {
     month,
     is_current: month == current,
-    outcomes: Status.all.map(status => Outcome {
+    outcomes: Status.all.map(status => StatusCount {
       status,
       count: breakages.count(it => it.status() == status),
     }),

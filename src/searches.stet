@@ -169,7 +169,7 @@ spec fn releases_just(earlier: Breakage, later: Breakage, code: Str) -> Bool {
 
 // What became of the bundles that were signed off, in the order named. Those that are `still_held`
 // are held by another breakage.
-pub data Outcome { released: List<Text>, still_held: List<Text> }
+pub data SignedOff { released: List<Text>, still_held: List<Text> }
 
 // Signs off each bundle that this breakage holds, with nothing found. The officer isn't shown any
 // other breakage, so no other is signed.
@@ -179,7 +179,7 @@ export mutation sign_off_together(
   seen: Seen<Entry>,
   method: Method,
   note: Note,
-) -> Outcome {
+) -> SignedOff {
   claim if succeeds { tx.role == Role.officer.rank }
 
   // The searches cover only the breakage that the officer was shown, just as it was shown.
@@ -236,7 +236,7 @@ export mutation sign_off_together(
   bundles = saved.bundles.map(bundle => NamedBundle { ..bundle, search: bundle.search else search })
   db.put_searched_breakage(seen.value.number, Breakage { ..saved, bundles })
   still_held = listed.filter(code => db.is_on_hold(viewer, code))
-  Outcome { released: listed.filter(code => not still_held.has(code)), still_held }
+  SignedOff { released: listed.filter(code => not still_held.has(code)), still_held }
 }
 
 // Whether each bundle that was shown as held has gained this search, its first, and nothing else

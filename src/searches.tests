@@ -179,7 +179,7 @@ test "bundles that are signed off together each get a search, which lasts throug
     (dara, sokha) = three_bundles()
     wait(1h)
     expect sokha.send(signing_together(sokha))
-      == Outcome { released: ["B-1", "B-2", "B-3"], still_held: [] }
+      == SignedOff { released: ["B-1", "B-2", "B-3"], still_held: [] }
     if each(false, true) {
       kill()
       start([])
@@ -224,7 +224,7 @@ test "signing together leaves a bundle on hold for another breakage, even one th
     break_needle(dara, "B-5", [20], ["B-2"])
     break_needle(dara, "B-3", [38])
     other = first_entry(dara, "B-5").value
-    expect sokha.send(signing) == Outcome { released: ["B-1", "B-3"], still_held: ["B-2"] }
+    expect sokha.send(signing) == SignedOff { released: ["B-1", "B-3"], still_held: ["B-2"] }
     expect held(dara) == ["B-2", "B-5"] and search_count(dara) == 3
     expect first_entry(dara, "B-5").value == other
   })

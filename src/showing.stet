@@ -113,11 +113,11 @@ spec fn shows_stamp(shown: Signature, db: State, stamp: Stamp) -> Bool {
   shown.at == stamp.at and shown.who == db.saved_who(stamp.user_id).label()
 }
 
-// The rules keep the name and number of each account that `Breakage.names` finds, and this shows
-// that it misses none.
+// The rules keep the name and number of each account that `Breakage.names_person` finds, and this
+// shows that it misses none.
 pub proof fn shows_no_other_name(entry: Entry, saved: Breakage, before: State, after: State) {
   require every id: Text {
-    if saved.names(id) { after.saved_who(id) == before.saved_who(id) }
+    if saved.names_person(id) { after.saved_who(id) == before.saved_who(id) }
   }
 
   claim if shows(entry, before, saved) { shows(entry, after, saved) }

@@ -4,7 +4,7 @@ part access
 part rules
 part equipment_rules
 part change_rules
-part log_rules
+part breakage_rules
 part people_rules
 
 import calls
@@ -19,7 +19,7 @@ import ../share/lengths { Tolerance }
 import ../share/typing
 import ../share/who { Who }
 import ./breakage { Breakage, NamedBundle, Piece, Search }
-import ./change { AccessChange, Altered, Change, Setup }
+import ./logged_change { AccessChange, Altered, Change, Setup }
 import ./equipment { Machine, NeedleType }
 import ../share/roles { Role }
 import ./stamp { Stamp }

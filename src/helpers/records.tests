@@ -10,7 +10,7 @@ import ../desk { Slip }
 import ../history { LogRow, Period }
 import ../nearby
 import ../pieces
-import ../searches { FoundPiece, Outcome }
+import ../searches { FoundPiece, SignedOff }
 
 // ## Reading
 
@@ -101,6 +101,6 @@ pub fn signing_off(
 }
 
 // The call that signs off all that a bundle's first breakage holds, as `client` sees it now.
-pub fn signing_together(client: TestClient, bundle: Str = "B-1") -> calls.ExportCall<Outcome> {
+pub fn signing_together(client: TestClient, bundle: Str = "B-1") -> calls.ExportCall<SignedOff> {
   Server.searches.sign_off_together(first_entry(client, bundle), :metal_detector, "One trolley")
 }
