@@ -86,7 +86,7 @@ const only_for_officers = "/_calls/searches/* /_calls/needles/add /_calls/tolera
 const not_for_inspectors = """
   /_calls/* except /_calls/account/* /_calls/reset/* /_calls/session /_calls/sign_out
   /_calls/needles/list /_calls/machines/list /_calls/tolerance/current /_calls/changes/*
-  /_calls/bundles/* /_calls/holds/* /_calls/history/* /_calls/report/*
+  /_calls/bundles/* /_calls/holds/* /_calls/history/* /_calls/log/* /_calls/report/*
   """
 
 fn play_with_machines(scene: fn()) {

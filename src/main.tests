@@ -3,7 +3,7 @@ import csv
 import extra/data_table { Query }
 import server/scenarios { kill, start }
 import ./changes
-import ./history { Period }
+import ./log { Period }
 import ./holds
 import ./helpers/accounts { joined, signed_in }
 import ./helpers/records { first_entry, striking_out }
@@ -47,7 +47,7 @@ test "the first release's data opens with the same holds, and its accounts are n
     admin = signed_in("admin")
     for _ in 0..2 {
       expect admin.send(Server.holds.board()).holds.map(hold => hold.bundle) == ["B-1"]
-      rows = admin.send(Server.history.page(Period {}, Query { sort: "number" })).rows
+      rows = admin.send(Server.log.page(Period {}, Query { sort: "number" })).rows
       expect rows.map(row => row.status) == [:on_hold, :whole, :made_whole, :recovered, :recovered]
       expect rows.all(row => row.clerk.label() == "Dara (no. 2)")
       expect admin.send(Server.people.list()).map(person => person.who.label())
@@ -102,7 +102,7 @@ test "the second release's data opens with the same holds, statuses and searches
     admin = signed_in("admin")
     for _ in 0..2 {
       expect admin.send(Server.holds.board()).holds.map(hold => hold.bundle) == ["B-1", "B-4"]
-      sheet = admin.send(Server.history.spreadsheet(Period {}, Query { sort: "number" }))
+      sheet = admin.send(Server.log.spreadsheet(Period {}, Query { sort: "number" }))
       expect csv.rows(sheet, ',')[1..].map(cells => "{cells[3]}|{cells[11..17].join("|")}") == [
         "'B-1|On hold|||||",
         "'B-2|Whole needle|||||",

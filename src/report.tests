@@ -1,7 +1,7 @@
 import test_tabs { css }
 import extra/data_table { Query }
 import server/scenarios { wait }
-import ./history { Period }
+import ./log { Period }
 import ./main { play }
 import ./machines
 import ./helpers/accounts { joined, signed_in }
@@ -140,7 +140,7 @@ test "a needle that was made whole later is told from a whole one, wherever it's
         and tab.texts(css("td .badge")) == [status]
       tab.click(bundle)
       expect tab.texts(css(".entry .badge")) == [status] and tab.is_visible("Clear to move on")
-      sheet = dara.send(Server.history.spreadsheet(Period {}, Query { search: bundle }))
+      sheet = dara.send(Server.log.spreadsheet(Period {}, Query { search: bundle }))
       expect sheet.lines()[1].contains("\"{status}\"")
     }
 

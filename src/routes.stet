@@ -8,6 +8,7 @@ import ./changes
 import ./desk
 import ./history
 import ./holds
+import ./log
 import ./machines
 import ./nearby
 import ./needles
@@ -34,6 +35,7 @@ pub fn add(edit router: backend.Router) {
   desk.add_routes(edit router)
   history.add_routes(edit router)
   holds.add_routes(edit router)
+  log.add_routes(edit router)
   machines.add_routes(edit router)
   nearby.add_routes(edit router)
   needles.add_routes(edit router)

@@ -6,7 +6,7 @@ import server/scenarios { anonymous, checkpoint, kill, start, wait }
 import ./holds
 import ./main { play }
 import ./people
-import ./history { Period }
+import ./log { Period }
 import ./reset
 import ./changes
 import ./helpers/accounts { invited, joined, mailed_code, signed_in }
@@ -165,7 +165,7 @@ test "a second officer with the same name signs under her own number, even after
     expect tab.has_text(css(".search"), "Search signed off by sokha (no. 5), Mar 1")
     expect tab.texts(css(".pieces small")).filter(it => it.contains("dara (no. 2), Mar 1")).size
       == 3
-    sheet = ingrid.send(Server.history.spreadsheet(Period {}, Query {}))
+    sheet = ingrid.send(Server.log.spreadsheet(Period {}, Query {}))
     expect sheet.contains(`"sokha (no. 5)"`) and not sheet.contains("@")
     expect not tab.screen().contains("@")
     expect ingrid.send(Server.changes.list()).all(it => not "{it.who}{it.what}".contains("@"))
@@ -189,7 +189,7 @@ test "bundles that are signed off together each get a search, which lasts throug
     expect held(dara).is_empty() and dara.send(Server.holds.board()).holds.is_empty()
     expect entry.status is :not_found and entry.tally.missing() == 8
     expect entry.bundles.all(it => it.search == entry.bundles[0].search)
-    rows = csv.rows(dara.send(Server.history.spreadsheet(Period {}, Query {})), ',')
+    rows = csv.rows(dara.send(Server.log.spreadsheet(Period {}, Query {})), ',')
     expect rows[1..].map(cells => "{cells[3]}|{cells[13..19].join("|")}") == [
       "'B-1|2027-03-01 17:00|sokha (no. 4)|Metal detector|One trolley|Sewn|Searched",
       "'B-2|2027-03-01 17:00|sokha (no. 4)|Metal detector|One trolley|Nearby|Searched",

@@ -43,16 +43,16 @@ def check_log(officer):
     held = {hold["bundle"] for hold in officer.timed("holds/board")["holds"]}
     short = range(0, BREAKAGES, SHORT_EVERY)
     assert held == {code for i in short for code in [f"B-{i}", *nearby(i)]}
-    assert officer.timed("history/page", period={}, query={})["total"] == BREAKAGES
-    assert officer.timed("history/page", period={}, query={"search": "b19999"})["total"] == 1
-    assert officer.timed("history/page", period={}, query={"search": "n19900 19"})["total"] == 1
-    assert officer.timed("history/page", period={}, query={"search": "ក" * 300_000})["total"] == 0
+    assert officer.timed("log/page", period={}, query={})["total"] == BREAKAGES
+    assert officer.timed("log/page", period={}, query={"search": "b19999"})["total"] == 1
+    assert officer.timed("log/page", period={}, query={"search": "n19900 19"})["total"] == 1
+    assert officer.timed("log/page", period={}, query={"search": "ក" * 300_000})["total"] == 0
     widest = {"filter": choices(4_000), "sort": "-missing"}
-    assert officer.timed("history/page", period={}, query=widest)["total"] == BREAKAGES
+    assert officer.timed("log/page", period={}, query=widest)["total"] == BREAKAGES
     for part in ["filter", "sort"]:
-        assert is_refused(officer, "history/page", period={}, query={part: choices(100_000)})
+        assert is_refused(officer, "log/page", period={}, query={part: choices(100_000)})
     rows = sum(1 + len(nearby(i)) for i in range(BREAKAGES))
-    assert officer.timed("history/spreadsheet", period={}, query={}).count("\n") == rows + 1
+    assert officer.timed("log/spreadsheet", period={}, query={}).count("\n") == rows + 1
     officer.timed("report/monthly", wanted=None)
 
 

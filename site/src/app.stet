@@ -8,8 +8,8 @@ import ./bundle_screen
 import ./changes_screen
 import ./desk_screen
 import ./equipment_screen
-import ./history_screen
 import ./holds_screen
+import ./log_screen
 import ./people_screen
 import ./report_screen
 import ./reset_screens

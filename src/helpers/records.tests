@@ -7,7 +7,7 @@ import ../../share/entry { Entry }
 import ../../share/lengths { PieceLength }
 import ../bundles
 import ../desk { Slip }
-import ../history { LogRow, Period }
+import ../log { LogRow, Period }
 import ../nearby
 import ../pieces
 import ../searches { FoundPiece, SignedOff }
@@ -32,7 +32,7 @@ pub fn search_count(client: TestClient, bundle: Str = "B-1") -> Int {
 }
 
 pub fn log_of(client: TestClient) -> List<LogRow> {
-  client.send(Server.history.page(Period {}, Query {})).rows
+  client.send(Server.log.page(Period {}, Query {})).rows
 }
 
 // ## Changing

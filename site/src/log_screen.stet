@@ -4,13 +4,13 @@ import icons { Icon }
 import time
 import extra/data_table { DataTable, FilterOption, Query }
 import ../../share/findings { Status }
-import ../../src/history { LogRow, Period }
+import ../../src/log { LogRow, Period }
 import ../../src/machines { ListedMachine }
 import ./entry_card { StatusBadge }
 import ./layout { Shell }
 import ./words
 
-view HistoryScreen(
+view LogScreen(
   edit first: time.Date? = none,
   edit last: time.Date? = none,
   edit search: Text = "",
@@ -19,7 +19,7 @@ view HistoryScreen(
   edit page: Int = 1,
   edit page_size: Int = 25,
 ) at "/log" in Shell {
-  live found = await Server.history.page(
+  live found = await Server.log.page(
     Period { first: @first, last: @last },
     Query { search: @search, filter: @filter, sort: @sort, page: @page, page_size: @page_size },
   )
@@ -52,7 +52,7 @@ view HistoryScreen(
   action download() {
     skip if running
 
-    text = await Server.history.spreadsheet(Period { first: @first, last: @last }, @query)
+    text = await Server.log.spreadsheet(Period { first: @first, last: @last }, @query)
     Files.download(File([text], "broken-needle-log.csv"))
   }
 

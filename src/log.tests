@@ -2,6 +2,7 @@ import calls { Seen }
 import csv
 import test_tabs { BrowserTab, css }
 import server/scenarios { wait }
+import ./history
 import ./machines { MachineDetails }
 import ./main { play }
 import ./needles { NeedleDetails }
@@ -80,7 +81,7 @@ test "a search finds a clerk as they're shown, but a bare number doesn't find th
     for (search, total) in [
       ("Dara (no. 2)", 4), ("(no. 4)", 1), ("dara (no. 4)", 0), ("4", 1), ("no", 0),
     ] {
-      expect sokha.send(Server.history.page(Period {}, Query { search })).total == total
+      expect sokha.send(Server.log.page(Period {}, Query { search })).total == total
     }
   })
 }
@@ -90,7 +91,7 @@ test "a search that's typed on a Khmer keyboard finds a name" {
     dara = open_desk()
     break_needle(dara, "B-1", [38])
     query = Query { search: each("dara\u{200b}", "Line\u{200b}A") }
-    expect dara.send(Server.history.page(Period {}, query)).total == 1
+    expect dara.send(Server.log.page(Period {}, query)).total == 1
   })
 }
 
@@ -105,7 +106,7 @@ test "two spellings that differ only in their spaces are the same name" {
     for space in spaces {
       name: Text = "{space}ម្ជុល{space}វែង{space}"
       for (search, total) in [(copy name, 1), ("ខ្សែ{space}មួយ", 1), ("ខ្សែ{space}ពីរ", 0)] {
-        expect sokha.send(Server.history.page(Period {}, Query { search })).total == total
+        expect sokha.send(Server.log.page(Period {}, Query { search })).total == total
       }
 
       adding = Server.needles.add(NeedleDetails { name, length: 30 })
@@ -117,7 +118,7 @@ test "two spellings that differ only in their spaces are the same name" {
 test "the second page starts where the first one ends" {
   play(() => {
     query = Query { page: 2, page_size: 2 }
-    second = record_two_days().send(Server.history.page(Period {}, query))
+    second = record_two_days().send(Server.log.page(Period {}, query))
     expect second.total == 5 and second.rows.map(row => row.number) == [3, 2]
   })
 }
@@ -166,7 +167,7 @@ test "the spreadsheet has a row for each bundle, with its own search and who nam
     wait(1h)
     dara.send(naming(dara, "B-4"))
     sokha.send(naming(sokha, "A-5"))
-    rows = csv.rows(dara.send(Server.history.spreadsheet(Period {}, Query { search: "b4" })), ',')
+    rows = csv.rows(dara.send(Server.log.spreadsheet(Period {}, Query { search: "b4" })), ',')
     expect rows[0][17..]
       == ["Sewn or nearby", "Bundle's state", "Named by", "Named (Cambodian time)"]
     expect rows[1..].all(cells => cells[0] == "1" and cells[9] == "8.00" and cells[11] == "On hold")
@@ -184,7 +185,7 @@ test "the spreadsheet says which of a breakage's bundles a piece was in" {
   play(() => {
     (_, sokha) = three_bundles()
     sokha.send(signing_off(sokha, "B-2", [FoundPiece { number: 1, length: 7.5 }]))
-    rows = csv.rows(sokha.send(Server.history.spreadsheet(Period {}, Query {})), ',')
+    rows = csv.rows(sokha.send(Server.log.spreadsheet(Period {}, Query {})), ',')
     expect rows[1..].all(cells => cells[8] == "30.00; 7.50 (found in the search of B-2)")
     expect rows[1..].map(cells => cells[18]) == ["No search needed", "Searched", "No search needed"]
   })
@@ -197,7 +198,7 @@ test "the spreadsheet has a breakage's struck-out, late and found pieces on each
     dara.send(striking_out(dara, 1, "Slip"))
     dara.send(adding_piece(dara, 3, "Bobbin case"))
     sokha.send(signing_off(sokha, "B-2", [FoundPiece { number: 1, length: 2 }]))
-    rows = csv.rows(dara.send(Server.history.spreadsheet(Period {}, Query {})), ',')
+    rows = csv.rows(dara.send(Server.log.spreadsheet(Period {}, Query {})), ',')
     listed = "30.00; 4.00 (struck out: Slip); 3.00 (found later: Bobbin case); 2.00 (found in the search of B-2)"
     expect rows[1..].all(
       cells => cells[8] == listed and cells[9] == "3.00" and cells[11] == "On hold"
@@ -210,6 +211,19 @@ test "a note can't run as a formula in an inspector's spreadsheet" {
   play(() => {
     dara = open_desk()
     _ = dara.send(recording("A-07", "B-1", [38], "=1+1"))
-    expect dara.send(Server.history.spreadsheet(Period {}, Query {})).contains("'=1+1")
+    expect dara.send(Server.log.spreadsheet(Period {}, Query {})).contains("'=1+1")
+  })
+}
+
+test "the log's earlier addresses give the same answers" {
+  play(() => {
+    sokha = record_two_days()
+    period = Period { first: time.Date { year: 2027, month: 3, day: 2 } }
+    query = Query { search: "line a", sort: "missing" }
+    found = sokha.send(Server.history.page(period, query))
+    expect found.rows.map(row => row.number) == [3, 5, 2]
+    expect found == sokha.send(Server.log.page(period, query))
+    expect sokha.send(Server.history.spreadsheet(period, query))
+      == sokha.send(Server.log.spreadsheet(period, query))
   })
 }
