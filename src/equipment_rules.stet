@@ -7,17 +7,9 @@ fn has_same_equipment(before: State, after: State) -> Bool {
     and after.tolerance == before.tolerance
 }
 
-// Removing a type counts as lowering it, since it could be added again with any length.
-fn lowers_no_length(before: State, after: State) -> Bool {
-  after.needle_types.all_changes(before.needle_types, (_, was, now) => {
-    earlier = was else return true
-    now is some(later) and later.length >= earlier.length
-  })
-}
-
 // People know a type by its name, and no comparison can tell every name that looks like another. So
-// a new name could stand for an old needle with a shorter length.
-fn keeps_officers_lengths(before: State, after: State) -> Bool {
+// a type that's added, renamed or removed could make way for an old needle with a shorter length.
+fn only_raises_lengths(before: State, after: State) -> Bool {
   after.needle_types.all_changes(before.needle_types, (_, was, now) => {
     (some(earlier), some(later)) = (was, now) else return false
     later.name == earlier.name and later.length >= earlier.length

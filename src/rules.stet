@@ -68,16 +68,10 @@ pub State is saved_state.Stored {
     proved require kept_equipment
 
     kept_lengths = tx.keeps_rule(
-      "only the compliance officer can lower a needle type's length",
-      is_officer or lowers_no_length(before, after),
+      "only the compliance officer can lower a needle type's length, or add, rename or remove one",
+      is_officer or only_raises_lengths(before, after),
     )
     proved require kept_lengths
-
-    kept_standard = tx.keeps_rule(
-      "a needle type is at least as long as the compliance officer made it, under the same name",
-      is_officer or keeps_officers_lengths(before, after),
-    )
-    proved require kept_standard
 
     kept_needles = tx.keeps_rule(
       "only the compliance officer can give a machine a shorter needle",

@@ -127,17 +127,20 @@ test "an inspector can't change the equipment" {
     == "an inspector can't change the equipment"
 }
 
+const lengths_rule =
+  "only the compliance officer can lower a needle type's length, or add, rename or remove one"
+
 test "only the compliance officer can lower a needle type's length" {
   expect broken_rule(:officer, db => set_length(edit db, 37.99)) == ""
-  expect broken_rule(each(:clerk, :admin), db => set_length(edit db, 37.99))
-    == "only the compliance officer can lower a needle type's length"
+  expect broken_rule(each(:clerk, :admin), db => set_length(edit db, 37.99)) == lengths_rule
 }
 
-test "a needle type is at least as long as the compliance officer made it, under the same name" {
-  rule = "a needle type is at least as long as the compliance officer made it, under the same name"
+test "nobody else can add, rename or remove a needle type, which could lower a length too" {
   (id, needle) = (each("long", "new"), NeedleType { name: "DBx1", length: each(38, 40) })
   expect broken_rule(:officer, db => db.put_needle_type(anns_tx(), id, needle)) == ""
-  expect broken_rule(each(:clerk, :admin), db => db.put_needle_type(anns_tx(), id, needle)) == rule
+  expect broken_rule(each(:clerk, :admin), db => db.put_needle_type(anns_tx(), id, needle))
+    == lengths_rule
+  expect broken_rule(each(:clerk, :admin), db => db.needle_types.remove("short")) == lengths_rule
 }
 
 test "only the compliance officer can give a machine a shorter needle" {
