@@ -40,7 +40,9 @@ Nobody joins without an invitation, and someone who isn't signed in sees nothing
 - Every entry, including a search and the naming of a nearby bundle, has the name of whoever made it, and the server's time. That name is never changed or removed.
 - No two accounts ever have the same number, and an account's number never changes. A withdrawn invitation's number isn't used again.
 - Every change to a needle type, a machine or the tolerance is logged with its old and new values, and so is each that an admin makes to someone's access, and each admin who's added by ADMIN_EMAIL. That log is never edited.
-- An unrecorded desk form is lost only by discarding it, or after six months of nobody opening it.
+
+### The desk's form
+- An unrecorded form is lost only by discarding it, or after six months of nobody opening it.
 
 ## Other rules
 
