@@ -266,6 +266,21 @@ test "a sign-off that's stopped for a breakage which it doesn't cover leaves tha
   })
 }
 
+test "a stop on one breakage doesn't use up the sign-off's stop for another" with test_tabs {
+  play(() => {
+    (dara, sokha) = three_bundles()
+    break_needle(dara, "B-4", [20], ["B-1"])
+    tab = sokha.open_tab("/bundles/B-1")
+    for bundle in ["B-1", "B-4"] { dara.send(adding_piece(dara, 4, bundle: bundle)) }
+    wait(1m)
+    add_piece(tab, "1")
+    expect was_stopped(tab)
+    tab.click("Cancel")
+    sign_off_alone(tab)
+    expect was_stopped(tab) and is_held(dara, "B-1")
+  })
+}
+
 // ## Signing off together
 
 test "a bundle that's named meanwhile stops the form once, and is then listed" with test_tabs {
